@@ -1,0 +1,55 @@
+// The wires of a minigrid, as a tree with the plant at its root.
+//
+// Resistance is in microohms and current is in milliamps, so a drop is a whole number of nanovolts.
+
+pub const plant = 0
+
+// The vector code multiplies 32-bit numbers, which sets both of these limits. Together they keep
+// every drop below 2^62.
+pub const max_route_microohms = 2_000_000_000  // from the plant to any pole
+pub const max_total_milliamps = 2_000_000_000  // for everyone's peak load, added up
+
+pub type Microohms = i32 where 0 <= it <= max_route_microohms
+pub type Milliamps = i32 where 0 <= it <= max_total_milliamps
+
+// The wire that feeds a pole. Its resistance is for the round trip, out and back by the neutral.
+pub data Wire { from: Size, microohms: Microohms }
+
+// Poles are numbered outward, and `wires[pole]` feeds `pole`. The plant's entry is never read.
+pub data Network { wires: List<Wire> }
+  where wires.size > 0, every pole in 1..wires.size { wires[pole].from < pole }
+
+// The current that one customer takes in one hour.
+pub data Draw { pole: Size, milliamps: Milliamps }
+
+pub fn Network.new() -> Network { Network { wires: [Wire { from: plant, microohms: 0 }] } }
+
+pub fn Network.pole_count(self) -> Size { @wires.size }
+
+// Strings a wire to a new pole, and returns that pole.
+pub fn Network.extend(edit self, wire: Wire) -> Size {
+  require wire.from < @wires.size
+
+  @wires.push(wire)
+  @wires.size - 1
+}
+
+// Returns the drop at each pole, in nanovolts, when these currents are drawn from one phase.
+//
+// This is the plain walk along the wires. Going in, it adds up the current in each wire. Coming
+// back out, it adds up what each wire loses.
+pub fn Network.walk(self, draws: [Draw]) -> List<Int> {
+  require every draw in draws { draw.pole < @wires.size }
+
+  var flows = List.filled(@wires.size, 0)
+  for draw in draws { flows[draw.pole] += draw.milliamps }
+  for pole in reverse 1..@wires.size { flows[@wires[pole].from] += flows[pole] }
+
+  var drops = List.filled(@wires.size, 0)
+  for pole in 1..@wires.size {
+    wire = @wires[pole]
+    drops[pole] = drops[wire.from] + wire.microohms * flows[pole]
+  }
+
+  drops
+}
