@@ -34,6 +34,17 @@ pub fn Network.extend(edit self, wire: Wire) -> Size {
   @wires.size - 1
 }
 
+// Says for each pole whether its power passes through `start`, as that of `start` itself does.
+pub fn Network.poles_beyond(self, start: Size) -> List<Bool> {
+  require start < @wires.size
+
+  var is_beyond = List.filled(@wires.size, false)
+  is_beyond[start] = true
+  for pole in start + 1..@wires.size { is_beyond[pole] = is_beyond[@wires[pole].from] }
+
+  is_beyond
+}
+
 // Returns the drop at each pole, in nanovolts, when these currents are drawn from one phase.
 //
 // This is the plain walk along the wires. Going in, it adds up the current in each wire. Coming

@@ -1,14 +1,4 @@
-// plant ─100─ 1 ─20─ 2
-//   │         └──3── 3
-//   └────7─── 4
-pub fn forked() -> Network {
-  var network = Network.new()
-  for (from, microohms) in [(0, 100), (1, 20), (1, 3), (0, 7)] {
-    _ = network.extend(Wire { from, microohms: i32(microohms) })
-  }
-
-  network
-}
+import ./samples { forked }
 
 test "a load lowers the voltage of everyone who shares a wire with it" {
   expect forked().walk([Draw { pole: 2, milliamps: 5 }]) == [0, 500, 600, 500, 0]
@@ -34,4 +24,9 @@ test "the longest route and the largest current fit" {
   pole = network.extend(Wire { from: plant, microohms: max_route_microohms })
   expect network.walk([Draw { pole, milliamps: max_total_milliamps }])
     == [0, 4_000_000_000_000_000_000]
+}
+
+test "the poles beyond a fork are those that it feeds" {
+  expect forked().poles_beyond(1) == [false, true, true, true, false]
+  expect forked().poles_beyond(2) == [false, false, true, false, false]
 }

@@ -1,0 +1,26 @@
+// The table of shared resistance. For two poles, it has the resistance of the wires that are on
+// both of their routes from the plant. So a current at one lowers the other by that times the
+// current.
+import ./network { Microohms, Network }
+
+pub type SharedResistance { rows: List<List<Microohms>> }
+
+// No route may have more than `max_route_microohms`.
+pub fn SharedResistance.of(network: Network) -> SharedResistance {
+  var rows: List<List<Microohms>> = [List.filled(network.pole_count(), 0)]
+  for pole in 1..network.pole_count() {
+    // A pole shares all that the one before it does, and its own wire with the poles beyond that.
+    wire = network.wires[pole]
+    var row = copy rows[wire.from]
+    for other, is_beyond in network.poles_beyond(pole) {
+      if is_beyond { row[other] += wire.microohms }
+    }
+
+    rows.push(row)
+  }
+
+  SharedResistance { rows }
+}
+
+// Returns what `pole` shares with each pole.
+pub fn SharedResistance.row(self, pole: Size) -> [Microohms] { @rows[pole] }
