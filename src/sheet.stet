@@ -1,0 +1,62 @@
+// Reads the operator's CSV files, and says where a mistake in one is.
+import csv
+
+pub data Sheet { file: Text, text: Text }
+
+// A mistake in the input. It has no line if it's about a whole file.
+pub data Mistake { file: Text, line: Int?, message: Text }
+
+Mistake is Shown {
+  fn text(self) -> Text {
+    if @line is some(line) { "{@file}, line {line}: {@message}" } else { "{@file}: {@message}" }
+  }
+}
+
+pub data Row<T> { line: Int, cells: T }
+
+// Names are printed in the report.
+pub type Name = Text where is_name(it), "can't be blank or have control characters"
+
+pub fn is_name(text: Str) -> Bool {
+  not text.is_blank() and not text.char_list().any(c => c.is_unsafe_to_print())
+}
+
+pub fn Sheet.mistake(self, line: Int?, message: Str) -> Mistake {
+  Mistake { file: @file, line, message }
+}
+
+// Returns a reader that has read the heading.
+pub fn Sheet.reader(self) -> csv.Reader {
+  {
+    var reader = csv.named_reader(@text, ',')
+    reader.rename_columns(name => name.trim())
+    reader
+  } catch e {
+    fail @mistake(e.line, "{e.kind.message()}")
+  }
+}
+
+// Moves the reader to the next row, and returns false if there's none.
+pub fn Sheet.advance(self, edit reader: csv.Reader) -> Bool {
+  reader.next() catch e { fail @mistake(e.line, "{e.kind.message()}") }
+}
+
+// Reads each row as a record. Other columns are ignored, so the operator can keep notes in them.
+pub fn Sheet.rows<T: csv.Csv + Owned>(self) -> List<Row<T>> {
+  var reader = @reader(), rows = List<Row<T>>()
+
+  // Without this, a file that's empty or has lost its heading could pass for one with no rows.
+  for column in csv.column_names<T>() {
+    if not reader.names.has(column) { fail @mistake(none, "there's no column called {column}") }
+  }
+
+  while @advance(edit reader) {
+    cells = reader.decode<T>(csv.RecordOptions { trim_cells: true }) catch e {
+      fail @mistake(e.line, "{e.column}: {e.message}")
+    }
+
+    rows.push(Row { line: reader.line, cells })
+  }
+
+  rows
+}
