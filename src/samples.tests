@@ -1,6 +1,9 @@
-// Networks that several modules' tests use.
+// Networks and villages that several modules' tests use.
 import sim
 import ./network { Network, Wire }
+import ./sheet { Sheet }
+import ./supply { Supply }
+import ./village { Sheets, Village }
 
 // plant ─100─ 1 ─20─ 2
 //   │         └──3── 3
@@ -23,4 +26,31 @@ pub fn any_network(wire_count: Size) -> Network {
   }
 
   network
+}
+
+// A village that can be worked out by hand. Each wire has 1 ohm, and each 200 W takes 1 A, so it
+// costs 1 V in each wire that it crosses. The most that anyone may lose is 10 V.
+//
+// plant ── near ── far
+//   └───── side
+pub data Sketch {
+  cables: Text = "thin,5,100\nthick,2.5,300\n",
+  wires: Text = "plant,near,100,thin\nnear,far,100,thin\nplant,side,100,thin\n",
+  loads: Text = "hour,none,lamp,home,mill\nnoon,0,0,200,1200\ndusk,0,200,800,0\n",
+  customers: Text = "",
+  waiting: Text = "",
+}
+
+pub fn Sketch.sheets(self) -> Sheets {
+  Sheets {
+    cables: Sheet { file: "cables.csv", text: "cable,ohms_per_km,naira_per_metre\n{@cables}" },
+    wires: Sheet { file: "wires.csv", text: "from,to,metres,cable\n{@wires}" },
+    loads: Sheet { file: "loads.csv", text: @loads },
+    customers: Sheet { file: "customers.csv", text: "name,pole,phase,load\n{@customers}" },
+    waiting: Sheet { file: "waiting.csv", text: "name,pole,load\n{@waiting}" },
+  }
+}
+
+pub fn Sketch.village(self) -> Village {
+  Village.read(Supply { source: 210, minimum: 200 }, @sheets())
 }
