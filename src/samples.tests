@@ -54,3 +54,37 @@ pub fn Sketch.sheets(self) -> Sheets {
 pub fn Sketch.village(self) -> Village {
   Village.read(Supply { source: 210, minimum: 200 }, @sheets())
 }
+
+// Draws a village from round numbers, so that ties, idle hours and drops that are just at the limit
+// are common. Some have customers who are too low already.
+pub fn any_village(size: u8) -> Village {
+  var sketch = Sketch {
+    cables: "thin,5,100\nthick,2.5,200\ntwin,2.5,200\nheavy,1,{sim.one_of([150, 400])}\n",
+    wires: "",
+    loads: "hour,p0,p1,p2,p3\n",
+  }
+
+  var poles: List<Text> = ["plant"]
+  for pole in 1..=1 + size % 7 {
+    from = if Sim.below(2) == 0 { pole - 1 } else { Sim.below(pole) }
+    cable = sim.one_of(["thin", "thin", "thick", "heavy"])
+    sketch.wires += "{poles[from]},n{pole},{sim.one_of([50, 100, 100, 200])},{cable}\n"
+    poles.push("n{pole}")
+  }
+
+  for hour in 0..1 + Sim.below(4) {
+    watts = List.filled_by(4, _ => "{sim.one_of([0, 0, 100, 200, 200, 400, 1000])}")
+    sketch.loads += "h{hour},{watts.join(",")}\n"
+  }
+
+  for index in 0..Sim.below(sim.one_of([4, 10, 24])) {
+    phase = sim.one_of(["A", "A", "B", "C"])
+    sketch.customers += "c{index},{sim.one_of(poles)},{phase},p{Sim.below(4)}\n"
+  }
+
+  for index in 0..Sim.below(16) {
+    sketch.waiting += "w{index},{sim.one_of(poles)},p{Sim.below(4)}\n"
+  }
+
+  sketch.village()
+}

@@ -1,0 +1,56 @@
+import sim
+import ./model
+import ./samples { Sketch, any_village }
+
+const volt = 1_000_000_000
+
+// Tries the first applicant.
+fn worst_dip(sketch: Sketch, phase: Phase) -> Dip {
+  village = sketch.village()
+  Grid.new(village).worst_dip_with(village, Connection { customer: village.waiting[0], phase })
+}
+
+test "an applicant near the plant lowers a customer further out, on that phase alone" {
+  sketch = Sketch { customers: "Ada,far,A,home\n", waiting: "Bola,near,home\n" }
+  expect worst_dip(sketch, :a) == Dip { customer: 0, hour: 1, drop: 12 * volt }
+  expect worst_dip(sketch, :b) == Dip { customer: 1, hour: 1, drop: 4 * volt }
+}
+
+test "a neighbor's worst hour doesn't count if the applicant draws nothing then" {
+  sketch = Sketch { customers: "Mill,far,A,mill\n", waiting: "Bola,near,lamp\n" }
+  expect worst_dip(sketch, :a) == Dip { customer: 1, hour: 0, drop: 6 * volt }
+}
+
+test "a customer on another line out of the plant doesn't count" {
+  sketch = Sketch { customers: "Ada,far,A,home\n", waiting: "Bola,side,lamp\n" }
+  expect worst_dip(sketch, :a) == Dip { customer: 1, hour: 1, drop: volt }
+}
+
+test "a tie between two neighbors names the one who's listed first" {
+  sketch = Sketch {
+    wires: "plant,fork,100,thin\nfork,left,100,thin\nfork,right,100,thin\n",
+    customers: each("Ada,left,A,lamp\nBola,right,A,lamp\n", "Ada,right,A,lamp\nBola,left,A,lamp\n"),
+    waiting: "Chidi,fork,lamp\n",
+  }
+
+  expect worst_dip(sketch, :a) == Dip { customer: 0, hour: 1, drop: 4 * volt }
+}
+
+test "the worst dips are those of the model" (size: u8) {
+  village = any_village(size)
+  var grid = Grid.new(village), connected = copy village.connected
+  for customer in village.waiting {
+    connection = Connection { customer, phase: sim.one_of(Phase.all) }
+    expect grid.worst_dip_with(village, connection)
+      == model.worst_dip(village, connected, connection)
+    grid.connect(village, connection)
+    connected.push(connection)
+  }
+
+  by_hour = List.filled_by(village.hours.size, hour => model.drops(village, connected, hour))
+  for index, connection in connected {
+    dip = grid.worst_dip_of(village, connection)
+    expect by_hour.find_max_by(drops => drops[index]) == dip.hour
+    expect by_hour[dip.hour][index] == dip.drop
+  }
+}

@@ -1,0 +1,47 @@
+// A slow model of the spec, which tries every customer in every hour and calls none of the code.
+import ./grid { Dip }
+import ./village { Connection, Village }
+
+// Lists the wires between a customer and the plant, each by the pole that it feeds.
+fn route(village: Village, customer: Size) -> List<Size> {
+  var wires = List<Size>(), pole = village.customers[customer].pole
+  while pole != 0 {
+    wires.push(pole)
+    pole = village.wiring.network.wires[pole].from
+  }
+
+  wires
+}
+
+// Returns the drop of each connection in an hour. Each load lowers the voltage for everyone who
+// shares a wire and a phase with it.
+pub fn drops(village: Village, connections: [Connection], hour: Size) -> List<Int> {
+  wires = village.wiring.network.wires
+  var flows = List.filled(wires.size, [0, 0, 0])
+  for Connection { customer, phase } in connections {
+    milliamps = village.profiles[village.customers[customer].profile].milliamps[hour]
+    for wire in route(village, customer) { flows[wire][Int(phase)] += milliamps }
+  }
+
+  connections.map(connection => {
+    route(village, connection.customer)
+      .sum(wire => flows[wire][Int(connection.phase)] * wires[wire].microohms)
+  })
+}
+
+// Returns the worst of the applicant's own drops and of those that the applicant makes larger.
+pub fn worst_dip(village: Village, connected: [Connection], applicant: Connection) -> Dip {
+  everyone = connected + [applicant]
+  var dips = List<Dip>()
+  for hour in 0..village.hours.size {
+    before = drops(village, connected, hour)
+    for index, drop in drops(village, everyone, hour) {
+      if index == connected.size or drop > before[index] {
+        dips.push(Dip { customer: everyone[index].customer, hour, drop })
+      }
+    }
+  }
+
+  dips.min_by(dip => (-dip.drop, dip.customer != applicant.customer, dip.customer, dip.hour))
+    else panic("the applicant has a drop in each hour")
+}
