@@ -1,6 +1,7 @@
 // A slow model of the spec, which tries every customer in every hour and calls none of the code.
+import ./admission { Decision }
 import ./grid { Dip }
-import ./village { Connection, Village }
+import ./village { Connection, Phase, Village }
 
 // Lists the wires between a customer and the plant, each by the pole that it feeds.
 fn route(village: Village, customer: Size) -> List<Size> {
@@ -44,4 +45,26 @@ pub fn worst_dip(village: Village, connected: [Connection], applicant: Connectio
 
   dips.min_by(dip => (-dip.drop, dip.customer != applicant.customer, dip.customer, dip.hour))
     else panic("the applicant has a drop in each hour")
+}
+
+// Considers each applicant in turn, with everyone who was approved before them connected.
+pub fn decide(village: Village, already: [Connection], applicants: [Size]) -> List<Decision> {
+  allowed = (village.supply.source.units - village.supply.minimum.units) * 10_000_000
+  var connected = copy already, decisions = List<Decision>()
+  for applicant in applicants {
+    dips = Phase.all.map(phase => worst_dip(village, connected, Connection {
+      customer: applicant,
+      phase,
+    }))
+
+    with_room = Phase.all.filter(phase => dips[Int(phase)].drop <= allowed)
+    if with_room.min_by(phase => dips[Int(phase)].drop) is some(phase) {
+      connected.push(Connection { customer: applicant, phase })
+      decisions.push(Decision { applicant, verdict: :approved(phase, dips[Int(phase)]) })
+    } else {
+      decisions.push(Decision { applicant, verdict: :refused([dips[0], dips[1], dips[2]]) })
+    }
+  }
+
+  decisions
 }

@@ -1,0 +1,61 @@
+// Goes down the waiting list, and approves or refuses each applicant.
+import ./grid { Dip, Grid }
+import ./village { Connection, Phase, Village }
+
+// An approval has the worst dip on its phase, and a refusal has the worst on each of the three.
+pub type Verdict = approved(Phase, Dip) | refused([Dip; 3])
+
+pub data Decision { applicant: Size, verdict: Verdict }
+
+// Returns the connection, if one was approved.
+pub fn Decision.connection(self) -> Connection? {
+  :approved(phase, _) = @verdict else return none
+  Connection { customer: @applicant, phase }
+}
+
+// Returns a decision for each applicant, and connects those who are approved.
+pub fn admit(edit grid: Grid, village: Village) -> List<Decision> {
+  // Everyone gets one decision, in waiting order.
+  claim result.size == village.waiting.size
+  claim every place, decision in result { decision.applicant == village.waiting[place] }
+
+  var decisions = List<Decision>()
+  for applicant in village.waiting { decisions.push(consider(edit grid, village, applicant)) }
+
+  decisions
+}
+
+// Decides on one applicant, and connects them if they're approved.
+pub fn consider(edit grid: Grid, village: Village, applicant: Size) -> Decision {
+  claim result.applicant == applicant
+
+  dips = [
+    grid.worst_dip_with(village, Connection { customer: applicant, phase: :a }),
+    grid.worst_dip_with(village, Connection { customer: applicant, phase: :b }),
+    grid.worst_dip_with(village, Connection { customer: applicant, phase: :c }),
+  ]
+
+  decision = Decision { applicant, verdict: judge(dips, village.supply.allowed_drop()) }
+  if decision.connection() is some(connection) { grid.connect(village, connection) }
+  decision
+}
+
+// Chooses the phase that leaves the most room, given the worst dip on each.
+fn judge(dips: [Dip; 3], allowed_drop: Int) -> Verdict {
+  claim if result is :approved(phase, dip) {
+    dip == dips[Int(phase)]
+      and dip.drop <= allowed_drop
+      and dips.all(other => dip.drop <= other.drop)
+  }
+
+  // Nobody is refused while a phase has room.
+  claim if result is :refused(named) { named == dips and dips.all(dip => dip.drop > allowed_drop) }
+
+  var best = Phase.a
+  for phase in Phase.all {
+    if dips[Int(phase)].drop < dips[Int(best)].drop { best = phase }
+  }
+
+  dip = dips[Int(best)]
+  if dip.drop <= allowed_drop { :approved(best, dip) } else { :refused(dips) }
+}

@@ -1,0 +1,72 @@
+import ./model
+import ./samples { Sketch, any_village }
+
+fn decisions_for(village: Village) -> List<Decision> {
+  var grid = Grid.new(village)
+  admit(edit grid, village)
+}
+
+// Returns each applicant's phase, or a dash for a refusal.
+fn phases(sketch: Sketch) -> Text {
+  decisions_for(sketch.village())
+    .map(decision => if decision.verdict is :approved(phase, _) { phase.letter } else { "-" })
+    .join("")
+}
+
+const three_homes = "Ada,far,A,home\nBola,far,B,home\nChidi,far,C,home\n"
+
+test "each applicant goes on the phase with the most room" {
+  expect phases(Sketch { waiting: "1,near,home\n2,near,lamp\n3,near,lamp\n4,near,lamp\n" })
+    == "ABCB"
+}
+
+test "the last place goes to whoever is ahead, and a refusal doesn't stop the list" {
+  waiting = "1,far,home\n2,far,home\n3,far,home\n4,far,home\n5,far,lamp\n"
+  expect phases(Sketch { waiting }) == "ABC-A"
+}
+
+test "a large load that's first isn't passed over for more small ones" {
+  sketch = Sketch {
+    loads: "hour,big,small\nnoon,1000,200\n",
+    customers: "Ada,far,B,big\nBola,far,C,big\n",
+    waiting: "1,far,big\n2,far,small\n3,far,small\n",
+  }
+
+  expect phases(sketch) == "A--"
+}
+
+test "the chosen voltage itself is allowed, and a watt more isn't" {
+  loads = "hour,exact,over\nnoon,2000,2001\n"
+  expect phases(Sketch { loads, waiting: "1,near,over\n2,near,exact\n" }) == "-A"
+}
+
+test "a load fits if its hours differ from its neighbors'" {
+  expect phases(Sketch { customers: three_homes, waiting: "1,near,home\n2,near,mill\n" }) == "-A"
+}
+
+test "a customer who's too low already only blocks those who would make it worse" {
+  sketch = Sketch {
+    customers: "Ada,far,A,mill\nBola,far,B,mill\nChidi,far,C,mill\n",
+    waiting: "1,near,home\n2,near,lamp\n3,side,home\n4,far,lamp\n5,plant,mill\n",
+  }
+
+  // The fourth would lower nobody at noon, but would be too low then themselves.
+  expect phases(sketch) == "-AA-A"
+}
+
+test "one bad hour in a year is enough for a refusal, and it's named" {
+  bad_hour = each(0, 4000, 8759)
+  var loads = "hour,shop\n"
+  for hour in 0..8760 {
+    loads += "{hour},{if hour == bad_hour { 1100 } else { 100 }}\n"
+  }
+
+  dip = Dip { customer: 0, hour: bad_hour, drop: 11_000_000_000 }
+  expect decisions_for(Sketch { loads, waiting: "Shop,far,shop\n" }.village())
+    == [Decision { applicant: 0, verdict: :refused([dip, dip, dip]) }]
+}
+
+test "the decisions are those of the model" (size: u8) {
+  village = any_village(size)
+  expect decisions_for(village) == model.decide(village, village.connected, village.waiting)
+}
