@@ -1,6 +1,6 @@
 // All that's known about a village: its wires, its customers, its waiting list and their loads.
 import csv
-import ./network { Milliamps, max_total_milliamps }
+import ./network { Draw, Milliamps, max_total_milliamps }
 import ./sheet { Name, Sheet, is_name }
 import ./supply { Supply }
 import ./wiring { Wiring }
@@ -41,6 +41,14 @@ WaitingRow is csv.Csv
 // Returns the current that a customer draws in each hour.
 pub fn Village.milliamps(self, customer: Size) -> [Milliamps] {
   @profiles[@customers[customer].profile].milliamps
+}
+
+// Returns what those of the connections that are on a phase draw in an hour.
+pub fn Village.draws(self, connections: [Connection], phase: Phase, hour: Size) -> List<Draw> {
+  connections.filter(connection => connection.phase == phase).map(connection => Draw {
+    pole: @customers[connection.customer].pole,
+    milliamps: @milliamps(connection.customer)[hour],
+  })
 }
 
 pub fn Village.read(supply: Supply, sheets: Sheets) -> Village {

@@ -1,0 +1,94 @@
+// Checks decisions by the plain walk along the wires, before anyone acts on them. It uses neither
+// the table of shared resistance nor the vector code.
+import parallel
+import ./admission { Decision }
+import ./grid { Dip }
+import ./network { Draw, Network }
+import ./village { Connection, Phase, Village }
+
+// Says whether decisions are safe and truthful, on a network that has the `present` connections.
+pub fn is_sound(
+  village: Village,
+  network: Network,
+  present: [Connection],
+  decisions: [Decision],
+) -> Bool {
+  added = decisions.filter_map(decision => decision.connection())
+  harms_nobody(village, network, present, added)
+    and has_true_dips(village, network, present, decisions)
+}
+
+// Says whether, in every hour, each new customer has the minimum voltage, and each present one
+// either has it too or has lost nothing.
+fn harms_nobody(
+  village: Village,
+  network: Network,
+  present: [Connection],
+  added: [Connection],
+) -> Bool {
+  parallel
+    .filled_by(village.hours.size, hour => {
+      Phase.all.all(phase => {
+        is_harmless(
+          network,
+          village.draws(present, phase, hour),
+          village.draws(added, phase, hour),
+          village.supply.allowed_drop(),
+        )
+      })
+    })
+    .all(is_safe => is_safe)
+}
+
+fn is_harmless(network: Network, present: [Draw], added: [Draw], allowed_drop: Int) -> Bool {
+  before = network.walk(present)
+  after = network.walk(present + added)
+  added.all(draw => after[draw.pole] <= allowed_drop)
+    and present.all(draw => after[draw.pole] <= max(allowed_drop, before[draw.pole]))
+}
+
+// Says whether each dip is what the walk gives at that point in the list, and whether each refusal
+// has one that's too large on every phase.
+fn has_true_dips(
+  village: Village,
+  network: Network,
+  present: [Connection],
+  decisions: [Decision],
+) -> Bool {
+  var connected = copy present
+  for Decision { applicant: customer, verdict } in decisions {
+    match verdict {
+      :approved(phase, dip) => {
+        connection = Connection { customer, phase }
+        if not is_true_dip(village, network, connected, connection, dip) { return false }
+        connected.push(connection)
+      }
+      :refused(dips) => for phase in Phase.all {
+        dip = dips[Int(phase)]
+        if dip.drop <= village.supply.allowed_drop() { return false }
+        if not is_true_dip(village, network, connected, Connection { customer, phase }, dip) {
+          return false
+        }
+      }
+    }
+  }
+
+  true
+}
+
+// A dip has to be the applicant's own, or that of a customer on the phase whose drop they add to.
+fn is_true_dip(
+  village: Village,
+  network: Network,
+  connected: [Connection],
+  applicant: Connection,
+  dip: Dip,
+) -> Bool {
+  phase = applicant.phase
+  pole = village.customers[dip.customer].pole
+  draws = village.draws(connected, phase, dip.hour)
+  before = network.walk(draws)[pole]
+  after = network.walk(draws + village.draws([applicant], phase, dip.hour))[pole]
+  is_lowered = connected.has(Connection { customer: dip.customer, phase }) and after > before
+  dip.drop == after and (dip.customer == applicant.customer or is_lowered)
+}
