@@ -1,14 +1,15 @@
 // The three phases with their customers connected, and who would be worst off with one more.
 import ./drop_table { Change, DropTable }
+import ./network { Microohms, Milliamps }
 import ./shared_resistance { SharedResistance }
-import ./vectors { largest, largest_while_drawing }
+import ./vectors { add_currents, largest, largest_while_drawing }
 import ./village { Connection, Phase, Village }
 
 // One customer's drop in one hour, in nanovolts.
 pub data Dip { customer: Size, hour: Size, drop: Int }
 
 // One phase. Everyone on it at a pole has the same voltage, so the first listed stands for them.
-type Line { drops: DropTable, first_at_pole: List<Size?> }
+type Line { drops: DropTable, customers: List<Size> = [], first_at_pole: List<Size?> }
 
 pub type Grid { resistance: SharedResistance, lines: List<Line> }
 
@@ -32,9 +33,34 @@ pub fn Grid.connect(edit self, village: Village, connection: Connection) {
   change = @change_for(village, customer)
   edit line = @lines[Int(phase)]
   line.drops.add(change)
+  line.customers.push(customer)
 
   edit first = line.first_at_pole[village.customers[customer].pole]
   first = min(first else customer, customer)
+}
+
+// Returns the grid as it would be with another resistance in the wire that feeds `pole`. The grid
+// has to have the village's own wires. Each pole beyond that wire gains or loses the difference
+// times the wire's current.
+pub fn Grid.restrung(self, village: Village, pole: Size, microohms: Microohms) -> Grid {
+  network = village.wiring.network
+  difference = i32(microohms) - network.wires[pole].microohms
+  is_beyond = network.poles_beyond(pole)
+  differences = is_beyond.map(is_fed => if is_fed { difference } else { 0 })
+
+  var lines = copy @lines
+  for edit line in lines {
+    var flow: List<Milliamps> = List.filled(village.hours.size, 0)
+    for customer in line.customers {
+      if is_beyond[village.customers[customer].pole] {
+        add_currents(edit flow, village.milliamps(customer))
+      }
+    }
+
+    line.drops.add(Change.new(differences, flow))
+  }
+
+  Grid { resistance: SharedResistance.of(network.with_resistance(pole, microohms)), lines }
 }
 
 // Changes no answer, but makes the next ones quicker.
@@ -64,6 +90,20 @@ pub fn Grid.worst_dip_with(self, village: Village, connection: Connection) -> Di
   }
 
   worst
+}
+
+// Returns the drop that a customer on a new connection's phase would have with it, in one hour.
+pub fn Grid.drop_with(
+  self,
+  village: Village,
+  connection: Connection,
+  customer: Size,
+  hour: Size,
+) -> Int {
+  pole = village.customers[customer].pole
+  shared = @resistance.row(village.customers[connection.customer].pole)[pole]
+  @lines[Int(connection.phase)].drops.at(pole, hour)
+    + Int(shared) * village.milliamps(connection.customer)[hour]
 }
 
 // Returns a connected customer's largest drop, in the first hour that has it.

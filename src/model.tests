@@ -1,6 +1,7 @@
 // A slow model of the spec, which tries every customer in every hour and calls none of the code.
 import ./admission { Decision }
 import ./grid { Dip }
+import ./upgrade { Upgrade }
 import ./village { Connection, Phase, Village }
 
 // Lists the wires between a customer and the plant, each by the pole that it feeds.
@@ -67,4 +68,32 @@ pub fn decide(village: Village, already: [Connection], applicants: [Size]) -> Li
   }
 
   decisions
+}
+
+// Tries every thicker cable on every wire, and goes down the refused applicants again for each.
+pub fn best_upgrade(village: Village) -> Upgrade? {
+  var connected = copy village.connected, refused = List<Size>()
+  for Decision { applicant, verdict } in decide(village, village.connected, village.waiting) {
+    match verdict {
+      :approved(phase, _) => connected.push(Connection { customer: applicant, phase })
+      :refused(_) => refused.push(applicant)
+    }
+  }
+
+  var best: Upgrade? = none, best_score = (0, 0)
+  for span in village.wiring.spans {
+    for cable in village.wiring.cables.filter(cable => cable.ohms_per_km < span.cable.ohms_per_km) {
+      var restrung = copy village
+      restrung.wiring.network.wires[span.pole].microohms =
+        i32(2 * span.metres * cable.ohms_per_km.units)
+      admitted =
+        decide(restrung, connected, refused).filter(decision => decision.verdict is :approved(_, _))
+      score = (admitted.size, -span.metres * cable.naira_per_metre)
+      if score > best_score {
+        (best, best_score) = (Upgrade { span, cable, admitted }, score)
+      }
+    }
+  }
+
+  best
 }

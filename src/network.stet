@@ -34,6 +34,15 @@ pub fn Network.extend(edit self, wire: Wire) -> Size {
   @wires.size - 1
 }
 
+// Returns the network with another resistance in the wire that feeds `pole`.
+pub fn Network.with_resistance(self, pole: Size, microohms: Microohms) -> Network {
+  require plant < pole < @wires.size
+
+  var wires = copy @wires
+  wires[pole].microohms = microohms
+  Network { wires }
+}
+
 // Says for each pole whether its power passes through `start`, as that of `start` itself does.
 pub fn Network.poles_beyond(self, start: Size) -> List<Bool> {
   require start < @wires.size

@@ -41,6 +41,13 @@ fn plain_add_products(edit row: [Int], terms: [Term]) {
   }
 }
 
+// Adds a customer's current to a wire's, in each hour.
+pub simd fn add_currents(edit flow: [Milliamps], milliamps: [Milliamps]) {
+  require milliamps.size == flow.size
+
+  for hour in 0..flow.size { flow[hour] += milliamps[hour] }
+}
+
 // Returns the largest drop, or 0 if there's none above that.
 pub simd fn largest(row: [Int]) -> Int {
   claim every drop in row { drop <= result }
