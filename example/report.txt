@@ -13,3 +13,8 @@ Approved 4 of 6 applicants.
        On B, Ojo compound would have 210.90 V at 19:00.
        On C, Ojo compound would have 213.42 V at 20:00.
   6. Garba home: phase C. At worst, Danjuma home has 220.95 V at 19:00.
+
+Best upgrade: restring Church to Riverside (240 m) with ABC 50 in place of ABC 16, for 1,296,000 naira.
+It would admit 2 more.
+  2. Cassava mill: phase A. At worst, Musa home has 216.37 V at 11:00.
+  5. Ojo compound: phase C. At worst, Ojo compound has 216.40 V at 19:00.

@@ -13,6 +13,10 @@ pub fn Decision.connection(self) -> Connection? {
   Connection { customer: @applicant, phase }
 }
 
+pub fn approved_connections(decisions: [Decision]) -> List<Connection> {
+  decisions.filter_map(decision => decision.connection())
+}
+
 // Returns a decision for each applicant, and connects those who are approved.
 pub fn admit(edit grid: Grid, village: Village) -> List<Decision> {
   // Everyone gets one decision, in waiting order.

@@ -1,7 +1,7 @@
 // Checks decisions by the plain walk along the wires, before anyone acts on them. It uses neither
 // the table of shared resistance nor the vector code.
 import parallel
-import ./admission { Decision }
+import ./admission { Decision, approved_connections }
 import ./grid { Dip }
 import ./network { Draw, Network }
 import ./village { Connection, Phase, Village }
@@ -13,8 +13,7 @@ pub fn is_sound(
   present: [Connection],
   decisions: [Decision],
 ) -> Bool {
-  added = decisions.filter_map(decision => decision.connection())
-  harms_nobody(village, network, present, added)
+  harms_nobody(village, network, present, approved_connections(decisions))
     and has_true_dips(village, network, present, decisions)
 }
 

@@ -8,8 +8,9 @@ import ./sheet { Sheet }
 import ./supply { Supply, Volts }
 import ./village { Sheets, Village }
 
-// Decides which applicants a minigrid can connect, and on which phase. FOLDER has cables.csv,
-// wires.csv, loads.csv, customers.csv and waiting.csv.
+// Decides which applicants a minigrid can connect and on which phase, and finds the cable upgrade
+// that would admit more. FOLDER has cables.csv, wires.csv, loads.csv, customers.csv and
+// waiting.csv.
 data Options {
   folder: cli.File,
   min_volts: Volts,          // the lowest voltage that a customer may get

@@ -41,6 +41,10 @@ test "the report has each decision, with a customer and an hour" with scenarios 
       2. Dayo: phase A. At worst, Dayo has 209.00 V at dusk.
       3. Emeka: phase A. At worst, Emeka has 200.00 V at dusk.
 
+    Best upgrade: restring plant to near (100 m) with thick in place of thin, for 30,000 naira.
+    It would admit 1 more.
+      1. Chidi: phase B. At worst, Bola has 202.00 V at dusk.
+
     """
 
   with_village(sketch, () => {
@@ -65,6 +69,13 @@ test "a drop that's more than the plant gives isn't shown as a voltage" with sce
   sketch = Sketch { loads: "hour,smelter\nnoon,400000000\n", waiting: "Smelter,far,smelter\n" }
   with_village(sketch, () => {
     expect run_command(usual).stdout.contains("On A, Smelter would have no voltage left at noon.")
+  })
+}
+
+test "the report says when no upgrade helps" with scenarios {
+  with_village(Sketch { cables: "thin,5,100\n", waiting: "Mill,far,mill\n" }, () => {
+    expect run_command(usual).stdout
+      .ends_with("\n\nNo upgrade of one wire to a cable in cables.csv would admit anyone else.\n")
   })
 }
 

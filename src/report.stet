@@ -2,12 +2,19 @@
 import ./admission { Decision }
 import ./grid { Dip }
 import ./plan { Plan }
+import ./upgrade { Upgrade }
 import ./village { Phase, Village }
 
 pub fn report(village: Village, plan: Plan) -> Text {
   var sections: List<Text> = [heading(village)]
   if not plan.already_low.is_empty() { sections.push(already_low(village, plan.already_low)) }
   sections.push(waiting_list(village, plan.decisions))
+  if plan.upgrade is some(upgrade) {
+    sections.push(recommendation(village, upgrade))
+  } else if plan.decisions.any(decision => decision.verdict is :refused(_)) {
+    sections.push("No upgrade of one wire to a cable in cables.csv would admit anyone else.\n")
+  }
+
   sections.join("\n")
 }
 
@@ -31,6 +38,19 @@ fn waiting_list(village: Village, decisions: [Decision]) -> Text {
   applicants = decisions.size.with_noun("applicant", "applicants")
   var text = "Approved {approved.with_commas()} of {applicants}.\n"
   for decision in decisions { text.add(entry(village, decision)) }
+
+  text
+}
+
+fn recommendation(village: Village, upgrade: Upgrade) -> Text {
+  Upgrade { span, cable, admitted } = upgrade
+  from = village.wiring.pole_names[village.wiring.network.wires[span.pole].from]
+  to = village.wiring.pole_names[span.pole]
+  var text = "Best upgrade: restring {from} to {to} ({span.metres.with_commas()} m)"
+  text.add(" with {cable.name} in place of {span.cable.name},")
+  text.add(" for {upgrade.naira().with_commas()} naira.\n")
+  text.add("It would admit {admitted.size.with_commas()} more.\n")
+  for decision in admitted { text.add(entry(village, decision)) }
 
   text
 }
