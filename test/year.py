@@ -1,0 +1,118 @@
+#!/usr/bin/env python3
+"""Runs the built program on a village with a year of hourly loads, and checks what it prints
+against a walk along the wires that's written here, from the CSV files alone."""
+import csv
+import os
+import re
+import subprocess
+import sys
+import time
+from decimal import Decimal
+from operator import add
+
+sys.dont_write_bytecode = True
+from make_village import make_village
+
+PLANT, MINIMUM = Decimal("230"), Decimal("216.2")
+ALLOWED = int((PLANT - MINIMUM) * 10**9)
+DIP = r"(.+) (?:has|would have) ([\d.]+) V at (.+)\."
+
+
+def read(name):
+    with open(f"village/{name}.csv", newline="") as file:
+        return list(csv.reader(file))
+
+
+make_village("village", 180, 200, 400)
+started = time.monotonic()
+command = [os.environ["PROGRAM"], "village", "--min-volts", str(MINIMUM)]
+report = subprocess.run(command, check=True, capture_output=True, text=True).stdout
+print(f"planned in {time.monotonic() - started:.2f} s")
+
+cables = {name: int(Decimal(ohms) * 1000) for name, ohms, _ in read("cables")[1:]}
+wires = {to: (source, int(metres), cable) for source, to, metres, cable in read("wires")[1:]}
+(_, *labels), *columns = zip(*read("loads"))
+hours = {label: hour for hour, label in enumerate(labels)}
+tenths = int(MINIMUM * 10)
+currents = {name: [-(-int(w) * 10_000 // tenths) for w in watts] for name, *watts in columns}
+customers, waiting = read("customers")[1:], read("waiting")[1:]
+poles = {name: pole for name, pole, *_ in customers + waiting}
+
+nothing = [0] * len(hours)
+flows = {(wire, phase): nothing for wire in wires for phase in "ABC"}
+phases = {}
+
+
+def route(name):
+    """Yields each wire between a customer and the plant, with its resistance."""
+    pole = poles[name]
+    while pole != "plant":
+        source, metres, cable = wires[pole]
+        yield pole, 2 * metres * cables[cable]
+        pole = source
+
+
+def connect(name, phase):
+    phases[name] = phase
+    for wire, _ in route(name):
+        flows[wire, phase] = list(map(add, flows[wire, phase], currents[name]))
+
+
+def all_drops():
+    """Returns each customer's drop in each hour. The file lists a wire after the one feeding it."""
+    drops = {("plant", phase): nothing for phase in "ABC"}
+    for (wire, phase), flow in flows.items():
+        source, metres, cable = wires[wire]
+        microohms = 2 * metres * cables[cable]
+        drops[wire, phase] = [d + microohms * i for d, i in zip(drops[source, phase], flow)]
+    return {name: drops[poles[name], phase] for name, phase in phases.items()}
+
+
+def checked_drop(text, applicant, phase):
+    """Checks a printed voltage, and returns the exact drop behind it."""
+    name, volts, label = re.fullmatch(DIP, text).groups()
+    hour, shared = hours[label], dict(route(applicant))
+    added = sum(r for wire, r in route(name) if wire in shared) * currents[applicant][hour]
+    drop = added + sum(r * flows[wire, phase][hour] for wire, r in route(name))
+    assert name == applicant or (phases[name] == phase and added > 0), text
+    assert 0 <= (PLANT - Decimal(volts)) * 10**9 - drop < 10**7, text
+    return drop
+
+
+def follow(section):
+    """Makes a section's connections, checks it, and returns its places on the waiting list."""
+    before, places = all_drops(), []
+    for place, name, verdict in re.findall(r"^  (\d+)\. (.+?): (.+(?:\n {7}.+)*)", section, re.M):
+        places.append(int(place))
+        assert waiting[int(place) - 1][0] == name and name not in phases
+        if approval := re.fullmatch(r"phase (.)\. At worst, (.+)", verdict):
+            assert checked_drop(approval[2], name, approval[1]) <= ALLOWED
+            connect(name, approval[1])
+        else:
+            reasons = re.findall(r"On (.), (.+)", verdict)
+            assert [phase for phase, _ in reasons] == list("ABC")
+            assert all(checked_drop(text, name, phase) > ALLOWED for phase, text in reasons)
+
+    for name, drops in all_drops().items():
+        for drop, earlier in zip(drops, before.get(name, nothing)):
+            assert drop <= ALLOWED or drop == earlier, f"{name} was pushed too low"
+    return places
+
+
+for name, _, phase, _ in customers:
+    connect(name, phase)
+
+_, already_low, decisions, upgrade = report.split("\n\n")
+too_low = [name for name, drops in all_drops().items() if max(drops) > ALLOWED]
+assert re.findall(r"^  (.+) has ", already_low, re.M) == too_low
+
+assert follow(decisions) == list(range(1, len(waiting) + 1))
+approved = len(phases) - len(customers)
+assert 0 < approved < len(waiting) and decisions.startswith(f"Approved {approved} of ")
+
+source, to, cable = re.search(r"restring (.+) to (.+) \(.+ with (.+) in place", upgrade).groups()
+assert wires[to][0] == source
+wires[to] = (source, wires[to][1], cable)
+admitted = follow(upgrade)
+assert admitted and admitted == sorted(admitted) and f"admit {len(admitted)} more" in upgrade
+assert len(phases) == len(customers) + approved + len(admitted)
