@@ -11,7 +11,9 @@ pub data Dip { customer: Size, hour: Size, drop: Int }
 // One phase. Everyone on it at a pole has the same voltage, so the first listed stands for them.
 type Line { drops: DropTable, customers: List<Size> = [], first_at_pole: List<Size?> }
 
-pub type Grid { resistance: SharedResistance, lines: List<Line> }
+// `corrections` is zero unless a wire has been restrung. Then it has that wire's change in
+// resistance for each pole beyond it, which saves building a table for every upgrade that's tried.
+pub type Grid { resistance: Frozen<SharedResistance>, corrections: List<i32>, lines: List<Line> }
 
 // Returns the grid with the village's present customers.
 pub fn Grid.new(village: Village) -> Grid {
@@ -21,7 +23,12 @@ pub fn Grid.new(village: Village) -> Grid {
     first_at_pole: List.filled(network.pole_count(), none),
   })
 
-  var grid = Grid { resistance: SharedResistance.of(network), lines }
+  var grid = Grid {
+    resistance: Frozen.of(SharedResistance.of(network)),
+    corrections: List.filled(network.pole_count(), 0),
+    lines,
+  }
+
   for connection in village.connected { grid.connect(village, connection) }
 
   grid.settle()
@@ -46,7 +53,7 @@ pub fn Grid.restrung(self, village: Village, pole: Size, microohms: Microohms) -
   network = village.wiring.network
   difference = i32(microohms) - network.wires[pole].microohms
   is_beyond = network.poles_beyond(pole)
-  differences = is_beyond.map(is_fed => if is_fed { difference } else { 0 })
+  corrections = is_beyond.map(is_fed => if is_fed { difference } else { 0 })
 
   var lines = copy @lines
   for edit line in lines {
@@ -57,10 +64,10 @@ pub fn Grid.restrung(self, village: Village, pole: Size, microohms: Microohms) -
       }
     }
 
-    line.drops.add(Change.new(differences, flow))
+    line.drops.add(Change.new(corrections, flow))
   }
 
-  Grid { resistance: SharedResistance.of(network.with_resistance(pole, microohms)), lines }
+  Grid { resistance: @resistance, corrections, lines }
 }
 
 // Changes no answer, but makes the next ones quicker.
@@ -101,7 +108,7 @@ pub fn Grid.drop_with(
   hour: Size,
 ) -> Int {
   pole = village.customers[customer].pole
-  shared = @resistance.row(village.customers[connection.customer].pole)[pole]
+  shared = @shared(village.customers[connection.customer].pole, pole)
   @lines[Int(connection.phase)].drops.at(pole, hour)
     + Int(shared) * village.milliamps(connection.customer)[hour]
 }
@@ -112,9 +119,15 @@ pub fn Grid.worst_dip_of(self, village: Village, connection: Connection) -> Dip 
   worst_hour(customer, @lines[Int(phase)].drops.row(village.customers[customer].pole))
 }
 
+fn Grid.shared(self, pole: Size, other: Size) -> i32 {
+  correction = if @corrections[pole] != 0 { @corrections[other] } else { 0 }
+  @resistance.row(pole)[other] + correction
+}
+
 fn Grid.change_for(self, village: Village, customer: Size) -> Change {
-  shared = @resistance.row(village.customers[customer].pole)
-  Change.new(shared.map(microohms => i32(microohms)), village.milliamps(customer))
+  pole = village.customers[customer].pole
+  shared = List.filled_by(@corrections.size, other => @shared(pole, other))
+  Change.new(shared, village.milliamps(customer))
 }
 
 // `ceiling` is a number that the customer's drop wouldn't exceed.
