@@ -1,6 +1,7 @@
 // The wires of a minigrid, as a tree with the plant at its root.
 //
 // Resistance is in microohms and current is in milliamps, so a drop is a whole number of nanovolts.
+import ./circuit { feeds }
 
 pub const plant = 0
 
@@ -46,10 +47,16 @@ pub fn Network.with_resistance(self, pole: Size, microohms: Microohms) -> Networ
 // Says for each pole whether its power passes through `start`, as that of `start` itself does.
 pub fn Network.poles_beyond(self, start: Size) -> List<Bool> {
   require start < @wires.size
+  claim result.size == @wires.size
+  claim every pole in 0..@wires.size { result[pole] == feeds(self, start, pole) }
 
   var is_beyond = List.filled(@wires.size, false)
   is_beyond[start] = true
-  for pole in start + 1..@wires.size { is_beyond[pole] = is_beyond[@wires[pole].from] }
+  for pole in start + 1..@wires.size {
+    invariant every done in 0..pole { is_beyond[done] == feeds(self, start, done) }
+
+    is_beyond[pole] = is_beyond[@wires[pole].from]
+  }
 
   is_beyond
 }

@@ -1,0 +1,99 @@
+// What a voltage drop is, by Ohm's law. These definitions are only for claims, and never run.
+import ./network { Draw, Network }
+
+// Says whether the power for `pole` passes through `through`.
+pub spec fn feeds(network: Network, through: Int, pole: Int) -> Bool {
+  decreases pole
+
+  if pole <= through or pole <= 0 or pole >= network.wires.size { return pole == through }
+  feeds(network, through, network.wires[pole].from)
+}
+
+// The current in the wire that feeds a pole is all that's drawn there or beyond.
+pub spec fn flow(network: Network, draws: [Draw], pole: Int) -> Int {
+  draws.sum(draw => if feeds(network, pole, draw.pole) { Int(draw.milliamps) } else { 0 })
+}
+
+// Each wire on the way to a pole loses its resistance times its current.
+pub spec fn drop_at(network: Network, draws: [Draw], pole: Int) -> Int {
+  decreases pole
+
+  if pole <= 0 or pole >= network.wires.size { return 0 }
+  wire = network.wires[pole]
+  drop_at(network, draws, wire.from) + wire.microohms * flow(network, draws, pole)
+}
+
+// The resistance of those wires on the way to `pole` that also feed `other`.
+pub spec fn in_common(network: Network, pole: Int, other: Int) -> Int {
+  decreases pole
+
+  if pole <= 0 or pole >= network.wires.size { return 0 }
+  wire = network.wires[pole]
+  in_common(network, wire.from, other)
+    + if feeds(network, pole, other) { Int(wire.microohms) } else { 0 }
+}
+
+// A pole's row of shared resistance, times the currents.
+pub spec fn product(network: Network, draws: [Draw], pole: Int) -> Int {
+  draws.sum(draw => in_common(network, draw.pole, pole) * draw.milliamps)
+}
+
+// Multiplying by shared resistance gives the same drop as following the wires.
+pub proof fn product_is_drop(network: Network, draws: [Draw], pole: Int) {
+  require 0 <= pole < network.wires.size, every draw in draws { draw.pole < network.wires.size }
+  claim product(network, draws, pole) == drop_at(network, draws, pole)
+
+  if draws.last() is some(last) {
+    product_is_drop(network, draws[..draws.size - 1], pole)
+    last_draw_adds(network, draws, pole)
+    sharing_is_mutual(network, pole, last.pole)
+  } else {
+    nothing_drawn(network, draws, pole)
+  }
+}
+
+proof fn nothing_drawn(network: Network, draws: [Draw], pole: Int) {
+  require draws.size == 0
+  claim drop_at(network, draws, pole) == 0
+  decreases pole
+
+  if 0 < pole < network.wires.size { nothing_drawn(network, draws, network.wires[pole].from) }
+}
+
+proof fn last_draw_adds(network: Network, draws: [Draw], pole: Int) {
+  require draws.size > 0
+
+  spec last = draws[draws.size - 1]
+  claim drop_at(network, draws, pole)
+    == drop_at(network, draws[..draws.size - 1], pole)
+      + in_common(network, pole, last.pole) * last.milliamps
+
+  decreases pole
+
+  if 0 < pole < network.wires.size { last_draw_adds(network, draws, network.wires[pole].from) }
+}
+
+proof fn sharing_is_mutual(network: Network, pole: Int, other: Int) {
+  require 0 <= pole < network.wires.size, 0 <= other < network.wires.size
+  claim in_common(network, pole, other) == in_common(network, other, pole)
+  decreases pole + other
+
+  if pole > other {
+    sharing_is_mutual(network, network.wires[pole].from, other)
+    own_wire_is_not_shared(network, other, pole)
+  } else if other > pole {
+    sharing_is_mutual(network, pole, network.wires[other].from)
+    own_wire_is_not_shared(network, pole, other)
+  }
+}
+
+// The wire that feeds `other` isn't on the way to a pole with a lower number.
+proof fn own_wire_is_not_shared(network: Network, pole: Int, other: Int) {
+  require 0 <= pole < other < network.wires.size
+  claim in_common(network, pole, other) == in_common(network, pole, network.wires[other].from)
+  decreases pole
+
+  if pole > 0 {
+    own_wire_is_not_shared(network, network.wires[pole].from, other)
+  }
+}
