@@ -97,3 +97,52 @@ proof fn own_wire_is_not_shared(network: Network, pole: Int, other: Int) {
     own_wire_is_not_shared(network, network.wires[pole].from, other)
   }
 }
+
+// The walk passes each pole's current inward, starting with the last pole. This says whether what's
+// drawn at `pole` has reached `through`, once the poles from `done` on have had their turn.
+pub spec fn has_reached(network: Network, through: Int, pole: Int, done: Int) -> Bool {
+  claim if done <= through + 1 { result == feeds(network, through, pole) }
+  decreases pole
+
+  if pole <= through or pole <= 0 or pole < done or pole >= network.wires.size {
+    return pole == through
+  }
+
+  has_reached(network, through, network.wires[pole].from, done)
+}
+
+// The current that has reached a pole by then.
+pub spec fn gathered(network: Network, draws: [Draw], pole: Int, done: Int) -> Int {
+  draws.sum(draw => if has_reached(network, pole, draw.pole, done) {
+    Int(draw.milliamps)
+  } else {
+    0
+  })
+}
+
+// On its turn, a pole passes all that has reached it to the pole before it.
+pub proof fn turn_passes_current(network: Network, draws: [Draw], turn: Int, pole: Int) {
+  require 0 < turn < network.wires.size, pole >= 0
+  claim gathered(network, draws, pole, turn)
+    == gathered(network, draws, pole, turn + 1)
+      + if pole == network.wires[turn].from { gathered(network, draws, turn, turn + 1) } else { 0 }
+
+  if draws.last() is some(last) {
+    turn_passes_current(network, draws[..draws.size - 1], turn, pole)
+    turn_passes_draw(network, turn, pole, last.pole)
+  }
+}
+
+proof fn turn_passes_draw(network: Network, turn: Int, through: Int, pole: Int) {
+  require 0 < turn < network.wires.size, through >= 0
+
+  spec had = has_reached(network, through, pole, turn + 1)
+  spec gets = through == network.wires[turn].from and has_reached(network, turn, pole, turn + 1)
+  claim has_reached(network, through, pole, turn) == (had or gets) and not (had and gets)
+
+  decreases pole
+
+  if turn <= pole < network.wires.size {
+    turn_passes_draw(network, turn, through, network.wires[pole].from)
+  }
+}

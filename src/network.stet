@@ -1,7 +1,7 @@
 // The wires of a minigrid, as a tree with the plant at its root.
 //
 // Resistance is in microohms and current is in milliamps, so a drop is a whole number of nanovolts.
-import ./circuit { feeds }
+import ./circuit { drop_at, feeds, flow, gathered, turn_passes_current }
 
 pub const plant = 0
 
@@ -67,13 +67,32 @@ pub fn Network.poles_beyond(self, start: Size) -> List<Bool> {
 // back out, it adds up what each wire loses.
 pub fn Network.walk(self, draws: [Draw]) -> List<Int> {
   require every draw in draws { draw.pole < @wires.size }
+  claim result.size == @wires.size
+  claim every pole in 0..@wires.size { result[pole] == drop_at(self, draws, pole) }
 
   var flows = List.filled(@wires.size, 0)
-  for draw in draws { flows[draw.pole] += draw.milliamps }
-  for pole in reverse 1..@wires.size { flows[@wires[pole].from] += flows[pole] }
+  for at, draw in draws {
+    invariant every each in 0..@wires.size {
+      flows[each] == gathered(self, draws[..at], each, @wires.size)
+    }
+
+    flows[draw.pole] += draw.milliamps
+  }
+
+  for pole in reverse 1..@wires.size {
+    invariant every each in 0..@wires.size { flows[each] == gathered(self, draws, each, pole) }
+
+    flows[@wires[pole].from] += flows[pole]
+    prove every each in 0..@wires.size { flows[each] == gathered(self, draws, each, pole) } by {
+      turn_passes_current(self, draws, pole, each)
+    }
+  }
 
   var drops = List.filled(@wires.size, 0)
   for pole in 1..@wires.size {
+    invariant every each in 0..pole { drops[each] == drop_at(self, draws, each) }
+
+    prove flows[pole] == flow(self, draws, pole)
     wire = @wires[pole]
     drops[pole] = drops[wire.from] + wire.microohms * flows[pole]
   }
