@@ -2,6 +2,7 @@
 // the table of shared resistance nor the vector code.
 import parallel
 import ./admission { Decision, approved_connections }
+import ./circuit { drop_at }
 import ./grid { Dip }
 import ./network { Draw, Network }
 import ./village { Connection, Phase, Village }
@@ -25,25 +26,55 @@ fn harms_nobody(
   present: [Connection],
   added: [Connection],
 ) -> Bool {
-  parallel
-    .filled_by(village.hours.size, hour => {
-      Phase.all.all(phase => {
-        is_harmless(
+  claim if result {
+    every hour in 0..village.hours.size {
+      every phase: Phase {
+        spares_everyone(
           network,
           village.draws(present, phase, hour),
           village.draws(added, phase, hour),
           village.supply.allowed_drop(),
         )
-      })
+      }
+    }
+  }
+
+  allowed_drop = village.supply.allowed_drop()
+  safe_hours = parallel.filled_by(village.hours.size, hour => {
+    Phase.all.all(phase => {
+      is_harmless(
+        network,
+        village.draws(present, phase, hour),
+        village.draws(added, phase, hour),
+        allowed_drop,
+      )
     })
-    .all(is_safe => is_safe)
+  })
+
+  not safe_hours.has(false)
 }
 
 fn is_harmless(network: Network, present: [Draw], added: [Draw], allowed_drop: Int) -> Bool {
+  claim result == spares_everyone(network, present, added, allowed_drop)
+
   before = network.walk(present)
   after = network.walk(present + added)
   added.all(draw => after[draw.pole] <= allowed_drop)
     and present.all(draw => after[draw.pole] <= max(allowed_drop, before[draw.pole]))
+}
+
+// The harm that must never happen, by Ohm's law: a customer is too low, and is new or worse off.
+spec fn spares_everyone(
+  network: Network,
+  present: [Draw],
+  added: [Draw],
+  allowed_drop: Int,
+) -> Bool {
+  (every draw in added { drop_at(network, present + added, draw.pole) <= allowed_drop })
+    and every draw in present {
+      drop_at(network, present + added, draw.pole) <= allowed_drop
+        or drop_at(network, present + added, draw.pole) <= drop_at(network, present, draw.pole)
+    }
 }
 
 // Says whether each dip is what the walk gives at that point in the list, and whether each refusal

@@ -14,6 +14,7 @@ pub data Plan {
 
 pub fn Plan.of(village: Village) -> Plan {
   claim result.passes_audit(village)
+  claim result.decisions.map(decision => decision.applicant) == village.waiting
 
   var grid = Grid.new(village)
   dips = parallel.map(village.connected, connection => grid.worst_dip_of(village, connection))
