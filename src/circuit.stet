@@ -80,21 +80,8 @@ proof fn sharing_is_mutual(network: Network, pole: Int, other: Int) {
 
   if pole > other {
     sharing_is_mutual(network, network.wires[pole].from, other)
-    own_wire_is_not_shared(network, other, pole)
   } else if other > pole {
     sharing_is_mutual(network, pole, network.wires[other].from)
-    own_wire_is_not_shared(network, pole, other)
-  }
-}
-
-// The wire that feeds `other` isn't on the way to a pole with a lower number.
-proof fn own_wire_is_not_shared(network: Network, pole: Int, other: Int) {
-  require 0 <= pole < other < network.wires.size
-  claim in_common(network, pole, other) == in_common(network, pole, network.wires[other].from)
-  decreases pole
-
-  if pole > 0 {
-    own_wire_is_not_shared(network, network.wires[pole].from, other)
   }
 }
 

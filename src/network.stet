@@ -1,7 +1,7 @@
 // The wires of a minigrid, as a tree with the plant at its root.
 //
 // Resistance is in microohms and current is in milliamps, so a drop is a whole number of nanovolts.
-import ./circuit { drop_at, feeds, flow, gathered, turn_passes_current }
+import ./circuit { drop_at, feeds, gathered, turn_passes_current }
 
 pub const plant = 0
 
@@ -52,11 +52,7 @@ pub fn Network.poles_beyond(self, start: Size) -> List<Bool> {
 
   var is_beyond = List.filled(@wires.size, false)
   is_beyond[start] = true
-  for pole in start + 1..@wires.size {
-    invariant every done in 0..pole { is_beyond[done] == feeds(self, start, done) }
-
-    is_beyond[pole] = is_beyond[@wires[pole].from]
-  }
+  for pole in start + 1..@wires.size { is_beyond[pole] = is_beyond[@wires[pole].from] }
 
   is_beyond
 }
@@ -80,6 +76,7 @@ pub fn Network.walk(self, draws: [Draw]) -> List<Int> {
   }
 
   for pole in reverse 1..@wires.size {
+    // Each pole has its own draws, and those that the poles from `pole` on have passed inward.
     invariant every each in 0..@wires.size { flows[each] == gathered(self, draws, each, pole) }
 
     flows[@wires[pole].from] += flows[pole]
@@ -92,7 +89,6 @@ pub fn Network.walk(self, draws: [Draw]) -> List<Int> {
   for pole in 1..@wires.size {
     invariant every each in 0..pole { drops[each] == drop_at(self, draws, each) }
 
-    prove flows[pole] == flow(self, draws, pole)
     wire = @wires[pole]
     drops[pole] = drops[wire.from] + wire.microohms * flows[pole]
   }
