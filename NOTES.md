@@ -3,7 +3,7 @@
 ## Open questions about the spec
 - **What is one cable upgrade?** Taken as one wire, restrung with one cable that has less resistance. Upgrades of several wires together aren't searched.
 - **Does the upgrade come before or after the approved connections?** After. Every approval stands, on its phase, and only the refused applicants are considered again, in waiting order. Starting the list over could let a mill displace homes that were just promised power.
-- **What if a customer is already too low?** That doesn't close the whole grid. An applicant is refused only for an hour in which they would lower that customer further.
+- **What if a customer is already too low?** That doesn't close the whole grid. An applicant is refused only for an hour in which they would lower that customer further. Currents are still worked out at the minimum voltage, so a motor that's below it may draw more than is modeled.
 - **Is voltage the only limit?** The spec names no other, so the plant's capacity and the cables' current ratings aren't checked.
 - **Is a mill on one phase?** The spec gives each customer one phase, so three-phase connections aren't modeled.
 
@@ -15,3 +15,16 @@
 5. Each refusal names a customer and an hour, and that customer really would be too low in that hour.
 6. The recommended upgrade really admits the applicants that it names, takes no approval away, and no other upgrade of one wire admits more.
 7. Rounding never makes the grid look better than it is.
+
+## Other rules
+- Exactly the minimum voltage is allowed.
+- An applicant needs the minimum in every hour, even one in which they draw nothing.
+- A refusal doesn't stop the list, so a small load can be approved behind a large one that was refused.
+- A phase's worst voltage is the lowest of the applicant's own in any hour, and of anyone else's in an hour when the applicant lowers it. The phase where that's highest is chosen, and a tie goes to A, then B.
+- If several customers or hours are equally low, the report names the applicant, or else the customer who's listed first, and then the earliest hour.
+- An upgrade's price is its length times the new cable's price. Of upgrades that admit as many for the same price, the first in wires.csv is chosen, and then the first in cables.csv.
+- Customers who are too low already are listed, each with their worst hour.
+- A modeled voltage of zero or less is shown as "no voltage left".
+- Customers, cables, loads and hours each need a name of their own. Names are case-sensitive, spaces around them are ignored, and control characters are refused.
+- Extra columns are ignored, except in loads.csv, where each is a load. That file needs at least one hour, and a blank or negative load is refused.
+- So that no sum can overflow, a route from the plant has at most 2,000 ohms, and everyone's peak currents add up to at most 2,000,000 amps. Lengths and prices go up to a billion, volts and ohms per km to a million, and watts to 4,294,967,295.
