@@ -1,5 +1,6 @@
-// Goes down the waiting list, and approves or refuses each applicant.
+// Goes down a line's waiting list, and approves or refuses each applicant.
 import ./grid { Dip, Grid }
+import ./line { Member }
 import ./village { Connection, Phase, Village }
 
 // An approval has the worst dip on its phase, and a refusal has the worst on each of the three.
@@ -18,30 +19,30 @@ pub fn approved_connections(decisions: [Decision]) -> List<Connection> {
 }
 
 // Returns a decision for each applicant, and connects those who are approved.
-pub fn admit(edit grid: Grid, village: Village) -> List<Decision> {
+pub fn admit(edit grid: Grid, village: Village, waiting: [Member]) -> List<Decision> {
   // Everyone gets one decision, in waiting order.
-  claim result.size == village.waiting.size
-  claim every place, decision in result { decision.applicant == village.waiting[place] }
+  claim result.size == waiting.size
+  claim every place, decision in result { decision.applicant == waiting[place].customer }
 
   var decisions = List<Decision>()
-  for applicant in village.waiting { decisions.push(consider(edit grid, village, applicant)) }
+  for applicant in waiting { decisions.push(consider(edit grid, village, applicant)) }
 
   decisions
 }
 
 // Decides on one applicant, and connects them if they're approved.
-pub fn consider(edit grid: Grid, village: Village, applicant: Size) -> Decision {
-  claim result.applicant == applicant
+pub fn consider(edit grid: Grid, village: Village, applicant: Member) -> Decision {
+  claim result.applicant == applicant.customer
 
   dips = [
-    grid.worst_dip_with(village, Connection { customer: applicant, phase: :a }),
-    grid.worst_dip_with(village, Connection { customer: applicant, phase: :b }),
-    grid.worst_dip_with(village, Connection { customer: applicant, phase: :c }),
+    grid.worst_dip_with(village, applicant, :a),
+    grid.worst_dip_with(village, applicant, :b),
+    grid.worst_dip_with(village, applicant, :c),
   ]
 
-  decision = Decision { applicant, verdict: judge(dips, village.supply.allowed_drop()) }
-  if decision.connection() is some(connection) { grid.connect(village, connection) }
-  decision
+  verdict = judge(dips, village.supply.allowed_drop())
+  if verdict is :approved(phase, _) { grid.connect(village, applicant, phase) }
+  Decision { applicant: applicant.customer, verdict }
 }
 
 // Chooses the phase that leaves the most room, given the worst dip on each.

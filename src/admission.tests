@@ -1,10 +1,8 @@
 import ./model
+import ./plan { Plan }
 import ./samples { Sketch, any_village }
 
-fn decisions_for(village: Village) -> List<Decision> {
-  var grid = Grid.new(village)
-  admit(edit grid, village)
-}
+fn decisions_for(village: Village) -> List<Decision> { Plan.of(village).decisions }
 
 // Returns each applicant's phase, or a dash for a refusal.
 fn phases(sketch: Sketch) -> Text {

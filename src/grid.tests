@@ -1,13 +1,16 @@
 import sim
+import ./line { lines_of }
 import ./model
 import ./samples { Sketch, any_village }
+import ./village { Connection }
 
 const volt = 1_000_000_000
 
 // Tries the first applicant.
 fn worst_dip(sketch: Sketch, phase: Phase) -> Dip {
   village = sketch.village()
-  Grid.new(village).worst_dip_with(village, Connection { customer: village.waiting[0], phase })
+  line = lines_of(village).first_where(each => not each.waiting.is_empty()) else panic("one waits")
+  Grid.new(village, line).worst_dip_with(village, line.waiting[0], phase)
 }
 
 test "an applicant near the plant lowers a customer further out, on that phase alone" {
@@ -38,19 +41,24 @@ test "a tie between two neighbors names the one who's listed first" {
 
 test "the worst dips are those of the model" (size: u8) {
   village = any_village(size)
-  var grid = Grid.new(village), connected = copy village.connected
-  for customer in village.waiting {
-    connection = Connection { customer, phase: sim.one_of(Phase.all) }
-    expect grid.worst_dip_with(village, connection)
-      == model.worst_dip(village, connected, connection)
-    grid.connect(village, connection)
-    connected.push(connection)
-  }
+  var connected = copy village.connected
+  for line in lines_of(village) {
+    var grid = Grid.new(village, line), members = copy line.connected
+    for member in line.waiting {
+      connection = Connection { customer: member.customer, phase: sim.one_of(Phase.all) }
+      expect grid.worst_dip_with(village, member, connection.phase)
+        == model.worst_dip(village, connected, connection)
+      grid.connect(village, member, connection.phase)
+      connected.push(connection)
+      members.push((member, connection.phase))
+    }
 
-  by_hour = List.filled_by(village.hours.size, hour => model.drops(village, connected, hour))
-  for index, connection in connected {
-    dip = grid.worst_dip_of(village, connection)
-    expect by_hour.find_max_by(drops => drops[index]) == dip.hour
-    expect by_hour[dip.hour][index] == dip.drop
+    by_hour = List.filled_by(village.hours.size, hour => model.drops(village, connected, hour))
+    for (member, phase) in members {
+      index = connected.find(Connection { customer: member.customer, phase }) else panic("it's on")
+      dip = grid.worst_dip_of(member, phase)
+      expect by_hour.find_max_by(drops => drops[index]) == dip.hour
+      expect by_hour[dip.hour][index] == dip.drop
+    }
   }
 }

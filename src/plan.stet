@@ -1,9 +1,10 @@
 // All that the command works out for a village.
 import parallel
-import ./admission { Decision, admit, approved_connections }
+import ./admission { Decision, Verdict, admit, approved_connections }
 import ./audit { is_sound }
 import ./grid { Dip, Grid }
-import ./upgrade { Upgrade, best_upgrade }
+import ./line { Line, lines_of }
+import ./upgrade { Upgrade, best_upgrade, choose }
 import ./village { Village }
 
 pub data Plan {
@@ -16,15 +17,40 @@ pub fn Plan.of(village: Village) -> Plan {
   claim result.passes_audit(village)
   claim result.decisions.map(decision => decision.applicant) == village.waiting
 
-  var grid = Grid.new(village)
-  dips = parallel.map(village.connected, connection => grid.worst_dip_of(village, connection))
-  already_low = dips.filter(dip => dip.drop > village.supply.allowed_drop())
-  decisions = admit(edit grid, village)
-  grid.settle()
-
-  plan = Plan { already_low, decisions, upgrade: best_upgrade(grid, village, decisions) }
+  plan = combine(village, parallel.map(lines_of(village), line => plan_line(village, line)))
   if not plan.passes_audit(village) { panic("the plan disagrees with a walk along the wires") }
   plan
+}
+
+fn plan_line(village: Village, line: Line) -> Plan {
+  var grid = Grid.new(village, line)
+  dips = line.connected.map(((member, phase)) => grid.worst_dip_of(member, phase))
+  already_low = dips.filter(dip => dip.drop > village.supply.allowed_drop())
+  decisions = admit(edit grid, village, line.waiting)
+  grid.settle()
+  Plan { already_low, decisions, upgrade: best_upgrade(grid, village, line, decisions) }
+}
+
+// Puts the plans for all of the lines back in the order of the files.
+fn combine(village: Village, plans: [Plan]) -> Plan {
+  claim result.decisions.map(decision => decision.applicant) == village.waiting
+
+  var already_low = plans.flat_map(plan => plan.already_low)
+  already_low.sort_by_int(dip => dip.customer)
+
+  var verdicts: List<Verdict?> = List.filled(village.customers.size, none)
+  for plan in plans {
+    for decision in plan.decisions { verdicts[decision.applicant] = decision.verdict }
+  }
+
+  decisions = village.waiting.map(applicant => Decision {
+    applicant,
+    verdict: verdicts[applicant] else panic("each applicant is on a line"),
+  })
+
+  var upgrades = plans.filter_map(plan => plan.upgrade)
+  upgrades.sort_by_int(upgrade => upgrade.span.row)
+  Plan { already_low, decisions, upgrade: choose(upgrades) }
 }
 
 fn Plan.passes_audit(self, village: Village) -> Bool {

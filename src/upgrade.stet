@@ -2,8 +2,9 @@
 import parallel
 import ./admission { Decision, consider }
 import ./grid { Dip, Grid }
+import ./line { Line, Member }
 import ./network { Microohms }
-import ./village { Connection, Phase, Village }
+import ./village { Phase, Village }
 import ./wiring { Cable, Span }
 
 // `admitted` has the approvals that it would add, in waiting order.
@@ -13,23 +14,36 @@ pub fn Upgrade.microohms(self) -> Microohms { Microohms(@cable.microohms(@span.m
 
 pub fn Upgrade.naira(self) -> Int { @cable.naira_per_metre * @span.metres }
 
-data Refusal { applicant: Size, dips: [Dip; 3] }
+// `poles` has the pole of the customer in each dip.
+data Refusal { applicant: Member, dips: [Dip; 3], poles: List<Size> }
 
-// `grid` has everyone who's connected or was approved by `decisions`, and they all stay as they
-// are.
-pub fn best_upgrade(grid: Grid, village: Village, decisions: [Decision]) -> Upgrade? {
-  refusals = decisions.filter_map(decision => {
-    :refused(dips) = decision.verdict else return none
-    Refusal { applicant: decision.applicant, dips }
-  })
+// An upgrade of the wire that feeds one of a line's poles.
+data Candidate { pole: Size, upgrade: Upgrade }
 
-  choose(parallel.map(candidates(village, refusals), upgrade => {
-    Upgrade { ..upgrade, admitted: admitted_by(upgrade, grid, village, refusals) }
+// Returns the best upgrade on one line. `grid` has everyone who's connected or was approved by
+// `decisions`, and they all stay as they are.
+pub fn best_upgrade(grid: Grid, village: Village, line: Line, decisions: [Decision]) -> Upgrade? {
+  refusals = refusals_in(line, decisions)
+  choose(parallel.map(candidates(village, line, refusals), candidate => {
+    Upgrade { ..candidate.upgrade, admitted: admitted_by(candidate, grid, village, line, refusals) }
   }))
 }
 
+fn refusals_in(line: Line, decisions: [Decision]) -> List<Refusal> {
+  members = line.connected.map(((member, _)) => member) + line.waiting
+  poles = Map.of(members, member => (member.customer, member.pole))
+  var refusals = List<Refusal>()
+  for place, decision in decisions {
+    :refused(dips) = decision.verdict else continue
+    named = dips.map(dip => poles.get(dip.customer) else panic("a dip is on its applicant's line"))
+    refusals.push(Refusal { applicant: line.waiting[place], dips, poles: named })
+  }
+
+  refusals
+}
+
 // Chooses the upgrade that admits the most, then the cheapest, and then the first.
-fn choose(upgrades: [Upgrade]) -> Upgrade? {
+pub fn choose(upgrades: [Upgrade]) -> Upgrade? {
   claim (result is none) == upgrades.all(upgrade => upgrade.admitted.is_empty())
   claim if result is some(best) {
     upgrades.has(best) and every other in upgrades {
@@ -45,28 +59,31 @@ fn choose(upgrades: [Upgrade]) -> Upgrade? {
 
 // Lists each thicker cable for each wire that feeds someone whom a refusal names. No other wire can
 // help, since those customers would stay as low as they were.
-fn candidates(village: Village, refusals: [Refusal]) -> List<Upgrade> {
-  named_poles =
-    refusals.flat_map(refusal => refusal.dips.map(dip => village.customers[dip.customer].pole))
-  var upgrades = List<Upgrade>()
-  for span in village.wiring.spans {
-    is_beyond = village.wiring.network.poles_beyond(span.pole)
+fn candidates(village: Village, line: Line, refusals: [Refusal]) -> List<Candidate> {
+  named_poles = refusals.flat_map(refusal => refusal.poles)
+  var found = List<Candidate>()
+  for wire in line.spans {
+    is_beyond = line.network.poles_beyond(wire.pole)
     if not named_poles.any(pole => is_beyond[pole]) { continue }
+    span = village.wiring.spans[wire.span]
     for cable in village.wiring.cables {
-      if cable.ohms_per_km < span.cable.ohms_per_km { upgrades.push(Upgrade { span, cable }) }
+      if cable.ohms_per_km < span.cable.ohms_per_km {
+        found.push(Candidate { pole: wire.pole, upgrade: Upgrade { span, cable } })
+      }
     }
   }
 
-  upgrades
+  found
 }
 
 fn admitted_by(
-  upgrade: Upgrade,
+  candidate: Candidate,
   grid: Grid,
   village: Village,
+  line: Line,
   refusals: [Refusal],
 ) -> List<Decision> {
-  var trial = grid.restrung(village, upgrade.span.pole, upgrade.microohms())
+  var trial = grid.restrung(village, line, candidate.pole, candidate.upgrade.microohms())
   var admitted = List<Decision>()
   for refusal in refusals {
     if refusal.still_holds(trial, village) { continue }
@@ -81,8 +98,7 @@ fn admitted_by(
 // refusals by three drops, where considering one again takes several years of them.
 fn Refusal.still_holds(self, grid: Grid, village: Village) -> Bool {
   Phase.all.all(phase => {
-    dip = @dips[Int(phase)]
-    connection = Connection { customer: @applicant, phase }
-    grid.drop_with(village, connection, dip.customer, dip.hour) > village.supply.allowed_drop()
+    (pole, hour) = (@poles[Int(phase)], @dips[Int(phase)].hour)
+    grid.drop_with(village, @applicant, phase, pole, hour) > village.supply.allowed_drop()
   })
 }

@@ -1,12 +1,8 @@
-import ./admission { admit }
 import ./model
+import ./plan { Plan }
 import ./samples { Sketch, any_village }
 
-fn upgrade_for(village: Village) -> Upgrade? {
-  var grid = Grid.new(village)
-  decisions = admit(edit grid, village)
-  best_upgrade(grid, village, decisions)
-}
+fn upgrade_for(village: Village) -> Upgrade? { Plan.of(village).upgrade }
 
 // Returns the pole that the wire feeds, the cable, and the names of those it admits.
 fn summary(sketch: Sketch) -> Text {

@@ -17,8 +17,8 @@ data WireRow { from: Name, to: Name, metres: Metres, cable: Name }
 
 WireRow is csv.Csv
 
-// A wire in the operator's terms. `pole` is the one that it feeds.
-pub data Span { pole: Size, metres: Metres, cable: Cable }
+// A wire in the operator's terms. `row` is its place in wires.csv, and it feeds `pole`.
+pub data Span { row: Size, pole: Size, metres: Metres, cable: Cable }
 
 // `spans` is in the order of wires.csv.
 pub data Wiring { network: Network, pole_names: List<Text>, spans: List<Span>, cables: List<Cable> }
@@ -48,7 +48,7 @@ pub fn Wiring.read(cables_sheet: Sheet, wires_sheet: Sheet) -> Wiring {
       }
 
       pole = network.extend(Wire { from, microohms: Microohms(microohms) })
-      spans[index] = Span { pole, metres: wire.metres, cable }
+      spans[index] = Span { row: index, pole, metres: wire.metres, cable }
       pole_names.push(wire.to)
       routes.push(route)
     }
