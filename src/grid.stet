@@ -62,7 +62,7 @@ pub fn Grid.restrung(self, village: Village, line: Line, pole: Size, microohms: 
   for edit feeder in feeders {
     var flow: List<Milliamps> = List.filled(village.hours.size, 0)
     for member in feeder.members {
-      if is_beyond[member.pole] { add_currents(edit flow, village.milliamps(member.customer)) }
+      if is_beyond[member.pole] { add_currents(edit flow, village.year(member.customer)) }
     }
 
     feeder.drops.add(Change.new(corrections, flow))
@@ -109,7 +109,7 @@ pub fn Grid.drop_with(
   hour: Size,
 ) -> Int {
   @feeders[Int(phase)].drops.at(pole, hour)
-    + Int(@shared(member.pole, pole)) * village.milliamps(member.customer)[hour]
+    + Int(@shared(member.pole, pole)) * village.milliamps(member.customer, hour)
 }
 
 // Returns a connected customer's largest drop, in the first hour that has it.
@@ -124,7 +124,7 @@ fn Grid.shared(self, pole: Size, other: Size) -> i32 {
 
 fn Grid.change_for(self, village: Village, member: Member) -> Change {
   shared = List.filled_by(@corrections.size, other => @shared(member.pole, other))
-  Change.new(shared, village.milliamps(member.customer))
+  Change.new(shared, village.year(member.customer))
 }
 
 // `ceiling` is a number that the customer's drop wouldn't exceed.

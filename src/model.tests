@@ -1,4 +1,5 @@
-// A slow model of the spec, which tries every customer in every hour and calls none of the code.
+// A slow model of the spec, which tries every customer in every hour and only calls the code
+// to look up a current.
 import ./admission { Decision }
 import ./grid { Dip }
 import ./upgrade { Upgrade }
@@ -21,7 +22,7 @@ pub fn drops(village: Village, connections: [Connection], hour: Size) -> List<In
   wires = village.wiring.network.wires
   var flows = List.filled(wires.size, [0, 0, 0])
   for Connection { customer, phase } in connections {
-    milliamps = village.profiles[village.customers[customer].profile].milliamps[hour]
+    milliamps = village.milliamps(customer, hour)
     for wire in route(village, customer) { flows[wire][Int(phase)] += milliamps }
   }
 

@@ -1,7 +1,9 @@
 // All that's known about a village: its wires, its customers, its waiting list and their loads.
 import csv
+import ./load_sheet { LoadSheet, too_much_current }
+import ./loads { Loads }
 import ./network { Draw, Milliamps, max_total_milliamps }
-import ./sheet { Name, Sheet, is_name }
+import ./sheet { Name, Sheet }
 import ./supply { Supply }
 import ./wiring { Wiring }
 
@@ -11,20 +13,17 @@ pub table Phase | letter: Str {
   c             | "C"
 }
 
-// Someone who is connected or waiting. `profile` is an index into the village's profiles.
+// Someone who is connected or waiting. `profile` is their column among the village's loads.
 pub data Customer { name: Text, pole: Size, profile: Size }
 
 // `customer` is an index into the village's customers.
 pub data Connection { customer: Size, phase: Phase }
 
-// One column of loads.csv, as the current in each hour. Any number of customers can share it.
-pub data Profile { name: Text, milliamps: List<Milliamps> }
-
 pub data Village {
   supply: Supply,
   wiring: Wiring,
   hours: List<Text>,  // what loads.csv calls each hour
-  profiles: List<Profile>,
+  loads: Loads,
   customers: List<Customer> = [],  // those who are connected, and then those who are waiting
   connected: List<Connection> = [],
   waiting: List<Size> = [],
@@ -38,23 +37,28 @@ data WaitingRow { name: Name, pole: Name, load: Name }
 CustomerRow is csv.Csv
 WaitingRow is csv.Csv
 
+// Returns the current that a customer draws in an hour.
+pub fn Village.milliamps(self, customer: Size, hour: Size) -> Milliamps {
+  @loads.milliamps(@customers[customer].profile, hour)
+}
+
 // Returns the current that a customer draws in each hour.
-pub fn Village.milliamps(self, customer: Size) -> [Milliamps] {
-  @profiles[@customers[customer].profile].milliamps
+pub fn Village.year(self, customer: Size) -> List<Milliamps> {
+  List.filled_by(@hours.size, hour => @milliamps(customer, hour))
 }
 
 // Returns what those of the connections that are on a phase draw in an hour.
 pub fn Village.draws(self, connections: [Connection], phase: Phase, hour: Size) -> List<Draw> {
   connections.filter(connection => connection.phase == phase).map(connection => Draw {
     pole: @customers[connection.customer].pole,
-    milliamps: @milliamps(connection.customer)[hour],
+    milliamps: @milliamps(connection.customer, hour),
   })
 }
 
 pub fn Village.read(supply: Supply, sheets: Sheets) -> Village {
   wiring = Wiring.read(sheets.cables, sheets.wires)
-  (hours, profiles) = read_loads(supply, sheets.loads)
-  var roll = Roll.new(wiring, profiles), connected = List<Connection>(), waiting = List<Size>()
+  LoadSheet { hours, names, loads } = LoadSheet.read(supply, sheets.loads)
+  var roll = Roll.new(wiring, names, loads), connected = List<Connection>(), waiting = List<Size>()
 
   for row in sheets.customers.rows<CustomerRow>() {
     CustomerRow { name, pole, phase: letter, load } = row.cells
@@ -76,47 +80,8 @@ pub fn Village.read(supply: Supply, sheets: Sheets) -> Village {
     waiting.push(customer)
   }
 
-  Village { supply, wiring, hours, profiles, customers: roll.customers, connected, waiting }
+  Village { supply, wiring, hours, loads, customers: roll.customers, connected, waiting }
 }
-
-const too_much_current = "the loads come to more than 2,000,000 amps"
-
-// Reads the hours' labels from the first column, and a profile in watts from each of the others.
-fn read_loads(supply: Supply, sheet: Sheet) -> (List<Text>, List<Profile>) {
-  var reader = sheet.reader(), hours = Set<Text>()
-  if reader.names.first() != "hour" { fail sheet.mistake(none, "the first column has to be hour") }
-  if not reader.names.all(name => is_name(name)) {
-    fail sheet.mistake(none, "a heading can't be blank or have control characters")
-  }
-
-  var profiles = reader.names[1..].map(name => Profile { name, milliamps: [] })
-  while sheet.advance(edit reader) {
-    hour = reader.row[0].trim()
-    if not is_name(hour) {
-      fail sheet.mistake(reader.line, "hour: can't be blank or have control characters")
-    }
-
-    if hours.has(hour) {
-      fail sheet.mistake(reader.line, "the hour {hour} is listed twice")
-    }
-
-    hours.add(hour)
-    for column, edit profile in profiles {
-      watts = read_watts(reader.row[column + 1]) else fail sheet.mistake(
-        reader.line,
-        "{profile.name}: has to be whole watts, from 0 to 4,294,967,295",
-      )
-      milliamps = supply.current(watts) else fail sheet.mistake(reader.line, too_much_current)
-      profile.milliamps.push(milliamps)
-    }
-  }
-
-  // With no hours, every applicant would be approved.
-  if hours.is_empty() { fail sheet.mistake(none, "there are no hours") }
-  (hours.keys(), profiles)
-}
-
-fn read_watts(cell: Str) -> u32? { u32.of(try cell.trim().to_int()) }
 
 // Collects the customers from both files, and checks each against what came before.
 type Roll {
@@ -130,12 +95,12 @@ type Roll {
 
 type BadCustomer { message: Text }
 
-fn Roll.new(wiring: Wiring, profiles: [Profile]) -> Roll {
+fn Roll.new(wiring: Wiring, profile_names: [Text], loads: Loads) -> Roll {
   var roll = Roll { poles: Map(), profiles: Map(), peaks: [] }
   for pole, name in wiring.pole_names { roll.poles[name] = pole }
-  for index, profile in profiles {
-    roll.profiles[profile.name] = index
-    roll.peaks.push(profile.milliamps.max() else panic("there's at least one hour"))
+  for profile, name in profile_names {
+    roll.profiles[name] = profile
+    roll.peaks.push(loads.peak(profile))
   }
 
   roll

@@ -1,0 +1,182 @@
+// Every load in 32 hours, stored so that one load's hours can go straight into vector registers.
+import lanes as vector
+import cpu/simd512
+import ./network { Milliamps }
+import ./scale { Factor, Scale, scaled, table_watts }
+
+pub const lanes = 32
+
+pub type Lane = Int where 0 <= it < lanes
+
+// One load's current in each of a block's hours.
+pub type Tile = [Milliamps; lanes]
+
+// Most loads are small, and have a byte of watts for each hour. Any other has `wide_mark` as its
+// first byte, and then its index in `wide`.
+pub type Block { factor: Factor, watts: List<u8>, wide: List<Tile> }
+
+const wide_mark: u8 = 255
+
+pub inline fn Block.tile(self, profile: Size) -> Tile {
+  bytes = @watts[profile * lanes..][..lanes]
+  if bytes[0] == wide_mark { return @wide[wide_index(bytes)] }
+
+  var tile: Tile = [0; lanes]
+  for k in 0..lanes { tile[k] = scaled(bytes[k], @factor) }
+
+  tile
+}
+
+pub inline fn Block.milliamps(self, profile: Size, lane: Lane) -> Milliamps {
+  bytes = @watts[profile * lanes..][..lanes]
+  if bytes[0] == wide_mark { @wide[wide_index(bytes)][lane] } else { scaled(bytes[lane], @factor) }
+}
+
+inline fn wide_index(bytes: [u8]) -> Size { bytes.load_le32(4) }
+
+// A block's loads as they're read, with a row for each hour. A load is `ones + 100 * hundreds`
+// watts, unless it's in `large`. A row has room for a vector to be stored past its end.
+pub type Rows {
+  pub readonly width: Size,
+  pub readonly stride: Size,
+  pub ones: List<u8>,
+  pub hundreds: List<u8>,
+  large: List<Large> = [],
+}
+
+data Large { lane: Lane, profile: Size, milliamps: Milliamps }
+
+// Rows are turned into tiles this many loads at a time.
+const strip = 64
+
+pub fn Rows.new(width: Size) -> Rows {
+  stride = width.round_up(strip) + strip
+  zeros = List.filled(lanes * stride, u8(0))
+  Rows { width, stride, ones: zeros, hundreds: zeros }
+}
+
+// Returns false if the load's current is too large to model.
+pub fn Rows.set(edit self, scale: Scale, lane: Lane, profile: Size, watts: u32) -> Bool {
+  if watts < table_watts {
+    @ones[lane * @stride + profile] = u8(watts % 100)
+    @hundreds[lane * @stride + profile] = u8(watts / 100)
+  } else {
+    milliamps = scale.supply.current(watts) else return false
+    @set_large(Large { lane, profile, milliamps })
+  }
+
+  true
+}
+
+fn Rows.set_large(edit self, large: Large) {
+  // These watts only make sure that the load gets a wide tile.
+  @ones[large.lane * @stride + large.profile] = 99
+  @hundreds[large.lane * @stride + large.profile] = 99
+  @large.push(large)
+}
+
+// Each load's largest value in a block. Those that have wide tiles are in `wide`, and not `watts`.
+pub type Peaks { watts: List<u8>, wide: List<(u32, Milliamps)> }
+
+// Fills a row with another block's peaks.
+pub fn Rows.set_peaks(edit self, lane: Lane, peaks: Peaks) {
+  start = lane * @stride
+  @ones[start..start + @width].copy_from(peaks.watts[..@width])
+  @hundreds[start..start + @width].fill(0)
+  for (profile, milliamps) in peaks.wide { @set_large(Large { lane, profile, milliamps }) }
+}
+
+// Returns the rows as a block. They can then be set again.
+pub fn Rows.pack(edit self, scale: Scale) -> (Block, Peaks) {
+  padded = @width.round_up(strip)
+  var watts = List.filled(padded * lanes, u8(0)), peaks = List.filled(padded, u8(0))
+  turn(@ones, @hundreds, @stride, edit watts, edit peaks)
+
+  var wide_profiles = List<u32>()
+  for profile, peak in peaks[..@width] {
+    if peak > scale.most_watts { wide_profiles.push(u32(profile)) }
+  }
+
+  var wide = wide_profiles.map(profile => @wide_tile(scale, profile))
+  for index, profile in wide_profiles {
+    edit bytes = watts[profile * lanes..][..lanes]
+    bytes[0] = wide_mark
+    bytes.store_le32(4, u32(index))
+  }
+
+  for large in @large {
+    wide[wide_index(watts[large.profile * lanes..])][large.lane] = large.milliamps
+  }
+
+  @large.clear()
+  wide_peaks = List.filled_by(wide.size, index => (wide_profiles[index], peak_of(wide[index])))
+  (Block { factor: scale.factor, watts, wide }, Peaks { watts: peaks, wide: wide_peaks })
+}
+
+fn Rows.wide_tile(self, scale: Scale, profile: Size) -> Tile {
+  var tile: Tile = [0; lanes]
+  for k in 0..lanes {
+    at = k * @stride + profile
+    tile[k] = scale.currents[Int(@ones[at]) + 100 * Int(@hundreds[at])]
+  }
+
+  tile
+}
+
+pub inline fn peak_of(tile: Tile) -> Milliamps {
+  var peak: Milliamps = 0
+  for k in 0..lanes { peak = max(peak, tile[k]) }
+
+  peak
+}
+
+// Transposes the rows, so that each load's hours are together, and finds each load's peak. A load
+// of 255 watts or more becomes 255.
+simd fn turn(ones: [u8], hundreds: [u8], stride: Size, edit watts: [u8], edit peaks: [u8]) {
+  simd512.enable()
+
+  for at in 0..peaks.size by strip {
+    edit tiles = watts[at * lanes..][..strip * lanes]
+    var top = [u8(0); strip]
+    for half in 0..2 {
+      var rows = [[u8(0); strip]; 16]
+      for row in 0..16 {
+        start = (16 * half + row) * stride + at
+        rows[row] = as_bytes(ones[start..][..strip], hundreds[start..][..strip])
+        for k in 0..strip { top[k] = max(top[k], rows[row][k]) }
+      }
+
+      // Four shuffles transpose each square of 16 rows by 16 loads.
+      turned = shuffled(shuffled(shuffled(shuffled(rows))))
+      for row in 0..16 {
+        for square in 0..4 {
+          start = (16 * square + row) * lanes + 16 * half
+          for k in 0..16 { tiles[start + k] = turned[row][16 * square + k] }
+        }
+      }
+    }
+
+    peaks[at..][..strip].copy_from(top)
+  }
+}
+
+inline fn as_bytes(ones: [u8], hundreds: [u8]) -> [u8; strip] {
+  worth: [u8; 4] = [0, 100, 200, 255]
+  var bytes = [u8(0); strip]
+  for k in 0..strip {
+    bytes[k] = ones[k].saturating_add(worth[min(hundreds[k], 3)])
+  }
+
+  bytes
+}
+
+inline fn shuffled(rows: [[u8; strip]; 16]) -> [[u8; strip]; 16] {
+  var mixed = [[u8(0); strip]; 16]
+  for row in 0..8 {
+    (low, high) = vector.interleave_u8(rows[row], rows[row + 8], 1)
+    mixed[2 * row] = low
+    mixed[2 * row + 1] = high
+  }
+
+  mixed
+}

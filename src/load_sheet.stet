@@ -1,0 +1,52 @@
+// Reads loads.csv, which has a label and a load for each profile in each hour.
+import ./loads { Loads }
+import ./scale { Scale }
+import ./sheet { Sheet, is_name }
+import ./supply { Supply }
+
+// `hours` and `names` are what the file calls each hour and each profile.
+pub data LoadSheet { hours: List<Text>, names: List<Text>, loads: Loads }
+
+pub const too_much_current = "the loads come to more than 2,000,000 amps"
+
+// Reads the hours' labels from the first column, and a profile in watts from each of the others.
+pub fn LoadSheet.read(supply: Supply, sheet: Sheet) -> LoadSheet {
+  var reader = sheet.reader(), hours = Set<Text>()
+  if reader.names.first() != "hour" { fail sheet.mistake(none, "the first column has to be hour") }
+  if not reader.names.all(name => is_name(name)) {
+    fail sheet.mistake(none, "a heading can't be blank or have control characters")
+  }
+
+  names = copy reader.names[1..]
+  var rows = List<List<u32>>()
+  while sheet.advance(edit reader) {
+    hour = reader.row[0].trim()
+    if not is_name(hour) {
+      fail sheet.mistake(reader.line, "hour: can't be blank or have control characters")
+    }
+
+    if hours.has(hour) {
+      fail sheet.mistake(reader.line, "the hour {hour} is listed twice")
+    }
+
+    hours.add(hour)
+    var row = List<u32>()
+    for column, name in names {
+      watts = read_watts(reader.row[column + 1]) else fail sheet.mistake(
+        reader.line,
+        "{name}: has to be whole watts, from 0 to 4,294,967,295",
+      )
+      if supply.current(watts) is none { fail sheet.mistake(reader.line, too_much_current) }
+      row.push(watts)
+    }
+
+    rows.push(row)
+  }
+
+  // With no hours, every applicant would be approved.
+  if hours.is_empty() { fail sheet.mistake(none, "there are no hours") }
+  loads = Loads.of(Scale.new(supply), names.size, rows)
+  LoadSheet { hours: hours.keys(), names, loads }
+}
+
+fn read_watts(cell: Str) -> u32? { u32.of(try cell.trim().to_int()) }
