@@ -49,4 +49,4 @@ pub fn LoadSheet.read(supply: Supply, sheet: Sheet) -> LoadSheet {
   LoadSheet { hours: hours.keys(), names, loads }
 }
 
-fn read_watts(cell: Str) -> u32? { u32.of(try cell.trim().to_int()) }
+pub fn read_watts(cell: Str) -> u32? { u32.of(try cell.trim().to_int()) }
