@@ -1,4 +1,5 @@
 // Reads loads.csv, which has a label and a load for each profile in each hour.
+import csv
 import ./loads { Loads }
 import ./scale { Scale }
 import ./sheet { Sheet, is_name }
@@ -11,14 +12,8 @@ pub const too_much_current = "the loads come to more than 2,000,000 amps"
 
 // Reads the hours' labels from the first column, and a profile in watts from each of the others.
 pub fn LoadSheet.read(supply: Supply, sheet: Sheet) -> LoadSheet {
-  var reader = sheet.reader(), hours = Set<Text>()
-  if reader.names.first() != "hour" { fail sheet.mistake(none, "the first column has to be hour") }
-  if not reader.names.all(name => is_name(name)) {
-    fail sheet.mistake(none, "a heading can't be blank or have control characters")
-  }
-
-  names = copy reader.names[1..]
-  var rows = List<List<u32>>()
+  var (reader, names) = read_heading(sheet)
+  var hours = Set<Text>(), rows = List<List<u32>>()
   while sheet.advance(edit reader) {
     hour = reader.row[0].trim()
     if not is_name(hour) {
@@ -47,6 +42,18 @@ pub fn LoadSheet.read(supply: Supply, sheet: Sheet) -> LoadSheet {
   if hours.is_empty() { fail sheet.mistake(none, "there are no hours") }
   loads = Loads.of(Scale.new(supply), names.size, rows)
   LoadSheet { hours: hours.keys(), names, loads }
+}
+
+// Returns a reader that's past the heading, and the profiles' names.
+pub fn read_heading(sheet: Sheet) -> (csv.Reader, List<Text>) {
+  reader = sheet.reader()
+  if reader.names.first() != "hour" { fail sheet.mistake(none, "the first column has to be hour") }
+  if not reader.names.all(name => is_name(name)) {
+    fail sheet.mistake(none, "a heading can't be blank or have control characters")
+  }
+
+  names = copy reader.names[1..]
+  (reader, names)
 }
 
 pub fn read_watts(cell: Str) -> u32? { u32.of(try cell.trim().to_int()) }

@@ -2,11 +2,12 @@
 import cli
 import io
 import system
+import ./load_file { read_load_file }
 import ./plan { Plan }
 import ./report { report }
 import ./sheet { Sheet }
 import ./supply { Supply, Volts }
-import ./village { Sheets, Village }
+import ./village { LoadSource, Sheets, Village }
 
 // Decides which applicants a minigrid can connect and on which phase, and finds the cable upgrade
 // that would admit more. FOLDER has cables.csv, wires.csv, loads.csv, customers.csv and
@@ -25,17 +26,23 @@ fn read_sheet(folder: Path, file: Str) -> Sheet {
   Sheet { file, text: io.read_text("{folder}/{file}") }
 }
 
+fn read_loads(supply: Supply, folder: Path) -> LoadSource {
+  if read_load_file(supply, "{folder}/loads.csv") is some(read) { return :ready(read) }
+  :text(read_sheet(folder, "loads.csv"))
+}
+
 fn read_village(options: Options) -> Village {
   folder = options.folder.path()
+  supply = Supply { source: options.plant_volts, minimum: options.min_volts }
   sheets = Sheets {
     cables: read_sheet(folder, "cables.csv"),
     wires: read_sheet(folder, "wires.csv"),
-    loads: read_sheet(folder, "loads.csv"),
+    loads: read_loads(supply, folder),
     customers: read_sheet(folder, "customers.csv"),
     waiting: read_sheet(folder, "waiting.csv"),
   }
 
-  Village.read(Supply { source: options.plant_volts, minimum: options.min_volts }, sheets)
+  Village.read(supply, sheets)
 }
 
 // Prints the message on standard error, with any control characters escaped, and returns the code.

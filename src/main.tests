@@ -6,14 +6,14 @@ const usual = "village --plant-volts 210 --min-volts 200"
 
 // Runs a test's commands on a machine that has a sketch's files in the folder village.
 fn with_village(sketch: Sketch, scene: fn()) {
-  Sheets { cables, wires, loads, customers, waiting } = sketch.sheets()
+  Sheets { cables, wires, customers, waiting, .. } = sketch.sheets()
   scenarios.run(
     main,
     autostart: false,
     files: [
       ("village/cables.csv", cables.text),
       ("village/wires.csv", wires.text),
-      ("village/loads.csv", loads.text),
+      ("village/loads.csv", sketch.loads),
       ("village/customers.csv", customers.text),
       ("village/waiting.csv", waiting.text),
     ],

@@ -45,7 +45,7 @@ pub fn Sketch.sheets(self) -> Sheets {
   Sheets {
     cables: Sheet { file: "cables.csv", text: "cable,ohms_per_km,naira_per_metre\n{@cables}" },
     wires: Sheet { file: "wires.csv", text: "from,to,metres,cable\n{@wires}" },
-    loads: Sheet { file: "loads.csv", text: @loads },
+    loads: :text(Sheet { file: "loads.csv", text: @loads }),
     customers: Sheet { file: "customers.csv", text: "name,pole,phase,load\n{@customers}" },
     waiting: Sheet { file: "waiting.csv", text: "name,pole,load\n{@waiting}" },
   }

@@ -29,7 +29,10 @@ pub data Village {
   waiting: List<Size> = [],
 }
 
-pub data Sheets { cables: Sheet, wires: Sheet, loads: Sheet, customers: Sheet, waiting: Sheet }
+// The text of loads.csv, or what has been read from it already.
+pub type LoadSource = text(Sheet) | ready(LoadSheet)
+
+pub data Sheets { cables: Sheet, wires: Sheet, loads: LoadSource, customers: Sheet, waiting: Sheet }
 
 data CustomerRow { name: Name, pole: Name, phase: Text, load: Name }
 data WaitingRow { name: Name, pole: Name, load: Name }
@@ -55,9 +58,13 @@ pub fn Village.draws(self, connections: [Connection], phase: Phase, hour: Size) 
   })
 }
 
-pub fn Village.read(supply: Supply, sheets: Sheets) -> Village {
+pub fn Village.read(supply: Supply, take sheets: Sheets) -> Village {
   wiring = Wiring.read(sheets.cables, sheets.wires)
-  LoadSheet { hours, names, loads } = LoadSheet.read(supply, sheets.loads)
+  LoadSheet { hours, names, loads } = match take sheets.loads {
+    :text(sheet) => LoadSheet.read(supply, sheet)
+    :ready(read) => read
+  }
+
   var roll = Roll.new(wiring, names, loads), connected = List<Connection>(), waiting = List<Size>()
 
   for row in sheets.customers.rows<CustomerRow>() {

@@ -1,0 +1,160 @@
+// Reads loads.csv on every core, without holding its text. It finds where each row starts, and then
+// reads the rows a block at a time. It gives up if there's any doubt, and leaves the file to
+// `LoadSheet.read`, which reads any CSV and says where a mistake is.
+import cores
+import csv
+import io
+import ./block { Block, Lane, Peaks, Rows, lanes }
+import ./cells { margin, read_cells }
+import ./load_sheet { LoadSheet, read_heading, read_watts }
+import ./loads { Loads, group_hours }
+import ./scale { Scale }
+import ./sheet { Sheet, is_name }
+import ./supply { Supply }
+
+type Doubt {}
+
+// The file is cut into this many pieces for each stage, so that the cores finish close together.
+const pieces = 32
+
+// Returns what `LoadSheet.read` would for the file's text, or none.
+pub fn read_load_file(supply: Supply, path: Path) -> LoadSheet? {
+  {
+    // A pipe can only be read once, so it isn't opened here.
+    if io.stat(path)?.kind != :file { return none }
+    file = io.open(path)
+    file.fail_if_changed(() => read_open_file(Scale.new(supply), file))
+  } catch _ {
+    none
+  }
+}
+
+fn read_open_file(scale: Scale, file: io.File) -> LoadSheet {
+  size = file.size()
+  heading_end = line_ends(file, 0, 1, 0).first() else fail Doubt {}
+  heading = file.read_exact(0, heading_end) else fail Doubt {}
+  (_, names) = read_heading(Sheet { file: file.name, text: heading.utf8() else fail Doubt {} })
+
+  bounds = row_bounds(file, heading_end, size, names.size)
+  hours = group_hours(bounds.size - 1)
+  batches = hours.chunks(max(hours.size.ceil_div(pieces), 4)).list()
+  read = cores.map(batches, batch => read_blocks(scale, file, bounds, names.size, batch))
+
+  var packed = List<(Block, Peaks)>()
+  var labels: List<Text> = List.filled(bounds.size - 1, "")
+  for batch in take read {
+    packed.append(take batch.packed)
+    for (hour, label) in take batch.labels { labels[hour] = label }
+  }
+
+  if Set.of(labels).size != labels.size { fail Doubt {} }
+  LoadSheet { hours: labels, names, loads: Loads.new(scale, names.size, hours, packed) }
+}
+
+// Returns where each row starts, and then the file's size. A row may have blank lines around it.
+fn row_bounds(file: io.File, start: Size, size: Size, width: Size) -> List<Size> {
+  // A row has a label, and a comma and a digit for each load. So most of it needn't be searched
+  // for its end. If a row is too short, it's joined to the next, and reading them both fails.
+  shortest = 1 + 2 * width
+  if size - start < shortest { fail Doubt {} }
+
+  step = max((size - start).ceil_div(pieces), 1 << 16)
+  starts = List.filled_by((size - start).ceil_div(step), piece => start + piece * step)
+  var bounds: List<Size> = [start]
+  for ends in cores.map(starts, from => line_ends(file, from, from + step, shortest)) {
+    for end in ends {
+      if end - bounds[bounds.size - 1] > shortest and size - end >= shortest { bounds.push(end) }
+    }
+  }
+
+  bounds.push(size)
+  bounds
+}
+
+// Lists the offsets just after line feeds. It starts at `from`, skips `shortest` bytes after each
+// one that it finds, and stops once it would start a search at `to` or later.
+fn line_ends(file: io.File, from: Size, to: Size, shortest: Size) -> List<Size> {
+  var ends = List<Size>(), buffer = List.filled(1 << 14, u8(0))
+  var at = from, buffer_at = from, filled: Size = 0, wanted: Size = 1 << 12
+  var searched_from = from
+  while searched_from < to {
+    if at >= buffer_at + filled {
+      (buffer_at, filled) = (at, file.read_at(at, edit buffer[..min(wanted, buffer.size)]))
+      if filled == 0 { break }
+    }
+
+    if buffer[at - buffer_at..filled].find('\n') is some(offset) {
+      ends.push(at + offset + 1)
+
+      // The next row is probably about as long as this one.
+      wanted = at + offset - searched_from + 1024
+      at += offset + 1 + shortest
+      searched_from = at
+    } else {
+      (at, wanted) = (buffer_at + filled, 1 << 12)
+    }
+  }
+
+  ends
+}
+
+data Batch { packed: List<(Block, Peaks)> = [], labels: List<(Size, Text)> = [] }
+
+fn read_blocks(
+  scale: Scale,
+  file: io.File,
+  bounds: [Size],
+  width: Size,
+  blocks: [[Size; lanes]],
+) -> Batch {
+  var batch = Batch {}, rows = Rows.new(width), buffer = List<u8>()
+  for hours in blocks {
+    for lane, hour in hours {
+      size = bounds[hour + 1] - bounds[hour]
+      buffer.grow_to(margin + size + margin, 0)
+      if file.read_at(bounds[hour], edit buffer[margin..margin + size]) != size { fail Doubt {} }
+      label = read_row(edit rows, scale, lane, edit buffer, margin + size)
+      if not is_name(label) { fail Doubt {} }
+      batch.labels.push((hour, label))
+    }
+
+    batch.packed.push(rows.pack(scale))
+  }
+
+  batch
+}
+
+// Reads the row in `buffer[margin..end]`, and returns its label.
+fn read_row(edit rows: Rows, scale: Scale, lane: Lane, edit buffer: [u8], end: Size) -> Text {
+  var from = margin, to = end
+  while line_ending_at_start(buffer[from..to]) is some(size) { from += size }
+  while line_ending_at_end(buffer[from..to]) is some(size) { to -= size }
+
+  if buffer[from..to].find_in(ascii_set(",\"\r\n")) is some(size) and buffer[from + size] == ',' {
+    if read_cells(edit rows, scale, lane, edit buffer, from + size + 1, to) {
+      return (buffer[from..from + size].utf8() else fail Doubt {}).trim()
+    }
+  }
+
+  read_odd_row(edit rows, scale, lane, buffer[from..to].utf8() else fail Doubt {})
+}
+
+fn line_ending_at_start(text: [u8]) -> Size? {
+  if text.starts_with("\r\n") { 2 } else if text.starts_with("\n") { 1 } else { none }
+}
+
+fn line_ending_at_end(text: [u8]) -> Size? {
+  if text.ends_with("\r\n") { 2 } else if text.ends_with("\n") { 1 } else { none }
+}
+
+// Reads a row that has quotes, spaces or signs.
+fn read_odd_row(edit rows: Rows, scale: Scale, lane: Lane, text: Str) -> Text {
+  // The blank line keeps a byte-order mark from being dropped, as it is at the start of a file.
+  [cells] = csv.rows("\n{text}\n", ',') else fail Doubt {}
+  if cells.size != 1 + rows.width or text.ends_with("\r") { fail Doubt {} }
+  for profile, cell in cells[1..] {
+    if not rows.set(scale, lane, profile, read_watts(cell) else fail Doubt {}) { fail Doubt {} }
+  }
+
+  cells[0].trim()
+}
