@@ -35,13 +35,13 @@ pub fn consider(edit grid: Grid, village: Village, applicant: Member) -> Decisio
   claim result.applicant == applicant.customer
 
   dips = [
-    grid.worst_dip_with(village, applicant, :a),
-    grid.worst_dip_with(village, applicant, :b),
-    grid.worst_dip_with(village, applicant, :c),
+    grid.worst_dip_with(applicant, :a),
+    grid.worst_dip_with(applicant, :b),
+    grid.worst_dip_with(applicant, :c),
   ]
 
   verdict = judge(dips, village.supply.allowed_drop())
-  if verdict is :approved(phase, _) { grid.connect(village, applicant, phase) }
+  if verdict is :approved(phase, _) { grid.connect(applicant, phase) }
   Decision { applicant: applicant.customer, verdict }
 }
 

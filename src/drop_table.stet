@@ -1,87 +1,105 @@
-// The voltage drop at every pole in every hour, on one phase. It's the table of shared resistance
-// times the table of hourly currents, built up a customer at a time.
-import ./network { Milliamps }
-import ./vectors { Term, add_products, largest }
+// The voltage drops on one phase of a line. They're the table of shared resistance times the hourly
+// currents, multiplied out for one pole and one block of hours when that's asked for.
+import cpu/simd512
+import ./block { Tile, lanes }
+import ./line { Member }
+import ./site { Site }
+import ./vectors { Drops, add_currents, add_product }
 
-// Adds `microohms[pole] * milliamps[hour]` to each drop.
-pub type Change { microohms: List<i32>, pub readonly milliamps: List<Milliamps>, peak: Milliamps }
+// A product, which has the first `count` members in it so far.
+type Product { drops: Drops, count: Size }
 
-pub fn Change.new(take microohms: List<i32>, take milliamps: List<Milliamps>) -> Change {
-  peak = milliamps.max() else panic("there's at least one hour")
-  Change { microohms, milliamps, peak }
+// While an upgrade is tried, `members` stays as it is and new ones go in `added`, so the products
+// serve every trial.
+pub type DropTable {
+  pub readonly members: List<Member> = [],
+  pub readonly added: List<Member> = [],
+  products: List<Product> = [],
+  places: List<List<u32>>,  // for each block and pole: 0, or 1 more than an index into `products`
+  flows: List<Tile> = [],   // the current that `members` draw through the restrung wire
+  flow_places: List<u32>,   // for each block, as in `places`
+  restrung: Size? = none,   // the pole that the restrung wire feeds
+  beyond: List<Size> = [],  // the profiles of the members who are beyond it
 }
 
-// Says whether this raises the drop at a pole, in the hours when its current flows.
-pub fn Change.lowers_voltage_at(self, pole: Size) -> Bool { @microohms[pole] > 0 }
-
-pub fn Change.at(self, pole: Size, hour: Size) -> Int { Int(@microohms[pole]) * @milliamps[hour] }
-
-// Returns the most that this adds at a pole in any hour.
-pub fn Change.ceiling(self, pole: Size) -> Int { max(Int(@microohms[pole]), 0) * @peak }
-
-// Changes are multiplied in this many at a time. The table is then read from memory once for each
-// batch, and a batch's currents for a year, about 560 KB, stay in the cache.
-const batch = 16
-
-type Row { drops: List<Int>, peak: Int }
-
-// A drop is its entry in `rows`, plus what's pending. A copy shares the rows until it has a batch
-// of its own, so it's cheap to try something out on one.
-pub type DropTable { rows: Frozen<List<Row>>, pending: List<Change> = [] }
-
-pub fn DropTable.new(pole_count: Size, hour_count: Size) -> DropTable {
-  rows = List.filled_by(pole_count, _ => Row { drops: List.filled(hour_count, 0), peak: 0 })
-  DropTable { rows: Frozen.of(rows) }
+pub fn DropTable.new(site: Site) -> DropTable {
+  block_count = site.loads.blocks.size
+  DropTable { places: List.filled(block_count, []), flow_places: List.filled(block_count, 0) }
 }
 
-pub fn DropTable.add(edit self, take change: Change) {
-  @pending.push(change)
-  if @pending.size == batch { @settle() }
+pub fn DropTable.add(edit self, member: Member) {
+  if @restrung is none { @members.push(member) } else { @added.push(member) }
 }
 
-// Multiplies in what's pending. That changes no drop, but makes each quicker to read.
-pub fn DropTable.settle(edit self) {
-  changes = replace(edit @pending, [])
-  @rows.edit_value(rows => {
-    rows.parallel_each((pole, edit row) => {
-      terms = terms_at(pole, changes)
-      if not terms.is_empty() {
-        add_products(edit row.drops, terms)
-        row.peak = largest(row.drops)
-      }
-    })
-  })
+// Starts a trial of the site's restrung wire, and forgets the last trial.
+pub fn DropTable.start_trial(edit self, site: Site) {
+  @added.clear()
+  if @restrung == site.correction.first { return }
+  @restrung = site.correction.first
+  @flows.clear()
+  @flow_places.fill(0)
+  @beyond.clear()
+  for member in @members {
+    if site.correction.covers(member.pole) { @beyond.push(member.profile) }
+  }
 }
 
-pub fn DropTable.at(self, pole: Size, hour: Size) -> Int {
-  @rows.value[pole].drops[hour] + @pending.sum(change => change.at(pole, hour))
-}
+// Returns the drop at a pole in each of a block's hours.
+pub inline fn DropTable.drops(edit self, site: Site, pole: Size, block: Size) -> Drops {
+  index = @multiply(site, pole, block)
+  var drops = @products[index].drops
+  if site.correction.covers(pole) {
+    add_product(edit drops, site.correction.microohms, @flow(site, block))
+  }
 
-// Returns a number that the drop at a pole never exceeds, without reading its hours.
-pub fn DropTable.ceiling(self, pole: Size) -> Int {
-  @rows.value[pole].peak + @pending.sum(change => change.ceiling(pole))
-}
+  loads = site.loads.blocks[block]
+  for member in @added {
+    add_product(edit drops, site.shared(pole, member.pole), loads.tile(member.profile))
+  }
 
-// Returns the drop at a pole in each hour.
-pub fn DropTable.row(self, pole: Size) -> List<Int> {
-  var drops = copy @rows.value[pole].drops
-  add_products(edit drops, terms_at(pole, @pending))
   drops
 }
 
-// Returns what the drop at a pole would be in each hour, after one more change.
-pub fn DropTable.row_with(self, pole: Size, change: Change) -> List<Int> {
-  var drops = copy @rows.value[pole].drops, terms = terms_at(pole, @pending)
-  terms.push(change.term(pole))
-  add_products(edit drops, terms)
-  drops
+// Returns the current in the restrung wire, apart from what's been added in this trial.
+pub inline fn DropTable.flow(edit self, site: Site, block: Size) -> Tile {
+  if @flow_places[block] == 0 { @add_up_flow(site, block) }
+  @flows[@flow_places[block] - 1]
 }
 
-fn Change.term(self, pole: Size) -> Term {
-  Term { microohms: @microohms[pole], milliamps: @milliamps }
+simd fn DropTable.add_up_flow(edit self, site: Site, block: Size) {
+  simd512.enable()
+
+  loads = site.loads.blocks[block]
+  var flow: Tile = [0; lanes]
+  for profile in @beyond { add_currents(edit flow, loads.tile(profile)) }
+
+  @flows.push(flow)
+  @flow_places[block] = u32(@flows.size)
 }
 
-// Leaves out the zeros, which are all the customers on other lines out of the plant.
-fn terms_at(pole: Size, changes: [Change]) -> List<Term> {
-  changes.map(change => change.term(pole)).filter(term => term.microohms != 0)
+// Multiplies a pole's row of the table by the currents of the members that its product still lacks.
+// Returns the product's index.
+simd fn DropTable.multiply(edit self, site: Site, pole: Size, block: Size) -> Size {
+  simd512.enable()
+
+  edit places = @places[block]
+  if places.is_empty() { places = List.filled(site.network.pole_count(), 0) }
+  if places[pole] == 0 {
+    @products.push(Product { drops: [0; lanes], count: 0 })
+    places[pole] = u32(@products.size)
+  }
+
+  index = Int(places[pole]) - 1
+  edit product = @products[index]
+  if product.count == @members.size { return index }
+
+  row = site.resistance.row(pole)
+  loads = site.loads.blocks[block]
+  var drops = product.drops
+  for member in @members[product.count..] {
+    add_product(edit drops, row[member.pole], loads.tile(member.profile))
+  }
+
+  product = Product { drops, count: @members.size }
+  index
 }

@@ -1,45 +1,48 @@
 import sim
-import ./network { Draw }
-import ./samples { any_network }
-import ./shared_resistance { SharedResistance }
+import ./layout { Layout }
+import ./network { Draw, Network }
+import ./samples { any_loads, any_network }
 
-// Up to 40 customers and 80 hours is more than two batches, and more than two tiles.
-test "every drop equals the plain walk" (size: u8) {
-  network = any_network(size % 12)
-  resistance = SharedResistance.of(network)
-  hour_count = 1 + Sim.below(80)
-  var table = DropTable.new(network.pole_count(), hour_count)
-  var draws = List.filled(hour_count, List<Draw>())
-  for _ in 0..Sim.below(41) {
-    pole = Sim.below(network.pole_count())
-    milliamps: List<Milliamps> = List.filled_by(hour_count, _ => Milliamps(Sim.below(50_000)))
-    for hour in 0..hour_count { draws[hour].push(Draw { pole, milliamps: milliamps[hour] }) }
+fn any_member(network: Network) -> Member {
+  Member { customer: 0, pole: Sim.below(network.pole_count()), profile: Sim.below(6) }
+}
 
-    change = Change.new(resistance.row(pole).map(shared => i32(shared)), milliamps)
-    foreseen = table.row_with(pole, change)
-    table.add(change)
-    expect table.row(pole) == foreseen
-  }
+fn check_drops(edit table: DropTable, site: Site, network: Network, members: [Member]) {
+  for block, hours in site.loads.hours {
+    walked = hours.map(hour => network.walk(members.map(member => Draw {
+      pole: member.pole,
+      milliamps: site.loads.milliamps(member.profile, hour),
+    })))
 
-  walked = draws.map(in_hour => network.walk(in_hour))
-  for pole in 0..network.pole_count() {
-    expect table.row(pole) == walked.map(drops => drops[pole])
-    for hour, drops in walked {
-      expect table.at(pole, hour) == drops[pole]
-      expect drops[pole] <= table.ceiling(pole)
+    for pole in 0..network.pole_count() {
+      drops = table.drops(site, pole, block)
+      expect copy drops[..] == walked.map(in_hour => in_hour[pole])
     }
   }
 }
 
-test "a change to a copy leaves the original alone" {
-  var table = DropTable.new(1, 2)
-  table.add(Change.new([10], [1, 3]))
-  table.settle()
+test "every drop equals the plain walk, before and during trials" (size: u8) {
+  network = Layout.of(any_network(1 + size % 12)).lines[1]
+  loads = any_loads(6, 1 + Sim.below(80))
+  var site = Site.new(loads, network)
+  var table = DropTable.new(site), members = List<Member>()
+  for _ in 0..Sim.below(41) {
+    members.push(any_member(network))
+    table.add(members[members.size - 1])
+    if Sim.below(16) == 0 { check_drops(edit table, site, network, members) }
+  }
 
-  var trial = copy table
-  trial.add(Change.new([-4], [1, 3]))
-  expect trial.row(0) == [6, 18] and trial.ceiling(0) == 30
-  trial.settle()
-  expect trial.row(0) == [6, 18] and trial.ceiling(0) == 18
-  expect table.row(0) == [10, 30]
+  check_drops(edit table, site, network, members)
+
+  // A trial leaves nothing behind for the next one.
+  for _ in 0..3 {
+    pole = 1 + Sim.below(network.pole_count() - 1)
+    microohms = i32(1 + Sim.below(network.wires[pole].microohms))
+    site.restring(pole, microohms)
+    table.start_trial(site)
+    added = List.filled_by(Sim.below(4), _ => any_member(network))
+    for member in added { table.add(member) }
+
+    check_drops(edit table, site, network.with_resistance(pole, microohms), members + added)
+  }
 }

@@ -10,7 +10,8 @@ const volt = 1_000_000_000
 fn worst_dip(sketch: Sketch, phase: Phase) -> Dip {
   village = sketch.village()
   line = lines_of(village).first_where(each => not each.waiting.is_empty()) else panic("one waits")
-  Grid.new(village, line).worst_dip_with(village, line.waiting[0], phase)
+  var grid = Grid.new(village, line)
+  grid.worst_dip_with(line.waiting[0], phase)
 }
 
 test "an applicant near the plant lowers a customer further out, on that phase alone" {
@@ -46,9 +47,9 @@ test "the worst dips are those of the model" (size: u8) {
     var grid = Grid.new(village, line), members = copy line.connected
     for member in line.waiting {
       connection = Connection { customer: member.customer, phase: sim.one_of(Phase.all) }
-      expect grid.worst_dip_with(village, member, connection.phase)
+      expect grid.worst_dip_with(member, connection.phase)
         == model.worst_dip(village, connected, connection)
-      grid.connect(village, member, connection.phase)
+      grid.connect(member, connection.phase)
       connected.push(connection)
       members.push((member, connection.phase))
     }
@@ -56,9 +57,11 @@ test "the worst dips are those of the model" (size: u8) {
     by_hour = List.filled_by(village.hours.size, hour => model.drops(village, connected, hour))
     for (member, phase) in members {
       index = connected.find(Connection { customer: member.customer, phase }) else panic("it's on")
-      dip = grid.worst_dip_of(member, phase)
+      dip = grid.worst_dip_of(member, phase, -1) else panic("no drop is negative")
       expect by_hour.find_max_by(drops => drops[index]) == dip.hour
       expect by_hour[dip.hour][index] == dip.drop
+      expect grid.worst_dip_of(member, phase, dip.drop - 1) == dip
+      expect grid.worst_dip_of(member, phase, dip.drop) is none
     }
   }
 }

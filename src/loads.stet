@@ -84,6 +84,11 @@ pub fn Loads.milliamps(self, profile: Size, hour: Size) -> Milliamps {
   @blocks[block].milliamps(profile, lane)
 }
 
+// Returns a load's largest current in one block.
+pub inline fn Loads.peak_in(self, profile: Size, block: Size) -> Milliamps {
+  @peaks[block / lanes].milliamps(profile, block % lanes)
+}
+
 // Returns a load's largest current in any hour.
 pub simd fn Loads.peak(self, profile: Size) -> Milliamps {
   var peak: Milliamps = 0

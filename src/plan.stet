@@ -24,11 +24,12 @@ pub fn Plan.of(village: Village) -> Plan {
 
 fn plan_line(village: Village, line: Line) -> Plan {
   var grid = Grid.new(village, line)
-  dips = line.connected.map(((member, phase)) => grid.worst_dip_of(member, phase))
-  already_low = dips.filter(dip => dip.drop > village.supply.allowed_drop())
+  already_low = line.connected.filter_map(((member, phase)) => {
+    grid.worst_dip_of(member, phase, village.supply.allowed_drop())
+  })
+
   decisions = admit(edit grid, village, line.waiting)
-  grid.settle()
-  Plan { already_low, decisions, upgrade: best_upgrade(grid, village, line, decisions) }
+  Plan { already_low, decisions, upgrade: best_upgrade(edit grid, village, line, decisions) }
 }
 
 // Puts the plans for all of the lines back in the order of the files.

@@ -1,6 +1,8 @@
 // Networks and villages that several modules' tests use.
 import sim
+import ./loads { Loads }
 import ./network { Network, Wire }
+import ./scale { Scale }
 import ./sheet { Sheet }
 import ./supply { Supply }
 import ./village { Sheets, Village }
@@ -26,6 +28,13 @@ pub fn any_network(wire_count: Size) -> Network {
   }
 
   network
+}
+
+// Draws loads of which some fit in a byte and some don't.
+pub fn any_loads(width: Size, hour_count: Size) -> Loads {
+  tops = List.filled_by(width, _ => sim.one_of([2, 12, 200, 12_000]))
+  watts = List.filled_by(hour_count, _ => tops.map(top => u32(Sim.below(top))))
+  Loads.of(Scale.new(Supply { source: 230, minimum: 216.2 }), width, watts)
 }
 
 // A village that can be worked out by hand. Each wire has 1 ohm, and each 200 W takes 1 A, so it
@@ -56,7 +65,8 @@ pub fn Sketch.village(self) -> Village {
 }
 
 // Draws a village from round numbers, so that ties, idle hours and drops that are just at the limit
-// are common. Some have customers who are too low already.
+// are common. Some have customers who are too low already, some have several blocks of hours, and
+// some have enough people for ceilings to be measured again.
 pub fn any_village(size: u8) -> Village {
   var sketch = Sketch {
     cables: "thin,5,100\nthick,2.5,200\ntwin,2.5,200\nheavy,1,{sim.one_of([150, 400])}\n",
@@ -72,8 +82,12 @@ pub fn any_village(size: u8) -> Village {
     poles.push("n{pole}")
   }
 
-  for hour in 0..1 + Sim.below(4) {
-    watts = List.filled_by(4, _ => "{sim.one_of([0, 0, 100, 200, 200, 400, 1000])}")
+  shape = Sim.below(8)
+  (is_long, is_crowded) = (shape <= 1, shape == 2)
+  for hour in 0..1 + Sim.below(4) + if is_long { 32 + Sim.below(40) } else { 0 } {
+    // Peaks are rare in a long village, so that its blocks of hours differ.
+    share = if is_crowded or (is_long and Sim.below(12) != 0) { 10 } else { 1 }
+    watts = List.filled_by(4, _ => "{sim.one_of([0, 0, 100, 200, 200, 400, 1000]) / share}")
     sketch.loads += "h{hour},{watts.join(",")}\n"
   }
 
@@ -82,7 +96,7 @@ pub fn any_village(size: u8) -> Village {
     sketch.customers += "c{index},{sim.one_of(poles)},{phase},p{Sim.below(4)}\n"
   }
 
-  for index in 0..Sim.below(16) {
+  for index in 0..if is_crowded { 30 + Sim.below(60) } else { Sim.below(16) } {
     sketch.waiting += "w{index},{sim.one_of(poles)},p{Sim.below(4)}\n"
   }
 

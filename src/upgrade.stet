@@ -1,5 +1,4 @@
 // Finds the one wire that, restrung with a thicker cable, would admit the most refused applicants.
-import parallel
 import ./admission { Decision, consider }
 import ./grid { Dip, Grid }
 import ./line { Line, Member }
@@ -22,10 +21,15 @@ data Candidate { pole: Size, upgrade: Upgrade }
 
 // Returns the best upgrade on one line. `grid` has everyone who's connected or was approved by
 // `decisions`, and they all stay as they are.
-pub fn best_upgrade(grid: Grid, village: Village, line: Line, decisions: [Decision]) -> Upgrade? {
+pub fn best_upgrade(
+  edit grid: Grid,
+  village: Village,
+  line: Line,
+  decisions: [Decision],
+) -> Upgrade? {
   refusals = refusals_in(line, decisions)
-  choose(parallel.map(candidates(village, line, refusals), candidate => {
-    Upgrade { ..candidate.upgrade, admitted: admitted_by(candidate, grid, village, line, refusals) }
+  choose(candidates(village, line, refusals).map(candidate => {
+    Upgrade { ..candidate.upgrade, admitted: admitted_by(candidate, edit grid, village, refusals) }
   }))
 }
 
@@ -78,16 +82,15 @@ fn candidates(village: Village, line: Line, refusals: [Refusal]) -> List<Candida
 
 fn admitted_by(
   candidate: Candidate,
-  grid: Grid,
+  edit grid: Grid,
   village: Village,
-  line: Line,
   refusals: [Refusal],
 ) -> List<Decision> {
-  var trial = grid.restrung(village, line, candidate.pole, candidate.upgrade.microohms())
+  grid.restring(candidate.pole, candidate.upgrade.microohms())
   var admitted = List<Decision>()
   for refusal in refusals {
-    if refusal.still_holds(trial, village) { continue }
-    decision = consider(edit trial, village, refusal.applicant)
+    if refusal.still_holds(edit grid, village) { continue }
+    decision = consider(edit grid, village, refusal.applicant)
     if decision.verdict is :approved(_, _) { admitted.push(decision) }
   }
 
@@ -96,9 +99,9 @@ fn admitted_by(
 
 // Says whether the same customers would still be too low in the same hours. That settles most
 // refusals by three drops, where considering one again takes several years of them.
-fn Refusal.still_holds(self, grid: Grid, village: Village) -> Bool {
+fn Refusal.still_holds(self, edit grid: Grid, village: Village) -> Bool {
   Phase.all.all(phase => {
     (pole, hour) = (@poles[Int(phase)], @dips[Int(phase)].hour)
-    grid.drop_with(village, @applicant, phase, pole, hour) > village.supply.allowed_drop()
+    grid.drop_with(@applicant, phase, pole, hour) > village.supply.allowed_drop()
   })
 }

@@ -45,11 +45,6 @@ pub fn Village.milliamps(self, customer: Size, hour: Size) -> Milliamps {
   @loads.milliamps(@customers[customer].profile, hour)
 }
 
-// Returns the current that a customer draws in each hour.
-pub fn Village.year(self, customer: Size) -> List<Milliamps> {
-  List.filled_by(@hours.size, hour => @milliamps(customer, hour))
-}
-
 // Returns what those of the connections that are on a phase draw in an hour.
 pub fn Village.draws(self, connections: [Connection], phase: Phase, hour: Size) -> List<Draw> {
   connections.filter(connection => connection.phase == phase).map(connection => Draw {

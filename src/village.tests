@@ -18,8 +18,8 @@ test "customers and applicants are read in order, with their loads as currents" 
   expect village.connected
     == [Connection { customer: 0, phase: :b }, Connection { customer: 1, phase: :c }]
   expect village.waiting == [2, 3]
-  expect village.year(0) == [1000, 4000]
-  expect village.year(2) == [6000, 0]
+  expect [0, 1].map(hour => village.milliamps(0, hour)) == [1000, 4000]
+  expect [0, 1].map(hour => village.milliamps(2, hour)) == [6000, 0]
 }
 
 test "a bad customer is named" {

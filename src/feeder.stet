@@ -1,0 +1,244 @@
+// One phase of a line, and the search for who would be worst off on it with one more member.
+import masks
+import cpu/simd512
+import ./block { lanes }
+import ./ceilings { Ceilings, Scratch }
+import ./drop_table { DropTable }
+import ./line { Member }
+import ./network { plant }
+import ./occupancy { Occupancy }
+import ./site { Site }
+import ./vectors { Drops, add_product, flowing, largest, reaching }
+
+// One customer's drop in one hour, in nanovolts. `pole` is the line's number for theirs.
+pub data Worst { customer: Size, pole: Size, hour: Size, drop: Int }
+
+// `ceilings` and `occupancy` are the trial's while an upgrade is tried, and then `before` has the
+// line's own.
+pub type Feeder {
+  table: DropTable,
+  ceilings: Ceilings,
+  occupancy: Occupancy,
+  before: Before? = none,
+}
+
+type Before { ceilings: Ceilings, occupancy: Occupancy }
+
+// A block's ceilings are measured again after this many new members.
+const remeasure_after = 24
+
+pub fn Feeder.new(site: Site) -> Feeder {
+  Feeder {
+    table: DropTable.new(site),
+    ceilings: Ceilings.new(site),
+    occupancy: Occupancy.new(site.network),
+  }
+}
+
+pub fn Feeder.connect(edit self, site: Site, member: Member) {
+  @table.add(member)
+  @ceilings.raise_tops(site, member)
+  @occupancy.add(site.network, member)
+}
+
+// Starts a trial of the site's restrung wire, without anyone whom the last trial connected.
+pub fn Feeder.start_trial(edit self, site: Site) {
+  if @before is none {
+    @before = Before { ceilings: @ceilings, occupancy: @occupancy }
+  }
+
+  before = @before else panic("it was just set")
+  if not @table.added.is_empty() { @occupancy = copy before.occupancy }
+  @ceilings.start_trial(before.ceilings)
+  @table.start_trial(site)
+}
+
+inline fn Feeder.update_ceilings(edit self, site: Site, block: Size, edit scratch: Scratch) {
+  if edit @before is some(before) {
+    if not @ceilings.has(block) {
+      before.ceilings.update(site, @table.members, block, 1, edit scratch)
+      flow = @table.flow(site, block)
+      @ceilings.inherit(site, block, before.ceilings.at_poles(site, block), flow)
+    }
+
+    @ceilings.raise(site, @table.added, block)
+  } else {
+    @ceilings.update(site, @table.members, block, remeasure_after, edit scratch)
+  }
+}
+
+// Returns the drop at a pole in one hour.
+pub simd fn Feeder.drop_at(edit self, site: Site, pole: Size, hour: Size) -> Int {
+  simd512.enable()
+
+  slot = site.loads.slots[hour]
+  @table.drops(site, pole, slot.block)[slot.lane]
+}
+
+// Returns a member's largest drop in the first hour that has it, if that's above `floor`.
+pub simd fn Feeder.worst_of(
+  edit self,
+  site: Site,
+  member: Member,
+  floor: Int,
+  edit scratch: Scratch,
+) -> Worst? {
+  require @before is none
+
+  simd512.enable()
+
+  var blocks = List<Size>(), drop = floor + 1
+  for group in 0..@ceilings.tops.size {
+    var reached = u64(reaching(@ceilings.tops[group], max(drop, 0)))
+    while reached != 0 {
+      block = group * lanes + masks.first_set_bit(reached)
+      reached = masks.clear_first_set_bit(reached)
+      @ceilings.update(site, @table.members, block, 1, edit scratch)
+      exact = @ceilings.at_poles(site, block)[member.pole]
+      if exact > drop { blocks.clear() }
+      if exact >= drop { blocks.push(block) }
+      drop = max(drop, exact)
+    }
+  }
+
+  var worst: Worst? = none
+  for block in blocks {
+    drops = @table.drops(site, member.pole, block)
+    lane = masks.first_set_bit(reaching(drops, drop))
+    hour = site.loads.hours[block][lane]
+    if worst is some(earlier) and earlier.hour < hour { continue }
+    worst = Worst { customer: member.customer, pole: member.pole, hour, drop: drops[lane] }
+  }
+
+  worst
+}
+
+// The search for one applicant. `worst` is the worst that's been found so far.
+type Search { applicant: Member, limit: Int, worst: Worst }
+
+// Returns the largest drop that a new member would have a part in. That's their own in any hour, or
+// someone else's in an hour when they add to it. A tie goes to the applicant, then to the customer
+// who's listed first, and then to the earliest hour.
+//
+// If that drop is above `limit`, it may return any such drop that's above it.
+pub simd fn Feeder.worst_with(
+  edit self,
+  site: Site,
+  applicant: Member,
+  limit: Int,
+  edit scratch: Scratch,
+) -> Worst {
+  simd512.enable()
+
+  own = site.shared(applicant.pole, applicant.pole)
+  var bounds = copy @ceilings.tops, highest = -1, highest_group: Size = 0
+  for group, edit bound in bounds {
+    add_product(edit bound, own, site.loads.peaks[group].tile(applicant.profile))
+    top = largest(bound)
+    if top > highest { (highest, highest_group) = (top, group) }
+  }
+
+  // The block with the highest bound comes first, since what it has rules out most of the others.
+  nothing = Worst { customer: applicant.customer, pole: applicant.pole, hour: 0, drop: -1 }
+  var search = Search { applicant, limit, worst: nothing }
+  first_lane = masks.first_set_bit(reaching(bounds[highest_group], highest))
+  bounds[highest_group][first_lane] = -1
+  @search_block(site, highest_group * lanes + first_lane, edit search, edit scratch)
+
+  for group, bound in bounds {
+    var reached = u64(reaching(bound, search.worst.drop))
+    while reached != 0 and search.worst.drop <= limit {
+      lane = masks.first_set_bit(reached)
+      reached = masks.clear_first_set_bit(reached)
+      if bound[lane] >= search.worst.drop {
+        @search_block(site, group * lanes + lane, edit search, edit scratch)
+      }
+    }
+  }
+
+  search.worst
+}
+
+// Drops only grow on the way out, so the worst is the applicant's own or is at a tip.
+simd fn Feeder.search_block(
+  edit self,
+  site: Site,
+  block: Size,
+  edit search: Search,
+  edit scratch: Scratch,
+) {
+  simd512.enable()
+
+  @update_ceilings(site, block, edit scratch)
+  own_pole = search.applicant.pole
+  peak = site.loads.peak_in(search.applicant.profile, block)
+
+  ceilings = @ceilings.at_poles(site, block)
+  var top = 0, likeliest = own_pole
+  var highest = ceilings[own_pole] + Int(site.shared(own_pole, own_pole)) * peak
+  for tip in @occupancy.tips {
+    bound = ceilings[tip] + Int(site.shared(own_pole, tip)) * peak
+    if bound > highest and peak > 0 { (highest, likeliest) = (bound, tip) }
+    top = max(top, ceilings[tip])
+  }
+
+  @ceilings.lower_top(block, top)
+  if highest < search.worst.drop { return }
+  @search_pole(site, likeliest, block, edit search)
+
+  top = 0
+  for index in 0..=@occupancy.tips.size {
+    pole = @occupancy.tips.get(index) else own_pole
+    ceiling = @ceilings.at_poles(site, block)[pole]
+    bound = ceiling + Int(site.shared(own_pole, pole)) * peak
+    is_left = pole != likeliest and (peak > 0 or pole == own_pole)
+    if bound >= search.worst.drop and is_left and search.worst.drop <= search.limit {
+      @search_pole(site, pole, block, edit search)
+    }
+
+    top = max(top, @ceilings.at_poles(site, block)[pole])
+  }
+
+  @ceilings.lower_top(block, top)
+}
+
+// Looks at a pole, and at those before it for as long as they could tie with it.
+simd fn Feeder.search_pole(edit self, site: Site, start: Size, block: Size, edit search: Search) {
+  simd512.enable()
+
+  applicant = search.applicant
+  loads = site.loads.blocks[block]
+  currents = loads.tile(applicant.profile)
+  var pole = start
+  loop {
+    var drops = @table.drops(site, pole, block)
+    @ceilings.at_poles(site, block)[pole] = largest(drops)
+    add_product(edit drops, site.shared(applicant.pole, pole), currents)
+
+    is_own = pole == applicant.pole
+    if not is_own {
+      for k in 0..lanes {
+        drops[k] = if currents[k] > 0 { drops[k] } else { -1 }
+      }
+    }
+
+    if reaching(drops, max(search.worst.drop, 0)) == 0 { return }
+    drop = largest(drops)
+    at_worst = reaching(drops, drop)
+    hour = site.loads.hours[block][masks.first_set_bit(at_worst)]
+    member = if is_own { applicant } else { @occupancy.first_at(pole) }
+    search.offer(Worst { customer: member.customer, pole, hour, drop })
+
+    // A pole nearer the plant only ties in an hour when nothing is drawn here.
+    if is_own or at_worst & ~flowing(loads.tile(member.profile)) == 0 { return }
+    pole = @occupancy.next_inward(site.network, pole) else return
+  }
+}
+
+inline fn Search.offer(edit self, other: Worst) {
+  applicant = @applicant.customer
+  rank = (-other.drop, other.customer != applicant, other.customer, other.hour)
+  if rank < (-@worst.drop, @worst.customer != applicant, @worst.customer, @worst.hour) {
+    @worst = other
+  }
+}

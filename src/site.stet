@@ -1,0 +1,44 @@
+// What a line's three phases have in common: its wires, its table of shared resistance and the
+// loads. One wire can be restrung, to try an upgrade.
+import ./loads { Loads }
+import ./network { Microohms, Network }
+import ./shared_resistance { SharedResistance }
+
+// Poles `first..end` are those beyond a restrung wire, and `microohms` is what it gains. That's
+// never above zero. Correcting for it saves building a table for every upgrade that's tried.
+pub data Correction { first: Size = 0, end: Size = 0, microohms: i32 = 0 }
+
+pub inline fn Correction.covers(self, pole: Size) -> Bool { @first <= pole < @end }
+
+pub type Site {
+  pub readonly loads: read Loads,
+  pub readonly network: read Network,
+  pub readonly resistance: SharedResistance,
+  pub readonly ends: List<Size>,  // the poles beyond a wire are `pole..ends[pole]`
+  pub readonly correction: Correction = Correction {},
+}
+
+// The network has to be one of a Layout's lines.
+pub fn Site.new(loads: Loads, network: Network) -> Site {
+  var ends: List<Size> = List.filled_by(network.pole_count(), pole => pole + 1)
+  for pole in reverse 1..ends.size {
+    from = network.wires[pole].from
+    ends[from] = max(ends[from], ends[pole])
+  }
+
+  Site { loads, network, resistance: SharedResistance.of(network), ends }
+}
+
+// Puts back any wire that was restrung, and lowers the resistance of the one that feeds `pole`.
+pub fn Site.restring(edit self, pole: Size, microohms: Microohms) {
+  require microohms <= @network.wires[pole].microohms
+
+  gain = i32(microohms) - @network.wires[pole].microohms
+  @correction = Correction { first: pole, end: @ends[pole], microohms: gain }
+}
+
+// Returns the resistance that two poles share, with the correction.
+pub inline fn Site.shared(self, pole: Size, other: Size) -> i32 {
+  is_corrected = @correction.covers(pole) & @correction.covers(other)
+  @resistance.row(pole)[other] + if is_corrected { @correction.microohms } else { 0 }
+}
