@@ -1,124 +1,201 @@
-// Checks decisions by the plain walk along the wires, before anyone acts on them. It uses neither
-// the table of shared resistance nor the vector code.
+// Checks decisions by a walk along the wires, before anyone acts on them. It uses neither the table
+// of shared resistance nor the ceilings, and has its own walk so that one slip can't fool both.
+import masks
 import parallel
-import ./admission { Decision, approved_connections }
-import ./circuit { drop_at }
+import cpu/simd512
+import ./admission { Decision }
+import ./block { Block, Tile, lanes }
 import ./grid { Dip }
-import ./network { Draw, Network }
+import ./layout { Layout }
+import ./line { Member, locate }
+import ./loads { Loads }
+import ./network { Network }
 import ./village { Connection, Phase, Village }
 
+// What the decisions say about one phase of one line. `members` has the `present` ones first.
+data Case { members: List<Member> = [], present: Size = 0, statements: List<Statement> = [] }
+
+// A dip, for an applicant who came after the first `count` members. `pole` is its customer's.
+data Statement { applicant: Member, count: Size, pole: Size, dip: Dip }
+
 // Says whether decisions are safe and truthful, on a network that has the `present` connections.
+// The tests compare it with `plain_is_sound`.
 pub fn is_sound(
   village: Village,
   network: Network,
   present: [Connection],
   decisions: [Decision],
 ) -> Bool {
-  harms_nobody(village, network, present, approved_connections(decisions))
-    and has_true_dips(village, network, present, decisions)
+  layout = Layout.of(network)
+  cases = cases_of(village, layout, present, decisions) else return false
+  allowed_drop = village.supply.allowed_drop()
+  verdicts = parallel.filled_by(cases.size, index => {
+    wires = layout.lines[index / Phase.all.size]
+    cases[index].harms_nobody(village.loads, wires, allowed_drop)
+      and cases[index].has_true_dips(village.loads, wires)
+  })
+
+  not verdicts.has(false)
 }
 
-// Says whether, in every hour, each new customer has the minimum voltage, and each present one
-// either has it too or has lost nothing.
-fn harms_nobody(
+// Returns a case for each phase of each line. Returns none if a refusal has a dip that's allowed,
+// or a dip names someone other than the applicant who isn't on that phase of their line by then.
+fn cases_of(
   village: Village,
-  network: Network,
+  layout: Layout,
   present: [Connection],
-  added: [Connection],
-) -> Bool {
-  claim if result {
-    every hour in 0..village.hours.size {
-      every phase: Phase {
-        spares_everyone(
-          network,
-          village.draws(present, phase, hour),
-          village.draws(added, phase, hour),
-          village.supply.allowed_drop(),
-        )
+  decisions: [Decision],
+) -> List<Case>? {
+  var cases = List.filled(layout.lines.size * Phase.all.size, Case {})
+  var is_on = List.filled(village.customers.size, [false; 3])
+  for Connection { customer, phase } in present {
+    (line, member) = locate(village, layout, customer)
+    edit case = cases[line * Phase.all.size + Int(phase)]
+    case.members.push(member)
+    case.present += 1
+    is_on[customer][Int(phase)] = true
+  }
+
+  for decision in decisions {
+    (line, applicant) = locate(village, layout, decision.applicant)
+    for phase in Phase.all {
+      dip = match decision.verdict {
+        :approved(chosen, dip) => if phase == chosen { dip } else { continue }
+        :refused(dips) => dips[Int(phase)]
+      }
+
+      is_approved = decision.verdict is :approved(_, _)
+      if not is_approved and dip.drop <= village.supply.allowed_drop() { return none }
+      (named_line, named) = locate(village, layout, dip.customer)
+      is_neighbor = named_line == line and is_on[dip.customer][Int(phase)]
+      if dip.customer != applicant.customer and not is_neighbor { return none }
+
+      edit case = cases[line * Phase.all.size + Int(phase)]
+      case.statements.push(Statement { applicant, count: case.members.size, pole: named.pole, dip })
+      if is_approved {
+        case.members.push(applicant)
+        is_on[applicant.customer][Int(phase)] = true
       }
     }
   }
 
-  allowed_drop = village.supply.allowed_drop()
-  safe_hours = parallel.filled_by(village.hours.size, hour => {
-    Phase.all.all(phase => {
-      is_harmless(
-        network,
-        village.draws(present, phase, hour),
-        village.draws(added, phase, hour),
-        allowed_drop,
-      )
-    })
-  })
-
-  not safe_hours.has(false)
+  cases
 }
 
-fn is_harmless(network: Network, present: [Draw], added: [Draw], allowed_drop: Int) -> Bool {
-  claim result == spares_everyone(network, present, added, allowed_drop)
+// Says whether, in every hour, each new member has the minimum voltage, and each present one
+// either has it too or has lost nothing.
+fn Case.harms_nobody(self, loads: Loads, network: Network, allowed_drop: Int) -> Bool {
+  if @members.size == @present { return true }
+  var walk = Walk.new(network, @members[@present..])
+  for group, peaks in loads.peaks {
+    // A block is safe if nobody would be too low with everyone at their peak at once.
+    var doubtful = u64(walk.through(self, network, peaks, allowed_drop).anyone_low)
+    while doubtful != 0 {
+      block = loads.blocks[group * lanes + masks.first_set_bit(doubtful)]
+      hours = walk.through(self, network, block, allowed_drop)
 
-  before = network.walk(present)
-  after = network.walk(present + added)
-  added.all(draw => after[draw.pole] <= allowed_drop)
-    and present.all(draw => after[draw.pole] <= max(allowed_drop, before[draw.pole]))
-}
-
-// The harm that must never happen, by Ohm's law: a customer is too low, and is new or worse off.
-spec fn spares_everyone(
-  network: Network,
-  present: [Draw],
-  added: [Draw],
-  allowed_drop: Int,
-) -> Bool {
-  (every draw in added { drop_at(network, present + added, draw.pole) <= allowed_drop })
-    and every draw in present {
-      drop_at(network, present + added, draw.pole) <= allowed_drop
-        or drop_at(network, present + added, draw.pole) <= drop_at(network, present, draw.pole)
-    }
-}
-
-// Says whether each dip is what the walk gives at that point in the list, and whether each refusal
-// has one that's too large on every phase.
-fn has_true_dips(
-  village: Village,
-  network: Network,
-  present: [Connection],
-  decisions: [Decision],
-) -> Bool {
-  var connected = copy present
-  for Decision { applicant: customer, verdict } in decisions {
-    match verdict {
-      :approved(phase, dip) => {
-        connection = Connection { customer, phase }
-        if not is_true_dip(village, network, connected, connection, dip) { return false }
-        connected.push(connection)
-      }
-      :refused(dips) => for phase in Phase.all {
-        dip = dips[Int(phase)]
-        if dip.drop <= village.supply.allowed_drop() { return false }
-        if not is_true_dip(village, network, connected, Connection { customer, phase }, dip) {
-          return false
-        }
-      }
+      // Every member shares the line's first wire, so any new current lowers them all.
+      if hours.new_low != 0 or hours.anyone_low & hours.new_drawing != 0 { return false }
+      doubtful = masks.clear_first_set_bit(doubtful)
     }
   }
 
   true
 }
 
-// A dip has to be the applicant's own, or that of a customer on the phase whose drop they add to.
-fn is_true_dip(
-  village: Village,
+// Space to walk 32 hours at once, with an item for each pole.
+type Walk { flows: List<Tile>, drops: List<[Int; lanes]>, has_new: List<Bool> }
+
+// Each has a bit for each hour of a block.
+data Hours { anyone_low: u32, new_low: u32, new_drawing: u32 }
+
+fn Walk.new(network: Network, added: [Member]) -> Walk {
+  count = network.pole_count()
+  var has_new = List.filled(count, false)
+  for member in added { has_new[member.pole] = true }
+
+  Walk { flows: List.filled(count, [0; lanes]), drops: List.filled(count, [0; lanes]), has_new }
+}
+
+simd fn Walk.through(
+  edit self,
+  case: Case,
   network: Network,
-  connected: [Connection],
-  applicant: Connection,
-  dip: Dip,
-) -> Bool {
-  phase = applicant.phase
-  pole = village.customers[dip.customer].pole
-  draws = village.draws(connected, phase, dip.hour)
-  before = network.walk(draws)[pole]
-  after = network.walk(draws + village.draws([applicant], phase, dip.hour))[pole]
-  is_lowered = connected.has(Connection { customer: dip.customer, phase }) and after > before
-  dip.drop == after and (dip.customer == applicant.customer or is_lowered)
+  block: Block,
+  allowed_drop: Int,
+) -> Hours {
+  simd512.enable()
+
+  var hours = Hours { anyone_low: 0, new_low: 0, new_drawing: 0 }
+  for index, member in case.members {
+    currents = block.tile(member.profile)
+    edit flow = @flows[member.pole]
+    for k in 0..lanes { flow[k] += currents[k] }
+    if index >= case.present { hours.new_drawing |= masks.bitmask_x32(k => currents[k] > 0) }
+  }
+
+  for pole in reverse 1..network.pole_count() {
+    outer = copy @flows[pole]
+    edit inner = @flows[network.wires[pole].from]
+    for k in 0..lanes { inner[k] += outer[k] }
+  }
+
+  // A pole that has nobody is never lower than one that has someone, so all are looked at.
+  @flows[0] = [0; lanes]
+  for pole in 1..network.pole_count() {
+    wire = network.wires[pole]
+    var drops = copy @drops[wire.from]
+    flow = copy @flows[pole]
+    for k in 0..lanes { drops[k] += Int(wire.microohms) * Int(flow[k]) }
+    (@flows[pole], @drops[pole]) = ([0; lanes], drops)
+
+    low = masks.bitmask_x32(k => drops[k] > allowed_drop)
+    hours.anyone_low |= low
+    hours.new_low |= if @has_new[pole] { low } else { 0 }
+  }
+
+  hours
+}
+
+// Says whether each dip is what the walk gives at its point in the list, and whether the applicant
+// adds to it if it's someone else's. Dips in the same hour share their currents.
+fn Case.has_true_dips(self, loads: Loads, network: Network) -> Bool {
+  var statements = copy @statements
+  statements.sort_by_int(statement => statement.dip.hour)
+  wires = network.wires[..]
+  var drawn = List.filled(wires.size, 0), flows = copy drawn
+  var hour: Size? = none, count: Size = 0
+  for Statement { applicant, count: needed, pole, dip } in statements {
+    slot = loads.slots[dip.hour]
+    block = loads.blocks[slot.block]
+    if hour != dip.hour {
+      drawn.fill(0)
+      count = 0
+    }
+
+    if hour != dip.hour or count < needed {
+      for member in @members[count..needed] {
+        drawn[member.pole] += block.milliamps(member.profile, slot.lane)
+      }
+
+      flows.copy_from(drawn)
+      for outer in reverse 1..wires.size { flows[wires[outer].from] += flows[outer] }
+      (hour, count) = (dip.hour, needed)
+    }
+
+    // Going inward, the applicant's route joins this one at some pole.
+    milliamps = block.milliamps(applicant.profile, slot.lane)
+    var before = 0, added = 0, at = pole, theirs = applicant.pole
+    while at != 0 {
+      while theirs > at { theirs = wires[theirs].from }
+      before += wires[at].microohms * flows[at]
+      if theirs == at { added += Int(wires[at].microohms) * milliamps }
+      at = wires[at].from
+    }
+
+    if dip.drop != before + added { return false }
+    if dip.customer != applicant.customer and added == 0 { return false }
+  }
+
+  true
 }

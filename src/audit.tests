@@ -1,5 +1,7 @@
+import sim
 import ./admission { Verdict }
 import ./model
+import ./plain_audit { plain_is_sound }
 import ./samples { Sketch, any_village }
 
 const dusk = 1
@@ -16,7 +18,9 @@ fn accepts(sketch: Sketch, verdicts: [Verdict]) -> Bool {
     verdict: verdicts[place],
   })
 
-  is_sound(village, village.wiring.network, village.connected, decisions)
+  is_passed = is_sound(village, village.wiring.network, village.connected, decisions)
+  expect is_passed == plain_is_sound(village, village.wiring.network, village.connected, decisions)
+  is_passed
 }
 
 test "an approval that takes a customer too low is caught" {
@@ -71,4 +75,58 @@ test "the model's decisions pass" (size: u8) {
   village = any_village(size)
   decisions = model.decide(village, village.connected, village.waiting)
   expect is_sound(village, village.wiring.network, village.connected, decisions)
+}
+
+// Returns the model's dip as it is, or with one thing changed.
+fn altered(village: Village, true_dip: Dip) -> Dip {
+  match Sim.below(12) {
+    0 => Dip { ..true_dip, customer: Sim.below(village.customers.size) }
+    1 => Dip { ..true_dip, hour: Sim.below(village.hours.size) }
+    2 => Dip { ..true_dip, drop: true_dip.drop + sim.one_of([-1, 1]) }
+    else => true_dip
+  }
+}
+
+// Most of these have true dips, so that it's often the harm that has to be caught.
+test "careless decisions are judged as the plain audit judges them" (size: u8) {
+  village = any_village(size)
+  network = village.wiring.network
+  var connected = copy village.connected, decisions = List<Decision>()
+  for applicant in village.waiting.first_items(12) {
+    dips = Phase.all.map(phase => {
+      altered(village, model.worst_dip(village, connected, Connection {
+        customer: applicant,
+        phase,
+      }))
+    })
+
+    chosen = sim.one_of(Phase.all)
+    verdict: Verdict = if Sim.below(3) == 0 {
+      :refused([dips[0], dips[1], dips[2]])
+    } else {
+      :approved(chosen, dips[Int(chosen)])
+    }
+
+    decisions.push(Decision { applicant, verdict })
+    is_passed = plain_is_sound(village, network, village.connected, decisions)
+    expect is_sound(village, network, village.connected, decisions) == is_passed
+    if not is_passed {
+      _ = decisions.pop()
+    } else if verdict is :approved(phase, _) {
+      connected.push(Connection { customer: applicant, phase })
+    }
+  }
+}
+
+test "harm in one hour of a year is caught" {
+  bad_hour = each(0, 4000, 8759)
+  var loads = "hour,shop\n"
+  for hour in 0..8760 {
+    loads += "{hour},{if hour == bad_hour { 1100 } else { 100 }}\n"
+  }
+
+  expect not accepts(Sketch { loads, waiting: "Shop,far,shop\n" }, [:approved(:a, dip(0, 1, 1))])
+  expect accepts(Sketch { loads, waiting: "Shop,near,shop\n" }, [
+    :approved(:a, Dip { customer: 0, hour: 1, drop: 500_000_000 }),
+  ])
 }
