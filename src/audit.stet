@@ -10,6 +10,7 @@ import ./layout { Layout }
 import ./line { Member, locate }
 import ./loads { Loads }
 import ./network { Network }
+import ./vectors { flowing, reaching }
 import ./village { Connection, Phase, Village }
 
 // What the decisions say about one phase of one line. `members` has the `present` ones first.
@@ -131,7 +132,7 @@ simd fn Walk.through(
     currents = block.tile(member.profile)
     edit flow = @flows[member.pole]
     for k in 0..lanes { flow[k] += currents[k] }
-    if index >= case.present { hours.new_drawing |= masks.bitmask_x32(k => currents[k] > 0) }
+    if index >= case.present { hours.new_drawing |= flowing(currents) }
   }
 
   for pole in reverse 1..network.pole_count() {
@@ -149,7 +150,7 @@ simd fn Walk.through(
     for k in 0..lanes { drops[k] += Int(wire.microohms) * Int(flow[k]) }
     (@flows[pole], @drops[pole]) = ([0; lanes], drops)
 
-    low = masks.bitmask_x32(k => drops[k] > allowed_drop)
+    low = reaching(drops, allowed_drop + 1)
     hours.anyone_low |= low
     hours.new_low |= if @has_new[pole] { low } else { 0 }
   }

@@ -8,8 +8,9 @@ pub const lanes = 32
 
 pub type Lane = Int where 0 <= it < lanes
 
-// One load's current in each of a block's hours.
-pub type Tile = [Milliamps; lanes]
+// One load's or one wire's milliamps in each of a block's hours. They're unsigned, since that's the
+// quickest sum to check for overflow.
+pub type Tile = [u32; lanes]
 
 // Most loads are small, and have a byte of watts for each hour. Any other has `wide_mark` as its
 // first byte, and then its index in `wide`.
@@ -22,14 +23,15 @@ pub inline fn Block.tile(self, profile: Size) -> Tile {
   if bytes[0] == wide_mark { return @wide[wide_index(bytes)] }
 
   var tile: Tile = [0; lanes]
-  for k in 0..lanes { tile[k] = scaled(bytes[k], @factor) }
+  for k in 0..lanes { tile[k] = u32(scaled(bytes[k], @factor)) }
 
   tile
 }
 
 pub inline fn Block.milliamps(self, profile: Size, lane: Lane) -> Milliamps {
   bytes = @watts[profile * lanes..][..lanes]
-  if bytes[0] == wide_mark { @wide[wide_index(bytes)][lane] } else { scaled(bytes[lane], @factor) }
+  if bytes[0] == wide_mark { return Milliamps(@wide[wide_index(bytes)][lane]) }
+  scaled(bytes[lane], @factor)
 }
 
 inline fn wide_index(bytes: [u8]) -> Size { bytes.load_le32(4) }
@@ -105,7 +107,7 @@ pub fn Rows.pack(edit self, scale: Scale) -> (Block, Peaks) {
   }
 
   for large in @large {
-    wide[wide_index(watts[large.profile * lanes..])][large.lane] = large.milliamps
+    wide[wide_index(watts[large.profile * lanes..])][large.lane] = u32(large.milliamps)
   }
 
   @large.clear()
@@ -117,17 +119,17 @@ fn Rows.wide_tile(self, scale: Scale, profile: Size) -> Tile {
   var tile: Tile = [0; lanes]
   for k in 0..lanes {
     at = k * @stride + profile
-    tile[k] = scale.currents[Int(@ones[at]) + 100 * Int(@hundreds[at])]
+    tile[k] = u32(scale.currents[Int(@ones[at]) + 100 * Int(@hundreds[at])])
   }
 
   tile
 }
 
 pub inline fn peak_of(tile: Tile) -> Milliamps {
-  var peak: Milliamps = 0
+  var peak: u32 = 0
   for k in 0..lanes { peak = max(peak, tile[k]) }
 
-  peak
+  Milliamps(peak)
 }
 
 // Transposes the rows, so that each load's hours are together, and finds each load's peak. A load

@@ -89,8 +89,8 @@ pub simd fn Ceilings.raise(edit self, site: Site, members: [Member], block: Size
     shared = site.resistance.row(member.pole)[..ceilings.size]
     for pole, edit ceiling in ceilings { ceiling += Int(shared[pole]) * peak }
     if correction.covers(member.pole) {
-      gain = Int(correction.microohms) * peak
-      for edit ceiling in ceilings[correction.first..correction.end] { ceiling += gain }
+      gain = Int(correction.saving) * peak
+      for edit ceiling in ceilings[correction.first..correction.end] { ceiling -= gain }
     }
   }
 }
@@ -155,6 +155,6 @@ pub inline fn Ceilings.inherit(edit self, site: Site, block: Size, own: [Int], f
   @rows[block] = Row { start: @values.size, count: 0, measured: 0 }
   @values.extend(own)
   correction = site.correction
-  gain = Int(correction.microohms) * least
-  for edit ceiling in @at_poles(site, block)[correction.first..correction.end] { ceiling += gain }
+  gain = Int(correction.saving) * least
+  for edit ceiling in @at_poles(site, block)[correction.first..correction.end] { ceiling -= gain }
 }

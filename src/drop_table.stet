@@ -4,7 +4,7 @@ import cpu/simd512
 import ./block { Tile, lanes }
 import ./line { Member }
 import ./site { Site }
-import ./vectors { Drops, add_currents, add_product }
+import ./vectors { Drops, add_currents, add_product, subtract_product }
 
 // A product, which has the first `count` members in it so far.
 type Product { drops: Drops, count: Size }
@@ -49,7 +49,7 @@ pub inline fn DropTable.drops(edit self, site: Site, pole: Size, block: Size) ->
   index = @multiply(site, pole, block)
   var drops = @products[index].drops
   if site.correction.covers(pole) {
-    add_product(edit drops, site.correction.microohms, @flow(site, block))
+    subtract_product(edit drops, site.correction.saving, @flow(site, block))
   }
 
   loads = site.loads.blocks[block]

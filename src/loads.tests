@@ -10,8 +10,9 @@ fn check_loads(supply: Supply, width: Size, watts: [List<u32>]) {
     expect loads.peak(profile) == currents.max()
     for block, hours in loads.hours {
       tile = loads.blocks[block].tile(profile)
-      expect copy tile[..] == hours.map(hour => currents[hour])
-      expect loads.peaks[block / lanes].milliamps(profile, block % lanes) == tile.max()
+      expect copy tile[..] == hours.map(hour => u32(currents[hour]))
+      expect loads.peaks[block / lanes].milliamps(profile, block % lanes) == peak_of(tile)
+      expect u32(peak_of(tile)) == tile.max()
     }
   }
 }

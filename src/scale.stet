@@ -17,7 +17,7 @@ pub type Scale {
 }
 
 pub inline fn scaled(watts: u8, factor: Factor) -> Milliamps {
-  Milliamps((u32(watts) * factor + (1 << 17) - 1) >> 17)
+  Milliamps((u32(watts) * factor + ((1 << 17) - 1)) >> 17)
 }
 
 // From 8 V up, one of the two nearest factors is exact for all of the 254 watts that a block keeps

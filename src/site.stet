@@ -4,9 +4,9 @@ import ./loads { Loads }
 import ./network { Microohms, Network }
 import ./shared_resistance { SharedResistance }
 
-// Poles `first..end` are those beyond a restrung wire, and `microohms` is what it gains. That's
-// never above zero. Correcting for it saves building a table for every upgrade that's tried.
-pub data Correction { first: Size = 0, end: Size = 0, microohms: i32 = 0 }
+// Poles `first..end` are those beyond a restrung wire, and `saving` is the resistance that it
+// loses. Correcting for it saves building a table for every upgrade that's tried.
+pub data Correction { first: Size = 0, end: Size = 0, saving: Microohms = 0 }
 
 pub inline fn Correction.covers(self, pole: Size) -> Bool { @first <= pole < @end }
 
@@ -33,12 +33,12 @@ pub fn Site.new(loads: Loads, network: Network) -> Site {
 pub fn Site.restring(edit self, pole: Size, microohms: Microohms) {
   require microohms <= @network.wires[pole].microohms
 
-  gain = i32(microohms) - @network.wires[pole].microohms
-  @correction = Correction { first: pole, end: @ends[pole], microohms: gain }
+  saving = Microohms(@network.wires[pole].microohms - microohms)
+  @correction = Correction { first: pole, end: @ends[pole], saving }
 }
 
 // Returns the resistance that two poles share, with the correction.
-pub inline fn Site.shared(self, pole: Size, other: Size) -> i32 {
+pub inline fn Site.shared(self, pole: Size, other: Size) -> Microohms {
   is_corrected = @correction.covers(pole) & @correction.covers(other)
-  @resistance.row(pole)[other] + if is_corrected { @correction.microohms } else { 0 }
+  Microohms(@resistance.row(pole)[other] - if is_corrected { @correction.saving } else { 0 })
 }

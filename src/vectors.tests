@@ -1,5 +1,5 @@
 import sim
-import ./network { Milliamps, max_route_microohms, max_total_milliamps }
+import ./network { max_route_microohms, max_total_milliamps }
 
 test "the largest product keeps all of its bits" {
   currents: Tile = [max_total_milliamps; lanes]
@@ -7,16 +7,16 @@ test "the largest product keeps all of its bits" {
   add_product(edit drops, max_route_microohms, currents)
   expect drops == [4_000_000_000_000_000_000; lanes]
 
-  add_product(edit drops, -max_route_microohms, currents)
+  subtract_product(edit drops, max_route_microohms, currents)
   expect drops == [0; lanes]
 }
 
-test "the vector loop agrees with exact arithmetic" (resistances: List<i32>) {
+test "the vector loop agrees with exact arithmetic" (resistances: List<Microohms>) {
   var drops = [0; lanes], exact = [0; lanes]
   for microohms in resistances {
     var currents: Tile = [0; lanes]
     for k in 0..lanes {
-      currents[k] = Milliamps(Sim.below(1 << 20))
+      currents[k] = u32(Sim.below(1 << 20))
       exact[k] += Int(microohms) * currents[k]
     }
 
