@@ -34,33 +34,61 @@ pub fn admit(edit grid: Grid, village: Village, waiting: [Member]) -> List<Decis
 pub fn consider(edit grid: Grid, village: Village, applicant: Member) -> Decision {
   claim result.applicant == applicant.customer
 
-  dips = [
+  allowed_drop = village.supply.allowed_drop()
+  verdict = approve(edit grid, applicant, allowed_drop) else :refused([
     grid.worst_dip_with(applicant, :a),
     grid.worst_dip_with(applicant, :b),
     grid.worst_dip_with(applicant, :c),
-  ]
+  ])
 
-  verdict = judge(dips, village.supply.allowed_drop())
-  if verdict is :approved(phase, _) { grid.connect(applicant, phase) }
   Decision { applicant: applicant.customer, verdict }
 }
 
-// Chooses the phase that leaves the most room, given the worst dip on each.
-fn judge(dips: [Dip; 3], allowed_drop: Int) -> Verdict {
-  claim if result is :approved(phase, dip) {
-    dip == dips[Int(phase)]
+// Connects an applicant and returns the approval, or returns none if no phase has room.
+pub fn approve(edit grid: Grid, applicant: Member, allowed_drop: Int) -> Verdict? {
+  var floors = [0; 3]
+  for phase in Phase.all {
+    floors[Int(phase)] = grid.floor(applicant, phase, allowed_drop)
+  }
+
+  // A phase's dip is only worked out if it could be chosen, so the likeliest phase goes first.
+  var dips: [Dip?; 3] = [none; 3], limit = allowed_drop
+  for _ in Phase.all {
+    var next = Phase.a
+    for phase in Phase.all {
+      if floors[Int(phase)] < floors[Int(next)] { next = phase }
+    }
+
+    if floors[Int(next)] > limit { break }
+    floors[Int(next)] = Int.max_value()
+    dips[Int(next)] = grid.worst_dip_within(applicant, next, limit)
+    limit = dips[Int(next)]?.drop else limit
+  }
+
+  (phase, dip) = try judge(dips, allowed_drop)
+  grid.connect(applicant, phase)
+  :approved(phase, dip)
+}
+
+// Chooses the phase that leaves the most room, given the worst dip on each that's in the running.
+fn judge(dips: [Dip?; 3], allowed_drop: Int) -> (Phase, Dip)? {
+  claim if result is some((phase, dip)) {
+    dips[Int(phase)] == dip
       and dip.drop <= allowed_drop
-      and dips.all(other => dip.drop <= other.drop)
+      and dips.all(other => if other is some(rival) { dip.drop <= rival.drop } else { true })
   }
 
   // Nobody is refused while a phase has room.
-  claim if result is :refused(named) { named == dips and dips.all(dip => dip.drop > allowed_drop) }
-
-  var best = Phase.a
-  for phase in Phase.all {
-    if dips[Int(phase)].drop < dips[Int(best)].drop { best = phase }
+  claim if result is none {
+    dips.all(other => if other is some(dip) { dip.drop > allowed_drop } else { true })
   }
 
-  dip = dips[Int(best)]
-  if dip.drop <= allowed_drop { :approved(best, dip) } else { :refused(dips) }
+  var best: (Phase, Dip)? = none
+  for phase in Phase.all {
+    dip = dips[Int(phase)] else continue
+    is_better = if best is some((_, earlier)) { dip.drop < earlier.drop } else { true }
+    if is_better and dip.drop <= allowed_drop { best = (phase, dip) }
+  }
+
+  best
 }

@@ -3,6 +3,7 @@
 import cpu/simd512
 import ./block { Tile, lanes }
 import ./line { Member }
+import ./loads { Slot }
 import ./site { Site }
 import ./vectors { Drops, add_currents, add_product, subtract_product }
 
@@ -58,6 +59,12 @@ pub inline fn DropTable.drops(edit self, site: Site, pole: Size, block: Size) ->
   }
 
   drops
+}
+
+pub simd fn DropTable.drop_at(edit self, site: Site, pole: Size, slot: Slot) -> Int {
+  simd512.enable()
+
+  @drops(site, pole, slot.block)[slot.lane]
 }
 
 // Returns the current in the restrung wire, apart from what's been added in this trial.

@@ -8,21 +8,23 @@ import ./line { Member }
 import ./network { plant }
 import ./occupancy { Occupancy }
 import ./site { Site }
-import ./vectors { Drops, add_product, flowing, largest, reaching }
+import ./vectors { add_product, flowing, largest, reaching }
+import ./witnesses { Witness, Witnesses }
 
 // One customer's drop in one hour, in nanovolts. `pole` is the line's number for theirs.
 pub data Worst { customer: Size, pole: Size, hour: Size, drop: Int }
 
-// `ceilings` and `occupancy` are the trial's while an upgrade is tried, and then `before` has the
-// line's own.
+// All but the table are the trial's while an upgrade is tried, and then `before` has the line's
+// own.
 pub type Feeder {
   table: DropTable,
   ceilings: Ceilings,
   occupancy: Occupancy,
+  witnesses: Witnesses = Witnesses {},
   before: Before? = none,
 }
 
-type Before { ceilings: Ceilings, occupancy: Occupancy }
+type Before { ceilings: Ceilings, occupancy: Occupancy, witnesses: Witnesses }
 
 // A block's ceilings are measured again after this many new members.
 const remeasure_after = 24
@@ -39,18 +41,25 @@ pub fn Feeder.connect(edit self, site: Site, member: Member) {
   @table.add(member)
   @ceilings.raise_tops(site, member)
   @occupancy.add(site.network, member)
+  @witnesses.add(site, member)
 }
 
 // Starts a trial of the site's restrung wire, without anyone whom the last trial connected.
 pub fn Feeder.start_trial(edit self, site: Site) {
   if @before is none {
-    @before = Before { ceilings: @ceilings, occupancy: @occupancy }
+    @before = Before { ceilings: @ceilings, occupancy: @occupancy, witnesses: @witnesses }
   }
 
   before = @before else panic("it was just set")
   if not @table.added.is_empty() { @occupancy = copy before.occupancy }
   @ceilings.start_trial(before.ceilings)
   @table.start_trial(site)
+
+  @witnesses = Witnesses {}
+  for witness in reverse before.witnesses.cells {
+    drop = @table.drop_at(site, witness.pole, witness.slot)
+    @witnesses.remember(Witness { ..witness, drop })
+  }
 }
 
 inline fn Feeder.update_ceilings(edit self, site: Site, block: Size, edit scratch: Scratch) {
@@ -65,14 +74,6 @@ inline fn Feeder.update_ceilings(edit self, site: Site, block: Size, edit scratc
   } else {
     @ceilings.update(site, @table.members, block, remeasure_after, edit scratch)
   }
-}
-
-// Returns the drop at a pole in one hour.
-pub simd fn Feeder.drop_at(edit self, site: Site, pole: Size, hour: Size) -> Int {
-  simd512.enable()
-
-  slot = site.loads.slots[hour]
-  @table.drops(site, pole, slot.block)[slot.lane]
 }
 
 // Returns a member's largest drop in the first hour that has it, if that's above `floor`.
@@ -120,16 +121,37 @@ type Search { applicant: Member, limit: Int, worst: Worst }
 // someone else's in an hour when they add to it. A tie goes to the applicant, then to the customer
 // who's listed first, and then to the earliest hour.
 //
-// If that drop is above `limit`, it may return any such drop that's above it.
-pub simd fn Feeder.worst_with(
+// It returns none if that drop is above `limit`.
+pub fn Feeder.worst_with(
   edit self,
   site: Site,
   applicant: Member,
   limit: Int,
   edit scratch: Scratch,
-) -> Worst {
+) -> Worst? {
+  floor = @floor(site, applicant, limit)
+  if floor > limit { return none }
+
+  // Whoever really has the floor's drop, or a larger one, takes this one's place.
+  nobody = Worst { customer: Size.largest(), pole: plant, hour: 0, drop: floor }
+  var search = Search { applicant, limit, worst: nobody }
+  @search_year(site, edit search, edit scratch)
+
+  worst = search.worst
+  found = Witness { pole: worst.pole, slot: site.loads.slots[worst.hour], drop: worst.drop }
+  @witnesses.remember(Witness { ..found, drop: found.drop - found.share(site, applicant) })
+  if worst.drop <= limit { worst } else { none }
+}
+
+// Returns a number that the drop from `worst_with` can't be less than.
+pub inline fn Feeder.floor(self, site: Site, applicant: Member, limit: Int) -> Int {
+  @witnesses.floor(site, applicant, limit)
+}
+
+simd fn Feeder.search_year(edit self, site: Site, edit search: Search, edit scratch: Scratch) {
   simd512.enable()
 
+  applicant = search.applicant
   own = site.shared(applicant.pole, applicant.pole)
   var bounds = copy @ceilings.tops, highest = -1, highest_group: Size = 0
   for group, edit bound in bounds {
@@ -139,15 +161,13 @@ pub simd fn Feeder.worst_with(
   }
 
   // The block with the highest bound comes first, since what it has rules out most of the others.
-  nothing = Worst { customer: applicant.customer, pole: applicant.pole, hour: 0, drop: -1 }
-  var search = Search { applicant, limit, worst: nothing }
   first_lane = masks.first_set_bit(reaching(bounds[highest_group], highest))
   bounds[highest_group][first_lane] = -1
   @search_block(site, highest_group * lanes + first_lane, edit search, edit scratch)
 
   for group, bound in bounds {
     var reached = u64(reaching(bound, search.worst.drop))
-    while reached != 0 and search.worst.drop <= limit {
+    while reached != 0 and search.worst.drop <= search.limit {
       lane = masks.first_set_bit(reached)
       reached = masks.clear_first_set_bit(reached)
       if bound[lane] >= search.worst.drop {
@@ -155,8 +175,6 @@ pub simd fn Feeder.worst_with(
       }
     }
   }
-
-  search.worst
 }
 
 // Drops only grow on the way out, so the worst is the applicant's own or is at a tip.
@@ -222,7 +240,7 @@ simd fn Feeder.search_pole(edit self, site: Site, start: Size, block: Size, edit
       }
     }
 
-    if reaching(drops, max(search.worst.drop, 0)) == 0 { return }
+    if reaching(drops, search.worst.drop) == 0 { return }
     drop = largest(drops)
     at_worst = reaching(drops, drop)
     hour = site.loads.hours[block][masks.first_set_bit(at_worst)]

@@ -34,20 +34,18 @@ pub fn Grid.restring(edit self, pole: Size, microohms: Microohms) {
 }
 
 // Returns the largest drop that a new connection would have a part in, as `Feeder.worst_with` does.
-// If that's above `limit`, it may return any that's above it.
-pub fn Grid.worst_dip_with(
-  edit self,
-  member: Member,
-  phase: Phase,
-  limit: Int = Int.max_value(),
-) -> Dip {
-  dip_of(@feeders[Int(phase)].worst_with(@site, member, limit, edit @scratch))
+pub fn Grid.worst_dip_with(edit self, member: Member, phase: Phase) -> Dip {
+  @worst_dip_within(member, phase, Int.max_value()) else panic("no drop is above that")
 }
 
-// Returns the drop that a pole would have with a new connection on its phase, in one hour.
-pub fn Grid.drop_with(edit self, member: Member, phase: Phase, pole: Size, hour: Size) -> Int {
-  @feeders[Int(phase)].drop_at(@site, pole, hour)
-    + Int(@site.shared(member.pole, pole)) * @site.loads.milliamps(member.profile, hour)
+// Returns the same, or none if it's above `limit`. That's often much quicker to tell.
+pub fn Grid.worst_dip_within(edit self, member: Member, phase: Phase, limit: Int) -> Dip? {
+  dip_of(try @feeders[Int(phase)].worst_with(@site, member, limit, edit @scratch))
+}
+
+// Quickly returns a number that the worst dip can't be less than. It stops once it's above `limit`.
+pub inline fn Grid.floor(self, member: Member, phase: Phase, limit: Int) -> Int {
+  @feeders[Int(phase)].floor(@site, member, limit)
 }
 
 // Returns a connected customer's largest drop in the first hour that has it, if it's above `floor`.

@@ -47,8 +47,15 @@ test "the worst dips are those of the model" (size: u8) {
     var grid = Grid.new(village, line), members = copy line.connected
     for member in line.waiting {
       connection = Connection { customer: member.customer, phase: sim.one_of(Phase.all) }
-      expect grid.worst_dip_with(member, connection.phase)
-        == model.worst_dip(village, connected, connection)
+      worst = model.worst_dip(village, connected, connection)
+      expect grid.floor(member, connection.phase, Int.max_value()) <= worst.drop
+      limit = worst.drop - Sim.below(2)
+      if Sim.below(2) == 0 {
+        expect grid.worst_dip_within(member, connection.phase, limit)
+          == if limit == worst.drop { worst } else { none }
+      }
+
+      expect grid.worst_dip_with(member, connection.phase) == worst
       grid.connect(member, connection.phase)
       connected.push(connection)
       members.push((member, connection.phase))

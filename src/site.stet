@@ -42,3 +42,11 @@ pub inline fn Site.shared(self, pole: Size, other: Size) -> Microohms {
   is_corrected = @correction.covers(pole) & @correction.covers(other)
   Microohms(@resistance.row(pole)[other] - if is_corrected { @correction.saving } else { 0 })
 }
+
+// Returns the largest drop that the correction could bring down to `allowed_drop`. All of the
+// restrung wire's current has come the whole way from the plant, so the wire saves no more of a
+// drop than its saving is of that route.
+pub fn Site.largest_curable(self, allowed_drop: Int) -> i128 {
+  route = Int(@resistance.row(@correction.first)[@correction.first])
+  i128(allowed_drop) * route / (route - @correction.saving)
+}

@@ -1,9 +1,9 @@
 // Finds the one wire that, restrung with a thicker cable, would admit the most refused applicants.
-import ./admission { Decision, consider }
-import ./grid { Dip, Grid }
+import ./admission { Decision, approve }
+import ./grid { Grid }
 import ./line { Line, Member }
 import ./network { Microohms }
-import ./village { Phase, Village }
+import ./village { Village }
 import ./wiring { Cable, Span }
 
 // `admitted` has the approvals that it would add, in waiting order.
@@ -13,11 +13,11 @@ pub fn Upgrade.microohms(self) -> Microohms { Microohms(@cable.microohms(@span.m
 
 pub fn Upgrade.naira(self) -> Int { @cable.naira_per_metre * @span.metres }
 
-// `poles` has the pole of the customer in each dip.
-data Refusal { applicant: Member, dips: [Dip; 3], poles: List<Size> }
+// `named` has the pole and the drop of the dip on each phase.
+data Refusal { applicant: Member, named: List<(Size, Int)> }
 
-// An upgrade of the wire that feeds one of a line's poles.
-data Candidate { pole: Size, upgrade: Upgrade }
+// `drop` is the least of the drops that refused them, among those that a wire has a part in.
+data Hope { applicant: Member, drop: Int }
 
 // Returns the best upgrade on one line. `grid` has everyone who's connected or was approved by
 // `decisions`, and they all stay as they are.
@@ -28,9 +28,21 @@ pub fn best_upgrade(
   decisions: [Decision],
 ) -> Upgrade? {
   refusals = refusals_in(line, decisions)
-  choose(candidates(village, line, refusals).map(candidate => {
-    Upgrade { ..candidate.upgrade, admitted: admitted_by(candidate, edit grid, village, refusals) }
-  }))
+  var upgrades = List<Upgrade>()
+  for wire in line.spans {
+    span = village.wiring.spans[wire.span]
+    hopes = hopes_for(grid, wire.pole, refusals)
+    if hopes.is_empty() { continue }
+    for cable in village.wiring.cables {
+      if cable.ohms_per_km >= span.cable.ohms_per_km { continue }
+      var upgrade = Upgrade { span, cable }
+      grid.restring(wire.pole, upgrade.microohms())
+      upgrade.admitted = admitted_by(edit grid, village.supply.allowed_drop(), hopes)
+      upgrades.push(upgrade)
+    }
+  }
+
+  choose(upgrades)
 }
 
 fn refusals_in(line: Line, decisions: [Decision]) -> List<Refusal> {
@@ -39,8 +51,11 @@ fn refusals_in(line: Line, decisions: [Decision]) -> List<Refusal> {
   var refusals = List<Refusal>()
   for place, decision in decisions {
     :refused(dips) = decision.verdict else continue
-    named = dips.map(dip => poles.get(dip.customer) else panic("a dip is on its applicant's line"))
-    refusals.push(Refusal { applicant: line.waiting[place], dips, poles: named })
+    named = dips.map(dip => {
+      (poles.get(dip.customer) else panic("a dip is on its applicant's line"), dip.drop)
+    })
+
+    refusals.push(Refusal { applicant: line.waiting[place], named })
   }
 
   refusals
@@ -61,47 +76,34 @@ pub fn choose(upgrades: [Upgrade]) -> Upgrade? {
     .min_by(upgrade => (-upgrade.admitted.size, upgrade.naira()))
 }
 
-// Lists each thicker cable for each wire that feeds someone whom a refusal names. No other wire can
-// help, since those customers would stay as low as they were.
-fn candidates(village: Village, line: Line, refusals: [Refusal]) -> List<Candidate> {
-  named_poles = refusals.flat_map(refusal => refusal.poles)
-  var found = List<Candidate>()
-  for wire in line.spans {
-    is_beyond = line.network.poles_beyond(wire.pole)
-    if not named_poles.any(pole => is_beyond[pole]) { continue }
-    span = village.wiring.spans[wire.span]
-    for cable in village.wiring.cables {
-      if cable.ohms_per_km < span.cable.ohms_per_km {
-        found.push(Candidate { pole: wire.pole, upgrade: Upgrade { span, cable } })
-      }
+// Lists those whose refusal names someone beyond the wire that feeds `pole`. It can't help the
+// others, since those customers would stay as low as they were.
+fn hopes_for(grid: Grid, pole: Size, refusals: [Refusal]) -> List<Hope> {
+  end = grid.site.ends[pole]
+  var hopes = List<Hope>()
+  for refusal in refusals {
+    var least = Int.max_value()
+    for (named, drop) in refusal.named {
+      if pole <= named < end { least = min(least, drop) }
+    }
+
+    if least < Int.max_value() {
+      hopes.push(Hope { applicant: refusal.applicant, drop: least })
     }
   }
 
-  found
+  hopes
 }
 
-fn admitted_by(
-  candidate: Candidate,
-  edit grid: Grid,
-  village: Village,
-  refusals: [Refusal],
-) -> List<Decision> {
-  grid.restring(candidate.pole, candidate.upgrade.microohms())
+// Goes down the list again, on a grid that has just been restrung.
+fn admitted_by(edit grid: Grid, allowed_drop: Int, hopes: [Hope]) -> List<Decision> {
+  largest = grid.site.largest_curable(allowed_drop)
   var admitted = List<Decision>()
-  for refusal in refusals {
-    if refusal.still_holds(edit grid, village) { continue }
-    decision = consider(edit grid, village, refusal.applicant)
-    if decision.verdict is :approved(_, _) { admitted.push(decision) }
+  for Hope { applicant, drop } in hopes {
+    if drop > largest { continue }
+    verdict = approve(edit grid, applicant, allowed_drop) else continue
+    admitted.push(Decision { applicant: applicant.customer, verdict })
   }
 
   admitted
-}
-
-// Says whether the same customers would still be too low in the same hours. That settles most
-// refusals by three drops, where considering one again takes several years of them.
-fn Refusal.still_holds(self, edit grid: Grid, village: Village) -> Bool {
-  Phase.all.all(phase => {
-    (pole, hour) = (@poles[Int(phase)], @dips[Int(phase)].hour)
-    grid.drop_with(@applicant, phase, pole, hour) > village.supply.allowed_drop()
-  })
 }

@@ -6,15 +6,20 @@ import ./network { Microohms }
 // One pole's drop in each of a block's hours, in nanovolts.
 pub type Drops = [Int; lanes]
 
+// Both are multiplied as unsigned 32-bit numbers, which takes one instruction.
+inline fn product(microohms: Microohms, milliamps: u32) -> Int {
+  Int(u64(u32(microohms)) * u64(milliamps))
+}
+
 // Adds a resistance times a current to each hour's drop.
 pub inline fn add_product(edit drops: Drops, microohms: Microohms, currents: Tile) {
   // This never wraps, since the limits in network.stet keep every drop below 2^62.
-  for k in 0..lanes { drops[k] = drops[k] +% Int(microohms) * Int(currents[k]) }
+  for k in 0..lanes { drops[k] = drops[k] +% product(microohms, currents[k]) }
 }
 
 // Takes away what a thicker cable saves.
 pub inline fn subtract_product(edit drops: Drops, microohms: Microohms, currents: Tile) {
-  for k in 0..lanes { drops[k] -= Int(microohms) * Int(currents[k]) }
+  for k in 0..lanes { drops[k] -= product(microohms, currents[k]) }
 }
 
 // Adds a customer's current to a wire's, in each hour.
