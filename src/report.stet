@@ -6,16 +6,16 @@ import ./upgrade { Upgrade }
 import ./village { Phase, Village }
 
 pub fn report(village: Village, plan: Plan) -> Text {
-  var sections: List<Text> = [heading(village)]
-  if not plan.already_low.is_empty() { sections.push(already_low(village, plan.already_low)) }
-  sections.push(waiting_list(village, plan.decisions))
+  var text = heading(village)
+  if not plan.already_low.is_empty() { add_already_low(edit text, village, plan.already_low) }
+  add_waiting_list(edit text, village, plan.decisions)
   if plan.upgrade is some(upgrade) {
-    sections.push(recommendation(village, upgrade))
+    add_recommendation(edit text, village, upgrade)
   } else if plan.decisions.any(decision => decision.verdict is :refused(_)) {
-    sections.push("No upgrade of one wire to a cable in cables.csv would admit anyone else.\n")
+    text.add("\nNo upgrade of one wire to a cable in cables.csv would admit anyone else.\n")
   }
 
-  sections.join("\n")
+  text
 }
 
 fn heading(village: Village) -> Text {
@@ -26,55 +26,57 @@ fn heading(village: Village) -> Text {
     + " to a minimum of {supply.minimum} V.\n"
 }
 
-fn already_low(village: Village, dips: [Dip]) -> Text {
-  var text = "Already below the minimum:\n"
-  for dip in dips { text.add("  {describe(village, dip, "has")}\n") }
-
-  text
+fn add_already_low(edit text: Text, village: Village, dips: [Dip]) {
+  text.add("\nAlready below the minimum:\n")
+  for dip in dips {
+    text.add("  ")
+    add_dip(edit text, village, dip, "has")
+    text.add("\n")
+  }
 }
 
-fn waiting_list(village: Village, decisions: [Decision]) -> Text {
+fn add_waiting_list(edit text: Text, village: Village, decisions: [Decision]) {
   approved = decisions.count(decision => decision.verdict is :approved(_, _))
   applicants = decisions.size.with_noun("applicant", "applicants")
-  var text = "Approved {approved.with_commas()} of {applicants}.\n"
-  for decision in decisions { text.add(entry(village, decision)) }
-
-  text
+  text.add("\nApproved {approved.with_commas()} of {applicants}.\n")
+  for decision in decisions { add_entry(edit text, village, decision) }
 }
 
-fn recommendation(village: Village, upgrade: Upgrade) -> Text {
+fn add_recommendation(edit text: Text, village: Village, upgrade: Upgrade) {
   Upgrade { span, cable, admitted } = upgrade
   from = village.wiring.pole_names[village.wiring.network.wires[span.pole].from]
   to = village.wiring.pole_names[span.pole]
-  var text = "Best upgrade: restring {from} to {to} ({span.metres.with_commas()} m)"
+  text.add("\nBest upgrade: restring {from} to {to} ({span.metres.with_commas()} m)")
   text.add(" with {cable.name} in place of {span.cable.name},")
   text.add(" for {upgrade.naira().with_commas()} naira.\n")
   text.add("It would admit {admitted.size.with_commas()} more.\n")
-  for decision in admitted { text.add(entry(village, decision)) }
-
-  text
+  for decision in admitted { add_entry(edit text, village, decision) }
 }
 
-fn entry(village: Village, decision: Decision) -> Text {
-  place = village.waiting.find(decision.applicant) else panic("a decision is about an applicant")
-  var text = "  {place + 1}. {village.customers[decision.applicant].name}: "
+fn add_entry(edit text: Text, village: Village, decision: Decision) {
+  // Applicants are numbered in waiting order, after the customers.
+  place = decision.applicant - village.connected.size
+  text.add("  {place + 1}. {village.customers[decision.applicant].name}: ")
   match decision.verdict {
     :approved(phase, dip) => {
-      text.add("phase {phase.letter}. At worst, {describe(village, dip, "has")}.\n")
+      text.add("phase {phase.letter}. At worst, ")
+      add_dip(edit text, village, dip, "has")
+      text.add(".\n")
     }
     :refused(dips) => {
       text.add("refused.\n")
       for phase in Phase.all {
-        text.add("       On {phase.letter}, {describe(village, dips[Int(phase)], "would have")}.\n")
+        text.add("       On {phase.letter}, ")
+        add_dip(edit text, village, dips[Int(phase)], "would have")
+        text.add(".\n")
       }
     }
   }
-
-  text
 }
 
-fn describe(village: Village, dip: Dip, verb: Str) -> Text {
+fn add_dip(edit text: Text, village: Village, dip: Dip, verb: Str) {
   level = village.supply.level(dip.drop)
-  volts = if level > 0 { "{level} V" } else { "no voltage left" }
-  "{village.customers[dip.customer].name} {verb} {volts} at {village.hours[dip.hour]}"
+  text.add("{village.customers[dip.customer].name} {verb} ")
+  if level > 0 { text.add("{level} V") } else { text.add("no voltage left") }
+  text.add(" at {village.hours[dip.hour]}")
 }

@@ -18,7 +18,11 @@ pub data Row<T> { line: Int, cells: T }
 pub type Name = Text where is_name(it), "can't be blank or have control characters"
 
 pub fn is_name(text: Str) -> Bool {
-  not text.is_blank() and not text.char_list().any(c => c.is_unsafe_to_print())
+  for c in text.chars {
+    if c.is_unsafe_to_print() { return false }
+  }
+
+  not text.is_blank()
 }
 
 pub fn Sheet.mistake(self, line: Int?, message: Str) -> Mistake {
