@@ -128,6 +128,7 @@ simd fn Walk.through(
   simd512.enable()
 
   var hours = Hours { anyone_low: 0, new_low: 0, new_drawing: 0 }
+  for member in case.members { block.prefetch(member.profile) }
   for index, member in case.members {
     currents = block.tile(member.profile)
     edit flow = @flows[member.pole]

@@ -34,6 +34,8 @@ pub inline fn Block.milliamps(self, profile: Size, lane: Lane) -> Milliamps {
   scaled(bytes[lane], @factor)
 }
 
+pub inline fn Block.prefetch(self, profile: Size) { @watts.prefetch(profile * lanes) }
+
 inline fn wide_index(bytes: [u8]) -> Size { bytes.load_le32(4) }
 
 // A block's loads as they're read, with a row for each hour. A load is `ones + 100 * hundreds`
@@ -46,7 +48,7 @@ pub type Rows {
   large: List<Large> = [],
 }
 
-data Large { lane: Lane, profile: Size, milliamps: Milliamps }
+data Large { lane: Lane, column: Size, milliamps: Milliamps }
 
 // Rows are turned into tiles this many loads at a time.
 const strip = 64
@@ -58,13 +60,13 @@ pub fn Rows.new(width: Size) -> Rows {
 }
 
 // Returns false if the load's current is too large to model.
-pub fn Rows.set(edit self, scale: Scale, lane: Lane, profile: Size, watts: u32) -> Bool {
+pub fn Rows.set(edit self, scale: Scale, lane: Lane, column: Size, watts: u32) -> Bool {
   if watts < table_watts {
-    @ones[lane * @stride + profile] = u8(watts % 100)
-    @hundreds[lane * @stride + profile] = u8(watts / 100)
+    @ones[lane * @stride + column] = u8(watts % 100)
+    @hundreds[lane * @stride + column] = u8(watts / 100)
   } else {
     milliamps = scale.supply.current(watts) else return false
-    @set_large(Large { lane, profile, milliamps })
+    @set_large(Large { lane, column, milliamps })
   }
 
   true
@@ -72,12 +74,13 @@ pub fn Rows.set(edit self, scale: Scale, lane: Lane, profile: Size, watts: u32) 
 
 fn Rows.set_large(edit self, large: Large) {
   // These watts only make sure that the load gets a wide tile.
-  @ones[large.lane * @stride + large.profile] = 99
-  @hundreds[large.lane * @stride + large.profile] = 99
+  @ones[large.lane * @stride + large.column] = 99
+  @hundreds[large.lane * @stride + large.column] = 99
   @large.push(large)
 }
 
-// Each load's largest value in a block. Those that have wide tiles are in `wide`, and not `watts`.
+// Each column's largest value in a block. Those that have wide tiles are in `wide`, and not
+// `watts`.
 pub type Peaks { watts: List<u8>, wide: List<(u32, Milliamps)> }
 
 // Fills a row with another block's peaks.
@@ -85,40 +88,43 @@ pub fn Rows.set_peaks(edit self, lane: Lane, peaks: Peaks) {
   start = lane * @stride
   @ones[start..start + @width].copy_from(peaks.watts[..@width])
   @hundreds[start..start + @width].fill(0)
-  for (profile, milliamps) in peaks.wide { @set_large(Large { lane, profile, milliamps }) }
+  for (column, milliamps) in peaks.wide { @set_large(Large { lane, column, milliamps }) }
 }
 
-// Returns the rows as a block. They can then be set again.
-pub fn Rows.pack(edit self, scale: Scale) -> (Block, Peaks) {
-  padded = @width.round_up(strip)
-  var watts = List.filled(padded * lanes, u8(0)), peaks = List.filled(padded, u8(0))
-  turn(@ones, @hundreds, @stride, edit watts, edit peaks)
+// Returns the rows as a block, in which each column has the number that `profiles` gives it. The
+// rows can then be set again.
+pub fn Rows.pack(edit self, scale: Scale, profiles: [u32]) -> (Block, Peaks) {
+  require profiles.size == @width
 
-  var wide_profiles = List<u32>()
-  for profile, peak in peaks[..@width] {
-    if peak > scale.most_watts { wide_profiles.push(u32(profile)) }
+  var watts = List.filled(@width * lanes, u8(0)), peaks = List.filled(@width.round_up(strip), u8(0))
+  turn(@ones, @hundreds, @stride, profiles, edit watts, edit peaks)
+
+  var wide_columns = List<u32>()
+  for column, peak in peaks[..@width] {
+    if peak > scale.most_watts { wide_columns.push(u32(column)) }
   }
 
-  var wide = wide_profiles.map(profile => @wide_tile(scale, profile))
-  for index, profile in wide_profiles {
-    edit bytes = watts[profile * lanes..][..lanes]
+  var wide = wide_columns.map(column => @wide_tile(scale, column))
+  for index, column in wide_columns {
+    edit bytes = watts[Int(profiles[column]) * lanes..][..lanes]
     bytes[0] = wide_mark
     bytes.store_le32(4, u32(index))
   }
 
   for large in @large {
-    wide[wide_index(watts[large.profile * lanes..])][large.lane] = u32(large.milliamps)
+    wide[wide_index(watts[Int(profiles[large.column]) * lanes..])][large.lane] =
+      u32(large.milliamps)
   }
 
   @large.clear()
-  wide_peaks = List.filled_by(wide.size, index => (wide_profiles[index], peak_of(wide[index])))
+  wide_peaks = List.filled_by(wide.size, index => (wide_columns[index], peak_of(wide[index])))
   (Block { factor: scale.factor, watts, wide }, Peaks { watts: peaks, wide: wide_peaks })
 }
 
-fn Rows.wide_tile(self, scale: Scale, profile: Size) -> Tile {
+fn Rows.wide_tile(self, scale: Scale, column: Size) -> Tile {
   var tile: Tile = [0; lanes]
   for k in 0..lanes {
-    at = k * @stride + profile
+    at = k * @stride + column
     tile[k] = u32(scale.currents[Int(@ones[at]) + 100 * Int(@hundreds[at])])
   }
 
@@ -134,11 +140,18 @@ pub inline fn peak_of(tile: Tile) -> Milliamps {
 
 // Transposes the rows, so that each load's hours are together, and finds each load's peak. A load
 // of 255 watts or more becomes 255.
-simd fn turn(ones: [u8], hundreds: [u8], stride: Size, edit watts: [u8], edit peaks: [u8]) {
+simd fn turn(
+  ones: [u8],
+  hundreds: [u8],
+  stride: Size,
+  profiles: [u32],
+  edit watts: [u8],
+  edit peaks: [u8],
+) {
   simd512.enable()
 
+  var tiles = [[u8(0); lanes]; strip]
   for at in 0..peaks.size by strip {
-    edit tiles = watts[at * lanes..][..strip * lanes]
     var top = [u8(0); strip]
     for half in 0..2 {
       var rows = [[u8(0); strip]; 16]
@@ -152,13 +165,17 @@ simd fn turn(ones: [u8], hundreds: [u8], stride: Size, edit watts: [u8], edit pe
       turned = shuffled(shuffled(shuffled(shuffled(rows))))
       for row in 0..16 {
         for square in 0..4 {
-          start = (16 * square + row) * lanes + 16 * half
-          for k in 0..16 { tiles[start + k] = turned[row][16 * square + k] }
+          for k in 0..16 {
+            tiles[16 * square + row][16 * half + k] = turned[row][16 * square + k]
+          }
         }
       }
     }
 
     peaks[at..][..strip].copy_from(top)
+    for index, profile in profiles[at..].first_items(strip) {
+      watts[Int(profile) * lanes..][..lanes].copy_from(tiles[index])
+    }
   }
 }
 

@@ -115,6 +115,7 @@ simd fn Ceilings.measure(
   edit drops = scratch.drops[..wires.size]
 
   loads = site.loads.blocks[block]
+  for member in members { loads.prefetch(member.profile) }
   for member in members {
     add_currents(edit flows[member.pole], loads.tile(member.profile))
   }

@@ -10,7 +10,7 @@ pub const margin = 72
 
 // Puts the cells in `text[from..to]` in one of the rows, and overwrites the margin after them.
 // There has to be a comma just before them. Returns false unless there's one plain number for each
-// profile, and each current is within the limit.
+// column, and each current is within the limit.
 pub fn read_cells(
   edit rows: Rows,
   scale: Scale,
@@ -109,8 +109,8 @@ simd fn read_long_cells(
       bit = masks.first_set_bit(long)
       (_, some(cell)) = text[..at + bit].cut_last(',') else panic("a comma is before the cells")
       watts = u32.of(cell.parse_digits(10) else return false) else return false
-      profile = count + (commas & ((u64(1) << bit) - 1)).count_ones()
-      if not rows.set(scale, lane, profile, watts) { return false }
+      column = count + (commas & ((u64(1) << bit) - 1)).count_ones()
+      if not rows.set(scale, lane, column, watts) { return false }
       long = masks.clear_first_set_bit(long)
     }
 

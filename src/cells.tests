@@ -1,5 +1,6 @@
 import sim
 import ./load_sheet { read_watts }
+import ./loads { in_order }
 import ./supply { Supply }
 
 const usual = Supply { source: 230, minimum: 216.2 }
@@ -13,7 +14,7 @@ fn currents_in(cells: Str, width: Size) -> List<Int>? {
     return none
   }
 
-  (block, _) = rows.pack(scale)
+  (block, _) = rows.pack(scale, in_order(width))
   List.filled_by(width, profile => Int(block.milliamps(profile, 3)))
 }
 

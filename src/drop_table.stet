@@ -78,6 +78,7 @@ simd fn DropTable.add_up_flow(edit self, site: Site, block: Size) {
 
   loads = site.loads.blocks[block]
   var flow: Tile = [0; lanes]
+  for profile in @beyond { loads.prefetch(profile) }
   for profile in @beyond { add_currents(edit flow, loads.tile(profile)) }
 
   @flows.push(flow)
@@ -103,6 +104,7 @@ simd fn DropTable.multiply(edit self, site: Site, pole: Size, block: Size) -> Si
   row = site.resistance.row(pole)
   loads = site.loads.blocks[block]
   var drops = product.drops
+  for member in @members[product.count..] { loads.prefetch(member.profile) }
   for member in @members[product.count..] {
     add_product(edit drops, row[member.pole], loads.tile(member.profile))
   }

@@ -17,28 +17,72 @@ type Doubt {}
 // The file is cut into this many pieces for each stage, so that the cores finish close together.
 const pieces = 32
 
-// Returns what `LoadSheet.read` would for the file's text, or none.
-pub fn read_load_file(supply: Supply, path: Path) -> LoadSheet? {
+// A profile's number for each column, and whatever else was worked out along with those.
+pub data Numbering<T> { profiles: List<u32>, extra: T }
+
+// Returns what `LoadSheet.read` would for the file's text, but with the profiles as `number`
+// numbers them. That's given the columns' names, and runs while the rows are found. Returns none if
+// it does.
+pub fn read_load_file<T: Owned + Copy>(
+  supply: Supply,
+  path: Path,
+  number: pure fn([Text]) -> Numbering<T>?,
+) -> (LoadSheet, T)? {
   {
     // A pipe can only be read once, so it isn't opened here.
     if io.stat(path)?.kind != :file { return none }
     file = io.open(path)
-    file.fail_if_changed(() => read_open_file(Scale.new(supply), file))
+    file.fail_if_changed(() => read_open_file(Scale.new(supply), file, number))
   } catch _ {
     none
   }
 }
 
-fn read_open_file(scale: Scale, file: io.File) -> LoadSheet {
-  size = file.size()
-  heading_end = line_ends(file, 0, 1, 0).first() else fail Doubt {}
-  heading = file.read_exact(0, heading_end) else fail Doubt {}
-  (_, names) = read_heading(Sheet { file: file.name, text: heading.utf8() else fail Doubt {} })
+// What one core did before the rows were read.
+type Prepared<T> = heading(List<Text>, Numbering<T>) | line_ends(List<Size>)
 
-  bounds = row_bounds(file, heading_end, size, names.size)
+fn read_open_file<T: Owned + Copy>(
+  scale: Scale,
+  file: io.File,
+  number: pure fn([Text]) -> Numbering<T>?,
+) -> (LoadSheet, T) {
+  size = file.size()
+  start = line_ends(file, 0, 1, 0).first() else fail Doubt {}
+  heading = (file.read_exact(0, start) else fail Doubt {}).into_text() else fail Doubt {}
+
+  // A row has a label, and a comma and a digit for each load. So most of it needn't be searched
+  // for its end. If a row is too short, it's joined to the next, and reading them both fails.
+  shortest = if heading.has('"') { 1 } else { 1 + 2 * heading.count(",") }
+  if size - start < shortest { fail Doubt {} }
+
+  step = max((size - start).ceil_div(pieces), 1 << 16)
+  jobs = List.filled_by(1 + (size - start).ceil_div(step), job => job)
+  var prepared: List<Prepared<T>> = cores.map(jobs, job => {
+    if job == 0 {
+      (_, names) = read_heading(Sheet { file: file.name, text: heading })
+      numbering = number(names) else fail Doubt {}
+      return Prepared<T>.heading(names, numbering)
+    }
+
+    :line_ends(line_ends(file, start + (job - 1) * step, start + job * step, shortest))
+  })
+
+  :heading(columns, numbering) = prepared.remove(0) else panic("the first job reads the heading")
+  ends = prepared.flat_map(job => if job is :line_ends(found) { found } else { [] })
+  bounds = row_bounds(ends, start, size, 1 + 2 * columns.size)
+  (read_rows(scale, file, bounds, columns, numbering.profiles), take numbering.extra)
+}
+
+fn read_rows(
+  scale: Scale,
+  file: io.File,
+  bounds: [Size],
+  take columns: List<Text>,
+  profiles: [u32],
+) -> LoadSheet {
   hours = group_hours(bounds.size - 1)
   batches = hours.chunks(max(hours.size.ceil_div(pieces), 4)).list()
-  read = cores.map(batches, batch => read_blocks(scale, file, bounds, names.size, batch))
+  read = cores.map(batches, batch => read_blocks(scale, file, bounds, profiles, batch))
 
   var packed = List<(Block, Peaks)>()
   var labels: List<Text> = List.filled(bounds.size - 1, "")
@@ -47,24 +91,18 @@ fn read_open_file(scale: Scale, file: io.File) -> LoadSheet {
     for (hour, label) in take batch.labels { labels[hour] = label }
   }
 
-  if Set.of(labels).size != labels.size { fail Doubt {} }
-  LoadSheet { hours: labels, names, loads: Loads.new(scale, names.size, hours, packed) }
+  if Set.of(labels.map(label => label[..])).size != labels.size { fail Doubt {} }
+  var names: List<Text> = List.filled(columns.size, "")
+  for column, name in take columns { names[profiles[column]] = name }
+
+  LoadSheet { hours: labels, names, loads: Loads.new(scale, profiles, hours, packed) }
 }
 
 // Returns where each row starts, and then the file's size. A row may have blank lines around it.
-fn row_bounds(file: io.File, start: Size, size: Size, width: Size) -> List<Size> {
-  // A row has a label, and a comma and a digit for each load. So most of it needn't be searched
-  // for its end. If a row is too short, it's joined to the next, and reading them both fails.
-  shortest = 1 + 2 * width
-  if size - start < shortest { fail Doubt {} }
-
-  step = max((size - start).ceil_div(pieces), 1 << 16)
-  starts = List.filled_by((size - start).ceil_div(step), piece => start + piece * step)
+fn row_bounds(ends: [Size], start: Size, size: Size, shortest: Size) -> List<Size> {
   var bounds: List<Size> = [start]
-  for ends in cores.map(starts, from => line_ends(file, from, from + step, shortest)) {
-    for end in ends {
-      if end - bounds[bounds.size - 1] > shortest and size - end >= shortest { bounds.push(end) }
-    }
+  for end in ends {
+    if end - bounds[bounds.size - 1] > shortest and size - end >= shortest { bounds.push(end) }
   }
 
   bounds.push(size)
@@ -104,10 +142,10 @@ fn read_blocks(
   scale: Scale,
   file: io.File,
   bounds: [Size],
-  width: Size,
+  profiles: [u32],
   blocks: [[Size; lanes]],
 ) -> Batch {
-  var batch = Batch {}, rows = Rows.new(width), buffer = List<u8>()
+  var batch = Batch {}, rows = Rows.new(profiles.size), buffer = List<u8>()
   for hours in blocks {
     for lane, hour in hours {
       size = bounds[hour + 1] - bounds[hour]
@@ -118,7 +156,7 @@ fn read_blocks(
       batch.labels.push((hour, label))
     }
 
-    batch.packed.push(rows.pack(scale))
+    batch.packed.push(rows.pack(scale, profiles))
   }
 
   batch
@@ -152,8 +190,8 @@ fn read_odd_row(edit rows: Rows, scale: Scale, lane: Lane, text: Str) -> Text {
   // The blank line keeps a byte-order mark from being dropped, as it is at the start of a file.
   [cells] = csv.rows("\n{text}\n", ',') else fail Doubt {}
   if cells.size != 1 + rows.width or text.ends_with("\r") { fail Doubt {} }
-  for profile, cell in cells[1..] {
-    if not rows.set(scale, lane, profile, read_watts(cell) else fail Doubt {}) { fail Doubt {} }
+  for column, cell in cells[1..] {
+    if not rows.set(scale, lane, column, read_watts(cell) else fail Doubt {}) { fail Doubt {} }
   }
 
   cells[0].trim()

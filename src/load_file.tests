@@ -5,19 +5,30 @@ with Fs, Disk, FileInfo, FileControl = FakeDisk.new()
 
 const usual = Supply { source: 230, minimum: 216.2 }
 
-data Contents { hours: List<Text>, names: List<Text>, currents: List<List<Int>> }
+data Contents { hours: List<Text>, currents: Map<Text, List<Int>> }
 
 fn contents_of(sheet: LoadSheet) -> Contents {
-  currents = List.filled_by(sheet.names.size, profile => {
-    List.filled_by(sheet.hours.size, hour => Int(sheet.loads.milliamps(profile, hour)))
+  var currents = Map<Text, List<Int>>()
+  for profile, name in sheet.names {
+    currents[name] =
+      List.filled_by(sheet.hours.size, hour => Int(sheet.loads.milliamps(profile, hour)))
+  }
+
+  Contents { hours: sheet.hours, currents }
+}
+
+// Numbers the profiles backward, to show that each column's loads stay with its name.
+fn read_backward() -> Contents? {
+  (sheet, _) = try read_load_file(usual, "loads.csv", names => {
+    Numbering { profiles: loads.in_order(names.size).reversed(), extra: 0 }
   })
 
-  Contents { hours: sheet.hours, names: sheet.names, currents }
+  contents_of(sheet)
 }
 
 fn quickly(text: [u8]) -> Contents? {
   io.save("loads.csv", text)
-  read_load_file(usual, "loads.csv").map(sheet => contents_of(sheet))
+  read_backward()
 }
 
 fn plainly(text: [u8]) -> Contents? {
@@ -73,7 +84,7 @@ test "a mistake is left to the plain reader" {
 }
 
 test "so is a bad heading, a file that isn't UTF-8, or one that's missing" {
-  expect read_load_file(usual, "loads.csv") is none
+  expect read_backward() is none
   expect quickly(each("", "hour,a", "time,a\n1,2\n", "hour,a,a\n1,2,3\n", "hour,\n1,2\n")) is none
   expect quickly(concat(["hour,a\n", [u8(0xff)], ",2\n"])) is none
 }

@@ -34,19 +34,23 @@ pub fn group_hours(hour_count: Size) -> List<[Size; lanes]> {
   })
 }
 
-// `packed` has a block for each item of `hours`, which is from `group_hours`.
+// Numbers each column's profile by its place in the file.
+pub fn in_order(width: Size) -> List<u32> { List.filled_by(width, column => u32(column)) }
+
+// `packed` has a block for each item of `hours`, which is from `group_hours`. `profiles` is what
+// they were packed with.
 pub fn Loads.new(
   scale: Scale,
-  width: Size,
+  profiles: [u32],
   take hours: List<[Size; lanes]>,
   take packed: List<(Block, Peaks)>,
 ) -> Loads {
   require packed.size == hours.size
 
   peaks = parallel.filled_by(packed.size.ceil_div(lanes), group => {
-    var rows = Rows.new(width)
+    var rows = Rows.new(profiles.size)
     for lane, (_, row) in packed[group * lanes..].first_items(lanes) { rows.set_peaks(lane, row) }
-    rows.pack(scale).0
+    rows.pack(scale, profiles).0
   })
 
   var slots = List<Slot>(), blocks = List<Block>()
@@ -64,19 +68,19 @@ pub fn Loads.new(
 
 // `watts` has a row for each hour. No load's current may be too large to model.
 pub fn Loads.of(scale: Scale, width: Size, watts: [List<u32>]) -> Loads {
-  hours = group_hours(watts.size)
+  (hours, profiles) = (group_hours(watts.size), in_order(width))
   packed = parallel.map(hours, in_block => {
     var rows = Rows.new(width)
     for lane, hour in in_block {
-      for profile, load in watts[hour] {
-        if not rows.set(scale, lane, profile, load) { panic("the caller checked each current") }
+      for column, load in watts[hour] {
+        if not rows.set(scale, lane, column, load) { panic("the caller checked each current") }
       }
     }
 
-    rows.pack(scale)
+    rows.pack(scale, profiles)
   })
 
-  Loads.new(scale, width, hours, packed)
+  Loads.new(scale, profiles, hours, packed)
 }
 
 pub fn Loads.milliamps(self, profile: Size, hour: Size) -> Milliamps {

@@ -2,12 +2,11 @@
 import cli
 import io
 import system
-import ./load_file { read_load_file }
+import ./folder { read_village }
 import ./plan { Plan }
 import ./report { report }
-import ./sheet { Sheet }
+import ./sheet
 import ./supply { Supply, Volts }
-import ./village { LoadSource, Sheets, Village }
 
 // Decides which applicants a minigrid can connect and on which phase, and finds the cable upgrade
 // that would admit more. FOLDER has cables.csv, wires.csv, loads.csv, customers.csv and
@@ -22,29 +21,6 @@ Options is cli.Cli {
   folder as "FOLDER", min_volts as "--min-volts VOLTS", plant_volts as "--plant-volts VOLTS"
 }
 
-fn read_sheet(folder: Path, file: Str) -> Sheet {
-  Sheet { file, text: io.read_text("{folder}/{file}") }
-}
-
-fn read_loads(supply: Supply, folder: Path) -> LoadSource {
-  if read_load_file(supply, "{folder}/loads.csv") is some(read) { return :ready(read) }
-  :text(read_sheet(folder, "loads.csv"))
-}
-
-fn read_village(options: Options) -> Village {
-  folder = options.folder.path()
-  supply = Supply { source: options.plant_volts, minimum: options.min_volts }
-  sheets = Sheets {
-    cables: read_sheet(folder, "cables.csv"),
-    wires: read_sheet(folder, "wires.csv"),
-    loads: read_loads(supply, folder),
-    customers: read_sheet(folder, "customers.csv"),
-    waiting: read_sheet(folder, "waiting.csv"),
-  }
-
-  Village.read(supply, sheets)
-}
-
 // Prints the message on standard error, with any control characters escaped, and returns the code.
 fn report_error(exit_code: u8, message: Str) -> u8 {
   io.report(exit_code, "room: {system.unquoted_line(message)}")
@@ -52,7 +28,8 @@ fn report_error(exit_code: u8, message: Str) -> u8 {
 
 fn main() -> u8 {
   options = cli.read<Options>("room") catch e { return cli.report(e) }
-  village = read_village(options) catch e {
+  supply = Supply { source: options.plant_volts, minimum: options.min_volts }
+  village = read_village(supply, options.folder.path()) catch e {
     return match e {
       sheet.Mistake(mistake) => report_error(1, mistake.text())
       io.Error(reason) => report_error(2, "{reason}")

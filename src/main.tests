@@ -1,6 +1,7 @@
 // These tests run the real main on a simulated machine.
 import server/scenarios { CommandResult, run_command, start_command }
 import ./samples { Sketch }
+import ./village { Sheets }
 
 const usual = "village --plant-volts 210 --min-volts 200"
 

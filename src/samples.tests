@@ -54,7 +54,7 @@ pub fn Sketch.sheets(self) -> Sheets {
   Sheets {
     cables: Sheet { file: "cables.csv", text: "cable,ohms_per_km,naira_per_metre\n{@cables}" },
     wires: Sheet { file: "wires.csv", text: "from,to,metres,cable\n{@wires}" },
-    loads: :text(Sheet { file: "loads.csv", text: @loads }),
+    loads: Sheet { file: "loads.csv", text: @loads },
     customers: Sheet { file: "customers.csv", text: "name,pole,phase,load\n{@customers}" },
     waiting: Sheet { file: "waiting.csv", text: "name,pole,load\n{@waiting}" },
   }
@@ -67,7 +67,7 @@ pub fn Sketch.village(self) -> Village {
 // Draws a village from round numbers, so that ties, idle hours and drops that are just at the limit
 // are common. Some have customers who are too low already, some have several blocks of hours, and
 // some have enough people for ceilings to be measured again.
-pub fn any_village(size: u8) -> Village {
+pub fn any_sketch(size: u8) -> Sketch {
   var sketch = Sketch {
     cables: "thin,5,100\nthick,2.5,200\ntwin,2.5,200\nheavy,1,{sim.one_of([150, 400])}\n",
     wires: "",
@@ -100,5 +100,7 @@ pub fn any_village(size: u8) -> Village {
     sketch.waiting += "w{index},{sim.one_of(poles)},p{Sim.below(4)}\n"
   }
 
-  sketch.village()
+  sketch
 }
+
+pub fn any_village(size: u8) -> Village { any_sketch(size).village() }

@@ -29,10 +29,15 @@ pub data Village {
   waiting: List<Size> = [],
 }
 
-// The text of loads.csv, or what has been read from it already.
-pub type LoadSource = text(Sheet) | ready(LoadSheet)
+// All that the four smaller files say.
+pub data Roster {
+  wiring: Wiring,
+  customers: List<Customer>,
+  connected: List<Connection>,
+  waiting: List<Size>,
+}
 
-pub data Sheets { cables: Sheet, wires: Sheet, loads: LoadSource, customers: Sheet, waiting: Sheet }
+pub data Sheets { cables: Sheet, wires: Sheet, loads: Sheet, customers: Sheet, waiting: Sheet }
 
 data CustomerRow { name: Name, pole: Name, phase: Text, load: Name }
 data WaitingRow { name: Name, pole: Name, load: Name }
@@ -53,36 +58,52 @@ pub fn Village.draws(self, connections: [Connection], phase: Phase, hour: Size) 
   })
 }
 
-pub fn Village.read(supply: Supply, take sheets: Sheets) -> Village {
+pub fn Village.read(supply: Supply, sheets: Sheets) -> Village {
   wiring = Wiring.read(sheets.cables, sheets.wires)
-  LoadSheet { hours, names, loads } = match take sheets.loads {
-    :text(sheet) => LoadSheet.read(supply, sheet)
-    :ready(read) => read
-  }
+  table = LoadSheet.read(supply, sheets.loads)
+  peaks = List.filled_by(table.names.size, profile => table.loads.peak(profile))
+  roster = Roster.read(wiring, table.names, peaks, sheets.customers, sheets.waiting)
+  Village.of(supply, roster, table)
+}
 
-  var roll = Roll.new(wiring, names, loads), connected = List<Connection>(), waiting = List<Size>()
+pub fn Village.of(supply: Supply, take roster: Roster, take table: LoadSheet) -> Village {
+  Roster { wiring, customers, connected, waiting } = take roster
+  LoadSheet { hours, loads, .. } = take table
+  Village { supply, wiring, hours, loads, customers, connected, waiting }
+}
 
-  for row in sheets.customers.rows<CustomerRow>() {
+// `profile_names` and `peaks` have an item for each profile.
+pub fn Roster.read(
+  take wiring: Wiring,
+  profile_names: [Text],
+  peaks: [Milliamps],
+  customers_sheet: Sheet,
+  waiting_sheet: Sheet,
+) -> Roster {
+  var roll = Roll.new(wiring, profile_names, peaks)
+  var connected = List<Connection>(), waiting = List<Size>()
+
+  for row in customers_sheet.rows<CustomerRow>() {
     CustomerRow { name, pole, phase: letter, load } = row.cells
     phase = Phase.all.first_where(each => each.letter == letter.upper_ascii())
-      else fail sheets.customers.mistake(row.line, "phase: has to be A, B or C")
+      else fail customers_sheet.mistake(row.line, "phase: has to be A, B or C")
     customer = roll.add(name, pole, load) catch e {
-      fail sheets.customers.mistake(row.line, e.message)
+      fail customers_sheet.mistake(row.line, e.message)
     }
 
     connected.push(Connection { customer, phase })
   }
 
-  for row in sheets.waiting.rows<WaitingRow>() {
+  for row in waiting_sheet.rows<WaitingRow>() {
     WaitingRow { name, pole, load } = row.cells
     customer = roll.add(name, pole, load) catch e {
-      fail sheets.waiting.mistake(row.line, e.message)
+      fail waiting_sheet.mistake(row.line, e.message)
     }
 
     waiting.push(customer)
   }
 
-  Village { supply, wiring, hours, loads, customers: roll.customers, connected, waiting }
+  Roster { wiring, customers: roll.customers, connected, waiting }
 }
 
 // Collects the customers from both files, and checks each against what came before.
@@ -97,13 +118,10 @@ type Roll {
 
 type BadCustomer { message: Text }
 
-fn Roll.new(wiring: Wiring, profile_names: [Text], loads: Loads) -> Roll {
-  var roll = Roll { poles: Map(), profiles: Map(), peaks: [] }
+fn Roll.new(wiring: Wiring, profile_names: [Text], peaks: [Milliamps]) -> Roll {
+  var roll = Roll { poles: Map(), profiles: Map(), peaks }
   for pole, name in wiring.pole_names { roll.poles[name] = pole }
-  for profile, name in profile_names {
-    roll.profiles[name] = profile
-    roll.peaks.push(loads.peak(profile))
-  }
+  for profile, name in profile_names { roll.profiles[name] = profile }
 
   roll
 }

@@ -1,0 +1,70 @@
+// Reads a village from its folder of CSV files.
+import io
+import parallel
+import ./layout { Layout }
+import ./load_file { Numbering, read_load_file }
+import ./loads
+import ./network { max_total_milliamps }
+import ./sheet { Sheet }
+import ./supply { Supply }
+import ./village { Roster, Sheets, Village }
+import ./wiring { Wiring }
+
+pub fn read_village(supply: Supply, folder: Path) -> Village {
+  read_quickly(supply, folder) else Village.read(supply, Sheets {
+    cables: read_sheet(folder, "cables.csv"),
+    wires: read_sheet(folder, "wires.csv"),
+    loads: read_sheet(folder, "loads.csv"),
+    customers: read_sheet(folder, "customers.csv"),
+    waiting: read_sheet(folder, "waiting.csv"),
+  })
+}
+
+fn read_sheet(folder: Path, file: Str) -> Sheet {
+  Sheet { file, text: io.read_text("{folder}/{file}") }
+}
+
+// Returns none if anything is wrong. The plain reader then finds the first thing that is.
+fn read_quickly(supply: Supply, folder: Path) -> Village? {
+  cables = try read_if_file(folder, "cables.csv")
+  wires = try read_if_file(folder, "wires.csv")
+  customers = try read_if_file(folder, "customers.csv")
+  waiting = try read_if_file(folder, "waiting.csv")
+  (table, roster) = try read_load_file(supply, "{folder}/loads.csv", names => {
+    // The peaks aren't known yet, so their total is checked below.
+    peaks = List.filled(names.size, network.Milliamps(0))
+    read = Roster.read(Wiring.read(cables, wires), names, peaks, customers, waiting) catch _ {
+      return none
+    }
+
+    number_by_line(read, names.size)
+  })
+
+  peaks = parallel.filled_by(table.names.size, profile => table.loads.peak(profile))
+  total = roster.customers.sum(customer => Int(peaks[customer.profile]))
+  if total > max_total_milliamps { return none }
+  Village.of(supply, roster, table)
+}
+
+// A pipe can only be read once, so it's left to the plain reader.
+fn read_if_file(folder: Path, file: Str) -> Sheet? {
+  {
+    if io.stat("{folder}/{file}")?.kind == :file { read_sheet(folder, file) } else { none }
+  } catch _ {
+    none
+  }
+}
+
+// Numbers the profiles so that each line's are together in a block, since they're read together.
+fn number_by_line(take roster: Roster, width: Size) -> Numbering<Roster> {
+  layout = Layout.of(roster.wiring.network)
+  var lines = List.filled(width, layout.lines.size)
+  for customer in roster.customers { lines[customer.profile] = layout.places[customer.pole].line }
+
+  var columns = loads.in_order(width), profiles = copy columns
+  columns.sort_by_int(column => lines[column])
+  for profile, column in columns { profiles[column] = u32(profile) }
+  for edit customer in roster.customers { customer.profile = profiles[customer.profile] }
+
+  Numbering { profiles, extra: roster }
+}
