@@ -1,5 +1,6 @@
 // Every load in 32 hours, stored so that one load's hours can go straight into vector registers.
 import lanes as vector
+import masks
 import cpu/simd512
 import ./network { Milliamps }
 import ./scale { Factor, Scale, scaled, table_watts }
@@ -12,29 +13,44 @@ pub type Lane = Int where 0 <= it < lanes
 // quickest sum to check for overflow.
 pub type Tile = [u32; lanes]
 
-// Most loads are small, and have a byte of watts for each hour. Any other has `wide_mark` as its
-// first byte, and then its index in `wide`.
-pub type Block { factor: Factor, watts: List<u8>, wide: List<Tile> }
+// Each load has `step` bytes of watts. That's a byte for each hour, or in a block of quiet hours,
+// half a byte, with hours 16 to 31 in the high halves. A load that's too large for that has
+// `wide_mark` as its first byte, and then its index in `wide`.
+pub type Block { factor: Factor, step: Step, watts: List<u8>, wide: List<Tile> }
+
+type Step = Int where it == 16 or it == lanes
 
 const wide_mark: u8 = 255
+const most_in_half: u8 = 14  // Two halves of 15 would be the mark.
 
 pub inline fn Block.tile(self, profile: Size) -> Tile {
-  bytes = @watts[profile * lanes..][..lanes]
+  at = profile * @step
+  bytes = @watts[at..at + 16]
   if bytes[0] == wide_mark { return @wide[wide_index(bytes)] }
 
   var tile: Tile = [0; lanes]
-  for k in 0..lanes { tile[k] = u32(scaled(bytes[k], @factor)) }
+  if @step == lanes {
+    later = @watts[at + 16..at + lanes]
+    for k in 0..16 { (tile[k], tile[16 + k]) = (bytes[k], later[k]) }
+  } else {
+    for k in 0..16 {
+      (tile[k], tile[16 + k]) = (u32(bytes[k]) & 15, u32(bytes[k]) >> 4)
+    }
+  }
+
+  for k in 0..lanes { tile[k] = u32(scaled(u8(tile[k]), @factor)) }
 
   tile
 }
 
 pub inline fn Block.milliamps(self, profile: Size, lane: Lane) -> Milliamps {
-  bytes = @watts[profile * lanes..][..lanes]
-  if bytes[0] == wide_mark { return Milliamps(@wide[wide_index(bytes)][lane]) }
-  scaled(bytes[lane], @factor)
+  at = profile * @step
+  if @watts[at] == wide_mark { return Milliamps(@wide[wide_index(@watts[at..])][lane]) }
+  if @step == lanes { return scaled(@watts[at + lane], @factor) }
+  scaled((@watts[at + lane % 16] >> (lane / 16 * 4)) & 15, @factor)
 }
 
-pub inline fn Block.prefetch(self, profile: Size) { @watts.prefetch(profile * lanes) }
+pub inline fn Block.prefetch(self, profile: Size) { @watts.prefetch(profile * @step) }
 
 inline fn wide_index(bytes: [u8]) -> Size { bytes.load_le32(4) }
 
@@ -96,29 +112,34 @@ pub fn Rows.set_peaks(edit self, lane: Lane, peaks: Peaks) {
 pub fn Rows.pack(edit self, scale: Scale, profiles: [u32]) -> (Block, Peaks) {
   require profiles.size == @width
 
-  var watts = List.filled(@width * lanes, u8(0)), peaks = List.filled(@width.round_up(strip), u8(0))
-  turn(@ones, @hundreds, @stride, profiles, edit watts, edit peaks)
+  var peaks = List.filled(@width.round_up(strip), u8(0))
+  find_peaks(@ones, @hundreds, @stride, edit peaks)
+  peaks[@width..].fill(0)
 
-  var wide_columns = List<u32>()
-  for column, peak in peaks[..@width] {
-    if peak > scale.most_watts { wide_columns.push(u32(column)) }
+  // Half bytes save 16 bytes for each load, but each that no longer fits takes 128 more.
+  most_halved = min(most_in_half, scale.most_watts)
+  var wide_columns = columns_above(peaks, scale.most_watts), step: Step = lanes
+  if 8 * (count_above(peaks, most_halved) - wide_columns.size) < @width {
+    (wide_columns, step) = (columns_above(peaks, most_halved), 16)
   }
+
+  var watts = List.filled(@width * step, u8(0))
+  turn(@ones, @hundreds, @stride, profiles, step, edit watts)
 
   var wide = wide_columns.map(column => @wide_tile(scale, column))
   for index, column in wide_columns {
-    edit bytes = watts[Int(profiles[column]) * lanes..][..lanes]
+    edit bytes = watts[Int(profiles[column]) * step..]
     bytes[0] = wide_mark
     bytes.store_le32(4, u32(index))
   }
 
   for large in @large {
-    wide[wide_index(watts[Int(profiles[large.column]) * lanes..])][large.lane] =
-      u32(large.milliamps)
+    wide[wide_index(watts[Int(profiles[large.column]) * step..])][large.lane] = u32(large.milliamps)
   }
 
   @large.clear()
   wide_peaks = List.filled_by(wide.size, index => (wide_columns[index], peak_of(wide[index])))
-  (Block { factor: scale.factor, watts, wide }, Peaks { watts: peaks, wide: wide_peaks })
+  (Block { factor: scale.factor, step, watts, wide }, Peaks { watts: peaks, wide: wide_peaks })
 }
 
 fn Rows.wide_tile(self, scale: Scale, column: Size) -> Tile {
@@ -138,53 +159,82 @@ pub inline fn peak_of(tile: Tile) -> Milliamps {
   Milliamps(peak)
 }
 
-// Transposes the rows, so that each load's hours are together, and finds each load's peak. A load
-// of 255 watts or more becomes 255.
+simd fn count_above(peaks: [u8], most: u8) -> Int { peaks.count(peak => peak > most) }
+
+simd fn columns_above(peaks: [u8], most: u8) -> List<u32> {
+  var columns = List<u32>()
+  for at in 0..peaks.size by strip {
+    window = peaks[at..][..strip]
+    var above = masks.bitmask_x64(k => window[k] > most)
+    while above != 0 {
+      columns.push(u32(at + masks.first_set_bit(above)))
+      above = masks.clear_first_set_bit(above)
+    }
+  }
+
+  columns
+}
+
+// Finds each column's peak, which is 255 for 255 watts or more.
+simd fn find_peaks(ones: [u8], hundreds: [u8], stride: Size, edit peaks: [u8]) {
+  simd512.enable()
+
+  for lane in 0..lanes {
+    for at in 0..peaks.size by strip {
+      bytes = as_bytes(ones, hundreds, lane * stride + at)
+      edit tops = peaks[at..][..strip]
+      for k in 0..strip { tops[k] = max(tops[k], bytes[k]) }
+    }
+  }
+}
+
+// Transposes the rows, so that each load's hours are together. What a load that's too large gets
+// here is never read.
 simd fn turn(
   ones: [u8],
   hundreds: [u8],
   stride: Size,
   profiles: [u32],
+  step: Step,
   edit watts: [u8],
-  edit peaks: [u8],
 ) {
   simd512.enable()
 
-  var tiles = [[u8(0); lanes]; strip]
-  for at in 0..peaks.size by strip {
-    var top = [u8(0); strip]
-    for half in 0..2 {
+  var tiles = [[u8(0); 16]; strip]
+  for at in 0..profiles.size by strip {
+    for half in 0..step / 16 {
       var rows = [[u8(0); strip]; 16]
       for row in 0..16 {
-        start = (16 * half + row) * stride + at
-        rows[row] = as_bytes(ones[start..][..strip], hundreds[start..][..strip])
-        for k in 0..strip { top[k] = max(top[k], rows[row][k]) }
+        rows[row] = as_bytes(ones, hundreds, (16 * half + row) * stride + at)
+      }
+
+      if step == 16 {
+        for row in 0..16 {
+          later = as_bytes(ones, hundreds, (16 + row) * stride + at)
+          for k in 0..strip { rows[row][k] |= later[k] <<% 4 }
+        }
       }
 
       // Four shuffles transpose each square of 16 rows by 16 loads.
       turned = shuffled(shuffled(shuffled(shuffled(rows))))
       for row in 0..16 {
         for square in 0..4 {
-          for k in 0..16 {
-            tiles[16 * square + row][16 * half + k] = turned[row][16 * square + k]
-          }
+          for k in 0..16 { tiles[16 * square + row][k] = turned[row][16 * square + k] }
         }
       }
-    }
 
-    peaks[at..][..strip].copy_from(top)
-    for index, profile in profiles[at..].first_items(strip) {
-      watts[Int(profile) * lanes..][..lanes].copy_from(tiles[index])
+      for index, profile in profiles[at..].first_items(strip) {
+        watts[Int(profile) * step + 16 * half..][..16].copy_from(tiles[index])
+      }
     }
   }
 }
 
-inline fn as_bytes(ones: [u8], hundreds: [u8]) -> [u8; strip] {
+inline fn as_bytes(ones: [u8], hundreds: [u8], start: Size) -> [u8; strip] {
+  (low, high) = (ones[start..][..strip], hundreds[start..][..strip])
   worth: [u8; 4] = [0, 100, 200, 255]
   var bytes = [u8(0); strip]
-  for k in 0..strip {
-    bytes[k] = ones[k].saturating_add(worth[min(hundreds[k], 3)])
-  }
+  for k in 0..strip { bytes[k] = low[k].saturating_add(worth[min(high[k], 3)]) }
 
   bytes
 }

@@ -19,7 +19,12 @@ fn check_loads(supply: Supply, width: Size, watts: [List<u32>]) {
 
 // Draws loads on both sides of each size at which they're stored differently.
 fn any_watts(width: Size, hour_count: Size) -> List<List<u32>> {
-  tops = List.filled_by(width, _ => sim.one_of([0, 14, 15, 100, 254, 255, 256, 300, 9999, 10_001]))
+  is_quiet = Sim.below(2) == 0
+  tops = List.filled_by(width, _ => {
+    if is_quiet and Sim.below(8) != 0 { return 14 }
+    sim.one_of([0, 14, 15, 16, 100, 254, 255, 256, 300, 9999, 10_001])
+  })
+
   List.filled_by(hour_count, _ => {
     tops.map(top => u32(sim.one_of([top, Sim.below(top + 1), Sim.below(top + 1)])))
   })
@@ -33,6 +38,13 @@ test "loads are stored exactly" (size: u8) {
 
 test "more blocks than one block of peaks covers" {
   check_loads(Supply { source: 230, minimum: 216.2 }, 4, any_watts(4, 1100))
+}
+
+test "a block of quiet hours still has its few large loads" {
+  quiet: List<u32> = List.filled(70, 14)
+  check_loads(Supply { source: 230, minimum: 216.2 }, 73, List.filled_by(32, hour => {
+    quiet + [15, u32(hour), u32(1000 * hour)]
+  }))
 }
 
 test "the largest current is stored" {
