@@ -17,6 +17,9 @@ type Doubt {}
 // The file is cut into this many pieces for each stage, so that the cores finish close together.
 const pieces = 32
 
+// For a smaller file, huge pages would cost more time and memory than they save.
+const huge_file = 64 << 20
+
 // A profile's number for each column, and whatever else was worked out along with those.
 pub data Numbering<T> { profiles: List<u32>, extra: T }
 
@@ -32,21 +35,32 @@ pub fn read_load_file<T: Owned + Copy>(
     // A pipe can only be read once, so it isn't opened here.
     if io.stat(path)?.kind != :file { return none }
     file = io.open(path)
-    file.fail_if_changed(() => read_open_file(Scale.new(supply), file, number))
+    source = Source { path, stat: file.stat() }
+    file.fail_if_changed(() => read_source(Scale.new(supply), source, number))
   } catch _ {
     none
   }
 }
 
+// Each job opens the file for itself, since cores that share a handle slow each other's reads.
+data Source { path: Path, stat: io.Stat }
+
+fn Source.open(self) -> io.File {
+  file = io.open(@path)
+  if file.stat() != @stat { fail Doubt {} }
+  file
+}
+
 // What one core did before the rows were read.
 type Prepared<T> = heading(List<Text>, Numbering<T>) | line_ends(List<Size>)
 
-fn read_open_file<T: Owned + Copy>(
+fn read_source<T: Owned + Copy>(
   scale: Scale,
-  file: io.File,
+  source: Source,
   number: pure fn([Text]) -> Numbering<T>?,
 ) -> (LoadSheet, T) {
-  size = file.size()
+  (file, size) = (source.open(), source.stat.size)
+  if size >= huge_file { cores.use_huge_pages() }
   start = line_ends(file, 0, 1, 0).first() else fail Doubt {}
   heading = (file.read_exact(0, start) else fail Doubt {}).into_text() else fail Doubt {}
 
@@ -64,25 +78,25 @@ fn read_open_file<T: Owned + Copy>(
       return Prepared<T>.heading(names, numbering)
     }
 
-    :line_ends(line_ends(file, start + (job - 1) * step, start + job * step, shortest))
+    :line_ends(line_ends(source.open(), start + (job - 1) * step, start + job * step, shortest))
   })
 
   :heading(columns, numbering) = prepared.remove(0) else panic("the first job reads the heading")
   ends = prepared.flat_map(job => if job is :line_ends(found) { found } else { [] })
   bounds = row_bounds(ends, start, size, 1 + 2 * columns.size)
-  (read_rows(scale, file, bounds, columns, numbering.profiles), take numbering.extra)
+  (read_rows(scale, source, bounds, columns, numbering.profiles), take numbering.extra)
 }
 
 fn read_rows(
   scale: Scale,
-  file: io.File,
+  source: Source,
   bounds: [Size],
   take columns: List<Text>,
   profiles: [u32],
 ) -> LoadSheet {
   hours = group_hours(bounds.size - 1)
   batches = hours.chunks(max(hours.size.ceil_div(pieces), 4)).list()
-  read = cores.map(batches, batch => read_blocks(scale, file, bounds, profiles, batch))
+  read = cores.map(batches, batch => read_blocks(scale, source.open(), bounds, profiles, batch))
 
   var packed = List<(Block, Peaks)>()
   var labels: List<Text> = List.filled(bounds.size - 1, "")
