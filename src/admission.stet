@@ -51,6 +51,8 @@ pub fn approve(edit grid: Grid, applicant: Member, allowed_drop: Int) -> Verdict
     floors[Int(phase)] = grid.floor(applicant, phase, allowed_drop)
   }
 
+  if floors.all(floor => floor > allowed_drop) { return none }
+
   // A phase's dip is only worked out if it could be chosen, so the likeliest phase goes first.
   var dips: [Dip?; 3] = [none; 3], limit = allowed_drop
   for _ in Phase.all {

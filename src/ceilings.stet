@@ -7,7 +7,7 @@ import cpu/simd512
 import ./block { Tile, lanes }
 import ./line { Member }
 import ./site { Site }
-import ./vectors { Drops, add_currents, add_product, largest }
+import ./vectors { Drops, add_currents, add_product, largest, product }
 
 // A block's ceilings for each pole begin at `start` in `values`. They allow for the first `count`
 // members, and were exact for the first `measured`.
@@ -87,7 +87,7 @@ pub simd fn Ceilings.raise(edit self, site: Site, members: [Member], block: Size
     peak = site.loads.peak_in(member.profile, block)
     if peak == 0 { continue }
     shared = site.resistance.row(member.pole)[..ceilings.size]
-    for pole, edit ceiling in ceilings { ceiling += Int(shared[pole]) * peak }
+    for pole, edit ceiling in ceilings { ceiling += product(shared[pole], u32(peak)) }
     if correction.covers(member.pole) {
       gain = Int(correction.saving) * peak
       for edit ceiling in ceilings[correction.first..correction.end] { ceiling -= gain }
@@ -107,6 +107,7 @@ simd fn Ceilings.measure(
   simd512.enable()
 
   wires = site.network.wires[..]
+  ends = site.ends[..wires.size]
   start = @rows[block]?.start else @values.size
   @values.grow_to(start + wires.size, 0)
   @rows[block] = Row { start, count: members.size, measured: members.size }
@@ -125,12 +126,15 @@ simd fn Ceilings.measure(
     add_currents(edit flows[wires[pole].from], flow)
   }
 
-  var top = 0
+  // Most wires go on from the last pole, whose drops are still at hand.
+  var top = 0, here = [0; lanes]
   flows[0] = [0; lanes]
   for pole in 1..wires.size {
-    var here = copy drops[wires[pole].from]
+    from = wires[pole].from
+    if from != pole - 1 { here = copy drops[from] }
     add_product(edit here, wires[pole].microohms, flows[pole])
-    (flows[pole], drops[pole]) = ([0; lanes], here)
+    flows[pole] = [0; lanes]
+    if pole + 1 < wires.size and ends[pole + 1] < ends[pole] { drops[pole] = here }
     ceilings[pole] = largest(here)
     top = max(top, ceilings[pole])
   }

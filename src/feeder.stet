@@ -5,7 +5,7 @@ import ./block { lanes }
 import ./ceilings { Ceilings, Scratch }
 import ./drop_table { DropTable }
 import ./line { Member }
-import ./network { plant }
+import ./network { Microohms, plant }
 import ./occupancy { Occupancy }
 import ./site { Site }
 import ./vectors { add_product, flowing, largest, reaching }
@@ -115,7 +115,11 @@ pub simd fn Feeder.worst_of(
 }
 
 // The search for one applicant. `worst` is the worst that's been found so far.
-type Search { applicant: Member, limit: Int, worst: Worst }
+type Search { applicant: Member, limit: Int, worst: Worst, targets: List<Target> }
+
+// A pole that could be the worst, with the resistance that it shares with the applicant. `bound` is
+// for the block that's being searched.
+data Target { pole: Size, microohms: Microohms, bound: Int = 0 }
 
 // Returns the largest drop that a new member would have a part in. That's their own in any hour, or
 // someone else's in an hour when they add to it. A tie goes to the applicant, then to the customer
@@ -132,9 +136,20 @@ pub fn Feeder.worst_with(
   floor = @floor(site, applicant, limit)
   if floor > limit { return none }
 
+  // Drops only grow on the way out, so the worst is the applicant's own or is at a tip.
+  own = applicant.pole
+  var targets = List<Target>()
+  targets.reserve(1 + @occupancy.tips.size)
+  targets.push(Target { pole: own, microohms: site.shared(own, own) })
+  for pole in @occupancy.tips {
+    if pole != own {
+      targets.push(Target { pole, microohms: site.shared(own, pole) })
+    }
+  }
+
   // Whoever really has the floor's drop, or a larger one, takes this one's place.
   nobody = Worst { customer: Size.largest(), pole: plant, hour: 0, drop: floor }
-  var search = Search { applicant, limit, worst: nobody }
+  var search = Search { applicant, limit, worst: nobody, targets }
   @search_year(site, edit search, edit scratch)
 
   worst = search.worst
@@ -177,7 +192,6 @@ simd fn Feeder.search_year(edit self, site: Site, edit search: Search, edit scra
   }
 }
 
-// Drops only grow on the way out, so the worst is the applicant's own or is at a tip.
 simd fn Feeder.search_block(
   edit self,
   site: Site,
@@ -188,34 +202,30 @@ simd fn Feeder.search_block(
   simd512.enable()
 
   @update_ceilings(site, block, edit scratch)
-  own_pole = search.applicant.pole
   peak = site.loads.peak_in(search.applicant.profile, block)
 
+  // An applicant who draws nothing in this block only has their own drop to fear.
+  count = if peak > 0 { search.targets.size } else { 1 }
   ceilings = @ceilings.at_poles(site, block)
-  var top = 0, likeliest = own_pole
-  var highest = ceilings[own_pole] + Int(site.shared(own_pole, own_pole)) * peak
-  for tip in @occupancy.tips {
-    bound = ceilings[tip] + Int(site.shared(own_pole, tip)) * peak
-    if bound > highest and peak > 0 { (highest, likeliest) = (bound, tip) }
-    top = max(top, ceilings[tip])
+  var highest = -1, likeliest: Size = 0
+  for index, edit target in search.targets[..count] {
+    target.bound = ceilings[target.pole] + Int(target.microohms) * peak
+    if target.bound > highest { (highest, likeliest) = (target.bound, index) }
   }
 
-  @ceilings.lower_top(block, top)
-  if highest < search.worst.drop { return }
-  @search_pole(site, likeliest, block, edit search)
-
-  top = 0
-  for index in 0..=@occupancy.tips.size {
-    pole = @occupancy.tips.get(index) else own_pole
-    ceiling = @ceilings.at_poles(site, block)[pole]
-    bound = ceiling + Int(site.shared(own_pole, pole)) * peak
-    is_left = pole != likeliest and (peak > 0 or pole == own_pole)
-    if bound >= search.worst.drop and is_left and search.worst.drop <= search.limit {
-      @search_pole(site, pole, block, edit search)
+  if highest >= search.worst.drop {
+    @search_pole(site, search.targets[likeliest].pole, block, edit search)
+    for index in 0..count {
+      Target { pole, bound, .. } = search.targets[index]
+      if bound >= search.worst.drop and index != likeliest and search.worst.drop <= search.limit {
+        @search_pole(site, pole, block, edit search)
+      }
     }
-
-    top = max(top, @ceilings.at_poles(site, block)[pole])
   }
+
+  lowered = @ceilings.at_poles(site, block)
+  var top = 0
+  for tip in @occupancy.tips { top = max(top, lowered[tip]) }
 
   @ceilings.lower_top(block, top)
 }

@@ -1,4 +1,5 @@
 // Finds the one wire that, restrung with a thicker cable, would admit the most refused applicants.
+import arrays
 import ./admission { Decision, approve }
 import ./grid { Grid }
 import ./line { Line, Member }
@@ -14,7 +15,7 @@ pub fn Upgrade.microohms(self) -> Microohms { Microohms(@cable.microohms(@span.m
 pub fn Upgrade.naira(self) -> Int { @cable.naira_per_metre * @span.metres }
 
 // `named` has the pole and the drop of the dip on each phase.
-data Refusal { applicant: Member, named: List<(Size, Int)> }
+data Refusal { applicant: Member, named: [(Size, Int); 3] }
 
 // `drop` is the least of the drops that refused them, among those that a wire has a part in.
 data Hope { applicant: Member, drop: Int }
@@ -51,7 +52,7 @@ fn refusals_in(line: Line, decisions: [Decision]) -> List<Refusal> {
   var refusals = List<Refusal>()
   for place, decision in decisions {
     :refused(dips) = decision.verdict else continue
-    named = dips.map(dip => {
+    named = arrays.map(dips, dip => {
       (poles.get(dip.customer) else panic("a dip is on its applicant's line"), dip.drop)
     })
 

@@ -7,7 +7,7 @@ import ./network { Microohms }
 pub type Drops = [Int; lanes]
 
 // Both are multiplied as unsigned 32-bit numbers, which takes one instruction.
-inline fn product(microohms: Microohms, milliamps: u32) -> Int {
+pub inline fn product(microohms: Microohms, milliamps: u32) -> Int {
   Int(u64(u32(microohms)) * u64(milliamps))
 }
 
