@@ -4,7 +4,7 @@
 // A new member raises a ceiling by their shared resistance times their peak in the block. Peaks
 // seldom coincide, so ceilings drift upward until they're measured again.
 import cpu/simd512
-import ./block { Tile, lanes }
+import ./block { Block, Tile, lanes }
 import ./line { Member }
 import ./site { Site }
 import ./vectors { Drops, add_currents, add_product, largest, product }
@@ -17,7 +17,10 @@ pub type Ceilings {
   pub readonly tops: List<Drops>,  // for all poles at once, with a lane for each block
   rows: List<Row?>,
   values: List<Int> = [],
+  tightened: Size = 0,  // how many members there were when the tops were last tightened
 }
+
+const tighten_after = 16
 
 // Space for measuring, with an item for each pole.
 pub type Scratch { flows: List<Tile>, drops: List<Drops> }
@@ -106,16 +109,49 @@ simd fn Ceilings.measure(
 ) {
   simd512.enable()
 
+  count = site.network.pole_count()
+  start = @rows[block]?.start else @values.size
+  @values.grow_to(start + count, 0)
+  @rows[block] = Row { start, count: members.size, measured: members.size }
+  edit ceilings = @values[start..start + count]
+  var top = 0
+  scratch.follow_wires(site, site.loads.blocks[block], members, (pole, drops) => {
+    ceilings[pole] = largest(drops)
+    top = max(top, ceilings[pole])
+  })
+
+  @lower_top(block, top)
+}
+
+// Lowers the tops to the drops with everyone at their peak, if they've had time to drift above.
+pub simd fn Ceilings.tighten_tops(edit self, site: Site, members: [Member], edit scratch: Scratch) {
+  simd512.enable()
+
+  if members.size - @tightened < tighten_after { return }
+  @tightened = members.size
+  for group, edit tops in @tops {
+    var highest = [0; lanes]
+    scratch.follow_wires(site, site.loads.peaks[group], members, (_, drops) => {
+      for k in 0..lanes { highest[k] = max(highest[k], drops[k]) }
+    })
+
+    for k in 0..lanes { tops[k] = min(tops[k], highest[k]) }
+  }
+}
+
+// Passes on the drops at each pole but the plant, for the wires as they were built.
+inline fn Scratch.follow_wires(
+  edit self,
+  site: Site,
+  loads: Block,
+  members: [Member],
+  visit: fn(Size, Drops),
+) {
   wires = site.network.wires[..]
   ends = site.ends[..wires.size]
-  start = @rows[block]?.start else @values.size
-  @values.grow_to(start + wires.size, 0)
-  @rows[block] = Row { start, count: members.size, measured: members.size }
-  edit ceilings = @values[start..start + wires.size]
-  edit flows = scratch.flows[..wires.size]
-  edit drops = scratch.drops[..wires.size]
+  edit flows = @flows[..wires.size]
+  edit forks = @drops[..wires.size]
 
-  loads = site.loads.blocks[block]
   for member in members { loads.prefetch(member.profile) }
   for member in members {
     add_currents(edit flows[member.pole], loads.tile(member.profile))
@@ -127,19 +163,16 @@ simd fn Ceilings.measure(
   }
 
   // Most wires go on from the last pole, whose drops are still at hand.
-  var top = 0, here = [0; lanes]
+  var drops = [0; lanes]
   flows[0] = [0; lanes]
   for pole in 1..wires.size {
     from = wires[pole].from
-    if from != pole - 1 { here = copy drops[from] }
-    add_product(edit here, wires[pole].microohms, flows[pole])
+    if from != pole - 1 { drops = copy forks[from] }
+    add_product(edit drops, wires[pole].microohms, flows[pole])
     flows[pole] = [0; lanes]
-    if pole + 1 < wires.size and ends[pole + 1] < ends[pole] { drops[pole] = here }
-    ceilings[pole] = largest(here)
-    top = max(top, ceilings[pole])
+    if pole + 1 < wires.size and ends[pole + 1] < ends[pole] { forks[pole] = drops }
+    visit(pole, drops)
   }
-
-  @lower_top(block, top)
 }
 
 // Makes these the ceilings for a trial, which starts from the line's own.

@@ -88,6 +88,7 @@ pub simd fn Feeder.worst_of(
 
   simd512.enable()
 
+  @ceilings.tighten_tops(site, @table.members, edit scratch)
   var blocks = List<Size>(), drop = floor + 1
   for group in 0..@ceilings.tops.size {
     var reached = u64(reaching(@ceilings.tops[group], max(drop, 0)))
@@ -135,6 +136,8 @@ pub fn Feeder.worst_with(
 ) -> Worst? {
   floor = @floor(site, applicant, limit)
   if floor > limit { return none }
+
+  if @before is none { @ceilings.tighten_tops(site, @table.members, edit scratch) }
 
   // Drops only grow on the way out, so the worst is the applicant's own or is at a tip.
   own = applicant.pole
