@@ -26,10 +26,10 @@ fn read_sheet(folder: Path, file: Str) -> Sheet {
 
 // Returns none if anything is wrong. The plain reader then finds the first thing that is.
 fn read_quickly(supply: Supply, folder: Path) -> Village? {
-  cables = try read_if_file(folder, "cables.csv")
-  wires = try read_if_file(folder, "wires.csv")
-  customers = try read_if_file(folder, "customers.csv")
-  waiting = try read_if_file(folder, "waiting.csv")
+  cables = try readable_sheet(folder, "cables.csv")
+  wires = try readable_sheet(folder, "wires.csv")
+  customers = try readable_sheet(folder, "customers.csv")
+  waiting = try readable_sheet(folder, "waiting.csv")
   (table, roster) = try read_load_file(supply, "{folder}/loads.csv", names => {
     // The peaks aren't known yet, so their total is checked below.
     peaks = List.filled(names.size, network.Milliamps(0))
@@ -46,13 +46,8 @@ fn read_quickly(supply: Supply, folder: Path) -> Village? {
   Village.of(supply, roster, table)
 }
 
-// A pipe can only be read once, so it's left to the plain reader.
-fn read_if_file(folder: Path, file: Str) -> Sheet? {
-  {
-    if io.stat("{folder}/{file}")?.kind == :file { read_sheet(folder, file) } else { none }
-  } catch _ {
-    none
-  }
+fn readable_sheet(folder: Path, file: Str) -> Sheet? {
+  read_sheet(folder, file) catch _ { none }
 }
 
 // Numbers the profiles so that each line's are together in a block, since they're read together.

@@ -32,8 +32,6 @@ pub fn read_load_file<T: Owned + Copy>(
   number: pure fn([Text]) -> Numbering<T>?,
 ) -> (LoadSheet, T)? {
   {
-    // A pipe can only be read once, so it isn't opened here.
-    if io.stat(path)?.kind != :file { return none }
     file = io.open(path)
     source = Source { path, stat: file.stat() }
     file.fail_if_changed(() => read_source(Scale.new(supply), source, number))

@@ -22,6 +22,16 @@ example=$(dirname "$0")/../example
 expect_exit 0 "$PROGRAM" "$example" --min-volts 216.2
 diff "$example/report.txt" out
 
+# A pipe is refused, and not waited for.
+for name in loads waiting; do
+  cp -R "$example" piped
+  rm "piped/$name.csv"
+  mkfifo "piped/$name.csv"
+  expect_exit 2 timeout 20 "$PROGRAM" piped --min-volts 216.2
+  expect_text err "$name.csv\": it's a pipe"
+  rm -r piped
+done
+
 cp -R "$example" village
 echo 'Lost home,Nowhere,home' >> village/waiting.csv
 expect_exit 1 "$PROGRAM" village --min-volts 216.2
