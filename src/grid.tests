@@ -72,3 +72,48 @@ test "the worst dips are those of the model" (size: u8) {
     }
   }
 }
+
+test "the worst dips in a trial are those of the model on the restrung wires" (size: u8) {
+  village = any_village(size)
+  line = lines_of(village)[1]
+  var grid = Grid.new(village, line)
+  for _ in 0..3 {
+    wire = sim.one_of(line.spans)
+    microohms = i32(line.network.wires[wire.pole].microohms / sim.one_of([2, 5]))
+    grid.restring(wire.pole, microohms)
+    var restrung = copy village, connected = copy village.connected
+    restrung.wiring.network.wires[village.wiring.spans[wire.span].pole].microohms = microohms
+    for member in line.waiting.first_items(5) {
+      connection = Connection { customer: member.customer, phase: sim.one_of(Phase.all) }
+      expect grid.worst_dip_with(member, connection.phase)
+        == model.worst_dip(restrung, connected, connection)
+      grid.connect(member, connection.phase)
+      connected.push(connection)
+    }
+  }
+}
+
+test "a customer nearer the plant ties with an idle one beyond, and is named if listed first" {
+  sketch = Sketch {
+    wires: "plant,fork,100,thin\nfork,near,100,thin\nnear,far,100,thin\n",
+    customers: "Ada,near,A,home\nBola,far,A,none\n",
+    waiting: "Chidi,fork,lamp\n",
+  }
+
+  expect worst_dip(sketch, :a) == Dip { customer: 0, hour: 1, drop: 9 * volt }
+}
+
+test "of hours that tie in different blocks, the earliest is named" {
+  var loads = "hour,shop\n"
+  for hour in 0..200 {
+    loads += "{hour},{if hour is 23 | 48 { 400 } else { 200 }}\n"
+  }
+
+  sketch = Sketch { loads, customers: "Ada,far,A,shop\n", waiting: "Bola,near,shop\n" }
+  expect worst_dip(sketch, :a) == Dip { customer: 0, hour: 23, drop: 6 * volt }
+
+  village = sketch.village()
+  line = lines_of(village)[1]
+  var grid = Grid.new(village, line)
+  expect grid.worst_dip_of(line.connected[0].0, :a, 0)?.hour == 23
+}

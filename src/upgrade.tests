@@ -58,3 +58,14 @@ test "the upgrade is that of the model" (size: u8) {
   village = any_village(size)
   expect upgrade_for(village) == model.best_upgrade(village)
 }
+
+test "of equal upgrades on two lines, the first in wires.csv is chosen" {
+  // Lines are numbered from their first wires, which are in the other order here.
+  sketch = Sketch {
+    wires: "plant,a,1,thick\nplant,b,1,thick\nb,right,100,thin\na,left,100,thin\n",
+    loads: "hour,kiln\nnoon,3000\n",
+    waiting: "Ada,left,kiln\nBola,right,kiln\n",
+  }
+
+  expect summary(sketch) == "right thick: Bola"
+}
