@@ -69,3 +69,12 @@ test "of equal upgrades on two lines, the first in wires.csv is chosen" {
 
   expect summary(sketch) == "right thick: Bola"
 }
+
+test "an upgrade may bring someone to exactly the minimum" {
+  sketch = Sketch {
+    loads: "hour,over,exact\nnoon,4001,4000\n",
+    waiting: "1,near,over\n2,near,exact\n",
+  }
+
+  expect summary(sketch) == "near thick: 2"
+}
