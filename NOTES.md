@@ -4,6 +4,7 @@
 - **What is one cable upgrade?** Taken as one wire, restrung with one cable that has less resistance. Upgrades of several wires together aren't searched.
 - **Does the upgrade come before or after the approved connections?** After. Every approval stands, on its phase, and only the refused applicants are considered again, in waiting order. Starting the list over could let a mill displace homes that were just promised power.
 - **What if a customer is already too low?** That doesn't close the whole grid. An applicant is refused only for an hour in which they would lower that customer further. Currents are still worked out at the minimum voltage, so a motor that's below it may draw more than is modeled.
+- **Does the table have to be multiplied by every hour of the year?** Taken as no. Every drop that's reported is the table times the hourly currents, with SIMD, but hours that can't be anyone's worst are passed over. The ceilings that show that come partly from following the wires. The report is the same either way.
 - **Is voltage the only limit?** The spec names no other, so the plant's capacity and the cables' current ratings aren't checked.
 - **Is a mill on one phase?** The spec gives each customer one phase, so three-phase connections aren't modeled.
 

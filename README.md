@@ -38,30 +38,41 @@ The example has one day of loads, to be easy to read. This makes up a village wi
 ## The model
 A load lowers another customer's voltage by its current times the resistance of the wires that they share, if they're on the same phase. A wire's resistance is for the round trip, with a neutral of the same size. A load's current is its watts at the minimum voltage, rounded up to a milliamp. Drops are exact, in whole nanovolts. Reactance, the plant's capacity and the cables' current ratings aren't modeled.
 
+## How it works
+Each line out of the plant has its own table of shared resistance, and is planned on its own core. The loads are stored in blocks of 32 hours, each the same time on 32 days. A drop in the report is a row of the table times a block's currents, with SIMD. Few of those products are needed: each phase keeps a ceiling on its drops in every block, and a block whose ceiling is below the worst drop so far is passed over. The answers are those of multiplying everything out.
+
 ## How sure it is
 **Proved**
-- The plain walk along the wires gives the drop that Ohm's law does, for any tree and any currents.
-- The table has the resistance that each two poles share, and in exact arithmetic, that resistance times the currents is the same drop.
+- The plain walk along the wires gives the drop that Ohm's law does, for any tree and any currents. The program doesn't run that walk, but the tests compare its code with it.
+- A line's table has the resistance that each two poles share, and in exact arithmetic, that resistance times the currents is the same drop.
 - Every applicant gets one decision, and the decisions are in waiting order.
-- Given the worst drop on each phase, an applicant gets a phase with the most room, and is refused only if none has any.
-- Of the upgrades that were tried, the one that's chosen admits the most, and is the cheapest that does.
-- Converting watts rounds the current up. Converting a drop rounds the voltage down, and gives less than the minimum just when the drop is too large.
+- Of the phases whose worst drop was worked out, an applicant gets one with the most room, and gets none only if none has any. Ruling out the other phases is only tested.
+- Of the upgrades that were tried on a line, the one that's chosen admits the most, and is the cheapest that does. The same goes for the choice among the lines.
+- Converting watts rounds the current up. Storing it is only tested. Converting a drop rounds the voltage down, and gives less than the minimum just when the drop is too large.
 
-**Checked on every run,** by the plain walk, for the decisions and for the upgrade. If a check fails, the program panics and prints no plan.
+**Checked on every run,** for the decisions and for the upgrade, by a walk along the wires that uses neither the table nor the ceilings. If a check fails, the program panics and prints no plan.
 - No approved connection pushes anyone below the minimum in any hour.
 - The drop in each approval and refusal is the walk's, and each refusal names a customer who'd really be too low in that hour.
 
 **Only tested**
-- The SIMD multiplication, against a plain loop and against the walk.
+- That check itself, which is compared with a plain one that's proved to pass no harmful plan. It relies on the same stored loads and peaks, and the same split into lines, as the search does.
+- The SIMD multiplication, the ceilings and the split into lines, against the plain walk.
 - Finding each phase's worst drop, and that the search misses no better upgrade. Both are compared with a slow model that tries everything.
-- Reading the files, looking up each customer's pole and load, listing who's too low already, and wording the report. test/year.py checks a whole year's report against a walk of its own.
+- The quick reader of loads.csv, against the plain one, on good files and damaged ones.
+- Reading the other files, looking up each customer's pole and load, listing who's too low already, and wording the report. test/year.py checks a whole year's report against a walk of its own, and test/town.py checks that the town's report hasn't changed.
 
 ## Speed
-These are for 8,760 hours and a column of loads for each household, on four cores. They include reading the files and checking the plan. Memory is about 210 KB for each pole, plus 4 bytes for each pair of poles, plus the loads.
+These are for 8,760 hours and a column of loads for each household, on four cores with AVX-512. They include reading the files and checking the plan. The town is from `python3 test/make_town.py tmp/town`, and has 121 MB of loads. The others are from test/make_village.py.
 
 | Poles | Customers | Applicants | Time | Memory |
 |-:|-:|-:|-:|-:|
-| 180 | 200 | 400 | 0.3 s | 77 MB |
-| 600 | 700 | 1,300 | 1.0 s | 240 MB |
-| 2,000 | 2,000 | 4,000 | 3.7 s | 760 MB |
-| 9,000 | 9,000 | 11,000 | 25 s | 3.3 GB |
+| 180 | 200 | 400 | 0.016 s | 13 MB |
+| 600 | 700 | 1,300 | 0.03 s | 30 MB |
+| 1,200 (the town) | 2,000 | 4,000 | 0.05 s | 66 MB |
+| 2,000 | 2,000 | 4,000 | 0.06 s | 90 MB |
+| 9,000 | 9,000 | 11,000 | 0.15 s | 266 MB |
+
+- More than half of the town's time goes to reading loads.csv. Without AVX-512 it takes about a third longer.
+- Loads that are very uneven, or the same in every hour, let fewer blocks be passed over. The town then takes 0.15 to 0.25 s.
+- Rows with quotes or spaces around their numbers are read more slowly. If any file has a mistake, loads.csv is read again whole, to report the first one.
+- Memory is half a byte or a byte for each load in each hour, and about five for a large load, plus 4 bytes for each pair of poles on a line.
