@@ -1,5 +1,4 @@
 // Finds the one wire that, restrung with a thicker cable, would admit the most refused applicants.
-import arrays
 import ./admission { Decision, approve }
 import ./grid { Grid }
 import ./line { Line, Member }
@@ -52,11 +51,11 @@ fn refusals_in(line: Line, decisions: [Decision]) -> List<Refusal> {
   var refusals = List<Refusal>()
   for place, decision in decisions {
     :refused(dips) = decision.verdict else continue
-    named = arrays.map(dips, dip => {
+    named = dips.map(dip => {
       (poles.get(dip.customer) else panic("a dip is on its applicant's line"), dip.drop)
     })
 
-    refusals.push(Refusal { applicant: line.waiting[place], named })
+    refusals.push(Refusal { applicant: line.waiting[place], named: [named[0], named[1], named[2]] })
   }
 
   refusals
