@@ -8,7 +8,7 @@ import ./line { Member }
 import ./network { Microohms, plant }
 import ./occupancy { Occupancy }
 import ./site { Site }
-import ./vectors { add_product, flowing, largest, reaching }
+import ./vectors { add_product, flowing, keep_while_drawing, largest, reaching }
 import ./witnesses { Witness, Witnesses }
 
 // One customer's drop in one hour, in nanovolts. `pole` is the line's number for theirs.
@@ -247,11 +247,7 @@ simd fn Feeder.search_pole(edit self, site: Site, start: Size, block: Size, edit
     add_product(edit drops, site.shared(applicant.pole, pole), currents)
 
     is_own = pole == applicant.pole
-    if not is_own {
-      for k in 0..lanes {
-        drops[k] = if currents[k] > 0 { drops[k] } else { -1 }
-      }
-    }
+    if not is_own { keep_while_drawing(edit drops, currents) }
 
     if reaching(drops, search.worst.drop) == 0 { return }
     drop = largest(drops)
