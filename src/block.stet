@@ -2,7 +2,7 @@
 import lanes as vector
 import masks
 import cpu/simd512
-import ./network { Milliamps }
+import ./network { Milliamps, max_total_milliamps }
 import ./scale { Factor, Scale, scaled, table_watts }
 
 pub const lanes = 32
@@ -17,13 +17,43 @@ pub type Tile = [u32; lanes]
 // half a byte, with hours 16 to 31 in the high halves. A load that's too large for that has
 // `wide_mark` as its first byte, and then its index in `wide`.
 pub type Block { factor: Factor, step: Step, watts: List<u8>, wide: List<Tile> }
+  claim every tile in @wide { is_within_limit(tile) }
 
 type Step = Int where it == 16 or it == lanes
 
 const wide_mark: u8 = 255
 const most_in_half: u8 = 14  // Two halves of 15 would be the mark.
 
+spec fn is_within_limit(tile: Tile) -> Bool {
+  every k in 0..lanes { tile[k] <= max_total_milliamps }
+}
+
+// The current that a block has for a load in one of its hours, or 0 if it has no such load or hour.
+pub spec fn Block.current(self, profile: Int, lane: Int) -> Milliamps {
+  opaque
+
+  at = profile * @step
+  if profile < 0 or not 0 <= lane < lanes { return 0 }
+  if byte_at(@watts, at) == wide_mark {
+    if at + 8 > @watts.size { return 0 }
+    tile = @wide.get(@watts.load_le32(at + 4)) else return 0
+    return Milliamps.of(tile[lane]) else 0
+  }
+
+  scaled(watts_at(@watts, at, @step, lane), @factor)
+}
+
+spec fn byte_at(bytes: [u8], at: Int) -> u8 { bytes.get(at) else 0 }
+
+// A small load's watts in one hour, if its bytes begin at `at`.
+spec fn watts_at(bytes: [u8], at: Int, step: Int, lane: Int) -> u8 {
+  if step == lanes { return byte_at(bytes, at + lane) }
+  if lane < 16 { byte_at(bytes, at + lane) & 15 } else { byte_at(bytes, at + lane - 16) >> 4 }
+}
+
 pub inline fn Block.tile(self, profile: Size) -> Tile {
+  claim every k in 0..lanes { result[k] == @current(profile, k) }
+
   at = profile * @step
   bytes = @watts[at..at + 16]
   if bytes[0] == wide_mark { return @wide[wide_index(bytes)] }
@@ -44,6 +74,8 @@ pub inline fn Block.tile(self, profile: Size) -> Tile {
 }
 
 pub inline fn Block.milliamps(self, profile: Size, lane: Lane) -> Milliamps {
+  claim result == @current(profile, lane)
+
   at = profile * @step
   if @watts[at] == wide_mark { return Milliamps(@wide[wide_index(@watts[at..])][lane]) }
   if @step == lanes { return scaled(@watts[at + lane], @factor) }

@@ -25,6 +25,7 @@ pub spec fn drop_at(network: Network, draws: [Draw], pole: Int) -> Int {
 
 // The resistance of those wires on the way to `pole` that also feed `other`.
 pub spec fn in_common(network: Network, pole: Int, other: Int) -> Int {
+  claim result >= 0
   decreases pole
 
   if pole <= 0 or pole >= network.wires.size { return 0 }
@@ -52,7 +53,7 @@ pub proof fn product_is_drop(network: Network, draws: [Draw], pole: Int) {
   }
 }
 
-proof fn nothing_drawn(network: Network, draws: [Draw], pole: Int) {
+pub proof fn nothing_drawn(network: Network, draws: [Draw], pole: Int) {
   require draws.size == 0
   claim drop_at(network, draws, pole) == 0
   decreases pole
@@ -60,7 +61,7 @@ proof fn nothing_drawn(network: Network, draws: [Draw], pole: Int) {
   if 0 < pole < network.wires.size { nothing_drawn(network, draws, network.wires[pole].from) }
 }
 
-proof fn last_draw_adds(network: Network, draws: [Draw], pole: Int) {
+pub proof fn last_draw_adds(network: Network, draws: [Draw], pole: Int) {
   require draws.size > 0
 
   spec last = draws[draws.size - 1]
@@ -73,7 +74,7 @@ proof fn last_draw_adds(network: Network, draws: [Draw], pole: Int) {
   if 0 < pole < network.wires.size { last_draw_adds(network, draws, network.wires[pole].from) }
 }
 
-proof fn sharing_is_mutual(network: Network, pole: Int, other: Int) {
+pub proof fn sharing_is_mutual(network: Network, pole: Int, other: Int) {
   require 0 <= pole < network.wires.size, 0 <= other < network.wires.size
   claim in_common(network, pole, other) == in_common(network, other, pole)
   decreases pole + other
