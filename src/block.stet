@@ -6,6 +6,7 @@ import masks
 import cpu/simd512
 import ./network { Milliamps, max_total_milliamps }
 import ./scale { Factor, Scale, scaled, table_watts }
+import ./supply { Supply, more_watts_take_more }
 
 pub const lanes = 32
 
@@ -43,6 +44,13 @@ pub spec fn Block.current(self, profile: Int, lane: Int) -> Milliamps {
   }
 
   scaled(watts_at(@watts, at, @step, lane), @factor)
+}
+
+// Says whether one lane of `peaks` has at least as much as every hour of this block, for each load.
+pub spec fn Block.is_under(self, peaks: Block, lane: Int) -> Bool {
+  every profile: Size {
+    every k in 0..lanes { @current(profile, k) <= peaks.current(profile, lane) }
+  }
 }
 
 spec fn byte_at(bytes: [u8], at: Int) -> u8 { bytes.get(at) else 0 }

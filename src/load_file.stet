@@ -4,7 +4,7 @@
 import cores
 import csv
 import io
-import ./block { Block, Lane, Peaks, Rows, lanes }
+import ./block { Block, Lane, Peaks, Rows, are_covered, check_numbering, is_numbering, lanes }
 import ./cells { margin, read_cells }
 import ./load_sheet { LoadSheet, read_heading, read_watts }
 import ./loads { Loads, group_hours }
@@ -92,6 +92,7 @@ fn read_rows(
   take columns: List<Text>,
   profiles: [u32],
 ) -> LoadSheet {
+  check_numbering(profiles)
   hours = group_hours(bounds.size - 1)
   batches = hours.chunks(max(hours.size.ceil_div(pieces), 4)).list()
   read = cores.map(batches, batch => read_blocks(scale, source.open(), bounds, profiles, batch))
@@ -99,6 +100,8 @@ fn read_rows(
   var packed = List<(Block, Peaks)>()
   var labels: List<Text> = List.filled(bounds.size - 1, "")
   for batch in take read {
+    invariant are_covered(scale.supply, profiles, packed)
+
     packed.append(take batch.packed)
     for (hour, label) in take batch.labels { labels[hour] = label }
   }
@@ -157,8 +160,13 @@ fn read_blocks(
   profiles: [u32],
   blocks: [[Size; lanes]],
 ) -> Batch {
+  proved require is_numbering(profiles)
+  claim if succeeds { are_covered(scale.supply, profiles, result.packed) }
+
   var batch = Batch {}, rows = Rows.new(profiles.size), buffer = List<u8>()
   for hours in blocks {
+    invariant are_covered(scale.supply, profiles, batch.packed)
+
     for lane, hour in hours {
       size = bounds[hour + 1] - bounds[hour]
       buffer.grow_to(margin + size + margin, 0)

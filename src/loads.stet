@@ -1,7 +1,7 @@
 // Every load's current in every hour. A column of loads.csv is called a profile, and any number of
 // customers can share one.
 import parallel
-import ./block { Block, Lane, Peaks, Rows, lanes, peak_of }
+import ./block { Block, Lane, Peaks, Rows, are_covered, is_numbering, lanes, pack_peaks, peak_of }
 import ./network { Milliamps }
 import ./scale { Scale }
 
@@ -15,6 +15,20 @@ pub type Loads {
   pub readonly peaks: List<Block>,
   pub readonly hours: List<[Size; lanes]>,  // in each block
   pub readonly slots: List<Slot>,           // of each hour
+}
+  // No peak is too low.
+  claim @peaks.size == (@blocks.size + lanes - 1) / lanes
+  claim every index, block in @blocks { block.is_under(@peaks[index / lanes], index % lanes) }
+  // Each hour is where its slot says.
+  claim @hours.size == @blocks.size
+  claim every hour, slot in @slots {
+    slot.block < @hours.size and @hours[slot.block][slot.lane] == hour
+  }
+
+// The current that's stored for a load in an hour.
+pub spec fn Loads.current(self, profile: Int, hour: Int) -> Milliamps {
+  slot = @slots.get(hour) else return 0
+  @blocks[slot.block].current(profile, slot.lane)
 }
 
 // Returns the hours for each block, earliest first. A block gets the same time on 32 days, since
@@ -35,7 +49,12 @@ pub fn group_hours(hour_count: Size) -> List<[Size; lanes]> {
 }
 
 // Numbers each column's profile by its place in the file.
-pub fn in_order(width: Size) -> List<u32> { List.filled_by(width, column => u32(column)) }
+pub fn in_order(width: Size) -> List<u32> {
+  claim result.size == width and every column, profile in result { profile == column }
+  claim is_numbering(result)
+
+  List.filled_by(width, column => u32(column))
+}
 
 // `packed` has a block for each item of `hours`, which is from `group_hours`. `profiles` is what
 // they were packed with.
@@ -46,12 +65,15 @@ pub fn Loads.new(
   take packed: List<(Block, Peaks)>,
 ) -> Loads {
   require packed.size == hours.size
+  proved require is_numbering(profiles), are_covered(scale.supply, profiles, packed)
+  claim result.hours == old hours
+    and every index, block in result.blocks { block == (old packed)[index].0 }
 
   peaks = parallel.filled_by(packed.size.ceil_div(lanes), group => {
-    var rows = Rows.new(profiles.size)
-    for lane, (_, row) in packed[group * lanes..].first_items(lanes) { rows.set_peaks(lane, row) }
-    rows.pack(scale, profiles).0
+    pack_peaks(scale, profiles, packed[group * lanes..].first_items(lanes))
   })
+
+  prove every index, each in packed { each.0.is_under(peaks[index / lanes], index % lanes) }
 
   var slots = List<Slot>(), blocks = List<Block>()
   for block, in_block in hours {
@@ -61,6 +83,10 @@ pub fn Loads.new(
     }
   }
 
+  if not every hour, slot in slots { hours[slot.block][slot.lane] == hour } {
+    panic("each hour is in a block")
+  }
+
   for (block, _) in take packed { blocks.push(block) }
 
   Loads { blocks, peaks, hours, slots }
@@ -68,35 +94,104 @@ pub fn Loads.new(
 
 // `watts` has a row for each hour. No load's current may be too large to model.
 pub fn Loads.of(scale: Scale, width: Size, watts: [List<u32>]) -> Loads {
+  require every row in watts { row.size == width }
+
+  // Each load's current is stored exactly, in every hour.
+  claim result.slots.size == watts.size
+  claim every hour, row in watts {
+    every column, load in row {
+      result.current(column, hour) == scale.supply.milliamps_for(load)
+    }
+  }
+
   (hours, profiles) = (group_hours(watts.size), in_order(width))
-  packed = parallel.map(hours, in_block => {
-    var rows = Rows.new(width)
-    for lane, hour in in_block {
-      for column, load in watts[hour] {
-        if not rows.set(scale, lane, column, load) { panic("the caller checked each current") }
+  packed = parallel.map(hours, in_block => pack_hours(scale, profiles, watts, in_block))
+  loads = Loads.new(scale, profiles, hours, packed)
+  if loads.slots.size != watts.size { panic("each hour is in a block") }
+  loads
+}
+
+fn pack_hours(
+  scale: Scale,
+  profiles: [u32],
+  watts: [List<u32>],
+  hours: [Size; lanes],
+) -> (Block, Peaks) {
+  proved require is_numbering(profiles), every row in watts { row.size == profiles.size }
+  claim result.1.cover(scale.supply, profiles, result.0)
+  claim every lane, hour in hours {
+    hour < watts.size and every column, load in watts[hour] {
+      result.0.current(profiles[column], lane) == scale.supply.milliamps_for(load)
+    }
+  }
+
+  var rows = Rows.new(profiles.size)
+  for lane, hour in hours {
+    invariant rows.width == profiles.size and is_set_up_to(rows, scale, watts, hours, lane, 0)
+    invariant every done in 0..lane { hours[done] < watts.size }
+
+    for column, load in watts[hour] {
+      invariant rows.width == profiles.size
+        and is_set_up_to(rows, scale, watts, hours, lane, column)
+
+      if not rows.set(scale, lane, column, load) { panic("the caller checked each current") }
+    }
+  }
+
+  rows.pack(scale, profiles)
+}
+
+// Says whether the cells before this one have their loads, and the others are free.
+spec fn is_set_up_to(
+  rows: Rows,
+  scale: Scale,
+  watts: [List<u32>],
+  hours: [Size; lanes],
+  lane: Int,
+  column: Int,
+) -> Bool {
+  every k in 0..lanes {
+    every each in 0..rows.width {
+      if k < lane or (k == lane and each < column) {
+        hours[k] < watts.size
+          and each < watts[hours[k]].size
+          and rows.current(scale.supply, k, each)
+            == scale.supply.milliamps_for(watts[hours[k]][each])
+      } else {
+        rows.is_free(k, each)
       }
     }
-
-    rows.pack(scale, profiles)
-  })
-
-  Loads.new(scale, profiles, hours, packed)
+  }
 }
 
 pub fn Loads.milliamps(self, profile: Size, hour: Size) -> Milliamps {
+  claim result == @current(profile, hour)
+
   Slot { block, lane } = @slots[hour]
   @blocks[block].milliamps(profile, lane)
 }
 
 // Returns a load's largest current in one block.
 pub inline fn Loads.peak_in(self, profile: Size, block: Size) -> Milliamps {
+  claim if block < @blocks.size {
+    every k in 0..lanes { @blocks[block].current(profile, k) <= result }
+  }
+
   @peaks[block / lanes].milliamps(profile, block % lanes)
 }
 
 // Returns a load's largest current in any hour.
 pub simd fn Loads.peak(self, profile: Size) -> Milliamps {
+  claim every hour in 0..@slots.size { @current(profile, hour) <= result }
+
   var peak: Milliamps = 0
-  for group in @peaks { peak = max(peak, peak_of(group.tile(profile))) }
+  for at, group in @peaks {
+    invariant every done in 0..at {
+      every k in 0..lanes { @peaks[done].current(profile, k) <= peak }
+    }
+
+    peak = max(peak, peak_of(group.tile(profile)))
+  }
 
   peak
 }

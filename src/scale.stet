@@ -15,6 +15,14 @@ pub type Scale {
   pub readonly factor: Factor,
   pub readonly most_watts: u8,
 }
+  claim every watts, milliamps in @currents { milliamps == @supply.milliamps_for(watts) }
+  claim @most_watts < 255 and is_exact(@supply, @factor, @most_watts)
+
+spec fn is_exact(supply: Supply, factor: Factor, most_watts: u8) -> Bool {
+  every watts: u8 {
+    watts > most_watts or scaled(watts, factor) == supply.milliamps_for(watts)
+  }
+}
 
 pub inline fn scaled(watts: u8, factor: Factor) -> Milliamps {
   Milliamps((u32(watts) * factor + ((1 << 17) - 1)) >> 17)
@@ -23,6 +31,8 @@ pub inline fn scaled(watts: u8, factor: Factor) -> Milliamps {
 // From 8 V up, one of the two nearest factors is exact for all of the 254 watts that a block keeps
 // in a byte. That's tried here and not assumed, so a lower voltage only costs time and memory.
 pub fn Scale.new(supply: Supply) -> Scale {
+  claim result.supply == supply
+
   currents: List<Milliamps> = List.filled_by(table_watts, watts => {
     supply.current(u32(watts)) else panic("even at 0.01 V, this is within the limit")
   })
@@ -30,9 +40,16 @@ pub fn Scale.new(supply: Supply) -> Scale {
   var factor: Factor = 0, most_watts: u8 = 0
   below = (100_000 << 17) / supply.minimum.units
   for nearest in [below, below + 1] {
+    invariant most_watts < 255 and is_exact(supply, factor, most_watts)
+
     tried = Factor.of(nearest) else continue
     var exact: u8 = 0
-    while exact < 254 and scaled(exact + 1, tried) == currents[exact + 1] { exact += 1 }
+    while exact < 254 and scaled(exact + 1, tried) == currents[exact + 1] {
+      invariant exact < 255 and is_exact(supply, tried, exact)
+
+      exact += 1
+    }
+
     if exact > most_watts { (factor, most_watts) = (tried, exact) }
   }
 

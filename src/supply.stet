@@ -26,6 +26,18 @@ pub fn Supply.level(self, drop: Int) -> Level {
   Level.units(@source.units - drop.ceil_div(nanovolts_per_hundredth))
 }
 
+// The current for a load, without a limit.
+pub spec fn Supply.milliamps_for(self, watts: Int) -> Int {
+  opaque
+
+  (watts * 100_000 + @minimum.units - 1) / @minimum.units
+}
+
+pub proof fn more_watts_take_more(supply: Supply, watts: Int, more: Int) {
+  require 0 <= watts <= more
+  claim supply.milliamps_for(watts) <= supply.milliamps_for(more)
+}
+
 // Returns the current for a load, or none if that's too large to model. It's worked out at the
 // minimum voltage and rounded up, so it's the most that the load takes at any allowed voltage.
 pub fn Supply.current(self, watts: u32) -> Milliamps? {
@@ -35,6 +47,8 @@ pub fn Supply.current(self, watts: u32) -> Milliamps? {
   } else {
     Int(watts) * 100_000 > network.max_total_milliamps * @minimum.units
   }
+
+  claim if result is some(milliamps) { milliamps == @milliamps_for(watts) }
 
   Milliamps.of((Int(watts) * 100_000).ceil_div(@minimum.units))
 }
