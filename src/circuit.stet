@@ -3,6 +3,7 @@ import ./network { Draw, Network }
 
 // Says whether the power for `pole` passes through `through`.
 pub spec fn feeds(network: Network, through: Int, pole: Int) -> Bool {
+  claim if result { through <= pole }
   decreases pole
 
   if pole <= through or pole <= 0 or pole >= network.wires.size { return pole == through }
@@ -132,5 +133,71 @@ proof fn turn_passes_draw(network: Network, turn: Int, through: Int, pole: Int) 
 
   if turn <= pole < network.wires.size {
     turn_passes_draw(network, turn, through, network.wires[pole].from)
+  }
+}
+
+pub proof fn feeding_is_transitive(network: Network, inner: Int, middle: Int, outer: Int) {
+  claim if feeds(network, inner, middle) and feeds(network, middle, outer) {
+    feeds(network, inner, outer)
+  }
+
+  // Two poles on one route are on each other's.
+  claim if inner <= middle and feeds(network, inner, outer) and feeds(network, middle, outer) {
+    feeds(network, inner, middle)
+  }
+
+  decreases outer
+
+  if 0 < outer < network.wires.size {
+    feeding_is_transitive(network, inner, middle, network.wires[outer].from)
+  }
+}
+
+// Says whether `after` is `before`, with `saving` less resistance in the wire that feeds `wire`.
+pub spec fn is_restrung(before: Network, after: Network, wire: Int, saving: Int) -> Bool {
+  0 < wire < before.wires.size
+    and after.wires.size == before.wires.size
+    and every pole in 0..before.wires.size {
+      after.wires[pole].from == before.wires[pole].from
+        and after.wires[pole].microohms
+          == before.wires[pole].microohms - if pole == wire { saving } else { 0 }
+    }
+}
+
+// Two poles share less resistance just if both are beyond the restrung wire.
+pub proof fn restringing_saves(
+  before: Network,
+  after: Network,
+  wire: Int,
+  saving: Int,
+  pole: Int,
+  other: Int,
+) {
+  require is_restrung(before, after, wire, saving)
+  claim in_common(after, pole, other)
+    == in_common(before, pole, other)
+      - if feeds(before, wire, pole) and feeds(before, wire, other) { saving } else { 0 }
+  decreases pole
+
+  if 0 < pole < before.wires.size {
+    restringing_saves(before, after, wire, saving, before.wires[pole].from, other)
+    restringing_keeps_routes(before, after, wire, saving, pole, other)
+  }
+}
+
+pub proof fn restringing_keeps_routes(
+  before: Network,
+  after: Network,
+  wire: Int,
+  saving: Int,
+  through: Int,
+  pole: Int,
+) {
+  require is_restrung(before, after, wire, saving)
+  claim feeds(after, through, pole) == feeds(before, through, pole)
+  decreases pole
+
+  if 0 < pole < before.wires.size {
+    restringing_keeps_routes(before, after, wire, saving, through, before.wires[pole].from)
   }
 }

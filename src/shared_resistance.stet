@@ -8,8 +8,7 @@ pub type SharedResistance { rows: List<List<Microohms>> }
 
 // No route may have more than `max_route_microohms`.
 pub fn SharedResistance.of(network: Network) -> SharedResistance {
-  claim result.rows.size == network.wires.size
-  claim every pole, row in result.rows { is_row_of(network, pole, row) }
+  claim result.is_for(network)
 
   var rows: List<List<Microohms>> = [List.filled(network.pole_count(), 0)]
   for pole in 1..network.pole_count() {
@@ -26,6 +25,10 @@ pub fn SharedResistance.of(network: Network) -> SharedResistance {
   }
 
   SharedResistance { rows }
+}
+
+pub spec fn SharedResistance.is_for(self, network: Network) -> Bool {
+  @rows.size == network.wires.size and every pole, row in @rows { is_row_of(network, pole, row) }
 }
 
 spec fn is_row_of(network: Network, pole: Int, row: [Microohms]) -> Bool {

@@ -1,7 +1,9 @@
 // What a line's three phases have in common: its wires, its table of shared resistance and the
 // loads. One wire can be restrung, to try an upgrade.
+import ./circuit { feeds, in_common, is_restrung, restringing_keeps_routes, restringing_saves }
 import ./loads { Loads }
-import ./network { Microohms, Network }
+import ./network { Microohms, Network, Wire }
+import ./runs { are_run_ends, run_ends }
 import ./shared_resistance { SharedResistance }
 
 // Poles `first..end` are those beyond a restrung wire, and `saving` is the resistance that it
@@ -16,31 +18,65 @@ pub type Site {
   pub readonly resistance: SharedResistance,
   pub readonly ends: List<Size>,  // the poles beyond a wire are `pole..ends[pole]`
   pub readonly correction: Correction = Correction {},
+  pub readonly strung: ProofOnly<Network>,  // the wires as they are with the correction
+}
+  claim @resistance.is_for(@network) and are_run_ends(@network, @ends)
+  claim @correction.turns(@network, @strung)
+
+// Says whether it corrects the table for one network into that for another.
+pub spec fn Correction.turns(self, built: Network, strung: Network) -> Bool {
+  if @first == 0 { return @end == 0 and @saving == 0 and strung == built }
+  is_restrung(built, strung, @first, @saving)
+    and @first < @end <= built.wires.size
+    and every pole: Size { @covers(pole) == feeds(built, @first, pole) }
 }
 
 // The network has to be one of a Layout's lines.
 pub fn Site.new(loads: Loads, network: Network) -> Site {
-  var ends: List<Size> = List.filled_by(network.pole_count(), pole => pole + 1)
-  for pole in reverse 1..ends.size {
-    from = network.wires[pole].from
-    ends[from] = max(ends[from], ends[pole])
-  }
+  claim result.loads == loads and result.network == network and result.correction.first == 0
 
-  Site { loads, network, resistance: SharedResistance.of(network), ends }
+  resistance = SharedResistance.of(network)
+  Site { loads, network, resistance, ends: run_ends(network), strung: proof_only(network) }
 }
 
 // Puts back any wire that was restrung, and lowers the resistance of the one that feeds `pole`.
 pub fn Site.restring(edit self, pole: Size, microohms: Microohms) {
-  require microohms <= @network.wires[pole].microohms
+  require 0 < pole < @network.wires.size, microohms <= @network.wires[pole].microohms
+  claim @loads == old @loads and @network == old @network
+  claim @correction.first == pole and @strung.wires[pole].microohms == microohms
 
-  saving = Microohms(@network.wires[pole].microohms - microohms)
-  @correction = Correction { first: pole, end: @ends[pole], saving }
+  wire = @network.wires[pole]
+  @correction = Correction {
+    first: pole,
+    end: @ends[pole],
+    saving: Microohms(wire.microohms - microohms),
+  }
+
+  @strung =
+    proof_only(Network { wires: @network.wires.with_item_at(pole, Wire { ..wire, microohms }) })
 }
 
 // Returns the resistance that two poles share, with the correction.
 pub inline fn Site.shared(self, pole: Size, other: Size) -> Microohms {
+  claim pole < @network.wires.size and other < @network.wires.size
+  claim result == in_common(@strung, pole, other) by { correction_is_right(self, pole, other) }
+
   is_corrected = @correction.covers(pole) & @correction.covers(other)
   Microohms(@resistance.row(pole)[other] - if is_corrected { @correction.saving } else { 0 })
+}
+
+pub proof fn correction_is_right(site: Site, pole: Size, other: Size) {
+  spec is_corrected = site.correction.covers(pole) and site.correction.covers(other)
+  claim in_common(site.strung, pole, other)
+    == in_common(site.network, pole, other)
+      - if is_corrected { Int(site.correction.saving) } else { 0 }
+  claim feeds(site.strung, pole, other) == feeds(site.network, pole, other)
+
+  Correction { first, saving, .. } = site.correction
+  if first > 0 {
+    restringing_saves(site.network, site.strung, first, saving, pole, other)
+    restringing_keeps_routes(site.network, site.strung, first, saving, pole, other)
+  }
 }
 
 // Returns the largest drop that the correction could bring down to `allowed_drop`. All of the
