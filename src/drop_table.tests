@@ -28,7 +28,7 @@ test "every drop equals the plain walk, before and during trials" (size: u8) {
   var table = DropTable.new(site), members = List<Member>()
   for _ in 0..Sim.below(41) {
     members.push(any_member(network))
-    table.add(members[members.size - 1])
+    table.add(site, members[members.size - 1])
     if Sim.below(16) == 0 { check_drops(edit table, site, network, members) }
   }
 
@@ -41,7 +41,7 @@ test "every drop equals the plain walk, before and during trials" (size: u8) {
     site.restring(pole, microohms)
     table.start_trial(site)
     added = List.filled_by(Sim.below(4), _ => any_member(network))
-    for member in added { table.add(member) }
+    for member in added { table.add(site, member) }
 
     check_drops(edit table, site, network.with_resistance(pole, microohms), members + added)
   }

@@ -38,7 +38,7 @@ pub fn Feeder.new(site: Site) -> Feeder {
 }
 
 pub fn Feeder.connect(edit self, site: Site, member: Member) {
-  @table.add(member)
+  @table.add(site, member)
   @ceilings.raise_tops(site, member)
   @occupancy.add(site.network, member)
   @witnesses.add(site, member)

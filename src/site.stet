@@ -1,6 +1,9 @@
 // What a line's three phases have in common: its wires, its table of shared resistance and the
 // loads. One wire can be restrung, to try an upgrade.
+import ./block { Block }
 import ./circuit { feeds, in_common, is_restrung, restringing_keeps_routes, restringing_saves }
+import ./line { Member }
+import ./line_drops { drop_in, flow_in, restringing_lowers_drops }
 import ./loads { Loads }
 import ./network { Microohms, Network, Wire }
 import ./runs { are_run_ends, run_ends }
@@ -76,6 +79,25 @@ pub proof fn correction_is_right(site: Site, pole: Size, other: Size) {
   if first > 0 {
     restringing_saves(site.network, site.strung, first, saving, pole, other)
     restringing_keeps_routes(site.network, site.strung, first, saving, pole, other)
+  }
+}
+
+pub proof fn correction_lowers_drops(
+  site: Site,
+  members: [Member],
+  block: Block,
+  lane: Int,
+  pole: Size,
+) {
+  spec saved =
+    site.correction.saving * flow_in(site.network, members, block, lane, site.correction.first)
+  claim drop_in(site.strung, members, block, lane, pole)
+    == drop_in(site.network, members, block, lane, pole)
+      - if site.correction.covers(pole) { saved } else { 0 }
+
+  Correction { first, saving, .. } = site.correction
+  if first > 0 {
+    restringing_lowers_drops(site.network, site.strung, first, saving, members, block, lane, pole)
   }
 }
 

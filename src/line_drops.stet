@@ -1,0 +1,113 @@
+// The drops that a line's members cause in one hour of a block. These definitions are only for
+// claims, and never run.
+import ./block { Block }
+import ./circuit { drop_at, feeds, in_common, is_restrung, restringing_saves }
+import ./line { Member }
+import ./network { Draw, Network }
+
+pub spec fn draws_of(members: [Member], block: Block, lane: Int) -> [Draw] {
+  members.map(member => Draw { pole: member.pole, milliamps: block.current(member.profile, lane) })
+}
+
+// A pole's row of shared resistance, times the members' currents.
+pub spec fn drop_in(
+  network: Network,
+  members: [Member],
+  block: Block,
+  lane: Int,
+  pole: Int,
+) -> Int {
+  claim result >= 0
+
+  last = members.last() else return 0
+  drop_in(network, members[..members.size - 1], block, lane, pole)
+    + in_common(network, pole, last.pole) * block.current(last.profile, lane)
+}
+
+// The members' current in the wire that feeds a pole.
+pub spec fn flow_in(
+  network: Network,
+  members: [Member],
+  block: Block,
+  lane: Int,
+  pole: Int,
+) -> Int {
+  claim result >= 0
+
+  last = members.last() else return 0
+  flow_in(network, members[..members.size - 1], block, lane, pole)
+    + if feeds(network, pole, last.pole) { Int(block.current(last.profile, lane)) } else { 0 }
+}
+
+// That product is the drop that Ohm's law gives, and so the one that the plain walk does.
+pub proof fn follows_ohms_law(
+  network: Network,
+  members: [Member],
+  block: Block,
+  lane: Int,
+  pole: Int,
+) {
+  claim drop_in(network, members, block, lane, pole)
+    == drop_at(network, draws_of(members, block, lane), pole)
+
+  draws = draws_of(members, block, lane)
+  if members.size > 0 {
+    follows_ohms_law(network, members[..members.size - 1], block, lane, pole)
+    prove draws[..draws.size - 1] == draws_of(members[..members.size - 1], block, lane)
+    circuit.last_draw_adds(network, draws, pole)
+  } else {
+    circuit.nothing_drawn(network, draws, pole)
+  }
+}
+
+pub proof fn drops_add_up(
+  network: Network,
+  members: [Member],
+  added: [Member],
+  block: Block,
+  lane: Int,
+  pole: Int,
+) {
+  about drop_in(network, members + added, block, lane, pole)
+  claim drop_in(network, members + added, block, lane, pole)
+    == drop_in(network, members, block, lane, pole) + drop_in(network, added, block, lane, pole)
+
+  if added.size > 0 {
+    drops_add_up(network, members, added[..added.size - 1], block, lane, pole)
+  }
+}
+
+// A restrung wire saves each pole beyond it the same, and the others nothing.
+pub proof fn restringing_lowers_drops(
+  before: Network,
+  after: Network,
+  wire: Int,
+  saving: Int,
+  members: [Member],
+  block: Block,
+  lane: Int,
+  pole: Int,
+) {
+  require is_restrung(before, after, wire, saving)
+  claim drop_in(after, members, block, lane, pole)
+    == drop_in(before, members, block, lane, pole)
+      - if feeds(before, wire, pole) {
+        saving * flow_in(before, members, block, lane, wire)
+      } else {
+        0
+      }
+
+  if members.last() is some(last) {
+    restringing_lowers_drops(
+      before,
+      after,
+      wire,
+      saving,
+      members[..members.size - 1],
+      block,
+      lane,
+      pole,
+    )
+    restringing_saves(before, after, wire, saving, pole, last.pole)
+  }
+}
