@@ -4,10 +4,11 @@
 // A new member raises a ceiling by their shared resistance times their peak in the block. Peaks
 // seldom coincide, so ceilings drift upward until they're measured again.
 import cpu/simd512
-import ./block { Block, Tile, lanes }
+import ./block { Tile, lanes }
 import ./line { Member }
+import ./scratch { Scratch }
 import ./site { Site }
-import ./vectors { Drops, add_currents, add_product, largest, product }
+import ./vectors { Drops, add_product, largest, product }
 
 // A block's ceilings for each pole begin at `start` in `values`. They allow for the first `count`
 // members, and were exact for the first `measured`.
@@ -21,14 +22,6 @@ pub type Ceilings {
 }
 
 const tighten_after = 16
-
-// Space for measuring, with an item for each pole.
-pub type Scratch { flows: List<Tile>, drops: List<Drops> }
-
-pub fn Scratch.new(site: Site) -> Scratch {
-  count = site.network.pole_count()
-  Scratch { flows: List.filled(count, [0; lanes]), drops: List.filled(count, [0; lanes]) }
-}
 
 pub fn Ceilings.new(site: Site) -> Ceilings {
   block_count = site.loads.blocks.size
@@ -113,13 +106,7 @@ simd fn Ceilings.measure(
   start = @rows[block]?.start else @values.size
   @values.grow_to(start + count, 0)
   @rows[block] = Row { start, count: members.size, measured: members.size }
-  edit ceilings = @values[start..start + count]
-  var top = 0
-  scratch.follow_wires(site, site.loads.blocks[block], members, (pole, drops) => {
-    ceilings[pole] = largest(drops)
-    top = max(top, ceilings[pole])
-  })
-
+  top = scratch.measure(site, site.loads.blocks[block], members, edit @values[start..start + count])
   @lower_top(block, top)
 }
 
@@ -130,48 +117,8 @@ pub simd fn Ceilings.tighten_tops(edit self, site: Site, members: [Member], edit
   if members.size - @tightened < tighten_after { return }
   @tightened = members.size
   for group, edit tops in @tops {
-    var highest = [0; lanes]
-    scratch.follow_wires(site, site.loads.peaks[group], members, (_, drops) => {
-      for k in 0..lanes { highest[k] = max(highest[k], drops[k]) }
-    })
-
+    highest = scratch.highest(site, site.loads.peaks[group], members)
     for k in 0..lanes { tops[k] = min(tops[k], highest[k]) }
-  }
-}
-
-// Passes on the drops at each pole but the plant, for the wires as they were built.
-inline fn Scratch.follow_wires(
-  edit self,
-  site: Site,
-  loads: Block,
-  members: [Member],
-  visit: fn(Size, Drops),
-) {
-  wires = site.network.wires[..]
-  ends = site.ends[..wires.size]
-  edit flows = @flows[..wires.size]
-  edit forks = @drops[..wires.size]
-
-  for member in members { loads.prefetch(member.profile) }
-  for member in members {
-    add_currents(edit flows[member.pole], loads.tile(member.profile))
-  }
-
-  for pole in reverse 1..wires.size {
-    flow = copy flows[pole]
-    add_currents(edit flows[wires[pole].from], flow)
-  }
-
-  // Most wires go on from the last pole, whose drops are still at hand.
-  var drops = [0; lanes]
-  flows[0] = [0; lanes]
-  for pole in 1..wires.size {
-    from = wires[pole].from
-    if from != pole - 1 { drops = copy forks[from] }
-    add_product(edit drops, wires[pole].microohms, flows[pole])
-    flows[pole] = [0; lanes]
-    if pole + 1 < wires.size and ends[pole + 1] < ends[pole] { forks[pole] = drops }
-    visit(pole, drops)
   }
 }
 

@@ -76,13 +76,13 @@ pub proof fn last_draw_adds(network: Network, draws: [Draw], pole: Int) {
 }
 
 pub proof fn sharing_is_mutual(network: Network, pole: Int, other: Int) {
-  require 0 <= pole < network.wires.size, 0 <= other < network.wires.size
+  require pole >= 0, other >= 0
   claim in_common(network, pole, other) == in_common(network, other, pole)
   decreases pole + other
 
-  if pole > other {
+  if pole < network.wires.size and (pole > other or (pole > 0 and other >= network.wires.size)) {
     sharing_is_mutual(network, network.wires[pole].from, other)
-  } else if other > pole {
+  } else if pole != other and 0 < other < network.wires.size {
     sharing_is_mutual(network, pole, network.wires[other].from)
   }
 }
@@ -199,5 +199,17 @@ pub proof fn restringing_keeps_routes(
 
   if 0 < pole < before.wires.size {
     restringing_keeps_routes(before, after, wire, saving, through, before.wires[pole].from)
+  }
+}
+
+// No pole shares more with another than its whole route.
+pub proof fn shares_at_most_its_route(network: Network, pole: Int, other: Int, beyond: Int) {
+  require feeds(network, pole, beyond)
+  claim in_common(network, pole, other) <= in_common(network, pole, beyond)
+  decreases pole
+
+  if 0 < pole < network.wires.size {
+    feeding_is_transitive(network, network.wires[pole].from, pole, beyond)
+    shares_at_most_its_route(network, network.wires[pole].from, other, beyond)
   }
 }

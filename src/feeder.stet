@@ -2,11 +2,12 @@
 import masks
 import cpu/simd512
 import ./block { lanes }
-import ./ceilings { Ceilings, Scratch }
+import ./ceilings { Ceilings }
 import ./drop_table { DropTable }
 import ./line { Member }
 import ./network { Microohms, plant }
 import ./occupancy { Occupancy }
+import ./scratch { Scratch }
 import ./site { Site }
 import ./vectors { add_product, flowing, keep_while_drawing, largest, reaching }
 import ./witnesses { Witness, Witnesses }

@@ -1,8 +1,8 @@
 // A line's three phases with their customers, and who would be worst off with one more.
-import ./ceilings { Scratch }
 import ./feeder { Feeder, Worst }
 import ./line { Line, Member }
 import ./network { Microohms }
+import ./scratch { Scratch }
 import ./site { Site }
 import ./village { Phase, Village }
 

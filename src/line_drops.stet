@@ -1,7 +1,10 @@
 // The drops that a line's members cause in one hour of a block. These definitions are only for
 // claims, and never run.
-import ./block { Block }
-import ./circuit { drop_at, feeds, in_common, is_restrung, restringing_saves }
+import ./block { Block, lanes }
+import ./circuit {
+  drop_at, feeds, in_common, is_restrung, restringing_saves, shares_at_most_its_route,
+  sharing_is_mutual,
+}
 import ./line { Member }
 import ./network { Draw, Network }
 
@@ -17,7 +20,7 @@ pub spec fn drop_in(
   lane: Int,
   pole: Int,
 ) -> Int {
-  claim result >= 0
+  claim result >= 0 and (result == 0 or 0 < pole < network.wires.size)
 
   last = members.last() else return 0
   drop_in(network, members[..members.size - 1], block, lane, pole)
@@ -109,5 +112,91 @@ pub proof fn restringing_lowers_drops(
       pole,
     )
     restringing_saves(before, after, wire, saving, pole, last.pole)
+  }
+}
+
+// Says whether a pole's drop is at most `limit` in every hour of a block.
+pub spec fn is_ceiling(
+  limit: Int,
+  network: Network,
+  members: [Member],
+  block: Block,
+  pole: Int,
+) -> Bool {
+  every k in 0..lanes { drop_in(network, members, block, k, pole) <= limit }
+}
+
+// Says the same of every pole.
+pub spec fn is_top(limit: Int, network: Network, members: [Member], block: Block) -> Bool {
+  every pole in 0..network.wires.size { is_ceiling(limit, network, members, block, pole) }
+}
+
+// No hour is as bad as everyone being at their peak at once.
+pub proof fn peaks_give_ceiling(
+  network: Network,
+  members: [Member],
+  block: Block,
+  peaks: Block,
+  lane: Int,
+  pole: Int,
+) {
+  require block.is_under(peaks, lane)
+  claim is_ceiling(drop_in(network, members, peaks, lane, pole), network, members, block, pole)
+
+  if members.last() is some(last) {
+    peaks_give_ceiling(network, members[..members.size - 1], block, peaks, lane, pole)
+    shared = in_common(network, pole, last.pole)
+    prove every k in 0..lanes {
+      shared * block.current(last.profile, k) <= shared * peaks.current(last.profile, lane)
+    }
+  }
+}
+
+pub spec fn is_peak(peak: Int, block: Block, member: Member) -> Bool {
+  every k in 0..lanes { block.current(member.profile, k) <= peak }
+}
+
+pub proof fn member_raises_ceiling(
+  limit: Int,
+  network: Network,
+  members: [Member],
+  block: Block,
+  pole: Int,
+  member: Member,
+  peak: Int,
+) {
+  require is_ceiling(limit, network, members, block, pole), is_peak(peak, block, member), pole >= 0
+  claim is_ceiling(
+    limit + in_common(network, member.pole, pole) * peak,
+    network,
+    members + [member],
+    block,
+    pole,
+  )
+
+  sharing_is_mutual(network, pole, member.pole)
+  shared = in_common(network, pole, member.pole)
+  prove every k in 0..lanes { shared * block.current(member.profile, k) <= shared * peak }
+}
+
+pub proof fn member_raises_top(
+  limit: Int,
+  network: Network,
+  members: [Member],
+  block: Block,
+  member: Member,
+  peak: Int,
+) {
+  require is_top(limit, network, members, block), is_peak(peak, block, member), peak >= 0
+
+  spec own = in_common(network, member.pole, member.pole)
+  claim is_top(limit + own * peak, network, members + [member], block)
+
+  prove every pole in 0..network.wires.size {
+    is_ceiling(limit + own * peak, network, members + [member], block, pole)
+  } by {
+    member_raises_ceiling(limit, network, members, block, pole, member, peak)
+    shares_at_most_its_route(network, member.pole, pole, member.pole)
+    prove in_common(network, member.pole, pole) * peak <= own * peak
   }
 }
