@@ -29,8 +29,12 @@ test "no drop is above its ceiling, and one that's just been measured is exact" 
   var ceilings = Ceilings.new(site), scratch = Scratch.new(site), members = List<Member>()
   for _ in 0..Sim.below(50) {
     member = any_member(network)
+    ceilings.raise_tops(
+      site,
+      Crowd { earlier: proof_only([]), members: proof_only(members) },
+      member,
+    )
     members.push(member)
-    ceilings.raise_tops(site, member)
     ceilings.tighten_tops(site, members, edit scratch)
 
     block = Sim.below(loads.blocks.size)

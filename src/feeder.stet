@@ -2,7 +2,7 @@
 import masks
 import cpu/simd512
 import ./block { lanes }
-import ./ceilings { Ceilings }
+import ./ceilings { Ceilings, Crowd }
 import ./drop_table { DropTable }
 import ./line { Member }
 import ./network { Microohms, plant }
@@ -38,9 +38,16 @@ pub fn Feeder.new(site: Site) -> Feeder {
   }
 }
 
+inline fn Feeder.crowd(self) -> Crowd {
+  Crowd {
+    earlier: proof_only(if @before is none { [] } else { @table.members }),
+    members: proof_only(if @before is none { @table.members } else { @table.added }),
+  }
+}
+
 pub fn Feeder.connect(edit self, site: Site, member: Member) {
+  @ceilings.raise_tops(site, @crowd(), member)
   @table.add(site, member)
-  @ceilings.raise_tops(site, member)
   @occupancy.add(site.network, member)
   @witnesses.add(site, member)
 }
@@ -53,7 +60,7 @@ pub fn Feeder.start_trial(edit self, site: Site) {
 
   before = @before else panic("it was just set")
   if not @table.added.is_empty() { @occupancy = copy before.occupancy }
-  @ceilings.start_trial(before.ceilings)
+  @ceilings.start_trial(proof_only(site), proof_only(@table.members), before.ceilings)
   @table.start_trial(site)
 
   @witnesses = Witnesses {}
@@ -64,14 +71,15 @@ pub fn Feeder.start_trial(edit self, site: Site) {
 }
 
 inline fn Feeder.update_ceilings(edit self, site: Site, block: Size, edit scratch: Scratch) {
+  crowd = @crowd()
   if edit @before is some(before) {
     if not @ceilings.has(block) {
       before.ceilings.update(site, @table.members, block, 1, edit scratch)
       flow = @table.flow(site, block)
-      @ceilings.inherit(site, block, before.ceilings.at_poles(site, block), flow)
+      @ceilings.inherit(site, crowd, block, before.ceilings, flow)
     }
 
-    @ceilings.raise(site, @table.added, block)
+    @ceilings.raise(site, crowd.earlier, @table.added, block)
   } else {
     @ceilings.update(site, @table.members, block, remeasure_after, edit scratch)
   }
@@ -244,7 +252,7 @@ simd fn Feeder.search_pole(edit self, site: Site, start: Size, block: Size, edit
   var pole = start
   loop {
     var drops = @table.drops(site, pole, block)
-    @ceilings.at_poles(site, block)[pole] = largest(drops)
+    @ceilings.set(site, @crowd(), block, pole, largest(drops))
     add_product(edit drops, site.shared(applicant.pole, pole), currents)
 
     is_own = pole == applicant.pole

@@ -126,7 +126,12 @@ pub spec fn is_ceiling(
   every k in 0..lanes { drop_in(network, members, block, k, pole) <= limit }
 }
 
-// Says the same of every pole.
+pub spec fn are_ceilings(limits: [Int], network: Network, members: [Member], block: Block) -> Bool {
+  limits.size == network.wires.size
+    and every pole, limit in limits { is_ceiling(limit, network, members, block, pole) }
+}
+
+// Says whether `limit` is a ceiling for every pole.
 pub spec fn is_top(limit: Int, network: Network, members: [Member], block: Block) -> Bool {
   every pole in 0..network.wires.size { is_ceiling(limit, network, members, block, pole) }
 }
