@@ -38,6 +38,9 @@ pub fn Feeder.new(site: Site) -> Feeder {
   }
 }
 
+// Everyone who's on the phase, including those whom a trial has added.
+pub spec fn Feeder.members(self) -> [Member] { @table.members + @table.added }
+
 inline fn Feeder.crowd(self) -> Crowd {
   Crowd {
     earlier: proof_only(if @before is none { [] } else { @table.members }),
@@ -47,9 +50,9 @@ inline fn Feeder.crowd(self) -> Crowd {
 
 pub fn Feeder.connect(edit self, site: Site, member: Member) {
   @ceilings.raise_tops(site, @crowd(), member)
+  @occupancy.add(site.network, proof_only(@members()), member)
+  @witnesses.add(site, proof_only(@members()), member)
   @table.add(site, member)
-  @occupancy.add(site.network, member)
-  @witnesses.add(site, member)
 }
 
 // Starts a trial of the site's restrung wire, without anyone whom the last trial connected.
@@ -172,7 +175,7 @@ pub fn Feeder.worst_with(
 
 // Returns a number that the drop from `worst_with` can't be less than.
 pub inline fn Feeder.floor(self, site: Site, applicant: Member, limit: Int) -> Int {
-  @witnesses.floor(site, applicant, limit)
+  @witnesses.floor(site, proof_only(@members()), applicant, limit)
 }
 
 simd fn Feeder.search_year(edit self, site: Site, edit search: Search, edit scratch: Scratch) {

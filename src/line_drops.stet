@@ -205,3 +205,66 @@ pub proof fn member_raises_top(
     prove in_common(network, member.pole, pole) * peak <= own * peak
   }
 }
+
+// Drops only grow on the way out.
+pub proof fn drops_grow_outward(
+  network: Network,
+  members: [Member],
+  block: Block,
+  lane: Int,
+  inner: Int,
+  outer: Int,
+) {
+  require feeds(network, inner, outer)
+  claim drop_in(network, members, block, lane, inner)
+    <= drop_in(network, members, block, lane, outer)
+  decreases outer
+
+  if inner != outer {
+    wire_adds_drop(network, members, block, lane, outer)
+    drops_grow_outward(network, members, block, lane, inner, network.wires[outer].from)
+  }
+}
+
+pub proof fn wire_adds_drop(
+  network: Network,
+  members: [Member],
+  block: Block,
+  lane: Int,
+  pole: Int,
+) {
+  require 0 < pole < network.wires.size
+
+  spec flow = flow_in(network, members, block, lane, pole)
+  claim drop_in(network, members, block, lane, pole)
+    == drop_in(network, members, block, lane, network.wires[pole].from)
+      + network.wires[pole].microohms * flow
+  claim flow == 0 or any member in members { feeds(network, pole, member.pole) }
+
+  if members.size > 0 {
+    wire_adds_drop(network, members[..members.size - 1], block, lane, pole)
+  }
+}
+
+// A pole that has nobody is never lower than all of those that have someone.
+pub proof fn someone_is_as_low(
+  limit: Int,
+  network: Network,
+  members: [Member],
+  block: Block,
+  lane: Int,
+  pole: Int,
+) {
+  require limit >= 0,
+    every member in members { drop_in(network, members, block, lane, member.pole) <= limit }
+  claim drop_in(network, members, block, lane, pole) <= limit
+  decreases pole
+
+  if 0 < pole < network.wires.size {
+    wire_adds_drop(network, members, block, lane, pole)
+    someone_is_as_low(limit, network, members, block, lane, network.wires[pole].from)
+    if members.first_where(member => feeds(network, pole, member.pole)) is some(beyond) {
+      drops_grow_outward(network, members, block, lane, pole, beyond.pole)
+    }
+  }
+}

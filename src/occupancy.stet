@@ -1,5 +1,6 @@
 // Which poles have someone on one phase of a line. Those at the plant are left out, since no load
 // lowers their voltage.
+import ./circuit { feeding_is_transitive, feeds }
 import ./line { Member }
 import ./network { Network, plant }
 
@@ -11,12 +12,52 @@ pub type Occupancy {
   is_passed: List<Bool>,  // whether someone is beyond the pole
 }
 
+// Says whether each member is at the plant, or on the way to a tip.
+pub spec fn Occupancy.has_all(self, network: Network, members: [Member]) -> Bool {
+  opaque
+
+  claim if result {
+    every member in members {
+      member.pole == plant or leads_to_tip(network, @tips, member.pole)
+    }
+  }
+
+  are_led_to_tips(network, @tips, @firsts, @is_passed) and every member in members {
+    member.pole == plant or (member.pole < @firsts.size and @firsts[member.pole] is not none)
+  }
+}
+
+pub spec fn leads_to_tip(network: Network, tips: [Size], pole: Int) -> Bool {
+  any tip in tips { feeds(network, pole, tip) }
+}
+
+spec fn are_led_to_tips(
+  network: Network,
+  tips: [Size],
+  firsts: [Member?],
+  is_passed: [Bool],
+) -> Bool {
+  firsts.size == is_passed.size and every pole in 0..firsts.size {
+    if firsts[pole] is not none or is_passed[pole] { leads_to_tip(network, tips, pole) }
+  }
+}
+
 pub fn Occupancy.new(network: Network) -> Occupancy {
+  claim result.has_all(network, [])
+
   count = network.pole_count()
   Occupancy { firsts: List.filled(count, none), is_passed: List.filled(count, false) }
 }
 
-pub fn Occupancy.add(edit self, network: Network, member: Member) {
+pub fn Occupancy.add(
+  edit self,
+  network: Network,
+  earlier: ProofOnly<List<Member>>,
+  member: Member,
+) {
+  proved require @has_all(network, earlier)
+  claim @has_all(network, earlier + [member])
+
   if member.pole == plant { return }
   if @firsts[member.pole] is some(first) {
     if member.customer < first.customer { @firsts[member.pole] = member }
@@ -29,6 +70,15 @@ pub fn Occupancy.add(edit self, network: Network, member: Member) {
 
   var pole = network.wires[member.pole].from
   while pole != plant and not @is_passed[pole] {
+    invariant pole < member.pole and feeds(network, pole, member.pole) and @tips.has(member.pole)
+    invariant are_led_to_tips(network, @tips, @firsts, @is_passed)
+
+    prove every inner: Size {
+      if feeds(network, inner, pole) { feeds(network, inner, member.pole) }
+    } by {
+      feeding_is_transitive(network, inner, pole, member.pole)
+    }
+
     @is_passed[pole] = true
     if @firsts[pole] is not none { @tips.retain(tip => tip != pole) }
     pole = network.wires[pole].from

@@ -1,0 +1,118 @@
+// What the search for an applicant has to find. These definitions are only for claims.
+import ./block { Block, lanes }
+import ./line { Member }
+import ./line_drops { drop_in }
+import ./network { Network }
+
+// Says whether no drop at a pole that the applicant would have a part in is above `limit`. That's
+// their own in any hour, or another pole's in an hour when they draw.
+pub spec fn fits_at(
+  limit: Int,
+  network: Network,
+  members: [Member],
+  applicant: Member,
+  block: Block,
+  pole: Int,
+) -> Bool {
+  every k in 0..lanes {
+    if pole == applicant.pole or block.current(applicant.profile, k) > 0 {
+      drop_in(network, members + [applicant], block, k, pole) <= limit
+    }
+  }
+}
+
+pub spec fn fits_in(
+  limit: Int,
+  network: Network,
+  members: [Member],
+  applicant: Member,
+  block: Block,
+) -> Bool {
+  every pole in 0..network.wires.size { fits_at(limit, network, members, applicant, block, pole) }
+}
+
+// The largest drop that the applicant would have a part in, at any pole and in any hour.
+pub spec fn worst_drop(
+  network: Network,
+  members: [Member],
+  applicant: Member,
+  blocks: [Block],
+) -> Int {
+  opaque
+
+  claim result >= 0
+    and every block in blocks { fits_in(result, network, members, applicant, block) }
+  claim result == 0
+    or any block in blocks { not fits_in(result - 1, network, members, applicant, block) }
+
+  last = blocks.last() else return 0
+  max(
+    worst_drop(network, members, applicant, blocks[..blocks.size - 1]),
+    worst_in(network, members, applicant, last, network.wires.size),
+  )
+}
+
+// The same in one block, at the first `count` poles.
+spec fn worst_in(
+  network: Network,
+  members: [Member],
+  applicant: Member,
+  block: Block,
+  count: Int,
+) -> Int {
+  claim result >= 0
+    and every pole in 0..count { fits_at(result, network, members, applicant, block, pole) }
+  claim result == 0 or any pole in 0..count {
+    not fits_at(result - 1, network, members, applicant, block, pole)
+  }
+
+  decreases count
+
+  if count <= 0 { return 0 }
+  max(
+    worst_in(network, members, applicant, block, count - 1),
+    worst_at(network, members, applicant, block, count - 1),
+  )
+}
+
+spec fn worst_at(
+  network: Network,
+  members: [Member],
+  applicant: Member,
+  block: Block,
+  pole: Int,
+) -> Int {
+  opaque
+
+  claim fits_at(result, network, members, applicant, block, pole)
+  claim result == 0 or not fits_at(result - 1, network, members, applicant, block, pole)
+
+  var worst = 0
+  for k in 0..lanes {
+    if pole == applicant.pole or block.current(applicant.profile, k) > 0 {
+      worst = max(worst, drop_in(network, members + [applicant], block, k, pole))
+    }
+  }
+
+  worst
+}
+
+// Any one of those drops is a floor for the worst.
+pub proof fn one_drop_is_floor(
+  network: Network,
+  members: [Member],
+  applicant: Member,
+  blocks: [Block],
+  block: Int,
+  lane: Int,
+  pole: Int,
+) {
+  require 0 <= block < blocks.size, 0 <= lane < lanes
+  claim if pole == applicant.pole or blocks[block].current(applicant.profile, lane) > 0 {
+    drop_in(network, members + [applicant], blocks[block], lane, pole)
+      <= worst_drop(network, members, applicant, blocks)
+  }
+
+  worst = worst_drop(network, members, applicant, blocks)
+  prove fits_at(worst, network, members, applicant, blocks[block], pole)
+}
