@@ -5,7 +5,7 @@ import ./line { Member }
 import ./line_drops { drop_in }
 import ./loads { Slot }
 import ./site { Site }
-import ./worst_drop { one_drop_is_floor, worst_drop }
+import ./worst_case { one_drop_is_floor, worst_drop }
 
 // `drop` is kept exact as members are added.
 pub data Witness { pole: Size, slot: Slot, drop: Int }
