@@ -1,6 +1,7 @@
 // Goes down a line's waiting list, and approves or refuses each applicant.
 import ./grid { Dip, Grid }
 import ./line { Member }
+import ./line_model { Phases, Terms }
 import ./village { Connection, Phase, Village }
 
 // An approval has the worst dip on its phase, and a refusal has the worst on each of the three.
@@ -18,21 +19,53 @@ pub fn approved_connections(decisions: [Decision]) -> List<Connection> {
   decisions.filter_map(decision => decision.connection())
 }
 
+// Says whether it's the model's verdict, and each of its dips has the worst drop on its phase.
+pub spec fn Verdict.follows(self, terms: Terms, phases: Phases, applicant: Member) -> Bool {
+  best = terms.best_phase(phases, applicant)
+  match self {
+    :approved(phase, dip) => best == phase and dip.drop == terms.worst(phases, applicant, phase)
+    :refused(dips) => best is none and every phase: Phase {
+      dips[Int(phase)].drop == terms.worst(phases, applicant, phase)
+    }
+  }
+}
+
 // Returns a decision for each applicant, and connects those who are approved.
 pub fn admit(edit grid: Grid, village: Village, waiting: [Member]) -> List<Decision> {
   // Everyone gets one decision, in waiting order.
   claim result.size == waiting.size
   claim every place, decision in result { decision.applicant == waiting[place].customer }
 
+  // Each depends only on those who were ahead.
+  spec terms = (old grid).terms(village.supply.allowed_drop())
+  spec start = (old grid).phases()
+  claim every place, decision in result {
+    decision.verdict.follows(terms, terms.after(start, waiting[..place]), waiting[place])
+  }
+
+  claim grid.phases() == terms.after(start, waiting)
+
   var decisions = List<Decision>()
-  for applicant in waiting { decisions.push(consider(edit grid, village, applicant)) }
+  for at, applicant in waiting {
+    invariant decisions.size == at and grid.phases() == terms.after(start, waiting[..at])
+    invariant every place, decision in decisions {
+      decision.applicant == waiting[place].customer
+        and decision.verdict.follows(terms, terms.after(start, waiting[..place]), waiting[place])
+    }
+
+    decisions.push(consider(edit grid, village, applicant))
+  }
 
   decisions
 }
 
 // Decides on one applicant, and connects them if they're approved.
 pub fn consider(edit grid: Grid, village: Village, applicant: Member) -> Decision {
+  spec before = (old grid).phases()
   claim result.applicant == applicant.customer
+  claim result.verdict.follows(grid.terms(village.supply.allowed_drop()), before, applicant)
+  claim grid.phases()
+    == if result.verdict is :approved(phase, _) { before.plus(applicant, phase) } else { before }
 
   allowed_drop = village.supply.allowed_drop()
   verdict = approve(edit grid, applicant, allowed_drop) else :refused([
@@ -46,30 +79,79 @@ pub fn consider(edit grid: Grid, village: Village, applicant: Member) -> Decisio
 
 // Connects an applicant and returns the approval, or returns none if no phase has room.
 pub fn approve(edit grid: Grid, applicant: Member, allowed_drop: Int) -> Verdict? {
+  // Nobody is refused while a phase has room.
+  claim (result is none)
+    == every phase: Phase { (old grid).worst_drop(applicant, phase) > allowed_drop }
+
+  spec before = (old grid).phases()
+  claim if result is some(verdict) {
+    verdict is :approved(phase, _)
+      and verdict.follows(grid.terms(allowed_drop), before, applicant)
+      and grid.phases() == before.plus(applicant, phase)
+  } else {
+    grid.phases() == before
+  }
+
+  claim grid.site.correction.first == 0 or grid.own_phases() == (old grid).own_phases()
+
+  (phase, dip) = try judge(dips_in_the_running(edit grid, applicant, allowed_drop), allowed_drop)
+  grid.connect(applicant, phase)
+  :approved(phase, dip)
+}
+
+// Returns the worst dip on each phase, or none for one that couldn't be chosen.
+inline fn dips_in_the_running(edit grid: Grid, applicant: Member, allowed_drop: Int) -> [Dip?; 3] {
+  claim grid.is_like(old grid)
+
+  // A phase is only left out if it has no room, or less than one that isn't.
+  claim every phase: Phase {
+    if result[Int(phase)] is some(dip) {
+      dip.drop == grid.worst_drop(applicant, phase)
+    } else {
+      is_beaten(grid.worst_drop(applicant, phase), result, allowed_drop)
+    }
+  }
+
   var floors = [0; 3]
   for phase in Phase.all {
     floors[Int(phase)] = grid.floor(applicant, phase, allowed_drop)
   }
 
-  if floors.all(floor => floor > allowed_drop) { return none }
+  if floors.all(floor => floor > allowed_drop) { return [none; 3] }
 
   // A phase's dip is only worked out if it could be chosen, so the likeliest phase goes first.
-  var dips: [Dip?; 3] = [none; 3], limit = allowed_drop
-  for _ in Phase.all {
+  var dips: [Dip?; 3] = [none; 3], is_tried = [false; 3], limit = allowed_drop
+  for turn, _ in Phase.all {
+    invariant grid.is_like(old grid) and is_beaten(limit + 1, dips, allowed_drop)
+    invariant turn == Int(is_tried[0]) + Int(is_tried[1]) + Int(is_tried[2])
+    invariant every phase: Phase {
+      real = (old grid).worst_drop(applicant, phase)
+      if not is_tried[Int(phase)] {
+        dips[Int(phase)] is none and floors[Int(phase)] <= real
+      } else if dips[Int(phase)] is some(dip) {
+        dip.drop == real
+      } else {
+        real > limit
+      }
+    }
+
     var next = Phase.a
     for phase in Phase.all {
-      if floors[Int(phase)] < floors[Int(next)] { next = phase }
+      is_likelier = is_tried[Int(next)] or floors[Int(phase)] < floors[Int(next)]
+      if is_likelier and not is_tried[Int(phase)] { next = phase }
     }
 
     if floors[Int(next)] > limit { break }
-    floors[Int(next)] = Int.max_value()
+    is_tried[Int(next)] = true
     dips[Int(next)] = grid.worst_dip_within(applicant, next, limit)
     limit = dips[Int(next)]?.drop else limit
   }
 
-  (phase, dip) = try judge(dips, allowed_drop)
-  grid.connect(applicant, phase)
-  :approved(phase, dip)
+  dips
+}
+
+spec fn is_beaten(drop: Int, dips: [Dip?; 3], allowed_drop: Int) -> Bool {
+  drop > allowed_drop or any other in dips { other is some(dip) and dip.drop < drop }
 }
 
 // Chooses the phase that leaves the most room, given the worst dip on each that's in the running.
@@ -80,7 +162,13 @@ fn judge(dips: [Dip?; 3], allowed_drop: Int) -> (Phase, Dip)? {
       and dips.all(other => if other is some(rival) { dip.drop <= rival.drop } else { true })
   }
 
-  // Nobody is refused while a phase has room.
+  // A tie goes to the earlier phase.
+  claim if result is some((phase, dip)) {
+    every earlier in 0..Int(phase) {
+      if dips[earlier] is some(rival) { dip.drop < rival.drop }
+    }
+  }
+
   claim if result is none {
     dips.all(other => if other is some(dip) { dip.drop > allowed_drop } else { true })
   }

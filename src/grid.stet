@@ -2,6 +2,7 @@
 import ./feeder { Feeder, Worst }
 import ./line { Line, Member }
 import ./line_drops { drop_in, is_ceiling }
+import ./line_model { Phases, Terms, phases_of }
 import ./loads { Loads }
 import ./network { Microohms, Network }
 import ./scratch { Scratch }
@@ -15,30 +16,6 @@ pub data Dip { customer: Size, hour: Size, drop: Int }
 pub type Grid { pub readonly site: Site, feeders: List<Feeder>, scratch: Scratch }
   // No product, ceiling, tip or witness is ever out of date.
   claim @feeders.size == 3 and every feeder in @feeders { feeder.serves(@site) }
-
-// Who is on each phase.
-pub spec data Phases { a: List<Member>, b: List<Member>, c: List<Member> }
-
-pub spec fn Phases.on(self, phase: Phase) -> [Member] {
-  match phase {
-    :a => @a
-    :b => @b
-    :c => @c
-  }
-}
-
-pub spec fn Phases.plus(self, member: Member, phase: Phase) -> Phases {
-  match phase {
-    :a => Phases { ..self, a: @a + [member] }
-    :b => Phases { ..self, b: @b + [member] }
-    :c => Phases { ..self, c: @c + [member] }
-  }
-}
-
-pub spec fn phases_of(connected: [(Member, Phase)]) -> Phases {
-  (member, phase) = connected.last() else return Phases { a: [], b: [], c: [] }
-  phases_of(connected[..connected.size - 1]).plus(member, phase)
-}
 
 pub spec fn Grid.phases(self) -> Phases {
   Phases { a: @feeders[0].members(), b: @feeders[1].members(), c: @feeders[2].members() }
@@ -57,6 +34,10 @@ pub spec fn Grid.own_phases(self) -> Phases {
 
 pub spec fn Grid.worst_drop(self, member: Member, phase: Phase) -> Int {
   worst_drop(@site.strung, @phases().on(phase), member, @site.loads.blocks)
+}
+
+pub spec fn Grid.terms(self, allowed_drop: Int) -> Terms {
+  Terms { network: @site.strung, loads: @site.loads, allowed_drop }
 }
 
 // Says whether it has the same wires and members.
