@@ -1,7 +1,8 @@
 // Goes down a line's waiting list, and approves or refuses each applicant.
-import ./grid { Dip, Grid }
+import ./grid { Dip, Grid, dip_of }
 import ./line { Member }
 import ./line_model { Phases, Terms }
+import ./refusal { Refusal }
 import ./village { Connection, Phase, Village }
 
 // An approval has the worst dip on its phase, and a refusal has the worst on each of the three.
@@ -30,22 +31,29 @@ pub spec fn Verdict.follows(self, terms: Terms, phases: Phases, applicant: Membe
   }
 }
 
-// Returns a decision for each applicant, and connects those who are approved.
-pub fn admit(edit grid: Grid, village: Village, waiting: [Member]) -> List<Decision> {
+// Returns a decision for each applicant and the reasons for each refusal, and connects those who
+// are approved.
+pub fn admit(
+  edit grid: Grid,
+  village: Village,
+  waiting: [Member],
+) -> (List<Decision>, List<Refusal>) {
   // Everyone gets one decision, in waiting order.
-  claim result.size == waiting.size
-  claim every place, decision in result { decision.applicant == waiting[place].customer }
+  claim result.0.size == waiting.size
+  claim every place, decision in result.0 { decision.applicant == waiting[place].customer }
 
   // Each depends only on those who were ahead.
   spec terms = (old grid).terms(village.supply.allowed_drop())
   spec start = (old grid).phases()
-  claim every place, decision in result {
+  claim every place, decision in result.0 {
     decision.verdict.follows(terms, terms.after(start, waiting[..place]), waiting[place])
   }
 
   claim grid.phases() == terms.after(start, waiting)
+  claim result.1.map(refusal => refusal.applicant) == terms.refused(start, waiting)
+  claim every refusal in result.1 { refusal.stands(terms, grid.phases()) }
 
-  var decisions = List<Decision>()
+  var decisions = List<Decision>(), refusals = List<Refusal>()
   for at, applicant in waiting {
     invariant decisions.size == at and grid.phases() == terms.after(start, waiting[..at])
     invariant every place, decision in decisions {
@@ -53,28 +61,36 @@ pub fn admit(edit grid: Grid, village: Village, waiting: [Member]) -> List<Decis
         and decision.verdict.follows(terms, terms.after(start, waiting[..place]), waiting[place])
     }
 
-    decisions.push(consider(edit grid, village, applicant))
+    invariant refusals.map(refusal => refusal.applicant) == terms.refused(start, waiting[..at])
+    invariant every refusal in refusals { refusal.stands(terms, grid.phases()) }
+
+    (verdict, refused) = consider(edit grid, applicant, village.supply.allowed_drop())
+    decisions.push(Decision { applicant: applicant.customer, verdict })
+    if refused is some(refusal) { refusals.push(refusal) }
   }
 
-  decisions
+  (decisions, refusals)
 }
 
 // Decides on one applicant, and connects them if they're approved.
-pub fn consider(edit grid: Grid, village: Village, applicant: Member) -> Decision {
+fn consider(edit grid: Grid, applicant: Member, allowed_drop: Int) -> (Verdict, Refusal?) {
   spec before = (old grid).phases()
-  claim result.applicant == applicant.customer
-  claim result.verdict.follows(grid.terms(village.supply.allowed_drop()), before, applicant)
-  claim grid.phases()
-    == if result.verdict is :approved(phase, _) { before.plus(applicant, phase) } else { before }
+  claim result.0.follows(grid.terms(allowed_drop), before, applicant)
+  claim if result.0 is :approved(phase, _) {
+    grid.phases() == before.plus(applicant, phase) and result.1 is none
+  } else {
+    grid.phases() == before
+      and result.1 is some(refusal)
+      and refusal.applicant == applicant
+      and refusal.stands(grid.terms(allowed_drop), before)
+  }
 
-  allowed_drop = village.supply.allowed_drop()
-  verdict = approve(edit grid, applicant, allowed_drop) else :refused([
-    grid.worst_dip_with(applicant, :a),
-    grid.worst_dip_with(applicant, :b),
-    grid.worst_dip_with(applicant, :c),
-  ])
-
-  Decision { applicant: applicant.customer, verdict }
+  if approve(edit grid, applicant, allowed_drop) is some(approval) { return (approval, none) }
+  a = grid.worst_with(applicant, :a)
+  b = grid.worst_with(applicant, :b)
+  c = grid.worst_with(applicant, :c)
+  refusal = Refusal { applicant, reasons: [a.witness(), b.witness(), c.witness()] }
+  (:refused([dip_of(a), dip_of(b), dip_of(c)]), refusal)
 }
 
 // Connects an applicant and returns the approval, or returns none if no phase has room.

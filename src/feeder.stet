@@ -19,13 +19,21 @@ import ./scratch { Scratch }
 import ./site { Site, correction_is_right }
 import ./vectors { add_product, flowing, keep_while_drawing, largest, reaching }
 import ./witnesses { Witness, Witnesses }
-import ./worst_case { fits_at, fits_in, one_drop_is_floor, worst_drop }
+import ./worst_case { fits_at, fits_in, has_part, one_drop_is_floor, worst_drop }
 
 // One customer's drop in one hour, in nanovolts. `pole` is the line's number for theirs.
 pub data Worst { customer: Size, pole: Size, hour: Size, slot: Slot, drop: Int }
 
+pub fn Worst.witness(self) -> Witness { Witness { pole: @pole, slot: @slot, drop: @drop } }
+
 pub spec fn Worst.is_true(self, site: Site, members: [Member]) -> Bool {
-  Witness { pole: @pole, slot: @slot, drop: @drop }.is_true(site, members)
+  @witness().is_true(site, members)
+}
+
+// Says whether it would be true with the applicant connected, and they'd have a part in it.
+pub spec fn Worst.is_due_to(self, site: Site, members: [Member], applicant: Member) -> Bool {
+  @is_true(site, members + [applicant])
+    and has_part(applicant, site.loads.blocks[@slot.block], @slot.lane, @pole)
 }
 
 // All but the table are the trial's while an upgrade is tried, and then `before` has the line's

@@ -97,13 +97,15 @@ pub fn Grid.restring(edit self, pole: Size, microohms: Microohms) {
 }
 
 // Returns the largest drop that a new connection would have a part in, as `Feeder.worst_with` does.
-pub fn Grid.worst_dip_with(edit self, member: Member, phase: Phase) -> Dip {
+pub fn Grid.worst_with(edit self, member: Member, phase: Phase) -> Worst {
   claim @is_like(old self) and result.drop == @worst_drop(member, phase)
+  claim result.is_due_to(@site, @phases().on(phase), member)
 
-  @worst_dip_within(member, phase, Int.max_value()) else panic("no drop is above that")
+  @feeders[Int(phase)].worst_with(@site, member, Int.max_value(), edit @scratch)
+    else panic("no drop is above that")
 }
 
-// Returns the same, or none if it's above `limit`. That's often much quicker to tell.
+// Returns its dip, or none if it's above `limit`. That's often much quicker to tell.
 pub fn Grid.worst_dip_within(edit self, member: Member, phase: Phase, limit: Int) -> Dip? {
   claim @is_like(old self)
   claim (result is none) == (@worst_drop(member, phase) > limit)
@@ -156,6 +158,6 @@ pub spec fn is_worst_of(
     }
 }
 
-fn dip_of(worst: Worst) -> Dip {
+pub fn dip_of(worst: Worst) -> Dip {
   Dip { customer: worst.customer, hour: worst.hour, drop: worst.drop }
 }

@@ -6,6 +6,10 @@ import ./village { Connection }
 
 const volt = 1_000_000_000
 
+fn Grid.worst_dip_with(edit self, member: Member, phase: Phase) -> Dip {
+  dip_of(@worst_with(member, phase))
+}
+
 // Tries the first applicant.
 fn worst_dip(sketch: Sketch, phase: Phase) -> Dip {
   village = sketch.village()

@@ -52,3 +52,10 @@ pub spec fn Terms.after(self, start: Phases, waiting: [Member]) -> Phases {
   before = @after(start, waiting[..waiting.size - 1])
   if @best_phase(before, last) is some(phase) { before.plus(last, phase) } else { before }
 }
+
+// Those of the applicants for whom no phase had room.
+pub spec fn Terms.refused(self, start: Phases, waiting: [Member]) -> [Member] {
+  last = waiting.last() else return []
+  ahead = waiting[..waiting.size - 1]
+  @refused(start, ahead) + if @best_phase(@after(start, ahead), last) is none { [last] } else { [] }
+}

@@ -28,8 +28,8 @@ fn plan_line(village: Village, line: Line) -> Plan {
     grid.worst_dip_of(member, phase, village.supply.allowed_drop())
   })
 
-  decisions = admit(edit grid, village, line.waiting)
-  Plan { already_low, decisions, upgrade: best_upgrade(edit grid, village, line, decisions) }
+  (decisions, refusals) = admit(edit grid, village, line.waiting)
+  Plan { already_low, decisions, upgrade: best_upgrade(edit grid, village, line, refusals) }
 }
 
 // Puts the plans for all of the lines back in the order of the files.

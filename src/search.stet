@@ -19,7 +19,7 @@ spec fn Search.is_done_with(self, site: Site, members: [Member], block: Block) -
 
 spec fn Worst.is_found(self, site: Site, members: [Member], applicant: Member) -> Bool {
   0 <= @drop <= worst_drop(site.strung, members, applicant, site.loads.blocks)
-    and (@customer == nobody or @is_true(site, members + [applicant]))
+    and (@customer == nobody or @is_due_to(site, members, applicant))
 }
 
 spec fn are_targets(targets: [Target], site: Site, applicant: Member, tips: [Size]) -> Bool {
@@ -54,6 +54,7 @@ pub fn Feeder.worst_with(
 
   spec real = worst_drop(site.strung, (old self).members(), applicant, site.loads.blocks)
   claim if result is some(worst) { worst.drop == real and real <= limit } else { real > limit }
+  claim if result is some(worst) { worst.is_due_to(site, @members(), applicant) }
 
   floor = @floor(site, applicant, limit)
   if floor > limit { return none }
@@ -75,7 +76,7 @@ pub fn Feeder.worst_with(
 
   worst = search.worst
   if worst.customer == nobody { panic("someone has the floor's drop") }
-  found = Witness { pole: worst.pole, slot: worst.slot, drop: worst.drop }
+  found = worst.witness()
   @witnesses.remember(Witness { ..found, drop: found.drop - found.share(site, applicant) })
   if worst.drop <= limit { worst } else { none }
 }

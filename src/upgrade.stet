@@ -3,8 +3,10 @@ import ./admission { Decision, approve }
 import ./grid { Grid }
 import ./line { Line, Member }
 import ./network { Microohms }
+import ./refusal { Refusal }
 import ./village { Village }
 import ./wiring { Cable, Span }
+import ./witnesses { Witness }
 
 // `admitted` has the approvals that it would add, in waiting order.
 pub data Upgrade { span: Span, cable: Cable, admitted: List<Decision> = [] }
@@ -13,21 +15,17 @@ pub fn Upgrade.microohms(self) -> Microohms { Microohms(@cable.microohms(@span.m
 
 pub fn Upgrade.naira(self) -> Int { @cable.naira_per_metre * @span.metres }
 
-// `named` has the pole and the drop of the dip on each phase.
-data Refusal { applicant: Member, named: [(Size, Int); 3] }
-
 // `drop` is the least of the drops that refused them, among those that a wire has a part in.
 data Hope { applicant: Member, drop: Int }
 
-// Returns the best upgrade on one line. `grid` has everyone who's connected or was approved by
-// `decisions`, and they all stay as they are.
+// Returns the best upgrade on one line. `grid` has everyone who's connected or was approved,
+// and they all stay as they are.
 pub fn best_upgrade(
   edit grid: Grid,
   village: Village,
   line: Line,
-  decisions: [Decision],
+  refusals: [Refusal],
 ) -> Upgrade? {
-  refusals = refusals_in(line, decisions)
   var upgrades = List<Upgrade>()
   for wire in line.spans {
     span = village.wiring.spans[wire.span]
@@ -43,22 +41,6 @@ pub fn best_upgrade(
   }
 
   choose(upgrades)
-}
-
-fn refusals_in(line: Line, decisions: [Decision]) -> List<Refusal> {
-  members = line.connected.map(((member, _)) => member) + line.waiting
-  poles = Map.of(members, member => (member.customer, member.pole))
-  var refusals = List<Refusal>()
-  for place, decision in decisions {
-    :refused(dips) = decision.verdict else continue
-    named = dips.map(dip => {
-      (poles.get(dip.customer) else panic("a dip is on its applicant's line"), dip.drop)
-    })
-
-    refusals.push(Refusal { applicant: line.waiting[place], named: [named[0], named[1], named[2]] })
-  }
-
-  refusals
 }
 
 // Chooses the upgrade that admits the most, then the cheapest, and then the first.
@@ -83,7 +65,7 @@ fn hopes_for(grid: Grid, pole: Size, refusals: [Refusal]) -> List<Hope> {
   var hopes = List<Hope>()
   for refusal in refusals {
     var least = Int.max_value()
-    for (named, drop) in refusal.named {
+    for Witness { pole: named, drop, .. } in refusal.reasons {
       if pole <= named < end { least = min(least, drop) }
     }
 

@@ -4,8 +4,12 @@ import ./line { Member }
 import ./line_drops { drop_in }
 import ./network { Network }
 
-// Says whether no drop at a pole that the applicant would have a part in is above `limit`. That's
-// their own in any hour, or another pole's in an hour when they draw.
+// An applicant has a part in their own pole's drop in any hour, and in another's when they draw.
+pub spec fn has_part(applicant: Member, block: Block, lane: Int, pole: Int) -> Bool {
+  pole == applicant.pole or block.current(applicant.profile, lane) > 0
+}
+
+// Says whether no drop at a pole that the applicant would have a part in is above `limit`.
 pub spec fn fits_at(
   limit: Int,
   network: Network,
@@ -15,7 +19,7 @@ pub spec fn fits_at(
   pole: Int,
 ) -> Bool {
   every k in 0..lanes {
-    if pole == applicant.pole or block.current(applicant.profile, k) > 0 {
+    if has_part(applicant, block, k, pole) {
       drop_in(network, members + [applicant], block, k, pole) <= limit
     }
   }
@@ -89,7 +93,7 @@ spec fn worst_at(
 
   var worst = 0
   for k in 0..lanes {
-    if pole == applicant.pole or block.current(applicant.profile, k) > 0 {
+    if has_part(applicant, block, k, pole) {
       worst = max(worst, drop_in(network, members + [applicant], block, k, pole))
     }
   }
@@ -108,7 +112,7 @@ pub proof fn one_drop_is_floor(
   pole: Int,
 ) {
   require 0 <= block < blocks.size, 0 <= lane < lanes
-  claim if pole == applicant.pole or blocks[block].current(applicant.profile, lane) > 0 {
+  claim if has_part(applicant, blocks[block], lane, pole) {
     drop_in(network, members + [applicant], blocks[block], lane, pole)
       <= worst_drop(network, members, applicant, blocks)
   }
