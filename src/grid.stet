@@ -76,9 +76,8 @@ pub fn Grid.connect(edit self, member: Member, phase: Phase) {
 // first, along with its connections.
 pub fn Grid.restring(edit self, pole: Size, microohms: Microohms) {
   claim @site.loads == old @site.loads and @site.network == old @site.network
-  claim @site.correction.first == pole
-    and 0 < pole < @site.strung.wires.size
-    and @site.strung.wires[pole].microohms == microohms
+  claim @site.correction.first == pole and pole > 0
+  claim @site.strung == @site.network.restrung(pole, microohms)
   claim @own_phases() == (old self).own_phases() and @phases() == @own_phases()
 
   @site.restring(pole, microohms)

@@ -268,3 +268,20 @@ pub proof fn someone_is_as_low(
     }
   }
 }
+
+// A wire's current has come the whole way from the plant.
+pub proof fn flow_crosses_route(
+  network: Network,
+  members: [Member],
+  block: Block,
+  lane: Int,
+  pole: Int,
+) {
+  claim drop_in(network, members, block, lane, pole)
+    >= in_common(network, pole, pole) * flow_in(network, members, block, lane, pole)
+
+  if members.last() is some(last) {
+    flow_crosses_route(network, members[..members.size - 1], block, lane, pole)
+    if feeds(network, pole, last.pole) { shares_at_most_its_route(network, pole, pole, last.pole) }
+  }
+}

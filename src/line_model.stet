@@ -59,3 +59,7 @@ pub spec fn Terms.refused(self, start: Phases, waiting: [Member]) -> [Member] {
   ahead = waiting[..waiting.size - 1]
   @refused(start, ahead) + if @best_phase(@after(start, ahead), last) is none { [last] } else { [] }
 }
+
+pub spec fn Terms.restrung(self, pole: Int, microohms: Int) -> Terms {
+  Terms { ..self, network: @network.restrung(pole, microohms) }
+}

@@ -38,10 +38,19 @@ pub fn Network.extend(edit self, wire: Wire) -> Size {
 // Returns the network with another resistance in the wire that feeds `pole`.
 pub fn Network.with_resistance(self, pole: Size, microohms: Microohms) -> Network {
   require plant < pole < @wires.size
+  claim result == @restrung(pole, microohms)
 
   var wires = copy @wires
   wires[pole].microohms = microohms
   Network { wires }
+}
+
+// The same, for claims. It leaves the network alone if there's no such wire or resistance.
+pub spec fn Network.restrung(self, pole: Int, microohms: Int) -> Network {
+  if not plant < pole < @wires.size or not 0 <= microohms <= max_route_microohms { return self }
+  Network {
+    wires: @wires.with_item_at(pole, Wire { ..@wires[pole], microohms: Microohms(microohms) }),
+  }
 }
 
 // Says for each pole whether its power passes through `start`, as that of `start` itself does.

@@ -3,9 +3,11 @@
 import ./block { Block }
 import ./circuit { feeds, in_common, is_restrung, restringing_keeps_routes, restringing_saves }
 import ./line { Member }
-import ./line_drops { drop_in, flow_in, restringing_lowers_drops }
+import ./line_drops {
+  drop_in, drops_grow_outward, flow_crosses_route, flow_in, restringing_lowers_drops,
+}
 import ./loads { Loads }
-import ./network { Microohms, Network, Wire }
+import ./network { Microohms, Network }
 import ./runs { are_run_ends, run_ends }
 import ./shared_resistance { SharedResistance }
 
@@ -46,7 +48,7 @@ pub fn Site.new(loads: Loads, network: Network) -> Site {
 pub fn Site.restring(edit self, pole: Size, microohms: Microohms) {
   require 0 < pole < @network.wires.size, microohms <= @network.wires[pole].microohms
   claim @loads == old @loads and @network == old @network
-  claim @correction.first == pole and @strung.wires[pole].microohms == microohms
+  claim @correction.first == pole and @strung == @network.restrung(pole, microohms)
 
   wire = @network.wires[pole]
   @correction = Correction {
@@ -55,8 +57,7 @@ pub fn Site.restring(edit self, pole: Size, microohms: Microohms) {
     saving: Microohms(wire.microohms - microohms),
   }
 
-  @strung =
-    proof_only(Network { wires: @network.wires.with_item_at(pole, Wire { ..wire, microohms }) })
+  @strung = proof_only(@network.restrung(pole, microohms))
 }
 
 // Returns the resistance that two poles share, with the correction.
@@ -105,6 +106,48 @@ pub proof fn correction_lowers_drops(
 // restrung wire's current has come the whole way from the plant, so the wire saves no more of a
 // drop than its saving is of that route.
 pub fn Site.largest_curable(self, allowed_drop: Int) -> i128 {
+  require allowed_drop >= 0
+  claim @cures_at_most(result, allowed_drop)
+
   route = Int(@resistance.row(@correction.first)[@correction.first])
+  proof correction_is_right(self, @correction.first, @correction.first)
   i128(allowed_drop) * route / (route - @correction.saving)
+}
+
+pub spec fn Site.cures_at_most(self, largest: Int, allowed_drop: Int) -> Bool {
+  route = in_common(@network, @correction.first, @correction.first)
+  @correction.saving < route and (largest + 1) * (route - @correction.saving) > allowed_drop * route
+}
+
+// A drop that's above `largest_curable` is still too large with the correction, whoever causes it.
+pub proof fn stays_too_large(
+  site: Site,
+  largest: Int,
+  allowed_drop: Int,
+  members: [Member],
+  block: Block,
+  lane: Int,
+  pole: Size,
+) {
+  require site.cures_at_most(largest, allowed_drop)
+  claim if drop_in(site.network, members, block, lane, pole) > largest {
+    drop_in(site.strung, members, block, lane, pole) > allowed_drop
+  }
+
+  Correction { first, saving, .. } = site.correction
+  route = in_common(site.network, first, first)
+  flow = flow_in(site.network, members, block, lane, first)
+  before = drop_in(site.network, members, block, lane, pole)
+  after = drop_in(site.strung, members, block, lane, pole)
+  correction_lowers_drops(site, members, block, lane, pole)
+  if site.correction.covers(pole) {
+    flow_crosses_route(site.network, members, block, lane, first)
+    drops_grow_outward(site.network, members, block, lane, first, pole)
+    prove saving * (route * flow) <= saving * before
+  }
+
+  prove route * after >= before * (route - saving)
+  prove if before > largest {
+    before * (route - saving) >= (largest + 1) * (route - saving)
+  }
 }

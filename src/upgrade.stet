@@ -3,10 +3,9 @@ import ./admission { Decision, approve }
 import ./grid { Grid }
 import ./line { Line, Member }
 import ./network { Microohms }
-import ./refusal { Refusal }
+import ./refusal { Refusal, hopes_for }
 import ./village { Village }
 import ./wiring { Cable, Span }
-import ./witnesses { Witness }
 
 // `admitted` has the approvals that it would add, in waiting order.
 pub data Upgrade { span: Span, cable: Cable, admitted: List<Decision> = [] }
@@ -14,9 +13,6 @@ pub data Upgrade { span: Span, cable: Cable, admitted: List<Decision> = [] }
 pub fn Upgrade.microohms(self) -> Microohms { Microohms(@cable.microohms(@span.metres)) }
 
 pub fn Upgrade.naira(self) -> Int { @cable.naira_per_metre * @span.metres }
-
-// `drop` is the least of the drops that refused them, among those that a wire has a part in.
-data Hope { applicant: Member, drop: Int }
 
 // Returns the best upgrade on one line. `grid` has everyone who's connected or was approved,
 // and they all stay as they are.
@@ -29,13 +25,13 @@ pub fn best_upgrade(
   var upgrades = List<Upgrade>()
   for wire in line.spans {
     span = village.wiring.spans[wire.span]
-    hopes = hopes_for(grid, wire.pole, refusals)
-    if hopes.is_empty() { continue }
+    hopes = hopes_for(grid.site, wire.pole, refusals)
+    if hopes.all(hope => hope is none) { continue }
     for cable in village.wiring.cables {
       if cable.ohms_per_km >= span.cable.ohms_per_km { continue }
       var upgrade = Upgrade { span, cable }
       grid.restring(wire.pole, upgrade.microohms())
-      upgrade.admitted = admitted_by(edit grid, village.supply.allowed_drop(), hopes)
+      upgrade.admitted = admitted_by(edit grid, village.supply.allowed_drop(), refusals, hopes)
       upgrades.push(upgrade)
     }
   }
@@ -58,31 +54,18 @@ pub fn choose(upgrades: [Upgrade]) -> Upgrade? {
     .min_by(upgrade => (-upgrade.admitted.size, upgrade.naira()))
 }
 
-// Lists those whose refusal names someone beyond the wire that feeds `pole`. It can't help the
-// others, since those customers would stay as low as they were.
-fn hopes_for(grid: Grid, pole: Size, refusals: [Refusal]) -> List<Hope> {
-  end = grid.site.ends[pole]
-  var hopes = List<Hope>()
-  for refusal in refusals {
-    var least = Int.max_value()
-    for Witness { pole: named, drop, .. } in refusal.reasons {
-      if pole <= named < end { least = min(least, drop) }
-    }
-
-    if least < Int.max_value() {
-      hopes.push(Hope { applicant: refusal.applicant, drop: least })
-    }
-  }
-
-  hopes
-}
-
 // Goes down the list again, on a grid that has just been restrung.
-fn admitted_by(edit grid: Grid, allowed_drop: Int, hopes: [Hope]) -> List<Decision> {
+fn admitted_by(
+  edit grid: Grid,
+  allowed_drop: Int,
+  refusals: [Refusal],
+  hopes: [Int?],
+) -> List<Decision> {
   largest = grid.site.largest_curable(allowed_drop)
   var admitted = List<Decision>()
-  for Hope { applicant, drop } in hopes {
-    if drop > largest { continue }
+  for place, hope in hopes {
+    if not (hope is some(drop) and drop <= largest) { continue }
+    applicant = refusals[place].applicant
     verdict = approve(edit grid, applicant, allowed_drop) else continue
     admitted.push(Decision { applicant: applicant.customer, verdict })
   }
