@@ -63,3 +63,16 @@ pub spec fn Terms.refused(self, start: Phases, waiting: [Member]) -> [Member] {
 pub spec fn Terms.restrung(self, pole: Int, microohms: Int) -> Terms {
   Terms { ..self, network: @network.restrung(pole, microohms) }
 }
+
+pub spec fn Terms.admits(self, start: Phases, waiting: [Member]) -> Int {
+  waiting.size - @refused(start, waiting).size
+}
+
+pub proof fn nobody_is_admitted(terms: Terms, start: Phases, waiting: [Member]) {
+  require every applicant in waiting { terms.best_phase(start, applicant) is none }
+  claim terms.after(start, waiting) == start and terms.admits(start, waiting) == 0
+
+  if waiting.size > 0 {
+    nobody_is_admitted(terms, start, waiting[..waiting.size - 1])
+  }
+}

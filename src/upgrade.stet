@@ -1,11 +1,12 @@
 // Finds the one wire that, restrung with a thicker cable, would admit the most refused applicants.
 import ./admission { Decision, approve }
 import ./grid { Grid }
-import ./line { Line, Member }
+import ./line { Line, LineSpan, Member }
+import ./line_model { Phases, Terms, nobody_is_admitted }
 import ./network { Microohms }
-import ./refusal { Refusal, hopes_for }
+import ./refusal { Refusal, hopeless_stay_refused, hopes_for, incurable_stay_refused }
 import ./village { Village }
-import ./wiring { Cable, Span }
+import ./wiring { Cable, Span, Wiring }
 
 // `admitted` has the approvals that it would add, in waiting order.
 pub data Upgrade { span: Span, cable: Cable, admitted: List<Decision> = [] }
@@ -14,29 +15,197 @@ pub fn Upgrade.microohms(self) -> Microohms { Microohms(@cable.microohms(@span.m
 
 pub fn Upgrade.naira(self) -> Int { @cable.naira_per_metre * @span.metres }
 
-// Returns the best upgrade on one line. `grid` has everyone who's connected or was approved,
-// and they all stay as they are.
+// For claims, a line once its waiting list has been decided.
+pub spec data Outcome { terms: Terms, phases: Phases, refused: List<Member> }
+
+spec fn outcome_of(grid: Grid, allowed_drop: Int, refusals: [Refusal]) -> Outcome {
+  Outcome {
+    terms: Terms { network: grid.site.network, loads: grid.site.loads, allowed_drop },
+    phases: grid.own_phases(),
+    refused: refusals.map(refusal => refusal.applicant),
+  }
+}
+
+spec fn all_stand(grid: Grid, allowed_drop: Int, refusals: [Refusal]) -> Bool {
+  outcome = outcome_of(grid, allowed_drop, refusals)
+  every refusal in refusals { refusal.stands(outcome.terms, outcome.phases) }
+}
+
+// How many more the model admits with another cable in the span, which feeds the line's `pole`.
+pub spec fn Outcome.admits(self, pole: Int, span: Span, cable: Cable) -> Int {
+  @terms.restrung(pole, cable.microohms(span.metres)).admits(@phases, @refused)
+}
+
+// Says whether an upgrade has just the approvals that the model would make.
+pub spec fn Outcome.gives(self, pole: Int, upgrade: Upgrade) -> Bool {
+  terms = @terms.restrung(pole, upgrade.cable.microohms(upgrade.span.metres))
+  are_approvals(upgrade.admitted, terms, @phases, @refused)
+}
+
+pub spec fn are_approvals(
+  decisions: [Decision],
+  terms: Terms,
+  start: Phases,
+  waiting: [Member],
+) -> Bool {
+  claim if result { decisions.size == terms.admits(start, waiting) }
+  decreases waiting.size
+
+  last = waiting.last() else return decisions.is_empty()
+  ahead = waiting[..waiting.size - 1]
+  before = terms.after(start, ahead)
+  if terms.best_phase(before, last) is none { return are_approvals(decisions, terms, start, ahead) }
+  decision = decisions.last() else return false
+  decision.applicant == last.customer
+    and decision.verdict.follows(terms, before, last)
+    and are_approvals(decisions[..decisions.size - 1], terms, start, ahead)
+}
+
+// Says whether an upgrade is one of a line's wires in a thicker cable, with the model's approvals.
+pub spec fn Outcome.offers(self, wiring: Wiring, wires: [LineSpan], upgrade: Upgrade) -> Bool {
+  wiring.cables.has(upgrade.cable)
+    and upgrade.cable.ohms_per_km < upgrade.span.cable.ohms_per_km
+    and any wire in wires {
+      wiring.spans.get(wire.span) == upgrade.span and @gives(wire.pole, upgrade)
+    }
+}
+
+// Says whether no such upgrade admits more than `best`, or as many for less.
+pub spec fn Outcome.cannot_beat(self, wiring: Wiring, wires: [LineSpan], best: Upgrade?) -> Bool {
+  every wire in wires {
+    wiring.spans.get(wire.span) is some(span) and every cable in wiring.cables {
+      if cable.ohms_per_km < span.cable.ohms_per_km {
+        is_as_good(best, @admits(wire.pole, span, cable), cable.naira_per_metre * span.metres)
+      }
+    }
+  }
+}
+
+pub spec fn is_as_good(best: Upgrade?, count: Int, naira: Int) -> Bool {
+  count == 0
+    or (best is some(chosen)
+      and (chosen.admitted.size > count
+        or (chosen.admitted.size == count and chosen.naira() <= naira)))
+}
+
+// Returns the best upgrade on one line. `grid` has everyone who's connected or was approved, and
+// they all stay as they are.
 pub fn best_upgrade(
   edit grid: Grid,
   village: Village,
   line: Line,
   refusals: [Refusal],
 ) -> Upgrade? {
+  proved require all_stand(grid, village.supply.allowed_drop(), refusals)
+
+  spec outcome = outcome_of(old grid, village.supply.allowed_drop(), refusals)
+  claim if result is some(best) { outcome.offers(village.wiring, line.spans, best) }
+  claim outcome.cannot_beat(village.wiring, line.spans, result)
+
+  allowed_drop = village.supply.allowed_drop()
+  wiring = village.wiring
   var upgrades = List<Upgrade>()
-  for wire in line.spans {
-    span = village.wiring.spans[wire.span]
-    hopes = hopes_for(grid.site, wire.pole, refusals)
-    if hopes.all(hope => hope is none) { continue }
-    for cable in village.wiring.cables {
-      if cable.ohms_per_km >= span.cable.ohms_per_km { continue }
-      var upgrade = Upgrade { span, cable }
-      grid.restring(wire.pole, upgrade.microohms())
-      upgrade.admitted = admitted_by(edit grid, village.supply.allowed_drop(), refusals, hopes)
-      upgrades.push(upgrade)
+  for at, wire in line.spans {
+    invariant outcome_of(grid, allowed_drop, refusals) == outcome
+    invariant every upgrade in upgrades { outcome.offers(wiring, line.spans, upgrade) }
+    invariant every done in line.spans[..at] {
+      wiring.spans.get(done.span) is some(span)
+        and outcome.has_tried(upgrades, done.pole, span, wiring.cables)
     }
+
+    upgrades.append(
+      try_cables(
+        edit grid,
+        allowed_drop,
+        refusals,
+        wire.pole,
+        wiring.spans[wire.span],
+        wiring.cables,
+      )
+    )
   }
 
   choose(upgrades)
+}
+
+// Says whether `upgrades` has each of these cables that's thicker and would admit anyone.
+spec fn Outcome.has_tried(
+  self,
+  upgrades: [Upgrade],
+  pole: Int,
+  span: Span,
+  cables: [Cable],
+) -> Bool {
+  every cable in cables {
+    if cable.ohms_per_km < span.cable.ohms_per_km and @admits(pole, span, cable) != 0 {
+      any upgrade in upgrades {
+        upgrade.span == span
+          and upgrade.cable == cable
+          and upgrade.admitted.size == @admits(pole, span, cable)
+      }
+    }
+  }
+}
+
+// Tries each thicker cable in one span, unless none could admit anyone.
+fn try_cables(
+  edit grid: Grid,
+  allowed_drop: Int,
+  refusals: [Refusal],
+  pole: Size,
+  span: Span,
+  cables: [Cable],
+) -> List<Upgrade> {
+  proved require all_stand(grid, allowed_drop, refusals)
+
+  spec outcome = outcome_of(old grid, allowed_drop, refusals)
+  claim outcome_of(grid, allowed_drop, refusals) == outcome
+  claim outcome.has_tried(result, pole, span, cables)
+  claim every upgrade in result { outcome.is_trial(upgrade, pole, span, cables) }
+
+  var upgrades = List<Upgrade>()
+  hopes = hopes_for(grid.site, pole, refusals)
+  if hopes.all(hope => hope is none) {
+    prove every cable in cables { outcome.admits(pole, span, cable) == 0 } by {
+      trial = outcome.terms.restrung(pole, cable.microohms(span.metres))
+      prove every place, applicant in outcome.refused {
+        trial.best_phase(outcome.phases, applicant) is none
+      } by {
+        hopeless_stay_refused(
+          refusals[place],
+          outcome.terms,
+          outcome.phases,
+          pole,
+          cable.microohms(span.metres),
+        )
+      }
+
+      nobody_is_admitted(trial, outcome.phases, outcome.refused)
+    }
+
+    return upgrades
+  }
+
+  for at, cable in cables {
+    invariant outcome_of(grid, allowed_drop, refusals) == outcome
+    invariant outcome.has_tried(upgrades, pole, span, cables[..at])
+    invariant every upgrade in upgrades { outcome.is_trial(upgrade, pole, span, cables) }
+
+    if cable.ohms_per_km >= span.cable.ohms_per_km { continue }
+    var upgrade = Upgrade { span, cable }
+    grid.restring(pole, upgrade.microohms())
+    upgrade.admitted = admitted_by(edit grid, allowed_drop, refusals, hopes)
+    upgrades.push(upgrade)
+  }
+
+  upgrades
+}
+
+spec fn Outcome.is_trial(self, upgrade: Upgrade, pole: Int, span: Span, cables: [Cable]) -> Bool {
+  upgrade.span == span
+    and cables.has(upgrade.cable)
+    and upgrade.cable.ohms_per_km < span.cable.ohms_per_km
+    and @gives(pole, upgrade)
 }
 
 // Chooses the upgrade that admits the most, then the cheapest, and then the first.
@@ -61,10 +230,37 @@ fn admitted_by(
   refusals: [Refusal],
   hopes: [Int?],
 ) -> List<Decision> {
+  proved require all_stand(grid, allowed_drop, refusals), grid.phases() == grid.own_phases()
+  proved require grid.site.correction.first > 0, hopes.size == refusals.size
+  proved require every place, refusal in refusals {
+    refusal.has_hope(grid.site.network, grid.site.correction.first, hopes[place])
+  }
+
+  spec outcome = outcome_of(old grid, allowed_drop, refusals)
+  spec trial = (old grid).terms(allowed_drop)
+  claim grid.own_phases() == outcome.phases
+  claim are_approvals(result, trial, outcome.phases, outcome.refused)
+
   largest = grid.site.largest_curable(allowed_drop)
   var admitted = List<Decision>()
   for place, hope in hopes {
-    if not (hope is some(drop) and drop <= largest) { continue }
+    invariant grid.own_phases() == outcome.phases
+      and grid.phases() == trial.after(outcome.phases, outcome.refused[..place])
+    invariant every refusal in refusals { refusal.stands(outcome.terms, grid.phases()) }
+    invariant are_approvals(admitted, trial, outcome.phases, outcome.refused[..place])
+
+    if not (hope is some(drop) and drop <= largest) {
+      proof incurable_stay_refused(
+        refusals[place],
+        outcome.terms,
+        grid.phases(),
+        grid.site,
+        hope,
+        largest,
+      )
+      continue
+    }
+
     applicant = refusals[place].applicant
     verdict = approve(edit grid, applicant, allowed_drop) else continue
     admitted.push(Decision { applicant: applicant.customer, verdict })
