@@ -1,10 +1,13 @@
 import sim
+import ./layout { Layout }
 import ./line { lines_of }
 import ./model
 import ./samples { Sketch, any_village }
 import ./village { Connection }
 
 const volt = 1_000_000_000
+
+fn lines_in(village: Village) -> List<Line> { lines_of(village, Layout.of(village.wiring.network)) }
 
 fn Grid.worst_dip_with(edit self, member: Member, phase: Phase) -> Dip {
   dip_of(@worst_with(member, phase))
@@ -13,7 +16,7 @@ fn Grid.worst_dip_with(edit self, member: Member, phase: Phase) -> Dip {
 // Tries the first applicant.
 fn worst_dip(sketch: Sketch, phase: Phase) -> Dip {
   village = sketch.village()
-  line = lines_of(village).first_where(each => not each.waiting.is_empty()) else panic("one waits")
+  line = lines_in(village).first_where(each => not each.waiting.is_empty()) else panic("one waits")
   var grid = Grid.new(village, line)
   grid.worst_dip_with(line.waiting[0], phase)
 }
@@ -47,7 +50,7 @@ test "a tie between two neighbors names the one who's listed first" {
 test "the worst dips are those of the model" (size: u8) {
   village = any_village(size)
   var connected = copy village.connected
-  for line in lines_of(village) {
+  for line in lines_in(village) {
     var grid = Grid.new(village, line), members = copy line.connected
     for member in line.waiting {
       connection = Connection { customer: member.customer, phase: sim.one_of(Phase.all) }
@@ -79,7 +82,7 @@ test "the worst dips are those of the model" (size: u8) {
 
 test "the worst dips in a trial are those of the model on the restrung wires" (size: u8) {
   village = any_village(size)
-  line = lines_of(village)[1]
+  line = lines_in(village)[1]
   var grid = Grid.new(village, line)
   for _ in 0..3 {
     wire = sim.one_of(line.spans)
@@ -117,7 +120,7 @@ test "of hours that tie in different blocks, the earliest is named" {
   expect worst_dip(sketch, :a) == Dip { customer: 0, hour: 23, drop: 6 * volt }
 
   village = sketch.village()
-  line = lines_of(village)[1]
+  line = lines_in(village)[1]
   var grid = Grid.new(village, line)
   expect grid.worst_dip_of(line.connected[0].0, :a, 0)?.hour == 23
 }

@@ -1,4 +1,5 @@
 // One line out of the plant, with everyone who is connected to it or waiting for it.
+import ./by_line { connected_on, line_of, member_of, spans_on, waiting_on }
 import ./layout { Layout }
 import ./network { Network }
 import ./village { Phase, Village }
@@ -12,34 +13,67 @@ pub data LineSpan { span: Size, pole: Size }
 // Each list is in the order of its file.
 pub data Line {
   network: Network,
-  spans: List<LineSpan> = [],
-  connected: List<(Member, Phase)> = [],
-  waiting: List<Member> = [],
+  spans: List<LineSpan>,
+  connected: List<(Member, Phase)>,
+  waiting: List<Member>,
 }
 
-pub fn lines_of(village: Village) -> List<Line> {
-  layout = Layout.of(village.wiring.network)
-  var lines = layout.lines.map(network => Line { network })
-  for index, span in village.wiring.spans {
+// `layout` is that of the village's network.
+pub fn lines_of(village: Village, layout: Layout) -> List<Line> {
+  // Each line has just its own wires and people, in the order of their files.
+  claim result.size == layout.lines.size
+  claim every index, line in result { line.is_of(village, layout, index) }
+
+  count = layout.lines.size
+  var spans = List.filled(count, List<LineSpan>())
+  for at, span in village.wiring.spans {
+    invariant every index, on_line in spans {
+      on_line == spans_on(layout, index, village.wiring.spans[..at])
+    }
+
     place = layout.places[span.pole]
-    lines[place.line].spans.push(LineSpan { span: index, pole: place.pole })
+    spans[place.line].push(LineSpan { span: at, pole: place.pole })
   }
 
-  for connection in village.connected {
+  var connected = List.filled(count, List<(Member, Phase)>())
+  for at, connection in village.connected {
+    invariant every index, on_line in connected {
+      on_line == connected_on(village, layout, index, village.connected[..at])
+    }
+
     (line, member) = locate(village, layout, connection.customer)
-    lines[line].connected.push((member, connection.phase))
+    connected[line].push((member, connection.phase))
   }
 
-  for applicant in village.waiting {
+  var waiting = List.filled(count, List<Member>())
+  for at, applicant in village.waiting {
+    invariant every index, on_line in waiting {
+      on_line == waiting_on(village, layout, index, village.waiting[..at])
+    }
+
     (line, member) = locate(village, layout, applicant)
-    lines[line].waiting.push(member)
+    waiting[line].push(member)
   }
 
-  lines
+  List.filled_by(count, index => Line {
+    network: layout.lines[index],
+    spans: spans[index],
+    connected: connected[index],
+    waiting: waiting[index],
+  })
+}
+
+pub spec fn Line.is_of(self, village: Village, layout: Layout, index: Int) -> Bool {
+  layout.lines.get(index) == @network
+    and @spans == spans_on(layout, index, village.wiring.spans)
+    and @connected == connected_on(village, layout, index, village.connected)
+    and @waiting == waiting_on(village, layout, index, village.waiting)
 }
 
 // Returns the index of a customer's line, and the customer as a member of it.
 pub fn locate(village: Village, layout: Layout, customer: Size) -> (Size, Member) {
+  claim result == (line_of(village, layout, customer), member_of(village, layout, customer))
+
   place = layout.places[village.customers[customer].pole]
   (place.line, Member { customer, pole: place.pole, profile: village.customers[customer].profile })
 }

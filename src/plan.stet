@@ -3,6 +3,7 @@ import parallel
 import ./admission { Decision, Verdict, admit, approved_connections }
 import ./audit { is_sound }
 import ./grid { Dip, Grid }
+import ./layout { Layout }
 import ./line { Line, lines_of }
 import ./upgrade { Upgrade, best_upgrade, choose }
 import ./village { Village }
@@ -17,7 +18,8 @@ pub fn Plan.of(village: Village) -> Plan {
   claim result.passes_audit(village)
   claim result.decisions.map(decision => decision.applicant) == village.waiting
 
-  plan = combine(village, parallel.map(lines_of(village), line => plan_line(village, line)))
+  layout = Layout.of(village.wiring.network)
+  plan = combine(village, parallel.map(lines_of(village, layout), line => plan_line(village, line)))
   if not plan.passes_audit(village) { panic("the plan disagrees with a walk along the wires") }
   plan
 }

@@ -27,7 +27,7 @@ pub data Village {
   customers: List<Customer> = [],  // those who are connected, and then those who are waiting
   connected: List<Connection> = [],
   waiting: List<Size> = [],
-}
+} where hours.size == loads.slots.size
 
 // All that the four smaller files say.
 pub data Roster {

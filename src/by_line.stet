@@ -1,0 +1,130 @@
+// What each line has of a village, and why its drops are the village's. This is only for claims.
+import ./circuit { last_draw_adds, nothing_drawn }
+import ./layout { Layout, lines_keep_sharing }
+import ./line { LineSpan, Member }
+import ./line_drops { drop_in }
+import ./line_model { Phases, phases_of }
+import ./network { Network }
+import ./rules { draws_on, drop_of, pole_of, profile_of }
+import ./village { Connection, Phase, Village }
+import ./wiring { Span }
+
+pub spec fn line_of(village: Village, layout: Layout, customer: Size) -> Size {
+  layout.place(pole_of(village, customer)).line
+}
+
+pub spec fn member_of(village: Village, layout: Layout, customer: Size) -> Member {
+  Member {
+    customer,
+    pole: layout.place(pole_of(village, customer)).pole,
+    profile: profile_of(village, customer),
+  }
+}
+
+pub spec fn spans_on(layout: Layout, line: Int, spans: [Span]) -> [LineSpan] {
+  require spans.size <= Size.largest()
+  claim every wire in result {
+    wire.span < spans.size
+      and layout.place(spans[wire.span].pole).line == line
+      and layout.place(spans[wire.span].pole).pole == wire.pole
+  }
+
+  claim every index, span in spans {
+    layout.place(span.pole).line != line or any wire in result { wire.span == index }
+  }
+
+  last = spans.last() else return []
+  place = layout.place(last.pole)
+  earlier = spans_on(layout, line, spans[..spans.size - 1])
+  if place.line == line {
+    earlier + [LineSpan { span: spans.size - 1, pole: place.pole }]
+  } else {
+    earlier
+  }
+}
+
+pub spec fn connected_on(
+  village: Village,
+  layout: Layout,
+  line: Int,
+  connections: [Connection],
+) -> [(Member, Phase)] {
+  Connection { customer, phase } = connections.last() else return []
+  earlier = connected_on(village, layout, line, connections[..connections.size - 1])
+  if line_of(village, layout, customer) != line { return earlier }
+  earlier + [(member_of(village, layout, customer), phase)]
+}
+
+pub spec fn waiting_on(village: Village, layout: Layout, line: Int, waiting: [Size]) -> [Member] {
+  customer = waiting.last() else return []
+  earlier = waiting_on(village, layout, line, waiting[..waiting.size - 1])
+  if line_of(village, layout, customer) != line { return earlier }
+  earlier + [member_of(village, layout, customer)]
+}
+
+pub spec fn phases_on(
+  village: Village,
+  layout: Layout,
+  line: Int,
+  connections: [Connection],
+) -> Phases {
+  phases_of(connected_on(village, layout, line, connections))
+}
+
+pub proof fn one_more_connection(
+  village: Village,
+  layout: Layout,
+  line: Int,
+  connections: [Connection],
+  one: Connection,
+) {
+  spec before = phases_on(village, layout, line, connections)
+  claim phases_on(village, layout, line, connections + [one])
+    == if line_of(village, layout, one.customer) == line {
+      before.plus(member_of(village, layout, one.customer), one.phase)
+    } else {
+      before
+    }
+
+  prove (connections + [one])[..connections.size] == connections
+}
+
+// A customer's drop can be worked out from their own line alone.
+pub proof fn line_gives_drop(
+  village: Village,
+  network: Network,
+  layout: Layout,
+  connections: [Connection],
+  one: Connection,
+  hour: Int,
+) {
+  require layout.splits(network), 0 <= hour < village.hours.size
+
+  spec line = line_of(village, layout, one.customer)
+  spec slot = village.loads.slots[hour]
+  claim drop_of(village, network, connections, one, hour) == drop_in(
+    layout.lines[line],
+    phases_on(village, layout, line, connections).on(one.phase),
+    village.loads.blocks[slot.block],
+    slot.lane,
+    member_of(village, layout, one.customer).pole,
+  )
+
+  pole = pole_of(village, one.customer)
+  draws = draws_on(village, connections, one.phase, hour)
+  if connections.last() is some(last) {
+    earlier = connections[..connections.size - 1]
+    line_gives_drop(village, network, layout, earlier, one, hour)
+    one_more_connection(village, layout, line, earlier, last)
+    if last.phase == one.phase {
+      prove draws.size > 0
+        and draws[..draws.size - 1] == draws_on(village, earlier, one.phase, hour)
+      last_draw_adds(network, draws, pole)
+      lines_keep_sharing(layout, network, pole, pole_of(village, last.customer))
+    } else {
+      prove draws == draws_on(village, earlier, one.phase, hour)
+    }
+  } else {
+    nothing_drawn(network, draws, pole)
+  }
+}
