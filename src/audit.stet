@@ -10,13 +10,18 @@ import ./block { Block, Tile, lanes }
 import ./grid { Dip }
 import ./layout { Layout }
 import ./line { Member, locate }
+import ./line_drops { drop_in, is_ceiling, peaks_give_ceiling }
 import ./loads { Loads }
 import ./network { Network }
-import ./vectors { flowing, reaching }
+import ./vectors { add_currents, flowing, reaching }
 import ./village { Connection, Phase, Village }
+import ./walk_stages {
+  are_drops, are_gathered, is_gathered, is_idle, member_joins, pole_passes_inward, wire_loses,
+}
 
 // What the decisions say about one phase of one line. `members` has the `present` ones first.
-data Case { members: List<Member> = [], present: Size = 0, statements: List<Statement> = [] }
+type Case { members: List<Member> = [], present: Size = 0, statements: List<Statement> = [] }
+  claim @present <= @members.size
 
 // A dip, for an applicant who came after the first `count` members. `pole` is its customer's.
 data Statement { applicant: Member, count: Size, pole: Size, dip: Dip }
