@@ -6,13 +6,14 @@ import masks
 import parallel
 import cpu/simd512
 import ./admission { Decision }
-import ./block { Block, Tile, lanes }
+import ./block { Block, Lane, Tile, lanes }
+import ./circuit { drop_at, feeds, gathered, in_common, turn_passes_current }
 import ./grid { Dip }
 import ./layout { Layout }
 import ./line { Member, locate }
-import ./line_drops { drop_in, is_ceiling, peaks_give_ceiling }
+import ./line_drops { draws_of, drop_in, follows_ohms_law, is_ceiling, peaks_give_ceiling }
 import ./loads { Loads }
-import ./network { Network }
+import ./network { Draw, Network }
 import ./vectors { add_currents, flowing, reaching }
 import ./village { Connection, Phase, Village }
 import ./walk_stages {
