@@ -3,6 +3,7 @@ import ./grid { Dip, Grid, dip_of }
 import ./line { Member }
 import ./line_model { Phases, Terms }
 import ./refusal { Refusal }
+import ./rules { approvals }
 import ./village { Connection, Phase, Village }
 
 // An approval has the worst dip on its phase, and a refusal has the worst on each of the three.
@@ -17,6 +18,8 @@ pub fn Decision.connection(self) -> Connection? {
 }
 
 pub fn approved_connections(decisions: [Decision]) -> List<Connection> {
+  claim result == approvals(decisions)
+
   decisions.filter_map(decision => decision.connection())
 }
 

@@ -1,12 +1,16 @@
 // Checks decisions by a walk along the wires, before anyone acts on them. It uses neither the table
 // of shared resistance nor the ceilings, and has its own walk so that one slip can't fool both.
-part audit_harm, audit_dips
+part audit_docket, audit_harm, audit_dips
 
 import masks
 import parallel
 import cpu/simd512
 import ./admission { Decision }
 import ./block { Block, Lane, Tile, lanes }
+import ./by_line {
+  connection_is_member, connections_add_up, line_gives_drop, line_of, member_of,
+  one_more_connection, phases_on,
+}
 import ./circuit { drop_at, feeds, gathered, in_common, turn_passes_current }
 import ./grid { Dip }
 import ./layout { Layout }
@@ -14,6 +18,7 @@ import ./line { Member, locate }
 import ./line_drops { draws_of, drop_in, follows_ohms_law, is_ceiling, peaks_give_ceiling }
 import ./loads { Loads }
 import ./network { Draw, Network }
+import ./rules { approvals, drop_of, harms_nobody }
 import ./vectors { add_currents, flowing, reaching }
 import ./village { Connection, Phase, Village }
 import ./walk_stages {
@@ -35,58 +40,75 @@ pub fn is_sound(
   present: [Connection],
   decisions: [Decision],
 ) -> Bool {
-  layout = Layout.of(network)
-  cases = cases_of(village, layout, present, decisions) else return false
-  allowed_drop = village.supply.allowed_drop()
-  verdicts = parallel.filled_by(cases.size, index => {
-    wires = layout.lines[index / Phase.all.size]
-    cases[index].harms_nobody(village.loads, wires, allowed_drop)
-      and cases[index].has_true_dips(village.loads, wires)
-  })
-
-  not verdicts.has(false)
-}
-
-// Returns a case for each phase of each line. Returns none if a refusal has a dip that's allowed,
-// or a dip names someone other than the applicant who isn't on that phase of their line by then.
-fn cases_of(
-  village: Village,
-  layout: Layout,
-  present: [Connection],
-  decisions: [Decision],
-) -> List<Case>? {
-  var cases = List.filled(layout.lines.size * Phase.all.size, Case {})
-  var is_on = List.filled(village.customers.size, [false; 3])
-  for Connection { customer, phase } in present {
-    (line, member) = locate(village, layout, customer)
-    edit case = cases[line * Phase.all.size + Int(phase)]
-    case.members.push(member)
-    case.present += 1
-    is_on[customer][Int(phase)] = true
+  claim if result {
+    harms_nobody(village, network, present, approvals(decisions))
   }
 
-  for decision in decisions {
-    (line, applicant) = locate(village, layout, decision.applicant)
-    for phase in Phase.all {
-      dip = match decision.verdict {
-        :approved(chosen, dip) => if phase == chosen { dip } else { continue }
-        :refused(dips) => dips[Int(phase)]
-      }
+  layout = Layout.of(network)
+  docket = Docket.of(village, layout, present, decisions) else return false
+  allowed_drop = village.supply.allowed_drop()
+  verdicts = parallel.filled_by(3 * docket.cases.size, index => {
+    case = docket.cases[index / 3][index % 3]
+    wires = layout.lines[index / 3]
+    case.harms_nobody(village.loads, wires, allowed_drop)
+      and case.has_true_dips(village.loads, wires)
+  })
 
-      is_approved = decision.verdict is :approved(_, _)
-      if not is_approved and dip.drop <= village.supply.allowed_drop() { return none }
-      (named_line, named) = locate(village, layout, dip.customer)
-      is_neighbor = named_line == line and is_on[dip.customer][Int(phase)]
-      if dip.customer != applicant.customer and not is_neighbor { return none }
-
-      edit case = cases[line * Phase.all.size + Int(phase)]
-      case.statements.push(Statement { applicant, count: case.members.size, pole: named.pole, dip })
-      if is_approved {
-        case.members.push(applicant)
-        is_on[applicant.customer][Int(phase)] = true
-      }
+  if verdicts.has(false) { return false }
+  prove every line, cases in docket.cases {
+    every phase in 0..3 {
+      verdicts[3 * line + phase] and cases[phase].is_safe(village, layout.lines[line])
     }
   }
 
-  cases
+  proof safe_lines_harm_nobody(docket, village, network, layout, present, approvals(decisions))
+  true
+}
+
+spec fn Case.is_safe(self, village: Village, network: Network) -> Bool {
+  every block in village.loads.blocks { @spares(network, block, village.supply.allowed_drop()) }
+}
+
+proof fn safe_lines_harm_nobody(
+  docket: Docket,
+  village: Village,
+  network: Network,
+  layout: Layout,
+  present: [Connection],
+  added: [Connection],
+) {
+  require layout.splits(network),
+    docket.has_members(village, layout, present + added),
+    docket.has_present(village, layout, present)
+  require every line, cases in docket.cases {
+    every phase in 0..3 { cases[phase].is_safe(village, layout.lines[line]) }
+  }
+
+  claim harms_nobody(village, network, present, added)
+
+  allowed_drop = village.supply.allowed_drop()
+  prove every hour in 0..village.hours.size {
+    every one: Connection {
+      drop_of(village, network, present + added, one, hour)
+        <= if added.has(one) {
+          allowed_drop
+        } else {
+          max(allowed_drop, drop_of(village, network, present, one, hour))
+        }
+    }
+  } by {
+    line = line_of(village, layout, one.customer)
+    case = docket.cases[line][Int(one.phase)]
+    line_gives_drop(village, network, layout, present, one, hour)
+    line_gives_drop(village, network, layout, present + added, one, hour)
+    connections_add_up(village, layout, line, one.phase, present, added)
+    prove case.members[..case.present] == phases_on(village, layout, line, present).on(one.phase)
+    prove case.members[case.present..] == phases_on(village, layout, line, added).on(one.phase)
+    prove case.spares(
+      layout.lines[line],
+      village.loads.blocks[village.loads.slots[hour].block],
+      allowed_drop,
+    )
+    if added.has(one) { connection_is_member(village, layout, added, one) }
+  }
 }

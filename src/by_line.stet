@@ -128,3 +128,41 @@ pub proof fn line_gives_drop(
     nothing_drawn(network, draws, pole)
   }
 }
+
+pub proof fn connections_add_up(
+  village: Village,
+  layout: Layout,
+  line: Int,
+  phase: Phase,
+  present: [Connection],
+  added: [Connection],
+) {
+  claim phases_on(village, layout, line, present + added).on(phase)
+    == phases_on(village, layout, line, present).on(phase)
+      + phases_on(village, layout, line, added).on(phase)
+
+  if added.last() is some(last) {
+    earlier = added[..added.size - 1]
+    connections_add_up(village, layout, line, phase, present, earlier)
+    one_more_connection(village, layout, line, earlier, last)
+    one_more_connection(village, layout, line, present + earlier, last)
+    prove earlier + [last] == added and present + earlier + [last] == present + added
+  }
+}
+
+pub proof fn connection_is_member(
+  village: Village,
+  layout: Layout,
+  connections: [Connection],
+  one: Connection,
+) {
+  require connections.has(one)
+  claim phases_on(village, layout, line_of(village, layout, one.customer), connections)
+    .on(one.phase)
+    .has(member_of(village, layout, one.customer))
+
+  (earlier, last) = (connections[..connections.size - 1], connections[connections.size - 1])
+  if last != one { connection_is_member(village, layout, earlier, one) }
+  one_more_connection(village, layout, line_of(village, layout, one.customer), earlier, last)
+  prove earlier + [last] == connections
+}

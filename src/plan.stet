@@ -5,6 +5,8 @@ import ./audit { is_sound }
 import ./grid { Dip, Grid }
 import ./layout { Layout }
 import ./line { Line, lines_of }
+import ./network { Network }
+import ./rules { approvals, harms_nobody }
 import ./upgrade { Upgrade, best_upgrade, choose }
 import ./village { Village }
 
@@ -14,8 +16,32 @@ pub data Plan {
   upgrade: Upgrade?,
 }
 
+spec fn Plan.is_safe(self, village: Village) -> Bool {
+  harms_nobody(village, village.wiring.network, village.connected, approvals(@decisions))
+    and if @upgrade is some(upgrade) {
+      harms_nobody(
+        village,
+        upgraded(village, upgrade),
+        village.connected + approvals(@decisions),
+        approvals(upgrade.admitted),
+      )
+    } else {
+      true
+    }
+}
+
+spec fn upgraded(village: Village, upgrade: Upgrade) -> Network {
+  village.wiring.network.restrung(upgrade.span.pole, upgrade.cable.microohms(upgrade.span.metres))
+}
+
 pub fn Plan.of(village: Village) -> Plan {
   claim result.passes_audit(village)
+
+  // No approved connection pushes anyone below the minimum in any hour, with the upgrade or
+  // without.
+  claim result.is_safe(village)
+
+  // Everyone gets one decision, in waiting order.
   claim result.decisions.map(decision => decision.applicant) == village.waiting
 
   layout = Layout.of(village.wiring.network)
@@ -57,6 +83,8 @@ fn combine(village: Village, plans: [Plan]) -> Plan {
 }
 
 fn Plan.passes_audit(self, village: Village) -> Bool {
+  claim if result { @is_safe(village) }
+
   network = village.wiring.network
   if not is_sound(village, network, village.connected, @decisions) { return false }
   upgrade = @upgrade else return true

@@ -1,5 +1,6 @@
 // The spec's rules, for the whole village and by Ohm's law. They mention no line, table, peak or
 // ceiling. These definitions are only for claims, and never run.
+import ./admission { Decision }
 import ./circuit { drop_at }
 import ./network { Draw, Network, plant }
 import ./village { Connection, Phase, Village }
@@ -36,4 +37,32 @@ pub spec fn drop_of(
   opaque
 
   drop_at(network, draws_on(village, connections, one.phase, hour), pole_of(village, one.customer))
+}
+
+// The connections that decisions approve, in order.
+pub spec fn approvals(decisions: [Decision]) -> [Connection] {
+  last = decisions.last() else return []
+  earlier = approvals(decisions[..decisions.size - 1])
+  :approved(phase, _) = last.verdict else return earlier
+  earlier + [Connection { customer: last.applicant, phase }]
+}
+
+// Says whether, in every hour, each new customer has the minimum voltage, and each present one
+// either has it too or has lost nothing.
+pub spec fn harms_nobody(
+  village: Village,
+  network: Network,
+  present: [Connection],
+  added: [Connection],
+) -> Bool {
+  allowed_drop = village.supply.allowed_drop()
+  every hour in 0..village.hours.size {
+    (every one in added {
+      drop_of(village, network, present + added, one, hour) <= allowed_drop
+    })
+      and every one in present {
+        drop_of(village, network, present + added, one, hour)
+          <= max(allowed_drop, drop_of(village, network, present, one, hour))
+      }
+  }
 }
