@@ -18,7 +18,7 @@ import ./line { Member, locate }
 import ./line_drops { draws_of, drop_in, follows_ohms_law, is_ceiling, peaks_give_ceiling }
 import ./loads { Loads }
 import ./network { Draw, Network }
-import ./rules { approvals, drop_of, harms_nobody }
+import ./rules { approvals, are_truthful, drop_of, harms_nobody, is_true_dip, is_truthful }
 import ./vectors { add_currents, flowing, reaching }
 import ./village { Connection, Phase, Village }
 import ./walk_stages {
@@ -28,6 +28,7 @@ import ./walk_stages {
 // What the decisions say about one phase of one line. `members` has the `present` ones first.
 type Case { members: List<Member> = [], present: Size = 0, statements: List<Statement> = [] }
   claim @present <= @members.size
+    and every statement in @statements { statement.count <= @members.size }
 
 // A dip, for an applicant who came after the first `count` members. `pole` is its customer's.
 data Statement { applicant: Member, count: Size, pole: Size, dip: Dip }
@@ -44,8 +45,10 @@ pub fn is_sound(
     harms_nobody(village, network, present, approvals(decisions))
   }
 
+  claim if result { are_truthful(village, network, present, decisions) }
+
   layout = Layout.of(network)
-  docket = Docket.of(village, layout, present, decisions) else return false
+  docket = Docket.of(village, proof_only(network), layout, present, decisions) else return false
   allowed_drop = village.supply.allowed_drop()
   verdicts = parallel.filled_by(3 * docket.cases.size, index => {
     case = docket.cases[index / 3][index % 3]
@@ -61,8 +64,18 @@ pub fn is_sound(
     }
   }
 
+  prove every line, cases in docket.cases {
+    every phase in 0..3 {
+      verdicts[3 * line + phase] and cases[phase].is_true(village.loads, layout.lines[line])
+    }
+  }
+
   proof safe_lines_harm_nobody(docket, village, network, layout, present, approvals(decisions))
   true
+}
+
+spec fn Case.is_true(self, loads: Loads, network: Network) -> Bool {
+  every statement in @statements { statement.is_true(@members, loads, network) }
 }
 
 spec fn Case.is_safe(self, village: Village, network: Network) -> Bool {

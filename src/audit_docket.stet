@@ -42,26 +42,59 @@ spec fn Docket.extends(self, earlier: Docket) -> Bool {
   }
 }
 
+// Says whether every statement is true, which is what's left for the walk to check.
+spec fn Docket.is_true(self, village: Village, layout: Layout) -> Bool {
+  @cases.size == layout.lines.size and every line, cases in @cases {
+    every phase in 0..3 { cases[phase].is_true(village.loads, layout.lines[line]) }
+  }
+}
+
+proof fn earlier_is_true(docket: Docket, earlier: Docket, village: Village, layout: Layout) {
+  require docket.extends(earlier)
+  claim if docket.is_true(village, layout) { earlier.is_true(village, layout) }
+
+  prove every line, cases in earlier.cases {
+    every phase in 0..3 {
+      every at, statement in cases[phase].statements {
+        docket.cases[line][phase].statements[at] == statement
+          and docket.cases[line][phase].members[..statement.count]
+            == cases[phase].members[..statement.count]
+      }
+    }
+  }
+}
+
 // Returns none if a refusal has a dip that's allowed, or a dip names someone other than the
 // applicant who isn't on that phase of their line by then.
 fn Docket.of(
   village: Village,
+  network: ProofOnly<Network>,
   layout: Layout,
   present: [Connection],
   decisions: [Decision],
 ) -> Docket? {
+  proved require layout.splits(network)
   claim if result is some(found) {
     found.has_members(village, layout, present + approvals(decisions))
       and found.has_present(village, layout, present)
+  }
+
+  claim if result is some(found) and found.is_true(village, layout) {
+    are_truthful(village, network, present, decisions)
   }
 
   var docket = Docket.new(village, layout, present)
   for at, decision in decisions {
     invariant docket.has_members(village, layout, present + approvals(decisions[..at]))
     invariant docket.has_present(village, layout, present)
+    invariant if docket.is_true(village, layout) {
+      every place in 0..at {
+        is_truthful(village, network, present + approvals(decisions[..place]), decisions[place])
+      }
+    }
 
     spec connected = present + approvals(decisions[..at])
-    if not docket.add(village, layout, proof_only(connected), decision) { return none }
+    if not docket.add(village, network, layout, proof_only(connected), decision) { return none }
     prove present + approvals(decisions[..at + 1]) == connected + approvals([decision])
   }
 
@@ -93,27 +126,34 @@ fn Docket.new(village: Village, layout: Layout, present: [Connection]) -> Docket
 fn Docket.add(
   edit self,
   village: Village,
+  network: ProofOnly<Network>,
   layout: Layout,
   connected: ProofOnly<List<Connection>>,
   decision: Decision,
 ) -> Bool {
-  proved require @has_members(village, layout, connected)
+  proved require layout.splits(network), @has_members(village, layout, connected)
   claim @extends(old self)
   claim if result {
     @has_members(village, layout, connected + approvals([decision]))
   }
 
+  claim if result and @is_true(village, layout) {
+    (old self).is_true(village, layout) and is_truthful(village, network, connected, decision)
+  }
+
   customer = decision.applicant
   match decision.verdict {
     :approved(phase, dip) => {
-      if not @state(village, layout, Connection { customer, phase }, dip) { return false }
+      if not @state(village, network, layout, connected, customer, phase, dip) { return false }
+      spec stated = self
       @connect(village, layout, connected, Connection { customer, phase })
+      proof earlier_is_true(self, stated, village, layout)
       true
     }
     :refused(dips) => dips.all(dip => dip.drop > village.supply.allowed_drop())
-      and @state(village, layout, Connection { customer, phase: :a }, dips[0])
-      and @state(village, layout, Connection { customer, phase: :b }, dips[1])
-      and @state(village, layout, Connection { customer, phase: :c }, dips[2])
+      and @state(village, network, layout, connected, customer, :a, dips[0])
+      and @state(village, network, layout, connected, customer, :b, dips[1])
+      and @state(village, network, layout, connected, customer, :c, dips[2])
   }
 }
 
@@ -140,17 +180,50 @@ fn Docket.connect(
 }
 
 // Adds a dip to its case, unless it names someone whom the applicant couldn't lower.
-fn Docket.state(edit self, village: Village, layout: Layout, one: Connection, dip: Dip) -> Bool {
-  claim @extends(old self) and every line, cases in @cases {
-    every phase in 0..3 { cases[phase].members == (old @cases)[line][phase].members }
+fn Docket.state(
+  edit self,
+  village: Village,
+  network: ProofOnly<Network>,
+  layout: Layout,
+  connected: ProofOnly<List<Connection>>,
+  customer: Size,
+  phase: Phase,
+  dip: Dip,
+) -> Bool {
+  proved require layout.splits(network), @has_members(village, layout, connected)
+
+  spec one = Connection { customer, phase }
+  claim @has_members(village, layout, connected) and @extends(old self)
+  claim if result and @is_true(village, layout) {
+    (old self).is_true(village, layout) and is_true_dip(village, network, connected, one, dip)
   }
 
-  (line, applicant) = locate(village, layout, one.customer)
+  (line, applicant) = locate(village, layout, customer)
   (named_line, named) = locate(village, layout, dip.customer)
-  is_neighbor = named_line == line and @is_on[dip.customer][Int(one.phase)]
-  if dip.customer != one.customer and not is_neighbor { return false }
+  is_neighbor = named_line == line and @is_on[dip.customer][Int(phase)]
+  if dip.customer != customer and not is_neighbor { return false }
 
-  edit case = @cases[line][Int(one.phase)]
-  case.statements.push(Statement { applicant, count: case.members.size, pole: named.pole, dip })
+  statement = Statement {
+    applicant,
+    count: @cases[line][Int(phase)].members.size,
+    pole: named.pole,
+    dip,
+  }
+
+  @cases[line][Int(phase)].statements.push(statement)
+
+  proof earlier_is_true(self, old self, village, layout)
+  prove if @is_true(village, layout) { is_true_dip(village, network, connected, one, dip) } by {
+    prove statement.is_true_after(
+      phases_on(village, layout, line, connected).on(phase),
+      village.loads,
+      layout.lines[line],
+    )
+    theirs = Connection { customer: dip.customer, phase }
+    one_more_connection(village, layout, line, connected, one)
+    line_gives_drop(village, network, layout, connected, theirs, dip.hour)
+    line_gives_drop(village, network, layout, connected + [one], theirs, dip.hour)
+  }
+
   true
 }

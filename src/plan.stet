@@ -6,7 +6,7 @@ import ./grid { Dip, Grid }
 import ./layout { Layout }
 import ./line { Line, lines_of }
 import ./network { Network }
-import ./rules { approvals, harms_nobody }
+import ./rules { approvals, are_truthful, harms_nobody }
 import ./upgrade { Upgrade, best_upgrade, choose }
 import ./village { Village }
 
@@ -30,6 +30,20 @@ spec fn Plan.is_safe(self, village: Village) -> Bool {
     }
 }
 
+spec fn Plan.is_truthful(self, village: Village) -> Bool {
+  are_truthful(village, village.wiring.network, village.connected, @decisions)
+    and if @upgrade is some(upgrade) {
+      are_truthful(
+        village,
+        upgraded(village, upgrade),
+        village.connected + approvals(@decisions),
+        upgrade.admitted,
+      )
+    } else {
+      true
+    }
+}
+
 spec fn upgraded(village: Village, upgrade: Upgrade) -> Network {
   village.wiring.network.restrung(upgrade.span.pole, upgrade.cable.microohms(upgrade.span.metres))
 }
@@ -40,6 +54,9 @@ pub fn Plan.of(village: Village) -> Plan {
   // No approved connection pushes anyone below the minimum in any hour, with the upgrade or
   // without.
   claim result.is_safe(village)
+
+  // Each dip is real, and each refusal names someone on each phase who'd be too low in that hour.
+  claim result.is_truthful(village)
 
   // Everyone gets one decision, in waiting order.
   claim result.decisions.map(decision => decision.applicant) == village.waiting
@@ -83,7 +100,7 @@ fn combine(village: Village, plans: [Plan]) -> Plan {
 }
 
 fn Plan.passes_audit(self, village: Village) -> Bool {
-  claim if result { @is_safe(village) }
+  claim if result { @is_safe(village) and @is_truthful(village) }
 
   network = village.wiring.network
   if not is_sound(village, network, village.connected, @decisions) { return false }

@@ -2,6 +2,7 @@
 // ceiling. These definitions are only for claims, and never run.
 import ./admission { Decision }
 import ./circuit { drop_at }
+import ./grid { Dip }
 import ./network { Draw, Network, plant }
 import ./village { Connection, Phase, Village }
 
@@ -64,5 +65,57 @@ pub spec fn harms_nobody(
         drop_of(village, network, present + added, one, hour)
           <= max(allowed_drop, drop_of(village, network, present, one, hour))
       }
+  }
+}
+
+// Says whether a dip is the drop that its customer would have in its hour, with the applicant
+// connected. It has to be the applicant's own, or that of someone on the phase whom they'd lower.
+pub spec fn is_true_dip(
+  village: Village,
+  network: Network,
+  connected: [Connection],
+  applicant: Connection,
+  dip: Dip,
+) -> Bool {
+  named = Connection { customer: dip.customer, phase: applicant.phase }
+  dip.hour < village.hours.size
+    and dip.drop == drop_of(village, network, connected + [applicant], named, dip.hour)
+    and (named == applicant
+      or (connected.has(named)
+        and dip.drop > drop_of(village, network, connected, named, dip.hour)))
+}
+
+// Says whether an approval's dip is true, or a refusal has a true one that's too low on each phase.
+pub spec fn is_truthful(
+  village: Village,
+  network: Network,
+  connected: [Connection],
+  decision: Decision,
+) -> Bool {
+  customer = decision.applicant
+  match decision.verdict {
+    :approved(phase, dip) =>
+      is_true_dip(village, network, connected, Connection { customer, phase }, dip)
+    :refused(dips) => every phase: Phase {
+      dips[Int(phase)].drop > village.supply.allowed_drop()
+        and is_true_dip(
+          village,
+          network,
+          connected,
+          Connection { customer, phase },
+          dips[Int(phase)],
+        )
+    }
+  }
+}
+
+pub spec fn are_truthful(
+  village: Village,
+  network: Network,
+  present: [Connection],
+  decisions: [Decision],
+) -> Bool {
+  every place, decision in decisions {
+    is_truthful(village, network, present + approvals(decisions[..place]), decision)
   }
 }
