@@ -49,6 +49,18 @@ pub spec fn connected_on(
   line: Int,
   connections: [Connection],
 ) -> [(Member, Phase)] {
+  claim every each in result {
+    any one in connections {
+      line_of(village, layout, one.customer) == line
+        and each == (member_of(village, layout, one.customer), one.phase)
+    }
+  }
+
+  claim every one in connections {
+    line_of(village, layout, one.customer) != line
+      or result.has((member_of(village, layout, one.customer), one.phase))
+  }
+
   Connection { customer, phase } = connections.last() else return []
   earlier = connected_on(village, layout, line, connections[..connections.size - 1])
   if line_of(village, layout, customer) != line { return earlier }

@@ -1,12 +1,16 @@
 // All that the command works out for a village.
+part combine
+
 import parallel
 import ./admission { Decision, Verdict, admit, approved_connections }
+import ./already_low { are_the_low, find_already_low, line_lists_its_low }
 import ./audit { is_sound }
+import ./by_line { line_of }
 import ./grid { Dip, Grid }
 import ./layout { Layout }
 import ./line { Line, lines_of }
 import ./network { Network }
-import ./rules { approvals, are_truthful, harms_nobody }
+import ./rules { approvals, are_truthful, harms_nobody, is_lowest, lists_the_low }
 import ./upgrade { Upgrade, best_upgrade, choose }
 import ./village { Village }
 
@@ -58,45 +62,35 @@ pub fn Plan.of(village: Village) -> Plan {
   // Each dip is real, and each refusal names someone on each phase who'd be too low in that hour.
   claim result.is_truthful(village)
 
+  // Just those who are too low already are listed, each with their worst hour.
+  claim lists_the_low(village, result.already_low)
+
   // Everyone gets one decision, in waiting order.
   claim result.decisions.map(decision => decision.applicant) == village.waiting
 
   layout = Layout.of(village.wiring.network)
-  plan = combine(village, parallel.map(lines_of(village, layout), line => plan_line(village, line)))
+  lines = lines_of(village, layout)
+  plan = combine(
+    village,
+    layout,
+    proof_only(lines),
+    parallel.map(lines, line => plan_line(village, line)),
+  )
   if not plan.passes_audit(village) { panic("the plan disagrees with a walk along the wires") }
   plan
 }
 
-fn plan_line(village: Village, line: Line) -> Plan {
-  var grid = Grid.new(village, line)
-  already_low = line.connected.filter_map(((member, phase)) => {
-    grid.worst_dip_of(member, phase, village.supply.allowed_drop())
-  })
-
-  (decisions, refusals) = admit(edit grid, village, line.waiting)
-  Plan { already_low, decisions, upgrade: best_upgrade(edit grid, village, line, refusals) }
+spec fn Plan.is_for(self, village: Village, line: Line) -> Bool {
+  are_the_low(@already_low, village, line, line.connected)
 }
 
-// Puts the plans for all of the lines back in the order of the files.
-fn combine(village: Village, plans: [Plan]) -> Plan {
-  claim result.decisions.map(decision => decision.applicant) == village.waiting
+fn plan_line(village: Village, line: Line) -> Plan {
+  claim result.is_for(village, line)
 
-  var already_low = plans.flat_map(plan => plan.already_low)
-  already_low.sort_by_int(dip => dip.customer)
-
-  var verdicts: List<Verdict?> = List.filled(village.customers.size, none)
-  for plan in plans {
-    for decision in plan.decisions { verdicts[decision.applicant] = decision.verdict }
-  }
-
-  decisions = village.waiting.map(applicant => Decision {
-    applicant,
-    verdict: verdicts[applicant] else panic("each applicant is on a line"),
-  })
-
-  var upgrades = plans.filter_map(plan => plan.upgrade)
-  upgrades.sort_by_int(upgrade => upgrade.span.row)
-  Plan { already_low, decisions, upgrade: choose(upgrades) }
+  var grid = Grid.new(village, line)
+  low = find_already_low(edit grid, village, line)
+  (decisions, refusals) = admit(edit grid, village, line.waiting)
+  Plan { already_low: low, decisions, upgrade: best_upgrade(edit grid, village, line, refusals) }
 }
 
 fn Plan.passes_audit(self, village: Village) -> Bool {

@@ -119,3 +119,30 @@ pub spec fn are_truthful(
     is_truthful(village, network, present + approvals(decisions[..place]), decision)
   }
 }
+
+// Says whether `found` is a present customer's worst hour if they're too low then, or else none.
+pub spec fn is_lowest(village: Village, one: Connection, found: Dip?) -> Bool {
+  (network, allowed_drop) = (village.wiring.network, village.supply.allowed_drop())
+  limit = if found is some(dip) { dip.drop } else { allowed_drop }
+  (every hour in 0..village.hours.size {
+    drop_of(village, network, village.connected, one, hour) <= limit
+  })
+    and if found is some(dip) {
+      dip.customer == one.customer
+        and dip.hour < village.hours.size
+        and dip.drop > allowed_drop
+        and dip.drop == drop_of(village, network, village.connected, one, dip.hour)
+    } else {
+      true
+    }
+}
+
+// Says whether these are the worst hours of all who are too low already, and of nobody else.
+pub spec fn lists_the_low(village: Village, dips: [Dip]) -> Bool {
+  (every dip in dips {
+    any one in village.connected { is_lowest(village, one, dip) }
+  })
+    and every one in village.connected {
+      is_lowest(village, one, none) or any dip in dips { is_lowest(village, one, dip) }
+    }
+}
