@@ -1,13 +1,15 @@
 // What each line has of a village, and why its drops are the village's. This is only for claims.
+import ./admission { Decision }
 import ./circuit { last_draw_adds, nothing_drawn }
 import ./layout { Layout, lines_keep_sharing }
 import ./line { LineSpan, Member }
 import ./line_drops { drop_in }
-import ./line_model { Phases, phases_of }
+import ./line_model { Phases, Terms, phases_of }
 import ./network { Network }
-import ./rules { draws_on, drop_of, pole_of, profile_of }
+import ./rules { draws_on, drop_of, pole_of, profile_of, states_the_worst }
 import ./village { Connection, Phase, Village }
 import ./wiring { Span }
+import ./worst_case { one_drop_is_floor }
 
 pub spec fn line_of(village: Village, layout: Layout, customer: Size) -> Size {
   layout.place(pole_of(village, customer)).line
@@ -177,4 +179,78 @@ pub proof fn connection_is_member(
   if last != one { connection_is_member(village, layout, earlier, one) }
   one_more_connection(village, layout, line_of(village, layout, one.customer), earlier, last)
   prove earlier + [last] == connections
+}
+
+pub proof fn waiting_keeps_order(
+  village: Village,
+  layout: Layout,
+  line: Int,
+  waiting: [Size],
+  count: Int,
+) {
+  require 0 <= count <= waiting.size
+  claim waiting_on(village, layout, line, waiting[..count])
+    .is_prefix_of(waiting_on(village, layout, line, waiting))
+
+  if count < waiting.size {
+    waiting_keeps_order(village, layout, line, waiting[..waiting.size - 1], count)
+  }
+}
+
+pub spec fn terms_of(village: Village, network: Network) -> Terms {
+  Terms { network, loads: village.loads, allowed_drop: village.supply.allowed_drop() }
+}
+
+// The worst drop on an applicant's line is the worst that they cause in the village.
+pub proof fn line_has_the_worst(
+  village: Village,
+  network: Network,
+  layout: Layout,
+  connected: [Connection],
+  decision: Decision,
+) {
+  spec line = line_of(village, layout, decision.applicant)
+  spec member = member_of(village, layout, decision.applicant)
+  spec phases = phases_on(village, layout, line, connected)
+
+  require layout.splits(network),
+    decision.verdict.follows(terms_of(village, layout.lines[line]), phases, member)
+
+  claim states_the_worst(village, network, connected, decision)
+
+  if decision.verdict is :approved(phase, dip) {
+    applicant = Connection { customer: decision.applicant, phase }
+    prove every hour, slot in village.loads.slots {
+      every one: Connection {
+        if one.phase == phase {
+          drop_of(village, network, connected + [applicant], one, hour)
+            <= if one == applicant {
+              dip.drop
+            } else {
+              max(dip.drop, drop_of(village, network, connected, one, hour))
+            }
+        }
+      }
+    } by {
+      line_gives_drop(village, network, layout, connected, one, hour)
+      line_gives_drop(village, network, layout, connected + [applicant], one, hour)
+      one_more_connection(
+        village,
+        layout,
+        line_of(village, layout, one.customer),
+        connected,
+        applicant,
+      )
+      pole = member_of(village, layout, one.customer).pole
+      one_drop_is_floor(
+        layout.lines[line],
+        phases.on(phase),
+        member,
+        village.loads.blocks,
+        slot.block,
+        slot.lane,
+        pole,
+      )
+    }
+  }
 }

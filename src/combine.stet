@@ -14,17 +14,9 @@ fn combine(village: Village, layout: Layout, lines: ProofOnly<List<Line>>, plans
   proved require are_for_lines(plans, village, layout, lines)
   claim result.decisions.map(decision => decision.applicant) == village.waiting
   claim lists_the_low(village, result.already_low)
+  claim all_state_the_worst(village, village.wiring.network, village.connected, result.decisions)
 
-  var verdicts: List<Verdict?> = List.filled(village.customers.size, none)
-  for plan in plans {
-    for decision in plan.decisions { verdicts[decision.applicant] = decision.verdict }
-  }
-
-  decisions = village.waiting.map(applicant => Decision {
-    applicant,
-    verdict: verdicts[applicant] else panic("each applicant is on a line"),
-  })
-
+  decisions = in_waiting_order(village, layout, lines, plans)
   var upgrades = plans.filter_map(plan => plan.upgrade)
   upgrades.sort_by_int(upgrade => upgrade.span.row)
   Plan { already_low: all_low(village, layout, lines, plans), decisions, upgrade: choose(upgrades) }
@@ -57,4 +49,69 @@ fn all_low(
 
   dips.sort_by_int(dip => dip.customer)
   dips
+}
+
+// Goes down the waiting list, and takes the next decision from each applicant's line.
+fn in_waiting_order(
+  village: Village,
+  layout: Layout,
+  lines: ProofOnly<List<Line>>,
+  plans: [Plan],
+) -> List<Decision> {
+  proved require are_for_lines(plans, village, layout, lines)
+  claim result.map(decision => decision.applicant) == village.waiting
+  claim all_state_the_worst(village, village.wiring.network, village.connected, result)
+  claim every index, line in lines {
+    phases_on(village, layout, index, village.connected + approvals(result))
+      == after_turns(village, line, line.waiting)
+  }
+
+  var decisions = List<Decision>(), taken = List.filled(plans.size, 0)
+  for at, applicant in village.waiting {
+    invariant decisions.map(decision => decision.applicant) == village.waiting[..at]
+    invariant all_state_the_worst(village, village.wiring.network, village.connected, decisions)
+    invariant taken.size == lines.size and every each, line in lines {
+      ahead = waiting_on(village, layout, each, village.waiting[..at])
+      taken[each] == ahead.size
+        and phases_on(village, layout, each, village.connected + approvals(decisions))
+          == after_turns(village, line, ahead)
+    }
+
+    (index, _) = locate(village, layout, applicant)
+    next = plans[index].decisions[taken[index]]
+    spec connected = village.connected + approvals(decisions)
+    spec member = member_of(village, layout, applicant)
+    proof waiting_keeps_order(village, layout, index, village.waiting, at + 1)
+    prove lines[index].waiting[taken[index]] == member
+    prove lines[index].waiting[..taken[index]]
+      == waiting_on(village, layout, index, village.waiting[..at])
+    prove next.applicant == applicant
+      and next.verdict.follows(
+        terms_of(village, lines[index].network),
+        phases_on(village, layout, index, connected),
+        member,
+      )
+    proof line_has_the_worst(village, village.wiring.network, layout, connected, next)
+    proof one_more_decision(village, village.wiring.network, village.connected, decisions, next)
+
+    decisions.push(next)
+    taken[index] += 1
+    prove every each, line in lines {
+      phases_on(village, layout, each, village.connected + approvals(decisions))
+        == after_turns(village, line, waiting_on(village, layout, each, village.waiting[..at + 1]))
+    } by {
+      if next.verdict is :approved(phase, _) {
+        one_more_connection(village, layout, each, connected, Connection {
+          customer: applicant,
+          phase,
+        })
+      }
+    }
+  }
+
+  decisions
+}
+
+spec fn after_turns(village: Village, line: Line, applicants: [Member]) -> Phases {
+  terms_of(village, line.network).after(phases_of(line.connected), applicants)
 }

@@ -2,17 +2,24 @@
 part combine
 
 import parallel
-import ./admission { Decision, Verdict, admit, approved_connections }
+import ./admission { Decision, admit, approved_connections }
 import ./already_low { are_the_low, find_already_low, line_lists_its_low }
 import ./audit { is_sound }
-import ./by_line { line_of }
+import ./by_line {
+  line_has_the_worst, line_of, member_of, one_more_connection, phases_on, terms_of,
+  waiting_keeps_order, waiting_on,
+}
 import ./grid { Dip, Grid }
 import ./layout { Layout }
-import ./line { Line, lines_of }
+import ./line { Line, Member, lines_of, locate }
+import ./line_model { Phases, phases_of }
 import ./network { Network }
-import ./rules { approvals, are_truthful, harms_nobody, is_lowest, lists_the_low }
+import ./rules {
+  all_state_the_worst, approvals, are_truthful, harms_nobody, is_lowest, lists_the_low,
+  one_more_decision,
+}
 import ./upgrade { Upgrade, best_upgrade, choose }
-import ./village { Village }
+import ./village { Connection, Village }
 
 pub data Plan {
   already_low: List<Dip>,  // present customers who are too low before anyone is added
@@ -62,6 +69,9 @@ pub fn Plan.of(village: Village) -> Plan {
   // Each dip is real, and each refusal names someone on each phase who'd be too low in that hour.
   claim result.is_truthful(village)
 
+  // Each approval's dip is the worst that it has a part in.
+  claim all_state_the_worst(village, village.wiring.network, village.connected, result.decisions)
+
   // Just those who are too low already are listed, each with their worst hour.
   claim lists_the_low(village, result.already_low)
 
@@ -81,7 +91,17 @@ pub fn Plan.of(village: Village) -> Plan {
 }
 
 spec fn Plan.is_for(self, village: Village, line: Line) -> Bool {
+  (terms, start) = (terms_of(village, line.network), phases_of(line.connected))
   are_the_low(@already_low, village, line, line.connected)
+    and @decisions.size == line.waiting.size
+    and every place, decision in @decisions {
+      decision.applicant == line.waiting[place].customer
+        and decision.verdict.follows(
+          terms,
+          terms.after(start, line.waiting[..place]),
+          line.waiting[place],
+        )
+    }
 }
 
 fn plan_line(village: Village, line: Line) -> Plan {

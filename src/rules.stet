@@ -146,3 +146,68 @@ pub spec fn lists_the_low(village: Village, dips: [Dip]) -> Bool {
       is_lowest(village, one, none) or any dip in dips { is_lowest(village, one, dip) }
     }
 }
+
+// A truthful refusal means that the applicant would harm someone on every phase.
+pub proof fn no_refusal_is_needless(
+  village: Village,
+  network: Network,
+  connected: [Connection],
+  decision: Decision,
+  phase: Phase,
+) {
+  require decision.verdict is :refused(_), is_truthful(village, network, connected, decision)
+  claim not harms_nobody(village, network, connected, [
+    Connection { customer: decision.applicant, phase },
+  ])
+}
+
+// Says whether an approval's drop is allowed, and no hour has a larger one for the applicant or for
+// anyone on the phase whom they lower then.
+pub spec fn states_the_worst(
+  village: Village,
+  network: Network,
+  connected: [Connection],
+  decision: Decision,
+) -> Bool {
+  :approved(phase, dip) = decision.verdict else return true
+  applicant = Connection { customer: decision.applicant, phase }
+  dip.drop <= village.supply.allowed_drop() and every hour in 0..village.hours.size {
+    drop_of(village, network, connected + [applicant], applicant, hour) <= dip.drop
+      and every one in connected {
+        one.phase != phase
+          or drop_of(village, network, connected + [applicant], one, hour)
+            <= max(dip.drop, drop_of(village, network, connected, one, hour))
+      }
+  }
+}
+
+pub spec fn all_state_the_worst(
+  village: Village,
+  network: Network,
+  present: [Connection],
+  decisions: [Decision],
+) -> Bool {
+  every place, decision in decisions {
+    states_the_worst(village, network, present + approvals(decisions[..place]), decision)
+  }
+}
+
+pub proof fn one_more_decision(
+  village: Village,
+  network: Network,
+  present: [Connection],
+  earlier: [Decision],
+  last: Decision,
+) {
+  require all_state_the_worst(village, network, present, earlier)
+  require states_the_worst(village, network, present + approvals(earlier), last)
+  claim all_state_the_worst(village, network, present, earlier + [last])
+  claim present + approvals(earlier + [last])
+    == if last.verdict is :approved(phase, _) {
+      present + approvals(earlier) + [Connection { customer: last.applicant, phase }]
+    } else {
+      present + approvals(earlier)
+    }
+
+  prove every place in 0..=earlier.size { (earlier + [last])[..place] == earlier[..place] }
+}
