@@ -70,6 +70,11 @@ pub spec fn connected_on(
 }
 
 pub spec fn waiting_on(village: Village, layout: Layout, line: Int, waiting: [Size]) -> [Member] {
+  claim every member in result {
+    line_of(village, layout, member.customer) == line
+      and member_of(village, layout, member.customer) == member
+  }
+
   customer = waiting.last() else return []
   earlier = waiting_on(village, layout, line, waiting[..waiting.size - 1])
   if line_of(village, layout, customer) != line { return earlier }

@@ -14,12 +14,59 @@ fn combine(village: Village, layout: Layout, lines: ProofOnly<List<Line>>, plans
   proved require are_for_lines(plans, village, layout, lines)
   claim result.decisions.map(decision => decision.applicant) == village.waiting
   claim lists_the_low(village, result.already_low)
-  claim all_state_the_worst(village, village.wiring.network, village.connected, result.decisions)
+  claim result.states_the_worst(village) and follow_the_model(village, layout, result.decisions)
+  claim is_best_upgrade(village, layout, result.upgrade)
 
   decisions = in_waiting_order(village, layout, lines, plans)
+  best = best_of_all(village, proof_only(layout), lines, plans)
+  spec connected = village.connected + approvals(decisions)
+  prove every index in 0..lines.size {
+    if best is some(upgrade) and line_offers(village, layout, index, upgrade) {
+      all_state_the_worst(village, upgraded(village, upgrade), connected, upgrade.admitted)
+    }
+  } by {
+    if best is some(upgrade) {
+      offer_states_the_worst(village, layout, index, connected, upgrade)
+    }
+  }
+
+  Plan { already_low: all_low(village, layout, lines, plans), decisions, upgrade: best }
+}
+
+fn best_of_all(
+  village: Village,
+  layout: ProofOnly<Layout>,
+  lines: ProofOnly<List<Line>>,
+  plans: [Plan],
+) -> Upgrade? {
+  proved require are_for_lines(plans, village, layout, lines)
+  claim is_best_upgrade(village, layout, result)
+
   var upgrades = plans.filter_map(plan => plan.upgrade)
   upgrades.sort_by_int(upgrade => upgrade.span.row)
-  Plan { already_low: all_low(village, layout, lines, plans), decisions, upgrade: choose(upgrades) }
+  prove every index, plan in plans {
+    outcome_on(village, layout, index).cannot_beat(village.wiring, lines[index].spans, plan.upgrade)
+      and if plan.upgrade is some(upgrade) {
+        upgrades.has(upgrade) and line_offers(village, layout, index, upgrade)
+      } else {
+        true
+      }
+  }
+
+  best = choose(upgrades)
+  prove every index in 0..plans.size {
+    outcome_on(village, layout, index).cannot_beat(village.wiring, lines[index].spans, best)
+  } by {
+    better_is_unbeaten(
+      outcome_on(village, layout, index),
+      village.wiring,
+      lines[index].spans,
+      plans[index].upgrade,
+      best,
+    )
+  }
+
+  best
 }
 
 fn all_low(
@@ -61,6 +108,7 @@ fn in_waiting_order(
   proved require are_for_lines(plans, village, layout, lines)
   claim result.map(decision => decision.applicant) == village.waiting
   claim all_state_the_worst(village, village.wiring.network, village.connected, result)
+  claim follow_the_model(village, layout, result)
   claim every index, line in lines {
     phases_on(village, layout, index, village.connected + approvals(result))
       == after_turns(village, line, line.waiting)
@@ -70,6 +118,7 @@ fn in_waiting_order(
   for at, applicant in village.waiting {
     invariant decisions.map(decision => decision.applicant) == village.waiting[..at]
     invariant all_state_the_worst(village, village.wiring.network, village.connected, decisions)
+    invariant follow_the_model(village, layout, decisions)
     invariant taken.size == lines.size and every each, line in lines {
       ahead = waiting_on(village, layout, each, village.waiting[..at])
       taken[each] == ahead.size

@@ -165,3 +165,15 @@ proof fn lines_keep_routes(layout: Layout, network: Network, through: Size, pole
     lines_keep_routes(layout, network, through, network.wires[pole].from)
   }
 }
+
+// The layout with another resistance in the wire that feeds one of the network's poles.
+pub spec fn Layout.restrung(self, pole: Int, microohms: Int) -> Layout {
+  place = @place(pole)
+  line = @lines.get(place.line) else return self
+  Layout { ..self, lines: @lines.with_item_at(place.line, line.restrung(place.pole, microohms)) }
+}
+
+pub proof fn restrung_line_splits(layout: Layout, network: Network, pole: Int, microohms: Int) {
+  require layout.splits(network)
+  claim layout.restrung(pole, microohms).splits(network.restrung(pole, microohms))
+}

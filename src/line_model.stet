@@ -55,6 +55,8 @@ pub spec fn Terms.after(self, start: Phases, waiting: [Member]) -> Phases {
 
 // Those of the applicants for whom no phase had room.
 pub spec fn Terms.refused(self, start: Phases, waiting: [Member]) -> [Member] {
+  claim result.size <= waiting.size and every member in result { waiting.has(member) }
+
   last = waiting.last() else return []
   ahead = waiting[..waiting.size - 1]
   @refused(start, ahead) + if @best_phase(@after(start, ahead), last) is none { [last] } else { [] }

@@ -18,7 +18,10 @@ import ./rules {
   all_state_the_worst, approvals, are_truthful, harms_nobody, is_lowest, lists_the_low,
   one_more_decision,
 }
-import ./upgrade { Upgrade, best_upgrade, choose }
+import ./upgrade { Outcome, Upgrade, best_upgrade, better_is_unbeaten, choose }
+import ./upgrade_by_line {
+  is_best_upgrade, line_offers, offer_states_the_worst, outcome_on, upgraded,
+}
 import ./village { Connection, Village }
 
 pub data Plan {
@@ -55,8 +58,40 @@ spec fn Plan.is_truthful(self, village: Village) -> Bool {
     }
 }
 
-spec fn upgraded(village: Village, upgrade: Upgrade) -> Network {
-  village.wiring.network.restrung(upgrade.span.pole, upgrade.cable.microohms(upgrade.span.metres))
+spec fn Plan.states_the_worst(self, village: Village) -> Bool {
+  all_state_the_worst(village, village.wiring.network, village.connected, @decisions)
+    and if @upgrade is some(upgrade) {
+      all_state_the_worst(
+        village,
+        upgraded(village, upgrade),
+        village.connected + approvals(@decisions),
+        upgrade.admitted,
+      )
+    } else {
+      true
+    }
+}
+
+// Says whether each verdict is the model's, with just the earlier approvals connected.
+spec fn follow_the_model(village: Village, layout: Layout, decisions: [Decision]) -> Bool {
+  every place, decision in decisions {
+    follows_the_model(village, layout, village.connected + approvals(decisions[..place]), decision)
+  }
+}
+
+spec fn follows_the_model(
+  village: Village,
+  layout: Layout,
+  connected: [Connection],
+  decision: Decision,
+) -> Bool {
+  line = line_of(village, layout, decision.applicant)
+  network = layout.lines.get(line) else return false
+  decision.verdict.follows(
+    terms_of(village, network),
+    phases_on(village, layout, line, connected),
+    member_of(village, layout, decision.applicant),
+  )
 }
 
 pub fn Plan.of(village: Village) -> Plan {
@@ -70,7 +105,11 @@ pub fn Plan.of(village: Village) -> Plan {
   claim result.is_truthful(village)
 
   // Each approval's dip is the worst that it has a part in.
-  claim all_state_the_worst(village, village.wiring.network, village.connected, result.decisions)
+  claim result.states_the_worst(village)
+
+  // Each applicant gets the phase with the most room, and no upgrade is better than this one.
+  claim follow_the_model(village, Layout.of(village.wiring.network), result.decisions)
+  claim is_best_upgrade(village, Layout.of(village.wiring.network), result.upgrade)
 
   // Just those who are too low already are listed, each with their worst hour.
   claim lists_the_low(village, result.already_low)
@@ -92,7 +131,19 @@ pub fn Plan.of(village: Village) -> Plan {
 
 spec fn Plan.is_for(self, village: Village, line: Line) -> Bool {
   (terms, start) = (terms_of(village, line.network), phases_of(line.connected))
+  outcome = Outcome {
+    terms,
+    phases: terms.after(start, line.waiting),
+    refused: terms.refused(start, line.waiting),
+  }
+
   are_the_low(@already_low, village, line, line.connected)
+    and outcome.cannot_beat(village.wiring, line.spans, @upgrade)
+    and (if @upgrade is some(best) {
+      outcome.offers(village.wiring, line.spans, best)
+    } else {
+      true
+    })
     and @decisions.size == line.waiting.size
     and every place, decision in @decisions {
       decision.applicant == line.waiting[place].customer
