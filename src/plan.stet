@@ -30,7 +30,7 @@ pub data Plan {
   upgrade: Upgrade?,
 }
 
-spec fn Plan.is_safe(self, village: Village) -> Bool {
+pub spec fn Plan.is_safe(self, village: Village) -> Bool {
   harms_nobody(village, village.wiring.network, village.connected, approvals(@decisions))
     and if @upgrade is some(upgrade) {
       harms_nobody(
@@ -44,7 +44,7 @@ spec fn Plan.is_safe(self, village: Village) -> Bool {
     }
 }
 
-spec fn Plan.is_truthful(self, village: Village) -> Bool {
+pub spec fn Plan.is_truthful(self, village: Village) -> Bool {
   are_truthful(village, village.wiring.network, village.connected, @decisions)
     and if @upgrade is some(upgrade) {
       are_truthful(
@@ -58,7 +58,7 @@ spec fn Plan.is_truthful(self, village: Village) -> Bool {
     }
 }
 
-spec fn Plan.states_the_worst(self, village: Village) -> Bool {
+pub spec fn Plan.states_the_worst(self, village: Village) -> Bool {
   all_state_the_worst(village, village.wiring.network, village.connected, @decisions)
     and if @upgrade is some(upgrade) {
       all_state_the_worst(

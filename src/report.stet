@@ -2,10 +2,16 @@
 import ./admission { Decision }
 import ./grid { Dip }
 import ./plan { Plan }
+import ./rules { lists_the_low }
 import ./upgrade { Upgrade }
 import ./village { Phase, Village }
 
 pub fn report(village: Village, plan: Plan) -> Text {
+  // No caller can print a plan that breaks the spec's rules.
+  proved require plan.is_safe(village), plan.is_truthful(village), plan.states_the_worst(village)
+  proved require lists_the_low(village, plan.already_low)
+  proved require plan.decisions.map(decision => decision.applicant) == village.waiting
+
   var text = heading(village)
   if not plan.already_low.is_empty() { add_already_low(edit text, village, plan.already_low) }
   add_waiting_list(edit text, village, plan.decisions)
