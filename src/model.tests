@@ -49,6 +49,21 @@ pub fn worst_dip(village: Village, connected: [Connection], applicant: Connectio
     else panic("the applicant has a drop in each hour")
 }
 
+// Lists the present customers who are too low, each in the first hour that's their worst.
+pub fn already_low(village: Village) -> List<Dip> {
+  allowed = (village.supply.source.units - village.supply.minimum.units) * 10_000_000
+  by_hour = List.filled_by(village.hours.size, hour => drops(village, village.connected, hour))
+  var dips = List<Dip>()
+  for index, Connection { customer, .. } in village.connected {
+    hour = by_hour.find_max_by(in_hour => in_hour[index]) else panic("there's an hour")
+    if by_hour[hour][index] > allowed {
+      dips.push(Dip { customer, hour, drop: by_hour[hour][index] })
+    }
+  }
+
+  dips
+}
+
 // Considers each applicant in turn, with everyone who was approved before them connected.
 pub fn decide(village: Village, already: [Connection], applicants: [Size]) -> List<Decision> {
   allowed = (village.supply.source.units - village.supply.minimum.units) * 10_000_000

@@ -1,4 +1,7 @@
+import sim
+import ./model
 import ./samples { Sketch, any_village }
+import ./supply { Supply }
 
 test "every plan passes its audit" (size: u8) {
   village = any_village(size)
@@ -21,4 +24,61 @@ test "those who are too low already are listed in the file's order, whatever the
 
   expect Plan.of(village).already_low
     == [0, 1, 3].map(customer => Dip { customer, hour: 1, drop: 11_000_000_000 })
+}
+
+test "those who are too low already are those of the model" (size: u8) {
+  village = any_village(size)
+  expect Plan.of(village).already_low == model.already_low(village)
+}
+
+fn model_plan(village: Village) -> Plan {
+  Plan {
+    already_low: model.already_low(village),
+    decisions: model.decide(village, village.connected, village.waiting),
+    upgrade: model.best_upgrade(village),
+  }
+}
+
+// The claims say nothing of ties, or of a run that panics. These tests are for those.
+test "a few equal peaks among more blocks than one group has give the model's plan" (_seed: u8) {
+  var rows: List<Text> = List.filled(1100, sim.one_of(["0,0,0", "10,0,10"]))
+  for _ in 0..8 {
+    rows[Sim.below(rows.size)] = sim.one_of(["400,0,0", "400,600,0", "0,600,1200", "0,0,1200"])
+  }
+
+  village = Sketch {
+    loads: "hour,home,shop,mill\n"
+      + List.filled_by(rows.size, hour => "{hour},{rows[hour]}\n").join(""),
+    customers: "Ada,far,A,home\nMill,far,B,mill\nBola,near,C,shop\n",
+    waiting: "1,far,shop\n2,far,mill\n3,near,home\n",
+  }.village()
+
+  expect village.loads.peaks.size == 2
+  expect Plan.of(village) == model_plan(village)
+}
+
+test "the longest route and the largest total current overflow nothing" {
+  village = Sketch {
+    cables: "bad,1000,1\nbetter,999.999,2\nbest,0.001,1000000000\n",
+    wires: "plant,near,999,bad\nnear,far,1,bad\n",
+    loads: "hour,city,town,lamp\nnoon,200000000,199999998,2\ndusk,0,199999998,1\n",
+    customers: "Lagos,far,A,city\n",
+    waiting: "Ibadan,far,town\nAda,far,lamp\n",
+  }.village()
+
+  plan = Plan.of(village)
+  expect plan == model_plan(village) and plan.upgrade?.cable.name == "best"
+}
+
+test "when no drop is allowed, only those who cause and have none are approved" {
+  sketch = Sketch {
+    customers: "Ada,far,A,lamp\n",
+    waiting: "1,near,none\n2,plant,mill\n3,side,lamp\n",
+  }
+
+  village = Village.read(Supply { source: 200, minimum: 200 }, sketch.sheets())
+  plan = Plan.of(village)
+  expect plan == model_plan(village)
+  expect approved_connections(plan.decisions)
+    == [Connection { customer: 1, phase: :b }, Connection { customer: 2, phase: :a }]
 }

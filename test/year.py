@@ -103,8 +103,12 @@ for name, _, phase, _ in customers:
     connect(name, phase)
 
 _, already_low, decisions, upgrade = report.split("\n\n")
-too_low = [name for name, drops in all_drops().items() if max(drops) > ALLOWED]
-assert re.findall(r"^  (.+) has ", already_low, re.M) == too_low
+too_low = [
+    f"  {name} has {PLANT - Decimal(-(-worst // 10**7)) / 100:.2f} V at {labels[drops.index(worst)]}"
+    for name, drops in all_drops().items()
+    if (worst := max(drops)) > ALLOWED
+]
+assert too_low and already_low.splitlines()[1:] == too_low
 
 assert follow(decisions) == list(range(1, len(waiting) + 1))
 approved = len(phases) - len(customers)
