@@ -140,9 +140,7 @@ inline fn dips_in_the_running(edit grid: Grid, applicant: Member, allowed_drop: 
 
   // A phase's dip is only worked out if it could be chosen, so the likeliest phase goes first.
   var dips: [Dip?; 3] = [none; 3], is_tried = [false; 3], limit = allowed_drop
-  for turn, _ in Phase.all {
-    invariant grid.is_like(old grid) and is_beaten(limit + 1, dips, allowed_drop)
-    invariant turn == Int(is_tried[0]) + Int(is_tried[1]) + Int(is_tried[2])
+  for _ in Phase.all {
     invariant every phase: Phase {
       real = (old grid).worst_drop(applicant, phase)
       if not is_tried[Int(phase)] {

@@ -19,7 +19,6 @@ pub fn find_already_low(edit grid: Grid, village: Village, line: Line) -> List<D
     invariant grid.is_like(old grid) and are_the_low(dips, village, line, line.connected[..at])
 
     found = grid.worst_dip_of(member, phase, village.supply.allowed_drop())
-    prove is_for(found, village, line, line.connected[at])
     if found is some(dip) { dips.push(dip) }
   }
 

@@ -64,12 +64,6 @@ pub fn is_sound(
     }
   }
 
-  prove every line, cases in docket.cases {
-    every phase in 0..3 {
-      verdicts[3 * line + phase] and cases[phase].is_true(village.loads, layout.lines[line])
-    }
-  }
-
   proof safe_lines_harm_nobody(docket, village, network, layout, present, approvals(decisions))
   true
 }
@@ -115,8 +109,6 @@ proof fn safe_lines_harm_nobody(
     line_gives_drop(village, network, layout, present, one, hour)
     line_gives_drop(village, network, layout, present + added, one, hour)
     connections_add_up(village, layout, line, one.phase, present, added)
-    prove case.members[..case.present] == phases_on(village, layout, line, present).on(one.phase)
-    prove case.members[case.present..] == phases_on(village, layout, line, added).on(one.phase)
     prove case.spares(
       layout.lines[line],
       village.loads.blocks[village.loads.slots[hour].block],

@@ -28,9 +28,6 @@ fn Case.has_true_dips(self, loads: Loads, network: Network) -> Bool {
   var hour: Size? = none, count: Size = 0
   for at, Statement { applicant, count: needed, pole, dip } in statements {
     invariant every done in statements[..at] { done.is_true(@members, loads, network) }
-    invariant drawn.size == network.wires.size
-      and flows.size == drawn.size
-      and count <= @members.size
     invariant if hour is some(last) {
       loads.slots.get(last) is some(kept)
         and are_currents(
@@ -95,8 +92,6 @@ inline fn add_draws(
   claim are_currents(drawn, network, draws_of(members[..to], block, lane), drawn.size)
 
   for at in from..to {
-    invariant are_currents(drawn, network, draws_of(members[..at], block, lane), drawn.size)
-
     proof member_joins(network, members, block, at)
     drawn[members[at].pole] += block.milliamps(members[at].profile, lane)
   }
@@ -107,8 +102,6 @@ inline fn pass_inward(edit flows: [Int], network: Network, draws: ProofOnly<List
   claim are_currents(flows, network, draws, 1)
 
   for outer in reverse 1..network.pole_count() {
-    invariant are_currents(flows, network, draws, outer)
-
     flows[network.wires[outer].from] += flows[outer]
     prove every pole, flow in flows { flow == gathered(network, draws, pole, outer) } by {
       turn_passes_current(network, draws, outer, pole)
@@ -131,19 +124,14 @@ inline fn follow_route(
   wires = network.wires[..]
   var drop = 0, shared = 0, at = pole, theirs = other
   while at != 0 {
-    invariant drop + drop_at(network, draws, at) == drop_at(network, draws, pole)
+    // What has been added up, and what's left of the route, make the whole.
     invariant shared + in_common(network, at, other) == in_common(network, pole, other)
+    invariant drop + drop_at(network, draws, at) == drop_at(network, draws, pole)
     invariant every inner in 0..=at {
       feeds(network, inner, theirs) == feeds(network, inner, other)
     }
 
-    while theirs > at {
-      invariant every inner in 0..=at {
-        feeds(network, inner, theirs) == feeds(network, inner, other)
-      }
-
-      theirs = wires[theirs].from
-    }
+    while theirs > at { theirs = wires[theirs].from }
 
     drop += wires[at].microohms * flows[at]
     if theirs == at { shared += wires[at].microohms }

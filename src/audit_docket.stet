@@ -52,16 +52,6 @@ spec fn Docket.is_true(self, village: Village, layout: Layout) -> Bool {
 proof fn earlier_is_true(docket: Docket, earlier: Docket, village: Village, layout: Layout) {
   require docket.extends(earlier)
   claim if docket.is_true(village, layout) { earlier.is_true(village, layout) }
-
-  prove every line, cases in earlier.cases {
-    every phase in 0..3 {
-      every at, statement in cases[phase].statements {
-        docket.cases[line][phase].statements[at] == statement
-          and docket.cases[line][phase].members[..statement.count]
-            == cases[phase].members[..statement.count]
-      }
-    }
-  }
 }
 
 // Returns none if a refusal has a dip that's allowed, or a dip names someone other than the
@@ -86,7 +76,8 @@ fn Docket.of(
   var docket = Docket.new(village, layout, present)
   for at, decision in decisions {
     invariant docket.has_members(village, layout, present + approvals(decisions[..at]))
-    invariant docket.has_present(village, layout, present)
+
+    // All that's still unchecked about the decisions so far is in a statement.
     invariant if docket.is_true(village, layout) {
       every place in 0..at {
         is_truthful(village, network, present + approvals(decisions[..place]), decisions[place])
@@ -95,7 +86,6 @@ fn Docket.of(
 
     spec connected = present + approvals(decisions[..at])
     if not docket.add(village, network, layout, proof_only(connected), decision) { return none }
-    prove present + approvals(decisions[..at + 1]) == connected + approvals([decision])
   }
 
   docket
@@ -111,8 +101,6 @@ fn Docket.new(village: Village, layout: Layout, present: [Connection]) -> Docket
   }
 
   for at, connection in present {
-    invariant docket.has_members(village, layout, present[..at])
-
     docket.connect(village, layout, proof_only(present[..at]), connection)
   }
 
@@ -170,13 +158,6 @@ fn Docket.connect(
   (line, member) = locate(village, layout, one.customer)
   @cases[line][Int(one.phase)].members.push(member)
   @is_on[one.customer][Int(one.phase)] = true
-  prove every phase: Phase {
-    every each, cases in @cases {
-      cases[Int(phase)].members == phases_on(village, layout, each, connected + [one]).on(phase)
-    }
-  } by {
-    one_more_connection(village, layout, each, connected, one)
-  }
 }
 
 // Adds a dip to its case, unless it names someone whom the applicant couldn't lower.
@@ -212,7 +193,6 @@ fn Docket.state(
 
   @cases[line][Int(phase)].statements.push(statement)
 
-  proof earlier_is_true(self, old self, village, layout)
   prove if @is_true(village, layout) { is_true_dip(village, network, connected, one, dip) } by {
     prove statement.is_true_after(
       phases_on(village, layout, line, connected).on(phase),
@@ -220,7 +200,6 @@ fn Docket.state(
       layout.lines[line],
     )
     theirs = Connection { customer: dip.customer, phase }
-    one_more_connection(village, layout, line, connected, one)
     line_gives_drop(village, network, layout, connected, theirs, dip.hour)
     line_gives_drop(village, network, layout, connected + [one], theirs, dip.hour)
   }

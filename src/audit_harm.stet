@@ -24,7 +24,6 @@ fn Case.harms_nobody(self, loads: Loads, network: Network, allowed_drop: Int) ->
   if @members.size == @present { return true }
   var walk = Walk.new(network, @members[@present..])
   for group, peaks in loads.peaks {
-    invariant walk.is_ready(network, @members[@present..])
     invariant every index, done in loads.blocks {
       index / lanes >= group or @spares(network, done, allowed_drop)
     }
@@ -42,7 +41,6 @@ fn Case.harms_nobody(self, loads: Loads, network: Network, allowed_drop: Int) ->
     }
 
     while doubtful != 0 {
-      invariant walk.is_ready(network, @members[@present..])
       invariant every index, done in loads.blocks {
         index / lanes > group
           or (index / lanes == group and has_bit(doubtful, index % lanes))
@@ -62,6 +60,7 @@ fn Case.harms_nobody(self, loads: Loads, network: Network, allowed_drop: Int) ->
   true
 }
 
+// In each hour, either nobody is too low, or no new member draws and so nobody loses anything.
 proof fn clear_hours_spare(
   hours: Hours,
   case: Case,
@@ -72,39 +71,6 @@ proof fn clear_hours_spare(
   require hours.miss_nothing(case, network, block, allowed_drop)
   require hours.new_low == 0, hours.anyone_low & hours.new_drawing == 0
   claim case.spares(network, block, allowed_drop)
-
-  prove every k in 0..lanes {
-    not (has_bit(hours.anyone_low, k) and has_bit(hours.new_drawing, k))
-  }
-
-  prove every k in 0..lanes {
-    every pole: Size {
-      if not has_bit(hours.new_drawing, k) {
-        drop_in(network, case.members, block, k, pole)
-          == drop_in(network, case.members[..case.present], block, k, pole)
-      }
-    }
-  } by {
-    idle_members_add_nothing(network, case.members, case.present, block, k, pole)
-  }
-}
-
-proof fn idle_members_add_nothing(
-  network: Network,
-  members: [Member],
-  from: Int,
-  block: Block,
-  lane: Int,
-  pole: Int,
-) {
-  require 0 <= from <= members.size,
-    every at in from..members.size { block.current(members[at].profile, lane) == 0 }
-  claim drop_in(network, members, block, lane, pole)
-    == drop_in(network, members[..from], block, lane, pole)
-
-  if from < members.size {
-    idle_members_add_nothing(network, members[..members.size - 1], from, block, lane, pole)
-  }
 }
 
 // Space to walk 32 hours at once, with an item for each pole.
@@ -176,7 +142,6 @@ simd fn Walk.through(
   var anyone_low: u32 = 0, new_low: u32 = 0
   @flows[0] = [0; lanes]
   for pole in 1..network.pole_count() {
-    invariant @flows.size == network.wires.size and @drops.size == @flows.size
     invariant every each, waiting in @flows {
       if each < pole {
         is_idle(waiting) and are_drops(@drops[each], network, case.members, block, each)

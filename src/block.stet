@@ -6,7 +6,7 @@ import masks
 import cpu/simd512
 import ./network { Milliamps, max_total_milliamps }
 import ./scale { Factor, Scale, scaled, table_watts }
-import ./supply { Supply, more_watts_take_more }
+import ./supply { Supply }
 
 pub const lanes = 32
 

@@ -104,8 +104,6 @@ pub proof fn one_more_connection(
     } else {
       before
     }
-
-  prove (connections + [one])[..connections.size] == connections
 }
 
 // A customer's drop can be worked out from their own line alone.
@@ -165,7 +163,6 @@ pub proof fn connections_add_up(
     connections_add_up(village, layout, line, phase, present, earlier)
     one_more_connection(village, layout, line, earlier, last)
     one_more_connection(village, layout, line, present + earlier, last)
-    prove earlier + [last] == added and present + earlier + [last] == present + added
   }
 }
 
@@ -182,8 +179,6 @@ pub proof fn connection_is_member(
 
   (earlier, last) = (connections[..connections.size - 1], connections[connections.size - 1])
   if last != one { connection_is_member(village, layout, earlier, one) }
-  one_more_connection(village, layout, line_of(village, layout, one.customer), earlier, last)
-  prove earlier + [last] == connections
 }
 
 pub proof fn waiting_keeps_order(

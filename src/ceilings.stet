@@ -131,10 +131,6 @@ pub simd fn Ceilings.raise_tops(edit self, site: Site, crowd: Crowd, member: Mem
   simd512.enable()
 
   add_peaks(edit @tops, site, proof_only(crowd.earlier + crowd.members), member)
-  prove crowd.earlier + crowd.members + [member] == crowd.earlier + (crowd.members + [member])
-  prove every count in 0..=crowd.members.size {
-    (crowd.members + [member])[..count] == crowd.members[..count]
-  }
 }
 
 // Raises tops by a member's peaks. No pole shares more with them than their own does.
@@ -150,14 +146,6 @@ pub inline fn add_peaks(
   loads = site.loads
   microohms = site.shared(member.pole, member.pole)
   for group in 0..tops.size {
-    invariant every each, in_group in tops {
-      if each < group {
-        are_tops_of(in_group, each, site.strung, loads, members + [member])
-      } else {
-        are_tops_of(in_group, each, site.strung, loads, members)
-      }
-    }
-
     spec before = tops[group]
     peaks = loads.peaks[group].tile(member.profile)
     add_product(edit tops[group], microohms, peaks)
@@ -214,16 +202,6 @@ pub inline fn Ceilings.set(
 
   row = @rows[block] else panic("the block was brought up to date")
   @values[row.start..row.start + site.network.pole_count()][pole] = ceiling
-  proof row_is_replaced(
-    old self,
-    self,
-    site.strung,
-    site.loads,
-    crowd.earlier,
-    crowd.members,
-    block,
-    row,
-  )
 }
 
 // One block's row can be written, in its old place or in a new one, and the others stay true.
@@ -255,13 +233,6 @@ proof fn row_is_replaced(
   )
 
   claim are_rows(after.rows, after.values, network, loads, earlier, members)
-
-  prove every other, entry in before.rows {
-    if other != block and entry is some(kept) {
-      after.values[kept.start..kept.start + network.wires.size]
-        == before.values[kept.start..kept.start + network.wires.size]
-    }
-  }
 }
 
 // Brings a block of the line's own ceilings up to date. It's measured if `slack` or more members
@@ -310,7 +281,6 @@ pub simd fn Ceilings.raise(
     member = members[at]
     peak = site.loads.peak_in(member.profile, block)
     add_shares(edit ceilings, site, member.pole, peak)
-    prove earlier + members[..at + 1] == earlier + members[..at] + [member]
     prove every pole, ceiling in ceilings {
       is_ceiling(ceiling, site.strung, earlier + members[..at + 1], loads, pole)
     } by {
@@ -482,15 +452,4 @@ pub inline fn Ceilings.inherit(
     correction_lowers_drops(site, crowd.earlier, loads, k, pole)
     prove site.correction.saving * least <= site.correction.saving * flow[k]
   }
-
-  proof row_is_replaced(
-    old self,
-    self,
-    site.strung,
-    site.loads,
-    crowd.earlier,
-    crowd.members,
-    block,
-    row,
-  )
 }

@@ -181,7 +181,6 @@ pub proof fn restringing_saves(
 
   if 0 < pole < before.wires.size {
     restringing_saves(before, after, wire, saving, before.wires[pole].from, other)
-    restringing_keeps_routes(before, after, wire, saving, pole, other)
   }
 }
 

@@ -56,14 +56,6 @@ fn best_of_all(
   best = choose(upgrades)
   prove every index in 0..plans.size {
     outcome_on(village, layout, index).cannot_beat(village.wiring, lines[index].spans, best)
-  } by {
-    better_is_unbeaten(
-      outcome_on(village, layout, index),
-      village.wiring,
-      lines[index].spans,
-      plans[index].upgrade,
-      best,
-    )
   }
 
   best

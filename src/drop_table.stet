@@ -120,10 +120,6 @@ pub fn DropTable.add(edit self, site: Site, member: Member) {
     @members == old @members and @added == old @added + [member]
   }
 
-  prove every product in @products {
-    (@members + [member])[..product.count] == @members[..product.count]
-  }
-
   if @restrung is none { @members.push(member) } else { @added.push(member) }
 }
 

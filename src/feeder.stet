@@ -131,11 +131,6 @@ pub fn Feeder.start_trial(edit self, site: Site) {
 
   @witnesses = Witnesses {}
   for witness in reverse before.witnesses.cells {
-    invariant @table.serves(site)
-      and @table.members == old @table.members
-      and @table.added.is_empty()
-    invariant @witnesses.are_true(site, @table.members)
-
     drop = @table.drop_at(site, witness.pole, witness.slot)
     @witnesses.remember(Witness { ..witness, drop })
   }
@@ -239,8 +234,6 @@ inline fn highest_blocks(
   ceilings.tighten_tops(site, members, edit scratch)
   var blocks = List<Size>(), drop = floor + 1
   for group in 0..site.loads.peaks.size {
-    invariant ceilings.hold(site.network, site.loads, [], members)
-    invariant drop > floor and (drop == floor + 1 or not blocks.is_empty())
     invariant every index, done in site.loads.blocks {
       index / lanes >= group
         or is_ceiling(

@@ -56,7 +56,6 @@ pub proof fn follows_ohms_law(
   draws = draws_of(members, block, lane)
   if members.size > 0 {
     follows_ohms_law(network, members[..members.size - 1], block, lane, pole)
-    prove draws[..draws.size - 1] == draws_of(members[..members.size - 1], block, lane)
     circuit.last_draw_adds(network, draws, pole)
   } else {
     circuit.nothing_drawn(network, draws, pole)
@@ -150,10 +149,6 @@ pub proof fn peaks_give_ceiling(
 
   if members.last() is some(last) {
     peaks_give_ceiling(network, members[..members.size - 1], block, peaks, lane, pole)
-    shared = in_common(network, pole, last.pole)
-    prove every k in 0..lanes {
-      shared * block.current(last.profile, k) <= shared * peaks.current(last.profile, lane)
-    }
   }
 }
 
@@ -180,8 +175,6 @@ pub proof fn member_raises_ceiling(
   )
 
   sharing_is_mutual(network, pole, member.pole)
-  shared = in_common(network, pole, member.pole)
-  prove every k in 0..lanes { shared * block.current(member.profile, k) <= shared * peak }
 }
 
 pub proof fn member_raises_top(
@@ -202,7 +195,6 @@ pub proof fn member_raises_top(
   } by {
     member_raises_ceiling(limit, network, members, block, pole, member, peak)
     shares_at_most_its_route(network, member.pole, pole, member.pole)
-    prove in_common(network, member.pole, pole) * peak <= own * peak
   }
 }
 

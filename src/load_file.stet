@@ -165,8 +165,6 @@ fn read_blocks(
 
   var batch = Batch {}, rows = Rows.new(profiles.size), buffer = List<u8>()
   for hours in blocks {
-    invariant are_covered(scale.supply, profiles, batch.packed)
-
     for lane, hour in hours {
       size = bounds[hour + 1] - bounds[hour]
       buffer.grow_to(margin + size + margin, 0)

@@ -73,8 +73,6 @@ pub fn Loads.new(
     pack_peaks(scale, profiles, packed[group * lanes..].first_items(lanes))
   })
 
-  prove every index, each in packed { each.0.is_under(peaks[index / lanes], index % lanes) }
-
   var slots = List<Slot>(), blocks = List<Block>()
   for block, in_block in hours {
     for lane, hour in in_block {
@@ -127,7 +125,6 @@ fn pack_hours(
 
   var rows = Rows.new(profiles.size)
   for lane, hour in hours {
-    invariant rows.width == profiles.size and is_set_up_to(rows, scale, watts, hours, lane, 0)
     invariant every done in 0..lane { hours[done] < watts.size }
 
     for column, load in watts[hour] {

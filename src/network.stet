@@ -96,6 +96,7 @@ pub fn Network.walk(self, draws: [Draw]) -> List<Int> {
 
   var drops = List.filled(@wires.size, 0)
   for pole in 1..@wires.size {
+    // A pole comes after the one that feeds it, so that one's drop is done.
     invariant every each in 0..pole { drops[each] == drop_at(self, draws, each) }
 
     wire = @wires[pole]

@@ -71,12 +71,9 @@ pub fn Occupancy.add(
   var pole = network.wires[member.pole].from
   while pole != plant and not @is_passed[pole] {
     invariant pole < member.pole and feeds(network, pole, member.pole) and @tips.has(member.pole)
-    invariant are_led_to_tips(network, @tips, @firsts, @is_passed)
 
     prove every inner: Size {
       if feeds(network, inner, pole) { feeds(network, inner, member.pole) }
-    } by {
-      feeding_is_transitive(network, inner, pole, member.pole)
     }
 
     @is_passed[pole] = true

@@ -18,7 +18,7 @@ import ./rules {
   all_state_the_worst, approvals, are_truthful, harms_nobody, is_lowest, lists_the_low,
   one_more_decision,
 }
-import ./upgrade { Outcome, Upgrade, best_upgrade, better_is_unbeaten, choose }
+import ./upgrade { Outcome, Upgrade, best_upgrade, choose }
 import ./upgrade_by_line {
   is_best_upgrade, line_offers, offer_states_the_worst, outcome_on, upgraded,
 }

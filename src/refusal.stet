@@ -52,7 +52,6 @@ pub fn hopes_for(site: Site, pole: Size, refusals: [Refusal]) -> List<Int?> {
   claim every place, refusal in refusals { refusal.has_hope(site.network, pole, result[place]) }
 
   end = site.ends[pole]
-  prove every other: Size { feeds(site.network, pole, other) == (pole <= other < end) }
   refusals.map(refusal => {
     var least: Int? = none
     for reason in refusal.reasons {

@@ -174,14 +174,6 @@ pub fn Rows.pack(edit self, scale: Scale, profiles: [u32]) -> (Block, Peaks) {
     }
   } by {
     small_load_is_exact(self, scale, block, profiles[column], column, lane, most)
-    more_watts_take_more(scale.supply, @watts(lane, column), found.watts[column])
-  }
-
-  prove every column in wide_columns {
-    every lane in 0..lanes {
-      block.current(profiles[column], lane) == @current(scale.supply, lane, column)
-        and @current(scale.supply, lane, column) <= found.current(scale.supply, column)
-    }
   }
 
   @large.clear()
@@ -212,9 +204,6 @@ proof fn small_load_is_exact(
       == rows.watts(byte, column)
         + if block.step == lanes { 0 } else { 16 * rows.watts(16 + byte, column) }
   }
-
-  prove byte_at(block.watts, profile * block.step + 0) != wide_mark
-  prove watts_at(block.watts, profile * block.step, block.step, lane) == rows.watts(lane, column)
 }
 
 // Says whether no load in a block is above its peak, and the block has no others.
@@ -273,11 +262,7 @@ fn Rows.peak_watts(self) -> List<u8> {
   }
 
   var peaks = List.filled(@width.round_up(strip), u8(0))
-  for at, large in @large {
-    invariant every earlier in @large[..at] { byte_at(peaks, earlier.column) == 255 }
-
-    peaks[large.column] = 255
-  }
+  for large in @large { peaks[large.column] = 255 }
 
   find_peaks(@ones, @hundreds, @stride, edit peaks)
   peaks[@width..].fill(0)
@@ -290,8 +275,6 @@ fn mark_wide(edit watts: [u8], profiles: [u32], step: Step, columns: [u32]) {
   claim is_marked(watts, old watts, profiles, step, columns)
 
   for index, column in columns {
-    invariant is_marked(watts, old watts, profiles, step, columns[..index])
-
     at = Int(profiles[column]) * step
     watts[at] = wide_mark
     watts.store_le32(at + 4, u32(index))
@@ -329,7 +312,6 @@ fn Rows.wide_tiles(self, scale: Scale, columns: [u32]) -> List<Tile> {
 
   var tiles = columns.map(column => @wide_tile(scale, column))
   for at, large in @large {
-    invariant tiles.size == columns.size and every tile in tiles { is_within_limit(tile) }
     invariant every each, column in columns {
       every lane in 0..lanes {
         tiles[each][lane]
@@ -378,8 +360,6 @@ simd fn columns_above(peaks: [u8], most: u8) -> List<u32> {
 
   var columns = List<u32>()
   for at in 0..peaks.size by strip {
-    invariant lists_those_above(columns, peaks, most, at)
-
     window = peaks[at..][..strip]
     var above = masks.bitmask_x64(k => window[k] > most)
     spec var from = 0
@@ -414,11 +394,6 @@ simd fn find_peaks(ones: [u8], hundreds: [u8], stride: Size, edit peaks: [u8]) {
   simd512.enable()
 
   for lane in 0..lanes {
-    invariant every column, peak in peaks {
-      peak >= (old peaks)[column]
-        and every done in 0..lane { peak >= capped(ones, hundreds, done * stride + column) }
-    }
-
     spec before = peaks
     for at in 0..peaks.size by strip {
       invariant every column, peak in peaks {

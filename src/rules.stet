@@ -208,6 +208,4 @@ pub proof fn one_more_decision(
     } else {
       present + approvals(earlier)
     }
-
-  prove every place in 0..=earlier.size { (earlier + [last])[..place] == earlier[..place] }
 }

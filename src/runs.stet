@@ -17,6 +17,7 @@ pub fn run_ends(network: Network) -> List<Size> {
   count = network.pole_count()
   var ends = List.filled(count, count)
   for pole in 1..count {
+    // The runs on the last pole's route are still open.
     invariant ends.size == count and are_ends_before(network, ends, pole, pole - 1)
 
     // This pole ends the runs of those on the last one's route, back to where it branches off.

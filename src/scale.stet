@@ -40,15 +40,9 @@ pub fn Scale.new(supply: Supply) -> Scale {
   var factor: Factor = 0, most_watts: u8 = 0
   below = (100_000 << 17) / supply.minimum.units
   for nearest in [below, below + 1] {
-    invariant most_watts < 255 and is_exact(supply, factor, most_watts)
-
     tried = Factor.of(nearest) else continue
     var exact: u8 = 0
-    while exact < 254 and scaled(exact + 1, tried) == currents[exact + 1] {
-      invariant exact < 255 and is_exact(supply, tried, exact)
-
-      exact += 1
-    }
+    while exact < 254 and scaled(exact + 1, tried) == currents[exact + 1] { exact += 1 }
 
     if exact > most_watts { (factor, most_watts) = (tried, exact) }
   }

@@ -89,9 +89,7 @@ inline fn targets_for(site: Site, applicant: Member, tips: [Size]) -> List<Targe
   var targets = List<Target>()
   targets.reserve(1 + tips.size)
   targets.push(Target { pole: own, microohms: site.shared(own, own) })
-  for at, pole in tips {
-    invariant are_targets(targets, site, applicant, tips[..at])
-
+  for pole in tips {
     if pole != own {
       targets.push(Target { pole, microohms: site.shared(own, pole) })
     }
@@ -134,14 +132,12 @@ simd fn Feeder.search_year(edit self, site: Site, edit search: Search, edit scra
   @search_block(site, first, edit search, edit scratch)
 
   for group, bound in bounds {
-    invariant @still_serves(old self, site) and search.is_right(site, members, @occupancy.tips)
     invariant every index, done in site.loads.blocks {
       (index != first and index / lanes >= group) or search.is_done_with(site, members, done)
     }
 
     var reached = u64(reaching(bound, search.worst.drop))
     while reached != 0 {
-      invariant @still_serves(old self, site) and search.is_right(site, members, @occupancy.tips)
       invariant every index, done in site.loads.blocks {
         (index != first
             and (index / lanes > group
@@ -203,7 +199,6 @@ simd fn Feeder.search_block(
   if search.targets[likeliest].bound >= search.worst.drop {
     @search_pole(site, search.targets[likeliest].pole, block, edit search)
     for index in 0..count {
-      invariant @still_serves(old self, site) and @ceilings.allow_for(block, @crowd().members)
       invariant search.worst.is_found(site, members, applicant)
         and search.worst.drop >= old search.worst.drop
       invariant every done in 0..count {
@@ -257,18 +252,10 @@ inline fn set_bounds(
 
   var highest = Int.min_value(), likeliest: Size = 0
   for index in 0..count {
-    invariant every each, target in targets {
-      target.pole == (old targets)[each].pole and target.microohms == (old targets)[each].microohms
-    }
-
     invariant if index == 0 {
       likeliest == 0 and highest == Int.min_value()
     } else {
       likeliest < index and highest == targets[likeliest].bound
-    }
-
-    invariant every done in 0..index {
-      targets[done].has_bound(ceilings, peak) and targets[done].bound <= highest
     }
 
     edit target = targets[index]
@@ -331,7 +318,6 @@ proof fn tips_are_lowest(
     drop_in(site.strung, members, block, lane, member.pole) <= limit
   } by {
     if tips.first_where(tip => feeds(site.network, member.pole, tip)) is some(tip) {
-      correction_is_right(site, member.pole, tip)
       drops_grow_outward(site.strung, members, block, lane, member.pole, tip)
     }
   }

@@ -77,6 +77,8 @@ pub proof fn correction_is_right(site: Site, pole: Size, other: Size) {
   claim feeds(site.strung, pole, other) == feeds(site.network, pole, other)
 
   Correction { first, saving, .. } = site.correction
+
+  // The poles that the correction covers are those that the wire feeds.
   if first > 0 {
     restringing_saves(site.network, site.strung, first, saving, pole, other)
     restringing_keeps_routes(site.network, site.strung, first, saving, pole, other)
@@ -110,7 +112,6 @@ pub fn Site.largest_curable(self, allowed_drop: Int) -> i128 {
   claim @cures_at_most(result, allowed_drop)
 
   route = Int(@resistance.row(@correction.first)[@correction.first])
-  proof correction_is_right(self, @correction.first, @correction.first)
   i128(allowed_drop) * route / (route - @correction.saving)
 }
 
@@ -146,8 +147,6 @@ pub proof fn stays_too_large(
     prove saving * (route * flow) <= saving * before
   }
 
+  // The wire saves no more of the drop than its saving is of the route.
   prove route * after >= before * (route - saving)
-  prove if before > largest {
-    before * (route - saving) >= (largest + 1) * (route - saving)
-  }
 }

@@ -33,11 +33,6 @@ pub spec fn Supply.milliamps_for(self, watts: Int) -> Int {
   (watts * 100_000 + @minimum.units - 1) / @minimum.units
 }
 
-pub proof fn more_watts_take_more(supply: Supply, watts: Int, more: Int) {
-  require 0 <= watts <= more
-  claim supply.milliamps_for(watts) <= supply.milliamps_for(more)
-}
-
 // Returns the current for a load, or none if that's too large to model. It's worked out at the
 // minimum voltage and rounded up, so it's the most that the load takes at any allowed voltage.
 pub fn Supply.current(self, watts: u32) -> Milliamps? {

@@ -44,13 +44,6 @@ simd fn turn(
 
   var tiles = [[u8(0); 16]; strip]
   for at in 0..profiles.size by strip {
-    invariant every column in 0..min(at, profiles.size) {
-      every byte in 0..step {
-        byte_at(watts, profiles[column] * step + byte)
-          == stored_byte(ones, hundreds, stride, step, column, byte)
-      }
-    }
-
     for half in 0..step / 16 {
       invariant every column in 0..min(at + strip, profiles.size) {
         every byte in 0..if column < at { step } else { 16 * half } {
@@ -107,10 +100,6 @@ inline fn transpose(rows: [[u8; strip]; 16], edit tiles: [[u8; 16]; strip]) {
   }
 
   for row in 0..16 {
-    invariant every column in 0..strip {
-      column % 16 >= row or every k in 0..16 { tiles[column][k] == rows[k][column] }
-    }
-
     for square in 0..4 {
       invariant every column in 0..strip {
         if column % 16 < row or (column % 16 == row and column / 16 < square) {

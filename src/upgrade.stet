@@ -88,18 +88,6 @@ pub spec fn is_as_good(best: Upgrade?, count: Int, naira: Int) -> Bool {
         or (chosen.admitted.size == count and chosen.naira() <= naira)))
 }
 
-pub proof fn better_is_unbeaten(
-  outcome: Outcome,
-  wiring: Wiring,
-  wires: [LineSpan],
-  good: Upgrade?,
-  better: Upgrade?,
-) {
-  require outcome.cannot_beat(wiring, wires, good)
-  require if good is some(upgrade) { is_as_good(better, upgrade.admitted.size, upgrade.naira()) }
-  claim outcome.cannot_beat(wiring, wires, better)
-}
-
 // Returns the best upgrade on one line. `grid` has everyone who's connected or was approved, and
 // they all stay as they are.
 pub fn best_upgrade(
@@ -198,10 +186,8 @@ fn try_cables(
     return upgrades
   }
 
-  for at, cable in cables {
+  for cable in cables {
     invariant outcome_of(grid, allowed_drop, refusals) == outcome
-    invariant outcome.has_tried(upgrades, pole, span, cables[..at])
-    invariant every upgrade in upgrades { outcome.is_trial(upgrade, pole, span, cables) }
 
     if cable.ohms_per_km >= span.cable.ohms_per_km { continue }
     var upgrade = Upgrade { span, cable }

@@ -83,6 +83,5 @@ pub proof fn wire_loses(flow: Tile, network: Network, members: [Member], block: 
       == drop_in(network, members, block, k, wire.from) + wire.microohms * flow[k]
   } by {
     follows_ohms_law(network, members, block, k, pole)
-    follows_ohms_law(network, members, block, k, wire.from)
   }
 }

@@ -53,8 +53,6 @@ pub inline fn Witnesses.floor(
 
   var floor = 0
   for witness in @cells {
-    invariant 0 <= floor <= worst_drop(site.strung, members, applicant, site.loads.blocks)
-
     proof one_drop_is_floor(
       site.strung, members, applicant, site.loads.blocks, witness.slot.block, witness.slot.lane,
       witness.pole,

@@ -116,7 +116,4 @@ pub proof fn one_drop_is_floor(
     drop_in(network, members + [applicant], blocks[block], lane, pole)
       <= worst_drop(network, members, applicant, blocks)
   }
-
-  worst = worst_drop(network, members, applicant, blocks)
-  prove fits_at(worst, network, members, applicant, blocks[block], pole)
 }
