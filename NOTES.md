@@ -16,6 +16,8 @@
 5. Each refusal names a customer and an hour, and that customer really would be too low in that hour.
 6. The recommended upgrade really admits the applicants that it names, takes no approval away, and no other upgrade of one wire admits more.
 7. Rounding never makes the grid look better than it is.
+8. An approval's "at worst" is the worst voltage on its phase, as defined below.
+9. Everyone who is too low already is listed, with their worst hour, and nobody else is.
 
 ## Other rules
 - Exactly the minimum voltage is allowed.
@@ -24,7 +26,7 @@
 - A phase's worst voltage is the lowest of the applicant's own in any hour, and of anyone else's in an hour when the applicant lowers it. The phase where that's highest is chosen, and a tie goes to A, then B.
 - If several customers or hours are equally low, the report names the applicant, or else the customer who's listed first, and then the earliest hour.
 - An upgrade's price is its length times the new cable's price. Of upgrades that admit as many for the same price, the first in wires.csv is chosen, and then the first in cables.csv.
-- Customers who are too low already are listed, each with their worst hour.
+- Customers who are too low already are listed in the order of customers.csv.
 - A modeled voltage of zero or less is shown as "no voltage left".
 - Customers, cables, loads and hours each need a name of their own. Names are case-sensitive, spaces around them are ignored, and control characters are refused.
 - Extra columns are ignored, except in loads.csv, where each is a load. That file needs at least one hour, and a blank or negative load is refused.

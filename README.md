@@ -42,24 +42,30 @@ A load lowers another customer's voltage by its current times the resistance of 
 Each line out of the plant has its own table of shared resistance, and is planned on its own core. The loads are stored in blocks of 32 hours, each the same time on 32 days. A drop in the report is a row of the table times a block's currents, with SIMD. Few of those products are needed: each phase keeps a ceiling on its drops in every block, and a block whose ceiling is below the worst drop so far is passed over. The answers are those of multiplying everything out.
 
 ## How sure it is
-**Proved**
-- The plain walk along the wires gives the drop that Ohm's law does, for any tree and any currents. The program doesn't run that walk, but the tests compare its code with it.
-- A line's table has the resistance that each two poles share, and in exact arithmetic, that resistance times the currents is the same drop.
-- Every applicant gets one decision, and the decisions are in waiting order.
-- Of the phases whose worst drop was worked out, an applicant gets one with the most room, and gets none only if none has any. Ruling out the other phases is only tested.
-- Of the upgrades that were tried on a line, the one that's chosen admits the most, and is the cheapest that does. The same goes for the choice among the lines.
-- Converting watts rounds the current up. Storing it is only tested. Converting a drop rounds the voltage down, and gives less than the minimum just when the drop is too large.
+The spec's rules are written out in src/rules.stet, for the whole village and by Ohm's law. `Plan.of` claims them, and the report can only be given a plan that keeps them. The proofs start from the village as it was read, and end at the plan, before it's put into words. They cover every run that prints a plan, but don't show that a run won't panic.
 
-**Checked on every run,** for the decisions and for the upgrade, by a walk along the wires that uses neither the table nor the ceilings. If a check fails, the program panics and prints no plan.
+**Checked on every run, by a check that's proved.** The audit walks along the wires, and uses neither the table nor the ceilings. If it fails, the program panics and prints no plan. It's proved to pass only a plan in which these hold, for the decisions and for the upgrade:
 - No approved connection pushes anyone below the minimum in any hour.
-- The drop in each approval and refusal is the walk's, and each refusal names a customer who'd really be too low in that hour.
+- The drop in each approval and refusal is real. On each phase, a refusal names the applicant or someone they'd lower, who'd really be too low in that hour. So nobody is refused who could be connected without harm.
+
+**Proved, without relying on the audit**
+- Every applicant gets one decision, in waiting order, and it takes no account of anyone behind them.
+- An approval's "at worst" is the worst: in no hour is the applicant lower, or anyone whom they lower then. That goes for the upgrade's approvals too.
+- The list of those who are too low already has all of them and nobody else, each with their largest drop and an hour that has it.
+- The phases and the upgrade are those of a model (src/line_model.stet) that looks at every pole of a line in every stored hour. An applicant gets the phase with the most room, and is refused only if none has any. No upgrade of one wire admits more, or as many for less. So no floor, ceiling or skipped trial changes those answers.
+- The SIMD product of the table and the currents is the drop that Ohm's law gives, also with a wire restrung, and so is the plain walk. A sum that didn't fit would panic, and not wrap.
+- A line by itself has the drops that it has in the whole village.
+- Packing loads changes no current, and no stored peak is too low. The watts that the plain reader of loads.csv has read for an hour are stored as that hour's current.
+- Converting watts rounds the current up. Converting a drop rounds the voltage down, and gives less than the minimum just when the drop is too large.
+
+Those proofs rely on a few small checks that run each time, and panic if they fail: that each hour and each column of loads has its own place, that a large load has room, that the poles beyond a wire are numbered in one run, that a search found someone, and that the hour named for someone who's too low already has their drop.
 
 **Only tested**
-- That check itself, which is compared with a plain one that's proved to pass no harmful plan. It relies on the same stored loads and peaks, and the same split into lines, as the search does.
-- The SIMD multiplication, the ceilings and the split into lines, against the plain walk.
-- Finding each phase's worst drop, and that the search misses no better upgrade. Both are compared with a slow model that tries everything.
-- The quick reader of loads.csv, against the plain one, on good files and damaged ones.
-- Reading the other files, looking up each customer's pole and load, listing who's too low already, and wording the report. test/year.py checks a whole year's report against a walk of its own, and test/town.py checks that the town's report hasn't changed.
+- That a good village gets a plan and not a panic, even at the largest resistance and current that are allowed. The audit is compared with a plain one, to see that it refuses no good plan.
+- Reading the files: their numbers, each wire's resistance from its cable and length, and each customer's pole and load. The quick reader of loads.csv is compared with the plain one, on good files and damaged ones.
+- That the spare places in the last block only repeat a real hour.
+- Which customer, hour or upgrade is named when several tie, and that those who are too low already are listed once each, in order. These are compared with a slow model that tries everything.
+- Wording the report. test/year.py checks a whole year's report against a walk of its own, and test/town.py checks that the town's report hasn't changed.
 
 ## Speed
 These are for 8,760 hours and a column of loads for each household, on four cores with AVX-512. They include reading the files and checking the plan. The town is from `python3 test/make_town.py tmp/town`, and has 121 MB of loads. The others are from test/make_village.py.
