@@ -33,6 +33,11 @@ test "a bad customer is named" {
     == "waiting.csv, line 2: Ada is listed twice"
 }
 
+test "a no-break space after a name doesn't make it someone else's" {
+  expect mistake_in(Sketch { customers: "Ada,far,A,home\n", waiting: "Ada\u{a0},near,home\n" })
+    == "waiting.csv, line 2: Ada is listed twice"
+}
+
 test "a load that's missing, negative or not whole is refused" {
   watts = each("", "-1", "1.5", "many", "4294967296")
   expect mistake_in(Sketch { loads: "hour,home\nnoon,{watts}\n" })
