@@ -1,3 +1,4 @@
+import sim
 import system { FakeDisk }
 import ./plan { Plan }
 import ./samples { Sketch, any_sketch }
@@ -6,8 +7,10 @@ with Fs, Disk, FileInfo, FileControl = FakeDisk.new()
 
 const usual = Supply { source: 210, minimum: 200 }
 
-fn save(sketch: Sketch) {
-  Sheets { cables, wires, loads: table, customers, waiting } = sketch.sheets()
+fn save(sketch: Sketch) { save_sheets(sketch.sheets()) }
+
+fn save_sheets(sheets: Sheets) {
+  Sheets { cables, wires, loads: table, customers, waiting } = sheets
   io.make_folders("village")
   for each_sheet in [cables, wires, table, customers, waiting] {
     io.save("village/{each_sheet.file}", each_sheet.text)
@@ -24,6 +27,42 @@ test "the quick reader takes a good folder, and its plan is the plain reader's" 
   save(sketch)
   read = read_quickly(usual, "village") else panic("nothing is wrong")
   expect Plan.of(read) == Plan.of(sketch.village())
+}
+
+// Puts spaces of any kind around each cell that isn't a number, including the headings.
+fn padded(plain: Sheet) -> Sheet {
+  spaces = ["", "", " ", "\t", "\u{a0}", " \u{a0} ", "\u{2009}", "\u{202f}", "\u{3000}"]
+  lines = plain.text.lines().map(
+    line => line.split(',')
+      .map(cell => {
+        if cell.to_float() is none {
+          "{sim.one_of(spaces)}{cell}{sim.one_of(spaces)}"
+        } else {
+          "{cell}"
+        }
+      })
+      .join(",")
+  )
+
+  Sheet { file: plain.file, text: lines.join("\n") }
+}
+
+test "spaces around names and headings change nothing, for either reader" (size: u8) {
+  plain = any_sketch(size).sheets()
+  save_sheets(plain)
+  expected = read_quickly(usual, "village") else panic("nothing is wrong")
+
+  spaced = Sheets {
+    cables: padded(plain.cables),
+    wires: padded(plain.wires),
+    loads: padded(plain.loads),
+    customers: padded(plain.customers),
+    waiting: padded(plain.waiting),
+  }
+
+  save_sheets(spaced)
+  expect Village.read(usual, spaced) == Village.read(usual, plain)
+  expect read_quickly(usual, "village") == expected
 }
 
 test "the total current still has its limit" {
