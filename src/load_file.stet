@@ -9,7 +9,7 @@ import ./cells { margin, read_cells }
 import ./load_sheet { LoadSheet, read_heading, read_watts }
 import ./loads { Loads, group_hours }
 import ./scale { Scale }
-import ./sheet { Sheet, is_name }
+import ./sheet { Name, Sheet }
 import ./supply { Supply }
 
 type Doubt {}
@@ -169,9 +169,8 @@ fn read_blocks(
       size = bounds[hour + 1] - bounds[hour]
       buffer.grow_to(margin + size + margin, 0)
       if file.read_at(bounds[hour], edit buffer[margin..margin + size]) != size { fail Doubt {} }
-      label = read_row(edit rows, scale, lane, edit buffer, margin + size)
-      if not is_name(label) { fail Doubt {} }
-      batch.labels.push((hour, label))
+      label = read_row(edit rows, scale, lane, edit buffer, margin + size) else fail Doubt {}
+      batch.labels.push((hour, label.value))
     }
 
     batch.packed.push(rows.pack(scale, profiles))
@@ -180,15 +179,15 @@ fn read_blocks(
   batch
 }
 
-// Reads the row in `buffer[margin..end]`, and returns its label.
-fn read_row(edit rows: Rows, scale: Scale, lane: Lane, edit buffer: [u8], end: Size) -> Text {
+// Reads the row in `buffer[margin..end]`, and returns its label if that's a name.
+fn read_row(edit rows: Rows, scale: Scale, lane: Lane, edit buffer: [u8], end: Size) -> Name? {
   var from = margin, to = end
   while line_ending_at_start(buffer[from..to]) is some(size) { from += size }
   while line_ending_at_end(buffer[from..to]) is some(size) { to -= size }
 
   if buffer[from..to].find_in(ascii_set(",\"\r\n")) is some(size) and buffer[from + size] == ',' {
     if read_cells(edit rows, scale, lane, edit buffer, from + size + 1, to) {
-      return (buffer[from..from + size].utf8() else fail Doubt {}).trim()
+      return Name.read(buffer[from..from + size].utf8() else fail Doubt {})
     }
   }
 
@@ -204,7 +203,7 @@ fn line_ending_at_end(text: [u8]) -> Size? {
 }
 
 // Reads a row that has quotes, spaces or signs.
-fn read_odd_row(edit rows: Rows, scale: Scale, lane: Lane, text: Str) -> Text {
+fn read_odd_row(edit rows: Rows, scale: Scale, lane: Lane, text: Str) -> Name? {
   // The blank line keeps a byte-order mark from being dropped, as it is at the start of a file.
   [cells] = csv.rows("\n{text}\n", ',') else fail Doubt {}
   if cells.size != 1 + rows.width or text.ends_with("\r") { fail Doubt {} }
@@ -212,5 +211,5 @@ fn read_odd_row(edit rows: Rows, scale: Scale, lane: Lane, text: Str) -> Text {
     if not rows.set(scale, lane, column, read_watts(cell) else fail Doubt {}) { fail Doubt {} }
   }
 
-  cells[0].trim()
+  Name.read(cells[0])
 }

@@ -2,7 +2,7 @@
 import csv
 import ./loads { Loads }
 import ./scale { Scale }
-import ./sheet { Sheet, is_name }
+import ./sheet { Name, Sheet }
 import ./supply { Supply }
 
 // `hours` and `names` are what the file calls each hour and each profile.
@@ -15,16 +15,13 @@ pub fn LoadSheet.read(supply: Supply, sheet: Sheet) -> LoadSheet {
   var (reader, names) = read_heading(sheet)
   var hours = Set<Text>(), rows = List<List<u32>>()
   while sheet.advance(edit reader) {
-    hour = reader.row[0].trim()
-    if not is_name(hour) {
-      fail sheet.mistake(reader.line, "hour: can't be blank or have control characters")
-    }
-
-    if hours.has(hour) {
+    hour = Name.read(reader.row[0])
+      else fail sheet.mistake(reader.line, "hour: can't be blank or have control characters")
+    if hours.has(hour.value) {
       fail sheet.mistake(reader.line, "the hour {hour} is listed twice")
     }
 
-    hours.add(hour)
+    hours.add(hour.value)
     var row = List<u32>()
     for column, name in names {
       watts = read_watts(reader.row[column + 1]) else fail sheet.mistake(
@@ -48,7 +45,7 @@ pub fn LoadSheet.read(supply: Supply, sheet: Sheet) -> LoadSheet {
 pub fn read_heading(sheet: Sheet) -> (csv.Reader, List<Text>) {
   reader = sheet.reader()
   if reader.names.first() != "hour" { fail sheet.mistake(none, "the first column has to be hour") }
-  if not reader.names.all(name => is_name(name)) {
+  if reader.names.any(name => Name.read(name) is none) {
     fail sheet.mistake(none, "a heading can't be blank or have control characters")
   }
 

@@ -67,7 +67,7 @@ test "the longest route and the largest total current overflow nothing" {
   }.village()
 
   plan = Plan.of(village)
-  expect plan == model_plan(village) and plan.upgrade?.cable.name == "best"
+  expect plan == model_plan(village) and plan.upgrade?.cable.name.value == "best"
 }
 
 test "when no drop is allowed, only those who cause and have none are approved" {

@@ -1,5 +1,6 @@
 // Reads the operator's CSV files, and says where a mistake in one is.
 import csv
+import unicode
 
 pub data Sheet { file: Text, text: Text }
 
@@ -14,15 +15,24 @@ Mistake is Shown {
 
 pub data Row<T> { line: Int, cells: T }
 
-// Names are printed in the report.
-pub type Name = Text where is_name(it), "can't be blank or have control characters"
+// A name has no spaces around it, and is safe to print in the report.
+pub type Name { pub readonly value: Text }
 
-pub fn is_name(text: Str) -> Bool {
-  for c in text.chars {
-    if c.is_unsafe_to_print() { return false }
+pub Name is Shown {
+  fn text(self) -> Text { @value }
+}
+
+pub Name is FromText {
+  misfit = "can't be blank or have control characters"
+
+  fn read(cell: Str) -> Name? {
+    value = unicode.trim(cell)
+    for c in value.chars {
+      if c.is_unsafe_to_print() { return none }
+    }
+
+    if value.is_blank() { none } else { Name { value } }
   }
-
-  not text.is_blank()
 }
 
 pub fn Sheet.mistake(self, line: Int?, message: Str) -> Mistake {
@@ -33,7 +43,7 @@ pub fn Sheet.mistake(self, line: Int?, message: Str) -> Mistake {
 pub fn Sheet.reader(self) -> csv.Reader {
   {
     var reader = csv.named_reader(@text, ',')
-    reader.rename_columns(name => name.trim())
+    reader.rename_columns(name => unicode.trim(name))
     reader
   } catch e {
     fail @mistake(e.line, "{e.kind.message()}")

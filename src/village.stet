@@ -1,5 +1,6 @@
 // All that's known about a village: its wires, its customers, its waiting list and their loads.
 import csv
+import unicode
 import ./load_sheet { LoadSheet, too_much_current }
 import ./loads { Loads }
 import ./network { Draw, Milliamps, max_total_milliamps }
@@ -85,9 +86,9 @@ pub fn Roster.read(
 
   for row in customers_sheet.rows<CustomerRow>() {
     CustomerRow { name, pole, phase: letter, load } = row.cells
-    phase = Phase.all.first_where(each => each.letter == letter.upper_ascii())
+    phase = Phase.all.first_where(each => each.letter == unicode.trim(letter).upper_ascii())
       else fail customers_sheet.mistake(row.line, "phase: has to be A, B or C")
-    customer = roll.add(name, pole, load) catch e {
+    customer = roll.add(name.value, pole.value, load.value) catch e {
       fail customers_sheet.mistake(row.line, e.message)
     }
 
@@ -96,7 +97,7 @@ pub fn Roster.read(
 
   for row in waiting_sheet.rows<WaitingRow>() {
     WaitingRow { name, pole, load } = row.cells
-    customer = roll.add(name, pole, load) catch e {
+    customer = roll.add(name.value, pole.value, load.value) catch e {
       fail waiting_sheet.mistake(row.line, e.message)
     }
 

@@ -38,7 +38,7 @@ pub fn Wiring.read(cables_sheet: Sheet, wires_sheet: Sheet) -> Wiring {
   while from < pole_names.size {
     for index in leaving.get(pole_names[from]) else [] {
       Row { line, cells: wire } = rows[index]
-      cable = cables.get(wire.cable)
+      cable = cables.get(wire.cable.value)
         else fail wires_sheet.mistake(line, "{cables_sheet.file} has no cable called {wire.cable}")
       microohms = cable.microohms(wire.metres)
       route = routes[from] + microohms
@@ -49,7 +49,7 @@ pub fn Wiring.read(cables_sheet: Sheet, wires_sheet: Sheet) -> Wiring {
 
       pole = network.extend(Wire { from, microohms: Microohms(microohms) })
       spans[index] = Span { row: index, pole, metres: wire.metres, cable }
-      pole_names.push(wire.to)
+      pole_names.push(wire.to.value)
       routes.push(route)
     }
 
@@ -67,8 +67,8 @@ pub fn Wiring.read(cables_sheet: Sheet, wires_sheet: Sheet) -> Wiring {
 fn read_cables(sheet: Sheet) -> Map<Text, Cable> {
   var cables = Map<Text, Cable>()
   for Row { line, cells: cable } in sheet.rows<Cable>() {
-    if cables.has(cable.name) { fail sheet.mistake(line, "{cable.name} is listed twice") }
-    cables[cable.name] = cable
+    if cables.has(cable.name.value) { fail sheet.mistake(line, "{cable.name} is listed twice") }
+    cables[cable.name.value] = cable
   }
 
   cables
@@ -80,12 +80,12 @@ fn wires_leaving(sheet: Sheet, rows: [Row<WireRow>]) -> Map<Text, List<Size>> {
   fed.add("plant")
   for index, row in rows {
     wire = row.cells
-    if fed.has(wire.to) {
+    if fed.has(wire.to.value) {
       fail sheet.mistake(row.line, "{wire.to} already has power, and wires can't form a ring")
     }
 
-    fed.add(wire.to)
-    leaving.get_or_insert(wire.from, []).push(index)
+    fed.add(wire.to.value)
+    leaving.get_or_insert(wire.from.value, []).push(index)
   }
 
   leaving
