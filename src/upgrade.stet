@@ -81,11 +81,13 @@ pub spec fn Outcome.cannot_beat(self, wiring: Wiring, wires: [LineSpan], best: U
   }
 }
 
+// This works the price out for itself, so that it can't share a slip in `Upgrade.naira`.
 pub spec fn is_as_good(best: Upgrade?, count: Int, naira: Int) -> Bool {
   count == 0
     or (best is some(chosen)
       and (chosen.admitted.size > count
-        or (chosen.admitted.size == count and chosen.naira() <= naira)))
+        or (chosen.admitted.size == count
+          and chosen.cable.naira_per_metre * chosen.span.metres <= naira)))
 }
 
 // Returns the best upgrade on one line. `grid` has everyone who's connected or was approved, and
