@@ -72,6 +72,11 @@ pub spec fn Plan.states_the_worst(self, village: Village) -> Bool {
     }
 }
 
+pub spec fn Plan.is_best(self, village: Village) -> Bool {
+  layout = Layout.of(village.wiring.network)
+  follow_the_model(village, layout, @decisions) and is_best_upgrade(village, layout, @upgrade)
+}
+
 // Says whether each verdict is the model's, with just the earlier approvals connected.
 spec fn follow_the_model(village: Village, layout: Layout, decisions: [Decision]) -> Bool {
   every place, decision in decisions {
@@ -108,8 +113,7 @@ pub fn Plan.of(village: Village) -> Plan {
   claim result.states_the_worst(village)
 
   // Each applicant gets the phase with the most room, and no upgrade is better than this one.
-  claim follow_the_model(village, Layout.of(village.wiring.network), result.decisions)
-  claim is_best_upgrade(village, Layout.of(village.wiring.network), result.upgrade)
+  claim result.is_best(village)
 
   // Just those who are too low already are listed, each with their worst hour.
   claim lists_the_low(village, result.already_low)

@@ -9,7 +9,7 @@ import ./village { Phase, Village }
 pub fn report(village: Village, plan: Plan) -> Text {
   // No caller can print a plan that breaks the spec's rules.
   proved require plan.is_safe(village), plan.is_truthful(village), plan.states_the_worst(village)
-  proved require lists_the_low(village, plan.already_low)
+  proved require plan.is_best(village), lists_the_low(village, plan.already_low)
   proved require plan.decisions.map(decision => decision.applicant) == village.waiting
 
   var text = heading(village)
