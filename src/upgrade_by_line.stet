@@ -31,10 +31,11 @@ pub spec fn line_offers(village: Village, layout: Layout, line: Int, upgrade: Up
       .offers(village.wiring, spans_on(layout, line, village.wiring.spans), upgrade)
 }
 
-// Says whether the model has this upgrade, and none that admits more, or as many for less.
+// Says whether this upgrade admits someone in the model, and none admits more, or as many for less.
 pub spec fn is_best_upgrade(village: Village, layout: Layout, best: Upgrade?) -> Bool {
   (if best is some(upgrade) {
-    any line in 0..layout.lines.size { line_offers(village, layout, line, upgrade) }
+    not upgrade.admitted.is_empty()
+      and any line in 0..layout.lines.size { line_offers(village, layout, line, upgrade) }
   } else {
     true
   })
