@@ -53,6 +53,17 @@ test "the report has each decision, with a customer and an hour" with scenarios 
   })
 }
 
+const example = embed "../example/"
+const example_report: [u8] = embed "../example/report.txt"
+
+// A thorough run also damages these files, and looks for a panic.
+test "the example folder gives its report" with scenarios {
+  scenarios.run(main, autostart: false, files: example, () => {
+    expect run_command(". --min-volts 216.2")
+      == CommandResult { stdout: example_report.utf8_lossy() }
+  })
+}
+
 test "nobody is waiting, and the plant has its usual voltage" with scenarios {
   expected = """
     Modeled 0 customers over 2 hours, from 230.00 V at the plant to a minimum of 216.20 V.
