@@ -17,7 +17,7 @@
     Best upgrade: restring Church to Riverside (240 m) with ABC 50 in place of ABC 16, for 1,296,000 naira.
     It would admit 2 more.
 
-It exits with 0 for a plan, even one with refusals, 1 for a mistake in a file, 2 for a bad option or a file that can't be read, and 3 if the output was lost.
+It exits with 0 for a plan, even one with refusals, 1 for a mistake in a file, 2 for a bad option or a file that can't be read, and 3 if the output was lost. A closed pipe ends it quietly with 141.
 
 ## The files
 The folder has five CSV files, each with a heading row.
@@ -42,7 +42,7 @@ A load lowers another customer's voltage by its current times the resistance of 
 Each line out of the plant has its own table of shared resistance, and is planned on its own core. The loads are stored in blocks of 32 hours, each the same time on 32 days. A drop in the report is a row of the table times a block's currents, with SIMD. Few of those products are needed: each phase keeps a ceiling on its drops in every block, and a block whose ceiling is below the worst drop so far is passed over. The answers are those of multiplying everything out.
 
 ## How sure it is
-The spec's rules are written out in src/rules.stet, for the whole village and by Ohm's law. `Plan.of` claims them, and the report can only be given a plan that keeps them. The proofs start from the village as it was read, and end at the plan, before it's put into words. They cover every run that prints a plan, but don't show that a run won't panic.
+The spec's rules are written out in src/rules.stet, for the whole village and by Ohm's law. `Plan.of` claims them, and the report can only be given a plan that keeps them and has the best phases and upgrade. Every voltage in them is a modeled one. The proofs start from the village as it was read, and end at the plan, before it's put into words. They cover every run that prints a plan, but don't show that a run won't panic.
 
 **Checked on every run, by a check that's proved.** The audit walks along the wires, and uses neither the table nor the ceilings. If it fails, the program panics and prints no plan. It's proved to pass only a plan in which these hold, for the decisions and for the upgrade:
 - No approved connection pushes anyone below the minimum in any hour.
@@ -52,7 +52,7 @@ The spec's rules are written out in src/rules.stet, for the whole village and by
 - Every applicant gets one decision, in waiting order, and it takes no account of anyone behind them.
 - An approval's "at worst" is the worst: in no hour is the applicant lower, or anyone whom they lower then. That goes for the upgrade's approvals too.
 - The list of those who are too low already has all of them and nobody else, each with their largest drop and an hour that has it.
-- The phases and the upgrade are those of a model (src/line_model.stet) that looks at every pole of a line in every stored hour. An applicant gets the phase with the most room, and is refused only if none has any. No upgrade of one wire admits more, or as many for less. So no floor, ceiling or skipped trial changes those answers.
+- The phases and the upgrade are those of a model (src/line_model.stet) that looks at every pole of a line in every stored hour. An applicant gets the phase with the most room, and is refused only if none has any. The upgrade admits someone, and no upgrade of one wire admits more, or as many for less. So no floor, ceiling or skipped trial changes those answers.
 - The SIMD product of the table and the currents is the drop that Ohm's law gives, also with a wire restrung, and so is the plain walk. A sum that didn't fit would panic, and not wrap.
 - A line by itself has the drops that it has in the whole village.
 - Packing loads changes no current, and no stored peak is too low. The watts that the plain reader of loads.csv has read for an hour are stored as that hour's current.
@@ -62,7 +62,8 @@ Those proofs rely on a few small checks that run each time, and panic if they fa
 
 **Only tested**
 - That a good village gets a plan and not a panic, even at the largest resistance and current that are allowed. The audit is compared with a plain one, to see that it refuses no good plan.
-- Reading the files: their numbers, each wire's resistance from its cable and length, and each customer's pole and load. The quick reader of loads.csv is compared with the plain one, on good files and damaged ones.
+- Reading the files: their numbers, and each customer's pole and load. Nearly every good loads.csv goes through the quick reader, so the proof about the plain one doesn't cover it, and the audit wouldn't notice a misread load. The two readers are compared on good files and damaged ones.
+- A wire's resistance from its cable and length, as built and as restrung. The claims and the audit take it from the code.
 - That the spare places in the last block only repeat a real hour.
 - Which customer, hour or upgrade is named when several tie, and that those who are too low already are listed once each, in order. These are compared with a slow model that tries everything.
 - Wording the report. test/year.py checks a whole year's report against a walk of its own, and test/town.py checks that the town's report hasn't changed.
@@ -80,5 +81,6 @@ These are for 8,760 hours and a column of loads for each household, on four core
 
 - More than half of the town's time goes to reading loads.csv. Without AVX-512 it takes about a third longer.
 - Loads that are very uneven, or the same in every hour, let fewer blocks be passed over. The town then takes 0.15 to 0.25 s.
-- Rows with quotes or spaces around their numbers are read more slowly. If any file has a mistake, loads.csv is read again whole, to report the first one.
+- No line above has more than 150 poles. A line's time grows with about the square of its size, mostly in trying upgrades. One line of 2,000 poles and 4,000 applicants took 0.4 s as a chain, 2.5 s as a branching tree, and 40 s with every pole fed from one hub.
+- Rows with quotes or spaces around their numbers are read more slowly. If any file has a mistake, loads.csv is read again whole, to report the first one. For the town, that takes 0.6 s and 450 MB.
 - Memory is half a byte or a byte for each load in each hour, and about five for a large load, plus 4 bytes for each pair of poles on a line.
