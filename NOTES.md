@@ -1,13 +1,7 @@
 # Notes
 
 ## Open questions about the spec
-- **What if a customer is already too low?** That doesn't close their phase. An applicant is refused only for an hour in which they would lower that customer further, or be too low themselves. Currents are still worked out at the minimum voltage, so a motor that's below it may draw more than is modeled, and **an approved neighbor may really be below the minimum**. Take a 5 kW mill that's 2 ohms out, and a home at 0.58 ohms that draws nothing while the mill runs. The home is approved with 216.58 V, but has 213.1 V if the mill still takes its 5 kW. The alternative is to approve nobody on a line's phase while anyone on it is too low.
-- **What is one cable upgrade?** Taken as one wire, restrung with one cable that has less resistance. Upgrades of several wires together aren't searched, so none is recommended for a mill that needs two.
-- **Does the upgrade come before or after the approved connections?** After. Every approval stands, on its phase, and only the refused applicants are considered again, in waiting order. Starting the list over could let a mill displace homes that were just promised power.
-- **Does the table have to be multiplied by every hour of the year?** Taken as no. Every drop that's reported is the table times the hourly currents, with SIMD, but hours that can't be anyone's worst are passed over. The ceilings that show that come partly from following the wires. The report is the same either way.
-- **Is voltage the only limit?** The spec names no other, so the plant's capacity and the cables' current ratings aren't checked. Any load at the plant itself is approved, even a megawatt.
-- **Is a mill on one phase?** The spec gives each customer one phase, so three-phase connections aren't modeled.
-- **Are names that look the same one name?** Taken as no. Adé is two people if the accent was typed in two ways, or one has a zero-width character, so they could be approved twice. The alternative is to compare names as they look.
+None.
 
 ## Rules that must always hold
 1. No approved connection pushes anyone below the chosen voltage in any modeled hour. That includes the applicant, and everyone approved earlier.
@@ -15,19 +9,34 @@
 3. Applicants are considered in waiting order. Nobody loses a place to someone behind them.
 4. Nobody is refused if some phase could take them.
 5. Each refusal names a customer and an hour, and that customer really would be too low in that hour.
-6. The recommended upgrade really admits the applicants that it names, takes no approval away, and no other upgrade of one wire admits more.
+6. Without a budget, the recommended upgrade really admits the applicants that it names, takes no approval away, and no other upgrade of one wire admits more.
 7. Rounding never makes the grid look better than it is.
 8. An approval's "at worst" is the worst voltage on its phase, as defined below.
 9. Everyone who is too low already is listed, with their worst hour, and nobody else is.
+10. A list's price is that of its wires, each counted once, and never exceeds the budget.
+11. With just the listed wires restrung, everyone called admitted or lifted has the minimum in every hour, nobody is pushed below it, and waiting order is kept.
+12. The list helps at least as many as any upgrade of one wire within the budget.
 
 ## Other rules
 - Exactly the minimum voltage is allowed.
+- A customer who's already too low doesn't close their phase. An applicant is refused only for an hour in which they would lower that customer further, or be too low themselves.
+- Every customer is on one phase, even a mill.
+- Voltage is the only limit, so any load at the plant itself is approved.
 - An applicant needs the minimum in every hour, even one in which they draw nothing.
 - A refusal doesn't stop the list, so a small load can be approved behind a large one that was refused.
 - A phase's worst voltage is the lowest of the applicant's own in any hour, and of anyone else's in an hour when the applicant lowers it. The phase where that's highest is chosen, and a tie goes to A, then B.
 - If several customers or hours are equally low, the report names the applicant, or else the customer who's listed first, and then the earliest hour.
+- Without a budget, an upgrade is one wire, restrung with one cable that has less resistance.
+- An upgrade or a list comes after the approvals. They all stand, on their phases, and only the refused are considered again, in waiting order.
 - An upgrade's price is its length times the new cable's price. Of upgrades that admit as many for the same price, the first in wires.csv is chosen, and then the first in cables.csv.
-- Customers who are too low already are listed in the order of customers.csv.
+- A budget is a whole number of naira, from 0 to 1,000,000,000,000. With one, a list of wires replaces the upgrade, and nothing before it in the report changes.
+- A list helps each applicant whom it admits, and each customer who was too low and now has the minimum in every hour. Each list's people are counted afresh.
+- A step gives one cable to each wire of a stretch that has more ohms per km so far. Both end wires have to change, and a wire that's chosen again is paid for once, in its last cable.
+- A list grows by the step that adds the least price for each added person, of those that help more and keep it within the budget. Ties go to more people, the far wire that's first in wires.csv, the stretch of fewer wires (counting those that don't change), and the cable that's first in cables.csv.
+- The single step that helps most (then the cheapest, then those ties) replaces the finished list if it helps more, or as many for less.
+- A list's wires are reported in the order of wires.csv. Everyone who was too low follows, at their earliest worst hour with all the approved and admitted connected.
+- With a budget, the report ends with the waiting list if nobody is refused or too low.
+ in the order of customers.csv.
 - A modeled voltage of zero or less is shown as "no voltage left".
 - Customers, cables, loads and hours each need a name of their own. Names are case-sensitive, spaces around them are ignored (even no-break ones), and control characters are refused.
 - No two columns of a file may have the same heading. Extra columns are otherwise ignored, except in loads.csv, where each is a load. That file needs at least one hour, and a blank or negative load is refused.
