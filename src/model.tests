@@ -2,8 +2,10 @@
 // to look up a current.
 import ./admission { Decision }
 import ./grid { Dip }
+import ./restringing { Change, Restringing }
 import ./upgrade { Upgrade }
 import ./village { Connection, Phase, Village }
+import ./wiring { Cable }
 
 // Lists the wires between a customer and the plant, each by the pole that it feeds.
 fn route(village: Village, customer: Size) -> List<Size> {
@@ -112,4 +114,34 @@ pub fn best_upgrade(village: Village) -> Upgrade? {
   }
 
   best
+}
+
+// Restrings each span that has a cable in `cables`, and goes down the refused applicants again.
+// `first` has the decisions from before.
+pub fn restringing(village: Village, first: [Decision], cables: [Cable?]) -> Restringing {
+  var restrung = copy village, changes = List<Change>()
+  for span in village.wiring.spans {
+    cable = cables[span.row] else continue
+    changes.push(Change { span, cable })
+    restrung.wiring.network.wires[span.pole].microohms =
+      i32(2 * span.metres * cable.ohms_per_km.units)
+  }
+
+  refused = first.filter(each => each.verdict is :refused(_)).map(each => each.applicant)
+  decisions = decide(restrung, village.connected + connections(first), refused)
+  everyone = village.connected + connections(first) + connections(decisions)
+  by_hour = List.filled_by(village.hours.size, hour => drops(restrung, everyone, hour))
+  were_low = already_low(village).map(low => {
+    hour = by_hour.find_max_by(in_hour => in_hour[low.customer]) else panic("there's an hour")
+    Dip { customer: low.customer, hour, drop: by_hour[hour][low.customer] }
+  })
+
+  Restringing { changes, decisions, were_low }
+}
+
+fn connections(decisions: [Decision]) -> List<Connection> {
+  decisions.filter_map(decision => match decision.verdict {
+    :approved(phase, _) => Connection { customer: decision.applicant, phase }
+    :refused(_) => none
+  })
 }

@@ -133,6 +133,16 @@ pub fn Plan.of(village: Village) -> Plan {
   plan
 }
 
+// Returns the village with the approved applicants connected, and the refused still waiting.
+pub fn Plan.carried_out(self, village: Village) -> Village {
+  refused = @decisions.filter(decision => decision.verdict is :refused(_))
+  Village {
+    ..village,
+    connected: village.connected + approved_connections(@decisions),
+    waiting: refused.map(decision => decision.applicant),
+  }
+}
+
 spec fn Plan.is_for(self, village: Village, line: Line) -> Bool {
   (terms, start) = (terms_of(village, line.network), phases_of(line.connected))
   outcome = Outcome {

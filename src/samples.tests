@@ -6,6 +6,7 @@ import ./scale { Scale }
 import ./sheet { Sheet }
 import ./supply { Supply }
 import ./village { Sheets, Village }
+import ./wiring { Cable }
 
 // plant ─100─ 1 ─20─ 2
 //   │         └──3── 3
@@ -104,3 +105,11 @@ pub fn any_sketch(size: u8) -> Sketch {
 }
 
 pub fn any_village(size: u8) -> Village { any_sketch(size).village() }
+
+// Draws a thicker cable for some of a village's spans.
+pub fn any_cables(village: Village) -> List<Cable?> {
+  village.wiring.spans.map(span => {
+    cable = sim.one_of(village.wiring.cables)
+    if cable.ohms_per_km < span.cable.ohms_per_km { cable } else { none }
+  })
+}
