@@ -1,0 +1,35 @@
+import sim
+import ./layout { Layout }
+import ./line { lines_of }
+import ./network { Draw }
+import ./samples { Sketch, any_village }
+
+test "a fork is where two routes part" {
+  village =
+    Sketch { wires: "plant,fork,100,thin\nfork,left,100,thin\nfork,right,100,thin\n" }.village()
+
+  line = lines_of(village, Layout.of(village.wiring.network))[1]
+  baseline = Baseline.new(village.loads, line)
+  expect baseline.last_poles == [2, 3]
+  expect baseline.forks == [[0, 0, 0, 0], [0, 1, 1, 1], [0, 1, 2, 1], [0, 1, 1, 3]]
+}
+
+test "the drops are those of a plain walk, and each block has its extremes" (size: u8) {
+  village = any_village(size)
+  line = sim.one_of(lines_of(village, Layout.of(village.wiring.network)))
+  (baseline, phase) = (Baseline.new(village.loads, line), sim.one_of(Phase.all))
+  members = line.connected.filter(each => each.1 == phase).map(each => each.0)
+  for hour, slot in village.loads.slots {
+    drops = line.network.walk(members.map(member => Draw {
+      pole: member.pole,
+      milliamps: village.milliamps(member.customer, hour),
+    }))
+
+    (group, lane) = (slot.block / lanes, slot.block % lanes)
+    for pole, readings in baseline.readings[Int(phase)] {
+      expect readings.drops[slot.block][slot.lane] == drops[pole]
+      expect readings.drops[slot.block].max() == readings.tops[group][lane]
+      expect readings.flows[slot.block].min() == readings.least_flows[group][lane]
+    }
+  }
+}
