@@ -1,0 +1,151 @@
+// Counts who would still be left out if some of a line's wires were restrung. It decides as
+// `admission` does, but names no customer or hour, since a search takes millions of these counts.
+part gauge
+
+import masks
+import cpu/simd512
+import ./baseline { Baseline }
+import ./block { lanes }
+import ./line { Member }
+import ./network { Microohms }
+import ./vectors {
+  Drops, add_product, flowing, keep_while_drawing, largest, reaching, subtract_product,
+}
+import ./village { Phase }
+
+// The resistance that the wire which feeds `pole` loses.
+pub data Saving { pole: Size, microohms: Microohms }
+
+// How one trial differs from the baseline.
+type Trial {
+  baseline: read Baseline,
+  number: Size = 0,
+  savings: List<Saving> = [],
+  routes: List<Microohms>,    // from the plant to each pole
+  added: List<List<Member>>,  // who has been admitted on each phase
+}
+
+inline fn Trial.shared(self, pole: Size, other: Size) -> Microohms {
+  @routes[@baseline.forks[pole][other]]
+}
+
+// A pole in a block of hours.
+data Spot { pole: Size, block: Size }
+
+data Finding { spot: Spot, drop: Int }
+
+// Runs one trial after another. A hint is where someone's drop on a phase was last found to be
+// worst. It's looked at first, and a poor one only costs time.
+pub type Trials {
+  trial: Trial,
+  allowed_drop: Int,
+  gauges: List<List<Gauge>>,         // for each phase and pole
+  low: List<(Member, Phase, Spot)>,  // who is too low in the baseline, with a hint
+  hints: List<[Spot; 3]>,            // for each applicant
+}
+
+pub fn Trials.new(baseline: Baseline, allowed_drop: Int) -> Trials {
+  (line, count) = (baseline.line, baseline.line.network.pole_count())
+  var low = List<(Member, Phase, Spot)>()
+  for (member, phase) in line.connected {
+    if baseline.readings[Int(phase)][member.pole].tops.any(tops => largest(tops) > allowed_drop) {
+      low.push((member, phase, Spot { pole: member.pole, block: 0 }))
+    }
+  }
+
+  Trials {
+    trial: Trial { baseline, routes: List.filled(count, 0), added: [[], [], []] },
+    allowed_drop,
+    gauges: Phase.all.map(phase => List.filled_by(count, pole => Gauge { phase, pole })),
+    low,
+    hints: line.waiting.map(applicant => [Spot { pole: applicant.pole, block: 0 }; 3]),
+  }
+}
+
+// Returns how many would still be too low or refused, with these savings.
+pub simd fn Trials.left_out(edit self, savings: [Saving]) -> Size {
+  simd512.enable()
+
+  @trial.start(savings)
+  var count: Size = 0
+  for index in 0..@low.size {
+    if @stays_low(index) { count += 1 }
+  }
+
+  for place, applicant in @trial.baseline.line.waiting {
+    if @best_phase(applicant, place) is some(phase) {
+      @trial.added[Int(phase)].push(applicant)
+    } else {
+      count += 1
+    }
+  }
+
+  count
+}
+
+fn Trial.start(edit self, savings: [Saving]) {
+  @number += 1
+  @savings.clear()
+  @savings.extend(savings)
+  for edit members in @added { members.clear() }
+
+  wires = @baseline.line.network.wires[..]
+  for pole in 1..wires.size { @routes[pole] = wires[pole].microohms }
+  for saving in savings { @routes[saving.pole] -= saving.microohms }
+  for pole in 1..wires.size { @routes[pole] += @routes[wires[pole].from] }
+}
+
+// Nobody is admitted who'd push a customer below the minimum, so the admitted can't change this.
+inline fn Trials.stays_low(edit self, index: Size) -> Bool {
+  (member, phase, hint) = @low[index]
+  edit gauge = @gauges[Int(phase)][member.pole]
+  if gauge.worst_in(@trial, hint.block, none) > @allowed_drop { return true }
+
+  var worst = Finding { spot: hint, drop: @allowed_drop }
+  gauge.find_worse(@trial, none, @allowed_drop, edit worst)
+  @low[index].2 = worst.spot
+  worst.drop > @allowed_drop
+}
+
+// Returns the phase with the most room, if any has some. A tie goes to A, then B.
+inline fn Trials.best_phase(edit self, applicant: Member, place: Size) -> Phase? {
+  var floors = [0; 3], likeliest = 0
+  for index, hint in @hints[place] {
+    floors[index] = @gauges[index][hint.pole].worst_in(@trial, hint.block, applicant)
+    if floors[index] < floors[likeliest] { likeliest = index }
+  }
+
+  var best: Phase? = none, least = @allowed_drop
+  for turn in 0..3 {
+    index = (likeliest + turn) % 3
+    limit = if best is some(rival) and Int(rival) < index { least - 1 } else { least }
+    if floors[index] > limit { continue }
+
+    var worst = Finding { spot: @hints[place][index], drop: floors[index] }
+    @find_worst(applicant, Phase.all[index], limit, edit worst)
+    @hints[place][index] = worst.spot
+    if worst.drop <= limit { (best, least) = (Phase.all[index], worst.drop) }
+  }
+
+  best
+}
+
+// Raises `worst` to the largest drop that an applicant would have a part in, or to any that's above
+// `limit`. Drops only grow on the way out, so it's their own or is at the end of a route.
+simd fn Trials.find_worst(
+  edit self,
+  applicant: Member,
+  phase: Phase,
+  limit: Int,
+  edit worst: Finding,
+) {
+  simd512.enable()
+
+  edit gauges = @gauges[Int(phase)]
+  for pole in @trial.baseline.last_poles {
+    gauges[pole].find_worse(@trial, applicant, limit, edit worst)
+    if worst.drop > limit { return }
+  }
+
+  gauges[applicant.pole].find_worse(@trial, applicant, limit, edit worst)
+}

@@ -1,0 +1,65 @@
+import sim
+import ./layout { Layout }
+import ./line { Line, lines_of }
+import ./plan { Plan }
+import ./restringing { Restringing }
+import ./samples { Sketch, any_cables, any_sketch, any_village }
+import ./village { Village }
+import ./wiring { Cable }
+
+fn savings_on(village: Village, line: Line, cables: [Cable?]) -> List<Saving> {
+  line.spans.filter_map(wire => {
+    (span, cable) = (village.wiring.spans[wire.span], try cables[wire.span])
+    saved = span.cable.microohms(span.metres) - cable.microohms(span.metres)
+    Saving { pole: wire.pole, microohms: Microohms(saved) }
+  })
+}
+
+// Tries several lists in a row, since a trial keeps things from the one before.
+fn expect_true_counts(village: Village) {
+  plan = Plan.of(village)
+  lists = List.filled_by(4, _ => any_cables(village))
+  var counts = List.filled(lists.size, 0)
+  for line in lines_of(plan.carried_out(village), Layout.of(village.wiring.network)) {
+    baseline = Baseline.new(village.loads, line)
+    var trials = Trials.new(baseline, village.supply.allowed_drop())
+    for at, cables in lists {
+      counts[at] += trials.left_out(savings_on(village, line, cables))
+    }
+  }
+
+  expect counts == lists.map(cables => {
+    outcome = Restringing.of(village, plan, cables)
+    refused = outcome.decisions.size - outcome.admitted().size
+    refused + outcome.were_low.size - outcome.lifted_count(village.supply)
+  })
+}
+
+test "a trial leaves out as many as a plan for the restrung village" (size: u8) {
+  expect_true_counts(any_village(size))
+}
+
+test "so does one with a few peaks among more blocks than one group has" (size: u8) {
+  var rows: List<Text> = List.filled(1100, sim.one_of(["0,0,0,0", "10,0,10,20"]))
+  for _ in 0..12 {
+    watts = List.filled_by(4, _ => "{sim.one_of([0, 100, 200, 400, 1000])}")
+    rows[Sim.below(rows.size)] = watts.join(",")
+  }
+
+  loads = "hour,p0,p1,p2,p3\n" + List.filled_by(rows.size, hour => "{hour},{rows[hour]}\n").join("")
+  expect_true_counts(Sketch { ..any_sketch(size), loads }.village())
+}
+
+test "an applicant needs the minimum in an idle hour, when those further out don't count" {
+  village = Sketch {
+    loads: "hour,kiln,lamp\nnoon,2400,0\ndusk,0,200\n",
+    customers: "1,far,A,kiln\n2,far,B,kiln\n3,far,C,kiln\n",
+    waiting: "Ada,near,lamp\n",
+  }.village()
+
+  line = lines_of(village, Layout.of(village.wiring.network))[1]
+  baseline = Baseline.new(village.loads, line)
+  var trials = Trials.new(baseline, village.supply.allowed_drop())
+  expect trials.left_out([Saving { pole: 2, microohms: 500_000 }]) == 4
+  expect trials.left_out([Saving { pole: 1, microohms: 500_000 }]) == 3
+}
