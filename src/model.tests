@@ -5,7 +5,7 @@ import ./grid { Dip }
 import ./restringing { Change, Restringing }
 import ./upgrade { Upgrade }
 import ./village { Connection, Phase, Village }
-import ./wiring { Cable }
+import ./wiring { Cable, Span }
 
 // Lists the wires between a customer and the plant, each by the pole that it feeds.
 fn route(village: Village, customer: Size) -> List<Size> {
@@ -144,4 +144,77 @@ fn connections(decisions: [Decision]) -> List<Connection> {
     :approved(phase, _) => Connection { customer: decision.applicant, phase }
     :refused(_) => none
   })
+}
+
+// A list, and the step that led to it. `ties` has its far wire's row, its length and its cable.
+pub data Trial {
+  cables: List<Cable?>,
+  naira: Int = 0,
+  helped: Int = 0,
+  ties: (Int, Int, Int) = (0, 0, 0),
+}
+
+pub fn empty_list(village: Village) -> Trial {
+  Trial { cables: List.filled(village.wiring.spans.size, none) }
+}
+
+pub fn helped_by(village: Village, first: [Decision], cables: [Cable?]) -> Int {
+  allowed = (village.supply.source.units - village.supply.minimum.units) * 10_000_000
+  outcome = restringing(village, first, cables)
+  connections(outcome.decisions).size + outcome.were_low.count(dip => dip.drop <= allowed)
+}
+
+// Lists every stretch, each from its far wire inward.
+fn stretches(village: Village) -> List<List<Span>> {
+  var all = List<List<Span>>()
+  for far in village.wiring.spans {
+    var stretch = List<Span>(), pole = far.pole
+    while village.wiring.spans.first_where(span => span.pole == pole) is some(next) {
+      stretch.push(next)
+      all.push(stretch)
+      pole = village.wiring.network.wires[pole].from
+    }
+  }
+
+  all
+}
+
+// Tries every step from a list, and returns those that are within the budget and help more people.
+pub fn steps_from(village: Village, first: [Decision], list: Trial, budget: Int) -> List<Trial> {
+  var trials = List<Trial>()
+  for stretch in stretches(village) {
+    for index, cable in village.wiring.cables {
+      var cables = copy list.cables
+      for span in stretch {
+        if (cables[span.row] else span.cable).ohms_per_km > cable.ohms_per_km {
+          cables[span.row] = cable
+        }
+      }
+
+      (far, near) = (stretch[0].row, stretch[stretch.size - 1].row)
+      if cables[far] == list.cables[far] or cables[near] == list.cables[near] { continue }
+      naira =
+        village.wiring.spans.sum(span => span.metres * (cables[span.row]?.naira_per_metre else 0))
+      if naira > budget { continue }
+      helped = helped_by(village, first, cables)
+      if helped > list.helped {
+        trials.push(Trial { cables, naira, helped, ties: (far, stretch.size, index) })
+      }
+    }
+  }
+
+  trials
+}
+
+pub fn least_per_person(list: Trial, trials: [Trial]) -> Trial? {
+  cheapest = trials.filter(trial => trials.all(other => {
+    (trial.naira - list.naira) * (other.helped - list.helped)
+      <= (other.naira - list.naira) * (trial.helped - list.helped)
+  }))
+
+  cheapest.min_by(trial => (-trial.helped, trial.ties))
+}
+
+pub fn most_people(trials: [Trial]) -> Trial? {
+  trials.min_by(trial => (-trial.helped, trial.naira, trial.ties))
 }

@@ -113,3 +113,26 @@ pub fn any_cables(village: Village) -> List<Cable?> {
     if cable.ohms_per_km < span.cable.ohms_per_km { cable } else { none }
   })
 }
+
+// Draws a village that's small enough for the model to try every step of a list. Its wires are in
+// any order, and a thicker cable may be cheaper or even free.
+pub fn any_hamlet(size: u8) -> Village {
+  var sketch = any_sketch(size)
+  sketch.loads = sketch.loads.lines().first_items(4).join("\n")
+  sketch.waiting = sketch.waiting.lines().first_items(16).join("\n")
+
+  var rows = List<Text>()
+  for row in sketch.wires.lines() { rows.insert(Sim.below(rows.size + 1), row) }
+  sketch.wires = rows.join("\n")
+
+  sketch.cables = ""
+  for cable in ["thick,2.5", "thin,5", "heavy,1", "twin,2.5"] {
+    sketch.cables += "{cable},{sim.one_of([0, 100, 100, 200, 200, 200, 400, 400])}\n"
+  }
+
+  Village.read(Supply { source: sim.one_of([203, 205, 210]), minimum: 200 }, sketch.sheets())
+}
+
+pub fn any_budget() -> Int {
+  sim.one_of([0, 10_000, 20_000, 39_999, 40_000, 80_000, 1_000_000])
+}

@@ -1,0 +1,140 @@
+// One line's part of the list so far, and the search for its best next step.
+import parallel
+import ./baseline { Baseline }
+import ./line { Line, LineSpan }
+import ./network { Microohms, plant }
+import ./trial { Saving, Trials }
+import ./village { Village }
+import ./wiring { Cable, Span }
+
+// A cable for the stretch of `length` wires that ends with `far`. `cable` is a place in cables.csv.
+// `naira` and `people` are what it adds to the list's price and to those whom the list helps.
+pub data Step { far: LineSpan, length: Size, cable: Size, naira: Int, people: Int = 0 }
+
+pub type Aim = least_per_person | most_people
+
+// Both steps have to help someone.
+fn Aim.prefers(self, step: Step, rival: Step) -> Bool {
+  (score, theirs) = match self {
+    :least_per_person => (i128(step.naira) * rival.people, i128(rival.naira) * step.people)
+    :most_people => (i128(-step.people), i128(-rival.people))
+  }
+
+  score < theirs or (score == theirs and step.tie_rank() < rival.tie_rank())
+}
+
+// The price only matters to `most_people`, since it's equal for as many people at the same rate.
+fn Step.tie_rank(self) -> (Int, Int, Size, Size, Size) {
+  (-@people, @naira, @far.span, @length, @cable)
+}
+
+// Returns the index of the best step that's offered.
+pub fn Aim.find_best(self, offers: [Step?]) -> Size? {
+  var best: (Size, Step)? = none
+  for index, offer in offers {
+    step = offer else continue
+    if @improves_on(step, best.map(found => found.1)) { best = (index, step) }
+  }
+
+  best.map(found => found.0)
+}
+
+fn Aim.improves_on(self, step: Step, best: Step?) -> Bool {
+  step.people > 0 and if best is some(rival) { @prefers(step, rival) } else { true }
+}
+
+// A wire, and its new cable if it has one.
+pub data Entry { span: Span, cable: Cable? = none }
+
+fn Entry.microohms(self) -> Int { (@cable else @span.cable).microohms(@span.metres) }
+
+// Returns the resistance that a cable would save, which is only above 0 if it's thicker.
+fn Entry.saving(self, cable: Cable) -> Int { @microohms() - cable.microohms(@span.metres) }
+
+fn Entry.added_naira(self, cable: Cable) -> Int {
+  (cable.naira_per_metre - (@cable?.naira_per_metre else 0)) * @span.metres
+}
+
+// The line's network has the list so far in place, and `entries[pole - 1]` feeds `pole`.
+pub type Draft { line: Line, pub readonly entries: List<Entry> }
+
+// The village has its approved applicants connected, here and below.
+pub fn Draft.new(village: Village, take line: Line) -> Draft {
+  wires = line.spans.sorted_by(wire => wire.pole)
+  Draft { line, entries: wires.map(wire => Entry { span: village.wiring.spans[wire.span] }) }
+}
+
+pub fn Draft.apply(edit self, village: Village, step: Step) {
+  for Saving { pole, microohms } in @savings(village, step) {
+    @entries[pole - 1].cable = village.wiring.cables[step.cable]
+    @line.network.wires[pole].microohms -= microohms
+  }
+}
+
+fn Draft.savings(self, village: Village, step: Step) -> List<Saving> {
+  var savings = List<Saving>(), pole = step.far.pole
+  for _ in 0..step.length {
+    saving = @entries[pole - 1].saving(village.wiring.cables[step.cable])
+    if saving > 0 { savings.push(Saving { pole, microohms: Microohms(saving) }) }
+    pole = @line.network.wires[pole].from
+  }
+
+  savings
+}
+
+// Lists the steps that add at most `room` naira, cheapest first, without counting their people.
+fn Draft.steps(self, village: Village, room: Int) -> List<Step> {
+  var steps = List<Step>()
+  for far in @line.spans {
+    for index, cable in village.wiring.cables {
+      if @entries[far.pole - 1].saving(cable) <= 0 { continue }
+
+      // A longer stretch can cost less, if it replaces a dearer cable on the list.
+      var step = Step { far, length: 0, cable: index, naira: 0 }, pole = far.pole
+      while pole != plant {
+        step.length += 1
+        if @entries[pole - 1].saving(cable) > 0 {
+          step.naira += @entries[pole - 1].added_naira(cable)
+          if step.naira <= room { steps.push(step) }
+        }
+
+        pole = @line.network.wires[pole].from
+      }
+    }
+  }
+
+  steps.sort_by_int(step => step.naira)
+  steps
+}
+
+// A core tries a run of steps. The best of a round of runs can rule out dearer steps.
+const steps_per_run = 64
+const steps_per_round = 32 * steps_per_run
+
+// Returns the best step that adds at most `room` naira, unless none helps anyone else.
+pub fn Draft.best_step(self, village: Village, room: Int, aim: Aim) -> Step? {
+  steps = @steps(village, room)
+  if steps.is_empty() { return none }
+  (baseline, allowed_drop) = (Baseline.new(village.loads, @line), village.supply.allowed_drop())
+  var unchanged = Trials.new(baseline, allowed_drop), best: Step? = none
+  left_out = unchanged.left_out([])
+
+  for round in steps.chunks(steps_per_round) {
+    // A step isn't tried if it would lose even by helping everyone.
+    hopeful = round.filter(step => aim.improves_on(Step { ..step, people: left_out }, best))
+    runs = parallel.filled_by(hopeful.size.ceil_div(steps_per_run), run => {
+      var trials = Trials.new(baseline, allowed_drop)
+      hopeful[run * steps_per_run..].first_items(steps_per_run).map(step => {
+        Step { ..step, people: left_out - trials.left_out(@savings(village, step)) }
+      })
+    })
+
+    for run in runs {
+      for step in run {
+        if aim.improves_on(step, best) { best = step }
+      }
+    }
+  }
+
+  best
+}
