@@ -218,3 +218,20 @@ pub fn least_per_person(list: Trial, trials: [Trial]) -> Trial? {
 pub fn most_people(trials: [Trial]) -> Trial? {
   trials.min_by(trial => (-trial.helped, trial.naira, trial.ties))
 }
+
+// Chooses the list by trying every step on every line each time.
+pub fn within_budget(village: Village, budget: Int) -> Restringing {
+  (first, empty) = (decide(village, village.connected, village.waiting), empty_list(village))
+  var list = copy empty
+  while least_per_person(list, steps_from(village, first, list, budget)) is some(next) {
+    list = next
+  }
+
+  if most_people(steps_from(village, first, empty, budget)) is some(single) {
+    if single.helped > list.helped or (single.helped == list.helped and single.naira < list.naira) {
+      list = single
+    }
+  }
+
+  restringing(village, first, list.cables)
+}
