@@ -1,10 +1,11 @@
-// room FOLDER --min-volts VOLTS [--plant-volts VOLTS]
+// room FOLDER --min-volts VOLTS [--plant-volts VOLTS] [--budget NAIRA]
 import cli
 import io
 import system
+import ./budget { Budget, restring_within }
 import ./folder { read_village }
 import ./plan { Plan }
-import ./report { report }
+import ./report { report, report_within }
 import ./sheet
 import ./supply { Supply, Volts }
 
@@ -13,12 +14,16 @@ import ./supply { Supply, Volts }
 // waiting.csv.
 data Options {
   folder: cli.File,
-  min_volts: Volts,          // the lowest voltage that a customer may get
+  min_volts: Volts,  // the lowest voltage that a customer may get
   plant_volts: Volts = 230,  // the voltage at the plant, from a phase to neutral
+  budget: Budget?,  // list wires to restring for at most this much, in place of the one upgrade
 } where min_volts <= plant_volts, "--min-volts is above --plant-volts"
 
 Options is cli.Cli {
-  folder as "FOLDER", min_volts as "--min-volts VOLTS", plant_volts as "--plant-volts VOLTS"
+  folder as "FOLDER",
+  min_volts as "--min-volts VOLTS",
+  plant_volts as "--plant-volts VOLTS",
+  budget as "--budget NAIRA"
 }
 
 // Prints the message on standard error, with any control characters escaped, and returns the code.
@@ -36,7 +41,13 @@ fn main() -> u8 {
     }
   }
 
-  text = report(village, Plan.of(village))
+  plan = Plan.of(village)
+  text = if options.budget is some(budget) {
+    report_within(village, plan, budget, restring_within(village, plan, budget))
+  } else {
+    report(village, plan)
+  }
+
   io.with_stdout(add => add(text)) catch e {
     return report_error(3, "the output is incomplete: {e.text()}")
   }

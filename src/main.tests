@@ -120,3 +120,248 @@ test "a reader that goes away ends the tool with 141" with scenarios {
     expect process.wait_for_exit(1m) == 141
   })
 }
+
+const three_cables = "Thin,2,1000\nMedium,1,2000\nThick,0.5,5000\n"
+
+test "four new spans admit a mill, and a naira less helps nobody" with scenarios {
+  sketch = Sketch {
+    cables: "ABC 16,1.91,2100\nABC 25,1.2,3000\nABC 35,0.868,4000\n"
+      + "ABC 50,0.641,5400\nABC 70,0.443,7300\n",
+    wires: "plant,P1,40,ABC 16\nP1,P2,40,ABC 16\nP2,P3,40,ABC 16\n"
+      + "P3,P4,40,ABC 16\nP4,P5,40,ABC 16\nP5,P6,40,ABC 16\n",
+    loads: "hour,mill\n10:00,5000\n19:00,0\n",
+    waiting: "Mill,P6,mill\n",
+  }
+
+  start = """
+    Modeled 0 customers over 2 hours, from 230.00 V at the plant to a minimum of 216.20 V.
+
+    Approved 0 of 1 applicant.
+      1. Mill: refused.
+           On A, Mill would have 208.79 V at 10:00.
+           On B, Mill would have 208.79 V at 10:00.
+           On C, Mill would have 208.79 V at 10:00.
+    """
+
+  enough = """
+    Within 640,000 naira: restring 4 wires (160 m), for 640,000 naira.
+      plant to P1 (40 m): ABC 35 in place of ABC 16, 160,000 naira.
+      P1 to P2 (40 m): ABC 35 in place of ABC 16, 160,000 naira.
+      P2 to P3 (40 m): ABC 35 in place of ABC 16, 160,000 naira.
+      P3 to P4 (40 m): ABC 35 in place of ABC 16, 160,000 naira.
+    It would admit 1 more.
+      1. Mill: phase A. At worst, Mill has 216.50 V at 10:00.
+
+    """
+
+  too_little = """
+    No restringing within 639,999 naira was found to help anyone.
+
+    """
+
+  with_village(sketch, () => {
+    expect run_command("village --min-volts 216.2 --budget 640000")
+      == CommandResult { stdout: "{start}\n\n{enough}" }
+    expect run_command("village --min-volts 216.2 --budget 639999")
+      == CommandResult { stdout: "{start}\n\n{too_little}" }
+  })
+}
+
+test "a list can lift on one line and admit on another" with scenarios {
+  sketch = Sketch {
+    cables: three_cables,
+    wires: "Bridge,Church,100,Thin\nplant,Market,100,Thin\nMarket,Bridge,100,Thick\n"
+      + "plant,Farm,1000,Thin\nplant,School,50,Thin\n",
+    loads: "hour,home,freezer,mill\n12:00,200,2000,20000\n19:00,3600,1000,0\n",
+    customers: "Farm freezer,Farm,B,freezer\nChurch home,Church,A,home\n",
+    waiting: "Mill,School,mill\n",
+  }
+
+  start = """
+    Modeled 2 customers over 2 hours, from 210.00 V at the plant to a minimum of 200.00 V.
+
+    Already below the minimum:
+      Farm freezer has 170.00 V at 12:00
+      Church home has 193.80 V at 19:00
+
+    Approved 0 of 1 applicant.
+      1. Mill: refused.
+           On A, Mill would have 190.00 V at 12:00.
+           On B, Mill would have 190.00 V at 12:00.
+           On C, Mill would have 190.00 V at 12:00.
+    """
+
+  enough = """
+    Within 500,000 naira: restring 3 wires (250 m), for 500,000 naira.
+      Bridge to Church (100 m): Medium in place of Thin, 200,000 naira.
+      plant to Market (100 m): Medium in place of Thin, 200,000 naira.
+      plant to School (50 m): Medium in place of Thin, 100,000 naira.
+    It would lift 1 of 2 to the minimum.
+      Farm freezer would have 170.00 V at 12:00, still too low.
+      Church home would have 201.00 V at 19:00.
+    It would admit 1 more.
+      1. Mill: phase A. At worst, Mill has 200.00 V at 12:00.
+
+    """
+
+  too_little = """
+    Within 499,999 naira: restring 1 wire (50 m), for 100,000 naira.
+      plant to School (50 m): Medium in place of Thin, 100,000 naira.
+    It would lift 0 of 2 to the minimum.
+      Farm freezer would have 170.00 V at 12:00, still too low.
+      Church home would have 193.80 V at 19:00, still too low.
+    It would admit 1 more.
+      1. Mill: phase A. At worst, Mill has 200.00 V at 12:00.
+
+    """
+
+  with_village(sketch, () => {
+    expect run_command("{usual} --budget 500000") == CommandResult { stdout: "{start}\n\n{enough}" }
+    expect run_command("{usual} --budget 499999")
+      == CommandResult { stdout: "{start}\n\n{too_little}" }
+  })
+}
+
+test "a step promises nobody a place" with scenarios {
+  sketch = Sketch {
+    cables: three_cables,
+    wires: "plant,Market,500,Thin\n",
+    loads: "hour,mill,shop\n12:00,4000,2000\n",
+    waiting: "Mill 1,Market,mill\nMill 2,Market,mill\nMill 3,Market,mill\n"
+      + "Shop 1,Market,shop\nShop 2,Market,shop\n",
+  }
+
+  expected = """
+    Modeled 0 customers over 1 hour, from 210.00 V at the plant to a minimum of 200.00 V.
+
+    Approved 0 of 5 applicants.
+      1. Mill 1: refused.
+           On A, Mill 1 would have 170.00 V at 12:00.
+           On B, Mill 1 would have 170.00 V at 12:00.
+           On C, Mill 1 would have 170.00 V at 12:00.
+      2. Mill 2: refused.
+           On A, Mill 2 would have 170.00 V at 12:00.
+           On B, Mill 2 would have 170.00 V at 12:00.
+           On C, Mill 2 would have 170.00 V at 12:00.
+      3. Mill 3: refused.
+           On A, Mill 3 would have 170.00 V at 12:00.
+           On B, Mill 3 would have 170.00 V at 12:00.
+           On C, Mill 3 would have 170.00 V at 12:00.
+      4. Shop 1: refused.
+           On A, Shop 1 would have 190.00 V at 12:00.
+           On B, Shop 1 would have 190.00 V at 12:00.
+           On C, Shop 1 would have 190.00 V at 12:00.
+      5. Shop 2: refused.
+           On A, Shop 2 would have 190.00 V at 12:00.
+           On B, Shop 2 would have 190.00 V at 12:00.
+           On C, Shop 2 would have 190.00 V at 12:00.
+
+    Within 2,500,000 naira: restring 1 wire (500 m), for 2,500,000 naira.
+      plant to Market (500 m): Thick in place of Thin, 2,500,000 naira.
+    It would admit 3 more.
+      1. Mill 1: phase A. At worst, Mill 1 has 200.00 V at 12:00.
+      2. Mill 2: phase B. At worst, Mill 2 has 200.00 V at 12:00.
+      3. Mill 3: phase C. At worst, Mill 3 has 200.00 V at 12:00.
+
+    """
+
+  with_village(sketch, () => {
+    expect run_command("{usual} --budget 2500000") == CommandResult { stdout: expected }
+  })
+}
+
+test "a single step replaces a list that helps fewer" with scenarios {
+  sketch = Sketch {
+    cables: three_cables,
+    wires: "plant,School,100,Thin\nplant,Market,400,Thin\n",
+    loads: "hour,mill,shop\n12:00,8000,2000\n",
+    waiting: "Mill,School,mill\nShop 1,Market,shop\nShop 2,Market,shop\nShop 3,Market,shop\n",
+  }
+
+  expected = """
+    Modeled 0 customers over 1 hour, from 210.00 V at the plant to a minimum of 200.00 V.
+
+    Approved 0 of 4 applicants.
+      1. Mill: refused.
+           On A, Mill would have 194.00 V at 12:00.
+           On B, Mill would have 194.00 V at 12:00.
+           On C, Mill would have 194.00 V at 12:00.
+      2. Shop 1: refused.
+           On A, Shop 1 would have 194.00 V at 12:00.
+           On B, Shop 1 would have 194.00 V at 12:00.
+           On C, Shop 1 would have 194.00 V at 12:00.
+      3. Shop 2: refused.
+           On A, Shop 2 would have 194.00 V at 12:00.
+           On B, Shop 2 would have 194.00 V at 12:00.
+           On C, Shop 2 would have 194.00 V at 12:00.
+      4. Shop 3: refused.
+           On A, Shop 3 would have 194.00 V at 12:00.
+           On B, Shop 3 would have 194.00 V at 12:00.
+           On C, Shop 3 would have 194.00 V at 12:00.
+
+    Within 900,000 naira: restring 1 wire (400 m), for 800,000 naira.
+      plant to Market (400 m): Medium in place of Thin, 800,000 naira.
+    It would admit 3 more.
+      2. Shop 1: phase A. At worst, Shop 1 has 202.00 V at 12:00.
+      3. Shop 2: phase B. At worst, Shop 2 has 202.00 V at 12:00.
+      4. Shop 3: phase C. At worst, Shop 3 has 202.00 V at 12:00.
+
+    """
+
+  with_village(sketch, () => {
+    expect run_command("{usual} --budget 900000") == CommandResult { stdout: expected }
+  })
+}
+
+test "the report ends with the waiting list if nobody needs the budget" with scenarios {
+  sketch = Sketch {
+    cables: three_cables,
+    wires: "plant,Market,100,Thin\n",
+    loads: "hour,home\n19:00,400\n",
+    customers: "Barber,Market,A,home\n",
+    waiting: "Home,Market,home\n",
+  }
+
+  expected = """
+    Modeled 1 customer over 1 hour, from 210.00 V at the plant to a minimum of 200.00 V.
+
+    Approved 1 of 1 applicant.
+      1. Home: phase B. At worst, Home has 209.20 V at 19:00.
+
+    """
+
+  with_village(sketch, () => {
+    expect run_command("{usual} --budget 0") == CommandResult { stdout: expected }
+  })
+}
+
+test "a list may lift someone and admit nobody" with scenarios {
+  ending = """
+    Approved 0 of 0 applicants.
+
+    Within 1,000,000,000,000 naira: restring 1 wire (100 m), for 30,000 naira.
+      plant to near (100 m): thick in place of thin, 30,000 naira.
+    It would lift 1 of 1 to the minimum.
+      Mill would have 201.00 V at noon.
+    It would admit 0 more.
+
+    """
+
+  with_village(Sketch { customers: "Mill,far,A,mill\n" }, () => {
+    expect run_command("{usual} --budget 1000000000000").stdout.ends_with(ending)
+    expect run_command("{usual} --budget 0").stdout
+      .ends_with("applicants.\n\nNo restringing within 0 naira was found to help anyone.\n")
+  })
+}
+
+test "a budget that isn't a whole number up to a trillion is a bad option" with scenarios {
+  with_village(Sketch {}, () => {
+    for budget in [
+      "1000.50", "5.0", "-1", "1000000000001", "99999999999999999999", "1,000", "1_000", "1e3",
+      "0x10", "",
+    ] {
+      refusal = run_command("{usual} --budget {budget}")
+      expect refusal.exit_code == 2 and refusal.stdout == "" and refusal.stderr.contains("--budget")
+    }
+  })
+}

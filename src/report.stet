@@ -1,26 +1,57 @@
 // Puts a plan into words for the operator.
 import ./admission { Decision }
+import ./budget { Budget }
 import ./grid { Dip }
 import ./plan { Plan }
+import ./restringing { Restringing }
 import ./rules { lists_the_low }
 import ./upgrade { Upgrade }
 import ./village { Phase, Village }
+import ./wiring { Span }
+
+// No caller can print a plan that breaks the spec's rules.
+spec fn keeps_the_rules(village: Village, plan: Plan) -> Bool {
+  plan.is_safe(village)
+    and plan.is_truthful(village)
+    and plan.states_the_worst(village)
+    and plan.is_best(village)
+    and lists_the_low(village, plan.already_low)
+    and plan.decisions.map(decision => decision.applicant) == village.waiting
+}
 
 pub fn report(village: Village, plan: Plan) -> Text {
-  // No caller can print a plan that breaks the spec's rules.
-  proved require plan.is_safe(village), plan.is_truthful(village), plan.states_the_worst(village)
-  proved require plan.is_best(village), lists_the_low(village, plan.already_low)
-  proved require plan.decisions.map(decision => decision.applicant) == village.waiting
+  proved require keeps_the_rules(village, plan)
 
-  var text = heading(village)
-  if not plan.already_low.is_empty() { add_already_low(edit text, village, plan.already_low) }
-  add_waiting_list(edit text, village, plan.decisions)
+  var text = before_any_upgrade(village, plan)
   if plan.upgrade is some(upgrade) {
     add_recommendation(edit text, village, upgrade)
   } else if plan.decisions.any(decision => decision.verdict is :refused(_)) {
     text.add("\nNo upgrade of one wire to a cable in cables.csv would admit anyone else.\n")
   }
 
+  text
+}
+
+// The same, with a list of wires in place of the upgrade.
+pub fn report_within(village: Village, plan: Plan, budget: Budget, list: Restringing) -> Text {
+  proved require keeps_the_rules(village, plan)
+
+  var text = before_any_upgrade(village, plan)
+  if not list.changes.is_empty() {
+    add_changes(edit text, village, budget, list)
+    if not list.were_low.is_empty() { add_lifted(edit text, village, list) }
+    add_admitted(edit text, village, list.admitted())
+  } else if not list.decisions.is_empty() or not list.were_low.is_empty() {
+    text.add("\nNo restringing within {budget.with_commas()} naira was found to help anyone.\n")
+  }
+
+  text
+}
+
+fn before_any_upgrade(village: Village, plan: Plan) -> Text {
+  var text = heading(village)
+  if not plan.already_low.is_empty() { add_already_low(edit text, village, plan.already_low) }
+  add_waiting_list(edit text, village, plan.decisions)
   text
 }
 
@@ -50,11 +81,41 @@ fn add_waiting_list(edit text: Text, village: Village, decisions: [Decision]) {
 
 fn add_recommendation(edit text: Text, village: Village, upgrade: Upgrade) {
   Upgrade { span, cable, admitted } = upgrade
-  from = village.wiring.pole_names[village.wiring.network.wires[span.pole].from]
-  to = village.wiring.pole_names[span.pole]
-  text.add("\nBest upgrade: restring {from} to {to} ({span.metres.with_commas()} m)")
+  text.add("\nBest upgrade: restring {wire_name(village, span)}")
   text.add(" with {cable.name} in place of {span.cable.name},")
   text.add(" for {upgrade.naira().with_commas()} naira.\n")
+  add_admitted(edit text, village, admitted)
+}
+
+fn add_changes(edit text: Text, village: Village, budget: Budget, list: Restringing) {
+  wires = list.changes.size.with_noun("wire", "wires")
+  metres = list.changes.sum(change => change.span.metres)
+  text.add("\nWithin {budget.with_commas()} naira: restring {wires} ({metres.with_commas()} m),")
+  text.add(" for {list.naira().with_commas()} naira.\n")
+  for change in list.changes {
+    text.add("  {wire_name(village, change.span)}: ")
+    text.add("{change.cable.name} in place of {change.span.cable.name},")
+    text.add(" {change.naira().with_commas()} naira.\n")
+  }
+}
+
+fn wire_name(village: Village, span: Span) -> Text {
+  from = village.wiring.pole_names[village.wiring.network.wires[span.pole].from]
+  to = village.wiring.pole_names[span.pole]
+  "{from} to {to} ({span.metres.with_commas()} m)"
+}
+
+fn add_lifted(edit text: Text, village: Village, list: Restringing) {
+  lifted = list.lifted_count(village.supply).with_commas()
+  text.add("It would lift {lifted} of {list.were_low.size.with_commas()} to the minimum.\n")
+  for dip in list.were_low {
+    text.add("  ")
+    add_dip(edit text, village, dip, "would have")
+    text.add(if dip.drop > village.supply.allowed_drop() { ", still too low.\n" } else { ".\n" })
+  }
+}
+
+fn add_admitted(edit text: Text, village: Village, admitted: [Decision]) {
   text.add("It would admit {admitted.size.with_commas()} more.\n")
   for decision in admitted { add_entry(edit text, village, decision) }
 }
