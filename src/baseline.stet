@@ -1,10 +1,10 @@
 // A line's currents and drops in every hour, which thousands of trials can then start from.
 import parallel
 import cpu/simd512
-import ./block { Tile, lanes }
-import ./line { Line }
+import ./block { Tile, lanes, peak_of }
+import ./line { Line, Member }
 import ./loads { Loads }
-import ./network { Microohms, Network, plant }
+import ./network { Microohms, Milliamps, Network, plant }
 import ./runs { run_ends }
 import ./vectors { Drops, add_currents, add_product, largest }
 import ./village { Phase }
@@ -16,6 +16,7 @@ pub data Readings {
   drops: List<Drops>,
   least_flows: List<Tile>,
   tops: List<Drops>,
+  group_tops: List<Int>,  // the largest in each of `tops`
 }
 
 pub data Baseline {
@@ -25,6 +26,7 @@ pub data Baseline {
   last_poles: List<Size>,          // those that feed no other
   forks: List<List<u32>>,          // for two poles, the last one that's on both of their routes
   readings: List<List<Readings>>,  // for each phase and pole
+  peaks: List<List<Milliamps>>,    // for each applicant's profile, in each group of 32 blocks
 }
 
 pub fn Baseline.new(loads: Loads, line: Line) -> Baseline {
@@ -38,6 +40,7 @@ pub fn Baseline.new(loads: Loads, line: Line) -> Baseline {
       .filter(pole => ends[pole] == pole + 1),
     forks: forks_of(line.network, ends),
     readings: parallel.map(Phase.all, phase => walk_year(loads, line, phase)),
+    peaks: peaks_of(loads, line.waiting),
   }
 }
 
@@ -55,6 +58,16 @@ fn forks_of(network: Network, ends: [Size]) -> List<List<u32>> {
   }
 
   forks
+}
+
+simd fn peaks_of(loads: Loads, members: [Member]) -> List<List<Milliamps>> {
+  var peaks = List<List<Milliamps>>()
+  for Member { profile, .. } in members {
+    peaks.grow_to(profile + 1, [])
+    peaks[profile] = loads.peaks.map(group => peak_of(group.tile(profile)))
+  }
+
+  peaks
 }
 
 simd fn walk_year(loads: Loads, line: Line, phase: Phase) -> List<Readings> {
@@ -109,5 +122,5 @@ inline fn Readings.beyond(
     least_flows[block / lanes][block % lanes] = least
   }
 
-  Readings { flows, drops, least_flows, tops }
+  Readings { flows, drops, least_flows, tops, group_tops: tops.map(in_group => largest(in_group)) }
 }

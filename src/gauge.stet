@@ -1,16 +1,22 @@
 // The drops at one pole and on one phase during a trial, worked out only where they could matter.
 part of trial
 
-// `ceilings` has a lane for each block, and allows for the first `count` who were admitted.
+// `tops` has a ceiling for each group of 32 blocks, and allows for the first `count` who were
+// admitted. Each of `groups` has a finer one, and only catches up when its top is too high.
 type Gauge {
   phase: Phase,
   pole: Size,
   trial_number: Size = 0,  // the trial that the rest is for
-  ceilings: List<Drops> = [],
+  tops: List<Int> = [],
   count: Size = 0,
+  groups: List<Group> = [],
   products: List<Product> = [],
   places: List<u32> = [],  // for each block: 0, or 1 more than an index into `products`
 }
+
+// A ceiling for each block, with the first `count` who were admitted. It has no count until the
+// trial first needs it.
+type Group { ceilings: Drops = [0; lanes], count: Size? = none }
 
 // A block's drops, with the first `count` who were admitted.
 type Product { drops: Drops, block: Size, count: Size }
@@ -18,7 +24,10 @@ type Product { drops: Drops, block: Size, count: Size }
 inline fn Gauge.forget_earlier_trial(edit self, trial: Trial) {
   if @trial_number == trial.number { return }
   (@trial_number, @count) = (trial.number, 0)
-  @ceilings.clear()
+  @tops.clear()
+  @tops.extend(trial.baseline.readings[Int(@phase)][@pole].group_tops)
+  @groups.grow_to(@tops.size, Group {})
+  for edit group in @groups { group.count = none }
   @places.grow_to(trial.baseline.loads.blocks.size, 0)
   for product in @products { @places[product.block] = 0 }
   @products.clear()
@@ -87,12 +96,17 @@ simd fn Gauge.find_worse(
   simd512.enable()
 
   @forget_earlier_trial(trial)
-  @update_ceilings(trial)
+  @update_tops(trial)
+  shared = if applicant is some(member) { trial.shared(@pole, member.pole) } else { 0 }
   for group, peaks in trial.baseline.loads.peaks {
-    var bounds = copy @ceilings[group]
+    peak = if applicant is some(member) { trial.baseline.peaks[member.profile][group] } else { 0 }
+    if @tops[group] + Int(shared) * peak <= worst.drop { continue }
+
+    @update_group(trial, group)
+    var bounds = copy @groups[group].ceilings
     if applicant is some(member) {
       currents = peaks.tile(member.profile)
-      add_product(edit bounds, trial.shared(@pole, member.pole), currents)
+      add_product(edit bounds, shared, currents)
       if member.pole != @pole { keep_while_drawing(edit bounds, currents) }
     }
 
@@ -104,35 +118,45 @@ simd fn Gauge.find_worse(
 
       block = group * lanes + lane
       drops = @drops(trial, block)
-      @ceilings[group][lane] = largest(drops)
+      @groups[group].ceilings[lane] = largest(drops)
       drop = @worst_of(trial, block, drops, applicant)
       if drop > worst.drop { worst = Finding { spot: Spot { pole: @pole, block }, drop } }
       if drop > limit { return }
     }
+
+    @tops[group] = largest(@groups[group].ceilings)
   }
+}
+
+inline fn Gauge.update_tops(edit self, trial: Trial) {
+  added = trial.added[Int(@phase)][..]
+  for member in added[@count..] {
+    shared = Int(trial.shared(@pole, member.pole))
+    for group, peak in trial.baseline.peaks[member.profile] { @tops[group] += shared * peak }
+  }
+
+  @count = added.size
 }
 
 // A restrung wire saves at least what its smallest current in a block gives, and someone who's
 // admitted costs at most what their peak does.
-inline fn Gauge.update_ceilings(edit self, trial: Trial) {
-  if @ceilings.is_empty() {
+inline fn Gauge.update_group(edit self, trial: Trial, index: Size) {
+  edit group = @groups[index]
+  var ceilings = group.ceilings
+  if group.count is none {
     readings = trial.baseline.readings[Int(@phase)][..]
-    @ceilings.extend(readings[@pole].tops)
+    ceilings = readings[@pole].tops[index]
     for Saving { pole, microohms } in trial.savings {
-      if not trial.baseline.feeds(pole, @pole) { continue }
-      for group, edit ceilings in @ceilings {
-        subtract_product(edit ceilings, microohms, readings[pole].least_flows[group])
+      if trial.baseline.feeds(pole, @pole) {
+        subtract_product(edit ceilings, microohms, readings[pole].least_flows[index])
       }
     }
   }
 
-  added = trial.added[Int(@phase)][..]
-  for member in added[@count..] {
-    microohms = trial.shared(@pole, member.pole)
-    for group, edit ceilings in @ceilings {
-      add_product(edit ceilings, microohms, trial.baseline.loads.peaks[group].tile(member.profile))
-    }
+  (added, peaks) = (trial.added[Int(@phase)][..], trial.baseline.loads.peaks[index])
+  for member in added[(group.count else 0)..] {
+    add_product(edit ceilings, trial.shared(@pole, member.pole), peaks.tile(member.profile))
   }
 
-  @count = added.size
+  group = Group { ceilings, count: added.size }
 }
