@@ -26,7 +26,8 @@ pub fn restring_within(village: Village, plan: Plan, budget: Budget) -> Restring
 fn choose(village: Village, budget: Budget) -> Choice {
   lines = lines_of(village, Layout.of(village.wiring.network))
   empty = Choice { drafts: lines.map(line => Draft.new(village, line)) }
-  (finished, single) = (step_by_step(village, empty, budget), single_step(village, empty, budget))
+  finished = step_by_step(village, empty, budget)
+  single = single_step(village, empty, budget, finished.people)
   if (-single.people, single.naira) < (-finished.people, finished.naira) {
     single
   } else {
@@ -54,8 +55,9 @@ fn step_by_step(village: Village, take choice: Choice, budget: Budget) -> Choice
   }
 }
 
-fn single_step(village: Village, take choice: Choice, budget: Budget) -> Choice {
-  offers = choice.drafts.map(draft => draft.best_step(village, budget, :most_people))
+// Takes the step that helps most, on the lines where one could help as many as `fewest`.
+fn single_step(village: Village, take choice: Choice, budget: Budget, fewest: Int) -> Choice {
+  offers = choice.drafts.map(draft => draft.best_step(village, budget, :most_people, fewest))
   _ = choice.take_best(village, :most_people, offers)
   choice
 }

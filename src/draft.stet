@@ -111,13 +111,15 @@ fn Draft.steps(self, village: Village, room: Int) -> List<Step> {
 const steps_per_run = 64
 const steps_per_round = 32 * steps_per_run
 
-// Returns the best step that adds at most `room` naira, unless none helps anyone else.
-pub fn Draft.best_step(self, village: Village, room: Int, aim: Aim) -> Step? {
+// Returns the best step that adds at most `room` naira, unless none helps anyone else. It doesn't
+// look if fewer than `fewest` people on the line need help.
+pub fn Draft.best_step(self, village: Village, room: Int, aim: Aim, fewest: Int = 1) -> Step? {
   steps = @steps(village, room)
   if steps.is_empty() { return none }
   (baseline, allowed_drop) = (Baseline.new(village.loads, @line), village.supply.allowed_drop())
   var unchanged = Trials.new(baseline, allowed_drop), best: Step? = none
   left_out = unchanged.left_out([])
+  if left_out < fewest { return none }
 
   for round in steps.chunks(steps_per_round) {
     // A step isn't tried if it would lose even by helping everyone.
