@@ -107,13 +107,20 @@ fn Draft.steps(self, village: Village, room: Int) -> List<Step> {
   steps
 }
 
-// A core tries a run of steps. The best of a round of runs can rule out dearer steps.
-const steps_per_run = 64
-const steps_per_round = 32 * steps_per_run
+// Steps are tried in rounds, and the best so far rules out dearer ones. A core takes a run at a
+// time.
+const runs_per_round = 32
 
 // Returns the best step that adds at most `room` naira, unless none helps anyone else. It doesn't
 // look if fewer than `fewest` people on the line need help.
-pub fn Draft.best_step(self, village: Village, room: Int, aim: Aim, fewest: Int = 1) -> Step? {
+pub fn Draft.best_step(
+  self,
+  village: Village,
+  room: Int,
+  aim: Aim,
+  fewest: Int = 1,
+  round_size: Size = 2048,
+) -> Step? {
   steps = @steps(village, room)
   if steps.is_empty() { return none }
   (baseline, allowed_drop) = (Baseline.new(village.loads, @line), village.supply.allowed_drop())
@@ -121,12 +128,13 @@ pub fn Draft.best_step(self, village: Village, room: Int, aim: Aim, fewest: Int 
   left_out = unchanged.left_out([])
   if left_out < fewest { return none }
 
-  for round in steps.chunks(steps_per_round) {
+  run_size = round_size.ceil_div(runs_per_round)
+  for round in steps.chunks(round_size) {
     // A step isn't tried if it would lose even by helping everyone.
     hopeful = round.filter(step => aim.improves_on(Step { ..step, people: left_out }, best))
-    runs = parallel.filled_by(hopeful.size.ceil_div(steps_per_run), run => {
+    runs = parallel.filled_by(hopeful.size.ceil_div(run_size), run => {
       var trials = Trials.new(baseline, allowed_drop)
-      hopeful[run * steps_per_run..].first_items(steps_per_run).map(step => {
+      hopeful[run * run_size..].first_items(run_size).map(step => {
         Step { ..step, people: left_out - trials.left_out(@savings(village, step)) }
       })
     })

@@ -1,3 +1,4 @@
+import sim
 import ./layout { Layout }
 import ./line { lines_of }
 import ./model
@@ -45,7 +46,7 @@ test "prices per person are compared exactly" {
   expect Aim.most_people.find_best([dearer, none, cheaper]) == 0
 }
 
-test "the best first step is that of the model" (size: u8) {
+test "the best first step is that of the model, whatever the size of a round" (size: u8) {
   (village, budget) = (any_hamlet(size), any_budget())
   (plan, empty) = (Plan.of(village), model.empty_list(village))
   later = plan.carried_out(village)
@@ -54,7 +55,9 @@ test "the best first step is that of the model" (size: u8) {
     (Aim.least_per_person, model.least_per_person(empty, trials)),
     (Aim.most_people, model.most_people(trials)),
   ] {
-    offers = drafts_of(later).map(draft => draft.best_step(later, budget, aim))
+    round_size = sim.one_of([1, 3, 33, 2048])
+    offers =
+      drafts_of(later).map(draft => draft.best_step(later, budget, aim, round_size: round_size))
     best = if aim.find_best(offers) is some(index) { offers[index] } else { none }
     expect best.map(step => (step.naira, step.people, (step.far.span, step.length, step.cable)))
       == expected.map(trial => (trial.naira, trial.helped, trial.ties))

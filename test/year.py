@@ -114,9 +114,49 @@ assert follow(decisions) == list(range(1, len(waiting) + 1))
 approved = len(phases) - len(customers)
 assert 0 < approved < len(waiting) and decisions.startswith(f"Approved {approved} of ")
 
+decided = dict(wires), dict(flows), dict(phases)
 source, to, cable = re.search(r"restring (.+) to (.+) \(.+ with (.+) in place", upgrade).groups()
 assert wires[to][0] == source
 wires[to] = (source, wires[to][1], cable)
 admitted = follow(upgrade)
 assert admitted and admitted == sorted(admitted) and f"admit {len(admitted)} more" in upgrade
 assert len(phases) == len(customers) + approved + len(admitted)
+
+# With a budget, the list starts from the same decisions.
+BUDGET = 5_000_000
+wires, flows, phases = decided
+command += ["--budget", str(BUDGET)]
+within = subprocess.run(command, check=True, capture_output=True, text=True).stdout
+start, restringing = within.rsplit("\n\n", 1)
+assert report == f"{start}\n\n{upgrade}"
+
+prices = {name: int(naira) for name, _, naira in read("cables")[1:]}
+listed = dict(re.findall(r"^  .+ to (.+) \(\d+ m\): (.+) in place", restringing, re.M))
+lines, length, price = [], 0, 0
+for to, (source, metres, old) in wires.items():
+    if new := listed.get(to):
+        assert cables[new] < cables[old]
+        wires[to], naira = (source, metres, new), metres * prices[new]
+        lines.append(f"  {source} to {to} ({metres} m): {new} in place of {old}, {naira:,} naira.")
+        length, price = length + metres, price + naira
+assert len(lines) > 1 and price <= BUDGET
+total = f"Within {BUDGET:,} naira: restring {len(lines)} wires ({length:,} m), for {price:,} naira."
+
+places = follow(restringing)
+assert places == sorted(places)
+were_low, lifted, final = [], 0, all_drops()
+for name in re.findall(r"^  (.+) has ", already_low, re.M):
+    worst = max(final[name])
+    lifted += worst <= ALLOWED
+    volts, label = PLANT - Decimal(-(-worst // 10**7)) / 100, labels[final[name].index(worst)]
+    ending = "." if worst <= ALLOWED else ", still too low."
+    were_low.append(f"  {name} would have {volts:.2f} V at {label}{ending}")
+
+assert lifted and lifted + len(places) > len(admitted)
+assert restringing.splitlines()[: -len(places)] == [
+    total,
+    *lines,
+    f"It would lift {lifted} of {len(too_low)} to the minimum.",
+    *were_low,
+    f"It would admit {len(places)} more.",
+]
