@@ -3,7 +3,7 @@ import ./draft { Aim, Draft, Step }
 import ./layout { Layout }
 import ./line { lines_of }
 import ./plan { Plan }
-import ./restringing { Restringing }
+import ./restringing { Restringing, price_of }
 import ./village { Village }
 import ./wiring { Cable }
 
@@ -13,6 +13,8 @@ pub type Budget = Int where 0 <= it <= 1_000_000_000_000, "has to be from 0 to 1
 type Choice { drafts: List<Draft>, naira: Int = 0, people: Int = 0 }
 
 pub fn restring_within(village: Village, plan: Plan, budget: Budget) -> Restringing {
+  claim result.keeps_the_rules(village, plan) and price_of(result.changes) <= budget
+
   choice = choose(plan.carried_out(village), budget)
   restringing = Restringing.of(village, plan, choice.cables(village))
   people = restringing.admitted().size + restringing.lifted_count(village.supply)
@@ -20,6 +22,7 @@ pub fn restring_within(village: Village, plan: Plan, budget: Budget) -> Restring
     panic("the search disagrees with a plan for the restrung wires")
   }
 
+  if restringing.naira() > budget { panic("each step fits the budget") }
   restringing
 }
 

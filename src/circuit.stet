@@ -212,3 +212,37 @@ pub proof fn shares_at_most_its_route(network: Network, pole: Int, other: Int, b
     shares_at_most_its_route(network, network.wires[pole].from, other, beyond)
   }
 }
+
+// Says whether `after` has the routes of `before`, and no wire with more resistance.
+pub spec fn is_no_thinner(after: Network, before: Network) -> Bool {
+  after.wires.size == before.wires.size and every pole, wire in after.wires {
+    wire.from == before.wires[pole].from and wire.microohms <= before.wires[pole].microohms
+  }
+}
+
+pub proof fn thicker_wires_lose_less(after: Network, before: Network, draws: [Draw], pole: Int) {
+  require is_no_thinner(after, before)
+  claim drop_at(after, draws, pole) <= drop_at(before, draws, pole)
+  decreases pole
+
+  if 0 < pole < before.wires.size {
+    thicker_wires_lose_less(after, before, draws, before.wires[pole].from)
+    prove every draw in draws {
+      feeds(after, pole, draw.pole) == feeds(before, pole, draw.pole)
+    } by {
+      thicker_wires_keep_routes(after, before, pole, draw.pole)
+    }
+
+    prove flow(after, draws, pole) == flow(before, draws, pole) and flow(before, draws, pole) >= 0
+  }
+}
+
+proof fn thicker_wires_keep_routes(after: Network, before: Network, through: Int, pole: Int) {
+  require is_no_thinner(after, before)
+  claim feeds(after, through, pole) == feeds(before, through, pole)
+  decreases pole
+
+  if 0 < pole < before.wires.size {
+    thicker_wires_keep_routes(after, before, through, before.wires[pole].from)
+  }
+}

@@ -3,7 +3,7 @@ import ./admission { Decision }
 import ./budget { Budget }
 import ./grid { Dip }
 import ./plan { Plan }
-import ./restringing { Restringing }
+import ./restringing { Restringing, price_of }
 import ./rules { lists_the_low }
 import ./upgrade { Upgrade }
 import ./village { Phase, Village }
@@ -35,6 +35,7 @@ pub fn report(village: Village, plan: Plan) -> Text {
 // The same, with a list of wires in place of the upgrade.
 pub fn report_within(village: Village, plan: Plan, budget: Budget, list: Restringing) -> Text {
   proved require keeps_the_rules(village, plan)
+  proved require list.keeps_the_rules(village, plan), price_of(list.changes) <= budget
 
   var text = before_any_upgrade(village, plan)
   if not list.changes.is_empty() {

@@ -1,10 +1,17 @@
 // What a list of restrung wires would do for those who were refused or are too low.
+part restringing_rules
+
 import ./admission { Decision, approved_connections }
+import ./circuit { is_no_thinner, thicker_wires_lose_less }
 import ./grid { Dip }
 import ./network { Microohms, Network }
 import ./plan { Plan }
+import ./rules {
+  all_state_the_worst, approvals, are_truthful, draws_on, drop_of, harms_nobody, is_truthful,
+  pole_of, states_the_worst,
+}
 import ./supply { Supply }
-import ./village { Village }
+import ./village { Connection, Village }
 import ./wiring { Cable, Span }
 
 // A wire, and the cable that it would get.
@@ -20,6 +27,8 @@ pub data Restringing {
 
 // `cables` has the new cable, if any, for each of the village's spans.
 pub fn Restringing.of(village: Village, plan: Plan, cables: [Cable?]) -> Restringing {
+  claim result.keeps_the_rules(village, plan)
+
   changes = changes_of(village.wiring.spans, cables)
 
   // This is the village once the work is done. It has no cables to buy, so no upgrade is tried.
@@ -27,12 +36,19 @@ pub fn Restringing.of(village: Village, plan: Plan, cables: [Cable?]) -> Restrin
   later.wiring.network = restring(village.wiring.network, changes)
   later.wiring.cables = []
   decisions = Plan.of(later).decisions
+  proof rules_carry_over(later, village, decisions)
+  proof nobody_loses(village, later.wiring.network, later.connected, approvals(decisions))
 
   later.connected.append(approved_connections(decisions))
+  proof drops_carry_over(later, village, later.connected)
   Restringing { changes, decisions, were_low: worst_hours(later, plan.already_low) }
 }
 
-pub fn Restringing.naira(self) -> Int { @changes.sum(change => change.naira()) }
+pub fn Restringing.naira(self) -> Int {
+  claim result == price_of(@changes)
+
+  @changes.sum(change => change.naira())
+}
 
 pub fn Restringing.admitted(self) -> List<Decision> {
   @decisions.filter(decision => decision.verdict is :approved(_, _))
@@ -43,8 +59,13 @@ pub fn Restringing.lifted_count(self, supply: Supply) -> Size {
 }
 
 fn changes_of(spans: [Span], cables: [Cable?]) -> List<Change> {
+  require every row, span in spans { span.row == row }
+  claim are_listed_once(result, spans)
+
   var changes = List<Change>()
   for row, span in spans {
+    invariant are_listed_once(changes, spans[..row])
+
     if cables[row] is some(cable) { changes.push(Change { span, cable }) }
   }
 
@@ -52,20 +73,29 @@ fn changes_of(spans: [Span], cables: [Cable?]) -> List<Change> {
 }
 
 fn restring(built: Network, changes: [Change]) -> Network {
+  claim result == restrung_by(built, changes) and is_no_thinner(result, built)
+
   var network = copy built
-  for Change { span, cable } in changes {
-    network = network.with_resistance(span.pole, Microohms(cable.microohms(span.metres)))
+  for at, Change { span, cable } in changes {
+    invariant network == restrung_by(built, changes[..at]) and is_no_thinner(network, built)
+
+    microohms = cable.microohms(span.metres)
+    if microohms >= built.wires[span.pole].microohms { panic("a new cable is thicker") }
+    network = network.with_resistance(span.pole, Microohms(microohms))
   }
 
   network
 }
 
 // Returns the worst hour in this village of each customer whom `earlier` names.
-fn worst_hours(take village: Village, earlier: [Dip]) -> List<Dip> {
+fn worst_hours(village: Village, earlier: [Dip]) -> List<Dip> {
+  claim are_worst_hours(result, earlier, village, village.wiring.network, village.connected)
+
   // If no drop is allowed, a plan lists the worst hour of everyone who has one.
-  village.supply = Supply { ..village.supply, minimum: village.supply.source }
-  village.waiting = []
-  worst = Plan.of(village).already_low
+  supply = Supply { ..village.supply, minimum: village.supply.source }
+  strict = Village { ..village, supply, waiting: [] }
+  worst = Plan.of(strict).already_low
+  proof drops_carry_over(strict, village, village.connected)
   earlier.map(low => {
     worst.first_where(dip => dip.customer == low.customer) else panic("no cable is without loss")
   })
