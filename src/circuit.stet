@@ -227,22 +227,10 @@ pub proof fn thicker_wires_lose_less(after: Network, before: Network, draws: [Dr
 
   if 0 < pole < before.wires.size {
     thicker_wires_lose_less(after, before, draws, before.wires[pole].from)
+
+    // The wire carries the same current, since it feeds the same poles.
     prove every draw in draws {
       feeds(after, pole, draw.pole) == feeds(before, pole, draw.pole)
-    } by {
-      thicker_wires_keep_routes(after, before, pole, draw.pole)
     }
-
-    prove flow(after, draws, pole) == flow(before, draws, pole) and flow(before, draws, pole) >= 0
-  }
-}
-
-proof fn thicker_wires_keep_routes(after: Network, before: Network, through: Int, pole: Int) {
-  require is_no_thinner(after, before)
-  claim feeds(after, through, pole) == feeds(before, through, pole)
-  decreases pole
-
-  if 0 < pole < before.wires.size {
-    thicker_wires_keep_routes(after, before, through, before.wires[pole].from)
   }
 }

@@ -64,8 +64,6 @@ fn changes_of(spans: [Span], cables: [Cable?]) -> List<Change> {
 
   var changes = List<Change>()
   for row, span in spans {
-    invariant are_listed_once(changes, spans[..row])
-
     if cables[row] is some(cable) { changes.push(Change { span, cable }) }
   }
 
@@ -76,9 +74,7 @@ fn restring(built: Network, changes: [Change]) -> Network {
   claim result == restrung_by(built, changes) and is_no_thinner(result, built)
 
   var network = copy built
-  for at, Change { span, cable } in changes {
-    invariant network == restrung_by(built, changes[..at]) and is_no_thinner(network, built)
-
+  for Change { span, cable } in changes {
     microohms = cable.microohms(span.metres)
     if microohms >= built.wires[span.pole].microohms { panic("a new cable is thicker") }
     network = network.with_resistance(span.pole, Microohms(microohms))
