@@ -29,7 +29,7 @@ None.
 - Without a budget, an upgrade is one wire, restrung with one cable that has less resistance.
 - An upgrade or a list comes after the approvals. They all stand, on their phases, and only the refused are considered again, in waiting order.
 - An upgrade's price is its length times the new cable's price. Of upgrades that admit as many for the same price, the first in wires.csv is chosen, and then the first in cables.csv.
-- A budget is a whole number of naira, from 0 to 1,000,000,000,000. With one, a list of wires replaces the upgrade, and nothing before it in the report changes.
+- A budget is a whole number of naira, from 0 to 1,000,000,000,000, with no commas or decimal point. A plus sign or leading zeros are allowed. With one, a list of wires replaces the upgrade, and nothing before it in the report changes.
 - A list helps each applicant whom it admits, and each customer who was too low and now has the minimum in every hour. Each list's people are counted afresh.
 - A step gives one cable to each wire of a stretch that has more ohms per km so far. Both end wires have to change, and a wire that's chosen again is paid for once, in its last cable.
 - A list grows by the step that adds the least price for each added person, of those that help more and keep it within the budget. Ties go to more people, the far wire that's first in wires.csv, the stretch of fewer wires (counting those that don't change), and the cable that's first in cables.csv.

@@ -1,6 +1,6 @@
 # Room on the Village Grid
 
-`room` decides which applicants a solar minigrid can connect, and on which phase, and finds the cable upgrade that would admit more of them. It builds a table of shared wire resistance, and multiplies it by a year of hourly loads with SIMD.
+`room` decides which applicants a solar minigrid can connect, and on which phase, and finds the cable upgrade that would admit more of them, or a list of wires to restring within a budget. It builds a table of shared wire resistance, and multiplies it by a year of hourly loads with SIMD.
 
     stet build -o tmp/room
     tmp/room example --min-volts 216.2
@@ -18,6 +18,20 @@
     It would admit 2 more.
 
 It exits with 0 for a plan, even one with refusals, 1 for a mistake in a file, 2 for a bad option or a file that can't be read, and 3 if the output was lost. A closed pipe ends it quietly with 141.
+
+## With a budget
+`--budget NAIRA` takes a whole number from 0 to 1000000000000. A list of wires then replaces the one-wire upgrade:
+
+    Within 500,000 naira: restring 3 wires (250 m), for 500,000 naira.
+      Bridge to Church (100 m): Medium in place of Thin, 200,000 naira.
+      ...
+    It would lift 1 of 2 to the minimum.
+      Farm freezer would have 170.00 V at 12:00, still too low.
+      Church home would have 201.00 V at 19:00.
+    It would admit 1 more.
+      1. Mill: phase A. At worst, Mill has 200.00 V at 12:00.
+
+Every approval stands, and the refused are considered again in waiting order. The list grows by one stretch of wires at a time, taking the one that adds the least price for each person admitted or lifted. A single stretch is given instead if it helps more, or as many for less. NOTES.md has the exact rules. Not every list is tried, so **a better list may exist.**
 
 ## The files
 The folder has five CSV files, each with a heading row.
@@ -38,19 +52,32 @@ The example has one day of loads, to be easy to read. This makes up a village wi
 ## The model
 A load lowers another customer's voltage by its current times the resistance of the wires that they share, if they're on the same phase. A wire's resistance is for the round trip, with a neutral of the same size. A load's current is its watts at the minimum voltage, rounded up to a milliamp. Drops are exact, in whole nanovolts. Reactance, the plant's capacity and the cables' current ratings aren't modeled.
 
+- **A motor that's already too low may draw more than is modeled,** so an approved neighbor may really be below the minimum. Beside a 5 kW mill that's too low, a home that's approved with 216.58 V has 213.1 V if the mill still takes its 5 kW.
+- **Look-alike names are different people.** Adé is two people if the accent was typed in two ways, or one has a zero-width character, and could be approved twice.
+
 ## How it works
 Each line out of the plant has its own table of shared resistance, and is planned on its own core. The loads are stored in blocks of 32 hours, each the same time on 32 days. A drop in the report is a row of the table times a block's currents, with SIMD. Few of those products are needed: each phase keeps a ceiling on its drops in every block, and a block whose ceiling is below the worst drop so far is passed over. The answers are those of multiplying everything out.
 
-## How sure it is
-The spec's rules are written out in src/rules.stet, for the whole village and by Ohm's law. `Plan.of` claims them, and the report can only be given a plan that keeps them and has the best phases and upgrade. Every voltage in them is a modeled one. The proofs start from the village as it was read, and end at the plan, before it's put into words. They cover every run that prints a plan, but don't show that a run won't panic.
+A budget can take millions of trials, so its search has its own way to count whom a step helps (src/trial.stet), which starts from a line's drops for the whole year. The list that it chooses is then planned and audited like any village, and everything that's printed comes from that.
 
-**Checked on every run, by a check that's proved.** The audit walks along the wires, and uses neither the table nor the ceilings. If it fails, the program panics and prints no plan. It's proved to pass only a plan in which these hold, for the decisions and for the upgrade:
+## How sure it is
+The spec's rules are written out in src/rules.stet, for the whole village and by Ohm's law. `Plan.of` claims them, and the report can only be given a plan that keeps them and has the best phases and upgrade. Likewise, it can only be given a list that keeps those in src/restringing_rules.stet and is within the budget. Every voltage in them is a modeled one. The proofs start from the village as it was read, and end at the plan, before it's put into words. They cover every run that prints a plan, but don't show that a run won't panic.
+
+**Checked on every run, by a check that's proved.** The audit walks along the wires, and uses neither the table nor the ceilings. If it fails, the program panics and prints no plan. It's proved to pass only a plan in which these hold, for the decisions, for the upgrade, and for a budget's list with just its wires restrung:
 - No approved connection pushes anyone below the minimum in any hour.
 - The drop in each approval and refusal is real. On each phase, a refusal names the applicant or someone they'd lower, who'd really be too low in that hour. So nobody is refused who could be connected without harm.
 
+Also checked on every run with a budget: the price is within it, each new cable is thicker, and the search's price and count of people are those of the plan for the restrung wires.
+
+**Proved of a budget's list, given those checks**
+- Each wire is listed once, in the order of wires.csv, and the price adds up their lengths times their new cables' prices.
+- Everyone who was refused is decided again, in waiting order. Nobody is passed over who could be connected without harm after those ahead of them.
+- In every hour, the admitted have the minimum, and everyone else has either that or as much as before the work.
+- Each customer who was too low is given their largest drop, with all the approved and admitted connected, and an hour that has it.
+
 **Proved, without relying on the audit**
 - Every applicant gets one decision, in waiting order, and it takes no account of anyone behind them.
-- An approval's "at worst" is the worst: in no hour is the applicant lower, or anyone whom they lower then. That goes for the upgrade's approvals too.
+- An approval's "at worst" is the worst: in no hour is the applicant lower, or anyone whom they lower then. That goes for the upgrade's and the list's approvals too.
 - The list of those who are too low already has all of them and nobody else, each with their largest drop and an hour that has it.
 - The phases and the upgrade are those of a model (src/line_model.stet) that looks at every pole of a line in every stored hour. An applicant gets the phase with the most room, and is refused only if none has any. The upgrade admits someone, and no upgrade of one wire admits more, or as many for less. So no floor, ceiling or skipped trial changes those answers.
 - The SIMD product of the table and the currents is the drop that Ohm's law gives, also with a wire restrung, and so is the plain walk. A sum that didn't fit would panic, and not wrap.
@@ -62,11 +89,12 @@ Those proofs rely on a few small checks that run each time, and panic if they fa
 
 **Only tested**
 - That a good village gets a plan and not a panic, even at the largest resistance and current that are allowed. The audit is compared with a plain one, to see that it refuses no good plan.
+- Which list is chosen, and that it helps at least as many as any one-wire upgrade within the budget. Lists are compared with a slow model that tries every step, and the search's counts with full plans.
 - Reading the files: their numbers, and each customer's pole and load. Nearly every good loads.csv goes through the quick reader, so the proof about the plain one doesn't cover it, and the audit wouldn't notice a misread load. The two readers are compared on good files and damaged ones.
 - A wire's resistance from its cable and length, as built and as restrung. The claims and the audit take it from the code.
 - That the spare places in the last block only repeat a real hour.
 - Which customer, hour or upgrade is named when several tie, and that those who are too low already are listed once each, in order. These are compared with a slow model that tries everything.
-- Wording the report. test/year.py checks a whole year's report against a walk of its own, and test/town.py checks that the town's report hasn't changed.
+- Wording the report, including who is called lifted. test/year.py checks a whole year's report, with a budget and without, against a walk of its own, and test/town.py checks that the town's report hasn't changed.
 
 ## Speed
 These are for 8,760 hours and a column of loads for each household, on four cores with AVX-512. They include reading the files and checking the plan. The town is from `python3 test/make_town.py tmp/town`, and has 121 MB of loads. The others are from test/make_village.py.
@@ -84,3 +112,13 @@ These are for 8,760 hours and a column of loads for each household, on four core
 - No line above has more than 150 poles. A line's time grows with about the square of its size, mostly in trying upgrades. One line of 2,000 poles and 4,000 applicants took 0.4 s as a chain, 2.5 s as a branching tree, and 40 s with every pole fed from one hub.
 - Rows with quotes or spaces around their numbers are read more slowly. If any file has a mistake, loads.csv is read again whole, to report the first one. For the town, that takes 0.6 s and 450 MB.
 - Memory is half a byte or a byte for each load in each hour, and about five for a large load, plus 4 bytes for each pair of poles on a line.
+
+These have a budget of 20,000,000 naira, and about half of the applicants refused. test/budget.py times the first row.
+
+| Lines | Customers | Applicants | Time | Memory |
+|-|-:|-:|-:|-:|
+| 4 of 100 poles | 500 | 1,000 | 1 to 5 s | 85 MB |
+| 8 of 150 poles (the town) | 2,000 | 4,000 | 4 s | 180 MB |
+
+- The search relies on loads having a daily peak. For the four lines, loads that vary by half around one level all day took 7 to 26 s. **Loads that are pure noise took over a minute:** 83 s, or 138 s as rare spikes at random hours.
+- The town takes 10 s with the largest budget. One branching line of 2,000 poles took a minute and 880 MB.
