@@ -1,7 +1,7 @@
 # Notes
 
 ## Open questions about the spec
-None.
+- What should an applicant get if the phase that they want has no room? The ticket doesn't say. Connecting them there would break rule 1, and refusing them could break rule 4, so they're decided as if they had no wish. Their line doesn't mention the wish, or why it wasn't met.
 
 ## Rules that must always hold
 1. No approved connection pushes anyone below the chosen voltage in any modeled hour. That includes the applicant, and everyone approved earlier.
@@ -16,6 +16,7 @@ None.
 10. A list's price is that of its wires, each counted once, and never exceeds the budget.
 11. With just the listed wires restrung, everyone called admitted or lifted has the minimum in every hour, nobody is pushed below it, and waiting order is kept.
 12. The list helps at least as many as any upgrade of one wire within the budget.
+13. A line says "as wanted" just when the applicant wanted the phase that it gives.
 
 ## Other rules
 - Exactly the minimum voltage is allowed.
@@ -24,10 +25,11 @@ None.
 - Voltage is the only limit, so any load at the plant itself is approved.
 - An applicant needs the minimum in every hour, even one in which they draw nothing.
 - A refusal doesn't stop the list, so a small load can be approved behind a large one that was refused.
-- A phase's worst voltage is the lowest of the applicant's own in any hour, and of anyone else's in an hour when the applicant lowers it. The phase where that's highest is chosen, and a tie goes to A, then B.
+- A phase's worst voltage is the lowest of the applicant's own in any hour, and of anyone else's in an hour when the applicant lowers it. The phase has room if that's at least the minimum.
+- An applicant gets the phase that they want if it has room, even if that leaves none for someone behind them. Otherwise they get the phase whose worst voltage is highest, and a tie goes to A, then B.
 - If several customers or hours are equally low, the report names the applicant, or else the customer who's listed first, and then the earliest hour.
 - Without a budget, an upgrade is one wire, restrung with one cable that has less resistance.
-- An upgrade or a list comes after the approvals. They all stand, on their phases, and only the refused are considered again, in waiting order.
+- An upgrade or a list comes after the approvals. They all stand, on their phases, and only the refused are considered again, in waiting order and with their wishes. It's chosen by how many it helps, and not by how many wishes it meets.
 - An upgrade's price is its length times the new cable's price. Of upgrades that admit as many for the same price, the first in wires.csv is chosen, and then the first in cables.csv.
 - A budget is a whole number of naira, from 0 to 1,000,000,000,000, with no commas or decimal point. A plus sign or leading zeros are allowed. With one, a list of wires replaces the upgrade, and nothing before it in the report changes.
 - A list helps each applicant whom it admits, and each customer who was too low and now has the minimum in every hour. Each list's people are counted afresh.
@@ -36,7 +38,7 @@ None.
 - The single step that helps most (then the cheapest, then those ties) replaces the finished list if it helps more, or as many for less.
 - A list's wires are reported in the order of wires.csv. Everyone who was too low follows, at their earliest worst hour with all the approved and admitted connected.
 - With a budget, the report ends with the waiting list if nobody is refused or too low.
- in the order of customers.csv.
+- Customers who are too low already are listed in the order of customers.csv.
 - A modeled voltage of zero or less is shown as "no voltage left".
 - Customers, cables, loads and hours each need a name of their own. Names are case-sensitive, spaces around them are ignored (even no-break ones), and control characters are refused.
 - No two columns of a file may have the same heading. Extra columns are otherwise ignored, except in loads.csv, where each is a load. That file needs at least one hour, and a blank or negative load is refused.
