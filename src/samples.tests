@@ -48,8 +48,11 @@ pub data Sketch {
   wires: Text = "plant,near,100,thin\nnear,far,100,thin\nplant,side,100,thin\n",
   loads: Text = "hour,none,lamp,home,mill\nnoon,0,0,200,1200\ndusk,0,200,800,0\n",
   customers: Text = "",
+  waiting_columns: Text = "name,pole,load",
   waiting: Text = "",
 }
+
+pub const with_wishes = "name,pole,load,wanted_phase"
 
 pub fn Sketch.sheets(self) -> Sheets {
   Sheets {
@@ -57,7 +60,7 @@ pub fn Sketch.sheets(self) -> Sheets {
     wires: Sheet { file: "wires.csv", text: "from,to,metres,cable\n{@wires}" },
     loads: Sheet { file: "loads.csv", text: @loads },
     customers: Sheet { file: "customers.csv", text: "name,pole,phase,load\n{@customers}" },
-    waiting: Sheet { file: "waiting.csv", text: "name,pole,load\n{@waiting}" },
+    waiting: Sheet { file: "waiting.csv", text: "{@waiting_columns}\n{@waiting}" },
   }
 }
 

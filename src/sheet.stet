@@ -56,18 +56,20 @@ pub fn Sheet.advance(self, edit reader: csv.Reader) -> Bool {
 }
 
 // Reads each row as a record. Other columns are ignored, so the operator can keep notes in them.
-pub fn Sheet.rows<T: csv.Csv + Owned>(self) -> List<Row<T>> {
+// The file may lack the columns in `optional`.
+pub fn Sheet.rows<T: csv.Csv + Owned>(self, optional: [Str] = []) -> List<Row<T>> {
   var reader = @reader(), rows = List<Row<T>>()
 
   // Without this, a file that's empty or has lost its heading could pass for one with no rows.
   for column in csv.column_names<T>() {
-    if not reader.names.has(column) { fail @mistake(none, "there's no column called {column}") }
+    if not reader.names.has(column) and not optional.has(column) {
+      fail @mistake(none, "there's no column called {column}")
+    }
   }
 
+  options = csv.RecordOptions { allow_missing: optional, trim_cells: true }
   while @advance(edit reader) {
-    cells = reader.decode<T>(csv.RecordOptions { trim_cells: true }) catch e {
-      fail @mistake(e.line, "{e.column}: {e.message}")
-    }
+    cells = reader.decode<T>(options) catch e { fail @mistake(e.line, "{e.column}: {e.message}") }
 
     rows.push(Row { line: reader.line, cells })
   }

@@ -14,8 +14,13 @@ pub table Phase | letter: Str {
   c             | "C"
 }
 
+fn Phase.read(cell: Str) -> Phase? {
+  Phase.all.first_where(phase => phase.letter.equals_no_case_ascii(unicode.trim(cell)))
+}
+
 // Someone who is connected or waiting. `profile` is their column among the village's loads.
-pub data Customer { name: Text, pole: Size, profile: Size }
+// `wanted` is the phase that an applicant asked for, if any.
+pub data Customer { name: Text, pole: Size, profile: Size, wanted: Phase? }
 
 // `customer` is an index into the village's customers.
 pub data Connection { customer: Size, phase: Phase }
@@ -41,7 +46,7 @@ pub data Roster {
 pub data Sheets { cables: Sheet, wires: Sheet, loads: Sheet, customers: Sheet, waiting: Sheet }
 
 data CustomerRow { name: Name, pole: Name, phase: Text, load: Name }
-data WaitingRow { name: Name, pole: Name, load: Name }
+data WaitingRow { name: Name, pole: Name, load: Name, wanted_phase: Text = "" }
 
 CustomerRow is csv.Csv
 WaitingRow is csv.Csv
@@ -86,8 +91,8 @@ pub fn Roster.read(
 
   for row in customers_sheet.rows<CustomerRow>() {
     CustomerRow { name, pole, phase: letter, load } = row.cells
-    phase = Phase.all.first_where(each => each.letter == unicode.trim(letter).upper_ascii())
-      else fail customers_sheet.mistake(row.line, "phase: has to be A, B or C")
+    phase =
+      Phase.read(letter) else fail customers_sheet.mistake(row.line, "phase: has to be A, B or C")
     customer = roll.add(name.value, pole.value, load.value) catch e {
       fail customers_sheet.mistake(row.line, e.message)
     }
@@ -95,9 +100,14 @@ pub fn Roster.read(
     connected.push(Connection { customer, phase })
   }
 
-  for row in waiting_sheet.rows<WaitingRow>() {
-    WaitingRow { name, pole, load } = row.cells
-    customer = roll.add(name.value, pole.value, load.value) catch e {
+  for row in waiting_sheet.rows<WaitingRow>(optional: ["wanted_phase"]) {
+    WaitingRow { name, pole, load, wanted_phase } = row.cells
+    wanted = Phase.read(wanted_phase)
+    if wanted is none and not unicode.trim(wanted_phase).is_empty() {
+      fail waiting_sheet.mistake(row.line, "wanted_phase: has to be A, B, C or blank")
+    }
+
+    customer = roll.add(name.value, pole.value, load.value, wanted) catch e {
       fail waiting_sheet.mistake(row.line, e.message)
     }
 
@@ -128,7 +138,7 @@ fn Roll.new(wiring: Wiring, profile_names: [Text], peaks: [Milliamps]) -> Roll {
 }
 
 // Returns the new customer's index.
-fn Roll.add(edit self, name: Str, pole_name: Str, load: Str) -> Size {
+fn Roll.add(edit self, name: Str, pole_name: Str, load: Str, wanted: Phase? = none) -> Size {
   pole = @poles.get(pole_name) else fail BadCustomer { message: "no wire goes to {pole_name}" }
   profile = @profiles.get(load) else fail BadCustomer { message: "there's no load called {load}" }
   if @names.has(name) { fail BadCustomer { message: "{name} is listed twice" } }
@@ -136,6 +146,6 @@ fn Roll.add(edit self, name: Str, pole_name: Str, load: Str) -> Size {
   if @total_milliamps > max_total_milliamps { fail BadCustomer { message: too_much_current } }
 
   @names.add(name)
-  @customers.push(Customer { name, pole, profile })
+  @customers.push(Customer { name, pole, profile, wanted })
   @customers.size - 1
 }

@@ -1,4 +1,4 @@
-import ./samples { Sketch }
+import ./samples { Sketch, with_wishes }
 
 fn mistake_in(sketch: Sketch) -> Text {
   _ = sketch.village() catch e { return e.text() }
@@ -31,6 +31,30 @@ test "a bad customer is named" {
     == "waiting.csv, line 2: there's no load called kiln"
   expect mistake_in(Sketch { customers: "Ada,far,A,home\n", waiting: "Ada,near,home\n" })
     == "waiting.csv, line 2: Ada is listed twice"
+}
+
+fn wishes_in(sketch: Sketch) -> List<Phase?> {
+  sketch.village().customers.map(customer => customer.wanted)
+}
+
+test "a wish is a phase in either case, or blank, with any spaces around it" {
+  cells = ["A", "b", " c ", "\u{a0}B\t", "\" a\"", "", " ", "\u{a0}", "\"\""]
+  waiting = List.filled_by(cells.size, at => "{cells[at]},{at},far,home\n").join("")
+  expect wishes_in(Sketch { waiting_columns: "wanted_phase,name,pole,load", waiting })
+    == [:a, :b, :c, :b, :a, none, none, none, none]
+}
+
+test "anything else is a mistake" {
+  cell = each("AB", "A B", "D", "1", "-", "any", "\u{410}", "\u{200b}")
+  waiting = "Ada,far,home,A\nEze,far,home,{cell}\n"
+  expect mistake_in(Sketch { waiting_columns: with_wishes, waiting })
+    == "waiting.csv, line 3: wanted_phase: has to be A, B, C or blank"
+}
+
+test "only the column of wishes may be left out" {
+  expect wishes_in(Sketch { waiting: "Ada,far,home\n" }) == [none]
+  expect mistake_in(Sketch { waiting_columns: "name,pole,wanted_phase" })
+    == "waiting.csv: there's no column called load"
 }
 
 test "a no-break space after a name doesn't make it someone else's" {
