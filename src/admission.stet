@@ -102,6 +102,12 @@ pub fn approve(edit grid: Grid, applicant: Member, allowed_drop: Int) -> Verdict
   claim (result is none)
     == every phase: Phase { (old grid).worst_drop(applicant, phase) > allowed_drop }
 
+  // A wish is met just when its phase has room.
+  claim if applicant.wanted is some(wanted) {
+    (result is some(:approved(given, _)) and given == wanted)
+      == ((old grid).worst_drop(applicant, wanted) <= allowed_drop)
+  }
+
   spec before = (old grid).phases()
   claim if result is some(verdict) {
     verdict is :approved(phase, _)
@@ -113,9 +119,18 @@ pub fn approve(edit grid: Grid, applicant: Member, allowed_drop: Int) -> Verdict
 
   claim grid.site.correction.first == 0 or grid.own_phases() == (old grid).own_phases()
 
-  (phase, dip) = try judge(dips_in_the_running(edit grid, applicant, allowed_drop), allowed_drop)
+  choice = wish_with_room(edit grid, applicant, allowed_drop)
+    else judge(dips_in_the_running(edit grid, applicant, allowed_drop), allowed_drop)
+  (phase, dip) = try choice
   grid.connect(applicant, phase)
   :approved(phase, dip)
+}
+
+// Returns the phase that the applicant wants and its worst dip, if it has room.
+inline fn wish_with_room(edit grid: Grid, applicant: Member, allowed_drop: Int) -> (Phase, Dip)? {
+  phase = try applicant.wanted
+  if grid.floor(applicant, phase, allowed_drop) > allowed_drop { return none }
+  (phase, try grid.worst_dip_within(applicant, phase, allowed_drop))
 }
 
 // Returns the worst dip on each phase, or none for one that couldn't be chosen.

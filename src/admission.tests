@@ -1,6 +1,6 @@
 import ./model
 import ./plan { Plan }
-import ./samples { Sketch, any_village }
+import ./samples { Sketch, any_village, with_wishes }
 
 fn decisions_for(village: Village) -> List<Decision> { Plan.of(village).decisions }
 
@@ -50,6 +50,44 @@ test "a customer who's too low already only blocks those who would make it worse
 
   // The fourth would lower nobody at noon, but would be too low then themselves.
   expect phases(sketch) == "-AA-A"
+}
+
+test "a wish comes before the most room, until its phase is full" {
+  waiting = "1,near,home,C\n2,near,home,C\n3,near,home,C\n4,near,home,C\n5,near,lamp,C\n"
+  expect phases(Sketch { waiting_columns: with_wishes, waiting }) == "CCABC"
+}
+
+test "a wish is met at the chosen voltage itself, and not with a watt more" {
+  sketch = Sketch {
+    loads: "hour,half,over\nnoon,1000,1001\n",
+    customers: "Ada,near,B,half\n",
+    waiting_columns: with_wishes,
+    waiting: "1,near,over,B\n2,near,half,B\n",
+  }
+
+  expect phases(sketch) == "AB"
+}
+
+test "a wish can't lower a customer who's too low already" {
+  sketch = Sketch {
+    customers: "Ada,far,B,mill\n",
+    waiting_columns: with_wishes,
+    waiting: "1,near,home,B\n2,near,lamp,B\n",
+  }
+
+  expect phases(sketch) == "AB"
+}
+
+test "a wish can take the last place from someone behind, but not from someone ahead" {
+  sketch = Sketch {
+    loads: "hour,kiln,lamp\nnoon,2000,200\n",
+    customers: "Ada,near,A,lamp\nBola,near,B,lamp\n",
+    waiting_columns: with_wishes,
+  }
+
+  expect phases(Sketch { ..sketch, waiting: "1,near,lamp,A\n2,near,kiln,\n" }) == "AC"
+  expect phases(Sketch { ..sketch, waiting: "1,near,lamp,C\n2,near,kiln,\n" }) == "C-"
+  expect phases(Sketch { ..sketch, waiting: "1,near,kiln,\n2,near,lamp,C\n" }) == "CA"
 }
 
 test "one bad hour in a year is enough for a refusal, and it's named" {

@@ -1,5 +1,5 @@
 import ./model
-import ./samples { Sketch, any_budget, any_hamlet }
+import ./samples { Sketch, any_budget, any_hamlet, with_wishes }
 
 // Returns the price, and then each wire's far pole and new cable.
 fn summary(sketch: Sketch, budget: Budget) -> Text {
@@ -55,6 +55,23 @@ test "a tie goes to the far wire that's first in wires.csv, and then to the firs
   }
 
   expect summary(sketch, 30_000) == "30000: right twin"
+}
+
+test "a wish can change which wire is best, with a budget and without" {
+  // With a thick wire to near, the shop leaves phase C to the kiln only if it wants another.
+  (wish, best) = each(("", "side"), ("C", "side"), ("A", "near"))
+  sketch = Sketch {
+    wires: "plant,side,100,thin\nplant,near,100,thin\n",
+    loads: "hour,lamp,shop,kiln\nnoon,200,3000,4000\n",
+    customers: "Ada,near,A,lamp\nBola,near,B,lamp\n",
+    waiting_columns: with_wishes,
+    waiting: "1,near,shop,{wish}\n2,near,kiln,\n3,side,shop,\n",
+  }
+
+  village = sketch.village()
+  upgrade = Plan.of(village).upgrade else panic("either wire admits a shop")
+  expect village.wiring.pole_names[upgrade.span.pole] == best
+  expect summary(sketch, 30_000) == "30000: {best} thick"
 }
 
 test "a free cable needs no budget, and goes on no more wires than it has to" {

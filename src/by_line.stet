@@ -20,6 +20,7 @@ pub spec fn member_of(village: Village, layout: Layout, customer: Size) -> Membe
     customer,
     pole: layout.place(pole_of(village, customer)).pole,
     profile: profile_of(village, customer),
+    wanted: village.customers.get(customer)?.wanted,
   }
 }
 

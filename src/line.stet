@@ -2,10 +2,10 @@
 import ./by_line { connected_on, line_of, member_of, spans_on, waiting_on }
 import ./layout { Layout }
 import ./network { Network }
-import ./village { Phase, Village }
+import ./village { Customer, Phase, Village }
 
 // A customer or an applicant. `pole` is a number in their line's network.
-pub data Member { customer: Size, pole: Size, profile: Size }
+pub data Member { customer: Size, pole: Size, profile: Size, wanted: Phase? = none }
 
 // `span` is an index into the village's spans, and `pole` is the line's number for what it feeds.
 pub data LineSpan { span: Size, pole: Size }
@@ -74,6 +74,7 @@ pub spec fn Line.is_of(self, village: Village, layout: Layout, index: Int) -> Bo
 pub fn locate(village: Village, layout: Layout, customer: Size) -> (Size, Member) {
   claim result == (line_of(village, layout, customer), member_of(village, layout, customer))
 
-  place = layout.places[village.customers[customer].pole]
-  (place.line, Member { customer, pole: place.pole, profile: village.customers[customer].profile })
+  Customer { pole, profile, wanted, .. } = village.customers[customer]
+  place = layout.places[pole]
+  (place.line, Member { customer, pole: place.pole, profile, wanted })
 }

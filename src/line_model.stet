@@ -37,8 +37,13 @@ pub spec fn Terms.worst(self, phases: Phases, applicant: Member, phase: Phase) -
   worst_drop(@network, phases.on(phase), applicant, @loads.blocks)
 }
 
-// The phase with the most room, or none if none has any. A tie goes to A, then B.
+// The phase that's wanted if it has room, or else the one with the most, or none if none has any.
+// A tie goes to A, then B.
 pub spec fn Terms.best_phase(self, phases: Phases, applicant: Member) -> Phase? {
+  if applicant.wanted is some(wanted) and @worst(phases, applicant, wanted) <= @allowed_drop {
+    return wanted
+  }
+
   (a, b, c) =
     (@worst(phases, applicant, :a), @worst(phases, applicant, :b), @worst(phases, applicant, :c))
   least = min(a, min(b, c))

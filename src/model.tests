@@ -77,7 +77,8 @@ pub fn decide(village: Village, already: [Connection], applicants: [Size]) -> Li
     }))
 
     with_room = Phase.all.filter(phase => dips[Int(phase)].drop <= allowed)
-    if with_room.min_by(phase => dips[Int(phase)].drop) is some(phase) {
+    wanted = village.customers[applicant].wanted
+    if with_room.min_by(phase => (wanted != phase, dips[Int(phase)].drop)) is some(phase) {
       connected.push(Connection { customer: applicant, phase })
       decisions.push(Decision { applicant, verdict: :approved(phase, dips[Int(phase)]) })
     } else {

@@ -112,7 +112,8 @@ pub fn Plan.of(village: Village) -> Plan {
   // Each approval's dip is the worst that it has a part in.
   claim result.states_the_worst(village)
 
-  // Each applicant gets the phase with the most room, and no upgrade is better than this one.
+  // Each applicant gets the phase that they want if it has room, or else the one with the most. No
+  // upgrade is better than this one.
   claim result.is_best(village)
 
   // Just those who are too low already are listed, each with their worst hour.

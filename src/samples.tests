@@ -70,12 +70,13 @@ pub fn Sketch.village(self) -> Village {
 
 // Draws a village from round numbers, so that ties, idle hours and drops that are just at the limit
 // are common. Some have customers who are too low already, some have several blocks of hours, and
-// some have enough people for ceilings to be measured again.
+// some have enough people for ceilings to be measured again. In half, most applicants want a phase.
 pub fn any_sketch(size: u8) -> Sketch {
   var sketch = Sketch {
     cables: "thin,5,100\nthick,2.5,200\ntwin,2.5,200\nheavy,1,{sim.one_of([150, 400])}\n",
     wires: "",
     loads: "hour,p0,p1,p2,p3\n",
+    waiting_columns: with_wishes,
   }
 
   var poles: List<Text> = ["plant"]
@@ -100,8 +101,10 @@ pub fn any_sketch(size: u8) -> Sketch {
     sketch.customers += "c{index},{sim.one_of(poles)},{phase},p{Sim.below(4)}\n"
   }
 
+  has_wishes = Sim.below(2) == 1
   for index in 0..if is_crowded { 30 + Sim.below(60) } else { Sim.below(16) } {
-    sketch.waiting += "w{index},{sim.one_of(poles)},p{Sim.below(4)}\n"
+    wish = if has_wishes { sim.one_of(["", "A", "B", "C"]) } else { "" }
+    sketch.waiting += "w{index},{sim.one_of(poles)},p{Sim.below(4)},{wish}\n"
   }
 
   sketch

@@ -107,8 +107,11 @@ inline fn Trials.stays_low(edit self, index: Size) -> Bool {
   worst.drop > @allowed_drop
 }
 
-// Returns the phase with the most room, if any has some. A tie goes to A, then B.
+// Returns the phase that's wanted if it has room, or else the one with the most, if any has some.
+// A tie goes to A, then B.
 inline fn Trials.best_phase(edit self, applicant: Member, place: Size) -> Phase? {
+  if applicant.wanted is some(wanted) and @has_room(applicant, place, wanted) { return wanted }
+
   var floors = [0; 3], likeliest = 0
   for index, hint in @hints[place] {
     floors[index] = @gauges[index][hint.pole].worst_in(@trial, hint.block, applicant)
@@ -128,6 +131,17 @@ inline fn Trials.best_phase(edit self, applicant: Member, place: Size) -> Phase?
   }
 
   best
+}
+
+inline fn Trials.has_room(edit self, applicant: Member, place: Size, phase: Phase) -> Bool {
+  hint = @hints[place][Int(phase)]
+  floor = @gauges[Int(phase)][hint.pole].worst_in(@trial, hint.block, applicant)
+  if floor > @allowed_drop { return false }
+
+  var worst = Finding { spot: hint, drop: @allowed_drop }
+  @find_worst(applicant, phase, @allowed_drop, edit worst)
+  @hints[place][Int(phase)] = worst.spot
+  worst.drop <= @allowed_drop
 }
 
 // Raises `worst` to the largest drop that an applicant would have a part in, or to any that's above
