@@ -1,6 +1,6 @@
 // These tests run the real main on a simulated machine.
 import server/scenarios { CommandResult, run_command, start_command }
-import ./samples { Sketch }
+import ./samples { Sketch, with_wishes }
 import ./village { Sheets }
 
 const usual = "village --plant-volts 210 --min-volts 200"
@@ -363,5 +363,175 @@ test "a budget that isn't a whole number up to a trillion is a bad option" with 
       refusal = run_command("{usual} --budget {budget}")
       expect refusal.exit_code == 2 and refusal.stdout == "" and refusal.stderr.contains("--budget")
     }
+  })
+}
+
+const market = Sketch {
+  cables: "Thin,5,1000\nThick,1,3000\n",
+  wires: "plant,Market,100,Thin\nMarket,Church,100,Thin\n",
+  loads: "hour,home,shop,mill\n12:00,200,1000,8000\n19:00,400,600,0\n",
+  waiting_columns: with_wishes,
+}
+
+test "a wish that's met is reported, with the worst on its phase" with scenarios {
+  sketch = Sketch {
+    ..market,
+    customers: "Bello home,Church,B,home\n",
+    waiting: "Ada home,Market,home,B\n",
+  }
+
+  expected = """
+    Modeled 1 customer over 2 hours, from 230.00 V at the plant to a minimum of 200.00 V.
+
+    Approved 1 of 1 applicant.
+      1. Ada home: phase B, as wanted. At worst, Bello home has 224.00 V at 19:00.
+
+    """
+
+  with_village(sketch, () => {
+    expect run_command("village --min-volts 200") == CommandResult { stdout: expected }
+  })
+}
+
+test "wishes can be in any column, and count for those behind" with scenarios {
+  sketch = Sketch {
+    ..market,
+    waiting_columns: "name,wanted_phase,pole,load",
+    waiting: "Ada home, c ,Church,home\nEze home,C,Church,home\nMusa home,,Church,home\n"
+      + "Barber,b,Market,shop\nOjo home, ,Church,home\n",
+  }
+
+  expected = """
+    Modeled 0 customers over 2 hours, from 230.00 V at the plant to a minimum of 200.00 V.
+
+    Approved 5 of 5 applicants.
+      1. Ada home: phase C, as wanted. At worst, Ada home has 226.00 V at 19:00.
+      2. Eze home: phase C, as wanted. At worst, Eze home has 222.00 V at 19:00.
+      3. Musa home: phase A. At worst, Musa home has 226.00 V at 19:00.
+      4. Barber: phase B, as wanted. At worst, Barber has 225.00 V at 12:00.
+      5. Ojo home: phase B. At worst, Ojo home has 223.00 V at 12:00.
+
+    """
+
+  with_village(sketch, () => {
+    expect run_command("village --min-volts 200") == CommandResult { stdout: expected }
+  })
+}
+
+test "an upgrade meets a wish" with scenarios {
+  sketch = Sketch {
+    ..market,
+    wires: "plant,Market,100,Thin\n",
+    customers: "Bello home,Market,C,home\n",
+    waiting: "Mill,Market,mill,C\nAda home,Market,home,C\n",
+  }
+
+  expected = """
+    Modeled 1 customer over 2 hours, from 230.00 V at the plant to a minimum of 200.00 V.
+
+    Approved 1 of 2 applicants.
+      1. Mill: refused.
+           On A, Mill would have 190.00 V at 12:00.
+           On B, Mill would have 190.00 V at 12:00.
+           On C, Mill would have 189.00 V at 12:00.
+      2. Ada home: phase C, as wanted. At worst, Ada home has 226.00 V at 19:00.
+
+    Best upgrade: restring plant to Market (100 m) with Thick in place of Thin, for 300,000 naira.
+    It would admit 1 more.
+      1. Mill: phase C, as wanted. At worst, Mill has 221.60 V at 12:00.
+
+    """
+
+  with_village(sketch, () => {
+    expect run_command("village --min-volts 200") == CommandResult { stdout: expected }
+  })
+}
+
+test "a budget's list meets a wish" with scenarios {
+  sketch = Sketch {
+    ..market,
+    customers: "Bello home,Church,B,home\n",
+    waiting: "Mill,Church,mill,B\nRice mill,Church,mill,\n",
+  }
+
+  expected = """
+    Modeled 1 customer over 2 hours, from 230.00 V at the plant to a minimum of 200.00 V.
+
+    Approved 0 of 2 applicants.
+      1. Mill: refused.
+           On A, Mill would have 150.00 V at 12:00.
+           On B, Mill would have 148.00 V at 12:00.
+           On C, Mill would have 150.00 V at 12:00.
+      2. Rice mill: refused.
+           On A, Rice mill would have 150.00 V at 12:00.
+           On B, Rice mill would have 148.00 V at 12:00.
+           On C, Rice mill would have 150.00 V at 12:00.
+
+    Within 600,000 naira: restring 2 wires (200 m), for 600,000 naira.
+      plant to Market (100 m): Thick in place of Thin, 300,000 naira.
+      Market to Church (100 m): Thick in place of Thin, 300,000 naira.
+    It would admit 2 more.
+      1. Mill: phase B, as wanted. At worst, Mill has 213.60 V at 12:00.
+      2. Rice mill: phase A. At worst, Rice mill has 214.00 V at 12:00.
+
+    """
+
+  with_village(sketch, () => {
+    expect run_command("village --min-volts 200 --budget 600000")
+      == CommandResult { stdout: expected }
+  })
+}
+
+test "wanted_phase is ignored in customers.csv" with scenarios {
+  sketch = Sketch {
+    ..market,
+    customer_columns: "name,pole,phase,load,wanted_phase",
+    customers: "Bello home,Church,A,home,any\nBarber,Market,B,shop,C\n",
+    waiting: "Ada home,Church,home,\n",
+  }
+
+  expected = """
+    Modeled 2 customers over 2 hours, from 230.00 V at the plant to a minimum of 200.00 V.
+
+    Approved 1 of 1 applicant.
+      1. Ada home: phase C. At worst, Ada home has 226.00 V at 19:00.
+
+    """
+
+  with_village(sketch, () => {
+    expect run_command("village --min-volts 200") == CommandResult { stdout: expected }
+  })
+}
+
+test "a wish that has no room isn't mentioned" with scenarios {
+  sketch = Sketch {
+    ..market,
+    customers: "Barber,Church,A,shop\nTailor,Church,A,shop\nWelder,Church,A,shop\n",
+    waiting: "Ada home,Market,home,A\n",
+  }
+
+  expected = """
+    Modeled 3 customers over 2 hours, from 230.00 V at the plant to a minimum of 200.00 V.
+
+    Approved 1 of 1 applicant.
+      1. Ada home: phase B. At worst, Ada home has 228.00 V at 19:00.
+
+    """
+
+  with_village(sketch, () => {
+    expect run_command("village --min-volts 200") == CommandResult { stdout: expected }
+  })
+}
+
+test "a wish that isn't a phase exits with 1" with scenarios {
+  sketch = Sketch {
+    ..market,
+    wires: "plant,Market,100,Thin\n",
+    waiting: "Ada home,Market,home,A\nEze home,Market,home,AB\n",
+  }
+
+  stderr = "room: waiting.csv, line 3: wanted_phase: has to be A, B, C or blank\n"
+  with_village(sketch, () => {
+    expect run_command("village --min-volts 200") == CommandResult { exit_code: 1, stderr }
   })
 }

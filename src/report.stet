@@ -124,10 +124,13 @@ fn add_admitted(edit text: Text, village: Village, admitted: [Decision]) {
 fn add_entry(edit text: Text, village: Village, decision: Decision) {
   // Applicants are numbered in waiting order, after the customers.
   place = decision.applicant - village.connected.size
-  text.add("  {place + 1}. {village.customers[decision.applicant].name}: ")
+  applicant = village.customers[decision.applicant]
+  text.add("  {place + 1}. {applicant.name}: ")
   match decision.verdict {
     :approved(phase, dip) => {
-      text.add("phase {phase.letter}. At worst, ")
+      text.add("phase {phase.letter}")
+      if applicant.wanted == phase { text.add(", as wanted") }
+      text.add(". At worst, ")
       add_dip(edit text, village, dip, "has")
       text.add(".\n")
     }

@@ -47,6 +47,7 @@ pub data Sketch {
   cables: Text = "thin,5,100\nthick,2.5,300\n",
   wires: Text = "plant,near,100,thin\nnear,far,100,thin\nplant,side,100,thin\n",
   loads: Text = "hour,none,lamp,home,mill\nnoon,0,0,200,1200\ndusk,0,200,800,0\n",
+  customer_columns: Text = "name,pole,phase,load",
   customers: Text = "",
   waiting_columns: Text = "name,pole,load",
   waiting: Text = "",
@@ -59,7 +60,7 @@ pub fn Sketch.sheets(self) -> Sheets {
     cables: Sheet { file: "cables.csv", text: "cable,ohms_per_km,naira_per_metre\n{@cables}" },
     wires: Sheet { file: "wires.csv", text: "from,to,metres,cable\n{@wires}" },
     loads: Sheet { file: "loads.csv", text: @loads },
-    customers: Sheet { file: "customers.csv", text: "name,pole,phase,load\n{@customers}" },
+    customers: Sheet { file: "customers.csv", text: "{@customer_columns}\n{@customers}" },
     waiting: Sheet { file: "waiting.csv", text: "{@waiting_columns}\n{@waiting}" },
   }
 }
