@@ -98,8 +98,9 @@ simd fn Gauge.find_worse(
   @forget_earlier_trial(trial)
   @update_tops(trial)
   shared = if applicant is some(member) { trial.shared(@pole, member.pole) } else { 0 }
+  own_peaks = if applicant is some(member) { trial.baseline.peaks[member.profile][..] } else { [] }
   for group, peaks in trial.baseline.loads.peaks {
-    peak = if applicant is some(member) { trial.baseline.peaks[member.profile][group] } else { 0 }
+    peak = if applicant is none { 0 } else { own_peaks[group] }
     if @tops[group] + Int(shared) * peak <= worst.drop { continue }
 
     @update_group(trial, group)
