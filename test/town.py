@@ -1,8 +1,10 @@
 #!/usr/bin/env python3
 """Runs the built program on the town that it's tuned for. The report has to be the one that it gave
-before it was tuned, when it multiplied out every pole's drop in every hour."""
+before it was tuned, when it multiplied out every pole's drop in every hour. So does the report with
+a column of blank wishes."""
 import hashlib
 import os
+import pathlib
 import subprocess
 import sys
 import time
@@ -20,3 +22,7 @@ print(f"planned in {time.monotonic() - started:.3f} s")
 
 assert b"Approved 1,974 of 4,000 applicants." in report and b"It would admit 47 more." in report
 assert hashlib.sha256(report).hexdigest() == EXPECTED
+
+waiting = pathlib.Path("town/waiting.csv")
+waiting.write_text("wanted_phase" + "".join(f",{row}\n" for row in waiting.read_text().splitlines()))
+assert subprocess.run(command, check=True, capture_output=True).stdout == report

@@ -1,8 +1,10 @@
 #!/usr/bin/env python3
 """Runs the built program on a village with a year of hourly loads, and checks what it prints
-against a walk along the wires that's written here, from the CSV files alone."""
+against a walk along the wires that's written here, from the CSV files alone. With --wishes, most of
+the applicants want a phase."""
 import csv
 import os
+import pathlib
 import re
 import subprocess
 import sys
@@ -11,7 +13,7 @@ from decimal import Decimal
 from operator import add
 
 sys.dont_write_bytecode = True
-from make_village import make_village
+from make_village import make_village, write
 
 PLANT, MINIMUM = Decimal("230"), Decimal("216.2")
 ALLOWED = int((PLANT - MINIMUM) * 10**9)
@@ -24,6 +26,13 @@ def read(name):
 
 
 make_village("village", 180, 200, 400)
+wishes, unmet = {}, set()
+if "--wishes" in sys.argv:
+    heading, *rows = read("waiting")
+    wishes = {name: ["A", "B", "A", "C", ""][place % 5] for place, (name, *_) in enumerate(rows)}
+    rows = [[*row, wishes[row[0]]] for row in rows]
+    write(pathlib.Path("village"), "waiting.csv", [*heading, "wanted_phase"], rows)
+
 started = time.monotonic()
 command = [os.environ["PROGRAM"], "village", "--min-volts", str(MINIMUM)]
 report = subprocess.run(command, check=True, capture_output=True, text=True).stdout
@@ -79,15 +88,35 @@ def checked_drop(text, applicant, phase):
     return drop
 
 
+def would_harm(applicant, phase):
+    """Says whether the applicant would be too low on a phase, or lower someone who then is."""
+    shared = dict(route(applicant))
+    for name in [applicant, *(name for name in phases if phases[name] == phase)]:
+        common = sum(r for wire, r in route(name) if wire in shared)
+        if not common:
+            continue
+        drops = added = [common * i for i in currents[applicant]]
+        for wire, r in route(name):
+            drops = [d + r * i for d, i in zip(drops, flows[wire, phase])]
+        if any(d > ALLOWED and (more or name == applicant) for d, more in zip(drops, added)):
+            return True
+    return False
+
+
 def follow(section):
     """Makes a section's connections, checks it, and returns its places on the waiting list."""
     before, places = all_drops(), []
     for place, name, verdict in re.findall(r"^  (\d+)\. (.+?): (.+(?:\n {7}.+)*)", section, re.M):
         places.append(int(place))
         assert waiting[int(place) - 1][0] == name and name not in phases
-        if approval := re.fullmatch(r"phase (.)\. At worst, (.+)", verdict):
-            assert checked_drop(approval[2], name, approval[1]) <= ALLOWED
-            connect(name, approval[1])
+        if approval := re.fullmatch(r"phase (.)(, as wanted)?\. At worst, (.+)", verdict):
+            phase, as_wanted, dip = approval.groups()
+            assert checked_drop(dip, name, phase) <= ALLOWED
+            assert bool(as_wanted) == (wishes.get(name) == phase)
+            if wishes.get(name) and not as_wanted:
+                assert would_harm(name, wishes[name]), f"{name}'s wish could have been met"
+                unmet.add(name)
+            connect(name, phase)
         else:
             reasons = re.findall(r"On (.), (.+)", verdict)
             assert [phase for phase, _ in reasons] == list("ABC")
@@ -113,6 +142,7 @@ assert too_low and already_low.splitlines()[1:] == too_low
 assert follow(decisions) == list(range(1, len(waiting) + 1))
 approved = len(phases) - len(customers)
 assert 0 < approved < len(waiting) and decisions.startswith(f"Approved {approved} of ")
+assert bool(wishes) == bool(unmet) == ("as wanted" in decisions)
 
 decided = dict(wires), dict(flows), dict(phases)
 source, to, cable = re.search(r"restring (.+) to (.+) \(.+ with (.+) in place", upgrade).groups()
