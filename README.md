@@ -42,12 +42,21 @@ The folder has five CSV files, each with a heading row.
 | wires.csv | `from,to,metres,cable` | Each wire, away from the pole called `plant`, in whole metres. They can be in any order, but can't form a ring. |
 | loads.csv | `hour`, and a column for each load | A label and whole watts for each hour. Customers can share a column, or each have their own. For a motor, give volt-amperes. |
 | customers.csv | `name,pole,phase,load` | Who is connected, on A, B or C. |
-| waiting.csv | `name,pole,load` | Who is waiting, first in line at the top. |
+| waiting.csv | `name,pole,load`, and `wanted_phase` if you like | Who is waiting, first in line at the top. |
 
 The example has one day of loads, to be easy to read. This makes up a village with a whole year:
 
     python3 test/make_village.py tmp/village 180 200 400
     tmp/room tmp/village --min-volts 216.2
+
+## Asking for a phase
+An applicant whose pole already has a service box can ask for its phase. Give waiting.csv a column `wanted_phase`, in any position. A cell is A, B or C, in either case, or blank for no wish. Spaces around it are ignored, and anything else is a mistake. The heading has to be spelled just so, since other columns are ignored. In customers.csv, this one is ignored too.
+
+An applicant gets the phase that they want if it has room, even if another has more, and their line says so:
+
+      1. Ada home: phase B, as wanted. At worst, Bello home has 224.00 V at 19:00.
+
+If it has no room, they're decided as if they had no wish: they get the phase with the most room, and are refused only if none has any. Wishes count in the same way for an upgrade or a budget's list. A wish that's met can leave no room for someone further down the list.
 
 ## The model
 A load lowers another customer's voltage by its current times the resistance of the wires that they share, if they're on the same phase. A wire's resistance is for the round trip, with a neutral of the same size. A load's current is its watts at the minimum voltage, rounded up to a milliamp. Drops are exact, in whole nanovolts. Reactance, the plant's capacity and the cables' current ratings aren't modeled.
@@ -79,7 +88,7 @@ Also checked on every run with a budget: the price is within it, each new cable 
 - Every applicant gets one decision, in waiting order, and it takes no account of anyone behind them.
 - An approval's "at worst" is the worst: in no hour is the applicant lower, or anyone whom they lower then. That goes for the upgrade's and the list's approvals too.
 - The list of those who are too low already has all of them and nobody else, each with their largest drop and an hour that has it.
-- The phases and the upgrade are those of a model (src/line_model.stet) that looks at every pole of a line in every stored hour. An applicant gets the phase with the most room, and is refused only if none has any. The upgrade admits someone, and no upgrade of one wire admits more, or as many for less. So no floor, ceiling or skipped trial changes those answers.
+- The phases and the upgrade are those of a model (src/line_model.stet) that looks at every pole of a line in every stored hour. An applicant gets the phase that they want if it has room, or else the one with the most, and is refused only if none has any. The upgrade admits someone, and no upgrade of one wire admits more, or as many for less. So no floor, ceiling or skipped trial changes those answers.
 - The SIMD product of the table and the currents is the drop that Ohm's law gives, also with a wire restrung, and so is the plain walk. A sum that didn't fit would panic, and not wrap.
 - A line by itself has the drops that it has in the whole village.
 - Packing loads changes no current, and no stored peak is too low. The watts that the plain reader of loads.csv has read for an hour are stored as that hour's current.
@@ -90,11 +99,12 @@ Those proofs rely on a few small checks that run each time, and panic if they fa
 **Only tested**
 - That a good village gets a plan and not a panic, even at the largest resistance and current that are allowed. The audit is compared with a plain one, to see that it refuses no good plan.
 - Which list is chosen, and that it helps at least as many as any one-wire upgrade within the budget. Lists are compared with a slow model that tries every step, and the search's counts with full plans.
-- Reading the files: their numbers, and each customer's pole and load. Nearly every good loads.csv goes through the quick reader, so the proof about the plain one doesn't cover it, and the audit wouldn't notice a misread load. The two readers are compared on good files and damaged ones.
+- That a wish is only passed over if meeting it would harm someone. The proof goes by the model's poles and stored hours, and the audit doesn't look at wishes. For a budget's list, no claim says which phase is given.
+- Reading the files: their numbers, and each customer's pole, load and wish. Nearly every good loads.csv goes through the quick reader, so the proof about the plain one doesn't cover it, and the audit wouldn't notice a misread load. The two readers are compared on good files and damaged ones.
 - A wire's resistance from its cable and length, as built and as restrung. The claims and the audit take it from the code.
 - That the spare places in the last block only repeat a real hour.
 - Which customer, hour or upgrade is named when several tie, and that those who are too low already are listed once each, in order. These are compared with a slow model that tries everything.
-- Wording the report, including who is called lifted. test/year.py checks a whole year's report, with a budget and without, against a walk of its own, and test/town.py checks that the town's report hasn't changed.
+- Wording the report, including who is called lifted and which lines say "as wanted". test/year.py checks a whole year's report, with a budget and without, against a walk of its own, and test/wishes.sh does so with wishes. test/town.py checks that the town's report hasn't changed, with no column of wishes or a blank one.
 
 ## Speed
 These are for 8,760 hours and a column of loads for each household, on four cores with AVX-512. They include reading the files and checking the plan. The town is from `python3 test/make_town.py tmp/town`, and has 121 MB of loads. The others are from test/make_village.py.
@@ -108,6 +118,7 @@ These are for 8,760 hours and a column of loads for each household, on four core
 | 9,000 | 9,000 | 11,000 | 0.15 s | 266 MB |
 
 - More than half of the town's time goes to reading loads.csv. Without AVX-512 it takes about a third longer.
+- Wishes make little difference to these times, or to those with a budget.
 - Loads that are very uneven, or the same in every hour, let fewer blocks be passed over. The town then takes 0.15 to 0.25 s.
 - No line above has more than 150 poles. A line's time grows with about the square of its size, mostly in trying upgrades. One line of 2,000 poles and 4,000 applicants took 0.4 s as a chain, 2.5 s as a branching tree, and 40 s with every pole fed from one hub.
 - Rows with quotes or spaces around their numbers are read more slowly. If any file has a mistake, loads.csv is read again whole, to report the first one. For the town, that takes 0.6 s and 450 MB.
