@@ -70,41 +70,42 @@ Each line out of the plant has its own table of shared resistance, and is planne
 A budget can take millions of trials, so its search has its own way to count whom a step helps (src/trial.stet), which starts from a line's drops for the whole year. The list that it chooses is then planned and audited like any village, and everything that's printed comes from that.
 
 ## How sure it is
-The spec's rules are written out in src/rules.stet, for the whole village and by Ohm's law. `Plan.of` claims them, and the report can only be given a plan that keeps them and has the best phases and upgrade. Likewise, it can only be given a list that keeps those in src/restringing_rules.stet and is within the budget. Every voltage in them is a modeled one. The proofs start from the village as it was read, and end at the plan, before it's put into words. They cover every run that prints a plan, but don't show that a run won't panic.
+The proofs start from the village as it was read, and end at the plan, before it's put into words. Every voltage in them is a modeled one. They cover every run that prints a plan, but don't show that a run won't panic. The rules are written out by Ohm's law in src/rules.stet, and those for a budget's list in src/restringing_rules.stet.
 
-**Checked on every run, by a check that's proved.** The audit walks along the wires, and uses neither the table nor the ceilings. If it fails, the program panics and prints no plan. It's proved to pass only a plan in which these hold, for the decisions, for the upgrade, and for a budget's list with just its wires restrung:
-- No approved connection pushes anyone below the minimum in any hour.
-- The drop in each approval and refusal is real. On each phase, a refusal names the applicant or someone they'd lower, who'd really be too low in that hour. So nobody is refused who could be connected without harm.
+**Checked on every run, by a check that's proved.** Before anything is printed, an audit walks along the wires without using the table. If it fails, the program panics and prints no plan. It's proved to pass only a plan in which:
+- No approved connection pushes anyone below the minimum in any hour. That goes for those whom an upgrade or a budget's list admits too, with just its wires restrung.
+- The voltage given in each approval and refusal is that customer's in that hour.
+- On each phase, a refusal names the applicant or someone they'd lower, who'd really be too low. So nobody on the waiting list is refused who could be connected without harm.
 
-Also checked on every run with a budget: the price is within it, each new cable is thicker, and the search's price and count of people are those of the plan for the restrung wires.
+Also checked on every run with a budget: the price is within it, each new cable is thicker, and the list costs what the search expected and helps as many.
 
 **Proved of a budget's list, given those checks**
 - Each wire is listed once, in the order of wires.csv, and the price adds up their lengths times their new cables' prices.
 - Everyone who was refused is decided again, in waiting order. Nobody is passed over who could be connected without harm after those ahead of them.
 - In every hour, the admitted have the minimum, and everyone else has either that or as much as before the work.
-- Each customer who was too low is given their largest drop, with all the approved and admitted connected, and an hour that has it.
+- Each customer who was too low is shown with their lowest voltage and an hour that has it, with all the approved and admitted connected.
 
 **Proved, without relying on the audit**
 - Every applicant gets one decision, in waiting order, and it takes no account of anyone behind them.
 - An approval's "at worst" is the worst: in no hour is the applicant lower, or anyone whom they lower then. That goes for the upgrade's and the list's approvals too.
-- The list of those who are too low already has all of them and nobody else, each with their largest drop and an hour that has it.
-- The phases and the upgrade are those of a model (src/line_model.stet) that looks at every pole of a line in every stored hour. An applicant gets the phase that they want if it has room, or else the one with the most, and is refused only if none has any. The upgrade admits someone, and no upgrade of one wire admits more, or as many for less. So no floor, ceiling or skipped trial changes those answers.
-- The SIMD product of the table and the currents is the drop that Ohm's law gives, also with a wire restrung, and so is the plain walk. A sum that didn't fit would panic, and not wrap.
-- A line by itself has the drops that it has in the whole village.
-- Packing loads changes no current, and no stored peak is too low. The watts that the plain reader of loads.csv has read for an hour are stored as that hour's current.
-- Converting watts rounds the current up. Converting a drop rounds the voltage down, and gives less than the minimum just when the drop is too large.
+- The list of those who are too low already has all of them and nobody else, each with their lowest voltage and an hour that has it.
+- An applicant gets the phase that they want if it has room, or else the one with the most, and is refused only if none has any. This is proved for the waiting list and the upgrade, but not for a budget's list.
+- The upgrade admits someone, and no upgrade of one wire admits more, or as many for less. If none is offered, none would admit anyone.
+- The SIMD product of the table and the currents is the drop that Ohm's law gives, also with a wire restrung, and so is the plain walk. Planning each line by itself changes no drop. A sum that didn't fit would panic, and not wrap.
+- Packing the loads into less memory changes no current.
+- Currents are rounded up and voltages down. A voltage is shown below the minimum just when it is below it.
 
-Those proofs rely on a few small checks that run each time, and panic if they fail: that each hour and each column of loads has its own place, that a large load has room, that the poles beyond a wire are numbered in one run, that a search found someone, and that the hour named for someone who's too low already has their drop.
+In the rules about phases and upgrades, "room" is measured at every pole of the line, even one with nobody on it, and in the copies of an hour that fill the last block of 32 (src/line_model.stet). That this is just the room that real customers have in real hours is only tested. The audit doesn't cover it for a wish that's passed over, or for someone whom the upgrade leaves out.
+
+These proofs rely on a few small checks of the program's own bookkeeping, such as that each hour is stored in a place of its own. Those run each time, and panic if they fail.
 
 **Only tested**
-- That a good village gets a plan and not a panic, even at the largest resistance and current that are allowed. The audit is compared with a plain one, to see that it refuses no good plan.
-- Which list is chosen, and that it helps at least as many as any one-wire upgrade within the budget. Lists are compared with a slow model that tries every step, and the search's counts with full plans.
-- That a wish is only passed over if meeting it would harm someone. The proof goes by the model's poles and stored hours, and the audit doesn't look at wishes. For a budget's list, no claim says which phase is given.
-- Reading the files: their numbers, and each customer's pole, load and wish. Nearly every good loads.csv goes through the quick reader, so the proof about the plain one doesn't cover it, and the audit wouldn't notice a misread load. The two readers are compared on good files and damaged ones.
-- A wire's resistance from its cable and length, as built and as restrung. The claims and the audit take it from the code.
-- That the spare places in the last block only repeat a real hour.
+- That a good village gets a plan and not a panic, even at the largest resistance and current that are allowed.
+- Reading the options and the files: every number, which poles each wire joins, the waiting order, and each customer's pole, phase, load and wish. The audit wouldn't notice something misread. loads.csv has a quick reader and a plain one, which are compared on good files and damaged ones. Only the plain one is proved to store the watts that it read, and nearly every good file goes through the quick one.
+- A wire's resistance from its cable and length, as built and as restrung. The proofs and the audit take it as given.
+- Which list a budget gets, or that it gets none, and the phases on it. That includes its helping at least as many as any one-wire upgrade within the budget. Lists are compared with a slow model that tries every step.
 - Which customer, hour or upgrade is named when several tie, and that those who are too low already are listed once each, in order. These are compared with a slow model that tries everything.
-- Wording the report, including who is called lifted and which lines say "as wanted". test/year.py checks a whole year's report, with a budget and without, against a walk of its own, and test/wishes.sh does so with wishes. test/town.py checks that the town's report hasn't changed, with no column of wishes or a blank one.
+- Wording the report, including the price shown for the upgrade, who is called lifted and which lines say "as wanted". test/year.py checks a whole year's report, with a budget and without, against a walk of its own, and test/wishes.sh does so with wishes. test/town.py checks that the town's report hasn't changed, with no column of wishes or a blank one.
 
 ## Speed
 These are for 8,760 hours and a column of loads for each household, on four cores with AVX-512. They include reading the files and checking the plan. The town is from `python3 test/make_town.py tmp/town`, and has 121 MB of loads. The others are from test/make_village.py.
