@@ -32,3 +32,38 @@ README.md's two warnings, which the owner has already accepted, still apply: the
 - About 80 odd files and options by hand: other line endings and encodings, repeated rows and headings, rings, and numbers written in other ways.
 - loads.csv replaced during 400 runs, which each gave the report for one whole version. Links, pipes, a full disk and a closed output.
 - Budgets at the ticket's size with flat loads, one day repeated, missing hours, noise and lines with no forks. Each took under 12 s.
+
+## 2027-01-08, second review, of 7813243
+This looked where the review above didn't. It found one more bug, also about time, and no wrong answer or panic. The code hasn't changed, so the bug above is still open.
+
+### Bug: a budget takes minutes if each home's service wire is in wires.csv
+The only way to count the loss between a pole and a home is to list that wire. This gives everyone in README.md's town 20 m of thin cable from their pole. The eight lines still share no wire.
+
+    python3 test/make_town.py tmp/t
+    tmp/main tmp/t --min-volts 216.2 --budget 20000000    # 6.6 s
+    cd tmp/t
+    echo 'Service,3.08,900' >> cables.csv
+    awk -F, 'FNR>1 {print $2","$1",20,Service"}' customers.csv waiting.csv >> wires.csv
+    sed -i -E '2,$s/^([^,]*),[^,]*/\1,\1/' customers.csv waiting.csv
+    cd ../..
+    tmp/main tmp/t --min-volts 216.2 --budget 20000000    # 15 min 3 s
+
+- **Right answer:** a list in about a minute or less. The people, loads and budget are the same, and about half are still refused. No ticket sets a time for this size, which is now eight lines of about 900 poles. But the only slow cases that README.md gives are pure noise, and a minute for a line of 2,000 poles.
+- **What it did:** it took 15 min 3 s on four cores to list 36 wires. That's 137 times as long for six times the wires. The village of test/budget.py (`400 500 1000 4`, at 223.5 V) goes from 1.8 s to 76 s in the same way. Without a budget, the town with these wires takes 0.2 s.
+
+### For the owner to decide
+These follow the rules as written, and each was seen.
+1. **A list can charge for wires that get nobody admitted or lifted.** With the largest budget, the town at 216.2 V is told to restring 115 wires. Leave out the seven that feed poles 1-21, 1-49, 1-129, 1-131, 1-138, 4-33 and 4-48, and the very same people are admitted and lifted, for 2,664,000 naira less. Should a finished list drop the wires that it doesn't need?
+2. **More money can help fewer people.** In test/budget.py's village at 223.5 V, a budget of 19,000,000 helps 413 people for 18,960,800 naira. A budget of 20,000,000 helps 394, for 19,949,400. README.md says that a better list may exist, but an operator wouldn't think to look for it by offering less.
+3. **"At worst" is only the worst until the next approval.** Put four applicants at the end of 200 m of 2 ohms per km, with a minimum of 200 V: a 200 W clinic, two 300 W homes and a 7,000 W mill. The report says "At worst, Clinic has 229.20 V", and then approves the mill on the same pole and phase with 201.20 V, which is what the clinic will have too. README.md says "in no hour is the applicant lower", without saying there that later approvals are left out. An operator could quote the first figure to the clinic.
+4. **Some likely slips give approvals without a warning.** `--plant-volts 400`, the voltage between two phases, approves everyone in example/, with a home at 390.83 V. `--help` says to give the voltage from a phase to neutral, but README.md doesn't. And a mill whose column is all zeros, as it might be with no meter yet, is approved.
+5. **A file that a spreadsheet saved as Windows-1252 is refused if it has an accent.** That's exit 2 and "it isn't UTF-8 text", with no line. README.md doesn't say that the files have to be UTF-8.
+
+### What was tried
+- About 36,000 random villages against a new brute-force model in C++, and every report matched byte for byte. They had up to 120 poles, 600 people, 300 columns of loads or 8,784 hours, and about 10,000 got a budget's list. They had ties, wishes, minimums from 5 V to 10,000 V, and loads on each side of the sizes where the packing changes (15, 255 and 10,000 W).
+- Each of those also on one core, and in a build without AVX-512, with the same report.
+- Carrying out the plan for example/, the village and the town: moving the approved into customers.csv, restringing the list's wires, and running again. Nobody new was too low, and just those promised were admitted, on the same phases.
+- Budgets from 1,000,000 to 20,000,000 for the village, and about 1,000 pairs of a budget and a minimum for example/. Nobody who stayed too low was left worse off.
+- Other times with a budget. For the village, 28 cables took 5 s, most customers too low 2 s, and one core without AVX-512 6 s. Shuffled hours took 8 s, or 16 s for the town. A year of quarter hours took 33 s, or 46 s and 973 MB for the town.
+- Without a budget, the town as one line, with service wires, flat loads or shuffled hours, took at most about 10 s.
+- Exactly 2,000 ohms with exactly 2,000,000 amps, and a watt more. 20,000 lines, a chain of 20,000 poles, a loads.csv with no loads, two of them joined end to end, and stray CRs in its heading.
