@@ -65,6 +65,85 @@ test "spaces around names and headings change nothing, for either reader" (size:
   expect read_quickly(usual, "village") == expected
 }
 
+fn quoted(cell: Str) -> Text { "\"{cell.replace("\"", "\"\"")}\"" }
+
+// Returns a sheet's cells, with a column of notes anywhere if the file can have one.
+fn noted_rows(plain: Sheet) -> List<List<Text>> {
+  var rows = plain.text.lines().map(line => line.split(',').map(cell => "{cell}"))
+  if plain.file != "loads.csv" {
+    column = Sim.below(rows[0].size + 1)
+    for edit row in rows {
+      row.insert(column, sim.one_of(["", "paid", "paid, in full", "\""]))
+    }
+  }
+
+  rows
+}
+
+// Saves rows as any program might, and returns the line on which each begins.
+fn save_rows(file: Str, rows: [List<Text>]) -> List<Int> {
+  ending = sim.one_of(["\n", "\r\n"])
+  var text = "{sim.one_of(["", "\u{feff}"])}", starts = List<Int>()
+  for row in rows {
+    if Sim.below(8) == 7 { text += ending }
+    starts.push(1 + text.count("\n"))
+    cells = row.map(cell => {
+      needs_quotes = cell.find_in(ascii_set(",\"\r\n")) is not none
+      if needs_quotes or Sim.below(4) == 3 { quoted(cell) } else { cell }
+    })
+
+    text += cells.join(",") + ending
+  }
+
+  io.save("village/{file}", text)
+  starts
+}
+
+test "any cell may be quoted, and none may have a line break" (size: u8) {
+  sheets = any_sketch(size).sheets()
+  save_sheets(sheets)
+  expected = Plan.of(read_village(usual, "village"))
+
+  Sheets { cables, wires, loads: table, customers, waiting } = sheets
+  chosen = sim.one_of([cables, wires, table, customers, waiting])
+  var rows = noted_rows(chosen)
+  _ = save_rows(chosen.file, rows)
+  expect Plan.of(read_village(usual, "village")) == expected
+
+  row = sim.one_of([0, Sim.below(rows.size)])
+  edit cell = rows[row][Sim.below(rows[row].size)]
+  cell.insert(sim.one_of([0, cell.size / 2, cell.size]), sim.one_of(["\n", "\r\n", "\r"]))
+  line = save_rows(chosen.file, rows)[row]
+  expect failure().contains("{chosen.file}, line {line}: ")
+  expect failure().contains("a cell runs over more than one line")
+}
+
+test "stray quotes never join two lines into one row" (size: u8) {
+  cells = ["", "x", "\"", "\"x", "x\"", "\"\"", "\"\"\"", "\"x\""]
+  lines = List.filled_by(1 + size % 4, name => {
+    "{sim.one_of(["", sim.one_of(cells)])},{name},far,home,{sim.one_of(cells)}\n"
+  })
+
+  save(Sketch { waiting_columns: "first,name,pole,load,last", waiting: lines.join("") })
+  village = read_village(usual, "village") catch sheet.Mistake(_) { return }
+  expect village.waiting.size == lines.size
+}
+
+test "a quote that's left open is reported where its row begins, unless a mistake comes first" {
+  runs_over = "a quote isn't closed on this line, so a cell runs over more than one line"
+  (waiting, message) = each(
+    ("1,far,home,\"\n2,far,home,\n", "line 2: {runs_over}"),
+    ("1,far,home,\"\n2,far,home,\"paid\"\n", "line 2: {runs_over}"),
+    ("1,far,home,\"\n2,\",home,\n", "line 2: {runs_over}"),
+    ("1,far,home,\n2,far,home,\"", "line 3: a quote isn't closed"),
+    ("1,far,home,5\" pipe\n2,far,home,\n", "line 2: an unquoted cell contains a quote"),
+    ("1\n2,far,home,\"\n\"\n", "line 2: a row has a different number of cells than the header"),
+  )
+
+  save(Sketch { waiting_columns: "name,pole,load,note", waiting })
+  expect failure() == "waiting.csv, {message}"
+}
+
 test "the total current still has its limit" {
   full = Sketch { loads: "hour,city,lamp\nnoon,400000000,1\n", customers: "Lagos,far,A,city\n" }
   save(full)
