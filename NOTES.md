@@ -17,6 +17,7 @@
 11. With just the listed wires restrung, everyone called admitted or lifted has the minimum in every hour, nobody is pushed below it, and waiting order is kept.
 12. The list helps at least as many as any upgrade of one wire within the budget.
 13. A line says "as wanted" just when the applicant wanted the phase that it gives.
+14. No line of a file is ever read as part of another row.
 
 ## Other rules
 - Exactly the minimum voltage is allowed.

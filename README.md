@@ -44,6 +44,8 @@ The folder has five CSV files, each with a heading row.
 | customers.csv | `name,pole,phase,load` | Who is connected, on A, B or C. |
 | waiting.csv | `name,pole,load`, and `wanted_phase` if you like | Who is waiting, first in line at the top. |
 
+**Each row has to be on one line.** A cell with a line break (LF or CR) is a mistake, even in quotes, in a heading or in a column that's ignored. A ditto mark (`"`) opens a quote, so it's refused too, unless it's written `""""`, as a spreadsheet saves it.
+
 The example has one day of loads, to be easy to read. This makes up a village with a whole year:
 
     python3 test/make_village.py tmp/village 180 200 400

@@ -9,7 +9,7 @@ import ./cells { margin, read_cells }
 import ./load_sheet { LoadSheet, read_heading, read_watts }
 import ./loads { Loads, group_hours }
 import ./scale { Scale }
-import ./sheet { Name, Sheet }
+import ./sheet { Name, Sheet, line_breaks }
 import ./supply { Supply }
 
 type Doubt {}
@@ -204,9 +204,11 @@ fn line_ending_at_end(text: [u8]) -> Size? {
 
 // Reads a row that has quotes, spaces or signs.
 fn read_odd_row(edit rows: Rows, scale: Scale, lane: Lane, text: Str) -> Name? {
+  if text.find_in(line_breaks) is not none { fail Doubt {} }
+
   // The blank line keeps a byte-order mark from being dropped, as it is at the start of a file.
   [cells] = csv.rows("\n{text}\n", ',') else fail Doubt {}
-  if cells.size != 1 + rows.width or text.ends_with("\r") { fail Doubt {} }
+  if cells.size != 1 + rows.width { fail Doubt {} }
   for column, cell in cells[1..] {
     if not rows.set(scale, lane, column, read_watts(cell) else fail Doubt {}) { fail Doubt {} }
   }

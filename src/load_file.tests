@@ -78,6 +78,8 @@ test "a mistake is left to the plain reader" {
     "1,2,3\r\r\n",
     "1\",2,3\n",
     "1\t2,2,3\n",
+    "\"1\n\",2,3\n",
+    "1,\"2\r\",3\n",
   )
 
   expect quickly("hour,a,b\n{rows}") is none and plainly("hour,a,b\n{rows}") is none

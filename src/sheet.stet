@@ -41,18 +41,37 @@ pub fn Sheet.mistake(self, line: Int?, message: Str) -> Mistake {
 
 // Returns a reader that has read the heading.
 pub fn Sheet.reader(self) -> csv.Reader {
-  {
-    var reader = csv.named_reader(@text, ',')
-    reader.rename_columns(name => unicode.trim(name))
-    reader
-  } catch e {
-    fail @mistake(e.line, "{e.kind.message()}")
-  }
+  var reader = csv.named_reader(@text, ',') catch e { fail @syntax_mistake(e) }
+  if has_line_break(reader.names) { fail @mistake(reader.line, runs_over) }
+  reader.rename_columns(name => unicode.trim(name)) catch e { fail @syntax_mistake(e) }
+  reader
 }
 
 // Moves the reader to the next row, and returns false if there's none.
 pub fn Sheet.advance(self, edit reader: csv.Reader) -> Bool {
-  reader.next() catch e { fail @mistake(e.line, "{e.kind.message()}") }
+  has_row = reader.next() catch e { fail @syntax_mistake(e) }
+  if has_row and has_line_break(reader.row) { fail @mistake(reader.line, runs_over) }
+  has_row
+}
+
+// CSV allows a line break in quotes, but then two ditto marks would hide the rows between them.
+pub const line_breaks = ascii_set("\r\n")
+const runs_over = "a quote isn't closed on this line, so a cell runs over more than one line"
+
+fn has_line_break(cells: [Text]) -> Bool {
+  cells.any(cell => cell.find_in(line_breaks) is not none)
+}
+
+// A quote that's left open can spoil a later line, so it's reported in place of what it led to.
+fn Sheet.syntax_mistake(self, failure: csv.ParseError) -> Mistake {
+  lines = @text.lines()
+  for index, line in lines[..lines.size - 1].first_items(failure.line) {
+    _ = csv.rows(line, ',') catch e {
+      if e.kind is :unclosed_quote { return @mistake(index + 1, runs_over) }
+    }
+  }
+
+  @mistake(failure.line, "{failure.kind.message()}")
 }
 
 // Reads each row as a record. Other columns are ignored, so the operator can keep notes in them.
