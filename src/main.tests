@@ -586,3 +586,27 @@ test "a note on one line may have quotes" with scenarios {
     expect run_command("village --min-volts 200") == CommandResult { stdout: expected }
   })
 }
+
+test "the report warns that a later connection may lower an \"at worst\"" with scenarios {
+  sketch = Sketch {
+    ..noted,
+    loads: "hour,clinic,home,mill\n12:00,200,300,7000\n",
+    waiting: "Clinic,Market,clinic\nAda home,Market,home\nEze home,Market,home\nMill,Market,mill\n",
+  }
+
+  expected = """
+    Modeled 0 customers over 1 hour, from 230.00 V at the plant to a minimum of 200.00 V.
+
+    Approved 4 of 4 applicants.
+    Each "at worst" leaves out later connections, which may lower it as far as the minimum.
+      1. Clinic: phase A. At worst, Clinic has 229.20 V at 12:00.
+      2. Ada home: phase B. At worst, Ada home has 228.80 V at 12:00.
+      3. Eze home: phase C. At worst, Eze home has 228.80 V at 12:00.
+      4. Mill: phase A. At worst, Mill has 201.20 V at 12:00.
+
+    """
+
+  with_village(sketch, () => {
+    expect run_command("village --min-volts 200") == CommandResult { stdout: expected }
+  })
+}
