@@ -25,3 +25,20 @@ test "a column of blank wishes changes no report" (size: u8) {
   budget = Budget(any_budget())
   expect both_reports(blank.village(), budget) == both_reports(without.village(), budget)
 }
+
+test "a warning comes under a count just when one connection follows another" (size: u8) {
+  warning =
+    `Each "at worst" leaves out later connections, which may lower it as far as the minimum.`
+  for section in both_reports(any_hamlet(size), Budget(any_budget())).split_text("\n\n") {
+    lines = section.lines()
+    if section.count("At worst") < 2 {
+      expect not lines.has(warning)
+    } else {
+      count = lines.find_where(line => {
+        line.starts_with("Approved") or line.starts_with("It would admit")
+      }) else panic("connections are counted")
+
+      expect lines[count + 1] == warning and section.count(warning) == 1
+    }
+  }
+}
