@@ -8,6 +8,7 @@
 `--min-volts` is the lowest voltage that a customer may get, and `--plant-volts` is 230 unless you give it. Here is part of what that prints. All of it is in example/report.txt.
 
     Approved 4 of 6 applicants.
+    Each "at worst" leaves out later connections, which may lower it as far as the minimum.
       1. Nwosu home: phase A. At worst, Nwosu home has 220.83 V at 19:00.
       2. Cassava mill: refused.
            On A, Musa home would have 216.03 V at 11:00.
@@ -16,6 +17,9 @@
       ...
     Best upgrade: restring Church to Riverside (240 m) with ABC 50 in place of ABC 16, for 1,296,000 naira.
     It would admit 2 more.
+    Each "at worst" leaves out later connections, which may lower it as far as the minimum.
+
+**"At worst" isn't a promise.** It's the worst just after that connection, and leaves out later ones, which may lower it as far as the minimum. The report says so wherever it approves or admits two or more.
 
 It exits with 0 for a plan, even one with refusals, 1 for a mistake in a file, 2 for a bad option or a file that can't be read, and 3 if the output was lost. A closed pipe ends it quietly with 141.
 

@@ -35,6 +35,7 @@ test "the report has each decision, with a customer and an hour" with scenarios 
       Old mill has 198.00 V at noon
 
     Approved 2 of 3 applicants.
+    Each "at worst" leaves out later connections, which may lower it as far as the minimum.
       1. Chidi: refused.
            On A, Ada would have 198.00 V at dusk.
            On B, Bola would have 198.00 V at dusk.
@@ -259,6 +260,7 @@ test "a step promises nobody a place" with scenarios {
     Within 2,500,000 naira: restring 1 wire (500 m), for 2,500,000 naira.
       plant to Market (500 m): Thick in place of Thin, 2,500,000 naira.
     It would admit 3 more.
+    Each "at worst" leaves out later connections, which may lower it as far as the minimum.
       1. Mill 1: phase A. At worst, Mill 1 has 200.00 V at 12:00.
       2. Mill 2: phase B. At worst, Mill 2 has 200.00 V at 12:00.
       3. Mill 3: phase C. At worst, Mill 3 has 200.00 V at 12:00.
@@ -302,6 +304,7 @@ test "a single step replaces a list that helps fewer" with scenarios {
     Within 900,000 naira: restring 1 wire (400 m), for 800,000 naira.
       plant to Market (400 m): Medium in place of Thin, 800,000 naira.
     It would admit 3 more.
+    Each "at worst" leaves out later connections, which may lower it as far as the minimum.
       2. Shop 1: phase A. At worst, Shop 1 has 202.00 V at 12:00.
       3. Shop 2: phase B. At worst, Shop 2 has 202.00 V at 12:00.
       4. Shop 3: phase C. At worst, Shop 3 has 202.00 V at 12:00.
@@ -405,6 +408,7 @@ test "wishes can be in any column, and count for those behind" with scenarios {
     Modeled 0 customers over 2 hours, from 230.00 V at the plant to a minimum of 200.00 V.
 
     Approved 5 of 5 applicants.
+    Each "at worst" leaves out later connections, which may lower it as far as the minimum.
       1. Ada home: phase C, as wanted. At worst, Ada home has 226.00 V at 19:00.
       2. Eze home: phase C, as wanted. At worst, Eze home has 222.00 V at 19:00.
       3. Musa home: phase A. At worst, Musa home has 226.00 V at 19:00.
@@ -471,6 +475,7 @@ test "a budget's list meets a wish" with scenarios {
       plant to Market (100 m): Thick in place of Thin, 300,000 naira.
       Market to Church (100 m): Thick in place of Thin, 300,000 naira.
     It would admit 2 more.
+    Each "at worst" leaves out later connections, which may lower it as far as the minimum.
       1. Mill: phase B, as wanted. At worst, Mill has 213.60 V at 12:00.
       2. Rice mill: phase A. At worst, Rice mill has 214.00 V at 12:00.
 

@@ -77,6 +77,7 @@ fn add_waiting_list(edit text: Text, village: Village, decisions: [Decision]) {
   approved = decisions.count(decision => decision.verdict is :approved(_, _))
   applicants = decisions.size.with_noun("applicant", "applicants")
   text.add("\nApproved {approved.with_commas()} of {applicants}.\n")
+  add_warning(edit text, approved)
   for decision in decisions { add_entry(edit text, village, decision) }
 }
 
@@ -118,7 +119,14 @@ fn add_lifted(edit text: Text, village: Village, list: Restringing) {
 
 fn add_admitted(edit text: Text, village: Village, admitted: [Decision]) {
   text.add("It would admit {admitted.size.with_commas()} more.\n")
+  add_warning(edit text, admitted.size)
   for decision in admitted { add_entry(edit text, village, decision) }
+}
+
+fn add_warning(edit text: Text, connection_count: Size) {
+  if connection_count < 2 { return }
+  text.add("Each \"at worst\" leaves out later connections,")
+  text.add(" which may lower it as far as the minimum.\n")
 }
 
 fn add_entry(edit text: Text, village: Village, decision: Decision) {

@@ -189,4 +189,5 @@ assert restringing.splitlines()[: -len(places)] == [
     f"It would lift {lifted} of {len(too_low)} to the minimum.",
     *were_low,
     f"It would admit {len(places)} more.",
+    'Each "at worst" leaves out later connections, which may lower it as far as the minimum.',
 ]
