@@ -1,7 +1,7 @@
 # Notes
 
 ## Open questions about the spec
-- What should an applicant get if the phase that they want has no room? The ticket doesn't say. Connecting them there would break rule 1, and refusing them could break rule 4, so they're decided as if they had no wish. Their line doesn't mention the wish, or why it wasn't met.
+None.
 
 ## Rules that must always hold
 1. No approved connection pushes anyone below the chosen voltage in any modeled hour. That includes the applicant, and everyone approved earlier.
@@ -27,7 +27,7 @@
 - An applicant needs the minimum in every hour, even one in which they draw nothing.
 - A refusal doesn't stop the list, so a small load can be approved behind a large one that was refused.
 - A phase's worst voltage is the lowest of the applicant's own in any hour, and of anyone else's in an hour when the applicant lowers it. The phase has room if that's at least the minimum.
-- An applicant gets the phase that they want if it has room, even if that leaves none for someone behind them. Otherwise they get the phase whose worst voltage is highest, and a tie goes to A, then B.
+- An applicant gets the phase that they want if it has room, even if that leaves none for someone behind them. Otherwise they get the phase whose worst voltage is highest, and a tie goes to A, then B. Their line doesn't mention a wish that wasn't met.
 - If several customers or hours are equally low, the report names the applicant, or else the customer who's listed first, and then the earliest hour.
 - Without a budget, an upgrade is one wire, restrung with one cable that has less resistance.
 - An upgrade or a list comes after the approvals. They all stand, on their phases, and only the refused are considered again, in waiting order and with their wishes. It's chosen by how many it helps, and not by how many wishes it meets.
