@@ -615,3 +615,155 @@ test "the report warns that a later connection may lower an \"at worst\"" with s
     expect run_command("village --min-volts 200") == CommandResult { stdout: expected }
   })
 }
+
+test "a list can have a service wire, beyond a board" with scenarios {
+  sketch = Sketch {
+    cables: "Thin,2,1000\nMedium,1,2000\nService,4,900\n",
+    wires: "plant,Board,1,Medium\nBoard,Market,200,Thin\nBoard,Church,200,Thin\n"
+      + "Market,Mill,20,Service\nChurch,Freezer,20,Service\nChurch,Ada home,20,Service\n",
+    loads: "hour,mill,freezer,home\n12:00,3000,2200,200\n19:00,0,2200,400\n",
+    customers: "Freezer,Freezer,A,freezer\n",
+    waiting: "Mill,Mill,mill\nAda home,Ada home,home\n",
+  }
+
+  expected = """
+    Modeled 1 customer over 2 hours, from 210.00 V at the plant to a minimum of 200.00 V.
+
+    Already below the minimum:
+      Freezer has 199.41 V at 12:00
+
+    Approved 1 of 2 applicants.
+      1. Mill: refused.
+           On A, Mill would have 195.54 V at 12:00.
+           On B, Mill would have 195.57 V at 12:00.
+           On C, Mill would have 195.57 V at 12:00.
+      2. Ada home: phase B. At worst, Ada home has 208.07 V at 19:00.
+
+    Within 500,000 naira: restring 2 wires (220 m), for 420,000 naira.
+      Board to Market (200 m): Medium in place of Thin, 400,000 naira.
+      Church to Freezer (20 m): Thin in place of Service, 20,000 naira.
+    It would lift 1 of 1 to the minimum.
+      Freezer would have 200.29 V at 12:00.
+    It would admit 1 more.
+      1. Mill: phase C. At worst, Mill has 201.57 V at 12:00.
+
+    """
+
+  with_village(sketch, () => {
+    expect run_command("{usual} --budget 500000") == CommandResult { stdout: expected }
+  })
+}
+
+test "a wire that a later step made spare is left out" with scenarios {
+  sketch = Sketch {
+    cables: "Thin,2,1000\nMedium,1,2000\n",
+    wires: "plant,Market,200,Thin\nMarket,School,50,Thin\nplant,Farm,100,Thin\n",
+    loads: "hour,shop,mill,freezer\n12:00,2200,4000,6000\n",
+    customers: "Farm freezer,Farm,A,freezer\n",
+    waiting: "Shop,School,shop\nMill,Market,mill\n",
+  }
+
+  expected = """
+    Modeled 1 customer over 1 hour, from 210.00 V at the plant to a minimum of 200.00 V.
+
+    Already below the minimum:
+      Farm freezer has 198.00 V at 12:00
+
+    Approved 0 of 2 applicants.
+      1. Shop: refused.
+           On A, Shop would have 199.00 V at 12:00.
+           On B, Shop would have 199.00 V at 12:00.
+           On C, Shop would have 199.00 V at 12:00.
+      2. Mill: refused.
+           On A, Mill would have 194.00 V at 12:00.
+           On B, Mill would have 194.00 V at 12:00.
+           On C, Mill would have 194.00 V at 12:00.
+
+    Within 700,000 naira: restring 2 wires (300 m), for 600,000 naira.
+      plant to Market (200 m): Medium in place of Thin, 400,000 naira.
+      plant to Farm (100 m): Medium in place of Thin, 200,000 naira.
+    It would lift 1 of 1 to the minimum.
+      Farm freezer would have 204.00 V at 12:00.
+    It would admit 2 more.
+    Each "at worst" leaves out later connections, which may lower it as far as the minimum.
+      1. Shop: phase A. At worst, Shop has 203.40 V at 12:00.
+      2. Mill: phase B. At worst, Mill has 202.00 V at 12:00.
+
+    """
+
+  with_village(sketch, () => {
+    expect run_command("{usual} --budget 700000") == CommandResult { stdout: expected }
+  })
+}
+
+test "the dearest spare wire is left out, and the others are then needed" with scenarios {
+  sketch = Sketch {
+    cables: "Thin,2,1000\nMedium,1,2000\n",
+    wires: "plant,Market,40,Thin\nMarket,School,30,Thin\nSchool,Church,20,Thin\n"
+      + "Church,Bridge,40,Thin\n",
+    loads: "hour,mill\n12:00,6000\n",
+    waiting: "Mill,Bridge,mill\n",
+  }
+
+  expected = """
+    Modeled 0 customers over 1 hour, from 210.00 V at the plant to a minimum of 200.00 V.
+
+    Approved 0 of 1 applicant.
+      1. Mill: refused.
+           On A, Mill would have 194.40 V at 12:00.
+           On B, Mill would have 194.40 V at 12:00.
+           On C, Mill would have 194.40 V at 12:00.
+
+    Within 300,000 naira: restring 3 wires (100 m), for 200,000 naira.
+      plant to Market (40 m): Medium in place of Thin, 80,000 naira.
+      School to Church (20 m): Medium in place of Thin, 40,000 naira.
+      Church to Bridge (40 m): Medium in place of Thin, 80,000 naira.
+    It would admit 1 more.
+      1. Mill: phase A. At worst, Mill has 200.40 V at 12:00.
+
+    """
+
+  with_village(sketch, () => {
+    expect run_command("{usual} --budget 300000") == CommandResult { stdout: expected }
+  })
+}
+
+test "a wire isn't spare if someone else would be admitted without it" with scenarios {
+  sketch = Sketch {
+    cables: "Thin,2,1000\nMedium,1,2000\n",
+    wires: "plant,Market,50,Thin\nMarket,School,30,Thin\nSchool,Church,50,Thin\n"
+      + "Church,Bridge,20,Thin\n",
+    loads: "hour,mill,shop,welder,freezer\n12:00,4600,3000,5200,6000\n",
+    waiting: "Mill,School,mill\nShop,School,shop\nWelder,Bridge,welder\n"
+      + "Freezer,Church,freezer\n",
+  }
+
+  expected = """
+    Modeled 0 customers over 1 hour, from 210.00 V at the plant to a minimum of 200.00 V.
+
+    Approved 2 of 4 applicants.
+    Each "at worst" leaves out later connections, which may lower it as far as the minimum.
+      1. Mill: phase A. At worst, Mill has 202.64 V at 12:00.
+      2. Shop: phase B. At worst, Shop has 205.20 V at 12:00.
+      3. Welder: refused.
+           On A, Welder would have 187.04 V at 12:00.
+           On B, Welder would have 189.60 V at 12:00.
+           On C, Welder would have 194.40 V at 12:00.
+      4. Freezer: refused.
+           On A, Freezer would have 187.04 V at 12:00.
+           On B, Freezer would have 189.60 V at 12:00.
+           On C, Freezer would have 194.40 V at 12:00.
+
+    Within 300,000 naira: restring 3 wires (130 m), for 260,000 naira.
+      plant to Market (50 m): Medium in place of Thin, 100,000 naira.
+      Market to School (30 m): Medium in place of Thin, 60,000 naira.
+      School to Church (50 m): Medium in place of Thin, 100,000 naira.
+    It would admit 1 more.
+      3. Welder: phase C. At worst, Welder has 201.16 V at 12:00.
+
+    """
+
+  with_village(sketch, () => {
+    expect run_command("{usual} --budget 300000") == CommandResult { stdout: expected }
+  })
+}
