@@ -1,5 +1,5 @@
 import ./model
-import ./samples { Sketch, any_budget, any_hamlet, with_wishes }
+import ./samples { Sketch, any_budget, any_hamlet, any_street, with_wishes }
 
 // Returns the price, and then each wire's far pole and new cable.
 fn summary(sketch: Sketch, budget: Budget) -> Text {
@@ -20,6 +20,19 @@ test "the list is that of the model" (size: u8) {
   expect restring_within(village, Plan.of(village), budget) == model.within_budget(village, budget)
 }
 
+test "a list has no spare wire, and helps just those whom its steps did" (size: u8) {
+  (village, budget) = (any_street(size), Budget(any_budget()))
+  plan = Plan.of(village)
+  list = restring_within(village, plan, budget)
+  var cables = model.empty_list(village).cables
+  for change in list.changes { cables[change.span.row] = change.cable }
+
+  expect model.spare_wires(village, plan.decisions, cables) == []
+  expect model.helped_by(village, plan.decisions, cables)
+    == model.helped_by(village, plan.decisions, model.chosen(village, plan.decisions, budget))
+  expect list == model.within_budget(village, budget)
+}
+
 test "the list helps at least as many as any one wire within the budget" (size: u8) {
   (village, budget) = (any_hamlet(size), Budget(any_budget()))
   plan = Plan.of(village)
@@ -30,7 +43,7 @@ test "the list helps at least as many as any one wire within the budget" (size: 
       var cables = model.empty_list(village).cables
       cables[span.row] = cable
       expect list.admitted().size + list.lifted_count(village.supply)
-        >= model.helped_by(village, plan.decisions, cables)
+        >= model.helped_by(village, plan.decisions, cables).size
     }
   }
 }

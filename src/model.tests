@@ -159,10 +159,12 @@ pub fn empty_list(village: Village) -> Trial {
   Trial { cables: List.filled(village.wiring.spans.size, none) }
 }
 
-pub fn helped_by(village: Village, first: [Decision], cables: [Cable?]) -> Int {
+// Lists who is admitted, and then who is lifted.
+pub fn helped_by(village: Village, first: [Decision], cables: [Cable?]) -> List<Size> {
   allowed = (village.supply.source.units - village.supply.minimum.units) * 10_000_000
   outcome = restringing(village, first, cables)
-  connections(outcome.decisions).size + outcome.were_low.count(dip => dip.drop <= allowed)
+  connections(outcome.decisions).map(connection => connection.customer)
+    + outcome.were_low.filter(dip => dip.drop <= allowed).map(dip => dip.customer)
 }
 
 // Lists every stretch, each from its far wire inward.
@@ -197,7 +199,7 @@ pub fn steps_from(village: Village, first: [Decision], list: Trial, budget: Int)
       naira =
         village.wiring.spans.sum(span => span.metres * (cables[span.row]?.naira_per_metre else 0))
       if naira > budget { continue }
-      helped = helped_by(village, first, cables)
+      helped = helped_by(village, first, cables).size
       if helped > list.helped {
         trials.push(Trial { cables, naira, helped, ties: (far, stretch.size, index) })
       }
@@ -220,9 +222,9 @@ pub fn most_people(trials: [Trial]) -> Trial? {
   trials.min_by(trial => (-trial.helped, trial.naira, trial.ties))
 }
 
-// Chooses the list by trying every step on every line each time.
-pub fn within_budget(village: Village, budget: Int) -> Restringing {
-  (first, empty) = (decide(village, village.connected, village.waiting), empty_list(village))
+// Chooses a list by trying every step on every line each time. It may have spare wires.
+pub fn chosen(village: Village, first: [Decision], budget: Int) -> List<Cable?> {
+  empty = empty_list(village)
   var list = copy empty
   while least_per_person(list, steps_from(village, first, list, budget)) is some(next) {
     list = next
@@ -234,5 +236,27 @@ pub fn within_budget(village: Village, budget: Int) -> Restringing {
     }
   }
 
-  restringing(village, first, list.cables)
+  list.cables
+}
+
+// Lists the wires that could each keep their old cable, with just the same people helped.
+pub fn spare_wires(village: Village, first: [Decision], cables: [Cable?]) -> List<Change> {
+  village.wiring.spans.filter_map(span => {
+    change = Change { span, cable: try cables[span.row] }
+    var shorter = copy cables
+    shorter[span.row] = none
+    is_spare = helped_by(village, first, shorter) == helped_by(village, first, cables)
+    if is_spare { change } else { none }
+  })
+}
+
+pub fn within_budget(village: Village, budget: Int) -> Restringing {
+  first = decide(village, village.connected, village.waiting)
+  var cables = chosen(village, first, budget)
+  loop {
+    dearest = spare_wires(village, first, cables).min_by(spare => {
+      (-spare.span.metres * spare.cable.naira_per_metre, spare.span.row)
+    }) else return restringing(village, first, cables)
+    cables[dearest.span.row] = none
+  }
 }

@@ -140,6 +140,26 @@ pub fn any_hamlet(size: u8) -> Village {
   Village.read(Supply { source: sim.one_of([203, 205, 210]), minimum: 200 }, sketch.sheets())
 }
 
+// Draws one long line with a few large loads. They need several wires each, so its lists often have
+// spare ones. Its wires are in any order, and many have the same price.
+pub fn any_street(size: u8) -> Village {
+  var poles: List<Text> = ["plant"], rows = List<Text>()
+  for pole in 1..=4 + size % 4 {
+    from = if pole > 2 and Sim.below(5) == 4 { pole - 2 } else { pole - 1 }
+    row = "{poles[from]},n{pole},{sim.one_of([10, 10, 20, 40])},thin\n"
+    rows.insert(Sim.below(rows.size + 1), row)
+    poles.push("n{pole}")
+  }
+
+  Sketch {
+    cables: "thin,5,100\nthick,2.5,{sim.one_of([0, 100, 100])}\nheavy,1,{sim.one_of([200, 400])}\n",
+    wires: rows.join(""),
+    loads: "hour,p0,p1,p2\nnoon,2400,4000,7000\n",
+    customers: "c,{sim.one_of(poles)},A,p{Sim.below(3)}\n",
+    waiting: List.filled_by(4, name => "w{name},{sim.one_of(poles)},p{Sim.below(3)}\n").join(""),
+  }.village()
+}
+
 pub fn any_budget() -> Int {
   sim.one_of([0, 10_000, 20_000, 39_999, 40_000, 80_000, 1_000_000])
 }
