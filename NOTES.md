@@ -18,6 +18,7 @@ None.
 12. The list helps at least as many as any upgrade of one wire within the budget.
 13. A line says "as wanted" just when the applicant wanted the phase that it gives.
 14. No line of a file is ever read as part of another row.
+15. A list has no spare wire, and helps just the people that it did before its spare wires were left out.
 
 ## Other rules
 - Exactly the minimum voltage is allowed.
@@ -37,6 +38,7 @@ None.
 - A step gives one cable to each wire of a stretch that has more ohms per km so far. Both end wires have to change, and a wire that's chosen again is paid for once, in its last cable.
 - A list grows by the step that adds the least price for each added person, of those that help more and keep it within the budget. Ties go to more people, the far wire that's first in wires.csv, the stretch of fewer wires (counting those that don't change), and the cable that's first in cables.csv.
 - The single step that helps most (then the cheapest, then those ties) replaces the finished list if it helps more, or as many for less.
+- Only then are spare wires left out. A wire is spare if, in its old cable, just the same people are admitted and lifted, on whatever phases. The dearest goes first, or the first in wires.csv if tied, and all the rest are looked at again. The saving isn't spent, and the report is that of the shorter list.
 - A list's wires are reported in the order of wires.csv. Everyone who was too low follows, at their earliest worst hour with all the approved and admitted connected.
 - With a budget, the report ends with the waiting list if nobody is refused or too low.
 - Customers who are too low already are listed in the order of customers.csv.

@@ -35,7 +35,7 @@ It exits with 0 for a plan, even one with refusals, 1 for a mistake in a file, 2
     It would admit 1 more.
       1. Mill: phase A. At worst, Mill has 200.00 V at 12:00.
 
-Every approval stands, and the refused are considered again in waiting order. The list grows by one stretch of wires at a time, taking the one that adds the least price for each person admitted or lifted. A single stretch is given instead if it helps more, or as many for less. NOTES.md has the exact rules. Not every list is tried, so **a better list may exist.**
+Every approval stands, and the refused are considered again in waiting order. The list grows by one stretch of wires at a time, taking the one that adds the least price for each person admitted or lifted. A single stretch is given instead if it helps more, or as many for less. Last, any wire without which just the same people are helped is left out, dearest first, and that money isn't spent. NOTES.md has the exact rules. Not every list is tried, so **a better list may exist.**
 
 ## The files
 The folder has five CSV files, each with a heading row.
@@ -109,7 +109,7 @@ These proofs rely on a few small checks of the program's own bookkeeping, such a
 - That a good village gets a plan and not a panic, even at the largest resistance and current that are allowed.
 - Reading the options and the files: every number, which poles each wire joins, the waiting order, and each customer's pole, phase, load and wish. The audit wouldn't notice something misread. loads.csv has a quick reader and a plain one, which are compared on good files and damaged ones. Only the plain one is proved to store the watts that it read, and nearly every good file goes through the quick one.
 - A wire's resistance from its cable and length, as built and as restrung. The proofs and the audit take it as given.
-- Which list a budget gets, or that it gets none, and the phases on it. That includes its helping at least as many as any one-wire upgrade within the budget. Lists are compared with a slow model that tries every step.
+- Which list a budget gets, or that it gets none, and the phases on it. That includes its helping at least as many as any one-wire upgrade within the budget, and having no spare wire. Lists are compared with a slow model that tries every step.
 - Which customer, hour or upgrade is named when several tie, and that those who are too low already are listed once each, in order. These are compared with a slow model that tries everything.
 - Wording the report, including the price shown for the upgrade, who is called lifted and which lines say "as wanted". test/year.py checks a whole year's report, with a budget and without, against a walk of its own, and test/wishes.sh does so with wishes. test/town.py checks that the town's report hasn't changed, with no column of wishes or a blank one.
 

@@ -31,11 +31,13 @@ fn choose(village: Village, budget: Budget) -> Choice {
   empty = Choice { drafts: lines.map(line => Draft.new(village, line)) }
   finished = step_by_step(village, empty, budget)
   single = single_step(village, empty, budget, finished.people)
-  if (-single.people, single.naira) < (-finished.people, finished.naira) {
-    single
-  } else {
-    finished
-  }
+  is_single_better = (-single.people, single.naira) < (-finished.people, finished.naira)
+  var choice = if is_single_better { single } else { finished }
+
+  // Whether a wire is spare depends only on its own line, so the lines can go in any order.
+  for edit draft in choice.drafts { choice.naira -= draft.drop_spare_wires(village) }
+
+  choice
 }
 
 fn step_by_step(village: Village, take choice: Choice, budget: Budget) -> Choice {

@@ -51,9 +51,9 @@ fn Entry.microohms(self) -> Int { (@cable else @span.cable).microohms(@span.metr
 // Returns the resistance that a cable would save, which is only above 0 if it's thicker.
 fn Entry.saving(self, cable: Cable) -> Int { @microohms() - cable.microohms(@span.metres) }
 
-fn Entry.added_naira(self, cable: Cable) -> Int {
-  (cable.naira_per_metre - (@cable?.naira_per_metre else 0)) * @span.metres
-}
+fn Entry.naira(self) -> Int { (@cable?.naira_per_metre else 0) * @span.metres }
+
+fn Entry.added_naira(self, cable: Cable) -> Int { cable.naira_per_metre * @span.metres - @naira() }
 
 // The line's network has the list so far in place, and `entries[pole - 1]` feeds `pole`.
 pub type Draft { line: Line, pub readonly entries: List<Entry> }
@@ -69,6 +69,42 @@ pub fn Draft.apply(edit self, village: Village, step: Step) {
     @entries[pole - 1].cable = village.wiring.cables[step.cable]
     @line.network.wires[pole].microohms -= microohms
   }
+}
+
+// Leaves out the dearest spare wire until there's none, and returns the naira saved. A wire is
+// spare if just the same people are helped without it.
+pub fn Draft.drop_spare_wires(edit self, village: Village) -> Int {
+  var built = copy @line, listed = List<Saving>()
+  for LineSpan { pole, .. } in @line.spans {
+    entry = @entries[pole - 1]
+    if entry.cable is none { continue }
+    microohms = Microohms(entry.span.cable.microohms(entry.span.metres) - entry.microohms())
+    built.network.wires[pole].microohms += microohms
+    listed.push(Saving { pole, microohms })
+  }
+
+  if listed.is_empty() { return 0 }
+  listed.sort_by_int(saving => -@entries[saving.pole - 1].naira())
+
+  baseline = Baseline.new(village.loads, built)
+  var trials = Trials.new(baseline, village.supply.allowed_drop()), naira = 0, at = 0
+  left_out = trials.left_out(listed)
+  while at < listed.size {
+    if trials.left_out(listed[..at] + listed[at + 1..]) != left_out {
+      at += 1
+      continue
+    }
+
+    Saving { pole, microohms } = listed.remove(at)
+    naira += @entries[pole - 1].naira()
+    @entries[pole - 1].cable = none
+    @line.network.wires[pole].microohms += microohms
+
+    // People may be on other phases now, so a wire that was needed may be spare.
+    at = 0
+  }
+
+  naira
 }
 
 fn Draft.savings(self, village: Village, step: Step) -> List<Saving> {
@@ -125,7 +161,7 @@ pub fn Draft.best_step(
   if steps.is_empty() { return none }
   (baseline, allowed_drop) = (Baseline.new(village.loads, @line), village.supply.allowed_drop())
   var unchanged = Trials.new(baseline, allowed_drop), best: Step? = none
-  left_out = unchanged.left_out([])
+  left_out = unchanged.left_out([]).size
   if left_out < fewest { return none }
 
   run_size = round_size.ceil_div(runs_per_round)
@@ -135,7 +171,7 @@ pub fn Draft.best_step(
     runs = parallel.filled_by(hopeful.size.ceil_div(run_size), run => {
       var trials = Trials.new(baseline, allowed_drop)
       hopeful[run * run_size..].first_items(run_size).map(step => {
-        Step { ..step, people: left_out - trials.left_out(@savings(village, step)) }
+        Step { ..step, people: left_out - trials.left_out(@savings(village, step)).size }
       })
     })
 

@@ -257,6 +257,7 @@ pub fn within_budget(village: Village, budget: Int) -> Restringing {
     dearest = spare_wires(village, first, cables).min_by(spare => {
       (-spare.span.metres * spare.cable.naira_per_metre, spare.span.row)
     }) else return restringing(village, first, cables)
+
     cables[dearest.span.row] = none
   }
 }

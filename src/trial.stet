@@ -1,5 +1,5 @@
-// Counts who would still be left out if some of a line's wires were restrung. It decides as
-// `admission` does, but names no customer or hour, since a search takes millions of these counts.
+// Finds who would still be left out if some of a line's wires were restrung. It decides as
+// `admission` does, but gives no reasons, since a search takes millions of these trials.
 part gauge
 
 import masks
@@ -62,25 +62,25 @@ pub fn Trials.new(baseline: Baseline, allowed_drop: Int) -> Trials {
   }
 }
 
-// Returns how many would still be too low or refused, with these savings.
-pub simd fn Trials.left_out(edit self, savings: [Saving]) -> Size {
+// Lists who would still be too low with these savings, and then who would still be refused.
+pub simd fn Trials.left_out(edit self, savings: [Saving]) -> List<Size> {
   simd512.enable()
 
   @trial.start(savings)
-  var count: Size = 0
+  var customers = List<Size>()
   for index in 0..@low.size {
-    if @stays_low(index) { count += 1 }
+    if @stays_low(index) { customers.push(@low[index].0.customer) }
   }
 
   for place, applicant in @trial.baseline.line.waiting {
     if @best_phase(applicant, place) is some(phase) {
       @trial.added[Int(phase)].push(applicant)
     } else {
-      count += 1
+      customers.push(applicant.customer)
     }
   }
 
-  count
+  customers
 }
 
 fn Trial.start(edit self, savings: [Saving]) {

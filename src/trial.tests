@@ -24,7 +24,7 @@ fn expect_true_counts(village: Village) {
     baseline = Baseline.new(village.loads, line)
     var trials = Trials.new(baseline, village.supply.allowed_drop())
     for at, cables in lists {
-      counts[at] += trials.left_out(savings_on(village, line, cables))
+      counts[at] += trials.left_out(savings_on(village, line, cables)).size
     }
   }
 
@@ -60,6 +60,6 @@ test "an applicant needs the minimum in an idle hour, when those further out don
   line = lines_of(village, Layout.of(village.wiring.network))[1]
   baseline = Baseline.new(village.loads, line)
   var trials = Trials.new(baseline, village.supply.allowed_drop())
-  expect trials.left_out([Saving { pole: 2, microohms: 500_000 }]) == 4
-  expect trials.left_out([Saving { pole: 1, microohms: 500_000 }]) == 3
+  expect trials.left_out([Saving { pole: 2, microohms: 500_000 }]).size == 4
+  expect trials.left_out([Saving { pole: 1, microohms: 500_000 }]).size == 3
 }
