@@ -1,26 +1,22 @@
 #!/usr/bin/env python3
 """Times a budget of 20,000,000 naira for four lines of 100 poles, with about half of the 1,000
-applicants refused. That has to take under a minute, for lines that branch and lines that don't."""
+applicants refused. That has to take under a minute, for lines that branch and lines that don't. It's
+also timed with a board and with service wires."""
 import csv
-import os
+import hashlib
 import pathlib
 import re
-import subprocess
+import shutil
 import sys
-import time
 
 sys.dont_write_bytecode = True
 from make_town import make_town
 from make_village import write
+from rewire import add_board, add_service_wires, timed_report
 
 
 def run(shape, plant_volts, min_volts):
-    started = time.monotonic()
-    command = [os.environ["PROGRAM"], "town", "--min-volts", min_volts, "--budget", "20000000"]
-    command += ["--plant-volts", plant_volts]
-    report = subprocess.run(command, check=True, capture_output=True, text=True, timeout=60).stdout
-    print(f"{shape}: planned in {time.monotonic() - started:.1f} s")
-
+    report = timed_report(shape, "town", 60, min_volts, plant_volts)
     assert 480 <= report.count(": refused.") <= 520
     price = re.search(r"^Within .+ for ([\d,]+) naira\.$", report, re.M)[1]
     assert 19_000_000 < int(price.replace(",", "")) <= 20_000_000
@@ -28,6 +24,17 @@ def run(shape, plant_volts, min_volts):
 
 make_town("town", 400, 500, 1000, 4)
 run("side streets", "230", "223.5")
+
+# These hashes are of the reports from a search that gave every step a whole trial.
+BOARD = "917b4e9c8db0625f422d435bfcd96043b581d8a3b665e5929f7e4db520a10bde"
+SERVICE = "3d8ce0045bf882a016bd13a2f8dc706cbae79633ba88e3c2705989e99a9466d5"
+for shape, rewire, seconds, expected in [
+    ("service wires", add_service_wires, 30, SERVICE),
+    ("a board", add_board, 60, BOARD),
+]:
+    rewire(shutil.copytree("town", shape))
+    report = timed_report(shape, shape, seconds, "223.5")
+    assert hashlib.sha256(report.encode()).hexdigest() == expected
 
 # A line with no forks has the most stretches. It's so long that it needs a higher voltage.
 with open("town/wires.csv", newline="") as file:
