@@ -1,7 +1,7 @@
 // A line's currents and drops in every hour, which thousands of trials can then start from.
 import parallel
 import cpu/simd512
-import ./block { Tile, lanes, peak_of }
+import ./block { Tile, lanes }
 import ./line { Line, Member }
 import ./loads { Loads }
 import ./network { Microohms, Milliamps, Network, plant }
@@ -19,27 +19,31 @@ pub data Readings {
   group_tops: List<Int>,  // the largest in each of `tops`
 }
 
+pub fn Readings.top(self) -> Int { @group_tops.max() else panic("there's an hour") }
+
+// A pole that has someone on a phase, with nobody beyond it. `top` is a ceiling on its drops.
+pub data Tip { pole: Size, top: Int }
+
 pub data Baseline {
   loads: read Loads,
   line: read Line,
   ends: List<Size>,                // the poles beyond a wire are `pole..ends[pole]`
-  last_poles: List<Size>,          // those that feed no other
+  tips: List<List<Tip>>,           // for each phase
   forks: List<List<u32>>,          // for two poles, the last one that's on both of their routes
   readings: List<List<Readings>>,  // for each phase and pole
-  peaks: List<List<Milliamps>>,    // for each applicant's profile, in each group of 32 blocks
+  peaks: List<Milliamps>,          // for each applicant's profile
 }
 
 pub fn Baseline.new(loads: Loads, line: Line) -> Baseline {
   ends = run_ends(line.network)
+  readings = parallel.map(Phase.all, phase => walk_year(loads, line, phase))
   Baseline {
     loads,
     line,
     ends,
-    last_poles: List
-      .filled_by(ends.size, pole => Size(pole))
-      .filter(pole => ends[pole] == pole + 1),
+    tips: Phase.all.map(phase => tips_of(line, ends, phase, readings[Int(phase)])),
     forks: forks_of(line.network, ends),
-    readings: parallel.map(Phase.all, phase => walk_year(loads, line, phase)),
+    readings,
     peaks: peaks_of(loads, line.waiting),
   }
 }
@@ -47,6 +51,16 @@ pub fn Baseline.new(loads: Loads, line: Line) -> Baseline {
 // Says whether the power for `pole` passes through `through`.
 pub inline fn Baseline.feeds(self, through: Size, pole: Size) -> Bool {
   through <= pole < @ends[through]
+}
+
+fn tips_of(line: Line, ends: [Size], phase: Phase, readings: [Readings]) -> List<Tip> {
+  var tips = List<Tip>()
+  for pole in line.connected.filter(each => each.1 == phase).map(each => each.0.pole).sorted() {
+    if tips.last() is some(last) and pole < ends[last.pole] { _ = tips.pop() }
+    tips.push(Tip { pole, top: readings[pole].top() })
+  }
+
+  tips
 }
 
 fn forks_of(network: Network, ends: [Size]) -> List<List<u32>> {
@@ -60,11 +74,11 @@ fn forks_of(network: Network, ends: [Size]) -> List<List<u32>> {
   forks
 }
 
-simd fn peaks_of(loads: Loads, members: [Member]) -> List<List<Milliamps>> {
-  var peaks = List<List<Milliamps>>()
+fn peaks_of(loads: Loads, members: [Member]) -> List<Milliamps> {
+  var peaks = List<Milliamps>()
   for Member { profile, .. } in members {
-    peaks.grow_to(profile + 1, [])
-    peaks[profile] = loads.peaks.map(group => peak_of(group.tile(profile)))
+    peaks.grow_to(profile + 1, 0)
+    peaks[profile] = loads.peak(profile)
   }
 
   peaks

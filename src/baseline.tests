@@ -10,8 +10,18 @@ test "a fork is where two routes part" {
 
   line = lines_of(village, Layout.of(village.wiring.network))[1]
   baseline = Baseline.new(village.loads, line)
-  expect baseline.last_poles == [2, 3]
   expect baseline.forks == [[0, 0, 0, 0], [0, 1, 1, 1], [0, 1, 2, 1], [0, 1, 1, 3]]
+}
+
+test "a tip has someone, with nobody beyond it on that phase" {
+  village = Sketch {
+    wires: "plant,fork,100,thin\nfork,left,100,thin\nfork,right,100,thin\n",
+    customers: "1,left,A,home\n2,fork,A,home\n3,right,A,home\n4,left,A,home\n5,fork,B,home\n",
+  }.village()
+
+  line = lines_of(village, Layout.of(village.wiring.network))[1]
+  expect Baseline.new(village.loads, line).tips.map(tips => tips.map(tip => tip.pole))
+    == [[2, 3], [1], []]
 }
 
 test "the drops are those of a plain walk, and each block has its extremes" (size: u8) {

@@ -86,21 +86,21 @@ simd fn Gauge.start_product(edit self, trial: Trial, block: Size) {
 }
 
 // Raises `worst` to the largest `worst_in` of any block, but stops once it's above `limit`.
+// Returns a ceiling on the pole's drops without the applicant.
 simd fn Gauge.find_worse(
   edit self,
   trial: Trial,
   applicant: Member?,
   limit: Int,
   edit worst: Finding,
-) {
+) -> Int {
   simd512.enable()
 
   @forget_earlier_trial(trial)
   @update_tops(trial)
   shared = if applicant is some(member) { trial.shared(@pole, member.pole) } else { 0 }
-  own_peaks = if applicant is some(member) { trial.baseline.peaks[member.profile][..] } else { [] }
+  peak = if applicant is some(member) { trial.baseline.peaks[member.profile] } else { 0 }
   for group, peaks in trial.baseline.loads.peaks {
-    peak = if applicant is none { 0 } else { own_peaks[group] }
     if @tops[group] + Int(shared) * peak <= worst.drop { continue }
 
     @update_group(trial, group)
@@ -112,7 +112,7 @@ simd fn Gauge.find_worse(
     }
 
     var reached = u64(reaching(bounds, worst.drop + 1))
-    while reached != 0 {
+    while reached != 0 and worst.drop <= limit {
       lane = masks.first_set_bit(reached)
       reached = masks.clear_first_set_bit(reached)
       if bounds[lane] <= worst.drop { continue }
@@ -122,19 +122,22 @@ simd fn Gauge.find_worse(
       @groups[group].ceilings[lane] = largest(drops)
       drop = @worst_of(trial, block, drops, applicant)
       if drop > worst.drop { worst = Finding { spot: Spot { pole: @pole, block }, drop } }
-      if drop > limit { return }
     }
 
     @tops[group] = largest(@groups[group].ceilings)
+    if worst.drop > limit { break }
   }
+
+  @tops.max() else panic("there's an hour")
 }
 
 inline fn Gauge.update_tops(edit self, trial: Trial) {
   added = trial.added[Int(@phase)][..]
-  for member in added[@count..] {
-    shared = Int(trial.shared(@pole, member.pole))
-    for group, peak in trial.baseline.peaks[member.profile] { @tops[group] += shared * peak }
-  }
+  growth = added[@count..].sum(member => {
+    Int(trial.shared(@pole, member.pole)) * trial.baseline.peaks[member.profile]
+  })
+
+  for edit top in @tops { top += growth }
 
   @count = added.size
 }

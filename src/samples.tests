@@ -160,6 +160,45 @@ pub fn any_street(size: u8) -> Village {
   }.village()
 }
 
+// Draws up to three branching lines that leave the plant by one wire. Many of their people have a
+// service wire.
+pub fn any_board(pole_count: Size, hour_count: Size) -> Village {
+  var sketch = Sketch {
+    cables: "thin,5,100\nthick,2.5,{sim.one_of([0, 200])}\nheavy,1,{sim.one_of([150, 400])}\n",
+    wires: "plant,n0,{sim.one_of([1, 30])},thick\n",
+    loads: "hour,p0,p1,p2,p3\n",
+    waiting_columns: with_wishes,
+  }
+
+  line_count = 1 + Sim.below(3)
+  for pole in 1..pole_count {
+    from = max(0, pole - line_count * (1 + Sim.below(3)))
+    sketch.wires += "n{from},n{pole},{sim.one_of([20, 40])},{sim.one_of(["thin", "thick"])}\n"
+  }
+
+  for hour in 0..hour_count {
+    share = if hour < 2 or Sim.below(12) == 11 { 1 } else { 10 }
+    watts = List.filled_by(4, _ => "{sim.one_of([600, 0, 200, 400, 1500]) / share}")
+    sketch.loads += "h{hour},{watts.join(",")}\n"
+  }
+
+  for name in 0..4 + pole_count {
+    var pole = "n{Sim.below(pole_count)}"
+    if Sim.below(2) == 1 {
+      sketch.wires += "{pole},{name},{sim.one_of([20, 80])},thin\n"
+      pole = "{name}"
+    }
+
+    if name % 4 == 0 {
+      sketch.customers += "{name},{pole},{sim.one_of(["A", "B", "C"])},p{Sim.below(4)}\n"
+    } else {
+      sketch.waiting += "{name},{pole},p{Sim.below(4)},{sim.one_of(["", "", "", "A", "C"])}\n"
+    }
+  }
+
+  Village.read(Supply { source: sim.one_of([205, 203, 210]), minimum: 200 }, sketch.sheets())
+}
+
 pub fn any_budget() -> Int {
   sim.one_of([0, 10_000, 20_000, 39_999, 40_000, 80_000, 1_000_000])
 }

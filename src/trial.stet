@@ -4,7 +4,7 @@ part gauge
 
 import masks
 import cpu/simd512
-import ./baseline { Baseline }
+import ./baseline { Baseline, Tip }
 import ./block { lanes }
 import ./line { Member }
 import ./network { Microohms }
@@ -40,6 +40,7 @@ pub type Trials {
   trial: Trial,
   allowed_drop: Int,
   gauges: List<List<Gauge>>,         // for each phase and pole
+  tips: List<List<Tip>> = [],        // for each phase, with those who have been admitted
   low: List<(Member, Phase, Spot)>,  // who is too low in the baseline, with a hint
   hints: List<[Spot; 3]>,            // for each applicant
 }
@@ -48,7 +49,7 @@ pub fn Trials.new(baseline: Baseline, allowed_drop: Int) -> Trials {
   (line, count) = (baseline.line, baseline.line.network.pole_count())
   var low = List<(Member, Phase, Spot)>()
   for (member, phase) in line.connected {
-    if baseline.readings[Int(phase)][member.pole].tops.any(tops => largest(tops) > allowed_drop) {
+    if baseline.readings[Int(phase)][member.pole].top() > allowed_drop {
       low.push((member, phase, Spot { pole: member.pole, block: 0 }))
     }
   }
@@ -67,6 +68,7 @@ pub simd fn Trials.left_out(edit self, savings: [Saving]) -> List<Size> {
   simd512.enable()
 
   @trial.start(savings)
+  @tips = @trial.baseline.tips
   var customers = List<Size>()
   for index in 0..@low.size {
     if @stays_low(index) { customers.push(@low[index].0.customer) }
@@ -74,7 +76,7 @@ pub simd fn Trials.left_out(edit self, savings: [Saving]) -> List<Size> {
 
   for place, applicant in @trial.baseline.line.waiting {
     if @best_phase(applicant, place) is some(phase) {
-      @trial.added[Int(phase)].push(applicant)
+      @connect(applicant, phase)
     } else {
       customers.push(applicant.customer)
     }
@@ -102,7 +104,7 @@ inline fn Trials.stays_low(edit self, index: Size) -> Bool {
   if gauge.worst_in(@trial, hint.block, none) > @allowed_drop { return true }
 
   var worst = Finding { spot: hint, drop: @allowed_drop }
-  gauge.find_worse(@trial, none, @allowed_drop, edit worst)
+  _ = gauge.find_worse(@trial, none, @allowed_drop, edit worst)
   @low[index].2 = worst.spot
   worst.drop > @allowed_drop
 }
@@ -145,7 +147,7 @@ inline fn Trials.has_room(edit self, applicant: Member, place: Size, phase: Phas
 }
 
 // Raises `worst` to the largest drop that an applicant would have a part in, or to any that's above
-// `limit`. Drops only grow on the way out, so it's their own or is at the end of a route.
+// `limit`. Drops only grow on the way out, so it's their own or is at a tip.
 simd fn Trials.find_worst(
   edit self,
   applicant: Member,
@@ -156,10 +158,39 @@ simd fn Trials.find_worst(
   simd512.enable()
 
   edit gauges = @gauges[Int(phase)]
-  for pole in @trial.baseline.last_poles {
-    gauges[pole].find_worse(@trial, applicant, limit, edit worst)
-    if worst.drop > limit { return }
+  peak = @trial.baseline.peaks[applicant.profile]
+  (forks, routes) = (@trial.baseline.forks[applicant.pole][..], @trial.routes[..])
+  var is_own_ruled_out = false
+  for edit tip in @tips[Int(phase)] {
+    if tip.top + Int(routes[forks[tip.pole]]) * peak <= worst.drop {
+      is_own_ruled_out |= forks[tip.pole] == applicant.pole
+    } else {
+      tip.top = gauges[tip.pole].find_worse(@trial, applicant, limit, edit worst)
+      if worst.drop > limit { return }
+    }
   }
 
-  gauges[applicant.pole].find_worse(@trial, applicant, limit, edit worst)
+  if is_own_ruled_out { return }
+  _ = gauges[applicant.pole].find_worse(@trial, applicant, limit, edit worst)
+}
+
+// A pole that's no longer a tip stays among them, which only costs time.
+fn Trials.connect(edit self, applicant: Member, phase: Phase) {
+  (pole, peaks) = (applicant.pole, @trial.baseline.peaks[..])
+  (forks, routes) = (@trial.baseline.forks[pole][..], @trial.routes[..])
+  edit tips = @tips[Int(phase)]
+  edit added = @trial.added[Int(phase)]
+  added.push(applicant)
+
+  peak = peaks[applicant.profile]
+  var is_new_tip = true
+  for edit tip in tips {
+    tip.top += Int(routes[forks[tip.pole]]) * peak
+    is_new_tip &= forks[tip.pole] != pole
+  }
+
+  if is_new_tip {
+    growth = added.sum(member => Int(routes[forks[member.pole]]) * peaks[member.profile])
+    tips.push(Tip { pole, top: @trial.baseline.readings[Int(phase)][pole].top() + growth })
+  }
 }

@@ -3,7 +3,7 @@ import ./layout { Layout }
 import ./line { Line, lines_of }
 import ./plan { Plan }
 import ./restringing { Restringing }
-import ./samples { Sketch, any_cables, any_sketch, any_village }
+import ./samples { Sketch, any_board, any_cables, any_sketch, any_village }
 import ./village { Village }
 import ./wiring { Cable }
 
@@ -37,6 +37,10 @@ fn expect_true_counts(village: Village) {
 
 test "a trial leaves out as many as a plan for the restrung village" (size: u8) {
   expect_true_counts(any_village(size))
+}
+
+test "so does one for long lines from a board, with service wires" (size: u8) {
+  expect_true_counts(any_board(25 + size % 25, sim.one_of([2, 40])))
 }
 
 test "so does one with a few peaks among more blocks than one group has" (size: u8) {
