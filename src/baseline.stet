@@ -29,6 +29,7 @@ pub data Baseline {
   line: read Line,
   ends: List<Size>,                // the poles beyond a wire are `pole..ends[pole]`
   tips: List<List<Tip>>,           // for each phase
+  junctions: List<Size>,           // for each pole, where the last leg of its route begins
   forks: List<List<u32>>,          // for two poles, the last one that's on both of their routes
   readings: List<List<Readings>>,  // for each phase and pole
   peaks: List<Milliamps>,          // for each applicant's profile
@@ -42,6 +43,7 @@ pub fn Baseline.new(loads: Loads, line: Line) -> Baseline {
     line,
     ends,
     tips: Phase.all.map(phase => tips_of(line, ends, phase, readings[Int(phase)])),
+    junctions: junctions_of(line.network, ends),
     forks: forks_of(line.network, ends),
     readings,
     peaks: peaks_of(loads, line.waiting),
@@ -61,6 +63,21 @@ fn tips_of(line: Line, ends: [Size], phase: Phase, readings: [Readings]) -> List
   }
 
   tips
+}
+
+// For fewer poles than this, a junction would cost more time than it saves.
+const smallest_branch = 16
+
+// A new leg begins with a wire that feeds at most half as many poles as the last one's first wire.
+// Any choice of junctions gives the same answers.
+fn junctions_of(network: Network, ends: [Size]) -> List<Size> {
+  var legs: List<(Size, Int)> = [(plant, ends.size)]
+  for pole in 1..ends.size {
+    (from, fed) = (network.wires[pole].from, ends[pole] - pole)
+    legs.push(if smallest_branch <= fed <= legs[from].1 / 2 { (from, fed) } else { legs[from] })
+  }
+
+  legs.map(leg => leg.0)
 }
 
 fn forks_of(network: Network, ends: [Size]) -> List<List<u32>> {

@@ -24,6 +24,16 @@ test "a tip has someone, with nobody beyond it on that phase" {
     == [[2, 3], [1], []]
 }
 
+test "a board is the junction of the long lines that leave it" {
+  var wires = "plant,board,1,thick\nboard,0,1,thin\nboard,1,1,thin\n"
+  for pole in 2..2 * smallest_branch { wires += "{pole - 2},{pole},1,thin\n" }
+
+  village = Sketch { wires }.village()
+  line = lines_of(village, Layout.of(village.wiring.network))[1]
+  junctions = Baseline.new(village.loads, line).junctions
+  expect junctions[1] == plant and junctions[2..].all(junction => junction == 1)
+}
+
 test "the drops are those of a plain walk, and each block has its extremes" (size: u8) {
   village = any_village(size)
   line = sim.one_of(lines_of(village, Layout.of(village.wiring.network)))

@@ -1,13 +1,13 @@
 // Finds who would still be left out if some of a line's wires were restrung. It decides as
 // `admission` does, but gives no reasons, since a search takes millions of these trials.
-part gauge
+part gauge, leg
 
 import masks
 import cpu/simd512
 import ./baseline { Baseline, Tip }
-import ./block { lanes }
+import ./block { Block, lanes }
 import ./line { Member }
-import ./network { Microohms }
+import ./network { Microohms, plant }
 import ./vectors {
   Drops, add_product, flowing, keep_while_drawing, largest, reaching, subtract_product,
 }
@@ -39,6 +39,7 @@ data Finding { spot: Spot, drop: Int }
 pub type Trials {
   trial: Trial,
   allowed_drop: Int,
+  legs: List<List<Leg>>,             // for each phase and pole
   gauges: List<List<Gauge>>,         // for each phase and pole
   tips: List<List<Tip>> = [],        // for each phase, with those who have been admitted
   low: List<(Member, Phase, Spot)>,  // who is too low in the baseline, with a hint
@@ -57,6 +58,7 @@ pub fn Trials.new(baseline: Baseline, allowed_drop: Int) -> Trials {
   Trials {
     trial: Trial { baseline, routes: List.filled(count, 0), added: [[], [], []] },
     allowed_drop,
+    legs: Phase.all.map(phase => List.filled_by(count, pole => Leg { phase, pole })),
     gauges: Phase.all.map(phase => List.filled_by(count, pole => Gauge { phase, pole })),
     low,
     hints: line.waiting.map(applicant => [Spot { pole: applicant.pole, block: 0 }; 3]),
@@ -100,11 +102,12 @@ fn Trial.start(edit self, savings: [Saving]) {
 // Nobody is admitted who'd push a customer below the minimum, so the admitted can't change this.
 inline fn Trials.stays_low(edit self, index: Size) -> Bool {
   (member, phase, hint) = @low[index]
-  edit gauge = @gauges[Int(phase)][member.pole]
-  if gauge.worst_in(@trial, hint.block, none) > @allowed_drop { return true }
+  edit legs = @legs[Int(phase)]
+  if @trial.worst_at(edit legs, hint, none) > @allowed_drop { return true }
 
   var worst = Finding { spot: hint, drop: @allowed_drop }
-  _ = gauge.find_worse(@trial, none, @allowed_drop, edit worst)
+  edit gauge = @gauges[Int(phase)][member.pole]
+  _ = gauge.find_worse(@trial, edit legs, none, @allowed_drop, edit worst)
   @low[index].2 = worst.spot
   worst.drop > @allowed_drop
 }
@@ -116,7 +119,7 @@ inline fn Trials.best_phase(edit self, applicant: Member, place: Size) -> Phase?
 
   var floors = [0; 3], likeliest = 0
   for index, hint in @hints[place] {
-    floors[index] = @gauges[index][hint.pole].worst_in(@trial, hint.block, applicant)
+    floors[index] = @trial.worst_at(edit @legs[index], hint, applicant)
     if floors[index] < floors[likeliest] { likeliest = index }
   }
 
@@ -137,7 +140,7 @@ inline fn Trials.best_phase(edit self, applicant: Member, place: Size) -> Phase?
 
 inline fn Trials.has_room(edit self, applicant: Member, place: Size, phase: Phase) -> Bool {
   hint = @hints[place][Int(phase)]
-  floor = @gauges[Int(phase)][hint.pole].worst_in(@trial, hint.block, applicant)
+  floor = @trial.worst_at(edit @legs[Int(phase)], hint, applicant)
   if floor > @allowed_drop { return false }
 
   var worst = Finding { spot: hint, drop: @allowed_drop }
@@ -157,6 +160,7 @@ simd fn Trials.find_worst(
 ) {
   simd512.enable()
 
+  edit legs = @legs[Int(phase)]
   edit gauges = @gauges[Int(phase)]
   peak = @trial.baseline.peaks[applicant.profile]
   (forks, routes) = (@trial.baseline.forks[applicant.pole][..], @trial.routes[..])
@@ -165,13 +169,13 @@ simd fn Trials.find_worst(
     if tip.top + Int(routes[forks[tip.pole]]) * peak <= worst.drop {
       is_own_ruled_out |= forks[tip.pole] == applicant.pole
     } else {
-      tip.top = gauges[tip.pole].find_worse(@trial, applicant, limit, edit worst)
+      tip.top = gauges[tip.pole].find_worse(@trial, edit legs, applicant, limit, edit worst)
       if worst.drop > limit { return }
     }
   }
 
   if is_own_ruled_out { return }
-  _ = gauges[applicant.pole].find_worse(@trial, applicant, limit, edit worst)
+  _ = gauges[applicant.pole].find_worse(@trial, edit legs, applicant, limit, edit worst)
 }
 
 // A pole that's no longer a tip stays among them, which only costs time.
