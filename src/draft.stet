@@ -88,9 +88,9 @@ pub fn Draft.drop_spare_wires(edit self, village: Village) -> Int {
 
   baseline = Baseline.new(village.loads, built)
   var trials = Trials.new(baseline, village.supply.allowed_drop()), naira = 0, at = 0
-  left_out = trials.left_out(listed)
+  left_out = trials.run(listed).left_out
   while at < listed.size {
-    if trials.left_out(listed[..at] + listed[at + 1..]) != left_out {
+    if trials.run(listed[..at] + listed[at + 1..]).left_out != left_out {
       at += 1
       continue
     }
@@ -161,7 +161,8 @@ pub fn Draft.best_step(
   if steps.is_empty() { return none }
   (baseline, allowed_drop) = (Baseline.new(village.loads, @line), village.supply.allowed_drop())
   var unchanged = Trials.new(baseline, allowed_drop), best: Step? = none
-  left_out = unchanged.left_out([]).size
+  start = unchanged.run([])
+  left_out = start.left_out.size
   if left_out < fewest { return none }
 
   run_size = round_size.ceil_div(runs_per_round)
@@ -171,7 +172,8 @@ pub fn Draft.best_step(
     runs = parallel.filled_by(hopeful.size.ceil_div(run_size), run => {
       var trials = Trials.new(baseline, allowed_drop)
       hopeful[run * run_size..].first_items(run_size).map(step => {
-        Step { ..step, people: left_out - trials.left_out(@savings(village, step)).size }
+        outcome = trials.rerun(start, @savings(village, step), left_out)
+        Step { ..step, people: left_out - outcome.left_out.size }
       })
     })
 

@@ -1,7 +1,8 @@
 // Finds who would still be left out if some of a line's wires were restrung. It decides as
-// `admission` does, but gives no reasons, since a search takes millions of these trials.
-part gauge, leg
+// `admission` does, but gives no reasons, since a search takes thousands of these trials.
+part gauge, leg, outcome
 
+import bitset { BitSet }
 import masks
 import cpu/simd512
 import ./baseline { Baseline, Tip }
@@ -34,57 +35,81 @@ data Spot { pole: Size, block: Size }
 
 data Finding { spot: Spot, drop: Int }
 
-// Runs one trial after another. A hint is where someone's drop on a phase was last found to be
-// worst. It's looked at first, and a poor one only costs time.
+// Runs one trial after another.
 pub type Trials {
   trial: Trial,
   allowed_drop: Int,
-  legs: List<List<Leg>>,             // for each phase and pole
-  gauges: List<List<Gauge>>,         // for each phase and pole
-  tips: List<List<Tip>> = [],        // for each phase, with those who have been admitted
-  low: List<(Member, Phase, Spot)>,  // who is too low in the baseline, with a hint
-  hints: List<[Spot; 3]>,            // for each applicant
+  legs: List<List<Leg>>,  // for each phase and pole
+  gauges: List<List<Gauge>>,  // for each phase and pole
+  tips: List<List<Tip>> = [],  // for each phase, with those who have been admitted
+  latest: [Spot; 3] = [Spot { pole: plant, block: 0 }; 3],  // where each phase was last worst
 }
 
 pub fn Trials.new(baseline: Baseline, allowed_drop: Int) -> Trials {
-  (line, count) = (baseline.line, baseline.line.network.pole_count())
-  var low = List<(Member, Phase, Spot)>()
-  for (member, phase) in line.connected {
-    if baseline.readings[Int(phase)][member.pole].top() > allowed_drop {
-      low.push((member, phase, Spot { pole: member.pole, block: 0 }))
-    }
-  }
-
+  count = baseline.line.network.pole_count()
   Trials {
     trial: Trial { baseline, routes: List.filled(count, 0), added: [[], [], []] },
     allowed_drop,
     legs: Phase.all.map(phase => List.filled_by(count, pole => Leg { phase, pole })),
     gauges: Phase.all.map(phase => List.filled_by(count, pole => Gauge { phase, pole })),
-    low,
-    hints: line.waiting.map(applicant => [Spot { pole: applicant.pole, block: 0 }; 3]),
   }
 }
 
-// Lists who would still be too low with these savings, and then who would still be refused.
-pub simd fn Trials.left_out(edit self, savings: [Saving]) -> List<Size> {
+pub fn Trials.run(edit self, savings: [Saving]) -> Outcome {
+  @rerun(Outcome.undecided(@trial.baseline, @allowed_drop), savings, Size.largest())
+}
+
+// Decides as `run` does, but stops once `enough` are left out. `savings` has to begin with those of
+// the earlier trial.
+pub simd fn Trials.rerun(edit self, earlier: Outcome, savings: [Saving], enough: Size) -> Outcome {
   simd512.enable()
 
   @trial.start(savings)
   @tips = @trial.baseline.tips
-  var customers = List<Size>()
-  for index in 0..@low.size {
-    if @stays_low(index) { customers.push(@low[index].0.customer) }
+  more = savings[earlier.saving_count..]
+  var outcome = Outcome { saving_count: savings.size, low: [], rulings: earlier.rulings }
+  for low in earlier.low {
+    // A spot that is only a guess has no bottleneck.
+    is_known = earlier.bottlenecks.has(low.spot.pole) and not @trial.lowers(more, low.spot)
+    spot = if is_known { low.spot } else { @still_low_at(low) else continue }
+    outcome.low.push(Low { ..low, spot })
+    outcome.left_out.push(low.customer)
+    outcome.bottlenecks.add(spot.pole)
   }
 
+  var known = earlier.decided
   for place, applicant in @trial.baseline.line.waiting {
-    if @best_phase(applicant, place) is some(phase) {
+    if outcome.left_out.size >= enough { break }
+    edit ruling = outcome.rulings[place]
+    if place >= known or @trial.unsettles(more, applicant, ruling) {
+      phase = @best_phase(applicant, edit ruling.spots)
+      if phase != ruling.phase { known = 0 }
+      ruling.phase = phase
+    }
+
+    outcome.decided += 1
+    for index, spot in ruling.spots {
+      if ruling.rests_on(applicant, Phase.all[index]) { outcome.bottlenecks.add(spot.pole) }
+    }
+
+    if ruling.phase is some(phase) {
       @connect(applicant, phase)
     } else {
-      customers.push(applicant.customer)
+      outcome.left_out.push(applicant.customer)
     }
   }
 
-  customers
+  outcome
+}
+
+inline fn Trial.lowers(self, savings: [Saving], spot: Spot) -> Bool {
+  savings.any(saving => @baseline.feeds(saving.pole, spot.pole))
+}
+
+inline fn Trial.unsettles(self, savings: [Saving], applicant: Member, ruling: Ruling) -> Bool {
+  Phase.all.any(phase => {
+    @lowers(savings, ruling.spots[Int(phase)]) and ruling.rests_on(applicant, phase)
+  })
 }
 
 fn Trial.start(edit self, savings: [Saving]) {
@@ -100,25 +125,25 @@ fn Trial.start(edit self, savings: [Saving]) {
 }
 
 // Nobody is admitted who'd push a customer below the minimum, so the admitted can't change this.
-inline fn Trials.stays_low(edit self, index: Size) -> Bool {
-  (member, phase, hint) = @low[index]
-  edit legs = @legs[Int(phase)]
-  if @trial.worst_at(edit legs, hint, none) > @allowed_drop { return true }
+inline fn Trials.still_low_at(edit self, low: Low) -> Spot? {
+  edit legs = @legs[Int(low.phase)]
+  if @trial.worst_at(edit legs, low.spot, none) > @allowed_drop { return low.spot }
 
-  var worst = Finding { spot: hint, drop: @allowed_drop }
-  edit gauge = @gauges[Int(phase)][member.pole]
+  var worst = Finding { spot: low.spot, drop: @allowed_drop }
+  edit gauge = @gauges[Int(low.phase)][low.spot.pole]
   _ = gauge.find_worse(@trial, edit legs, none, @allowed_drop, edit worst)
-  @low[index].2 = worst.spot
-  worst.drop > @allowed_drop
+  if worst.drop > @allowed_drop { worst.spot } else { none }
 }
 
 // Returns the phase that's wanted if it has room, or else the one with the most, if any has some.
 // A tie goes to A, then B.
-inline fn Trials.best_phase(edit self, applicant: Member, place: Size) -> Phase? {
-  if applicant.wanted is some(wanted) and @has_room(applicant, place, wanted) { return wanted }
+inline fn Trials.best_phase(edit self, applicant: Member, edit spots: [Spot; 3]) -> Phase? {
+  if applicant.wanted is some(wanted) and @has_room(applicant, wanted, edit spots[Int(wanted)]) {
+    return wanted
+  }
 
   var floors = [0; 3], likeliest = 0
-  for index, hint in @hints[place] {
+  for index, hint in spots {
     floors[index] = @trial.worst_at(edit @legs[index], hint, applicant)
     if floors[index] < floors[likeliest] { likeliest = index }
   }
@@ -129,23 +154,24 @@ inline fn Trials.best_phase(edit self, applicant: Member, place: Size) -> Phase?
     limit = if best is some(rival) and Int(rival) < index { least - 1 } else { least }
     if floors[index] > limit { continue }
 
-    var worst = Finding { spot: @hints[place][index], drop: floors[index] }
+    // With no drop above this, the phase wins, and it doesn't matter by how much.
+    winning = min(limit, min(floors[(index + 1) % 3], floors[(index + 2) % 3]) - 1)
+    var worst = Finding { spot: spots[index], drop: max(floors[index], winning) }
     @find_worst(applicant, Phase.all[index], limit, edit worst)
-    @hints[place][index] = worst.spot
+    spots[index] = worst.spot
     if worst.drop <= limit { (best, least) = (Phase.all[index], worst.drop) }
   }
 
   best
 }
 
-inline fn Trials.has_room(edit self, applicant: Member, place: Size, phase: Phase) -> Bool {
-  hint = @hints[place][Int(phase)]
+inline fn Trials.has_room(edit self, applicant: Member, phase: Phase, edit hint: Spot) -> Bool {
   floor = @trial.worst_at(edit @legs[Int(phase)], hint, applicant)
   if floor > @allowed_drop { return false }
 
   var worst = Finding { spot: hint, drop: @allowed_drop }
   @find_worst(applicant, phase, @allowed_drop, edit worst)
-  @hints[place][Int(phase)] = worst.spot
+  hint = worst.spot
   worst.drop <= @allowed_drop
 }
 
@@ -162,6 +188,13 @@ simd fn Trials.find_worst(
 
   edit legs = @legs[Int(phase)]
   edit gauges = @gauges[Int(phase)]
+  edit latest = @latest[Int(phase)]
+  if latest != worst.spot {
+    drop = @trial.worst_at(edit legs, latest, applicant)
+    if drop > worst.drop { worst = Finding { spot: latest, drop } }
+    if drop > limit { return }
+  }
+
   peak = @trial.baseline.peaks[applicant.profile]
   (forks, routes) = (@trial.baseline.forks[applicant.pole][..], @trial.routes[..])
   var is_own_ruled_out = false
@@ -170,12 +203,15 @@ simd fn Trials.find_worst(
       is_own_ruled_out |= forks[tip.pole] == applicant.pole
     } else {
       tip.top = gauges[tip.pole].find_worse(@trial, edit legs, applicant, limit, edit worst)
-      if worst.drop > limit { return }
+      if worst.drop > limit { break }
     }
   }
 
-  if is_own_ruled_out { return }
-  _ = gauges[applicant.pole].find_worse(@trial, edit legs, applicant, limit, edit worst)
+  if worst.drop <= limit and not is_own_ruled_out {
+    _ = gauges[applicant.pole].find_worse(@trial, edit legs, applicant, limit, edit worst)
+  }
+
+  latest = worst.spot
 }
 
 // A pole that's no longer a tip stays among them, which only costs time.

@@ -24,7 +24,7 @@ fn expect_true_counts(village: Village) {
     baseline = Baseline.new(village.loads, line)
     var trials = Trials.new(baseline, village.supply.allowed_drop())
     for at, cables in lists {
-      counts[at] += trials.left_out(savings_on(village, line, cables)).size
+      counts[at] += trials.run(savings_on(village, line, cables)).left_out.size
     }
   }
 
@@ -54,6 +54,33 @@ test "so does one with a few peaks among more blocks than one group has" (size: 
   expect_true_counts(Sketch { ..any_sketch(size), loads }.village())
 }
 
+test "a trial that starts from another's outcome decides as a fresh one does" (size: u8) {
+  first = if size % 2 == 0 { any_village(size) } else { any_board(4 + size % 20, 3) }
+  village = Plan.of(first).carried_out(first)
+  for line in lines_of(village, Layout.of(village.wiring.network)) {
+    baseline = Baseline.new(village.loads, line)
+    var trials = Trials.new(baseline, village.supply.allowed_drop()), savings = List<Saving>()
+    var earlier = trials.run([])
+    for saving in savings_on(village, line, any_cables(village)) {
+      savings.push(saving)
+      fresh = trials.run(savings)
+      if not earlier.depends_on(baseline, saving.pole) { expect_to_begin(fresh, earlier) }
+
+      enough = sim.one_of([Size.largest(), Size(Sim.below(fresh.left_out.size + 2))])
+      earlier = trials.rerun(earlier, savings, enough)
+      expect_to_begin(fresh, earlier)
+      expect earlier.decided == line.waiting.size or earlier.left_out.size >= enough
+    }
+  }
+}
+
+fn expect_to_begin(whole: Outcome, start: Outcome) {
+  expect whole.left_out.first_items(start.left_out.size) == start.left_out
+  for place in 0..start.decided {
+    expect whole.rulings[place].phase == start.rulings[place].phase
+  }
+}
+
 test "an applicant needs the minimum in an idle hour, when those further out don't count" {
   village = Sketch {
     loads: "hour,kiln,lamp\nnoon,2400,0\ndusk,0,200\n",
@@ -64,6 +91,6 @@ test "an applicant needs the minimum in an idle hour, when those further out don
   line = lines_of(village, Layout.of(village.wiring.network))[1]
   baseline = Baseline.new(village.loads, line)
   var trials = Trials.new(baseline, village.supply.allowed_drop())
-  expect trials.left_out([Saving { pole: 2, microohms: 500_000 }]).size == 4
-  expect trials.left_out([Saving { pole: 1, microohms: 500_000 }]).size == 3
+  expect trials.run([Saving { pole: 2, microohms: 500_000 }]).left_out.size == 4
+  expect trials.run([Saving { pole: 1, microohms: 500_000 }]).left_out.size == 3
 }
