@@ -1,9 +1,11 @@
 // One line's part of the list so far, and the search for its best next step.
+part stretches
+
 import parallel
 import ./baseline { Baseline }
 import ./line { Line, LineSpan }
-import ./network { Microohms, plant }
-import ./trial { Saving, Trials }
+import ./network { Microohms }
+import ./trial { Outcome, Saving, Trials }
 import ./village { Village }
 import ./wiring { Cable, Span }
 
@@ -41,6 +43,14 @@ pub fn Aim.find_best(self, offers: [Step?]) -> Size? {
 
 fn Aim.improves_on(self, step: Step, best: Step?) -> Bool {
   step.people > 0 and if best is some(rival) { @prefers(step, rival) } else { true }
+}
+
+// Returns the fewest people that a step has to help to be the best. `step.people` are enough.
+fn Aim.people_needed(self, step: Step, best: Step?) -> Int {
+  var people = 1
+  while not @improves_on(Step { ..step, people }, best) { people += 1 }
+
+  people
 }
 
 // A wire, and its new cable if it has one.
@@ -116,73 +126,4 @@ fn Draft.savings(self, village: Village, step: Step) -> List<Saving> {
   }
 
   savings
-}
-
-// Lists the steps that add at most `room` naira, cheapest first, without counting their people.
-fn Draft.steps(self, village: Village, room: Int) -> List<Step> {
-  var steps = List<Step>()
-  for far in @line.spans {
-    for index, cable in village.wiring.cables {
-      if @entries[far.pole - 1].saving(cable) <= 0 { continue }
-
-      // A longer stretch can cost less, if it replaces a dearer cable on the list.
-      var step = Step { far, length: 0, cable: index, naira: 0 }, pole = far.pole
-      while pole != plant {
-        step.length += 1
-        if @entries[pole - 1].saving(cable) > 0 {
-          step.naira += @entries[pole - 1].added_naira(cable)
-          if step.naira <= room { steps.push(step) }
-        }
-
-        pole = @line.network.wires[pole].from
-      }
-    }
-  }
-
-  steps.sort_by_int(step => step.naira)
-  steps
-}
-
-// Steps are tried in rounds, and the best so far rules out dearer ones. A core takes a run at a
-// time.
-const runs_per_round = 32
-
-// Returns the best step that adds at most `room` naira, unless none helps anyone else. It doesn't
-// look if fewer than `fewest` people on the line need help.
-pub fn Draft.best_step(
-  self,
-  village: Village,
-  room: Int,
-  aim: Aim,
-  fewest: Int = 1,
-  round_size: Size = 2048,
-) -> Step? {
-  steps = @steps(village, room)
-  if steps.is_empty() { return none }
-  (baseline, allowed_drop) = (Baseline.new(village.loads, @line), village.supply.allowed_drop())
-  var unchanged = Trials.new(baseline, allowed_drop), best: Step? = none
-  start = unchanged.run([])
-  left_out = start.left_out.size
-  if left_out < fewest { return none }
-
-  run_size = round_size.ceil_div(runs_per_round)
-  for round in steps.chunks(round_size) {
-    // A step isn't tried if it would lose even by helping everyone.
-    hopeful = round.filter(step => aim.improves_on(Step { ..step, people: left_out }, best))
-    runs = parallel.filled_by(hopeful.size.ceil_div(run_size), run => {
-      var trials = Trials.new(baseline, allowed_drop)
-      hopeful[run * run_size..].first_items(run_size).map(step => {
-        outcome = trials.rerun(start, @savings(village, step), left_out)
-        Step { ..step, people: left_out - outcome.left_out.size }
-      })
-    })
-
-    for run in runs {
-      for step in run {
-        if aim.improves_on(step, best) { best = step }
-      }
-    }
-  }
-
-  best
 }

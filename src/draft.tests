@@ -3,10 +3,22 @@ import ./layout { Layout }
 import ./line { lines_of }
 import ./model
 import ./plan { Plan }
-import ./samples { Sketch, any_budget, any_hamlet }
+import ./samples { Sketch, any_board, any_budget, any_hamlet }
 
 fn drafts_of(village: Village) -> List<Draft> {
   lines_of(village, Layout.of(village.wiring.network)).map(line => Draft.new(village, line))
+}
+
+// Lists the steps that add at most `room` naira, cheapest first.
+fn Draft.steps(self, village: Village, room: Int) -> List<Step> {
+  var steps = List<Step>()
+  for near in @line.spans {
+    for cable in 0..village.wiring.cables.size {
+      steps.append(@steps_from(village, near.pole, cable))
+    }
+  }
+
+  steps.filter(step => step.naira <= room).sorted_by(step => step.naira)
 }
 
 // Returns each step's far wire, length, cable and price.
@@ -46,7 +58,7 @@ test "prices per person are compared exactly" {
   expect Aim.most_people.find_best([dearer, none, cheaper]) == 0
 }
 
-test "the best first step is that of the model, whatever the size of a round" (size: u8) {
+test "the best first step is that of the model" (size: u8) {
   (village, budget) = (any_hamlet(size), any_budget())
   (plan, empty) = (Plan.of(village), model.empty_list(village))
   later = plan.carried_out(village)
@@ -55,11 +67,28 @@ test "the best first step is that of the model, whatever the size of a round" (s
     (Aim.least_per_person, model.least_per_person(empty, trials)),
     (Aim.most_people, model.most_people(trials)),
   ] {
-    round_size = sim.one_of([1, 3, 33, 2048])
-    offers =
-      drafts_of(later).map(draft => draft.best_step(later, budget, aim, round_size: round_size))
+    offers = drafts_of(later).map(draft => draft.best_step(later, budget, aim))
     best = if aim.find_best(offers) is some(index) { offers[index] } else { none }
     expect best.map(step => (step.naira, step.people, (step.far.span, step.length, step.cable)))
       == expected.map(trial => (trial.naira, trial.helped, trial.ties))
+  }
+}
+
+test "the best step beyond a board is that of a whole trial for every step" (size: u8) {
+  first = any_board(3 + size % 8, 2)
+  village = Plan.of(first).carried_out(first)
+  var draft = copy drafts_of(village)[1]
+  for _ in 0..3 {
+    (aim, room) = (sim.one_of(Aim.all), any_budget())
+    baseline = Baseline.new(village.loads, draft.line)
+    var trials = Trials.new(baseline, village.supply.allowed_drop())
+    needy = trials.run([]).left_out.size
+    offers: List<Step?> = draft.steps(village, room).map(step => {
+      some(Step { ..step, people: needy - trials.run(draft.savings(village, step)).left_out.size })
+    })
+
+    best = if aim.find_best(offers) is some(index) { offers[index] } else { none }
+    expect draft.best_step(village, room, aim) == best
+    if best is some(step) { draft.apply(village, step) }
   }
 }

@@ -67,7 +67,7 @@ pub simd fn Trials.rerun(edit self, earlier: Outcome, savings: [Saving], enough:
   @trial.start(savings)
   @tips = @trial.baseline.tips
   more = savings[earlier.saving_count..]
-  var outcome = Outcome { saving_count: savings.size, low: [], rulings: earlier.rulings }
+  var outcome = Outcome { saving_count: savings.size, low: [], rulings: copy earlier.rulings }
   for low in earlier.low {
     // A spot that is only a guess has no bottleneck.
     is_known = earlier.bottlenecks.has(low.spot.pole) and not @trial.lowers(more, low.spot)
