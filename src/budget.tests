@@ -97,6 +97,18 @@ test "a free cable needs no budget, and goes on no more wires than it has to" {
   expect summary(sketch, 0) == "0: far gift"
 }
 
+test "a wire that was needed can be spare once a cheaper one is left out" {
+  sketch = Sketch {
+    cables: "thin,5,100\nthick,2.5,200\nheavy,1,400\n",
+    wires: "plant,a,20,thin\na,e,10,thin\na,d,30,thin\na,b,30,thin\nb,c,10,thin\n",
+    loads: "hour,mill,pump,kiln\nnoon,6000,7000,8000\n",
+    customers: "Ada,e,C,mill\nBola,e,B,kiln\n",
+    waiting: "1,d,mill\n2,d,kiln\n3,c,mill\n4,b,kiln\n5,d,kiln\n6,a,kiln\n7,c,pump\n8,e,kiln\n",
+  }
+
+  expect summary(sketch, 1_000_000) == "32000: a heavy, d heavy, b heavy"
+}
+
 test "a step with a negative price makes room on another line" {
   var waiting = ""
   for place, (pole, load, count) in [
