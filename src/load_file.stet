@@ -9,7 +9,7 @@ import ./cells { margin, read_cells }
 import ./load_sheet { LoadSheet, read_heading, read_watts }
 import ./loads { Loads, group_hours }
 import ./scale { Scale }
-import ./sheet { Name, Sheet, line_breaks }
+import ./sheet { Name, Sheet }
 import ./supply { Supply }
 
 type Doubt {}
@@ -204,7 +204,7 @@ fn line_ending_at_end(text: [u8]) -> Size? {
 
 // Reads a row that has quotes, spaces or signs.
 fn read_odd_row(edit rows: Rows, scale: Scale, lane: Lane, text: Str) -> Name? {
-  if text.find_in(line_breaks) is not none { fail Doubt {} }
+  if text.find_in(ascii_set("\r\n")) is not none { fail Doubt {} }
 
   // The blank line keeps a byte-order mark from being dropped, as it is at the start of a file.
   [cells] = csv.rows("\n{text}\n", ',') else fail Doubt {}

@@ -1,8 +1,7 @@
 // Reads loads.csv, which has a label and a load for each profile in each hour.
-import csv
 import ./loads { Loads }
 import ./scale { Scale }
-import ./sheet { Name, Sheet }
+import ./sheet { Name, Reader, Sheet }
 import ./supply { Supply }
 
 // `hours` and `names` are what the file calls each hour and each profile.
@@ -15,20 +14,17 @@ pub fn LoadSheet.read(supply: Supply, sheet: Sheet) -> LoadSheet {
   var (reader, names) = read_heading(sheet)
   var hours = Set<Text>(), rows = List<List<u32>>()
   while sheet.advance(edit reader) {
-    hour = Name.read(reader.row[0])
-      else fail sheet.mistake(reader.line, "hour: can't be blank or have control characters")
-    if hours.has(hour.value) {
-      fail sheet.mistake(reader.line, "the hour {hour} is listed twice")
-    }
+    (line, cells) = (reader.parser.line, reader.parser.row[..])
+    hour = Name.read(cells[0])
+      else fail sheet.mistake(line, "hour: can't be blank or have control characters")
+    if hours.has(hour.value) { fail sheet.mistake(line, "the hour {hour} is listed twice") }
 
     hours.add(hour.value)
     var row = List<u32>()
     for column, name in names {
-      watts = read_watts(reader.row[column + 1]) else fail sheet.mistake(
-        reader.line,
-        "{name}: has to be whole watts, from 0 to 4,294,967,295",
-      )
-      if supply.current(watts) is none { fail sheet.mistake(reader.line, too_much_current) }
+      watts = read_watts(cells[column + 1])
+        else fail sheet.mistake(line, "{name}: has to be whole watts, from 0 to 4,294,967,295")
+      if supply.current(watts) is none { fail sheet.mistake(line, too_much_current) }
       row.push(watts)
     }
 
@@ -42,14 +38,17 @@ pub fn LoadSheet.read(supply: Supply, sheet: Sheet) -> LoadSheet {
 }
 
 // Returns a reader that's past the heading, and the profiles' names.
-pub fn read_heading(sheet: Sheet) -> (csv.Reader, List<Text>) {
+pub fn read_heading(sheet: Sheet) -> (Reader, List<Text>) {
   reader = sheet.reader()
-  if reader.names.first() != "hour" { fail sheet.mistake(none, "the first column has to be hour") }
-  if reader.names.any(name => Name.read(name) is none) {
+  if reader.parser.names.first() != "hour" {
+    fail sheet.mistake(none, "the first column has to be hour")
+  }
+
+  if reader.parser.names.any(name => Name.read(name) is none) {
     fail sheet.mistake(none, "a heading can't be blank or have control characters")
   }
 
-  names = copy reader.names[1..]
+  names = copy reader.parser.names[1..]
   (reader, names)
 }
 

@@ -39,39 +39,56 @@ pub fn Sheet.mistake(self, line: Int?, message: Str) -> Mistake {
   Mistake { file: @file, line, message }
 }
 
+// Reads a row from each line. CSV allows a line break in quotes, but then two ditto marks would
+// hide the rows between them. So it fails once it reaches `broken_line`, whatever follows.
+pub type Reader { pub readonly parser: csv.Reader, broken_line: Size? }
+
 // Returns a reader that has read the heading.
-pub fn Sheet.reader(self) -> csv.Reader {
-  var reader = csv.named_reader(@text, ',') catch e { fail @syntax_mistake(e) }
-  if has_line_break(reader.names) { fail @mistake(reader.line, runs_over) }
-  reader.rename_columns(name => unicode.trim(name)) catch e { fail @syntax_mistake(e) }
-  reader
+pub fn Sheet.reader(self) -> Reader {
+  broken_line = @first_broken_line()
+  parser = {
+    var named = csv.named_reader(@text, ',')
+    named.rename_columns(name => unicode.trim(name))
+    named
+  } catch e {
+    @fail_if_reached(broken_line, e.line)
+    fail @mistake(e.line, "{e.kind.message()}")
+  }
+
+  @fail_if_reached(broken_line, parser.line)
+  Reader { parser, broken_line }
 }
 
 // Moves the reader to the next row, and returns false if there's none.
-pub fn Sheet.advance(self, edit reader: csv.Reader) -> Bool {
-  has_row = reader.next() catch e { fail @syntax_mistake(e) }
-  if has_row and has_line_break(reader.row) { fail @mistake(reader.line, runs_over) }
+pub fn Sheet.advance(self, edit reader: Reader) -> Bool {
+  has_row = reader.parser.next() catch e {
+    @fail_if_reached(reader.broken_line, e.line)
+    fail @mistake(e.line, "{e.kind.message()}")
+  }
+
+  @fail_if_reached(reader.broken_line, reader.parser.line)
   has_row
 }
 
-// CSV allows a line break in quotes, but then two ditto marks would hide the rows between them.
-pub const line_breaks = ascii_set("\r\n")
-const runs_over = "a quote isn't closed on this line, so a cell runs over more than one line"
-
-fn has_line_break(cells: [Text]) -> Bool {
-  cells.any(cell => cell.find_in(line_breaks) is not none)
-}
-
-// A quote that's left open can spoil a later line, so it's reported in place of what it led to.
-fn Sheet.syntax_mistake(self, failure: csv.ParseError) -> Mistake {
+// Returns the number of the first line that breaks inside quotes, by an LF or a CR.
+fn Sheet.first_broken_line(self) -> Size? {
+  if not @text.has('"') { return none }
   lines = @text.lines()
-  for index, line in lines[..lines.size - 1].first_items(failure.line) {
-    _ = csv.rows(line, ',') catch e {
-      if e.kind is :unclosed_quote { return @mistake(index + 1, runs_over) }
+  for index, line in lines {
+    (start, rest) = line.cut('\r')
+    is_last = rest is none and index == lines.size - 1
+    if is_last or start.count("\"") % 2 == 0 { continue }
+    _ = csv.rows(start, ',') catch e {
+      if e.kind is :unclosed_quote { return index + 1 }
     }
   }
 
-  @mistake(failure.line, "{failure.kind.message()}")
+  none
+}
+
+fn Sheet.fail_if_reached(self, broken_line: Size?, reached: Size) {
+  message = "a quote isn't closed on this line, so a cell runs over more than one line"
+  if broken_line is some(line) and line <= reached { fail @mistake(line, message) }
 }
 
 // Reads each row as a record. Other columns are ignored, so the operator can keep notes in them.
@@ -81,16 +98,18 @@ pub fn Sheet.rows<T: csv.Csv + Owned>(self, optional: [Str] = []) -> List<Row<T>
 
   // Without this, a file that's empty or has lost its heading could pass for one with no rows.
   for column in csv.column_names<T>() {
-    if not reader.names.has(column) and not optional.has(column) {
+    if not reader.parser.names.has(column) and not optional.has(column) {
       fail @mistake(none, "there's no column called {column}")
     }
   }
 
   options = csv.RecordOptions { allow_missing: optional, trim_cells: true }
   while @advance(edit reader) {
-    cells = reader.decode<T>(options) catch e { fail @mistake(e.line, "{e.column}: {e.message}") }
+    cells = reader.parser.decode<T>(options) catch e {
+      fail @mistake(e.line, "{e.column}: {e.message}")
+    }
 
-    rows.push(Row { line: reader.line, cells })
+    rows.push(Row { line: reader.parser.line, cells })
   }
 
   rows
