@@ -73,7 +73,7 @@ A load lowers another customer's voltage by its current times the resistance of 
 ## How it works
 Each line out of the plant has its own table of shared resistance, and is planned on its own core. The loads are stored in blocks of 32 hours, each the same time on 32 days. A drop in the report is a row of the table times a block's currents, with SIMD. Few of those products are needed: each phase keeps a ceiling on its drops in every block, and a block whose ceiling is below the worst drop so far is passed over. The answers are those of multiplying everything out.
 
-A budget can take millions of trials, so its search has its own way to count whom a step helps (src/trial.stet), which starts from a line's drops for the whole year. The list that it chooses is then planned and audited like any village, and everything that's printed comes from that.
+A budget can have millions of steps to choose from, so its search has its own way to count whom a step helps (src/trial.stet), which starts from a line's drops for the whole year. A trial notes the few poles that its decisions rest on, and a stretch that's a wire longer is only tried if that wire feeds one of them (src/stretches.stet). The list that it chooses is then planned and audited like any village, and everything that's printed comes from that.
 
 ## How sure it is
 The proofs start from the village as it was read, and end at the plan, before it's put into words. Every voltage in them is a modeled one. They cover every run that prints a plan, but don't show that a run won't panic. The rules are written out by Ohm's law in src/rules.stet, and those for a budget's list in src/restringing_rules.stet.
@@ -93,7 +93,7 @@ Also checked on every run with a budget: the price is within it, each new cable 
 
 **Proved, without relying on the audit**
 - Every applicant gets one decision, in waiting order, and it takes no account of anyone behind them.
-- An approval's "at worst" is the worst: in no hour is the applicant lower, or anyone whom they lower then. That goes for the upgrade's and the list's approvals too.
+- An approval's "at worst" is the worst until the next connection: in no hour is the applicant lower, or anyone whom they lower then. That goes for the upgrade's and the list's approvals too.
 - The list of those who are too low already has all of them and nobody else, each with their lowest voltage and an hour that has it.
 - An applicant gets the phase that they want if it has room, or else the one with the most, and is refused only if none has any. This is proved for the waiting list and the upgrade, but not for a budget's list.
 - The upgrade admits someone, and no upgrade of one wire admits more, or as many for less. If none is offered, none would admit anyone.
@@ -107,11 +107,11 @@ These proofs rely on a few small checks of the program's own bookkeeping, such a
 
 **Only tested**
 - That a good village gets a plan and not a panic, even at the largest resistance and current that are allowed.
-- Reading the options and the files: every number, which poles each wire joins, the waiting order, and each customer's pole, phase, load and wish. The audit wouldn't notice something misread. loads.csv has a quick reader and a plain one, which are compared on good files and damaged ones. Only the plain one is proved to store the watts that it read, and nearly every good file goes through the quick one.
+- Reading the options and the files: that no line is read as part of another row, every number, which poles each wire joins, the waiting order, and each customer's pole, phase, load and wish. The audit wouldn't notice something misread. loads.csv has a quick reader and a plain one, which are compared on good files and damaged ones. Only the plain one is proved to store the watts that it read, and nearly every good file goes through the quick one.
 - A wire's resistance from its cable and length, as built and as restrung. The proofs and the audit take it as given.
-- Which list a budget gets, or that it gets none, and the phases on it. That includes its helping at least as many as any one-wire upgrade within the budget, and having no spare wire. Lists are compared with a slow model that tries every step.
+- Which list a budget gets, or that it gets none, and the phases on it. That includes its helping at least as many as any one-wire upgrade within the budget, and having no spare wire. Lists are compared with a slow model that tries every step, and that looks for a spare wire by putting each one back.
 - Which customer, hour or upgrade is named when several tie, and that those who are too low already are listed once each, in order. These are compared with a slow model that tries everything.
-- Wording the report, including the price shown for the upgrade, who is called lifted and which lines say "as wanted". test/year.py checks a whole year's report, with a budget and without, against a walk of its own, and test/wishes.sh does so with wishes. test/town.py checks that the town's report hasn't changed, with no column of wishes or a blank one.
+- Wording the report, including the price shown for the upgrade, who is called lifted, which lines say "as wanted" and where the warning about "at worst" goes. test/year.py checks a whole year's report, with a budget and without, against a walk of its own, and test/wishes.sh does so with wishes. test/town.py checks that the town's report hasn't changed, with no column of wishes or a blank one.
 
 ## Speed
 These are for 8,760 hours and a column of loads for each household, on four cores with AVX-512. They include reading the files and checking the plan. The town is from `python3 test/make_town.py tmp/town`, and has 121 MB of loads. The others are from test/make_village.py.
@@ -131,12 +131,20 @@ These are for 8,760 hours and a column of loads for each household, on four core
 - Rows with quotes or spaces around their numbers are read more slowly. If any file has a mistake, loads.csv is read again whole, to report the first one. For the town, that takes 0.6 s and 450 MB.
 - Memory is half a byte or a byte for each load in each hour, and about five for a large load, plus 4 bytes for each pair of poles on a line.
 
-These have a budget of 20,000,000 naira, and about half of the applicants refused. test/budget.py times the first row.
+These have a budget of 20,000,000 naira. The village has 4 lines of 100 poles, 500 customers and 1,000 applicants, with a minimum of 223.5 V, and the town has 8 lines, with 216.2 V. A board is one metre of cable that feeds every line, and a service wire is 20 m for each home. test/budget.py times the first three rows, and slow/layouts.py the town with service wires.
 
-| Lines | Customers | Applicants | Time | Memory |
-|-|-:|-:|-:|-:|
-| 4 of 100 poles | 500 | 1,000 | 1 to 5 s | 85 MB |
-| 8 of 150 poles (the town) | 2,000 | 4,000 | 4 s | 180 MB |
+| Layout | Time | Memory |
+|-|-:|-:|
+| The village | 0.4 s | 80 MB |
+| The village with service wires | 2 s | 245 MB |
+| The village with a board | 22 s | 215 MB |
+| The village with both | **85 s** | 840 MB |
+| The town | 1.4 s | 185 MB |
+| The town with service wires | 8 s | 530 MB |
+| The town with a board | **90 s** | 630 MB |
+| One line of 2,000 poles, with as many people as the town and nearly every customer too low | **3 min** | 1 GB |
 
-- The search relies on loads having a daily peak. For the four lines, loads that vary by half around one level all day took 7 to 26 s. **Loads that are pure noise took over a minute:** 83 s, or 138 s as rare spikes at random hours.
-- The town takes 10 s with the largest budget. One branching line of 2,000 poles took a minute and 880 MB.
+- **A layout is still slow if a thousand wires or more, counting service wires, leave the plant through one.** Everyone beyond it lowers everyone else, so each step has to decide them all again. The rows in bold are like that, and larger ones take longer. Nothing is printed until the end.
+- **So is a very long line with no forks,** since every stretch needs a trial. The village with no forks takes 2.4 s, but a chain of 1,000 poles took 19 s for one mill and one day, with the largest budget.
+- The search relies on loads having a daily peak. For the village, loads that vary by half around one level all day took 4 s, pure noise 8 s, and rare spikes at random hours 15 s.
+- With the largest budget, the town takes 3 s, or 23 s with service wires.
