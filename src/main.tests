@@ -3,7 +3,9 @@ import server/scenarios { CommandResult, run_command, start_command }
 import ./samples { Sketch, with_wishes }
 import ./village { Sheets }
 
-const usual = "village --plant-volts 210 --min-volts 200"
+with scenarios
+
+pub const usual = "village --plant-volts 210 --min-volts 200"
 
 // Runs a test's commands on a machine that has a sketch's files in the folder village.
 fn with_village(sketch: Sketch, scene: fn()) {
@@ -22,7 +24,20 @@ fn with_village(sketch: Sketch, scene: fn()) {
   )
 }
 
-test "the report has each decision, with a customer and an hour" with scenarios {
+pub fn run_on(sketch: Sketch, arguments: Str) -> CommandResult {
+  var ended: CommandResult? = none
+  with_village(sketch, () => { ended = run_command(arguments) })
+  ended else panic("the command was run")
+}
+
+// Returns what a command prints, and expects it to succeed without a message.
+pub fn report_for(sketch: Sketch, arguments: Str) -> Text {
+  ended = run_on(sketch, arguments)
+  expect (ended.exit_code, ended.stderr) == (0, "")
+  ended.stdout
+}
+
+test "the report has each decision, with a customer and an hour" {
   sketch = Sketch {
     customers: "Ada,far,A,home\nBola,far,B,home\nOld mill,far,C,mill\n",
     waiting: "Chidi,near,home\nDayo,side,lamp\nEmeka,far,lamp\n",
@@ -49,23 +64,21 @@ test "the report has each decision, with a customer and an hour" with scenarios 
 
     """
 
-  with_village(sketch, () => {
-    expect run_command(usual) == CommandResult { stdout: expected }
-  })
+  expect report_for(sketch, usual) == expected
 }
 
 const example = embed "../example/"
 const example_report: [u8] = embed "../example/report.txt"
 
 // A thorough run also damages these files, and looks for a panic.
-test "the example folder gives its report" with scenarios {
+test "the example folder gives its report" {
   scenarios.run(main, autostart: false, files: example, () => {
     expect run_command(". --min-volts 216.2")
       == CommandResult { stdout: example_report.utf8_lossy() }
   })
 }
 
-test "nobody is waiting, and the plant has its usual voltage" with scenarios {
+test "nobody is waiting, and the plant has its usual voltage" {
   expected = """
     Modeled 0 customers over 2 hours, from 230.00 V at the plant to a minimum of 216.20 V.
 
@@ -73,48 +86,41 @@ test "nobody is waiting, and the plant has its usual voltage" with scenarios {
 
     """
 
-  with_village(Sketch {}, () => {
-    expect run_command("village --min-volts 216.2") == CommandResult { stdout: expected }
-  })
+  expect report_for(Sketch {}, "village --min-volts 216.2") == expected
 }
 
-test "a drop that's more than the plant gives isn't shown as a voltage" with scenarios {
+test "a drop that's more than the plant gives isn't shown as a voltage" {
   sketch = Sketch { loads: "hour,smelter\nnoon,400000000\n", waiting: "Smelter,far,smelter\n" }
-  with_village(sketch, () => {
-    expect run_command(usual).stdout.contains("On A, Smelter would have no voltage left at noon.")
-  })
+  expect report_for(sketch, usual).contains("On A, Smelter would have no voltage left at noon.")
 }
 
-test "the report says when no upgrade helps" with scenarios {
-  with_village(Sketch { cables: "thin,5,100\n", waiting: "Mill,far,mill\n" }, () => {
-    expect run_command(usual).stdout
-      .ends_with("\n\nNo upgrade of one wire to a cable in cables.csv would admit anyone else.\n")
-  })
+test "the report says when no upgrade helps" {
+  sketch = Sketch { cables: "thin,5,100\n", waiting: "Mill,far,mill\n" }
+  expect report_for(sketch, usual)
+    .ends_with("\n\nNo upgrade of one wire to a cable in cables.csv would admit anyone else.\n")
 }
 
-test "a mistake in a file exits with 1" with scenarios {
-  with_village(Sketch { waiting: "Ada,moon,home\n" }, () => {
-    expect run_command(usual)
-      == CommandResult { exit_code: 1, stderr: "room: waiting.csv, line 2: no wire goes to moon\n" }
-  })
+test "a mistake in a file exits with 1" {
+  sketch = Sketch { waiting: "Ada,moon,home\n" }
+  expect run_on(sketch, usual)
+    == CommandResult { exit_code: 1, stderr: "room: waiting.csv, line 2: no wire goes to moon\n" }
 }
 
-test "a missing file or a bad option exits with 2" with scenarios {
-  with_village(Sketch {}, () => {
-    missing = "room: \"town/cables.csv\": no such file or folder\n"
-    expect run_command("town --min-volts 200") == CommandResult { exit_code: 2, stderr: missing }
-    for (arguments, message) in [
-      ("village", "--min-volts"),
-      ("village --min-volts 0", "has to be from 0.01 to 1,000,000"),
-      ("village --min-volts 231", "--min-volts is above --plant-volts"),
-    ] {
-      refusal = run_command(arguments)
-      expect refusal.exit_code == 2 and refusal.stdout == "" and refusal.stderr.contains(message)
-    }
-  })
+test "a missing file or a bad option exits with 2" {
+  missing = "room: \"town/cables.csv\": no such file or folder\n"
+  expect run_on(Sketch {}, "town --min-volts 200")
+    == CommandResult { exit_code: 2, stderr: missing }
+  for (arguments, message) in [
+    ("village", "--min-volts"),
+    ("village --min-volts 0", "has to be from 0.01 to 1,000,000"),
+    ("village --min-volts 231", "--min-volts is above --plant-volts"),
+  ] {
+    refusal = run_on(Sketch {}, arguments)
+    expect refusal.exit_code == 2 and refusal.stdout == "" and refusal.stderr.contains(message)
+  }
 }
 
-test "a reader that goes away ends the tool with 141" with scenarios {
+test "a reader that goes away ends the tool with 141" {
   with_village(Sketch {}, () => {
     process = start_command(usual)
     process.close_output()
@@ -124,7 +130,7 @@ test "a reader that goes away ends the tool with 141" with scenarios {
 
 const three_cables = "Thin,2,1000\nMedium,1,2000\nThick,0.5,5000\n"
 
-test "four new spans admit a mill, and a naira less helps nobody" with scenarios {
+test "four new spans admit a mill, and a naira less helps nobody" {
   sketch = Sketch {
     cables: "ABC 16,1.91,2100\nABC 25,1.2,3000\nABC 35,0.868,4000\n"
       + "ABC 50,0.641,5400\nABC 70,0.443,7300\n",
@@ -160,15 +166,12 @@ test "four new spans admit a mill, and a naira less helps nobody" with scenarios
 
     """
 
-  with_village(sketch, () => {
-    expect run_command("village --min-volts 216.2 --budget 640000")
-      == CommandResult { stdout: "{start}\n\n{enough}" }
-    expect run_command("village --min-volts 216.2 --budget 639999")
-      == CommandResult { stdout: "{start}\n\n{too_little}" }
-  })
+  expect report_for(sketch, "village --min-volts 216.2 --budget 640000") == "{start}\n\n{enough}"
+  expect report_for(sketch, "village --min-volts 216.2 --budget 639999")
+    == "{start}\n\n{too_little}"
 }
 
-test "a list can lift on one line and admit on another" with scenarios {
+test "a list can lift on one line and admit on another" {
   sketch = Sketch {
     cables: three_cables,
     wires: "Bridge,Church,100,Thin\nplant,Market,100,Thin\nMarket,Bridge,100,Thick\n"
@@ -216,14 +219,11 @@ test "a list can lift on one line and admit on another" with scenarios {
 
     """
 
-  with_village(sketch, () => {
-    expect run_command("{usual} --budget 500000") == CommandResult { stdout: "{start}\n\n{enough}" }
-    expect run_command("{usual} --budget 499999")
-      == CommandResult { stdout: "{start}\n\n{too_little}" }
-  })
+  expect report_for(sketch, "{usual} --budget 500000") == "{start}\n\n{enough}"
+  expect report_for(sketch, "{usual} --budget 499999") == "{start}\n\n{too_little}"
 }
 
-test "a step promises nobody a place" with scenarios {
+test "a step promises nobody a place" {
   sketch = Sketch {
     cables: three_cables,
     wires: "plant,Market,500,Thin\n",
@@ -267,12 +267,10 @@ test "a step promises nobody a place" with scenarios {
 
     """
 
-  with_village(sketch, () => {
-    expect run_command("{usual} --budget 2500000") == CommandResult { stdout: expected }
-  })
+  expect report_for(sketch, "{usual} --budget 2500000") == expected
 }
 
-test "a single step replaces a list that helps fewer" with scenarios {
+test "a single step replaces a list that helps fewer" {
   sketch = Sketch {
     cables: three_cables,
     wires: "plant,School,100,Thin\nplant,Market,400,Thin\n",
@@ -311,12 +309,10 @@ test "a single step replaces a list that helps fewer" with scenarios {
 
     """
 
-  with_village(sketch, () => {
-    expect run_command("{usual} --budget 900000") == CommandResult { stdout: expected }
-  })
+  expect report_for(sketch, "{usual} --budget 900000") == expected
 }
 
-test "the report ends with the waiting list if nobody needs the budget" with scenarios {
+test "the report ends with the waiting list if nobody needs the budget" {
   sketch = Sketch {
     cables: three_cables,
     wires: "plant,Market,100,Thin\n",
@@ -333,12 +329,10 @@ test "the report ends with the waiting list if nobody needs the budget" with sce
 
     """
 
-  with_village(sketch, () => {
-    expect run_command("{usual} --budget 0") == CommandResult { stdout: expected }
-  })
+  expect report_for(sketch, "{usual} --budget 0") == expected
 }
 
-test "a list may lift someone and admit nobody" with scenarios {
+test "a list may lift someone and admit nobody" {
   ending = """
     Approved 0 of 0 applicants.
 
@@ -350,23 +344,20 @@ test "a list may lift someone and admit nobody" with scenarios {
 
     """
 
-  with_village(Sketch { customers: "Mill,far,A,mill\n" }, () => {
-    expect run_command("{usual} --budget 1000000000000").stdout.ends_with(ending)
-    expect run_command("{usual} --budget 0").stdout
-      .ends_with("applicants.\n\nNo restringing within 0 naira was found to help anyone.\n")
-  })
+  sketch = Sketch { customers: "Mill,far,A,mill\n" }
+  expect report_for(sketch, "{usual} --budget 1000000000000").ends_with(ending)
+  expect report_for(sketch, "{usual} --budget 0")
+    .ends_with("applicants.\n\nNo restringing within 0 naira was found to help anyone.\n")
 }
 
-test "a budget that isn't a whole number up to a trillion is a bad option" with scenarios {
-  with_village(Sketch {}, () => {
-    for budget in [
-      "1000.50", "5.0", "-1", "1000000000001", "99999999999999999999", "1,000", "1_000", "1e3",
-      "0x10", "",
-    ] {
-      refusal = run_command("{usual} --budget {budget}")
-      expect refusal.exit_code == 2 and refusal.stdout == "" and refusal.stderr.contains("--budget")
-    }
-  })
+test "a budget that isn't a whole number up to a trillion is a bad option" {
+  for budget in [
+    "1000.50", "5.0", "-1", "1000000000001", "99999999999999999999", "1,000", "1_000", "1e3",
+    "0x10", "",
+  ] {
+    refusal = run_on(Sketch {}, "{usual} --budget {budget}")
+    expect refusal.exit_code == 2 and refusal.stdout == "" and refusal.stderr.contains("--budget")
+  }
 }
 
 const market = Sketch {
@@ -376,7 +367,7 @@ const market = Sketch {
   waiting_columns: with_wishes,
 }
 
-test "a wish that's met is reported, with the worst on its phase" with scenarios {
+test "a wish that's met is reported, with the worst on its phase" {
   sketch = Sketch {
     ..market,
     customers: "Bello home,Church,B,home\n",
@@ -391,12 +382,10 @@ test "a wish that's met is reported, with the worst on its phase" with scenarios
 
     """
 
-  with_village(sketch, () => {
-    expect run_command("village --min-volts 200") == CommandResult { stdout: expected }
-  })
+  expect report_for(sketch, "village --min-volts 200") == expected
 }
 
-test "wishes can be in any column, and count for those behind" with scenarios {
+test "wishes can be in any column, and count for those behind" {
   sketch = Sketch {
     ..market,
     waiting_columns: "name,wanted_phase,pole,load",
@@ -417,12 +406,10 @@ test "wishes can be in any column, and count for those behind" with scenarios {
 
     """
 
-  with_village(sketch, () => {
-    expect run_command("village --min-volts 200") == CommandResult { stdout: expected }
-  })
+  expect report_for(sketch, "village --min-volts 200") == expected
 }
 
-test "an upgrade meets a wish" with scenarios {
+test "an upgrade meets a wish" {
   sketch = Sketch {
     ..market,
     wires: "plant,Market,100,Thin\n",
@@ -446,12 +433,10 @@ test "an upgrade meets a wish" with scenarios {
 
     """
 
-  with_village(sketch, () => {
-    expect run_command("village --min-volts 200") == CommandResult { stdout: expected }
-  })
+  expect report_for(sketch, "village --min-volts 200") == expected
 }
 
-test "a budget's list meets a wish" with scenarios {
+test "a budget's list meets a wish" {
   sketch = Sketch {
     ..market,
     customers: "Bello home,Church,B,home\n",
@@ -481,13 +466,10 @@ test "a budget's list meets a wish" with scenarios {
 
     """
 
-  with_village(sketch, () => {
-    expect run_command("village --min-volts 200 --budget 600000")
-      == CommandResult { stdout: expected }
-  })
+  expect report_for(sketch, "village --min-volts 200 --budget 600000") == expected
 }
 
-test "wanted_phase is ignored in customers.csv" with scenarios {
+test "wanted_phase is ignored in customers.csv" {
   sketch = Sketch {
     ..market,
     customer_columns: "name,pole,phase,load,wanted_phase",
@@ -503,12 +485,10 @@ test "wanted_phase is ignored in customers.csv" with scenarios {
 
     """
 
-  with_village(sketch, () => {
-    expect run_command("village --min-volts 200") == CommandResult { stdout: expected }
-  })
+  expect report_for(sketch, "village --min-volts 200") == expected
 }
 
-test "a wish that has no room isn't mentioned" with scenarios {
+test "a wish that has no room isn't mentioned" {
   sketch = Sketch {
     ..market,
     customers: "Barber,Church,A,shop\nTailor,Church,A,shop\nWelder,Church,A,shop\n",
@@ -523,12 +503,10 @@ test "a wish that has no room isn't mentioned" with scenarios {
 
     """
 
-  with_village(sketch, () => {
-    expect run_command("village --min-volts 200") == CommandResult { stdout: expected }
-  })
+  expect report_for(sketch, "village --min-volts 200") == expected
 }
 
-test "a wish that isn't a phase exits with 1" with scenarios {
+test "a wish that isn't a phase exits with 1" {
   sketch = Sketch {
     ..market,
     wires: "plant,Market,100,Thin\n",
@@ -536,9 +514,7 @@ test "a wish that isn't a phase exits with 1" with scenarios {
   }
 
   stderr = "room: waiting.csv, line 3: wanted_phase: has to be A, B, C or blank\n"
-  with_village(sketch, () => {
-    expect run_command("village --min-volts 200") == CommandResult { exit_code: 1, stderr }
-  })
+  expect run_on(sketch, "village --min-volts 200") == CommandResult { exit_code: 1, stderr }
 }
 
 const noted = Sketch {
@@ -548,7 +524,7 @@ const noted = Sketch {
   customer_columns: "name,pole,phase,load,note",
 }
 
-test "two ditto marks exit with 1, and lose nobody" with scenarios {
+test "two ditto marks exit with 1, and lose nobody" {
   customers = Sketch {
     ..noted,
     customers: "Ada home,Market,B,home,paid\nEze home,Market,C,home,\"\nMill,Market,A,mill,\"\n",
@@ -564,13 +540,11 @@ test "two ditto marks exit with 1, and lose nobody" with scenarios {
 
   (file, sketch) = each(("customers.csv", customers), ("waiting.csv", waiting))
   message = "a quote isn't closed on this line, so a cell runs over more than one line"
-  with_village(sketch, () => {
-    expect run_command("village --min-volts 200")
-      == CommandResult { exit_code: 1, stderr: "room: {file}, line 3: {message}\n" }
-  })
+  expect run_on(sketch, "village --min-volts 200")
+    == CommandResult { exit_code: 1, stderr: "room: {file}, line 3: {message}\n" }
 }
 
-test "a note on one line may have quotes" with scenarios {
+test "a note on one line may have quotes" {
   sketch = Sketch {
     ..noted,
     customers: "Ada home,Market,B,home,\"paid, in full\"\r\nEze home,Market,C,home,\"\"\"\"\r\n"
@@ -587,12 +561,10 @@ test "a note on one line may have quotes" with scenarios {
 
     """
 
-  with_village(sketch, () => {
-    expect run_command("village --min-volts 200") == CommandResult { stdout: expected }
-  })
+  expect report_for(sketch, "village --min-volts 200") == expected
 }
 
-test "the report warns that a later connection may lower an \"at worst\"" with scenarios {
+test "the report warns that a later connection may lower an \"at worst\"" {
   sketch = Sketch {
     ..noted,
     loads: "hour,clinic,home,mill\n12:00,200,300,7000\n",
@@ -611,12 +583,10 @@ test "the report warns that a later connection may lower an \"at worst\"" with s
 
     """
 
-  with_village(sketch, () => {
-    expect run_command("village --min-volts 200") == CommandResult { stdout: expected }
-  })
+  expect report_for(sketch, "village --min-volts 200") == expected
 }
 
-test "a list can have a service wire, beyond a board" with scenarios {
+test "a list can have a service wire, beyond a board" {
   sketch = Sketch {
     cables: "Thin,2,1000\nMedium,1,2000\nService,4,900\n",
     wires: "plant,Board,1,Medium\nBoard,Market,200,Thin\nBoard,Church,200,Thin\n"
@@ -649,12 +619,10 @@ test "a list can have a service wire, beyond a board" with scenarios {
 
     """
 
-  with_village(sketch, () => {
-    expect run_command("{usual} --budget 500000") == CommandResult { stdout: expected }
-  })
+  expect report_for(sketch, "{usual} --budget 500000") == expected
 }
 
-test "a wire that a later step made spare is left out" with scenarios {
+test "a wire that a later step made spare is left out" {
   sketch = Sketch {
     cables: "Thin,2,1000\nMedium,1,2000\n",
     wires: "plant,Market,200,Thin\nMarket,School,50,Thin\nplant,Farm,100,Thin\n",
@@ -691,12 +659,10 @@ test "a wire that a later step made spare is left out" with scenarios {
 
     """
 
-  with_village(sketch, () => {
-    expect run_command("{usual} --budget 700000") == CommandResult { stdout: expected }
-  })
+  expect report_for(sketch, "{usual} --budget 700000") == expected
 }
 
-test "the dearest spare wire is left out, and the others are then needed" with scenarios {
+test "the dearest spare wire is left out, and the others are then needed" {
   sketch = Sketch {
     cables: "Thin,2,1000\nMedium,1,2000\n",
     wires: "plant,Market,40,Thin\nMarket,School,30,Thin\nSchool,Church,20,Thin\n"
@@ -723,12 +689,10 @@ test "the dearest spare wire is left out, and the others are then needed" with s
 
     """
 
-  with_village(sketch, () => {
-    expect run_command("{usual} --budget 300000") == CommandResult { stdout: expected }
-  })
+  expect report_for(sketch, "{usual} --budget 300000") == expected
 }
 
-test "a wire isn't spare if someone else would be admitted without it" with scenarios {
+test "a wire isn't spare if someone else would be admitted without it" {
   sketch = Sketch {
     cables: "Thin,2,1000\nMedium,1,2000\n",
     wires: "plant,Market,50,Thin\nMarket,School,30,Thin\nSchool,Church,50,Thin\n"
@@ -763,7 +727,5 @@ test "a wire isn't spare if someone else would be admitted without it" with scen
 
     """
 
-  with_village(sketch, () => {
-    expect run_command("{usual} --budget 300000") == CommandResult { stdout: expected }
-  })
+  expect report_for(sketch, "{usual} --budget 300000") == expected
 }
