@@ -54,6 +54,7 @@ pub data Sketch {
 }
 
 pub const with_wishes = "name,pole,load,wanted_phase"
+pub const thin_and_medium = "Thin,2,1000\nMedium,1,2000\n"
 
 pub fn Sketch.sheets(self) -> Sheets {
   Sheets {

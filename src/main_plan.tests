@@ -1,0 +1,79 @@
+// What the command prints for the waiting list, and for the upgrade of one wire.
+import server/scenarios { CommandResult }
+import ./main { report_for, run_in, usual }
+import ./samples { Sketch, thin_and_medium }
+
+with scenarios
+
+test "the report has each decision, with a customer and an hour" {
+  sketch = Sketch {
+    customers: "Ada,far,A,home\nBola,far,B,home\nOld mill,far,C,mill\n",
+    waiting: "Chidi,near,home\nDayo,side,lamp\nEmeka,far,lamp\n",
+  }
+
+  expected = """
+    Modeled 3 customers over 2 hours, from 210.00 V at the plant to a minimum of 200.00 V.
+
+    Already below the minimum:
+      Old mill has 198.00 V at noon
+
+    Approved 2 of 3 applicants.
+    Each "at worst" leaves out later connections, which may lower it as far as the minimum.
+      1. Chidi: refused.
+           On A, Ada would have 198.00 V at dusk.
+           On B, Bola would have 198.00 V at dusk.
+           On C, Old mill would have 197.00 V at noon.
+      2. Dayo: phase A. At worst, Dayo has 209.00 V at dusk.
+      3. Emeka: phase A. At worst, Emeka has 200.00 V at dusk.
+
+    Best upgrade: restring plant to near (100 m) with thick in place of thin, for 30,000 naira.
+    It would admit 1 more.
+      1. Chidi: phase B. At worst, Bola has 202.00 V at dusk.
+
+    """
+
+  expect report_for(sketch, usual) == expected
+}
+
+const example = embed "../example/"
+const example_report: [u8] = embed "../example/report.txt"
+
+// A thorough run also damages these files, and looks for a panic.
+test "the example folder gives its report" {
+  expect run_in(example, ". --min-volts 216.2")
+    == CommandResult { stdout: example_report.utf8_lossy() }
+}
+
+test "the report warns that a later connection may lower an \"at worst\"" {
+  sketch = Sketch {
+    cables: thin_and_medium,
+    wires: "plant,Market,200,Thin\n",
+    loads: "hour,clinic,home,mill\n12:00,200,300,7000\n",
+    waiting: "Clinic,Market,clinic\nAda home,Market,home\nEze home,Market,home\nMill,Market,mill\n",
+  }
+
+  expected = """
+    Modeled 0 customers over 1 hour, from 230.00 V at the plant to a minimum of 200.00 V.
+
+    Approved 4 of 4 applicants.
+    Each "at worst" leaves out later connections, which may lower it as far as the minimum.
+      1. Clinic: phase A. At worst, Clinic has 229.20 V at 12:00.
+      2. Ada home: phase B. At worst, Ada home has 228.80 V at 12:00.
+      3. Eze home: phase C. At worst, Eze home has 228.80 V at 12:00.
+      4. Mill: phase A. At worst, Mill has 201.20 V at 12:00.
+
+    """
+
+  expect report_for(sketch, "village --min-volts 200") == expected
+}
+
+test "a drop that's more than the plant gives isn't shown as a voltage" {
+  sketch = Sketch { loads: "hour,smelter\nnoon,400000000\n", waiting: "Smelter,far,smelter\n" }
+  expect report_for(sketch, usual).contains("On A, Smelter would have no voltage left at noon.")
+}
+
+test "the report says when no upgrade helps" {
+  sketch = Sketch { cables: "thin,5,100\n", waiting: "Mill,far,mill\n" }
+  expect report_for(sketch, usual)
+    .ends_with("\n\nNo upgrade of one wire to a cable in cables.csv would admit anyone else.\n")
+}
