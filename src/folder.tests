@@ -1,7 +1,7 @@
 import sim
 import system { FakeDisk }
 import ./plan { Plan }
-import ./samples { Sketch, any_sketch }
+import ./samples { Sketch, any_sketch, map_sheets }
 
 with Fs, Disk, FileInfo, FileControl = FakeDisk.new()
 
@@ -52,14 +52,7 @@ test "spaces around names and headings change nothing, for either reader" (size:
   save_sheets(plain)
   expected = read_quickly(usual, "village") else panic("nothing is wrong")
 
-  spaced = Sheets {
-    cables: padded(plain.cables),
-    wires: padded(plain.wires),
-    loads: padded(plain.loads),
-    customers: padded(plain.customers),
-    waiting: padded(plain.waiting),
-  }
-
+  spaced = map_sheets(plain, padded)
   save_sheets(spaced)
   expect Village.read(usual, spaced) == Village.read(usual, plain)
   expect read_quickly(usual, "village") == expected

@@ -86,6 +86,35 @@ test "a list may lift someone and admit nobody" {
     .ends_with("applicants.\n\nNo restringing within 0 naira was found to help anyone.\n")
 }
 
+test "one wire can lift two customers, each shown at their own worst hour" {
+  sketch = Sketch {
+    cables: thin_and_medium,
+    wires: "plant,Market,250,Thin\nMarket,Church,500,Medium\n",
+    loads: "hour,mill,home\n12:00,2400,0\n19:00,0,1100\n",
+    customers: "Mill,Market,A,mill\nChurch home,Church,A,home\n",
+  }
+
+  expected = """
+    Modeled 2 customers over 2 hours, from 210.00 V at the plant to a minimum of 200.00 V.
+
+    Already below the minimum:
+      Mill has 198.00 V at 12:00
+      Church home has 198.00 V at 12:00
+
+    Approved 0 of 0 applicants.
+
+    Within 500,000 naira: restring 1 wire (250 m), for 500,000 naira.
+      plant to Market (250 m): Medium in place of Thin, 500,000 naira.
+    It would lift 2 of 2 to the minimum.
+      Mill would have 204.00 V at 12:00.
+      Church home would have 201.75 V at 19:00.
+    It would admit 0 more.
+
+    """
+
+  expect report_for(sketch, "{usual} --budget 500000") == expected
+}
+
 test "a list can lift on one line and admit on another" {
   sketch = Sketch {
     cables: three_cables,

@@ -1,7 +1,7 @@
 // What the command prints when applicants ask for a phase.
 import server/scenarios { CommandResult }
-import ./main { report_for, run_on }
-import ./samples { Sketch, with_wishes }
+import ./main { report_for, run_on, usual }
+import ./samples { Sketch, thin_and_medium, with_wishes }
 
 with scenarios
 
@@ -46,6 +46,29 @@ test "a wish that has no room isn't mentioned" {
     """
 
   expect report_for(sketch, "village --min-volts 200") == expected
+}
+
+test "a wish is met at the minimum itself, and not with a watt more" {
+  sketch = Sketch {
+    cables: thin_and_medium,
+    wires: "plant,Market,250,Thin\n",
+    loads: "hour,shop,freezer,home\n12:00,1000,1001,200\n",
+    customers: "Barber,Market,B,shop\nAda home,Market,A,home\n",
+    waiting_columns: with_wishes,
+    waiting: "Freezer,Market,freezer,B\nTailor,Market,shop,B\n",
+  }
+
+  expected = """
+    Modeled 2 customers over 1 hour, from 210.00 V at the plant to a minimum of 200.00 V.
+
+    Approved 2 of 2 applicants.
+    Each "at worst" leaves out later connections, which may lower it as far as the minimum.
+      1. Freezer: phase C. At worst, Freezer has 204.99 V at 12:00.
+      2. Tailor: phase B, as wanted. At worst, Tailor has 200.00 V at 12:00.
+
+    """
+
+  expect report_for(sketch, usual) == expected
 }
 
 test "wishes can be in any column, and count for those behind" {

@@ -66,6 +66,16 @@ pub fn Sketch.sheets(self) -> Sheets {
   }
 }
 
+pub fn map_sheets(sheets: Sheets, rewrite: fn(Sheet) -> Sheet) -> Sheets {
+  Sheets {
+    cables: rewrite(sheets.cables),
+    wires: rewrite(sheets.wires),
+    loads: rewrite(sheets.loads),
+    customers: rewrite(sheets.customers),
+    waiting: rewrite(sheets.waiting),
+  }
+}
+
 pub fn Sketch.village(self) -> Village {
   Village.read(Supply { source: 210, minimum: 200 }, @sheets())
 }
