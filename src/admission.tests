@@ -1,6 +1,6 @@
 import ./model
 import ./plan { Plan }
-import ./samples { Sketch, any_village, with_wishes }
+import ./samples { Sketch, any_village, three_homes, volt, with_wishes, year_with_one_peak }
 
 fn decisions_for(village: Village) -> List<Decision> { Plan.of(village).decisions }
 
@@ -10,8 +10,6 @@ fn phases(sketch: Sketch) -> Text {
     .map(decision => if decision.verdict is :approved(phase, _) { phase.letter } else { "-" })
     .join("")
 }
-
-const three_homes = "Ada,far,A,home\nBola,far,B,home\nChidi,far,C,home\n"
 
 test "each applicant goes on the phase with the most room" {
   expect phases(Sketch { waiting: "1,near,home\n2,near,lamp\n3,near,lamp\n4,near,lamp\n" })
@@ -92,12 +90,8 @@ test "a wish can take the last place from someone behind, but not from someone a
 
 test "one bad hour in a year is enough for a refusal, and it's named" {
   bad_hour = each(0, 4000, 8759)
-  var loads = "hour,shop\n"
-  for hour in 0..8760 {
-    loads += "{hour},{if hour == bad_hour { 1100 } else { 100 }}\n"
-  }
-
-  dip = Dip { customer: 0, hour: bad_hour, drop: 11_000_000_000 }
+  loads = year_with_one_peak(bad_hour)
+  dip = Dip { customer: 0, hour: bad_hour, drop: 11 * volt }
   expect decisions_for(Sketch { loads, waiting: "Shop,far,shop\n" }.village())
     == [Decision { applicant: 0, verdict: :refused([dip, dip, dip]) }]
 }

@@ -2,13 +2,11 @@ import sim
 import ./admission { Verdict }
 import ./model
 import ./plain_audit { plain_is_sound }
-import ./samples { Sketch, any_village }
+import ./samples { Sketch, any_village, three_homes, volt, year_with_one_peak }
 
 const dusk = 1
 
-fn dip(customer: Size, hour: Size, volts: Int) -> Dip {
-  Dip { customer, hour, drop: volts * 1_000_000_000 }
-}
+fn dip(customer: Size, hour: Size, volts: Int) -> Dip { Dip { customer, hour, drop: volts * volt } }
 
 // Audits a verdict for each applicant.
 fn accepts(sketch: Sketch, verdicts: [Verdict]) -> Bool {
@@ -49,11 +47,7 @@ test "an approval with the wrong voltage is caught" {
 }
 
 test "a refusal has to name someone on each phase who'd really be too low" {
-  sketch = Sketch {
-    customers: "Ada,far,A,home\nBola,far,B,home\nChidi,far,C,home\n",
-    waiting: "Dayo,near,home\n",
-  }
-
+  sketch = Sketch { customers: three_homes, waiting: "Dayo,near,home\n" }
   (on_a, on_b) = (dip(0, dusk, 12), dip(1, dusk, 12))
   expect accepts(sketch, [:refused([on_a, on_b, dip(2, dusk, 12)])])
 
@@ -120,13 +114,9 @@ test "careless decisions are judged as the plain audit judges them" (size: u8) {
 
 test "harm in one hour of a year is caught" {
   bad_hour = each(0, 4000, 8759)
-  var loads = "hour,shop\n"
-  for hour in 0..8760 {
-    loads += "{hour},{if hour == bad_hour { 1100 } else { 100 }}\n"
-  }
-
+  loads = year_with_one_peak(bad_hour)
   expect not accepts(Sketch { loads, waiting: "Shop,far,shop\n" }, [:approved(:a, dip(0, 1, 1))])
   expect accepts(Sketch { loads, waiting: "Shop,near,shop\n" }, [
-    :approved(:a, Dip { customer: 0, hour: 1, drop: 500_000_000 }),
+    :approved(:a, Dip { customer: 0, hour: 1, drop: volt / 2 }),
   ])
 }

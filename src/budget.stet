@@ -1,7 +1,6 @@
 // Chooses which wires to restring within a budget, a step at a time. A better list may exist.
 import ./draft { Aim, Draft, Step }
-import ./layout { Layout }
-import ./line { lines_of }
+import ./line { split_into_lines }
 import ./plan { Plan }
 import ./restringing { Restringing, price_of }
 import ./village { Village }
@@ -27,7 +26,7 @@ pub fn restring_within(village: Village, plan: Plan, budget: Budget) -> Restring
 }
 
 fn choose(village: Village, budget: Budget) -> Choice {
-  lines = lines_of(village, Layout.of(village.wiring.network))
+  lines = split_into_lines(village)
   empty = Choice { drafts: lines.map(line => Draft.new(village, line)) }
   finished = step_by_step(village, empty, budget)
   single = single_step(village, empty, budget, finished.people)

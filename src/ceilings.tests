@@ -1,11 +1,7 @@
 import sim
 import ./layout { Layout }
 import ./network { Draw, Network }
-import ./samples { any_loads, any_network }
-
-fn any_member(network: Network) -> Member {
-  Member { customer: 0, pole: 1 + Sim.below(network.pole_count() - 1), profile: Sim.below(6) }
-}
+import ./samples { any_loads, any_member, any_network }
 
 // Returns each pole's largest drop in a block, by the plain walk.
 fn largest_drops(site: Site, network: Network, members: [Member], block: Size) -> List<Int> {
@@ -28,7 +24,7 @@ test "no drop is above its ceiling, and one that's just been measured is exact" 
   site = Site.new(loads, network)
   var ceilings = Ceilings.new(site), scratch = Scratch.new(site), members = List<Member>()
   for _ in 0..Sim.below(50) {
-    member = any_member(network)
+    member = any_member(network, first_pole: 1)
     ceilings.raise_tops(
       site,
       Crowd { earlier: proof_only([]), members: proof_only(members) },

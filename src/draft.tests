@@ -1,12 +1,11 @@
 import sim
-import ./layout { Layout }
-import ./line { lines_of }
+import ./line { split_into_lines }
 import ./model
 import ./plan { Plan }
 import ./samples { Sketch, any_board, any_budget, any_hamlet }
 
 fn drafts_of(village: Village) -> List<Draft> {
-  lines_of(village, Layout.of(village.wiring.network)).map(line => Draft.new(village, line))
+  split_into_lines(village).map(line => Draft.new(village, line))
 }
 
 // Lists the steps that add at most `room` naira, cheapest first.

@@ -1,11 +1,7 @@
 import sim
 import ./layout { Layout }
 import ./network { Draw, Network }
-import ./samples { any_loads, any_network }
-
-fn any_member(network: Network) -> Member {
-  Member { customer: 0, pole: Sim.below(network.pole_count()), profile: Sim.below(6) }
-}
+import ./samples { any_loads, any_member, any_network }
 
 fn check_drops(edit table: DropTable, site: Site, network: Network, members: [Member]) {
   for block, hours in site.loads.hours {

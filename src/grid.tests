@@ -1,13 +1,8 @@
 import sim
-import ./layout { Layout }
-import ./line { lines_of }
+import ./line { split_into_lines }
 import ./model
-import ./samples { Sketch, any_village }
+import ./samples { Sketch, any_village, hourly_loads, volt }
 import ./village { Connection }
-
-const volt = 1_000_000_000
-
-fn lines_in(village: Village) -> List<Line> { lines_of(village, Layout.of(village.wiring.network)) }
 
 fn Grid.worst_dip_with(edit self, member: Member, phase: Phase) -> Dip {
   dip_of(@worst_with(member, phase))
@@ -16,7 +11,8 @@ fn Grid.worst_dip_with(edit self, member: Member, phase: Phase) -> Dip {
 // Tries the first applicant.
 fn worst_dip(sketch: Sketch, phase: Phase) -> Dip {
   village = sketch.village()
-  line = lines_in(village).first_where(each => not each.waiting.is_empty()) else panic("one waits")
+  line = split_into_lines(village).first_where(each => not each.waiting.is_empty())
+    else panic("one waits")
   var grid = Grid.new(village, line)
   grid.worst_dip_with(line.waiting[0], phase)
 }
@@ -50,7 +46,7 @@ test "a tie between two neighbors names the one who's listed first" {
 test "the worst dips are those of the model" (size: u8) {
   village = any_village(size)
   var connected = copy village.connected
-  for line in lines_in(village) {
+  for line in split_into_lines(village) {
     var grid = Grid.new(village, line), members = copy line.connected
     for member in line.waiting {
       connection = Connection { customer: member.customer, phase: sim.one_of(Phase.all) }
@@ -82,7 +78,7 @@ test "the worst dips are those of the model" (size: u8) {
 
 test "the worst dips in a trial are those of the model on the restrung wires" (size: u8) {
   village = any_village(size)
-  line = lines_in(village)[1]
+  line = split_into_lines(village)[1]
   var grid = Grid.new(village, line)
   for _ in 0..3 {
     wire = sim.one_of(line.spans)
@@ -111,16 +107,12 @@ test "a customer nearer the plant ties with an idle one beyond, and is named if 
 }
 
 test "of hours that tie in different blocks, the earliest is named" {
-  var loads = "hour,shop\n"
-  for hour in 0..200 {
-    loads += "{hour},{if hour is 23 | 48 { 400 } else { 200 }}\n"
-  }
-
+  loads = hourly_loads("shop", 200, hour => if hour is 23 | 48 { "400" } else { "200" })
   sketch = Sketch { loads, customers: "Ada,far,A,shop\n", waiting: "Bola,near,shop\n" }
   expect worst_dip(sketch, :a) == Dip { customer: 0, hour: 23, drop: 6 * volt }
 
   village = sketch.village()
-  line = lines_in(village)[1]
+  line = split_into_lines(village)[1]
   var grid = Grid.new(village, line)
   expect grid.worst_dip_of(line.connected[0].0, :a, 0)?.hour == 23
 }

@@ -18,6 +18,10 @@ pub data Line {
   waiting: List<Member>,
 }
 
+pub fn split_into_lines(village: Village) -> List<Line> {
+  lines_of(village, Layout.of(village.wiring.network))
+}
+
 // `layout` is that of the village's network.
 pub fn lines_of(village: Village, layout: Layout) -> List<Line> {
   // Each line has just its own wires and people, in the order of their files.

@@ -1,6 +1,6 @@
 import sim
 import ./model
-import ./samples { Sketch, any_village }
+import ./samples { Sketch, any_peaks, any_village, volt }
 import ./supply { Supply }
 
 test "every plan passes its audit" (size: u8) {
@@ -23,7 +23,7 @@ test "those who are too low already are listed in the file's order, whatever the
   }.village()
 
   expect Plan.of(village).already_low
-    == [0, 1, 3].map(customer => Dip { customer, hour: 1, drop: 11_000_000_000 })
+    == [0, 1, 3].map(customer => Dip { customer, hour: 1, drop: 11 * volt })
 }
 
 test "those who are too low already are those of the model" (size: u8) {
@@ -41,14 +41,14 @@ fn model_plan(village: Village) -> Plan {
 
 // The claims say nothing of ties, or of a run that panics. These tests are for those.
 test "a few equal peaks among more blocks than one group has give the model's plan" (_seed: u8) {
-  var rows: List<Text> = List.filled(1100, sim.one_of(["0,0,0", "10,0,10"]))
-  for _ in 0..8 {
-    rows[Sim.below(rows.size)] = sim.one_of(["400,0,0", "400,600,0", "0,600,1200", "0,0,1200"])
-  }
-
+  peaks = ["400,0,0", "400,600,0", "0,600,1200", "0,0,1200"]
   village = Sketch {
-    loads: "hour,home,shop,mill\n"
-      + List.filled_by(rows.size, hour => "{hour},{rows[hour]}\n").join(""),
+    loads: any_peaks(
+      "home,shop,mill",
+      sim.one_of(["0,0,0", "10,0,10"]),
+      8,
+      () => sim.one_of(peaks),
+    ),
     customers: "Ada,far,A,home\nMill,far,B,mill\nBola,near,C,shop\n",
     waiting: "1,far,shop\n2,far,mill\n3,near,home\n",
   }.village()

@@ -1,7 +1,5 @@
 import ./model
-import ./samples { Sketch, any_cables, any_village }
-
-const volt = 1_000_000_000
+import ./samples { Sketch, any_cables, any_village, volt }
 
 // Gives the thick cable to both wires on the way to the far pole.
 fn with_thick_route(village: Village) -> Restringing {

@@ -1,12 +1,15 @@
 // Networks and villages that several modules' tests use.
 import sim
+import ./line { Member }
 import ./loads { Loads }
-import ./network { Network, Wire }
+import ./network { Network, Wire, plant }
 import ./scale { Scale }
 import ./sheet { Sheet }
 import ./supply { Supply }
 import ./village { Sheets, Village }
 import ./wiring { Cable }
+
+pub const volt = 1_000_000_000  // in nanovolts, as drops are
 
 // plant ─100─ 1 ─20─ 2
 //   │         └──3── 3
@@ -38,6 +41,30 @@ pub fn any_loads(width: Size, hour_count: Size) -> Loads {
   Loads.of(Scale.new(Supply { source: 230, minimum: 216.2 }), width, watts)
 }
 
+// Draws a member with one of six loads, at a pole that's numbered `first_pole` or higher.
+pub fn any_member(network: Network, first_pole: Size = plant) -> Member {
+  pole = first_pole + Sim.below(network.pole_count() - first_pole)
+  Member { customer: 0, pole, profile: Sim.below(6) }
+}
+
+// Returns a loads.csv whose hours are numbered from 0. `watts` gives the rest of each row.
+pub fn hourly_loads(columns: Str, hour_count: Size, watts: fn(Size) -> Text) -> Text {
+  "hour,{columns}\n" + List.filled_by(hour_count, hour => "{hour},{watts(hour)}\n").join("")
+}
+
+// Returns a year for a shop that's only too much for a Sketch's far pole in one hour.
+pub fn year_with_one_peak(bad_hour: Int) -> Text {
+  hourly_loads("shop", 8760, hour => if hour == bad_hour { "1100" } else { "100" })
+}
+
+// Draws a loads.csv with more blocks than one group has. All but a few of its rows are `quiet`.
+pub fn any_peaks(columns: Str, quiet: Str, peak_count: Size, peak: fn() -> Text) -> Text {
+  var rows: List<Text> = List.filled(1100, quiet)
+  for _ in 0..peak_count { rows[Sim.below(rows.size)] = peak() }
+
+  hourly_loads(columns, rows.size, hour => rows[hour])
+}
+
 // A village that can be worked out by hand. Each wire has 1 ohm, and each 200 W takes 1 A, so it
 // costs 1 V in each wire that it crosses. The most that anyone may lose is 10 V.
 //
@@ -54,6 +81,7 @@ pub data Sketch {
 }
 
 pub const with_wishes = "name,pole,load,wanted_phase"
+pub const three_homes = "Ada,far,A,home\nBola,far,B,home\nChidi,far,C,home\n"
 pub const thin_and_medium = "Thin,2,1000\nMedium,1,2000\n"
 
 pub fn Sketch.sheets(self) -> Sheets {

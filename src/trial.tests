@@ -1,9 +1,8 @@
 import sim
-import ./layout { Layout }
-import ./line { Line, lines_of }
+import ./line { Line, split_into_lines }
 import ./plan { Plan }
 import ./restringing { Restringing }
-import ./samples { Sketch, any_board, any_cables, any_sketch, any_village }
+import ./samples { Sketch, any_board, any_cables, any_peaks, any_sketch, any_village }
 import ./village { Village }
 import ./wiring { Cable }
 
@@ -20,7 +19,7 @@ fn expect_true_counts(village: Village) {
   plan = Plan.of(village)
   lists = List.filled_by(4, _ => any_cables(village))
   var counts = List.filled(lists.size, 0)
-  for line in lines_of(plan.carried_out(village), Layout.of(village.wiring.network)) {
+  for line in split_into_lines(plan.carried_out(village)) {
     baseline = Baseline.new(village.loads, line)
     var trials = Trials.new(baseline, village.supply.allowed_drop())
     for at, cables in lists {
@@ -44,20 +43,17 @@ test "so does one for long lines from a board, with service wires" (size: u8) {
 }
 
 test "so does one with a few peaks among more blocks than one group has" (size: u8) {
-  var rows: List<Text> = List.filled(1100, sim.one_of(["0,0,0,0", "10,0,10,20"]))
-  for _ in 0..12 {
-    watts = List.filled_by(4, _ => "{sim.one_of([0, 100, 200, 400, 1000])}")
-    rows[Sim.below(rows.size)] = watts.join(",")
-  }
+  loads = any_peaks("p0,p1,p2,p3", sim.one_of(["0,0,0,0", "10,0,10,20"]), 12, () => {
+    List.filled_by(4, _ => "{sim.one_of([0, 100, 200, 400, 1000])}").join(",")
+  })
 
-  loads = "hour,p0,p1,p2,p3\n" + List.filled_by(rows.size, hour => "{hour},{rows[hour]}\n").join("")
   expect_true_counts(Sketch { ..any_sketch(size), loads }.village())
 }
 
 test "a trial that starts from another's outcome decides as a fresh one does" (size: u8) {
   first = if size % 2 == 0 { any_village(size) } else { any_board(4 + size % 20, 3) }
   village = Plan.of(first).carried_out(first)
-  for line in lines_of(village, Layout.of(village.wiring.network)) {
+  for line in split_into_lines(village) {
     baseline = Baseline.new(village.loads, line)
     var trials = Trials.new(baseline, village.supply.allowed_drop()), savings = List<Saving>()
     var earlier = trials.run([])
@@ -88,7 +84,7 @@ test "an applicant needs the minimum in an idle hour, when those further out don
     waiting: "Ada,near,lamp\n",
   }.village()
 
-  line = lines_of(village, Layout.of(village.wiring.network))[1]
+  line = split_into_lines(village)[1]
   baseline = Baseline.new(village.loads, line)
   var trials = Trials.new(baseline, village.supply.allowed_drop())
   expect trials.run([Saving { pole: 2, microohms: 500_000 }]).left_out.size == 4

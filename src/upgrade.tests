@@ -1,6 +1,6 @@
 import ./model
 import ./plan { Plan }
-import ./samples { Sketch, any_village }
+import ./samples { Sketch, any_village, three_homes }
 
 fn upgrade_for(village: Village) -> Upgrade? { Plan.of(village).upgrade }
 
@@ -11,8 +11,6 @@ fn summary(sketch: Sketch) -> Text {
   names = upgrade.admitted.map(decision => village.customers[decision.applicant].name)
   "{village.wiring.pole_names[upgrade.span.pole]} {upgrade.cable.name}: {names.join(" ")}"
 }
-
-const three_homes = "Ada,far,A,home\nBola,far,B,home\nChidi,far,C,home\n"
 
 test "the wire that carries both loads is the one to upgrade" {
   // It cuts Ada's drop from 12 V to 8 V. The far wire would cut it to 10 V, and costs more.
@@ -44,7 +42,7 @@ test "there's no upgrade if nobody is refused, no cable is thicker, or none is t
   expect summary(Sketch { loads: "hour,mill\nnoon,9000\n", waiting: "Mill,far,mill\n" }) == "none"
 }
 
-test "an upgrade can admit more than a batch on each phase" {
+test "an upgrade can admit twenty more on each phase, in waiting order" {
   var waiting = ""
   for place in 0..100 { waiting += "{place},near,lamp\n" }
 
