@@ -2,17 +2,14 @@
 """Times a budget of 20,000,000 naira for four lines of 100 poles, with about half of the 1,000
 applicants refused. That has to take under a minute, for lines that branch and lines that don't. It's
 also timed with a board and with service wires."""
-import csv
 import hashlib
-import pathlib
 import re
 import shutil
 import sys
 
 sys.dont_write_bytecode = True
 from make_town import make_town
-from make_village import write
-from rewire import add_board, add_service_wires, timed_report
+from rewire import add_board, add_service_wires, remove_forks, timed_report
 
 
 def run(shape, plant_volts, min_volts):
@@ -37,10 +34,5 @@ for shape, rewire, seconds, expected in [
     assert hashlib.sha256(report.encode()).hexdigest() == expected
 
 # A line with no forks has the most stretches. It's so long that it needs a higher voltage.
-with open("town/wires.csv", newline="") as file:
-    heading, *wires = csv.reader(file)
-for earlier, wire in zip(wires, wires[1:]):
-    if wire[0] != "plant":
-        wire[0] = earlier[1]
-write(pathlib.Path("town"), "wires.csv", heading, wires)
+remove_forks("town")
 run("no forks", "400", "360.0")

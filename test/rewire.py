@@ -1,4 +1,4 @@
-"""Changes the layout of a village's folder, and times a budget for it."""
+"""Reads and changes the files in a village's folder, and times a budget for it."""
 import csv
 import os
 import pathlib
@@ -8,10 +8,14 @@ import time
 from make_village import write
 
 
-def change(folder, name, new_rows):
+def read(folder, name):
     with open(f"{folder}/{name}", newline="") as file:
-        heading, *rows = csv.reader(file)
-    write(pathlib.Path(folder), name, heading, new_rows(rows))
+        return list(csv.reader(file))
+
+
+def change(folder, name, new_rows, new_columns=()):
+    heading, *rows = read(folder, name)
+    write(pathlib.Path(folder), name, [*heading, *new_columns], new_rows(rows))
 
 
 def add_board(folder, board="Board", metres=1, line_count=None):
@@ -37,6 +41,18 @@ def add_service_wires(folder, metres=lambda: 20):
     change(folder, "waiting.csv", at_home)
     change(folder, "wires.csv", lambda wires: wires + added)
     change(folder, "cables.csv", lambda cables: [*cables, ("Service", "3.08", 900)])
+
+
+def remove_forks(folder):
+    """Strings each line's poles in one chain, in the order of wires.csv."""
+
+    def chained(wires):
+        for earlier, wire in zip(wires, wires[1:]):
+            if wire[0] != "plant":
+                wire[0] = earlier[1]
+        return wires
+
+    change(folder, "wires.csv", chained)
 
 
 def timed_report(shape, folder, seconds, min_volts, plant_volts="230"):
