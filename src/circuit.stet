@@ -35,25 +35,6 @@ pub spec fn in_common(network: Network, pole: Int, other: Int) -> Int {
     + if feeds(network, pole, other) { Int(wire.microohms) } else { 0 }
 }
 
-// A pole's row of shared resistance, times the currents.
-pub spec fn product(network: Network, draws: [Draw], pole: Int) -> Int {
-  draws.sum(draw => in_common(network, draw.pole, pole) * draw.milliamps)
-}
-
-// Multiplying by shared resistance gives the same drop as following the wires.
-pub proof fn product_is_drop(network: Network, draws: [Draw], pole: Int) {
-  require 0 <= pole < network.wires.size, every draw in draws { draw.pole < network.wires.size }
-  claim product(network, draws, pole) == drop_at(network, draws, pole)
-
-  if draws.last() is some(last) {
-    product_is_drop(network, draws[..draws.size - 1], pole)
-    last_draw_adds(network, draws, pole)
-    sharing_is_mutual(network, pole, last.pole)
-  } else {
-    nothing_drawn(network, draws, pole)
-  }
-}
-
 pub proof fn nothing_drawn(network: Network, draws: [Draw], pole: Int) {
   require draws.size == 0
   claim drop_at(network, draws, pole) == 0

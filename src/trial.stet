@@ -9,9 +9,7 @@ import ./baseline { Baseline, Tip }
 import ./block { Block, lanes }
 import ./line { Member }
 import ./network { Microohms, plant }
-import ./vectors {
-  Drops, add_product, flowing, keep_while_drawing, largest, reaching, subtract_product,
-}
+import ./vectors { Drops, add_product, keep_while_drawing, largest, reaching, subtract_product }
 import ./village { Phase }
 
 // The resistance that the wire which feeds `pole` loses.
