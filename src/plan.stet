@@ -30,6 +30,15 @@ pub data Plan {
   upgrade: Upgrade?,
 }
 
+pub spec fn Plan.keeps_the_rules(self, village: Village) -> Bool {
+  @is_safe(village)
+    and @is_truthful(village)
+    and @states_the_worst(village)
+    and @is_best(village)
+    and lists_the_low(village, @already_low)
+    and @decisions.map(decision => decision.applicant) == village.waiting
+}
+
 pub spec fn Plan.is_safe(self, village: Village) -> Bool {
   harms_nobody(village, village.wiring.network, village.connected, approvals(@decisions))
     and if @upgrade is some(upgrade) {

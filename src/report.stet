@@ -4,23 +4,13 @@ import ./budget { Budget }
 import ./grid { Dip }
 import ./plan { Plan }
 import ./restringing { Restringing, price_of }
-import ./rules { lists_the_low }
 import ./upgrade { Upgrade }
 import ./village { Phase, Village }
 import ./wiring { Span }
 
 // No caller can print a plan that breaks the spec's rules.
-spec fn keeps_the_rules(village: Village, plan: Plan) -> Bool {
-  plan.is_safe(village)
-    and plan.is_truthful(village)
-    and plan.states_the_worst(village)
-    and plan.is_best(village)
-    and lists_the_low(village, plan.already_low)
-    and plan.decisions.map(decision => decision.applicant) == village.waiting
-}
-
 pub fn report(village: Village, plan: Plan) -> Text {
-  proved require keeps_the_rules(village, plan)
+  proved require plan.keeps_the_rules(village)
 
   var text = before_any_upgrade(village, plan)
   if plan.upgrade is some(upgrade) {
@@ -34,7 +24,7 @@ pub fn report(village: Village, plan: Plan) -> Text {
 
 // The same, with a list of wires in place of the upgrade.
 pub fn report_within(village: Village, plan: Plan, budget: Budget, list: Restringing) -> Text {
-  proved require keeps_the_rules(village, plan)
+  proved require plan.keeps_the_rules(village)
   proved require list.keeps_the_rules(village, plan), price_of(list.changes) <= budget
 
   var text = before_any_upgrade(village, plan)
