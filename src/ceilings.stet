@@ -30,10 +30,10 @@ pub type Ceilings {
 
 const tighten_after = 16
 
-// For proofs, who the ceilings are for. Only a trial has `earlier` members, who are the line's own.
+// For proofs, who the ceilings are for. Only an upgrade's have `earlier` members: the line's own.
 pub data Crowd { earlier: ProofOnly<List<Member>>, members: ProofOnly<List<Member>> }
 
-// Says whether no drop is above its ceiling. A trial's rows always allow for the `earlier` members.
+// Says whether no drop is above its ceiling. An upgrade's rows always allow for `earlier`.
 pub spec fn Ceilings.hold(
   self,
   network: Network,
@@ -385,8 +385,8 @@ pub simd fn Ceilings.tighten_tops(edit self, site: Site, members: [Member], edit
   }
 }
 
-// Makes these the ceilings for a trial, which starts from the line's own.
-pub fn Ceilings.start_trial(
+// Makes these the ceilings for an upgrade, which starts from the line's own.
+pub fn Ceilings.start_upgrade(
   edit self,
   site: ProofOnly<Site>,
   earlier: ProofOnly<List<Member>>,
@@ -413,8 +413,8 @@ pub fn Ceilings.start_trial(
 
 pub inline fn Ceilings.has(self, block: Size) -> Bool { @rows[block] is not none }
 
-// Starts a trial's ceilings for a block. `flow` is the current in the restrung wire, so the poles
-// beyond it gain at least what its smallest hour gives.
+// Starts an upgrade's ceilings for a block. `flow` is the current in the restrung wire, so the
+// poles beyond it gain at least what its smallest hour gives.
 pub inline fn Ceilings.inherit(
   edit self,
   site: Site,

@@ -61,15 +61,15 @@ test "the best first step is that of the model" (size: u8) {
   (village, budget) = (any_hamlet(size), any_budget())
   (plan, empty) = (Plan.of(village), model.empty_list(village))
   later = plan.carried_out(village)
-  trials = model.steps_from(village, plan.decisions, empty, budget)
+  candidates = model.steps_from(village, plan.decisions, empty, budget)
   for (aim, expected) in [
-    (Aim.least_per_person, model.least_per_person(empty, trials)),
-    (Aim.most_people, model.most_people(trials)),
+    (Aim.least_per_person, model.least_per_person(empty, candidates)),
+    (Aim.most_people, model.most_people(candidates)),
   ] {
     offers = drafts_of(later).map(draft => draft.best_step(later, budget, aim))
     best = if aim.find_best(offers) is some(index) { offers[index] } else { none }
     expect best.map(step => (step.naira, step.people, (step.far.span, step.length, step.cable)))
-      == expected.map(trial => (trial.naira, trial.helped, trial.ties))
+      == expected.map(list => (list.naira, list.helped, list.ties))
   }
 }
 

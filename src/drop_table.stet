@@ -13,7 +13,7 @@ import ./vectors { Drops, add_currents, add_product, subtract_product }
 type Product { drops: Drops, count: Size, pole: ProofOnly<Size>, block: ProofOnly<Size> }
 
 // While an upgrade is tried, `members` stays as it is and new ones go in `added`, so the products
-// serve every trial.
+// serve every upgrade.
 pub type DropTable {
   pub readonly members: List<Member> = [],
   pub readonly added: List<Member> = [],
@@ -37,7 +37,7 @@ pub spec fn DropTable.is_right(self, network: Network, loads: Loads) -> Bool {
     }
 }
 
-// Says whether it's also set up for the site's trial, or for none if the site has none.
+// Says whether it's also set up for the site's upgrade, or for none if the site has none.
 pub spec fn DropTable.serves(self, site: Site) -> Bool {
   @is_right(site.network, site.loads) and (@restrung else 0) == site.correction.first
 }
@@ -123,8 +123,8 @@ pub fn DropTable.add(edit self, site: Site, member: Member) {
   if @restrung is none { @members.push(member) } else { @added.push(member) }
 }
 
-// Starts a trial of the site's restrung wire, and forgets the last trial.
-pub fn DropTable.start_trial(edit self, site: Site) {
+// Starts to try the site's upgrade, and forgets the last one.
+pub fn DropTable.start_upgrade(edit self, site: Site) {
   proved require @is_right(site.network, site.loads), site.correction.first > 0
   claim @serves(site) and @members == old @members and @added.is_empty()
 
@@ -189,7 +189,7 @@ pub simd fn DropTable.drop_at(edit self, site: Site, pole: Size, slot: Slot) -> 
   @drops(site, pole, slot.block)[slot.lane]
 }
 
-// Returns the current in the restrung wire, apart from what's been added in this trial.
+// Returns the current in the restrung wire, without those whom the upgrade has added.
 pub inline fn DropTable.flow(edit self, site: Site, block: Size) -> Tile {
   proved require @serves(site), site.correction.first > 0
   claim @serves(site) and @members == old @members and @added == old @added

@@ -17,7 +17,7 @@ fn check_drops(edit table: DropTable, site: Site, network: Network, members: [Me
   }
 }
 
-test "every drop equals the plain walk, before and during trials" (size: u8) {
+test "every drop equals the plain walk, as built and with upgrades" (size: u8) {
   network = Layout.of(any_network(1 + size % 12)).lines[1]
   loads = any_loads(6, 1 + Sim.below(80))
   var site = Site.new(loads, network)
@@ -30,12 +30,12 @@ test "every drop equals the plain walk, before and during trials" (size: u8) {
 
   check_drops(edit table, site, network, members)
 
-  // A trial leaves nothing behind for the next one.
+  // An upgrade leaves nothing behind for the next one.
   for _ in 0..3 {
     pole = 1 + Sim.below(network.pole_count() - 1)
     microohms = i32(1 + Sim.below(network.wires[pole].microohms))
     site.restring(pole, microohms)
-    table.start_trial(site)
+    table.start_upgrade(site)
     added = List.filled_by(Sim.below(4), _ => any_member(network))
     for member in added { table.add(site, member) }
 

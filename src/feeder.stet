@@ -36,8 +36,7 @@ pub spec fn Worst.is_due_to(self, site: Site, members: [Member], applicant: Memb
     and has_part(applicant, site.loads.blocks[@slot.block], @slot.lane, @pole)
 }
 
-// All but the table are the trial's while an upgrade is tried, and then `before` has the line's
-// own.
+// All but the table are an upgrade's while it's tried, and then `before` has the line's own.
 pub type Feeder {
   table: DropTable,
   ceilings: Ceilings,
@@ -62,13 +61,13 @@ pub fn Feeder.new(site: Site) -> Feeder {
   }
 }
 
-// Everyone who's on the phase, including those whom a trial has added.
+// Everyone who's on the phase, including those whom an upgrade has added.
 pub spec fn Feeder.members(self) -> [Member] { @table.members + @table.added }
 
-// Those who are on it apart from any trial.
+// Those who are on it apart from any upgrade.
 pub spec fn Feeder.own_members(self) -> [Member] { @table.members }
 
-// Says whether all that outlasts a trial is true.
+// Says whether all that outlasts an upgrade is true.
 pub spec fn Feeder.is_right(self, network: Network, loads: Loads) -> Bool {
   @table.is_right(network, loads)
     and @occupancy.has_all(network, @members())
@@ -113,8 +112,8 @@ pub fn Feeder.connect(edit self, site: Site, member: Member) {
   @table.add(site, member)
 }
 
-// Starts a trial of the site's restrung wire, without anyone whom the last trial connected.
-pub fn Feeder.start_trial(edit self, site: Site) {
+// Starts to try the site's upgrade, without anyone whom the last one connected.
+pub fn Feeder.start_upgrade(edit self, site: Site) {
   proved require @is_right(site.network, site.loads), site.correction.first > 0
   claim @serves(site)
     and @own_members() == (old self).own_members()
@@ -126,8 +125,8 @@ pub fn Feeder.start_trial(edit self, site: Site) {
 
   before = @before else panic("it was just set")
   if not @table.added.is_empty() { @occupancy = copy before.occupancy }
-  @ceilings.start_trial(proof_only(site), proof_only(@table.members), before.ceilings)
-  @table.start_trial(site)
+  @ceilings.start_upgrade(proof_only(site), proof_only(@table.members), before.ceilings)
+  @table.start_upgrade(site)
 
   @witnesses = Witnesses {}
   for witness in reverse before.witnesses.cells {

@@ -21,7 +21,7 @@ pub spec fn Grid.phases(self) -> Phases {
   Phases { a: @feeders[0].members(), b: @feeders[1].members(), c: @feeders[2].members() }
 }
 
-// The same, without those whom a trial has added.
+// The same, without those whom an upgrade has added.
 pub spec fn Grid.own_phases(self) -> Phases {
   claim if @site.correction.first == 0 { result == @phases() }
 
@@ -72,8 +72,8 @@ pub fn Grid.connect(edit self, member: Member, phase: Phase) {
   @feeders[Int(phase)].connect(@site, member)
 }
 
-// Starts a trial with less resistance in the wire that feeds `pole`. An earlier trial is undone
-// first, along with its connections.
+// Starts to try an upgrade, with less resistance in the wire that feeds `pole`. An earlier one is
+// undone first, along with its connections.
 pub fn Grid.restring(edit self, pole: Size, microohms: Microohms) {
   claim @site.loads == old @site.loads and @site.network == old @site.network
   claim @site.correction.first == pole and pole > 0
@@ -91,7 +91,7 @@ pub fn Grid.restring(edit self, pole: Size, microohms: Microohms) {
         }
     }
 
-    @feeders[index].start_trial(@site)
+    @feeders[index].start_upgrade(@site)
   }
 }
 

@@ -76,7 +76,7 @@ test "the worst dips are those of the model" (size: u8) {
   }
 }
 
-test "the worst dips in a trial are those of the model on the restrung wires" (size: u8) {
+test "the worst dips with an upgrade are those of the model on the restrung wires" (size: u8) {
   village = any_village(size)
   line = split_into_lines(village)[1]
   var grid = Grid.new(village, line)

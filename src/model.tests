@@ -148,15 +148,15 @@ fn connections(decisions: [Decision]) -> List<Connection> {
 }
 
 // A list, and the step that led to it. `ties` has its far wire's row, its length and its cable.
-pub data Trial {
+pub data Candidate {
   cables: List<Cable?>,
   naira: Int = 0,
   helped: Int = 0,
   ties: (Int, Int, Int) = (0, 0, 0),
 }
 
-pub fn empty_list(village: Village) -> Trial {
-  Trial { cables: List.filled(village.wiring.spans.size, none) }
+pub fn empty_list(village: Village) -> Candidate {
+  Candidate { cables: List.filled(village.wiring.spans.size, none) }
 }
 
 // Lists who is admitted, and then who is lifted.
@@ -183,8 +183,13 @@ fn stretches(village: Village) -> List<List<Span>> {
 }
 
 // Tries every step from a list, and returns those that are within the budget and help more people.
-pub fn steps_from(village: Village, first: [Decision], list: Trial, budget: Int) -> List<Trial> {
-  var trials = List<Trial>()
+pub fn steps_from(
+  village: Village,
+  first: [Decision],
+  list: Candidate,
+  budget: Int,
+) -> List<Candidate> {
+  var candidates = List<Candidate>()
   for stretch in stretches(village) {
     for index, cable in village.wiring.cables {
       var cables = copy list.cables
@@ -201,25 +206,25 @@ pub fn steps_from(village: Village, first: [Decision], list: Trial, budget: Int)
       if naira > budget { continue }
       helped = helped_by(village, first, cables).size
       if helped > list.helped {
-        trials.push(Trial { cables, naira, helped, ties: (far, stretch.size, index) })
+        candidates.push(Candidate { cables, naira, helped, ties: (far, stretch.size, index) })
       }
     }
   }
 
-  trials
+  candidates
 }
 
-pub fn least_per_person(list: Trial, trials: [Trial]) -> Trial? {
-  cheapest = trials.filter(trial => trials.all(other => {
-    (trial.naira - list.naira) * (other.helped - list.helped)
-      <= (other.naira - list.naira) * (trial.helped - list.helped)
+pub fn least_per_person(list: Candidate, candidates: [Candidate]) -> Candidate? {
+  cheapest = candidates.filter(candidate => candidates.all(other => {
+    (candidate.naira - list.naira) * (other.helped - list.helped)
+      <= (other.naira - list.naira) * (candidate.helped - list.helped)
   }))
 
-  cheapest.min_by(trial => (-trial.helped, trial.ties))
+  cheapest.min_by(candidate => (-candidate.helped, candidate.ties))
 }
 
-pub fn most_people(trials: [Trial]) -> Trial? {
-  trials.min_by(trial => (-trial.helped, trial.naira, trial.ties))
+pub fn most_people(candidates: [Candidate]) -> Candidate? {
+  candidates.min_by(candidate => (-candidate.helped, candidate.naira, candidate.ties))
 }
 
 // Chooses a list by trying every step on every line each time. It may have spare wires.

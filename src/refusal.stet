@@ -73,12 +73,14 @@ pub proof fn hopeless_stay_refused(
   require refusal.stands(terms, phases), refusal.has_hope(terms.network, pole, none)
   claim terms.restrung(pole, microohms).best_phase(phases, refusal.applicant) is none
 
-  trial = terms.restrung(pole, microohms)
+  upgraded = terms.restrung(pole, microohms)
   applicant = refusal.applicant
-  prove every phase: Phase { trial.worst(phases, applicant, phase) > terms.allowed_drop } by {
+  prove every phase: Phase {
+    upgraded.worst(phases, applicant, phase) > terms.allowed_drop
+  } by {
     Witness { pole: named, slot, .. } = refusal.reasons[Int(phase)]
     one_drop_is_floor(
-      trial.network,
+      upgraded.network,
       phases.on(phase),
       applicant,
       terms.loads.blocks,
@@ -86,11 +88,11 @@ pub proof fn hopeless_stay_refused(
       slot.lane,
       named,
     )
-    if trial.network != terms.network {
+    if upgraded.network != terms.network {
       saving = terms.network.wires[pole].microohms - microohms
       restringing_lowers_drops(
         terms.network,
-        trial.network,
+        upgraded.network,
         pole,
         saving,
         phases.on(phase) + [applicant],
@@ -116,15 +118,17 @@ pub proof fn incurable_stay_refused(
     site.cures_at_most(largest, terms.allowed_drop)
   require if hope is some(least) { least > largest }
 
-  spec trial = Terms { ..terms, network: site.strung }
-  claim trial.best_phase(phases, refusal.applicant) is none
+  spec upgraded = Terms { ..terms, network: site.strung }
+  claim upgraded.best_phase(phases, refusal.applicant) is none
 
   applicant = refusal.applicant
-  prove every phase: Phase { trial.worst(phases, applicant, phase) > terms.allowed_drop } by {
+  prove every phase: Phase {
+    upgraded.worst(phases, applicant, phase) > terms.allowed_drop
+  } by {
     Witness { pole: named, slot, .. } = refusal.reasons[Int(phase)]
     (members, block) = (phases.on(phase) + [applicant], terms.loads.blocks[slot.block])
     one_drop_is_floor(
-      trial.network,
+      upgraded.network,
       phases.on(phase),
       applicant,
       terms.loads.blocks,

@@ -163,15 +163,15 @@ fn try_cables(
   spec outcome = outcome_of(old grid, allowed_drop, refusals)
   claim outcome_of(grid, allowed_drop, refusals) == outcome
   claim outcome.has_tried(result, pole, span, cables)
-  claim every upgrade in result { outcome.is_trial(upgrade, pole, span, cables) }
+  claim every upgrade in result { outcome.offers_at(upgrade, pole, span, cables) }
 
   var upgrades = List<Upgrade>()
   hopes = hopes_for(grid.site, pole, refusals)
   if hopes.all(hope => hope is none) {
     prove every cable in cables { outcome.admits(pole, span, cable) == 0 } by {
-      trial = outcome.terms.restrung(pole, cable.microohms(span.metres))
+      upgraded = outcome.terms.restrung(pole, cable.microohms(span.metres))
       prove every place, applicant in outcome.refused {
-        trial.best_phase(outcome.phases, applicant) is none
+        upgraded.best_phase(outcome.phases, applicant) is none
       } by {
         hopeless_stay_refused(
           refusals[place],
@@ -182,7 +182,7 @@ fn try_cables(
         )
       }
 
-      nobody_is_admitted(trial, outcome.phases, outcome.refused)
+      nobody_is_admitted(upgraded, outcome.phases, outcome.refused)
     }
 
     return upgrades
@@ -201,7 +201,7 @@ fn try_cables(
   upgrades
 }
 
-spec fn Outcome.is_trial(self, upgrade: Upgrade, pole: Int, span: Span, cables: [Cable]) -> Bool {
+spec fn Outcome.offers_at(self, upgrade: Upgrade, pole: Int, span: Span, cables: [Cable]) -> Bool {
   upgrade.span == span
     and cables.has(upgrade.cable)
     and upgrade.cable.ohms_per_km < span.cable.ohms_per_km
@@ -237,17 +237,17 @@ fn admitted_by(
   }
 
   spec outcome = outcome_of(old grid, allowed_drop, refusals)
-  spec trial = (old grid).terms(allowed_drop)
+  spec upgraded = (old grid).terms(allowed_drop)
   claim grid.own_phases() == outcome.phases
-  claim are_approvals(result, trial, outcome.phases, outcome.refused)
+  claim are_approvals(result, upgraded, outcome.phases, outcome.refused)
 
   largest = grid.site.largest_curable(allowed_drop)
   var admitted = List<Decision>()
   for place, hope in hopes {
     invariant grid.own_phases() == outcome.phases
-      and grid.phases() == trial.after(outcome.phases, outcome.refused[..place])
+      and grid.phases() == upgraded.after(outcome.phases, outcome.refused[..place])
     invariant every refusal in refusals { refusal.stands(outcome.terms, grid.phases()) }
-    invariant are_approvals(admitted, trial, outcome.phases, outcome.refused[..place])
+    invariant are_approvals(admitted, upgraded, outcome.phases, outcome.refused[..place])
 
     if not (hope is some(drop) and drop <= largest) {
       proof incurable_stay_refused(
