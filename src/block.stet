@@ -16,13 +16,13 @@ pub type Lane = Int where 0 <= it < lanes
 // quickest sum to check for overflow.
 pub type Tile = [u32; lanes]
 
-// Each load has `step` bytes of watts. That's a byte for each hour, or in a block of quiet hours,
-// half a byte, with hours 16 to 31 in the high halves. A load that's too large for that has
+// Each load has `footprint` bytes of watts. That's a byte for each hour, or in a block of quiet
+// hours, half a byte, with hours 16 to 31 in the high halves. A load that's too large for that has
 // `wide_mark` as its first byte, and then its index in `wide`.
-pub type Block { factor: Factor, step: Step, watts: List<u8>, wide: List<Tile> }
+pub type Block { factor: Factor, footprint: Footprint, watts: List<u8>, wide: List<Tile> }
   claim every tile in @wide { is_within_limit(tile) }
 
-type Step = Int where it == 16 or it == lanes
+type Footprint = Int where it == 16 or it == lanes
 
 const wide_mark: u8 = 255
 const most_in_half: u8 = 14  // Two halves of 15 would be the mark.
@@ -35,7 +35,7 @@ spec fn is_within_limit(tile: Tile) -> Bool {
 pub spec fn Block.current(self, profile: Int, lane: Int) -> Milliamps {
   opaque
 
-  at = profile * @step
+  at = profile * @footprint
   if profile < 0 or not 0 <= lane < lanes { return 0 }
   if byte_at(@watts, at) == wide_mark {
     if at + 8 > @watts.size { return 0 }
@@ -43,7 +43,7 @@ pub spec fn Block.current(self, profile: Int, lane: Int) -> Milliamps {
     return Milliamps.of(tile[lane]) else 0
   }
 
-  scaled(watts_at(@watts, at, @step, lane), @factor)
+  scaled(watts_at(@watts, at, @footprint, lane), @factor)
 }
 
 // Says whether one lane of `peaks` has at least as much as every hour of this block, for each load.
@@ -56,20 +56,20 @@ pub spec fn Block.is_under(self, peaks: Block, lane: Int) -> Bool {
 spec fn byte_at(bytes: [u8], at: Int) -> u8 { bytes.get(at) else 0 }
 
 // A small load's watts in one hour, if its bytes begin at `at`.
-spec fn watts_at(bytes: [u8], at: Int, step: Int, lane: Int) -> u8 {
-  if step == lanes { return byte_at(bytes, at + lane) }
+spec fn watts_at(bytes: [u8], at: Int, footprint: Int, lane: Int) -> u8 {
+  if footprint == lanes { return byte_at(bytes, at + lane) }
   if lane < 16 { byte_at(bytes, at + lane) & 15 } else { byte_at(bytes, at + lane - 16) >> 4 }
 }
 
 pub inline fn Block.tile(self, profile: Size) -> Tile {
   claim every k in 0..lanes { result[k] == @current(profile, k) }
 
-  at = profile * @step
+  at = profile * @footprint
   bytes = @watts[at..at + 16]
   if bytes[0] == wide_mark { return @wide[wide_index(bytes)] }
 
   var tile: Tile = [0; lanes]
-  if @step == lanes {
+  if @footprint == lanes {
     later = @watts[at + 16..at + lanes]
     for k in 0..16 { (tile[k], tile[16 + k]) = (bytes[k], later[k]) }
   } else {
@@ -86,12 +86,12 @@ pub inline fn Block.tile(self, profile: Size) -> Tile {
 pub inline fn Block.milliamps(self, profile: Size, lane: Lane) -> Milliamps {
   claim result == @current(profile, lane)
 
-  at = profile * @step
+  at = profile * @footprint
   if @watts[at] == wide_mark { return Milliamps(@wide[wide_index(@watts[at..])][lane]) }
-  if @step == lanes { return scaled(@watts[at + lane], @factor) }
+  if @footprint == lanes { return scaled(@watts[at + lane], @factor) }
   scaled((@watts[at + lane % 16] >> (lane / 16 * 4)) & 15, @factor)
 }
 
-pub inline fn Block.prefetch(self, profile: Size) { @watts.prefetch(profile * @step) }
+pub inline fn Block.prefetch(self, profile: Size) { @watts.prefetch(profile * @footprint) }
 
 inline fn wide_index(bytes: [u8]) -> Size { bytes.load_le32(4) }

@@ -45,7 +45,7 @@ fn best_of_all(
   var upgrades = plans.filter_map(plan => plan.upgrade)
   upgrades.sort_by_int(upgrade => upgrade.span.row)
   prove every index, plan in plans {
-    outcome_on(village, layout, index).cannot_beat(village.wiring, lines[index].spans, plan.upgrade)
+    decided_on(village, layout, index).cannot_beat(village.wiring, lines[index].spans, plan.upgrade)
       and if plan.upgrade is some(upgrade) {
         upgrades.has(upgrade) and line_offers(village, layout, index, upgrade)
       } else {
@@ -55,7 +55,7 @@ fn best_of_all(
 
   best = choose(upgrades)
   prove every index in 0..plans.size {
-    outcome_on(village, layout, index).cannot_beat(village.wiring, lines[index].spans, best)
+    decided_on(village, layout, index).cannot_beat(village.wiring, lines[index].spans, best)
   }
 
   best

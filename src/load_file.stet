@@ -67,8 +67,8 @@ fn read_source<T: Owned + Copy>(
   shortest = if heading.has('"') { 1 } else { 1 + 2 * heading.count(",") }
   if size - start < shortest { fail Doubt {} }
 
-  step = max((size - start).ceil_div(pieces), 1 << 16)
-  jobs = List.filled_by(1 + (size - start).ceil_div(step), job => job)
+  piece_size = max((size - start).ceil_div(pieces), 1 << 16)
+  jobs = List.filled_by(1 + (size - start).ceil_div(piece_size), job => job)
   var prepared: List<Prepared<T>> = cores.map(jobs, job => {
     if job == 0 {
       (_, names) = read_heading(Sheet { file: file.name, text: heading })
@@ -76,7 +76,9 @@ fn read_source<T: Owned + Copy>(
       return Prepared<T>.heading(names, numbering)
     }
 
-    :line_ends(line_ends(source.open(), start + (job - 1) * step, start + job * step, shortest))
+    :line_ends(
+      line_ends(source.open(), start + (job - 1) * piece_size, start + job * piece_size, shortest)
+    )
   })
 
   :heading(columns, numbering) = prepared.remove(0) else panic("the first job reads the heading")

@@ -18,9 +18,9 @@ import ./rules {
   all_state_the_worst, approvals, are_truthful, harms_nobody, is_lowest, lists_the_low,
   one_more_decision,
 }
-import ./upgrade { Outcome, Upgrade, best_upgrade, choose }
+import ./upgrade { DecidedLine, Upgrade, best_upgrade, choose }
 import ./upgrade_by_line {
-  is_best_upgrade, line_offers, offer_states_the_worst, outcome_on, upgraded,
+  is_best_upgrade, line_offers, offer_states_the_worst, decided_on, upgraded,
 }
 import ./village { Connection, Village }
 
@@ -155,16 +155,16 @@ pub fn Plan.carried_out(self, village: Village) -> Village {
 
 spec fn Plan.is_for(self, village: Village, line: Line) -> Bool {
   (terms, start) = (terms_of(village, line.network), phases_of(line.connected))
-  outcome = Outcome {
+  decided = DecidedLine {
     terms,
     phases: terms.after(start, line.waiting),
     refused: terms.refused(start, line.waiting),
   }
 
   are_the_low(@already_low, village, line, line.connected)
-    and outcome.cannot_beat(village.wiring, line.spans, @upgrade)
+    and decided.cannot_beat(village.wiring, line.spans, @upgrade)
     and (if @upgrade is some(best) {
-      outcome.offers(village.wiring, line.spans, best)
+      decided.offers(village.wiring, line.spans, best)
     } else {
       true
     })

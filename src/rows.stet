@@ -153,16 +153,16 @@ pub fn Rows.pack(edit self, scale: Scale, profiles: [u32]) -> (Block, Peaks) {
   // Half bytes save 16 bytes for each load, but each that no longer fits takes 128 more.
   most_halved = min(most_in_half, scale.most_watts)
   is_quiet = 8 * (count_above(peaks, most_halved) - count_above(peaks, scale.most_watts)) < @width
-  step: Step = if is_quiet { 16 } else { lanes }
+  footprint: Footprint = if is_quiet { 16 } else { lanes }
   most = if is_quiet { most_halved } else { scale.most_watts }
   wide_columns = columns_above(peaks, most)
 
-  var watts = List.filled(@width * step, u8(0))
-  turn(@ones, @hundreds, @stride, profiles, step, edit watts)
-  mark_wide(edit watts, profiles, step, wide_columns)
+  var watts = List.filled(@width * footprint, u8(0))
+  turn(@ones, @hundreds, @stride, profiles, footprint, edit watts)
+  mark_wide(edit watts, profiles, footprint, wide_columns)
   wide = @wide_tiles(scale, wide_columns)
   wide_peaks = List.filled_by(wide.size, index => (wide_columns[index], peak_of(wide[index])))
-  block = Block { factor: scale.factor, step, watts, wide }
+  block = Block { factor: scale.factor, footprint, watts, wide }
   found = Peaks { watts: peaks, wide: wide_peaks }
 
   prove every column in 0..@width {
@@ -190,25 +190,25 @@ proof fn small_load_is_exact(
   most: u8,
 ) {
   require profile >= 0, 0 <= lane < lanes, block.factor == scale.factor
-  require most <= scale.most_watts, block.step == lanes or most <= most_in_half
+  require most <= scale.most_watts, block.footprint == lanes or most <= most_in_half
   require every k in 0..lanes { rows.watts(k, column) <= most }
-  require every byte in 0..block.step {
-    byte_at(block.watts, profile * block.step + byte)
-      == stored_byte(rows.ones, rows.hundreds, rows.stride, block.step, column, byte)
+  require every byte in 0..block.footprint {
+    byte_at(block.watts, profile * block.footprint + byte)
+      == stored_byte(rows.ones, rows.hundreds, rows.stride, block.footprint, column, byte)
   }
 
   claim block.current(profile, lane) == scale.supply.milliamps_for(rows.watts(lane, column))
 
-  prove every byte in 0..block.step {
-    byte_at(block.watts, profile * block.step + byte)
+  prove every byte in 0..block.footprint {
+    byte_at(block.watts, profile * block.footprint + byte)
       == rows.watts(byte, column)
-        + if block.step == lanes { 0 } else { 16 * rows.watts(16 + byte, column) }
+        + if block.footprint == lanes { 0 } else { 16 * rows.watts(16 + byte, column) }
   }
 }
 
 // Says whether no load in a block is above its peak, and the block has no others.
 pub spec fn Peaks.cover(self, supply: Supply, profiles: [u32], block: Block) -> Bool {
-  block.watts.size == profiles.size * block.step and every column in 0..profiles.size {
+  block.watts.size == profiles.size * block.footprint and every column in 0..profiles.size {
     every lane in 0..lanes {
       block.current(profiles[column], lane) <= @current(supply, column)
     }
@@ -270,25 +270,31 @@ fn Rows.peak_watts(self) -> List<u8> {
 }
 
 // Gives each of these columns the mark and its index, in place of its watts.
-fn mark_wide(edit watts: [u8], profiles: [u32], step: Step, columns: [u32]) {
+fn mark_wide(edit watts: [u8], profiles: [u32], footprint: Footprint, columns: [u32]) {
   proved require is_numbering(profiles), is_rising(columns)
-  claim is_marked(watts, old watts, profiles, step, columns)
+  claim is_marked(watts, old watts, profiles, footprint, columns)
 
   for index, column in columns {
-    at = Int(profiles[column]) * step
+    at = Int(profiles[column]) * footprint
     watts[at] = wide_mark
     watts.store_le32(at + 4, u32(index))
   }
 }
 
-spec fn is_marked(watts: [u8], earlier: [u8], profiles: [u32], step: Step, columns: [u32]) -> Bool {
+spec fn is_marked(
+  watts: [u8],
+  earlier: [u8],
+  profiles: [u32],
+  footprint: Footprint,
+  columns: [u32],
+) -> Bool {
   (every index, column in columns {
-    column < profiles.size and has_mark(watts, profiles[column] * step, index)
+    column < profiles.size and has_mark(watts, profiles[column] * footprint, index)
   })
     and every column in 0..profiles.size {
-      (any wide in columns { wide == column }) or every byte in 0..step {
-        byte_at(watts, profiles[column] * step + byte)
-          == byte_at(earlier, profiles[column] * step + byte)
+      (any wide in columns { wide == column }) or every byte in 0..footprint {
+        byte_at(watts, profiles[column] * footprint + byte)
+          == byte_at(earlier, profiles[column] * footprint + byte)
       }
     }
 }

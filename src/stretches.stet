@@ -38,7 +38,7 @@ pub fn Draft.best_step(self, village: Village, room: Int, aim: Aim, fewest: Int 
   if not @has_step_within(village, room) { return none }
   baseline = Baseline.new(village.loads, @line)
   var trials = Trials.new(baseline, village.supply.allowed_drop())
-  search = Search { village, draft: self, baseline, room, aim, unchanged: trials.run([]) }
+  search = StepSearch { village, draft: self, baseline, room, aim, unchanged: trials.run([]) }
   if search.unchanged.left_out.size < fewest { return none }
 
   var starts = List<(Size, Size)>()
@@ -61,7 +61,7 @@ pub fn Draft.best_step(self, village: Village, room: Int, aim: Aim, fewest: Int 
 }
 
 // `unchanged` is the outcome of the list so far.
-type Search {
+type StepSearch {
   village: read Village,
   draft: read Draft,
   baseline: read Baseline,
@@ -71,7 +71,7 @@ type Search {
 }
 
 // Returns the best of `best` and the steps, which are in the order of `steps_from`.
-fn Search.best_of(self, steps: [Step], take best: Step?) -> Step? {
+fn StepSearch.best_of(self, steps: [Step], take best: Step?) -> Step? {
   needy = @unchanged.left_out.size
   if not steps.any(step => @could_win(Step { ..step, people: needy }, best)) { return best }
 
@@ -107,6 +107,6 @@ fn Search.best_of(self, steps: [Step], take best: Step?) -> Step? {
 
 // A step that's too dear doesn't rule out longer ones, which may replace a dearer cable on the
 // list.
-fn Search.could_win(self, step: Step, best: Step?) -> Bool {
+fn StepSearch.could_win(self, step: Step, best: Step?) -> Bool {
   step.naira <= @room and @aim.improves_on(step, best)
 }

@@ -6,19 +6,19 @@ spec fn capped(ones: [u8], hundreds: [u8], at: Int) -> u8 {
   u8(min(byte_at(ones, at) + 100 * byte_at(hundreds, at), 255))
 }
 
-// One of the `step` bytes that are stored for a column.
+// One of the `footprint` bytes that are stored for a column.
 spec fn stored_byte(
   ones: [u8],
   hundreds: [u8],
   stride: Int,
-  step: Int,
+  footprint: Int,
   column: Int,
   byte: Int,
 ) -> u8 {
   opaque
 
   early = capped(ones, hundreds, byte * stride + column)
-  if step == lanes { return early }
+  if footprint == lanes { return early }
   early | (capped(ones, hundreds, (16 + byte) * stride + column) <<% 4)
 }
 
@@ -29,14 +29,14 @@ simd fn turn(
   hundreds: [u8],
   stride: Size,
   profiles: [u32],
-  step: Step,
+  footprint: Footprint,
   edit watts: [u8],
 ) {
   proved require is_numbering(profiles)
   claim every column in 0..profiles.size {
-    every byte in 0..step {
-      byte_at(watts, profiles[column] * step + byte)
-        == stored_byte(ones, hundreds, stride, step, column, byte)
+    every byte in 0..footprint {
+      byte_at(watts, profiles[column] * footprint + byte)
+        == stored_byte(ones, hundreds, stride, footprint, column, byte)
     }
   }
 
@@ -44,16 +44,16 @@ simd fn turn(
 
   var tiles = [[u8(0); 16]; strip]
   for at in 0..profiles.size by strip {
-    for half in 0..step / 16 {
+    for half in 0..footprint / 16 {
       invariant every column in 0..min(at + strip, profiles.size) {
-        every byte in 0..if column < at { step } else { 16 * half } {
-          byte_at(watts, profiles[column] * step + byte)
-            == stored_byte(ones, hundreds, stride, step, column, byte)
+        every byte in 0..if column < at { footprint } else { 16 * half } {
+          byte_at(watts, profiles[column] * footprint + byte)
+            == stored_byte(ones, hundreds, stride, footprint, column, byte)
         }
       }
 
-      transpose(strip_rows(ones, hundreds, stride, step, at, half), edit tiles)
-      scatter(tiles, profiles, at, step, half, edit watts)
+      transpose(strip_rows(ones, hundreds, stride, footprint, at, half), edit tiles)
+      scatter(tiles, profiles, at, footprint, half, edit watts)
     }
   }
 }
@@ -63,21 +63,21 @@ inline fn strip_rows(
   ones: [u8],
   hundreds: [u8],
   stride: Size,
-  step: Step,
+  footprint: Footprint,
   at: Size,
   half: Size,
 ) -> [[u8; strip]; 16] {
-  proved require 16 * half < step
+  proved require 16 * half < footprint
   claim every row in 0..16 {
     every k in 0..strip {
-      result[row][k] == stored_byte(ones, hundreds, stride, step, at + k, 16 * half + row)
+      result[row][k] == stored_byte(ones, hundreds, stride, footprint, at + k, 16 * half + row)
     }
   }
 
   var rows = [[u8(0); strip]; 16]
   for row in 0..16 {
     var bytes = as_bytes(ones, hundreds, (16 * half + row) * stride + at)
-    if step == 16 {
+    if footprint == 16 {
       later = as_bytes(ones, hundreds, (16 + row) * stride + at)
       for k in 0..strip { bytes[k] |= later[k] <<% 4 }
     }
@@ -117,35 +117,35 @@ inline fn scatter(
   tiles: [[u8; 16]; strip],
   profiles: [u32],
   at: Size,
-  step: Step,
+  footprint: Footprint,
   half: Size,
   edit watts: [u8],
 ) {
-  proved require is_numbering(profiles), 16 * half < step
+  proved require is_numbering(profiles), 16 * half < footprint
   claim every column in 0..profiles.size {
-    every byte in 0..step {
-      byte_at(watts, profiles[column] * step + byte)
+    every byte in 0..footprint {
+      byte_at(watts, profiles[column] * footprint + byte)
         == if at <= column < at + strip and 0 <= byte - 16 * half < 16 {
           tiles[column - at][byte - 16 * half]
         } else {
-          byte_at(old watts, profiles[column] * step + byte)
+          byte_at(old watts, profiles[column] * footprint + byte)
         }
     }
   }
 
   for index, profile in profiles[at..].first_items(strip) {
     invariant every column in 0..profiles.size {
-      every byte in 0..step {
-        byte_at(watts, profiles[column] * step + byte)
+      every byte in 0..footprint {
+        byte_at(watts, profiles[column] * footprint + byte)
           == if at <= column < at + index and 0 <= byte - 16 * half < 16 {
             tiles[column - at][byte - 16 * half]
           } else {
-            byte_at(old watts, profiles[column] * step + byte)
+            byte_at(old watts, profiles[column] * footprint + byte)
           }
       }
     }
 
-    watts[Int(profile) * step + 16 * half..][..16].copy_from(tiles[index])
+    watts[Int(profile) * footprint + 16 * half..][..16].copy_from(tiles[index])
   }
 }
 

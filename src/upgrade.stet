@@ -16,10 +16,10 @@ pub fn Upgrade.microohms(self) -> Microohms { Microohms(@cable.microohms(@span.m
 pub fn Upgrade.naira(self) -> Int { @cable.naira_per_metre * @span.metres }
 
 // For claims, a line once its waiting list has been decided.
-pub spec data Outcome { terms: Terms, phases: Phases, refused: List<Member> }
+pub spec data DecidedLine { terms: Terms, phases: Phases, refused: List<Member> }
 
-spec fn outcome_of(grid: Grid, allowed_drop: Int, refusals: [Refusal]) -> Outcome {
-  Outcome {
+spec fn decided_in(grid: Grid, allowed_drop: Int, refusals: [Refusal]) -> DecidedLine {
+  DecidedLine {
     terms: Terms { network: grid.site.network, loads: grid.site.loads, allowed_drop },
     phases: grid.own_phases(),
     refused: refusals.map(refusal => refusal.applicant),
@@ -27,17 +27,17 @@ spec fn outcome_of(grid: Grid, allowed_drop: Int, refusals: [Refusal]) -> Outcom
 }
 
 spec fn all_stand(grid: Grid, allowed_drop: Int, refusals: [Refusal]) -> Bool {
-  outcome = outcome_of(grid, allowed_drop, refusals)
-  every refusal in refusals { refusal.stands(outcome.terms, outcome.phases) }
+  decided = decided_in(grid, allowed_drop, refusals)
+  every refusal in refusals { refusal.stands(decided.terms, decided.phases) }
 }
 
 // How many more the model admits with another cable in the span, which feeds the line's `pole`.
-pub spec fn Outcome.admits(self, pole: Int, span: Span, cable: Cable) -> Int {
+pub spec fn DecidedLine.admits(self, pole: Int, span: Span, cable: Cable) -> Int {
   @terms.restrung(pole, cable.microohms(span.metres)).admits(@phases, @refused)
 }
 
 // Says whether an upgrade has just the approvals that the model would make.
-pub spec fn Outcome.gives(self, pole: Int, upgrade: Upgrade) -> Bool {
+pub spec fn DecidedLine.gives(self, pole: Int, upgrade: Upgrade) -> Bool {
   terms = @terms.restrung(pole, upgrade.cable.microohms(upgrade.span.metres))
   are_approvals(upgrade.admitted, terms, @phases, @refused)
 }
@@ -62,7 +62,7 @@ pub spec fn are_approvals(
 }
 
 // Says whether an upgrade is one of a line's wires in a thicker cable, with the model's approvals.
-pub spec fn Outcome.offers(self, wiring: Wiring, wires: [LineSpan], upgrade: Upgrade) -> Bool {
+pub spec fn DecidedLine.offers(self, wiring: Wiring, wires: [LineSpan], upgrade: Upgrade) -> Bool {
   wiring.cables.has(upgrade.cable)
     and upgrade.cable.ohms_per_km < upgrade.span.cable.ohms_per_km
     and any wire in wires {
@@ -71,7 +71,12 @@ pub spec fn Outcome.offers(self, wiring: Wiring, wires: [LineSpan], upgrade: Upg
 }
 
 // Says whether no such upgrade admits more than `best`, or as many for less.
-pub spec fn Outcome.cannot_beat(self, wiring: Wiring, wires: [LineSpan], best: Upgrade?) -> Bool {
+pub spec fn DecidedLine.cannot_beat(
+  self,
+  wiring: Wiring,
+  wires: [LineSpan],
+  best: Upgrade?,
+) -> Bool {
   every wire in wires {
     wiring.spans.get(wire.span) is some(span) and every cable in wiring.cables {
       if cable.ohms_per_km < span.cable.ohms_per_km {
@@ -100,19 +105,19 @@ pub fn best_upgrade(
 ) -> Upgrade? {
   proved require all_stand(grid, village.supply.allowed_drop(), refusals)
 
-  spec outcome = outcome_of(old grid, village.supply.allowed_drop(), refusals)
-  claim if result is some(best) { outcome.offers(village.wiring, line.spans, best) }
-  claim outcome.cannot_beat(village.wiring, line.spans, result)
+  spec decided = decided_in(old grid, village.supply.allowed_drop(), refusals)
+  claim if result is some(best) { decided.offers(village.wiring, line.spans, best) }
+  claim decided.cannot_beat(village.wiring, line.spans, result)
 
   allowed_drop = village.supply.allowed_drop()
   wiring = village.wiring
   var upgrades = List<Upgrade>()
   for at, wire in line.spans {
-    invariant outcome_of(grid, allowed_drop, refusals) == outcome
-    invariant every upgrade in upgrades { outcome.offers(wiring, line.spans, upgrade) }
+    invariant decided_in(grid, allowed_drop, refusals) == decided
+    invariant every upgrade in upgrades { decided.offers(wiring, line.spans, upgrade) }
     invariant every done in line.spans[..at] {
       wiring.spans.get(done.span) is some(span)
-        and outcome.has_tried(upgrades, done.pole, span, wiring.cables)
+        and decided.has_tried(upgrades, done.pole, span, wiring.cables)
     }
 
     upgrades.append(
@@ -131,7 +136,7 @@ pub fn best_upgrade(
 }
 
 // Says whether `upgrades` has each of these cables that's thicker and would admit anyone.
-spec fn Outcome.has_tried(
+spec fn DecidedLine.has_tried(
   self,
   upgrades: [Upgrade],
   pole: Int,
@@ -160,36 +165,36 @@ fn try_cables(
 ) -> List<Upgrade> {
   proved require all_stand(grid, allowed_drop, refusals)
 
-  spec outcome = outcome_of(old grid, allowed_drop, refusals)
-  claim outcome_of(grid, allowed_drop, refusals) == outcome
-  claim outcome.has_tried(result, pole, span, cables)
-  claim every upgrade in result { outcome.offers_at(upgrade, pole, span, cables) }
+  spec decided = decided_in(old grid, allowed_drop, refusals)
+  claim decided_in(grid, allowed_drop, refusals) == decided
+  claim decided.has_tried(result, pole, span, cables)
+  claim every upgrade in result { decided.offers_at(upgrade, pole, span, cables) }
 
   var upgrades = List<Upgrade>()
   hopes = hopes_for(grid.site, pole, refusals)
   if hopes.all(hope => hope is none) {
-    prove every cable in cables { outcome.admits(pole, span, cable) == 0 } by {
-      upgraded = outcome.terms.restrung(pole, cable.microohms(span.metres))
-      prove every place, applicant in outcome.refused {
-        upgraded.best_phase(outcome.phases, applicant) is none
+    prove every cable in cables { decided.admits(pole, span, cable) == 0 } by {
+      upgraded = decided.terms.restrung(pole, cable.microohms(span.metres))
+      prove every place, applicant in decided.refused {
+        upgraded.best_phase(decided.phases, applicant) is none
       } by {
         hopeless_stay_refused(
           refusals[place],
-          outcome.terms,
-          outcome.phases,
+          decided.terms,
+          decided.phases,
           pole,
           cable.microohms(span.metres),
         )
       }
 
-      nobody_is_admitted(upgraded, outcome.phases, outcome.refused)
+      nobody_is_admitted(upgraded, decided.phases, decided.refused)
     }
 
     return upgrades
   }
 
   for cable in cables {
-    invariant outcome_of(grid, allowed_drop, refusals) == outcome
+    invariant decided_in(grid, allowed_drop, refusals) == decided
 
     if cable.ohms_per_km >= span.cable.ohms_per_km { continue }
     var upgrade = Upgrade { span, cable }
@@ -201,7 +206,13 @@ fn try_cables(
   upgrades
 }
 
-spec fn Outcome.offers_at(self, upgrade: Upgrade, pole: Int, span: Span, cables: [Cable]) -> Bool {
+spec fn DecidedLine.offers_at(
+  self,
+  upgrade: Upgrade,
+  pole: Int,
+  span: Span,
+  cables: [Cable],
+) -> Bool {
   upgrade.span == span
     and cables.has(upgrade.cable)
     and upgrade.cable.ohms_per_km < span.cable.ohms_per_km
@@ -236,23 +247,23 @@ fn admitted_by(
     refusal.has_hope(grid.site.network, grid.site.correction.first, hopes[place])
   }
 
-  spec outcome = outcome_of(old grid, allowed_drop, refusals)
+  spec decided = decided_in(old grid, allowed_drop, refusals)
   spec upgraded = (old grid).terms(allowed_drop)
-  claim grid.own_phases() == outcome.phases
-  claim are_approvals(result, upgraded, outcome.phases, outcome.refused)
+  claim grid.own_phases() == decided.phases
+  claim are_approvals(result, upgraded, decided.phases, decided.refused)
 
   largest = grid.site.largest_curable(allowed_drop)
   var admitted = List<Decision>()
   for place, hope in hopes {
-    invariant grid.own_phases() == outcome.phases
-      and grid.phases() == upgraded.after(outcome.phases, outcome.refused[..place])
-    invariant every refusal in refusals { refusal.stands(outcome.terms, grid.phases()) }
-    invariant are_approvals(admitted, upgraded, outcome.phases, outcome.refused[..place])
+    invariant grid.own_phases() == decided.phases
+      and grid.phases() == upgraded.after(decided.phases, decided.refused[..place])
+    invariant every refusal in refusals { refusal.stands(decided.terms, grid.phases()) }
+    invariant are_approvals(admitted, upgraded, decided.phases, decided.refused[..place])
 
     if not (hope is some(drop) and drop <= largest) {
       proof incurable_stay_refused(
         refusals[place],
-        outcome.terms,
+        decided.terms,
         grid.phases(),
         grid.site,
         hope,

@@ -8,7 +8,7 @@ import ./layout { Layout, restrung_line_splits }
 import ./line { Member }
 import ./network { Network }
 import ./rules { all_state_the_worst, approvals, one_more_decision }
-import ./upgrade { Outcome, Upgrade, are_approvals }
+import ./upgrade { DecidedLine, Upgrade, are_approvals }
 import ./village { Connection, Village }
 
 pub spec fn upgraded(village: Village, upgrade: Upgrade) -> Network {
@@ -16,18 +16,18 @@ pub spec fn upgraded(village: Village, upgrade: Upgrade) -> Network {
 }
 
 // What the model leaves of one line's waiting list.
-pub spec fn outcome_on(village: Village, layout: Layout, line: Int) -> Outcome {
+pub spec fn decided_on(village: Village, layout: Layout, line: Int) -> DecidedLine {
   require 0 <= line < layout.lines.size
 
   terms = terms_of(village, layout.lines[line])
   start = phases_on(village, layout, line, village.connected)
   waiting = waiting_on(village, layout, line, village.waiting)
-  Outcome { terms, phases: terms.after(start, waiting), refused: terms.refused(start, waiting) }
+  DecidedLine { terms, phases: terms.after(start, waiting), refused: terms.refused(start, waiting) }
 }
 
 pub spec fn line_offers(village: Village, layout: Layout, line: Int, upgrade: Upgrade) -> Bool {
   0 <= line < layout.lines.size
-    and outcome_on(village, layout, line)
+    and decided_on(village, layout, line)
       .offers(village.wiring, spans_on(layout, line, village.wiring.spans), upgrade)
 }
 
@@ -40,7 +40,7 @@ pub spec fn is_best_upgrade(village: Village, layout: Layout, best: Upgrade?) ->
     true
   })
     and every line in 0..layout.lines.size {
-      outcome_on(village, layout, line)
+      decided_on(village, layout, line)
         .cannot_beat(village.wiring, spans_on(layout, line, village.wiring.spans), best)
     }
 }
@@ -53,7 +53,7 @@ pub proof fn offer_states_the_worst(
   upgrade: Upgrade,
 ) {
   require layout.splits(village.wiring.network), line_offers(village, layout, line, upgrade)
-  require phases_on(village, layout, line, connected) == outcome_on(village, layout, line).phases
+  require phases_on(village, layout, line, connected) == decided_on(village, layout, line).phases
   claim all_state_the_worst(village, upgraded(village, upgrade), connected, upgrade.admitted)
 
   (pole, microohms) = (upgrade.span.pole, upgrade.cable.microohms(upgrade.span.metres))
@@ -66,7 +66,7 @@ pub proof fn offer_states_the_worst(
     restrung,
     line,
     connected,
-    outcome_on(village, layout, line).refused,
+    decided_on(village, layout, line).refused,
     upgrade.admitted,
   )
 }
