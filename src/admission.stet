@@ -117,7 +117,7 @@ pub fn approve(edit grid: Grid, applicant: Member, allowed_drop: Int) -> Verdict
     grid.phases() == before
   }
 
-  claim grid.site.correction.first == 0 or grid.own_phases() == (old grid).own_phases()
+  claim grid.site.is_as_built() or grid.own_phases() == (old grid).own_phases()
 
   choice = wish_with_room(edit grid, applicant, allowed_drop)
     else judge(dips_in_the_running(edit grid, applicant, allowed_drop), allowed_drop)

@@ -245,8 +245,7 @@ pub inline fn Ceilings.update(
   slack: Size,
   edit scratch: Scratch,
 ) {
-  proved require @hold(site.network, site.loads, [], members),
-    slack == 1 or site.correction.first == 0
+  proved require @hold(site.network, site.loads, [], members), slack == 1 or site.is_as_built()
   claim @hold(site.network, site.loads, [], members) and @allow_for(block, members)
 
   if @rows[block] is some(row) and members.size - row.measured < slack {

@@ -39,7 +39,8 @@ pub spec fn DropTable.is_right(self, network: Network, loads: Loads) -> Bool {
 
 // Says whether it's also set up for the site's upgrade, or for none if the site has none.
 pub spec fn DropTable.serves(self, site: Site) -> Bool {
-  @is_right(site.network, site.loads) and (@restrung else 0) == site.correction.first
+  @is_right(site.network, site.loads)
+    and if site.is_as_built() { @restrung is none } else { @restrung == site.correction.first }
 }
 
 spec fn are_products(
@@ -105,7 +106,7 @@ spec fn are_flows(
 
 pub fn DropTable.new(site: Site) -> DropTable {
   claim result.members.is_empty() and result.added.is_empty()
-  claim if site.correction.first == 0 { result.serves(site) }
+  claim if site.is_as_built() { result.serves(site) }
 
   block_count = site.loads.blocks.size
   DropTable { places: List.filled(block_count, []), flow_places: List.filled(block_count, 0) }
@@ -114,7 +115,7 @@ pub fn DropTable.new(site: Site) -> DropTable {
 pub fn DropTable.add(edit self, site: Site, member: Member) {
   proved require @serves(site)
   claim @serves(site)
-  claim if site.correction.first == 0 {
+  claim if site.is_as_built() {
     @members == old @members + [member] and @added.is_empty()
   } else {
     @members == old @members and @added == old @added + [member]
@@ -125,7 +126,7 @@ pub fn DropTable.add(edit self, site: Site, member: Member) {
 
 // Starts to try the site's upgrade, and forgets the last one.
 pub fn DropTable.start_upgrade(edit self, site: Site) {
-  proved require @is_right(site.network, site.loads), site.correction.first > 0
+  proved require @is_right(site.network, site.loads), not site.is_as_built()
   claim @serves(site) and @members == old @members and @added.is_empty()
 
   @added.clear()
@@ -191,7 +192,7 @@ pub simd fn DropTable.drop_at(edit self, site: Site, pole: Size, slot: Slot) -> 
 
 // Returns the current in the restrung wire, without those whom the upgrade has added.
 pub inline fn DropTable.flow(edit self, site: Site, block: Size) -> Tile {
-  proved require @serves(site), site.correction.first > 0
+  proved require @serves(site), not site.is_as_built()
   claim @serves(site) and @members == old @members and @added == old @added
   claim block < site.loads.blocks.size and every k in 0..lanes {
     result[k] == flow_in(site.network, @members, site.loads.blocks[block], k, site.correction.first)
@@ -202,7 +203,7 @@ pub inline fn DropTable.flow(edit self, site: Site, block: Size) -> Tile {
 }
 
 simd fn DropTable.add_up_flow(edit self, site: Site, block: Size) {
-  proved require @serves(site), site.correction.first > 0
+  proved require @serves(site), not site.is_as_built()
   claim @serves(site)
 
   simd512.enable()

@@ -51,7 +51,7 @@ type Before { ceilings: Ceilings, occupancy: Occupancy, witnesses: Witnesses }
 const remeasure_after = 24
 
 pub fn Feeder.new(site: Site) -> Feeder {
-  proved require site.correction.first == 0
+  proved require site.is_as_built()
   claim result.serves(site) and result.members().is_empty()
 
   Feeder {
@@ -84,7 +84,7 @@ pub spec fn Feeder.serves(self, site: Site) -> Bool {
   @is_right(site.network, site.loads)
     and @table.serves(site)
     and @witnesses.are_true(site, @members())
-    and (@before is none) == (site.correction.first == 0)
+    and (@before is none) == site.is_as_built()
     and (@before is none or @ceilings.hold(site.strung, site.loads, @table.members, @table.added))
 }
 
@@ -103,8 +103,7 @@ inline fn Feeder.crowd(self) -> Crowd {
 pub fn Feeder.connect(edit self, site: Site, member: Member) {
   proved require @serves(site)
   claim @serves(site) and @members() == (old self).members() + [member]
-  claim @own_members()
-    == if site.correction.first == 0 { @members() } else { (old self).own_members() }
+  claim @own_members() == if site.is_as_built() { @members() } else { (old self).own_members() }
 
   @ceilings.raise_tops(site, @crowd(), member)
   @occupancy.add(site.network, proof_only(@members()), member)
@@ -114,7 +113,7 @@ pub fn Feeder.connect(edit self, site: Site, member: Member) {
 
 // Starts to try the site's upgrade, without anyone whom the last one connected.
 pub fn Feeder.start_upgrade(edit self, site: Site) {
-  proved require @is_right(site.network, site.loads), site.correction.first > 0
+  proved require @is_right(site.network, site.loads), not site.is_as_built()
   claim @serves(site)
     and @own_members() == (old self).own_members()
     and @members() == @own_members()

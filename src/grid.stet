@@ -23,7 +23,7 @@ pub spec fn Grid.phases(self) -> Phases {
 
 // The same, without those whom an upgrade has added.
 pub spec fn Grid.own_phases(self) -> Phases {
-  claim if @site.correction.first == 0 { result == @phases() }
+  claim if @site.is_as_built() { result == @phases() }
 
   Phases {
     a: @feeders[0].own_members(),
@@ -50,7 +50,7 @@ pub spec fn Grid.is_like(self, other: Grid) -> Bool {
 // Returns the grid with the line's present customers.
 pub fn Grid.new(village: Village, line: Line) -> Grid {
   claim result.site.loads == village.loads and result.site.network == line.network
-  claim result.site.correction.first == 0 and result.phases() == phases_of(line.connected)
+  claim result.site.is_as_built() and result.phases() == phases_of(line.connected)
 
   site = Site.new(village.loads, line.network)
   feeders = Phase.all.map(_ => Feeder.new(site))
@@ -67,7 +67,7 @@ pub fn Grid.new(village: Village, line: Line) -> Grid {
 
 pub fn Grid.connect(edit self, member: Member, phase: Phase) {
   claim @phases() == (old self).phases().plus(member, phase)
-  claim @site.correction.first == 0 or @own_phases() == (old self).own_phases()
+  claim @site.is_as_built() or @own_phases() == (old self).own_phases()
 
   @feeders[Int(phase)].connect(@site, member)
 }
@@ -76,7 +76,7 @@ pub fn Grid.connect(edit self, member: Member, phase: Phase) {
 // undone first, along with its connections.
 pub fn Grid.restring(edit self, pole: Size, microohms: Microohms) {
   claim @site.loads == old @site.loads and @site.network == old @site.network
-  claim @site.correction.first == pole and pole > 0
+  claim @site.correction.first == pole and not @site.is_as_built()
   claim @site.strung == @site.network.restrung(pole, microohms)
   claim @own_phases() == (old self).own_phases() and @phases() == @own_phases()
 

@@ -7,15 +7,18 @@ import ./line_drops {
   drop_in, drops_grow_outward, flow_crosses_route, flow_in, restringing_lowers_drops,
 }
 import ./loads { Loads }
-import ./network { Microohms, Network }
+import ./network { Microohms, Network, plant }
 import ./runs { are_run_ends, run_ends }
 import ./shared_resistance { SharedResistance }
 
 // Poles `first..end` are those beyond a restrung wire, and `saving` is the resistance that it
 // loses. Correcting for it saves building a table for every upgrade that's tried.
-pub data Correction { first: Size = 0, end: Size = 0, saving: Microohms = 0 }
+pub data Correction { first: Size = plant, end: Size = 0, saving: Microohms = 0 }
 
 pub inline fn Correction.covers(self, pole: Size) -> Bool { @first <= pole < @end }
+
+// No wire feeds the plant, so a correction that starts there is for no wire.
+spec fn Correction.is_empty(self) -> Bool { @first == plant }
 
 pub type Site {
   pub readonly loads: read Loads,
@@ -28,9 +31,12 @@ pub type Site {
   claim @resistance.is_for(@network) and are_run_ends(@network, @ends)
   claim @correction.turns(@network, @strung)
 
+// Says whether no wire is restrung.
+pub spec fn Site.is_as_built(self) -> Bool { @correction.is_empty() }
+
 // Says whether it corrects the table for one network into that for another.
 pub spec fn Correction.turns(self, built: Network, strung: Network) -> Bool {
-  if @first == 0 { return @end == 0 and @saving == 0 and strung == built }
+  if @is_empty() { return @end == 0 and @saving == 0 and strung == built }
   is_restrung(built, strung, @first, @saving)
     and @first < @end <= built.wires.size
     and every pole: Size { @covers(pole) == feeds(built, @first, pole) }
@@ -79,7 +85,7 @@ pub proof fn correction_is_right(site: Site, pole: Size, other: Size) {
   Correction { first, saving, .. } = site.correction
 
   // The poles that the correction covers are those that the wire feeds.
-  if first > 0 {
+  if not site.is_as_built() {
     restringing_saves(site.network, site.strung, first, saving, pole, other)
     restringing_keeps_routes(site.network, site.strung, first, saving, pole, other)
   }
@@ -99,7 +105,7 @@ pub proof fn correction_lowers_drops(
       - if site.correction.covers(pole) { saved } else { 0 }
 
   Correction { first, saving, .. } = site.correction
-  if first > 0 {
+  if not site.is_as_built() {
     restringing_lowers_drops(site.network, site.strung, first, saving, members, block, lane, pole)
   }
 }

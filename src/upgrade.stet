@@ -242,7 +242,7 @@ fn admitted_by(
   hopes: [Int?],
 ) -> List<Decision> {
   proved require all_stand(grid, allowed_drop, refusals), grid.phases() == grid.own_phases()
-  proved require grid.site.correction.first > 0, hopes.size == refusals.size
+  proved require not grid.site.is_as_built(), hopes.size == refusals.size
   proved require every place, refusal in refusals {
     refusal.has_hope(grid.site.network, grid.site.correction.first, hopes[place])
   }
