@@ -39,41 +39,47 @@ fn choose(village: Village, budget: Budget) -> Choice {
   choice
 }
 
+// A line's best step, if it has one, of those that add at most `naira_left`.
+data Offer { step: Step?, naira_left: Int }
+
+fn Offer.of(draft: Draft, village: Village, naira_left: Int) -> Offer {
+  Offer { step: draft.best_step(village, naira_left, :least_per_person), naira_left }
+}
+
+// Lines share no wire, so a step on another line changes nothing here but the money. A step stays
+// the best unless it no longer fits, or there's more to spend than when it was found.
+fn Offer.stands(self, naira_left: Int) -> Bool {
+  is_too_dear = @step is some(step) and step.naira > naira_left
+  naira_left <= @naira_left and not is_too_dear
+}
+
 fn step_by_step(village: Village, take choice: Choice, budget: Budget) -> Choice {
-  aim = Aim.least_per_person
-
-  // Each line's best step, and the room that there was when it was found. Lines share no wire, so
-  // it stays the best until its line changes, it no longer fits, or there's more room than that.
-  var offers: List<Step?> = List.filled(choice.drafts.size, none)
-  var rooms: List<Int?> = List.filled(choice.drafts.size, none)
-  loop {
-    room = budget - choice.naira
-    for line, draft in choice.drafts {
-      is_too_dear = offers[line] is some(step) and step.naira > room
-      if rooms[line] is some(earlier) and room <= earlier and not is_too_dear { continue }
-      (offers[line], rooms[line]) = (draft.best_step(village, room, aim), room)
+  var offers = choice.drafts.map(draft => Offer.of(draft, village, budget))
+  var naira_left: Int = budget
+  while Aim.least_per_person.find_best(offers.map(offer => offer.step)) is some((changed, step)) {
+    choice.apply(village, changed, step)
+    naira_left -= step.naira
+    for line, edit offer in offers {
+      if line == changed or not offer.stands(naira_left) {
+        offer = Offer.of(choice.drafts[line], village, naira_left)
+      }
     }
-
-    changed = choice.take_best(village, aim, offers) else return choice
-    rooms[changed] = none
   }
+
+  choice
 }
 
 // Takes the step that helps most, on the lines where one could help as many as `fewest`.
 fn single_step(village: Village, take choice: Choice, budget: Budget, fewest: Int) -> Choice {
-  offers = choice.drafts.map(draft => draft.best_step(village, budget, :most_people, fewest))
-  _ = choice.take_best(village, :most_people, offers)
+  steps = choice.drafts.map(draft => draft.best_step(village, budget, :most_people, fewest))
+  if Aim.most_people.find_best(steps) is some((line, step)) { choice.apply(village, line, step) }
   choice
 }
 
-// Takes the best of the lines' steps, if there is one, and returns its line.
-fn Choice.take_best(edit self, village: Village, aim: Aim, offers: [Step?]) -> Size? {
-  line = try aim.find_best(offers)
-  step = offers[line] else panic("the best was offered")
+fn Choice.apply(edit self, village: Village, line: Size, step: Step) {
   @drafts[line].apply(village, step)
   @naira += step.naira
   @people += step.people
-  line
 }
 
 // Returns the new cable, if any, for each of the village's spans.

@@ -109,7 +109,7 @@ test "a wire that was needed can be spare once a cheaper one is left out" {
   expect summary(sketch, 1_000_000) == "32000: a heavy, d heavy, b heavy"
 }
 
-test "a step with a negative price makes room on another line" {
+test "a step with a negative price frees money for another line" {
   var waiting = ""
   for place, (pole, load, count) in [
     ("far", "lamp", 3),

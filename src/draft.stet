@@ -30,15 +30,15 @@ fn Step.tie_rank(self) -> (Int, Int, Size, Size, Size) {
   (-@people, @naira, @far.span, @length, @cable)
 }
 
-// Returns the index of the best step that's offered.
-pub fn Aim.find_best(self, offers: [Step?]) -> Size? {
+// Returns the best of the steps that help anyone, and its index.
+pub fn Aim.find_best(self, steps: [Step?]) -> (Size, Step)? {
   var best: (Size, Step)? = none
-  for index, offer in offers {
-    step = offer else continue
-    if @improves_on(step, best.map(found => found.1)) { best = (index, step) }
+  for index, found in steps {
+    step = found else continue
+    if @improves_on(step, best?.1) { best = (index, step) }
   }
 
-  best.map(found => found.0)
+  best
 }
 
 fn Aim.improves_on(self, step: Step, best: Step?) -> Bool {

@@ -8,8 +8,8 @@ fn drafts_of(village: Village) -> List<Draft> {
   split_into_lines(village).map(line => Draft.new(village, line))
 }
 
-// Lists the steps that add at most `room` naira, cheapest first.
-fn Draft.steps(self, village: Village, room: Int) -> List<Step> {
+// Lists the steps that add at most `naira_left`, cheapest first.
+fn Draft.steps(self, village: Village, naira_left: Int) -> List<Step> {
   var steps = List<Step>()
   for near in @line.spans {
     for cable in 0..village.wiring.cables.size {
@@ -17,12 +17,12 @@ fn Draft.steps(self, village: Village, room: Int) -> List<Step> {
     }
   }
 
-  steps.filter(step => step.naira <= room).sorted_by(step => step.naira)
+  steps.filter(step => step.naira <= naira_left).sorted_by(step => step.naira)
 }
 
 // Returns each step's far wire, length, cable and price.
-fn Draft.listing(self, village: Village, room: Int) -> List<(Int, Int, Int, Int)> {
-  @steps(village, room).map(step => (step.far.span, step.length, step.cable, step.naira))
+fn Draft.listing(self, village: Village, naira_left: Int) -> List<(Int, Int, Int, Int)> {
+  @steps(village, naira_left).map(step => (step.far.span, step.length, step.cable, step.naira))
 }
 
 test "a stretch may pass over a wire that's thick already, but can't end with one" {
@@ -53,8 +53,8 @@ test "prices per person are compared exactly" {
   step = Step { far: LineSpan { span: 0, pole: 1 }, length: 1, cable: 0, naira: 0 }
   cheaper = Step { ..step, naira: 999_999_949_999, people: 19_999_999 }
   dearer = Step { ..step, naira: 999_999_999_999, people: 20_000_000 }
-  expect Aim.least_per_person.find_best([dearer, none, cheaper]) == 2
-  expect Aim.most_people.find_best([dearer, none, cheaper]) == 0
+  expect Aim.least_per_person.find_best([dearer, none, cheaper]) == (2, cheaper)
+  expect Aim.most_people.find_best([dearer, none, cheaper]) == (0, dearer)
 }
 
 test "the best first step is that of the model" (size: u8) {
@@ -66,8 +66,8 @@ test "the best first step is that of the model" (size: u8) {
     (Aim.least_per_person, model.least_per_person(empty, candidates)),
     (Aim.most_people, model.most_people(candidates)),
   ] {
-    offers = drafts_of(later).map(draft => draft.best_step(later, budget, aim))
-    best = if aim.find_best(offers) is some(index) { offers[index] } else { none }
+    steps = drafts_of(later).map(draft => draft.best_step(later, budget, aim))
+    best = aim.find_best(steps)?.1
     expect best.map(step => (step.naira, step.people, (step.far.span, step.length, step.cable)))
       == expected.map(list => (list.naira, list.helped, list.ties))
   }
@@ -78,16 +78,16 @@ test "the best step beyond a board is that of a whole trial for every step" (siz
   village = Plan.of(first).carried_out(first)
   var draft = copy drafts_of(village)[1]
   for _ in 0..3 {
-    (aim, room) = (sim.one_of(Aim.all), any_budget())
+    (aim, naira_left) = (sim.one_of(Aim.all), any_budget())
     baseline = Baseline.new(village.loads, draft.line)
     var trials = Trials.new(baseline, village.supply.allowed_drop())
     needy = trials.run([]).left_out.size
-    offers: List<Step?> = draft.steps(village, room).map(step => {
+    steps: List<Step?> = draft.steps(village, naira_left).map(step => {
       some(Step { ..step, people: needy - trials.run(draft.savings(village, step)).left_out.size })
     })
 
-    best = if aim.find_best(offers) is some(index) { offers[index] } else { none }
-    expect draft.best_step(village, room, aim) == best
+    best = aim.find_best(steps)?.1
+    expect draft.best_step(village, naira_left, aim) == best
     if best is some(step) { draft.apply(village, step) }
   }
 }

@@ -2,7 +2,7 @@
 part of block
 
 // A block's loads as they're read, with a row for each hour. A load is `ones + 100 * hundreds`
-// watts, unless it's in `large`. A row has room for a vector to be stored past its end.
+// watts, unless it's in `large`. A row has space for a vector to be stored past its end.
 pub type Rows {
   pub readonly width: Size,
   pub readonly stride: Size,

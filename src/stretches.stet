@@ -26,19 +26,27 @@ fn Draft.steps_from(self, village: Village, near: Size, cable: Size) -> List<Ste
 }
 
 // If each wire is too dear by itself, so is every stretch.
-fn Draft.has_step_within(self, village: Village, room: Int) -> Bool {
+fn Draft.has_step_within(self, village: Village, naira_left: Int) -> Bool {
   @entries.any(entry => {
-    village.wiring.cables.any(cable => entry.saving(cable) > 0 and entry.added_naira(cable) <= room)
+    village.wiring.cables.any(
+      cable => entry.saving(cable) > 0 and entry.added_naira(cable) <= naira_left
+    )
   })
 }
 
-// Returns the best step that adds at most `room` naira, unless none helps anyone else. It doesn't
+// Returns the best step that adds at most `naira_left`, unless none helps anyone else. It doesn't
 // look if fewer than `fewest` people on the line need help.
-pub fn Draft.best_step(self, village: Village, room: Int, aim: Aim, fewest: Int = 1) -> Step? {
-  if not @has_step_within(village, room) { return none }
+pub fn Draft.best_step(
+  self,
+  village: Village,
+  naira_left: Int,
+  aim: Aim,
+  fewest: Int = 1,
+) -> Step? {
+  if not @has_step_within(village, naira_left) { return none }
   baseline = Baseline.new(village.loads, @line)
   var trials = Trials.new(baseline, village.supply.allowed_drop())
-  search = StepSearch { village, draft: self, baseline, room, aim, unchanged: trials.run([]) }
+  search = StepSearch { village, draft: self, baseline, naira_left, aim, unchanged: trials.run([]) }
   if search.unchanged.left_out.size < fewest { return none }
 
   var starts = List<(Size, Size)>()
@@ -50,11 +58,11 @@ pub fn Draft.best_step(self, village: Village, room: Int, aim: Aim, fewest: Int 
   // Single wires go first, so that every core has their best to rule out dearer steps with.
   var best: Step? = none
   for count in [1, @entries.size] {
-    offers = parallel.map(starts, ((near, cable)) => {
+    found = parallel.map(starts, ((near, cable)) => {
       search.best_of(@steps_from(village, near, cable).first_items(count), best)
     })
 
-    if aim.find_best(offers) is some(index) { best = offers[index] }
+    if aim.find_best(found) is some((_, step)) { best = step }
   }
 
   best
@@ -65,7 +73,7 @@ type StepSearch {
   village: read Village,
   draft: read Draft,
   baseline: read Baseline,
-  room: Int,
+  naira_left: Int,
   aim: Aim,
   unchanged: Outcome,
 }
@@ -108,5 +116,5 @@ fn StepSearch.best_of(self, steps: [Step], take best: Step?) -> Step? {
 // A step that's too dear doesn't rule out longer ones, which may replace a dearer cable on the
 // list.
 fn StepSearch.could_win(self, step: Step, best: Step?) -> Bool {
-  step.naira <= @room and @aim.improves_on(step, best)
+  step.naira <= @naira_left and @aim.improves_on(step, best)
 }
