@@ -83,7 +83,7 @@ test "a wish can change which wire is best, with a budget and without" {
 
   village = sketch.village()
   upgrade = Plan.of(village).upgrade else panic("either wire admits a shop")
-  expect village.wiring.pole_names[upgrade.span.pole] == best
+  expect village.wiring.pole_names[upgrade.change.span.pole] == best
   expect summary(sketch, 30_000) == "30000: {best} thick"
 }
 

@@ -43,7 +43,7 @@ fn best_of_all(
   claim is_best_upgrade(village, layout, result)
 
   var upgrades = plans.filter_map(plan => plan.upgrade)
-  upgrades.sort_by_int(upgrade => upgrade.span.row)
+  upgrades.sort_by_int(upgrade => upgrade.change.span.row)
   prove every index, plan in plans {
     decided_on(village, layout, index).cannot_beat(village.wiring, lines[index].spans, plan.upgrade)
       and if plan.upgrade is some(upgrade) {

@@ -2,10 +2,10 @@
 // to look up a current.
 import ./admission { Decision }
 import ./grid { Dip }
-import ./restringing { Change, Restringing }
+import ./restringing { Restringing }
 import ./upgrade { Upgrade }
 import ./village { Connection, Phase, Village }
-import ./wiring { Cable, Span }
+import ./wiring { Cable, Change, Span }
 
 // Lists the wires between a customer and the plant, each by the pole that it feeds.
 fn route(village: Village, customer: Size) -> List<Size> {
@@ -109,7 +109,7 @@ pub fn best_upgrade(village: Village) -> Upgrade? {
         decide(restrung, connected, refused).filter(decision => decision.verdict is :approved(_, _))
       score = (admitted.size, -span.metres * cable.naira_per_metre)
       if score > best_score {
-        (best, best_score) = (Upgrade { span, cable, admitted }, score)
+        (best, best_score) = (Upgrade { change: Change { span, cable }, admitted }, score)
       }
     }
   }

@@ -194,7 +194,7 @@ fn Plan.passes_audit(self, village: Village) -> Bool {
   network = village.wiring.network
   if not is_sound(village, network, village.connected, @decisions) { return false }
   upgrade = @upgrade else return true
-  restrung = network.with_resistance(upgrade.span.pole, upgrade.microohms())
+  restrung = network.with_resistance(upgrade.change.span.pole, upgrade.change.microohms())
   is_sound(
     village,
     restrung,

@@ -2,6 +2,7 @@ import sim
 import ./model
 import ./samples { Sketch, any_peaks, any_village, volt }
 import ./supply { Supply }
+import ./wiring { Change }
 
 test "every plan passes its audit" (size: u8) {
   village = any_village(size)
@@ -12,7 +13,7 @@ test "the audit catches an upgrade of the wrong wire" {
   village = Sketch { waiting: "Mill,far,mill\n" }.village()
   plan = Plan.of(village)
   upgrade = plan.upgrade else panic("a thick wire on its route admits the mill")
-  wrong = Upgrade { ..upgrade, span: village.wiring.spans[2] }
+  wrong = Upgrade { ..upgrade, change: Change { ..upgrade.change, span: village.wiring.spans[2] } }
   expect not Plan { ..plan, upgrade: wrong }.passes_audit(village)
 }
 
@@ -67,7 +68,7 @@ test "the longest route and the largest total current overflow nothing" {
   }.village()
 
   plan = Plan.of(village)
-  expect plan == model_plan(village) and plan.upgrade?.cable.name.value == "best"
+  expect plan == model_plan(village) and plan.upgrade?.change.cable.name.value == "best"
 }
 
 test "when no drop is allowed, only those who cause and have none are approved" {

@@ -6,7 +6,7 @@ import ./plan { Plan }
 import ./restringing { Restringing, price_of }
 import ./upgrade { Upgrade }
 import ./village { Phase, Village }
-import ./wiring { Span }
+import ./wiring { Change, Span }
 
 // No caller can print a plan that breaks the spec's rules.
 pub fn report(village: Village, plan: Plan) -> Text {
@@ -72,11 +72,11 @@ fn add_waiting_list(edit text: Text, village: Village, decisions: [Decision]) {
 }
 
 fn add_recommendation(edit text: Text, village: Village, upgrade: Upgrade) {
-  Upgrade { span, cable, admitted } = upgrade
+  Change { span, cable } = upgrade.change
   text.add("\nBest upgrade: restring {wire_name(village, span)}")
   text.add(" with {cable.name} in place of {span.cable.name},")
-  text.add(" for {upgrade.naira().with_commas()} naira.\n")
-  add_admitted(edit text, village, admitted)
+  text.add(" for {upgrade.change.naira().with_commas()} naira.\n")
+  add_admitted(edit text, village, upgrade.admitted)
 }
 
 fn add_changes(edit text: Text, village: Village, budget: Budget, list: Restringing) {

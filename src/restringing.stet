@@ -12,12 +12,7 @@ import ./rules {
 }
 import ./supply { Supply }
 import ./village { Connection, Village }
-import ./wiring { Cable, Span }
-
-// A wire, and the cable that it would get.
-pub data Change { span: Span, cable: Cable }
-
-pub fn Change.naira(self) -> Int { @cable.naira_per_metre * @span.metres }
+import ./wiring { Cable, Change, Span }
 
 pub data Restringing {
   changes: List<Change>,
@@ -74,10 +69,10 @@ fn restring(built: Network, changes: [Change]) -> Network {
   claim result == restrung_by(built, changes) and is_no_thinner(result, built)
 
   var network = copy built
-  for Change { span, cable } in changes {
-    microohms = cable.microohms(span.metres)
-    if microohms >= built.wires[span.pole].microohms { panic("a new cable is thicker") }
-    network = network.with_resistance(span.pole, Microohms(microohms))
+  for change in changes {
+    (pole, microohms) = (change.span.pole, change.microohms())
+    if microohms >= built.wires[pole].microohms { panic("a new cable is thicker") }
+    network = network.with_resistance(pole, microohms)
   }
 
   network

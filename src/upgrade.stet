@@ -3,17 +3,12 @@ import ./admission { Decision, approve }
 import ./grid { Grid }
 import ./line { Line, LineSpan, Member }
 import ./line_model { Phases, Terms, nobody_is_admitted }
-import ./network { Microohms }
 import ./refusal { Refusal, hopeless_stay_refused, hopes_for, incurable_stay_refused }
 import ./village { Village }
-import ./wiring { Cable, Span, Wiring }
+import ./wiring { Cable, Change, Span, Wiring }
 
 // `admitted` has the approvals that it would add, in waiting order.
-pub data Upgrade { span: Span, cable: Cable, admitted: List<Decision> = [] }
-
-pub fn Upgrade.microohms(self) -> Microohms { Microohms(@cable.microohms(@span.metres)) }
-
-pub fn Upgrade.naira(self) -> Int { @cable.naira_per_metre * @span.metres }
+pub data Upgrade { change: Change, admitted: List<Decision> }
 
 // For claims, a line once its waiting list has been decided.
 pub spec data DecidedLine { terms: Terms, phases: Phases, refused: List<Member> }
@@ -38,7 +33,8 @@ pub spec fn DecidedLine.admits(self, pole: Int, span: Span, cable: Cable) -> Int
 
 // Says whether an upgrade has just the approvals that the model would make.
 pub spec fn DecidedLine.gives(self, pole: Int, upgrade: Upgrade) -> Bool {
-  terms = @terms.restrung(pole, upgrade.cable.microohms(upgrade.span.metres))
+  Change { span, cable } = upgrade.change
+  terms = @terms.restrung(pole, cable.microohms(span.metres))
   are_approvals(upgrade.admitted, terms, @phases, @refused)
 }
 
@@ -63,11 +59,10 @@ pub spec fn are_approvals(
 
 // Says whether an upgrade is one of a line's wires in a thicker cable, with the model's approvals.
 pub spec fn DecidedLine.offers(self, wiring: Wiring, wires: [LineSpan], upgrade: Upgrade) -> Bool {
-  wiring.cables.has(upgrade.cable)
-    and upgrade.cable.ohms_per_km < upgrade.span.cable.ohms_per_km
-    and any wire in wires {
-      wiring.spans.get(wire.span) == upgrade.span and @gives(wire.pole, upgrade)
-    }
+  Change { span, cable } = upgrade.change
+  wiring.cables.has(cable) and cable.ohms_per_km < span.cable.ohms_per_km and any wire in wires {
+    wiring.spans.get(wire.span) == span and @gives(wire.pole, upgrade)
+  }
 }
 
 // Says whether no such upgrade admits more than `best`, or as many for less.
@@ -86,13 +81,13 @@ pub spec fn DecidedLine.cannot_beat(
   }
 }
 
-// This works the price out for itself, so that it can't share a slip in `Upgrade.naira`.
+// This works the price out for itself, so that it can't share a slip in `Change.naira`.
 pub spec fn is_as_good(best: Upgrade?, count: Int, naira: Int) -> Bool {
   count == 0
     or (best is some(chosen)
       and (chosen.admitted.size > count
         or (chosen.admitted.size == count
-          and chosen.cable.naira_per_metre * chosen.span.metres <= naira)))
+          and chosen.change.cable.naira_per_metre * chosen.change.span.metres <= naira)))
 }
 
 // Returns the best upgrade on one line. `grid` has everyone who's connected or was approved, and
@@ -146,8 +141,7 @@ spec fn DecidedLine.has_tried(
   every cable in cables {
     if cable.ohms_per_km < span.cable.ohms_per_km and @admits(pole, span, cable) != 0 {
       any upgrade in upgrades {
-        upgrade.span == span
-          and upgrade.cable == cable
+        upgrade.change == Change { span, cable }
           and upgrade.admitted.size == @admits(pole, span, cable)
       }
     }
@@ -197,10 +191,10 @@ fn try_cables(
     invariant decided_in(grid, allowed_drop, refusals) == decided
 
     if cable.ohms_per_km >= span.cable.ohms_per_km { continue }
-    var upgrade = Upgrade { span, cable }
-    grid.restring(pole, upgrade.microohms())
-    upgrade.admitted = admitted_by(edit grid, allowed_drop, refusals, hopes)
-    upgrades.push(upgrade)
+    change = Change { span, cable }
+    grid.restring(pole, change.microohms())
+    admitted = admitted_by(edit grid, allowed_drop, refusals, hopes)
+    upgrades.push(Upgrade { change, admitted })
   }
 
   upgrades
@@ -213,9 +207,9 @@ spec fn DecidedLine.offers_at(
   span: Span,
   cables: [Cable],
 ) -> Bool {
-  upgrade.span == span
-    and cables.has(upgrade.cable)
-    and upgrade.cable.ohms_per_km < span.cable.ohms_per_km
+  upgrade.change.span == span
+    and cables.has(upgrade.change.cable)
+    and upgrade.change.cable.ohms_per_km < span.cable.ohms_per_km
     and @gives(pole, upgrade)
 }
 
@@ -225,13 +219,14 @@ pub fn choose(upgrades: [Upgrade]) -> Upgrade? {
   claim if result is some(best) {
     upgrades.has(best) and every other in upgrades {
       other.admitted.size < best.admitted.size
-        or (other.admitted.size == best.admitted.size and other.naira() >= best.naira())
+        or (other.admitted.size == best.admitted.size
+          and other.change.naira() >= best.change.naira())
     }
   }
 
   upgrades
     .filter(upgrade => not upgrade.admitted.is_empty())
-    .min_by(upgrade => (-upgrade.admitted.size, upgrade.naira()))
+    .min_by(upgrade => (-upgrade.admitted.size, upgrade.change.naira()))
 }
 
 // Goes down the list again, on a grid that has just been restrung.

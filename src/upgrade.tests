@@ -9,7 +9,7 @@ fn summary(sketch: Sketch) -> Text {
   village = sketch.village()
   upgrade = upgrade_for(village) else return "none"
   names = upgrade.admitted.map(decision => village.customers[decision.applicant].name)
-  "{village.wiring.pole_names[upgrade.span.pole]} {upgrade.cable.name}: {names.join(" ")}"
+  "{village.wiring.pole_names[upgrade.change.span.pole]} {upgrade.change.cable.name}: {names.join(" ")}"
 }
 
 test "the wire that carries both loads is the one to upgrade" {

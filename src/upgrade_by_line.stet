@@ -10,9 +10,11 @@ import ./network { Network }
 import ./rules { all_state_the_worst, approvals, one_more_decision }
 import ./upgrade { DecidedLine, Upgrade, are_approvals }
 import ./village { Connection, Village }
+import ./wiring { Change }
 
 pub spec fn upgraded(village: Village, upgrade: Upgrade) -> Network {
-  village.wiring.network.restrung(upgrade.span.pole, upgrade.cable.microohms(upgrade.span.metres))
+  Change { span, cable } = upgrade.change
+  village.wiring.network.restrung(span.pole, cable.microohms(span.metres))
 }
 
 // What the model leaves of one line's waiting list.
@@ -56,7 +58,8 @@ pub proof fn offer_states_the_worst(
   require phases_on(village, layout, line, connected) == decided_on(village, layout, line).phases
   claim all_state_the_worst(village, upgraded(village, upgrade), connected, upgrade.admitted)
 
-  (pole, microohms) = (upgrade.span.pole, upgrade.cable.microohms(upgrade.span.metres))
+  Change { span, cable } = upgrade.change
+  (pole, microohms) = (span.pole, cable.microohms(span.metres))
   restrung = layout.restrung(pole, microohms)
   restrung_line_splits(layout, village.wiring.network, pole, microohms)
   places_decide_members(village, layout, restrung, line, connected)

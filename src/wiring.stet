@@ -20,11 +20,20 @@ WireRow is csv.Csv
 // A wire in the operator's terms. `row` is its place in wires.csv, and it feeds `pole`.
 pub data Span { row: Size, pole: Size, metres: Metres, cable: Cable }
 
+// A wire, and the cable that it would be restrung with.
+pub data Change { span: Span, cable: Cable }
+
 // `spans` is in the order of wires.csv.
 pub data Wiring { network: Network, pole_names: List<Text>, spans: List<Span>, cables: List<Cable> }
 
 // Returns the resistance of a round trip. A thousandth of an ohm per km is a microohm per metre.
 pub fn Cable.microohms(self, metres: Metres) -> Int { 2 * @ohms_per_km.units * metres }
+
+pub fn Cable.naira(self, metres: Metres) -> Int { @naira_per_metre * metres }
+
+pub fn Change.microohms(self) -> Microohms { Microohms(@cable.microohms(@span.metres)) }
+
+pub fn Change.naira(self) -> Int { @cable.naira(@span.metres) }
 
 pub fn Wiring.read(cables_sheet: Sheet, wires_sheet: Sheet) -> Wiring {
   cables = read_cables(cables_sheet)
