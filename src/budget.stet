@@ -4,20 +4,19 @@ import ./line { split_into_lines }
 import ./plan { Plan }
 import ./restringing { Restringing, price_of }
 import ./village { Village }
-import ./wiring { Cable }
 
 pub type Budget = Int where 0 <= it <= 1_000_000_000_000, "has to be from 0 to 1,000,000,000,000"
 
-// A list with a draft for each line, and what the search makes of its price and its people.
-type Choice { drafts: List<Draft>, naira: Int = 0, people: Int = 0 }
+// A list with a draft for each line, and how many the search expects it to help.
+type Choice { drafts: List<Draft>, people: Int = 0 }
 
 pub fn restring_within(village: Village, plan: Plan, budget: Budget) -> Restringing {
   claim result.keeps_the_rules(village, plan) and price_of(result.changes) <= budget
 
   choice = choose(plan.carried_out(village), budget)
-  restringing = Restringing.of(village, plan, choice.cables(village))
+  restringing = Restringing.of(village, plan, choice.drafts.flat_map(draft => draft.listed()))
   people = restringing.admitted().size + restringing.lifted_count(village.supply)
-  if choice.naira != restringing.naira() or choice.people != people {
+  if choice.naira() != restringing.naira() or choice.people != people {
     panic("the search disagrees with a plan for the restrung wires")
   }
 
@@ -30,11 +29,11 @@ fn choose(village: Village, budget: Budget) -> Choice {
   empty = Choice { drafts: lines.map(line => Draft.new(village, line)) }
   finished = step_by_step(village, empty, budget)
   single = single_step(village, empty, budget, finished.people)
-  is_single_better = (-single.people, single.naira) < (-finished.people, finished.naira)
+  is_single_better = (-single.people, single.naira()) < (-finished.people, finished.naira())
   var choice = if is_single_better { single } else { finished }
 
   // Whether a wire is spare depends only on its own line, so the lines can go in any order.
-  for edit draft in choice.drafts { choice.naira -= draft.drop_spare_wires(village) }
+  for edit draft in choice.drafts { draft.drop_spare_wires(village) }
 
   choice
 }
@@ -78,16 +77,7 @@ fn single_step(village: Village, take choice: Choice, budget: Budget, fewest: In
 
 fn Choice.apply(edit self, village: Village, line: Size, step: Step) {
   @drafts[line].apply(village, step)
-  @naira += step.naira
   @people += step.people
 }
 
-// Returns the new cable, if any, for each of the village's spans.
-fn Choice.cables(self, village: Village) -> List<Cable?> {
-  var cables: List<Cable?> = List.filled(village.wiring.spans.size, none)
-  for draft in @drafts {
-    for entry in draft.entries { cables[entry.span.row] = entry.cable }
-  }
-
-  cables
-}
+fn Choice.naira(self) -> Int { @drafts.sum(draft => draft.naira()) }

@@ -1,5 +1,6 @@
 import ./model
 import ./samples { Sketch, any_budget, any_hamlet, any_street, with_wishes }
+import ./wiring { Change }
 
 // Returns the price, and then each wire's far pole and new cable.
 fn summary(sketch: Sketch, budget: Budget) -> Text {
@@ -24,9 +25,7 @@ test "a list has no spare wire, and helps just those whom its steps did" (size: 
   (village, budget) = (any_street(size), Budget(any_budget()))
   plan = Plan.of(village)
   list = restring_within(village, plan, budget)
-  var cables = model.empty_list(village).cables
-  for change in list.changes { cables[change.span.row] = change.cable }
-
+  cables = model.cables_of(village, list.changes)
   expect model.spare_wires(village, plan.decisions, cables) == []
   expect model.helped_by(village, plan.decisions, cables)
     == model.helped_by(village, plan.decisions, model.chosen(village, plan.decisions, budget))
@@ -40,8 +39,7 @@ test "the list helps at least as many as any one wire within the budget" (size: 
   for span in village.wiring.spans {
     for cable in village.wiring.cables.filter(cable => cable.ohms_per_km < span.cable.ohms_per_km) {
       if cable.naira_per_metre * span.metres > budget { continue }
-      var cables = model.empty_list(village).cables
-      cables[span.row] = cable
+      cables = model.cables_of(village, [Change { span, cable }])
       expect list.admitted().size + list.lifted_count(village.supply)
         >= model.helped_by(village, plan.decisions, cables).size
     }

@@ -7,7 +7,7 @@ import ./line { Line, LineSpan }
 import ./network { Microohms }
 import ./trial { Outcome, Saving, Trials }
 import ./village { Village }
-import ./wiring { Cable, Span }
+import ./wiring { Cable, Change, Span }
 
 // A cable for the stretch of `length` wires that ends with `far`. `cable` is a place in cables.csv.
 // `naira` and `people` are what it adds to the list's price and to those whom the list helps.
@@ -53,77 +53,93 @@ fn Aim.people_needed(self, step: Step, best: Step?) -> Int {
   people
 }
 
-// A wire, and its new cable if it has one.
-pub data Entry { span: Span, cable: Cable? = none }
-
-fn Entry.microohms(self) -> Int { (@cable else @span.cable).microohms(@span.metres) }
-
-// Returns the resistance that a cable would save, which is only above 0 if it's thicker.
-fn Entry.saving(self, cable: Cable) -> Int { @microohms() - cable.microohms(@span.metres) }
-
-fn Entry.naira(self) -> Int { (@cable?.naira_per_metre else 0) * @span.metres }
-
-fn Entry.added_naira(self, cable: Cable) -> Int { cable.naira_per_metre * @span.metres - @naira() }
-
-// The line's network has the list so far in place, and `entries[pole - 1]` feeds `pole`.
-pub type Draft { line: Line, pub readonly entries: List<Entry> }
+// `line` stays as it was built. `spans[pole - 1]` feeds `pole`, and `changes[pole - 1]` is what the
+// list does to that wire. The price and the restrung wires are worked out from those.
+pub type Draft { line: Line, spans: List<Span>, changes: List<Change?> }
 
 // The village has its approved applicants connected, here and below.
 pub fn Draft.new(village: Village, take line: Line) -> Draft {
-  wires = line.spans.sorted_by(wire => wire.pole)
-  Draft { line, entries: wires.map(wire => Entry { span: village.wiring.spans[wire.span] }) }
+  spans = line.spans.sorted_by(wire => wire.pole).map(wire => village.wiring.spans[wire.span])
+  Draft { line, changes: List.filled(spans.size, none), spans }
+}
+
+pub fn Draft.listed(self) -> List<Change> { @changes.filter_map(change => change) }
+
+pub fn Draft.naira(self) -> Int { @line.spans.sum(wire => @naira_at(wire.pole)) }
+
+// Returns what the list pays for the wire that feeds `pole`.
+fn Draft.naira_at(self, pole: Size) -> Int { @changes[pole - 1]?.naira() else 0 }
+
+fn Draft.added_naira(self, pole: Size, cable: Cable) -> Int {
+  cable.naira(@spans[pole - 1].metres) - @naira_at(pole)
+}
+
+// Returns the resistance that the list leaves in the wire that feeds `pole`.
+fn Draft.microohms_at(self, pole: Size) -> Microohms {
+  @changes[pole - 1]?.microohms() else @line.network.wires[pole].microohms
+}
+
+// Returns how much of that a cable would save, which is only above 0 if it's thicker.
+fn Draft.saving(self, pole: Size, cable: Cable) -> Int {
+  @microohms_at(pole) - cable.microohms(@spans[pole - 1].metres)
+}
+
+fn Draft.restrung_line(self) -> Line {
+  var line = copy @line
+  for pole in 1..line.network.pole_count() {
+    line.network.wires[pole].microohms = @microohms_at(pole)
+  }
+
+  line
 }
 
 pub fn Draft.apply(edit self, village: Village, step: Step) {
-  for Saving { pole, microohms } in @savings(village, step) {
-    @entries[pole - 1].cable = village.wiring.cables[step.cable]
-    @line.network.wires[pole].microohms -= microohms
-  }
-}
-
-// Leaves out the dearest spare wire until there's none, and returns the naira saved. A wire is
-// spare if just the same people are helped without it.
-pub fn Draft.drop_spare_wires(edit self, village: Village) -> Int {
-  var built = copy @line, listed = List<Saving>()
-  for LineSpan { pole, .. } in @line.spans {
-    entry = @entries[pole - 1]
-    if entry.cable is none { continue }
-    microohms = Microohms(entry.span.cable.microohms(entry.span.metres) - entry.microohms())
-    built.network.wires[pole].microohms += microohms
-    listed.push(Saving { pole, microohms })
+  expected_naira = @naira() + step.naira
+  for Saving { pole, .. } in @savings(village, step) {
+    @changes[pole - 1] = Change { span: @spans[pole - 1], cable: village.wiring.cables[step.cable] }
   }
 
-  if listed.is_empty() { return 0 }
-  listed.sort_by_int(saving => -@entries[saving.pole - 1].naira())
-
-  baseline = Baseline.new(village.loads, built)
-  var trials = Trials.new(baseline, village.supply.allowed_drop()), naira = 0, at = 0
-  left_out = trials.run(listed).left_out
-  while at < listed.size {
-    if trials.run(listed[..at] + listed[at + 1..]).left_out != left_out {
-      at += 1
-      continue
-    }
-
-    Saving { pole, microohms } = listed.remove(at)
-    naira += @entries[pole - 1].naira()
-    @entries[pole - 1].cable = none
-    @line.network.wires[pole].microohms += microohms
-
-    // People may be on other phases now, so a wire that was needed may be spare.
-    at = 0
-  }
-
-  naira
+  if @naira() != expected_naira { panic("a step costs what the search expected") }
 }
 
 fn Draft.savings(self, village: Village, step: Step) -> List<Saving> {
   var savings = List<Saving>(), pole = step.far.pole
   for _ in 0..step.length {
-    saving = @entries[pole - 1].saving(village.wiring.cables[step.cable])
+    saving = @saving(pole, village.wiring.cables[step.cable])
     if saving > 0 { savings.push(Saving { pole, microohms: Microohms(saving) }) }
     pole = @line.network.wires[pole].from
   }
 
   savings
+}
+
+// Leaves out the dearest spare wire until there's none. People may be on other phases after each,
+// so a wire that was needed is looked at again.
+pub fn Draft.drop_spare_wires(edit self, village: Village) {
+  var savings = @savings_dearest_first()
+  if savings.is_empty() { return }
+
+  baseline = Baseline.new(village.loads, @line)
+  var trials = Trials.new(baseline, village.supply.allowed_drop())
+  left_out = trials.run(savings).left_out
+  while find_spare(edit trials, savings, left_out) is some(at) {
+    @changes[savings.remove(at).pole - 1] = none
+  }
+}
+
+// Returns what each listed wire saves. Those with the same price are in the order of wires.csv.
+fn Draft.savings_dearest_first(self) -> List<Saving> {
+  listed = @line.spans.map(wire => wire.pole).filter(pole => @changes[pole - 1] is not none)
+  listed.sorted_by(pole => -@naira_at(pole)).map(pole => {
+    Saving { pole, microohms: Microohms(@line.network.wires[pole].microohms - @microohms_at(pole)) }
+  })
+}
+
+// Finds the first saving without which just the same people are left out.
+fn find_spare(edit trials: Trials, savings: [Saving], left_out: [Size]) -> Size? {
+  for at in 0..savings.size {
+    if trials.run(savings[..at] + savings[at + 1..]).left_out == left_out { return at }
+  }
+
+  none
 }

@@ -79,7 +79,8 @@ test "the best step beyond a board is that of a whole trial for every step" (siz
   var draft = copy drafts_of(village)[1]
   for _ in 0..3 {
     (aim, naira_left) = (sim.one_of(Aim.all), any_budget())
-    baseline = Baseline.new(village.loads, draft.line)
+    restrung = draft.restrung_line()
+    baseline = Baseline.new(village.loads, restrung)
     var trials = Trials.new(baseline, village.supply.allowed_drop())
     needy = trials.run([]).left_out.size
     steps: List<Step?> = draft.steps(village, naira_left).map(step => {

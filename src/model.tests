@@ -159,6 +159,14 @@ pub fn empty_list(village: Village) -> Candidate {
   Candidate { cables: List.filled(village.wiring.spans.size, none) }
 }
 
+// Puts a list in the model's own form, which has the new cable, if any, for each span.
+pub fn cables_of(village: Village, changes: [Change]) -> List<Cable?> {
+  var cables = empty_list(village).cables
+  for change in changes { cables[change.span.row] = change.cable }
+
+  cables
+}
+
 // Lists who is admitted, and then who is lifted.
 pub fn helped_by(village: Village, first: [Decision], cables: [Cable?]) -> List<Size> {
   allowed = (village.supply.source.units - village.supply.minimum.units) * 10_000_000

@@ -12,7 +12,7 @@ import ./rules {
 }
 import ./supply { Supply }
 import ./village { Connection, Village }
-import ./wiring { Cable, Change, Span }
+import ./wiring { Change, Span }
 
 pub data Restringing {
   changes: List<Change>,
@@ -20,11 +20,11 @@ pub data Restringing {
   were_low: List<Dip>,        // the new worst hour of each customer who was too low
 }
 
-// `cables` has the new cable, if any, for each of the village's spans.
-pub fn Restringing.of(village: Village, plan: Plan, cables: [Cable?]) -> Restringing {
+// `chosen` may be in any order.
+pub fn Restringing.of(village: Village, plan: Plan, chosen: [Change]) -> Restringing {
   claim result.keeps_the_rules(village, plan)
 
-  changes = changes_of(village.wiring.spans, cables)
+  changes = in_file_order(chosen, village.wiring.spans)
 
   // This is the village once the work is done. It has no cables to buy, so no upgrade is tried.
   var later = plan.carried_out(village)
@@ -53,13 +53,14 @@ pub fn Restringing.lifted_count(self, supply: Supply) -> Size {
   @were_low.count(dip => dip.drop <= supply.allowed_drop())
 }
 
-fn changes_of(spans: [Span], cables: [Cable?]) -> List<Change> {
+fn in_file_order(chosen: [Change], spans: [Span]) -> List<Change> {
   require every row, span in spans { span.row == row }
   claim are_listed_once(result, spans)
 
+  by_row = Map.of(chosen, change => (change.span.row, change))
   var changes = List<Change>()
   for row, span in spans {
-    if cables[row] is some(cable) { changes.push(Change { span, cable }) }
+    if by_row.get(row) is some(change) { changes.push(Change { ..change, span }) }
   }
 
   changes

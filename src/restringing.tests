@@ -1,10 +1,10 @@
 import ./model
-import ./samples { Sketch, any_cables, any_village, volt }
+import ./samples { Sketch, any_changes, any_village, volt }
 
 // Gives the thick cable to both wires on the way to the far pole.
 fn with_thick_route(village: Village) -> Restringing {
-  thick = village.wiring.cables[1]
-  Restringing.of(village, Plan.of(village), [thick, thick, none])
+  changes = village.wiring.spans[..2].map(span => Change { span, cable: village.wiring.cables[1] })
+  Restringing.of(village, Plan.of(village), changes)
 }
 
 test "someone who was too low is shown with the admitted connected, and may have just the minimum" {
@@ -32,6 +32,7 @@ test "an approval stands, even if it's in the way of someone ahead" {
 
 test "a list does what it does in the model" (size: u8) {
   village = any_village(size)
-  (plan, cables) = (Plan.of(village), any_cables(village))
-  expect Restringing.of(village, plan, cables) == model.restringing(village, plan.decisions, cables)
+  (plan, changes) = (Plan.of(village), any_changes(village))
+  expect Restringing.of(village, plan, changes)
+    == model.restringing(village, plan.decisions, model.cables_of(village, changes))
 }

@@ -7,7 +7,7 @@ import ./scale { Scale }
 import ./sheet { Sheet }
 import ./supply { Supply }
 import ./village { Sheets, Village }
-import ./wiring { Cable }
+import ./wiring { Change }
 
 pub const volt = 1_000_000_000  // in nanovolts, as drops are
 
@@ -153,10 +153,10 @@ pub fn any_sketch(size: u8) -> Sketch {
 pub fn any_village(size: u8) -> Village { any_sketch(size).village() }
 
 // Draws a thicker cable for some of a village's spans.
-pub fn any_cables(village: Village) -> List<Cable?> {
-  village.wiring.spans.map(span => {
+pub fn any_changes(village: Village) -> List<Change> {
+  village.wiring.spans.filter_map(span => {
     cable = sim.one_of(village.wiring.cables)
-    if cable.ohms_per_km < span.cable.ohms_per_km { cable } else { none }
+    if cable.ohms_per_km < span.cable.ohms_per_km { Change { span, cable } } else { none }
   })
 }
 

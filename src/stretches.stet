@@ -7,16 +7,16 @@ part of draft
 fn Draft.steps_from(self, village: Village, near: Size, cable: Size) -> List<Step> {
   var steps = List<Step>(), stretches = List<(Size, Int)>()
   new_cable = village.wiring.cables[cable]
-  if @entries[near - 1].saving(new_cable) <= 0 { return steps }
+  if @saving(near, new_cable) <= 0 { return steps }
 
   for pole in near..@line.network.pole_count() {
-    (from, entry) = (@line.network.wires[pole].from, @entries[pole - 1])
+    from = @line.network.wires[pole].from
     if from < near < pole { break }
     var (length, naira) = if pole == near { (0, 0) } else { stretches[from - near] }
     length += 1
-    if entry.saving(new_cable) > 0 {
-      naira += entry.added_naira(new_cable)
-      steps.push(Step { far: LineSpan { span: entry.span.row, pole }, length, cable, naira })
+    if @saving(pole, new_cable) > 0 {
+      naira += @added_naira(pole, new_cable)
+      steps.push(Step { far: LineSpan { span: @spans[pole - 1].row, pole }, length, cable, naira })
     }
 
     stretches.push((length, naira))
@@ -27,11 +27,9 @@ fn Draft.steps_from(self, village: Village, near: Size, cable: Size) -> List<Ste
 
 // If each wire is too dear by itself, so is every stretch.
 fn Draft.has_step_within(self, village: Village, naira_left: Int) -> Bool {
-  @entries.any(entry => {
-    village.wiring.cables.any(
-      cable => entry.saving(cable) > 0 and entry.added_naira(cable) <= naira_left
-    )
-  })
+  @line.spans.any(wire => village.wiring.cables.any(cable => {
+    @saving(wire.pole, cable) > 0 and @added_naira(wire.pole, cable) <= naira_left
+  }))
 }
 
 // Returns the best step that adds at most `naira_left`, unless none helps anyone else. It doesn't
@@ -44,7 +42,8 @@ pub fn Draft.best_step(
   fewest: Int = 1,
 ) -> Step? {
   if not @has_step_within(village, naira_left) { return none }
-  baseline = Baseline.new(village.loads, @line)
+  restrung = @restrung_line()
+  baseline = Baseline.new(village.loads, restrung)
   var trials = Trials.new(baseline, village.supply.allowed_drop())
   search = StepSearch { village, draft: self, baseline, naira_left, aim, unchanged: trials.run([]) }
   if search.unchanged.left_out.size < fewest { return none }
@@ -57,7 +56,7 @@ pub fn Draft.best_step(
 
   // Single wires go first, so that every core has their best to rule out dearer steps with.
   var best: Step? = none
-  for count in [1, @entries.size] {
+  for count in [1, @spans.size] {
     found = parallel.map(starts, ((near, cable)) => {
       search.best_of(@steps_from(village, near, cable).first_items(count), best)
     })
@@ -94,7 +93,7 @@ fn StepSearch.best_of(self, steps: [Step], take best: Step?) -> Step? {
 
     outcomes.truncate(savings.size + 1)
     var outcome = outcomes[savings.size]
-    saved = @draft.entries[pole - 1].saving(@village.wiring.cables[step.cable])
+    saved = @draft.saving(pole, @village.wiring.cables[step.cable])
     savings.push(Saving { pole, microohms: Microohms(saved) })
 
     could_differ = outcome.depends_on(@baseline, savings[outcome.saving_count].pole)

@@ -2,13 +2,13 @@ import sim
 import ./line { Line, split_into_lines }
 import ./plan { Plan }
 import ./restringing { Restringing }
-import ./samples { Sketch, any_board, any_cables, any_peaks, any_sketch, any_village }
+import ./samples { Sketch, any_board, any_changes, any_peaks, any_sketch, any_village }
 import ./village { Village }
-import ./wiring { Cable }
+import ./wiring { Change }
 
-fn savings_on(village: Village, line: Line, cables: [Cable?]) -> List<Saving> {
+fn savings_on(line: Line, changes: [Change]) -> List<Saving> {
   line.spans.filter_map(wire => {
-    (span, cable) = (village.wiring.spans[wire.span], try cables[wire.span])
+    Change { span, cable } = try changes.first_where(change => change.span.row == wire.span)
     saved = span.cable.microohms(span.metres) - cable.microohms(span.metres)
     Saving { pole: wire.pole, microohms: Microohms(saved) }
   })
@@ -17,18 +17,18 @@ fn savings_on(village: Village, line: Line, cables: [Cable?]) -> List<Saving> {
 // Tries several lists in a row, since a trial keeps things from the one before.
 fn expect_true_counts(village: Village) {
   plan = Plan.of(village)
-  lists = List.filled_by(4, _ => any_cables(village))
+  lists = List.filled_by(4, _ => any_changes(village))
   var counts = List.filled(lists.size, 0)
   for line in split_into_lines(plan.carried_out(village)) {
     baseline = Baseline.new(village.loads, line)
     var trials = Trials.new(baseline, village.supply.allowed_drop())
-    for at, cables in lists {
-      counts[at] += trials.run(savings_on(village, line, cables)).left_out.size
+    for at, changes in lists {
+      counts[at] += trials.run(savings_on(line, changes)).left_out.size
     }
   }
 
-  expect counts == lists.map(cables => {
-    outcome = Restringing.of(village, plan, cables)
+  expect counts == lists.map(changes => {
+    outcome = Restringing.of(village, plan, changes)
     refused = outcome.decisions.size - outcome.admitted().size
     refused + outcome.were_low.size - outcome.lifted_count(village.supply)
   })
@@ -57,7 +57,7 @@ test "a trial that starts from another's outcome decides as a fresh one does" (s
     baseline = Baseline.new(village.loads, line)
     var trials = Trials.new(baseline, village.supply.allowed_drop()), savings = List<Saving>()
     var earlier = trials.run([])
-    for saving in savings_on(village, line, any_cables(village)) {
+    for saving in savings_on(line, any_changes(village)) {
       savings.push(saving)
       fresh = trials.run(savings)
       if not earlier.depends_on(baseline, saving.pole) { expect_to_begin(fresh, earlier) }
