@@ -41,6 +41,15 @@ fn Outcome.undecided(baseline: Baseline, allowed_drop: Int) -> Outcome {
   Outcome { low, rulings }
 }
 
+inline fn Outcome.collect_bottlenecks(edit self, waiting: [Member]) {
+  for low in @low { @bottlenecks.add(low.spot.pole) }
+  for place, ruling in @rulings[..@decided] {
+    for index, spot in ruling.spots {
+      if ruling.rests_on(waiting[place], Phase.all[index]) { @bottlenecks.add(spot.pole) }
+    }
+  }
+}
+
 // Says whether a decision could change if the wire that feeds `pole`, or any beyond it, were
 // restrung.
 pub fn Outcome.depends_on(self, baseline: Baseline, pole: Size) -> Bool {

@@ -66,38 +66,51 @@ pub simd fn Trials.rerun(edit self, earlier: Outcome, savings: [Saving], enough:
   @tips = @trial.baseline.tips
   more = savings[earlier.saving_count..]
   var outcome = Outcome { saving_count: savings.size, low: [], rulings: copy earlier.rulings }
+  @recheck_low(earlier, more, edit outcome)
+  @decide_applicants(earlier.decided, more, enough, edit outcome)
+  outcome.collect_bottlenecks(@trial.baseline.line.waiting)
+  outcome
+}
+
+// Adds those who are still too low. `more` has the savings that the earlier trial lacked, here and
+// below.
+inline fn Trials.recheck_low(edit self, earlier: Outcome, more: [Saving], edit outcome: Outcome) {
   for low in earlier.low {
     // A spot that is only a guess has no bottleneck.
     is_known = earlier.bottlenecks.has(low.spot.pole) and not @trial.lowers(more, low.spot)
     spot = if is_known { low.spot } else { @still_low_at(low) else continue }
     outcome.low.push(Low { ..low, spot })
     outcome.left_out.push(low.customer)
-    outcome.bottlenecks.add(spot.pole)
   }
+}
 
-  var known = earlier.decided
+// Goes down the waiting list, and brings the earlier trial's rulings up to date. The first `known`
+// of them stand, unless a new saving lowers a drop that they rest on.
+inline fn Trials.decide_applicants(
+  edit self,
+  take known: Size,
+  more: [Saving],
+  enough: Size,
+  edit outcome: Outcome,
+) {
   for place, applicant in @trial.baseline.line.waiting {
     if outcome.left_out.size >= enough { break }
     edit ruling = outcome.rulings[place]
     if place >= known or @trial.unsettles(more, applicant, ruling) {
       phase = @best_phase(applicant, edit ruling.spots)
+
+      // Every later ruling was made with this one as it was, so none of them is known any more.
       if phase != ruling.phase { known = 0 }
       ruling.phase = phase
     }
 
     outcome.decided += 1
-    for index, spot in ruling.spots {
-      if ruling.rests_on(applicant, Phase.all[index]) { outcome.bottlenecks.add(spot.pole) }
-    }
-
     if ruling.phase is some(phase) {
       @connect(applicant, phase)
     } else {
       outcome.left_out.push(applicant.customer)
     }
   }
-
-  outcome
 }
 
 inline fn Trial.lowers(self, savings: [Saving], spot: Spot) -> Bool {
