@@ -17,7 +17,7 @@ fn combine(village: Village, layout: Layout, lines: ProofOnly<List<Line>>, plans
   claim result.states_the_worst(village) and follow_the_model(village, layout, result.decisions)
   claim is_best_upgrade(village, layout, result.upgrade)
 
-  decisions = in_waiting_order(village, layout, lines, plans)
+  decisions = in_waiting_order(village, layout, lines, plans.map(plan => plan.decisions))
   best = best_of_all(village, proof_only(layout), lines, plans)
   spec connected = village.connected + approvals(decisions)
   prove every index in 0..lines.size {
@@ -95,9 +95,14 @@ fn in_waiting_order(
   village: Village,
   layout: Layout,
   lines: ProofOnly<List<Line>>,
-  plans: [Plan],
+  on_lines: [List<Decision>],
 ) -> List<Decision> {
-  proved require are_for_lines(plans, village, layout, lines)
+  proved require layout.splits(village.wiring.network)
+  proved require lines.size == layout.lines.size, on_lines.size == lines.size
+  proved require every index, line in lines {
+    line.is_of(village, layout, index) and are_decisions_for(on_lines[index], village, line)
+  }
+
   claim result.map(decision => decision.applicant) == village.waiting
   claim all_state_the_worst(village, village.wiring.network, village.connected, result)
   claim follow_the_model(village, layout, result)
@@ -106,7 +111,7 @@ fn in_waiting_order(
       == after_turns(village, line, line.waiting)
   }
 
-  var decisions = List<Decision>(), taken = List.filled(plans.size, 0)
+  var decisions = List<Decision>(), taken = List.filled(on_lines.size, 0)
   for at, applicant in village.waiting {
     invariant decisions.map(decision => decision.applicant) == village.waiting[..at]
     invariant all_state_the_worst(village, village.wiring.network, village.connected, decisions)
@@ -119,7 +124,7 @@ fn in_waiting_order(
     }
 
     (index, _) = locate(village, layout, applicant)
-    next = plans[index].decisions[taken[index]]
+    next = on_lines[index][taken[index]]
     spec connected = village.connected + approvals(decisions)
     spec member = member_of(village, layout, applicant)
     proof waiting_keeps_order(village, layout, index, village.waiting, at + 1)

@@ -143,6 +143,24 @@ pub fn Plan.of(village: Village) -> Plan {
   plan
 }
 
+// Returns the decisions that a plan would have, audited in the same way.
+pub fn decide_waiting(village: Village) -> List<Decision> {
+  claim harms_nobody(village, village.wiring.network, village.connected, approvals(result))
+  claim are_truthful(village, village.wiring.network, village.connected, result)
+  claim all_state_the_worst(village, village.wiring.network, village.connected, result)
+  claim result.map(decision => decision.applicant) == village.waiting
+
+  layout = Layout.of(village.wiring.network)
+  lines = lines_of(village, layout)
+  on_lines = parallel.map(lines, line => decide_line(village, line))
+  decisions = in_waiting_order(village, layout, proof_only(lines), on_lines)
+  if not is_sound(village, village.wiring.network, village.connected, decisions) {
+    panic("the plan disagrees with a walk along the wires")
+  }
+
+  decisions
+}
+
 // Returns the village with the approved applicants connected, and the refused still waiting.
 pub fn Plan.carried_out(self, village: Village) -> Village {
   refused = @decisions.filter(decision => decision.verdict is :refused(_))
@@ -168,15 +186,27 @@ spec fn Plan.is_for(self, village: Village, line: Line) -> Bool {
     } else {
       true
     })
-    and @decisions.size == line.waiting.size
-    and every place, decision in @decisions {
-      decision.applicant == line.waiting[place].customer
-        and decision.verdict.follows(
-          terms,
-          terms.after(start, line.waiting[..place]),
-          line.waiting[place],
-        )
-    }
+    and are_decisions_for(@decisions, village, line)
+}
+
+// Says whether these are the model's decisions for a line's waiting list.
+spec fn are_decisions_for(decisions: [Decision], village: Village, line: Line) -> Bool {
+  (terms, start) = (terms_of(village, line.network), phases_of(line.connected))
+  decisions.size == line.waiting.size and every place, decision in decisions {
+    decision.applicant == line.waiting[place].customer
+      and decision.verdict.follows(
+        terms,
+        terms.after(start, line.waiting[..place]),
+        line.waiting[place],
+      )
+  }
+}
+
+fn decide_line(village: Village, line: Line) -> List<Decision> {
+  claim are_decisions_for(result, village, line)
+
+  var grid = Grid.new(village, line)
+  admit(edit grid, village, line.waiting).0
 }
 
 fn plan_line(village: Village, line: Line) -> Plan {

@@ -5,7 +5,7 @@ import ./admission { Decision, approved_connections }
 import ./circuit { is_no_thinner, thicker_wires_lose_less }
 import ./grid { Dip }
 import ./network { Microohms, Network }
-import ./plan { Plan }
+import ./plan { Plan, decide_waiting }
 import ./rules {
   all_state_the_worst, approvals, are_truthful, draws_on, drop_of, harms_nobody, is_truthful,
   pole_of, states_the_worst,
@@ -26,11 +26,10 @@ pub fn Restringing.of(village: Village, plan: Plan, chosen: [Change]) -> Restrin
 
   changes = in_file_order(chosen, village.wiring.spans)
 
-  // This is the village once the work is done. It has no cables to buy, so no upgrade is tried.
+  // This is the village once the work is done.
   var later = plan.carried_out(village)
   later.wiring.network = restring(village.wiring.network, changes)
-  later.wiring.cables = []
-  decisions = Plan.of(later).decisions
+  decisions = decide_waiting(later)
   proof rules_carry_over(later, village, decisions)
   proof nobody_loses(village, later.wiring.network, later.connected, approvals(decisions))
 
