@@ -1,9 +1,8 @@
 // Finds the customers on a line who are too low before anyone is added.
-import ./by_line { line_gives_drop, line_of, member_of, phases_on }
+import ./by_line { line_gives_every_hour, line_of, member_of, phases_on }
 import ./grid { Dip, Grid, is_worst_of }
 import ./layout { Layout }
 import ./line { Line, Member }
-import ./line_drops { drop_in }
 import ./line_model { phases_of }
 import ./rules { drop_of, is_lowest }
 import ./village { Connection, Phase, Village }
@@ -103,15 +102,5 @@ proof fn worst_on_line_is_lowest(village: Village, layout: Layout, one: Connecti
 
   claim is_lowest(village, one, found)
 
-  prove every hour, slot in village.loads.slots {
-    drop_of(village, village.wiring.network, village.connected, one, hour) == drop_in(
-      layout.lines[index],
-      members,
-      village.loads.blocks[slot.block],
-      slot.lane,
-      member.pole,
-    )
-  } by {
-    line_gives_drop(village, village.wiring.network, layout, village.connected, one, hour)
-  }
+  line_gives_every_hour(village, layout, one)
 }

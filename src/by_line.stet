@@ -255,3 +255,22 @@ pub proof fn line_has_the_worst(
     }
   }
 }
+
+// A connection's drop in each hour is the one that its line gives.
+pub proof fn line_gives_every_hour(village: Village, layout: Layout, one: Connection) {
+  spec index = line_of(village, layout, one.customer)
+
+  require layout.splits(village.wiring.network)
+
+  claim every hour, slot in village.loads.slots {
+    drop_of(village, village.wiring.network, village.connected, one, hour) == drop_in(
+      layout.lines[index],
+      phases_on(village, layout, index, village.connected).on(one.phase),
+      village.loads.blocks[slot.block],
+      slot.lane,
+      member_of(village, layout, one.customer).pole,
+    )
+  } by {
+    line_gives_drop(village, village.wiring.network, layout, village.connected, one, hour)
+  }
+}

@@ -8,11 +8,12 @@ import ./network { Microohms, Network }
 import ./plan { Plan, decide_waiting }
 import ./rules {
   all_state_the_worst, approvals, are_truthful, draws_on, drop_of, harms_nobody, is_truthful,
-  pole_of, states_the_worst,
+  is_worst_hour, pole_of, states_the_worst,
 }
 import ./supply { Supply }
 import ./village { Connection, Village }
 import ./wiring { Change, Span }
+import ./worst_hours { worst_hours }
 
 pub data Restringing {
   changes: List<Change>,
@@ -35,7 +36,8 @@ pub fn Restringing.of(village: Village, plan: Plan, chosen: [Change]) -> Restrin
 
   later.connected.append(approved_connections(decisions))
   proof drops_carry_over(later, village, later.connected)
-  Restringing { changes, decisions, were_low: worst_hours(later, plan.already_low) }
+  were_low = worst_hours(later, plan.already_low.map(dip => dip.customer))
+  Restringing { changes, decisions, were_low }
 }
 
 pub fn Restringing.naira(self) -> Int {
@@ -76,18 +78,4 @@ fn restring(built: Network, changes: [Change]) -> Network {
   }
 
   network
-}
-
-// Returns the worst hour in this village of each customer whom `earlier` names.
-fn worst_hours(village: Village, earlier: [Dip]) -> List<Dip> {
-  claim are_worst_hours(result, earlier, village, village.wiring.network, village.connected)
-
-  // If no drop is allowed, a plan lists the worst hour of everyone who has one.
-  supply = Supply { ..village.supply, minimum: village.supply.source }
-  strict = Village { ..village, supply, waiting: [] }
-  worst = Plan.of(strict).already_low
-  proof drops_carry_over(strict, village, village.connected)
-  earlier.map(low => {
-    worst.first_where(dip => dip.customer == low.customer) else panic("no cable is without loss")
-  })
 }

@@ -73,13 +73,7 @@ spec fn are_worst_hours(
   everyone: [Connection],
 ) -> Bool {
   dips.size == earlier.size and every at, dip in dips {
-    dip.customer == earlier[at].customer and dip.hour < village.hours.size and any one in everyone {
-      one.customer == dip.customer
-        and dip.drop == drop_of(village, network, everyone, one, dip.hour)
-        and every hour in 0..village.hours.size {
-          drop_of(village, network, everyone, one, hour) <= dip.drop
-        }
-    }
+    dip.customer == earlier[at].customer and is_worst_hour(village, network, everyone, dip)
   }
 }
 

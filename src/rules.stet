@@ -147,6 +147,22 @@ pub spec fn lists_the_low(village: Village, dips: [Dip]) -> Bool {
     }
 }
 
+// Says whether a dip has its customer's largest drop, and an hour that has it.
+pub spec fn is_worst_hour(
+  village: Village,
+  network: Network,
+  everyone: [Connection],
+  dip: Dip,
+) -> Bool {
+  dip.hour < village.hours.size and any one in everyone {
+    one.customer == dip.customer
+      and dip.drop == drop_of(village, network, everyone, one, dip.hour)
+      and every hour in 0..village.hours.size {
+        drop_of(village, network, everyone, one, hour) <= dip.drop
+      }
+  }
+}
+
 // A truthful refusal means that the applicant would harm someone on every phase.
 pub proof fn no_refusal_is_needless(
   village: Village,
