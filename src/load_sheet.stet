@@ -13,8 +13,8 @@ pub const too_much_current = "the loads come to more than 2,000,000 amps"
 pub fn LoadSheet.read(supply: Supply, sheet: Sheet) -> LoadSheet {
   var (reader, names) = read_heading(sheet)
   var hours = Set<Text>(), rows = List<List<u32>>()
-  while sheet.advance(edit reader) {
-    (line, cells) = (reader.parser.line, reader.parser.row[..])
+  while reader.advance() {
+    (line, cells) = (reader.line(), reader.cells())
     hour = Name.read(cells[0])
       else fail sheet.mistake(line, "hour: can't be blank or have control characters")
     if hours.has(hour.value) { fail sheet.mistake(line, "the hour {hour} is listed twice") }
@@ -40,15 +40,15 @@ pub fn LoadSheet.read(supply: Supply, sheet: Sheet) -> LoadSheet {
 // Returns a reader that's past the heading, and the profiles' names.
 pub fn read_heading(sheet: Sheet) -> (Reader, List<Text>) {
   reader = sheet.reader()
-  if reader.parser.names.first() != "hour" {
+  if reader.columns().first() != "hour" {
     fail sheet.mistake(none, "the first column has to be hour")
   }
 
-  if reader.parser.names.any(name => Name.read(name) is none) {
+  if reader.columns().any(name => Name.read(name) is none) {
     fail sheet.mistake(none, "a heading can't be blank or have control characters")
   }
 
-  names = copy reader.parser.names[1..]
+  names = copy reader.columns()[1..]
   (reader, names)
 }
 
