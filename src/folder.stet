@@ -1,13 +1,11 @@
 // Reads a village from its folder of CSV files.
 import io
-import parallel
 import ./layout { Layout }
 import ./load_file { Numbering, read_load_file }
 import ./loads
-import ./network { max_total_milliamps }
 import ./sheet { Sheet }
 import ./supply { Supply }
-import ./village { Roster, Sheets, Village }
+import ./village { PeakTotal, Roster, Sheets, Village }
 import ./wiring { Wiring }
 
 pub fn read_village(supply: Supply, folder: Path) -> Village {
@@ -31,18 +29,19 @@ fn read_quickly(supply: Supply, folder: Path) -> Village? {
   customers = try readable_sheet(folder, "customers.csv")
   waiting = try readable_sheet(folder, "waiting.csv")
   (table, roster) = try read_load_file(supply, "{folder}/loads.csv", names => {
-    // The peaks aren't known yet, so their total is checked below.
-    peaks = List.filled(names.size, network.Milliamps(0))
-    read = Roster.read(Wiring.read(cables, wires), names, peaks, customers, waiting) catch _ {
+    // This runs before the loads are read, so the customers' peaks are added up afterward.
+    read = Roster.read(Wiring.read(cables, wires), names, customers, waiting, _ => {}) catch _ {
       return none
     }
 
     number_by_line(read, names.size)
   })
 
-  peaks = parallel.filled_by(table.names.size, profile => table.loads.peak(profile))
-  total = roster.customers.sum(customer => Int(peaks[customer.profile]))
-  if total > max_total_milliamps { return none }
+  var total = PeakTotal.new(table)
+  for customer in roster.customers {
+    total.add(customer) catch _ { return none }
+  }
+
   Village.of(supply, roster, table)
 }
 

@@ -145,6 +145,15 @@ test "the total current still has its limit" {
   expect failure().contains("waiting.csv, line 2: the loads come to more than 2,000,000 amps")
 }
 
+test "too much current is reported before a mistake on a later line" {
+  save(Sketch {
+    loads: "hour,city\nnoon,400000000\n",
+    customers: "Lagos,far,A,city\nKano,far,B,city\nAda,moon,C,city\n",
+  })
+
+  expect failure() == "customers.csv, line 3: the loads come to more than 2,000,000 amps"
+}
+
 test "of two things that are wrong, the one in the earlier file is reported" {
   save(Sketch { loads: "hour,home\nnoon,x\n", waiting: "Ada,moon,home\n" })
   expect failure().contains("loads.csv, line 2")

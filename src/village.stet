@@ -1,5 +1,6 @@
 // All that's known about a village: its wires, its customers, its waiting list and their loads.
 import csv
+import parallel
 import unicode
 import ./load_sheet { LoadSheet, too_much_current }
 import ./loads { Loads }
@@ -67,8 +68,11 @@ pub fn Village.draws(self, connections: [Connection], phase: Phase, hour: Size) 
 pub fn Village.read(supply: Supply, sheets: Sheets) -> Village {
   wiring = Wiring.read(sheets.cables, sheets.wires)
   table = LoadSheet.read(supply, sheets.loads)
-  peaks = List.filled_by(table.names.size, profile => table.loads.peak(profile))
-  roster = Roster.read(wiring, table.names, peaks, sheets.customers, sheets.waiting)
+  var total = PeakTotal.new(table)
+  roster = Roster.read(wiring, table.names, sheets.customers, sheets.waiting, customer => {
+    total.add(customer)
+  })
+
   Village.of(supply, roster, table)
 }
 
@@ -78,22 +82,22 @@ pub fn Village.of(supply: Supply, take roster: Roster, take table: LoadSheet) ->
   Village { supply, wiring, hours, loads, customers, connected, waiting }
 }
 
-// `profile_names` and `peaks` have an item for each profile.
+// `check` sees each customer as they're read, so that the mistake that's reported is the first.
 pub fn Roster.read(
   take wiring: Wiring,
   profile_names: [Text],
-  peaks: [Milliamps],
   customers_sheet: Sheet,
   waiting_sheet: Sheet,
+  check: fn(Customer) fails BadCustomer,
 ) -> Roster {
-  var roll = Roll.new(wiring, profile_names, peaks)
+  var roll = Roll.new(wiring, profile_names)
   var connected = List<Connection>(), waiting = List<Size>()
 
   for row in customers_sheet.rows<CustomerRow>() {
     CustomerRow { name, pole, phase: letter, load } = row.cells
     phase =
       Phase.read(letter) else fail customers_sheet.mistake(row.line, "phase: has to be A, B or C")
-    customer = roll.add(name.value, pole.value, load.value) catch e {
+    customer = roll.add(name.value, pole.value, load.value, none, check) catch e {
       fail customers_sheet.mistake(row.line, e.message)
     }
 
@@ -107,7 +111,7 @@ pub fn Roster.read(
       fail waiting_sheet.mistake(row.line, "wanted_phase: has to be A, B, C or blank")
     }
 
-    customer = roll.add(name.value, pole.value, load.value, wanted) catch e {
+    customer = roll.add(name.value, pole.value, load.value, wanted, check) catch e {
       fail waiting_sheet.mistake(row.line, e.message)
     }
 
@@ -121,16 +125,14 @@ pub fn Roster.read(
 type Roll {
   poles: Map<Text, Size>,
   profiles: Map<Text, Size>,
-  peaks: List<Milliamps>,  // of each profile
   customers: List<Customer> = [],
   names: Set<Text> = Set(),
-  total_milliamps: Int = 0,
 }
 
-type BadCustomer { message: Text }
+pub type BadCustomer { message: Text }
 
-fn Roll.new(wiring: Wiring, profile_names: [Text], peaks: [Milliamps]) -> Roll {
-  var roll = Roll { poles: Map(), profiles: Map(), peaks }
+fn Roll.new(wiring: Wiring, profile_names: [Text]) -> Roll {
+  var roll = Roll { poles: Map(), profiles: Map() }
   for pole, name in wiring.pole_names { roll.poles[name] = pole }
   for profile, name in profile_names { roll.profiles[name] = profile }
 
@@ -138,14 +140,33 @@ fn Roll.new(wiring: Wiring, profile_names: [Text], peaks: [Milliamps]) -> Roll {
 }
 
 // Returns the new customer's index.
-fn Roll.add(edit self, name: Str, pole_name: Str, load: Str, wanted: Phase? = none) -> Size {
+fn Roll.add(
+  edit self,
+  name: Str,
+  pole_name: Str,
+  load: Str,
+  wanted: Phase?,
+  check: fn(Customer) fails BadCustomer,
+) -> Size {
   pole = @poles.get(pole_name) else fail BadCustomer { message: "no wire goes to {pole_name}" }
   profile = @profiles.get(load) else fail BadCustomer { message: "there's no load called {load}" }
   if @names.has(name) { fail BadCustomer { message: "{name} is listed twice" } }
-  @total_milliamps += @peaks[profile]
-  if @total_milliamps > max_total_milliamps { fail BadCustomer { message: too_much_current } }
+  customer = Customer { name, pole, profile, wanted }
+  check(customer)
 
   @names.add(name)
-  @customers.push(Customer { name, pole, profile, wanted })
+  @customers.push(customer)
   @customers.size - 1
+}
+
+// Adds up customers' peak currents, and fails once they pass the limit. `peaks` has each profile's.
+pub type PeakTotal { peaks: List<Milliamps>, milliamps: Int = 0 }
+
+pub fn PeakTotal.new(table: LoadSheet) -> PeakTotal {
+  PeakTotal { peaks: parallel.filled_by(table.names.size, profile => table.loads.peak(profile)) }
+}
+
+pub fn PeakTotal.add(edit self, customer: Customer) {
+  @milliamps += @peaks[customer.profile]
+  if @milliamps > max_total_milliamps { fail BadCustomer { message: too_much_current } }
 }
