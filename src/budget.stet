@@ -55,17 +55,31 @@ fn Offer.stands(self, naira_left: Int) -> Bool {
 fn step_by_step(village: Village, take choice: Choice, budget: Budget) -> Choice {
   var offers = choice.drafts.map(draft => Offer.of(draft, village, budget))
   var naira_left: Int = budget
-  while Aim.least_per_person.find_best(offers.map(offer => offer.step)) is some((changed, step)) {
-    choice.apply(village, changed, step)
+  while best_offer(edit offers, village, choice.drafts, naira_left) is some((line, step)) {
+    choice.apply(village, line, step)
     naira_left -= step.naira
-    for line, edit offer in offers {
-      if line == changed or not offer.stands(naira_left) {
-        offer = Offer.of(choice.drafts[line], village, naira_left)
-      }
-    }
+    offers[line] = Offer.of(choice.drafts[line], village, naira_left)
   }
 
   choice
+}
+
+// Renews each offer that no longer stands, and returns the best step with its line.
+fn best_offer(
+  edit offers: [Offer],
+  village: Village,
+  drafts: [Draft],
+  naira_left: Int,
+) -> (Size, Step)? {
+  var best: Step? = none, best_line: Size = 0
+  for line, edit offer in offers {
+    if not offer.stands(naira_left) { offer = Offer.of(drafts[line], village, naira_left) }
+    if offer.step is some(step) and Aim.least_per_person.improves_on(step, best) {
+      (best_line, best) = (line, step)
+    }
+  }
+
+  (best_line, try best)
 }
 
 // Takes the step that helps most, on the lines where one could help as many as `fewest`.

@@ -41,7 +41,7 @@ pub fn Aim.find_best(self, steps: [Step?]) -> (Size, Step)? {
   best
 }
 
-fn Aim.improves_on(self, step: Step, best: Step?) -> Bool {
+pub fn Aim.improves_on(self, step: Step, best: Step?) -> Bool {
   step.people > 0 and if best is some(rival) { @prefers(step, rival) } else { true }
 }
 
