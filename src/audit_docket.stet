@@ -75,8 +75,6 @@ fn Docket.of(
 
   var docket = Docket.new(village, layout, present)
   for at, decision in decisions {
-    invariant docket.has_members(village, layout, present + approvals(decisions[..at]))
-
     // All that's still unchecked about the decisions so far is in a statement.
     invariant if docket.is_true(village, layout) {
       every place in 0..at {

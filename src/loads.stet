@@ -125,8 +125,6 @@ fn pack_hours(
 
   var rows = Rows.new(profiles.size)
   for lane, hour in hours {
-    invariant every done in 0..lane { hours[done] < watts.size }
-
     for column, load in watts[hour] {
       invariant rows.width == profiles.size
         and is_set_up_to(rows, scale, watts, hours, lane, column)

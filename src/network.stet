@@ -77,6 +77,7 @@ pub fn Network.walk(self, draws: [Draw]) -> List<Int> {
 
   var flows = List.filled(@wires.size, 0)
   for at, draw in draws {
+    // Nothing has been passed inward yet, so each pole has just its own draws.
     invariant every each in 0..@wires.size {
       flows[each] == gathered(self, draws[..at], each, @wires.size)
     }

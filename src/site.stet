@@ -150,6 +150,8 @@ pub proof fn stays_too_large(
   if site.correction.covers(pole) {
     flow_crosses_route(site.network, members, block, lane, first)
     drops_grow_outward(site.network, members, block, lane, first, pole)
+
+    // The drop here is at least what the wire's current loses on its route.
     prove saving * (route * flow) <= saving * before
   }
 
