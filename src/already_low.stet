@@ -4,7 +4,7 @@ import ./grid { Dip, Grid, is_worst_of }
 import ./layout { Layout }
 import ./line { Line, Member }
 import ./line_model { phases_of }
-import ./rules { drop_of, is_lowest }
+import ./rules { is_lowest }
 import ./village { Connection, Phase, Village }
 
 // `grid` is a new one for the line.

@@ -7,10 +7,7 @@ import parallel
 import cpu/simd512
 import ./admission { Decision }
 import ./block { Block, Lane, Tile, lanes }
-import ./by_line {
-  connection_is_member, connections_add_up, line_gives_drop, line_of, member_of,
-  one_more_connection, phases_on,
-}
+import ./by_line { connection_is_member, connections_add_up, line_gives_drop, line_of, phases_on }
 import ./circuit { drop_at, feeds, gathered, in_common, turn_passes_current }
 import ./grid { Dip }
 import ./layout { Layout }

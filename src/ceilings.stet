@@ -15,7 +15,7 @@ import ./loads { Loads }
 import ./network { Milliamps, Network }
 import ./scratch { Scratch }
 import ./site { Correction, Site, correction_is_right, correction_lowers_drops }
-import ./vectors { Drops, add_product, largest, product }
+import ./vectors { Drops, add_product, product }
 
 // A block's ceilings for each pole begin at `start` in `values`. They allow for the first `count`
 // members, and were exact for the first `measured`.

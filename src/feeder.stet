@@ -16,7 +16,7 @@ import ./loads { Loads, Slot }
 import ./network { Microohms, Milliamps, Network, plant }
 import ./occupancy { Occupancy, leads_to_tip }
 import ./scratch { Scratch }
-import ./site { Site, correction_is_right }
+import ./site { Site }
 import ./vectors { add_product, flowing, keep_while_drawing, largest, reaching }
 import ./witnesses { Witness, Witnesses }
 import ./worst_case { fits_at, fits_in, has_part, one_drop_is_floor, worst_drop }

@@ -1,7 +1,7 @@
 // Runs the real main on a simulated machine. The tests here are of its options and exit codes, and
 // each of the main_*.tests has another subject.
 import server/scenarios { CommandResult, run_command, start_command }
-import ./samples { Sketch, with_wishes }
+import ./samples { Sketch }
 import ./village { Sheets }
 
 with scenarios

@@ -1,6 +1,6 @@
 // Which poles have someone on one phase of a line. Those at the plant are left out, since no load
 // lowers their voltage.
-import ./circuit { feeding_is_transitive, feeds }
+import ./circuit { feeds }
 import ./line { Member }
 import ./network { Network, plant }
 

@@ -13,7 +13,6 @@ import ./grid { Dip, Grid }
 import ./layout { Layout }
 import ./line { Line, Member, lines_of, locate }
 import ./line_model { Phases, phases_of }
-import ./network { Network }
 import ./rules {
   all_state_the_worst, approvals, are_truthful, harms_nobody, is_lowest, lists_the_low,
   one_more_decision,

@@ -4,7 +4,7 @@ part restringing_rules
 import ./admission { Decision, approved_connections }
 import ./circuit { is_no_thinner, thicker_wires_lose_less }
 import ./grid { Dip }
-import ./network { Microohms, Network }
+import ./network { Network }
 import ./plan { Plan, decide_waiting }
 import ./rules {
   all_state_the_worst, approvals, are_truthful, draws_on, drop_of, harms_nobody, is_truthful,
