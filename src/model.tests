@@ -170,9 +170,9 @@ pub fn cables_of(village: Village, changes: [Change]) -> List<Cable?> {
 // Lists who is admitted, and then who is lifted.
 pub fn helped_by(village: Village, first: [Decision], cables: [Cable?]) -> List<Size> {
   allowed = (village.supply.source.units - village.supply.minimum.units) * 10_000_000
-  outcome = restringing(village, first, cables)
-  connections(outcome.decisions).map(connection => connection.customer)
-    + outcome.were_low.filter(dip => dip.drop <= allowed).map(dip => dip.customer)
+  list = restringing(village, first, cables)
+  connections(list.decisions).map(connection => connection.customer)
+    + list.were_low.filter(dip => dip.drop <= allowed).map(dip => dip.customer)
 }
 
 // Lists every stretch, each from its far wire inward.

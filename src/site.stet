@@ -44,7 +44,7 @@ pub spec fn Correction.turns(self, built: Network, strung: Network) -> Bool {
 
 // The network has to be one of a Layout's lines.
 pub fn Site.new(loads: Loads, network: Network) -> Site {
-  claim result.loads == loads and result.network == network and result.correction.first == 0
+  claim result.loads == loads and result.network == network and result.is_as_built()
 
   resistance = SharedResistance.of(network)
   Site { loads, network, resistance, ends: run_ends(network), strung: proof_only(network) }

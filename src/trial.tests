@@ -28,9 +28,9 @@ fn expect_true_counts(village: Village) {
   }
 
   expect counts == lists.map(changes => {
-    outcome = Restringing.of(village, plan, changes)
-    refused = outcome.decisions.size - outcome.admitted().size
-    refused + outcome.were_low.size - outcome.lifted_count(village.supply)
+    list = Restringing.of(village, plan, changes)
+    refused = list.decisions.size - list.admitted().size
+    refused + list.were_low.size - list.lifted_count(village.supply)
   })
 }
 

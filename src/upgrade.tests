@@ -9,7 +9,8 @@ fn summary(sketch: Sketch) -> Text {
   village = sketch.village()
   upgrade = upgrade_for(village) else return "none"
   names = upgrade.admitted.map(decision => village.customers[decision.applicant].name)
-  "{village.wiring.pole_names[upgrade.change.span.pole]} {upgrade.change.cable.name}: {names.join(" ")}"
+  change = upgrade.change
+  "{village.wiring.pole_names[change.span.pole]} {change.cable.name}: {names.join(" ")}"
 }
 
 test "the wire that carries both loads is the one to upgrade" {
