@@ -103,7 +103,7 @@ Every run also checks that a list is within its budget, that each new cable is t
 - Every applicant gets one decision, in waiting order, which takes no account of anyone behind them.
 - An approval's "at worst" is the worst until the next connection, for the applicant and for anyone in an hour when they lower them.
 - Just those who are too low already are listed, each at their lowest.
-- An applicant gets the phase that they want if it has room, or else the one with the most. This is proved for the waiting list and the upgrade, but not for a budget's list.
+- An applicant gets the phase that they want if it has room, or else the one with the most, and is refused only if none has any. This is proved for the waiting list and the upgrade, but not for a budget's list.
 - The upgrade admits someone, and no upgrade of one wire admits more, or as many for less. If none is offered, none would admit anyone.
 - The fast arithmetic and the plain walk along the wires both give the drops that Ohm's law does, and packing the loads changes no current. A sum that didn't fit would panic, and not wrap.
 - Currents are rounded up and voltages down. A voltage is shown below the minimum just when it is below it.
